@@ -1,0 +1,56 @@
+// An entry is one write, and is the unit that every file of the store is made of. It's stored as a
+// header of three little-endian 32-bit numbers, followed by the key and the value:
+//
+//     checksum of the rest | size of the key | size of the value plus 1, or 0 for a deletion
+must only panic explicitly
+
+import crc
+
+pub const header_size = 12
+pub const max_size = 1 << 30
+
+// An entry with no value is a deletion, which hides the key's older entries.
+pub data Entry { key: List<u8>, value: List<u8>? }
+
+// The bytes that the entry takes in a file. Capacity, debt and work are all counted in these.
+pub fn Entry.size(self) -> Int {
+  claim result >= header_size
+
+  header_size + @key.size + if @value is some(value) { value.size } else { 0 }
+}
+
+pub fn Entry.encode(self) -> List<u8> {
+  require @size() <= max_size
+
+  var record = List<u8>()
+  record.reserve(@size())
+  record.put_le32(0)
+  record.put_le32(u32(@key.size))
+  record.put_le32(if @value is some(value) { u32(value.size + 1) } else { 0 })
+  record.extend(@key)
+  if @value is some(value) { record.extend(value) }
+  record.store_le32(0, crc.crc32c(0, record[4..]))
+  record
+}
+
+// Returns the size of the entry that `header` begins. It can't be trusted until `decode` agrees.
+pub fn stated_size(header: [u8]) -> Size {
+  require header.size >= header_size
+
+  header_size + Int(header.load_le32(4)) + max(Int(header.load_le32(8)) - 1, 0)
+}
+
+// Returns none unless `record` is exactly one undamaged entry.
+pub fn decode(record: [u8]) -> Entry? {
+  claim if result is some(entry) { entry.size() == record.size }
+
+  if record.size < header_size or stated_size(record) != record.size { return none }
+  if record.load_le32(0) != crc.crc32c(0, record[4..]) { return none }
+
+  key_end = header_size + Int(record.load_le32(4))
+  is_deletion = record.load_le32(8) == 0
+  Entry {
+    key: copy record[header_size..key_end],
+    value: if is_deletion { none } else { copy record[key_end..] },
+  }
+}

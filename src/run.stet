@@ -1,0 +1,156 @@
+// A run is a sequence of entries with distinct keys in ascending order, split over table files. A
+// merge takes entries from the front of its inputs, and adds them to the back of its output.
+must only panic explicitly
+
+import bytes { Bytes }
+import ./entry { Entry }
+import ./files { FileId, Files }
+import ./reader { Reader }
+
+const index_spacing = 2048
+
+data Fence { key: List<u8>, at: Size }
+
+// The entries before `start` have been merged away, though they're still in the file.
+type Table {
+  number: Size,
+  start: Size,
+  end: Size,
+  last_key: List<u8>,
+  // Reads build the index as they need it, so writes never pay for one.
+  fences: List<Fence> = [],
+  indexed_to: Size = 0,
+}
+
+pub Table is Bytes {
+  skip fences
+  skip indexed_to
+}
+
+pub type Run { tables: Deque<Table> = Deque(), pub readonly size: Int = 0, front: Front? = none }
+
+pub Run is Bytes { skip front }
+
+// The run's first entry, and a reader of the entries that follow it in its table.
+data Front { first: Entry, rest: Reader }
+
+pub fn Run.new() -> Run {
+  claim result.size == 0
+
+  Run {}
+}
+
+pub fn Run.files(self) -> List<FileId> { @tables.map(table => table.file()) }
+
+// Starts another table once the last has `table_size` bytes.
+pub fn Run.push(edit self, edit disk: Files, take added: Entry, table_size: Int) {
+  require added.size() <= entry.max_size
+  claim @size == old @size + (old added).size()
+
+  if @tables.last() is some(last) and added.key <= last.last_key {
+    panic("a run's keys have to ascend")
+  }
+
+  if not (@tables.last() is some(last) and last.end < table_size) {
+    @tables.push_back(Table { number: disk.new_number(), start: 0, end: 0, last_key: [] })
+  }
+
+  edit table = @tables.last() else panic("there's a table with room")
+  disk.append(table.file(), table.end, added.encode())
+  table.end += added.size()
+  @size += added.size()
+  table.last_key = added.key
+  @front = none
+}
+
+// All of `later`'s keys have to come after this run's.
+pub fn Run.append(edit self, take later: Run) {
+  claim @size == old @size + (old later).size
+
+  @size += later.size
+  for table in take later.tables.into_list() { @tables.push_back(table) }
+}
+
+// Reads the first entry, if it isn't in memory yet. Call this before `first` or `pop_first`.
+pub fn Run.load_first(edit self, disk: Files) {
+  claim @size == old @size
+
+  if @front is not none { return }
+  table = @tables.first() else return
+  var rest = Reader(table.file(), table.start, table.end)
+  first = rest.next(disk) else panic("a table is dropped when its last entry is")
+  @front = Front { first, rest }
+}
+
+pub fn Run.first(self) -> read Entry? {
+  if @tables.is_empty() { return none }
+  front = @front else panic("the first entry hasn't been loaded")
+  front.first
+}
+
+// Loads the next entry too.
+pub fn Run.pop_first(edit self, disk: Files) -> Entry {
+  claim if succeeds { @size == old @size - result.size() }
+
+  Front { first, rest: reader } = @front.take() else panic("the first entry hasn't been loaded")
+  var rest = reader
+  edit table = @tables.first() else panic("the first entry is in a table")
+  table.start = rest.at
+  @size -= first.size()
+  if rest.next(disk) is some(next) {
+    @front = Front { first: next, rest }
+  } else {
+    @tables.pop_front()
+    @load_first(disk)
+  }
+
+  first
+}
+
+pub fn Run.get(edit self, disk: Files, key: [u8]) -> Entry? {
+  claim @size == old @size
+
+  edit table = try @tables.get(@table_for(key))
+  var span = table.span_for(disk, key)
+  while span.next(disk) is some(found) {
+    if found.key == key { return found }
+    if found.key[..] > key { break }
+  }
+
+  none
+}
+
+// The position of the first table that has `key` or a later one.
+fn Run.table_for(self, key: [u8]) -> Int {
+  var low = 0, high = @tables.size
+  while low < high {
+    middle = low + (high - low) / 2
+    if @tables[middle].last_key[..] < key { low = middle + 1 } else { high = middle }
+  }
+
+  low
+}
+
+fn Table.file(self) -> FileId { :table(@number) }
+
+// A reader of the only part of the table that could have `key`.
+fn Table.span_for(edit self, disk: Files, key: [u8]) -> Reader {
+  @extend_index(disk)
+  next = @fences.partition_point(fence => fence.key[..] <= key)
+  from = if @fences.get(next - 1) is some(fence) { max(fence.at, @start) } else { @start }
+  to = if @fences.get(next) is some(fence) { fence.at } else { @end }
+  Reader(@file(), from, to)
+}
+
+fn Table.extend_index(edit self, disk: Files) {
+  var unindexed = Reader(@file(), max(@indexed_to, @start), @end)
+  loop {
+    at = unindexed.at
+    found = unindexed.next(disk) else break
+    if not (@fences.last() is some(last) and at - last.at < index_spacing) {
+      @fences.push(Fence { key: found.key, at })
+    }
+
+    @indexed_to = unindexed.at
+  }
+}

@@ -1,0 +1,129 @@
+// A level on disk, and the merge that's bringing it the entries of the level above.
+//
+// A merge goes through the keys in order, a slice at a time. Up to its boundary, the keys are in
+// its output. Past the boundary, they're still in its source and in the level's old run.
+must only panic explicitly
+
+import bytes { Bytes }
+import ./entry { Entry }
+import ./files { FileId, Files }
+import ./run { Run }
+import ./source { Source }
+
+pub type Merge {
+  pub readonly source: Source,
+  output: Run,
+  pub readonly boundary: List<u8>? = none,  // the last key that has been merged
+}
+
+pub type Level { run: Run, pub readonly merge: Merge? = none }
+
+pub Merge is Bytes
+pub Level is Bytes
+
+// How a merge writes its output. Deletions can go once there's nothing older left for them to hide.
+pub data Output { table_size: Int, keeps_deletions: Bool }
+
+pub fn Level.new() -> Level { Level { run: Run() } }
+
+// The bytes that have arrived in this level.
+pub fn Level.size(self) -> Int {
+  @run.size + if @merge is some(merge) { merge.output.size } else { 0 }
+}
+
+// The bytes of the merge's source that haven't arrived yet.
+pub fn Level.awaited(self) -> Int {
+  if @merge is some(merge) { merge.source.size() } else { 0 }
+}
+
+// The bytes that the merge has yet to rewrite.
+pub fn Level.debt(self) -> Int {
+  if @merge is some(merge) { merge.source.size() + @run.size } else { 0 }
+}
+
+pub fn Level.files(self) -> List<FileId> {
+  merge = @merge else return @run.files()
+  @run.files() + merge.output.files() + merge.source.files()
+}
+
+// Rebuilds what's only held in memory, after the level has been decoded.
+pub fn Level.restore(edit self, disk: Files) {
+  edit merge = @merge else return
+  if edit merge.source is :buffer(buffer) { buffer.restore(disk, merge.boundary) }
+}
+
+pub fn Level.begin_merge(edit self, take source: Source) {
+  require @merge is none
+
+  @merge = Merge { source, output: Run() }
+}
+
+// Gives up all that has arrived, as the source of a merge into the next level. A merge into this
+// level needn't finish first: both sides of its boundary go, and it carries on into an empty level.
+pub fn Level.hand_over(edit self) -> Run {
+  var arrived = Run()
+  if edit @merge is some(merge) { arrived = replace(edit merge.output, Run()) }
+  arrived.append(replace(edit @run, Run()))
+  arrived
+}
+
+// Looks in the merge's source too, which is newer than the level's own entries.
+pub fn Level.get(edit self, disk: Files, key: [u8]) -> Entry? {
+  edit merge = @merge else return @run.get(disk, key)
+  if merge.boundary is some(boundary) and key <= boundary[..] { return merge.output.get(disk, key) }
+  merge.source.get(disk, key) else @run.get(disk, key)
+}
+
+// Each step takes one entry from one input, so the smallest slice is no larger than one entry.
+type Step = move_new | move_old | drop_old
+
+data NextStep { step: Step, work: Int }
+
+fn next_step(newer: read Entry?, older: read Entry?) -> NextStep? {
+  if older is some(held) {
+    if newer is none or (newer is some(arriving) and held.key < arriving.key) {
+      return NextStep { step: :move_old, work: held.size() }
+    }
+
+    if newer is some(arriving) and held.key == arriving.key {
+      return NextStep { step: :drop_old, work: held.size() }
+    }
+  }
+
+  arriving = try newer
+  NextStep { step: :move_new, work: arriving.size() }
+}
+
+// Merges whole entries until it has done `goal` bytes of work, or the next entry would take it past
+// `limit`. Returns the work, which is every byte that it took from the inputs, kept or not.
+pub fn Level.merge_slice(edit self, edit disk: Files, goal: Int, limit: Size, how: Output) -> Size {
+  claim if succeeds { result <= limit }
+  claim if succeeds { @debt() == old @debt() - result }
+
+  edit merge = @merge else return 0
+  var work: Size = 0
+  while work < goal {
+    merge.source.load_first(disk)
+    @run.load_first(disk)
+    next = next_step(merge.source.first(), @run.first()) else break
+    if next.work > limit - work { break }
+
+    taken = if next.step is :move_new { merge.source.pop_first(disk) } else { @run.pop_first(disk) }
+    work += taken.size()
+    if next.step is not :drop_old { merge.emit(edit disk, taken, how) }
+  }
+
+  if merge.source.size() + @run.size == 0 {
+    @run = replace(edit merge.output, Run())
+    @merge = none
+  }
+
+  work
+}
+
+fn Merge.emit(edit self, edit disk: Files, take merged: Entry, how: Output) {
+  @boundary = copy merged.key
+  if merged.value is not none or how.keeps_deletions {
+    @output.push(edit disk, merged, how.table_size)
+  }
+}

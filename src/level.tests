@@ -1,0 +1,79 @@
+import system { FakeDisk }
+import ./buffer { Buffer }
+import ./helpers { deletion, put }
+
+with Fs, Disk, FileInfo, FileControl = FakeDisk.new()
+
+const keeping = Output { table_size: 30, keeps_deletions: true }
+
+fn source_of(edit disk: Files, entries: [Entry]) -> Source {
+  var buffer = Buffer(edit disk)
+  for written in entries { buffer.log(edit disk, written) }
+  :buffer(buffer)
+}
+
+// Every entry is 14 bytes, but for the deletion's 13. The merge has 97 bytes to rewrite.
+fn about_to_merge(edit disk: Files) -> Level {
+  var level = Level()
+  older = source_of(edit disk, [put("a", "0"), put("b", "0"), put("d", "0"), put("e", "0")])
+  level.begin_merge(older)
+  _ = level.merge_slice(edit disk, 1000, 1000, keeping)
+  newer = source_of(edit disk, [put("b", "1"), put("c", "1"), deletion("d")])
+  level.begin_merge(newer)
+  level
+}
+
+fn expect_exact_reads(edit level: Level, disk: Files) {
+  for wanted in [put("a", "0"), put("b", "1"), put("c", "1"), deletion("d"), put("e", "0")] {
+    expect level.get(disk, wanted.key) == wanted
+  }
+
+  expect level.get(disk, "f") is none
+}
+
+test "reads are exact after each step, and a saved merge resumes from there" {
+  var disk = files.create("db")
+  var level = about_to_merge(edit disk), boundaries = ""
+  while level.merge is some(merge) {
+    boundaries.add(if merge.boundary is some(key) { key.utf8_lossy() } else { "-" })
+    _ = level.merge_slice(edit disk, 1, 1000, keeping)
+    expect_exact_reads(edit level, disk)
+
+    level = bytes.try_decode<Level>(bytes.encode(level)) else panic("it was just encoded")
+    level.restore(disk)
+    expect_exact_reads(edit level, disk)
+  }
+
+  expect boundaries == "-aabccd"
+  expect level.size() == 69
+}
+
+test "a slice passes its goal to finish an entry, but never its limit" {
+  var disk = files.create("db")
+  var level = about_to_merge(edit disk)
+  expect level.debt() == 97
+  expect level.merge_slice(edit disk, 0, 1000, keeping) == 0
+  expect level.merge_slice(edit disk, 1000, 13, keeping) == 0
+  expect level.merge_slice(edit disk, 15, 1000, keeping) == 28
+  expect level.merge_slice(edit disk, 15, 27, keeping) == 14
+  expect level.debt() == 55
+}
+
+test "the last level drops a deletion along with what it hides" {
+  var disk = files.create("db")
+  var level = about_to_merge(edit disk)
+  last = Output { ..keeping, keeps_deletions: false }
+  expect level.merge_slice(edit disk, 1000, 1000, last) == 97
+  expect level.get(disk, "d") is none and level.size() == 56
+}
+
+test "a level can hand over its entries at any point of a merge into it" {
+  var disk = files.create("db")
+  var upper = about_to_merge(edit disk), lower = Level()
+  for _ in 0..each(0..=7) { _ = upper.merge_slice(edit disk, 1, 1000, keeping) }
+  lower.begin_merge(:run(upper.hand_over()))
+  _ = upper.merge_slice(edit disk, 1000, 1000, keeping)
+  _ = lower.merge_slice(edit disk, 1000, 1000, keeping)
+  lower.begin_merge(:run(upper.hand_over()))
+  expect_exact_reads(edit lower, disk)
+}

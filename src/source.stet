@@ -1,0 +1,53 @@
+// What a merge drains: a buffer or a run that no longer takes new entries.
+must only panic explicitly
+
+import ./buffer { Buffer }
+import ./entry { Entry }
+import ./files { FileId, Files }
+import ./run { Run }
+
+pub type Source = buffer(Buffer) | run(Run)
+
+pub fn Source.size(self) -> Int {
+  match self {
+    :buffer(buffer) => buffer.size
+    :run(run) => run.size
+  }
+}
+
+pub fn Source.files(self) -> List<FileId> {
+  match self {
+    :buffer(buffer) => [buffer.file()]
+    :run(run) => run.files()
+  }
+}
+
+pub fn Source.get(edit self, disk: Files, key: [u8]) -> Entry? {
+  match edit self {
+    :buffer(buffer) => buffer.get(key)
+    :run(run) => run.get(disk, key)
+  }
+}
+
+// Call this before `first` or `pop_first`.
+pub fn Source.load_first(edit self, disk: Files) {
+  claim @size() == old @size()
+
+  if edit self is :run(run) { run.load_first(disk) }
+}
+
+pub fn Source.first(self) -> read Entry? {
+  match self {
+    :buffer(buffer) => buffer.first()
+    :run(run) => run.first()
+  }
+}
+
+pub fn Source.pop_first(edit self, disk: Files) -> Entry {
+  claim if succeeds { @size() == old @size() - result.size() }
+
+  match edit self {
+    :buffer(buffer) => buffer.pop_first()
+    :run(run) => run.pop_first(disk)
+  }
+}

@@ -1,0 +1,93 @@
+// The rules for when a level merges, what each write pays, and which writes are refused. They only
+// see numbers, and all of those are bytes of entries.
+must only panic explicitly
+
+pub type Amount = Int where 0 <= it <= 1 << 60
+
+// How a level stands. Level 0 is the write buffer.
+//
+// The load is what the level holds plus all that's above it, which is on its way there. So a write
+// adds to every level's load, and a merge adds to none. That's why a merge never has to wait for
+// room, and why the levels' headrooms can be compared: each is how much more can be written.
+pub data Gauge {
+  capacity: Amount,
+  size: Amount,
+  load: Amount,
+  // These are about the merge that's draining the level, and are 0 if there's none.
+  debt: Amount = 0,     // what it has yet to rewrite
+  drained: Amount = 0,  // what it has taken out of the level so far
+  prepaid: Amount = 0,  // what it did beyond earlier writes' shares, to finish an entry
+}
+
+pub fn Gauge.headroom(self) -> Int { @capacity - @load }
+
+// How much can be written before the merge is due. The room that the merge frees isn't counted, or
+// its deadline would recede as it worked. That room is the reserve for when the cap holds it back.
+pub fn Gauge.runway(self) -> Amount { max(@headroom() - @drained, 0) }
+
+// A level is drained once it holds as much as it has room for. It then takes in about as much
+// again during the merge, so in a steady state one merge follows another at an even pace.
+pub fn Gauge.needs_merge(self) -> Bool { @debt == 0 and @size > 0 and @size >= @headroom() }
+
+// A write that uses a tenth of the runway is charged a tenth of the debt. What was prepaid counts
+// as debt here, since no write has been charged for it yet.
+pub fn Gauge.share(self, write_size: Size) -> Int {
+  claim 0 <= result <= @debt + @prepaid
+  claim if write_size >= @runway() { result == @debt + @prepaid }
+  claim if write_size < @runway() {
+    (result - 1) * @runway() < (@debt + @prepaid) * write_size <= result * @runway()
+  }
+
+  uncharged = @debt + @prepaid
+  if write_size >= @runway() { return uncharged }
+  uncharged.mul_div(write_size, @runway(), :ceiling) else never
+}
+
+// The work that a write has to do for this level.
+pub fn Gauge.goal(self, write_size: Size) -> Amount {
+  claim result <= @debt
+
+  // A write that the level would refuse is asked for all of the debt, so retries make progress.
+  claim if @load + write_size > @capacity { result == @debt }
+
+  max(@share(write_size) - @prepaid, 0)
+}
+
+pub fn Gauge.prepaid_after(self, write_size: Size, work: Size) -> Int {
+  max(@prepaid + work - @share(write_size), 0)
+}
+
+// What a write is charged: its share of every level's debt, as far as the cap allows.
+pub fn quota(gauges: [Gauge], write_size: Size, cap: Size) -> Size {
+  claim result <= cap
+
+  var total: Size = 0
+  for gauge in gauges {
+    invariant total <= cap
+
+    total = min(total + gauge.share(write_size), cap)
+  }
+
+  total
+}
+
+// Lists the levels, starting with the one that's closest to blocking.
+pub fn by_urgency(gauges: [Gauge]) -> List<Int> {
+  claim is_permutation(result, range_list(0, gauges.size))
+  claim every level in result { 0 <= level < gauges.size }
+  claim every i in 0..result.size {
+    every j in i..result.size { gauges[result[i]].headroom() <= gauges[result[j]].headroom() }
+  }
+
+  var levels = List.filled_by(gauges.size, level => Int(level))
+  levels.sort_by(level => gauges[level].headroom())
+  levels
+}
+
+// Returns a level that the write would overfill, or none if it fits in all of them.
+pub fn overfilled_by(gauges: [Gauge], write_size: Size) -> Int? {
+  claim (result is none) == every gauge in gauges { gauge.load + write_size <= gauge.capacity }
+  claim if result is some(level) { gauges[level].load + write_size > gauges[level].capacity }
+
+  gauges.find_where(gauge => write_size > gauge.headroom())
+}

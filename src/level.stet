@@ -7,6 +7,7 @@ must only panic explicitly
 import bytes { Bytes }
 import ./entry { Entry }
 import ./files { FileId, Files }
+import ./pacing { Amount }
 import ./run { Run }
 import ./source { Source }
 
@@ -14,6 +15,8 @@ pub type Merge {
   pub readonly source: Source,
   output: Run,
   pub readonly boundary: List<u8>? = none,  // the last key that has been merged
+  pub readonly starting_size: Amount,       // the size of the level above when the merge began
+  pub readonly prepaid: Amount = 0,         // see `pacing.Gauge`
 }
 
 pub type Level { run: Run, pub readonly merge: Merge? = none }
@@ -52,10 +55,14 @@ pub fn Level.restore(edit self, disk: Files) {
   if edit merge.source is :buffer(buffer) { buffer.restore(disk, merge.boundary) }
 }
 
-pub fn Level.begin_merge(edit self, take source: Source) {
+pub fn Level.begin_merge(edit self, take source: Source, starting_size: Amount) {
   require @merge is none
 
-  @merge = Merge { source, output: Run() }
+  @merge = Merge { source, output: Run(), starting_size }
+}
+
+pub fn Level.set_prepaid(edit self, prepaid: Amount) {
+  if edit @merge is some(merge) { merge.prepaid = prepaid }
 }
 
 // Gives up all that has arrived, as the source of a merge into the next level. A merge into this
@@ -64,6 +71,7 @@ pub fn Level.hand_over(edit self) -> Run {
   var arrived = Run()
   if edit @merge is some(merge) { arrived = replace(edit merge.output, Run()) }
   arrived.append(replace(edit @run, Run()))
+  @end_merge_if_done()
   arrived
 }
 
@@ -113,12 +121,14 @@ pub fn Level.merge_slice(edit self, edit disk: Files, goal: Int, limit: Size, ho
     if next.step is not :drop_old { merge.emit(edit disk, taken, how) }
   }
 
-  if merge.source.size() + @run.size == 0 {
-    @run = replace(edit merge.output, Run())
-    @merge = none
-  }
-
+  @end_merge_if_done()
   work
+}
+
+fn Level.end_merge_if_done(edit self) {
+  if @debt() > 0 { return }
+  merge = @merge.take() else return
+  @run = take merge.output
 }
 
 fn Merge.emit(edit self, edit disk: Files, take merged: Entry, how: Output) {

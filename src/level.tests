@@ -16,10 +16,10 @@ fn source_of(edit disk: Files, entries: [Entry]) -> Source {
 fn about_to_merge(edit disk: Files) -> Level {
   var level = Level()
   older = source_of(edit disk, [put("a", "0"), put("b", "0"), put("d", "0"), put("e", "0")])
-  level.begin_merge(older)
+  level.begin_merge(older, 56)
   _ = level.merge_slice(edit disk, 1000, 1000, keeping)
   newer = source_of(edit disk, [put("b", "1"), put("c", "1"), deletion("d")])
-  level.begin_merge(newer)
+  level.begin_merge(newer, 41)
   level
 }
 
@@ -71,9 +71,10 @@ test "a level can hand over its entries at any point of a merge into it" {
   var disk = files.create("db")
   var upper = about_to_merge(edit disk), lower = Level()
   for _ in 0..each(0..=7) { _ = upper.merge_slice(edit disk, 1, 1000, keeping) }
-  lower.begin_merge(:run(upper.hand_over()))
+  lower.begin_merge(:run(upper.hand_over()), 0)
+  expect (upper.merge is none) == (upper.debt() == 0)
   _ = upper.merge_slice(edit disk, 1000, 1000, keeping)
   _ = lower.merge_slice(edit disk, 1000, 1000, keeping)
-  lower.begin_merge(:run(upper.hand_over()))
+  lower.begin_merge(:run(upper.hand_over()), 0)
   expect_exact_reads(edit lower, disk)
 }

@@ -31,3 +31,97 @@ test "a write that's too large to merge is refused, and does no work" {
   expect disk.uncommitted_bytes == 0
   expect tree.write(edit disk, put("k", "1234567")) == Charge { size: 20 }
 }
+
+// Works out each level's room from the README's words, without the tree's gauges.
+fn room(tree: Tree) -> List<Int> {
+  List.filled_by(tree.levels.size + 1, n => {
+    leaving = if tree.levels.get(n) is some(below) { below.awaited() } else { 0 }
+    held = tree.levels[..n].sum(level => level.awaited() + level.size()) + leaving
+    Int(tree.config.buffer) * Int(tree.config.growth).pow(n) - tree.buffer.logged_bytes - held
+  })
+}
+
+// Makes one write, and checks it against the rules. Returns whether it got in.
+fn checked_write(edit tree: Tree, edit disk: Files, written: Entry) -> Bool {
+  room_before = room(tree)
+  gauges = tree.gauges()
+  bytes_before = disk.uncommitted_bytes
+  value_before = tree.get(disk, written.key)
+
+  charge = tree.write(edit disk, written)
+  logged = if charge.refusal is none { written.size() } else { 0 }
+  expect charge.work() <= tree.config.cap and charge.quota <= tree.config.cap
+  expect disk.uncommitted_bytes - bytes_before - logged <= charge.work()
+  expect room(tree).all(left => left >= 0)
+
+  // No level is served while one with less room is still owed work by this write.
+  for position, portion in charge.portions {
+    for number, gauge in gauges {
+      if room_before[number] >= room_before[portion.level] { continue }
+      done = charge.portions[..position].filter(earlier => earlier.level == number)
+      expect done.sum(earlier => earlier.work) >= gauge.goal(written.size())
+    }
+  }
+
+  if charge.refusal is some(refusal) {
+    expect refusal is :full(number) and room_before[number] < written.size()
+    expect charge.work() > 0
+    expect tree.get(disk, written.key) == value_before
+  }
+
+  charge.refusal is none
+}
+
+test "under overload the rules hold, and a refused write gets in when it's retried" (seed: u16) {
+  var rng = random.new(seed), disk = files.create("db"), refusals = 0
+  config = Config { cap: 32 + rng.below(32), buffer: 128, growth: 2 + rng.below(3) }
+  var tree = Tree(edit disk, config)
+  for _ in 0..200 {
+    written = random_write(edit rng, 1000)
+    while not checked_write(edit tree, edit disk, written) { refusals += 1 }
+  }
+
+  expect refusals > 0
+}
+
+test "if the cap never holds a merge back, no write is refused" (seed: u16) {
+  var rng = random.new(seed), disk = files.create("db")
+  var tree = Tree(edit disk, Config { cap: 1 << 20, buffer: 128, growth: 2 + rng.below(7) })
+  for _ in 0..6 {
+    key_count = [1, 5, 1000][rng.below(3)]
+    for _ in 0..40 {
+      expect checked_write(edit tree, edit disk, random_write(edit rng, key_count))
+    }
+  }
+}
+
+type KeyOrder = ascending | descending | scattered
+
+test "a steady load is charged evenly, far below the cap" {
+  order = each(KeyOrder.all)
+  var disk = files.create("db"), works = List<Int>()
+  var tree = Tree(edit disk, Config { buffer: 2048 })
+  for i in 0..3000 {
+    key = match order {
+      :ascending => i
+      :descending => 9999 - i
+      :scattered => i * 7919 % 10_000
+    }
+
+    charge = tree.write(edit disk, put(key.zero_pad(4), "0123456789abcdef"))
+    expect charge.refusal is none
+    works.push(charge.work())
+  }
+
+  // The largest merges rewrite over 60,000 bytes, and a write is 32.
+  expect tree.levels.size == 4
+  expect works.all(work => work <= 3 * works.sum() / works.size)
+}
+
+test "a small write that has to merge a large entry spares the writes after it" {
+  var disk = files.create("db")
+  var tree = Tree(edit disk, Config { buffer: 4000 })
+  for key in ["a", "b"] { _ = tree.write(edit disk, put(key, "x".repeat(987))) }
+  works = List.filled_by(20, i => tree.write(edit disk, put(i.zero_pad(8), "x".repeat(80))).work())
+  expect works == [1000] + List.filled(9, 0) + [1000] + List.filled(9, 0)
+}

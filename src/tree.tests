@@ -1,15 +1,8 @@
 import random
 import system { FakeDisk }
-import ./helpers { deletion, put }
+import ./helpers { put, random_write }
 
 with Fs, Disk, FileInfo, FileControl = FakeDisk.new()
-
-// A write to one of `key_count` keys, of 15 to 32 bytes. One in five is a deletion.
-fn random_write(edit rng: random.Rng, key_count: Int) -> Entry {
-  key = rng.below(key_count).zero_pad(3)
-  if rng.below(5) == 0 { return deletion(key) }
-  Entry { key: copy key.bytes, value: List.filled(rng.below(18), u8(rng.below(256))) }
-}
 
 test "reads match a plain map after every write" (seed: u16) {
   var rng = random.new(seed), disk = files.create("db"), model = Map<List<u8>, List<u8>?>()

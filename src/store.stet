@@ -1,0 +1,59 @@
+// The storage engine. Keys and values are any bytes. A write can be read at once, and is durable
+// after the next `commit`, along with the merge slices that it paid for.
+must only panic explicitly
+
+import bytes { Bytes }
+import ./charge { Charge }
+import ./config { Config }
+import ./entry { Entry }
+import ./files { Access, Files }
+import ./tree { Tree }
+
+data State is Bytes { tree: Tree }
+
+pub type Store {
+  disk: Files,
+  state: State,
+  // A write or a commit that fails stops partway, and what it leaves must never be saved or read.
+  is_interrupted: Bool = false,
+}
+
+// A write or a commit has failed. Opening the store again goes back to its last commit.
+pub type MustReopen {}
+
+pub fn create(folder: Path, config: Config) -> Store {
+  var disk = files.create(folder)
+  state = State { tree: Tree(edit disk, config) }
+  var store = Store { disk, state }
+  store.commit()
+  store
+}
+
+pub fn open(folder: Path, access: Access) -> Store {
+  (disk, saved) = files.open(folder, access)
+  var state = bytes.try_decode<State>(saved) else fail files.damaged_manifest()
+  state.tree.restore(disk)
+  Store { disk, state }
+}
+
+pub fn Store.config(self) -> Config { @state.tree.config }
+
+pub fn Store.get(edit self, key: [u8]) -> List<u8>? {
+  if @is_interrupted { fail MustReopen {} }
+  @state.tree.get(@disk, key)
+}
+
+pub fn Store.write(edit self, take written: Entry) -> Charge {
+  if @is_interrupted { fail MustReopen {} }
+  @is_interrupted = true
+  charge = @state.tree.write(edit @disk, written)
+  @is_interrupted = false
+  charge
+}
+
+pub fn Store.commit(edit self) {
+  if @is_interrupted { fail MustReopen {} }
+  @is_interrupted = true
+  @disk.commit(bytes.encode(@state), Set.of(@state.tree.files()))
+  @is_interrupted = false
+}

@@ -1,0 +1,70 @@
+import io
+import random
+import system { FakeDisk }
+import ./helpers { put, random_write }
+
+with Fs, Disk, FileInfo, FileControl = FakeDisk.new()
+
+const small = Config { cap: 64, buffer: 128, growth: 2 }
+
+fn expect_holds(edit store: Store, model: Map<List<u8>, List<u8>?>) {
+  for n in 0..30 {
+    key = n.zero_pad(3).into_bytes()
+    expect store.get(key) == (model.get(key) else none)
+  }
+}
+
+test "after a power loss, the store is as it was at its last commit" (seed: u16) {
+  var rng = random.new(seed), committed = Map<List<u8>, List<u8>?>()
+  _ = create("db", small)
+  for _ in 0..8 {
+    var store = open("db", :writing), model = copy committed
+    expect_holds(edit store, model)
+    for _ in 0..20 {
+      written = random_write(edit rng, 30)
+      if store.write(written).refusal is none { model[written.key] = written.value }
+      if rng.below(6) == 0 {
+        store.commit()
+        committed = model
+      }
+    }
+
+    expect_holds(edit store, model)
+    _ = take store
+    Disk.restart(rng.below(10))
+  }
+}
+
+test "a store that's reopened for each write charges just as one that stays open" {
+  var rng = random.new(1), steady = create("steady", small)
+  _ = create("reopened", small)
+  for _ in 0..120 {
+    written = random_write(edit rng, 30)
+    var reopened = open("reopened", :writing)
+    expect reopened.write(written) == steady.write(written)
+    reopened.commit()
+  }
+}
+
+test "overwritten data doesn't pile up in the folder" {
+  var store = create("db", small)
+  for i in 0..200 {
+    _ = store.write(put("{i % 3}", "value"))
+    store.commit()
+  }
+
+  expect io.list_names("db").size <= 7
+}
+
+test "after a failed commit, the store has to be reopened" {
+  var store = create("db", small)
+  _ = store.write(put("k", "v"))
+  Fs.failing_syncs = 1
+  expect store.commit() fails io.Error { .. }
+  expect store.commit() fails MustReopen {}
+  expect store.get("k") fails MustReopen {}
+  expect store.write(put("k", "v")) fails MustReopen {}
+  _ = take store
+  var reopened = open("db", :reading)
+  expect reopened.get("k") is none
+}

@@ -18,15 +18,20 @@ pub type Store {
   is_interrupted: Bool = false,
 }
 
-// A write or a commit has failed. Opening the store again goes back to its last commit.
+// Opening the store again goes back to its last commit.
 pub type MustReopen {}
 
-pub fn create(folder: Path, config: Config) -> Store {
+pub MustReopen is Shown {
+  fn text(self) -> LogLine {
+    "a write or a commit has failed, so the store has to be reopened"
+  }
+}
+
+pub fn create(folder: Path, config: Config) {
   var disk = files.create(folder)
   state = State { tree: Tree(edit disk, config) }
   var store = Store { disk, state }
   store.commit()
-  store
 }
 
 pub fn open(folder: Path, access: Access) -> Store {

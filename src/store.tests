@@ -16,7 +16,7 @@ fn expect_holds(edit store: Store, model: Map<List<u8>, List<u8>?>) {
 
 test "after a power loss, the store is as it was at its last commit" (seed: u16) {
   var rng = random.new(seed), committed = Map<List<u8>, List<u8>?>()
-  _ = create("db", small)
+  create("db", small)
   for _ in 0..8 {
     var store = open("db", :writing), model = copy committed
     expect_holds(edit store, model)
@@ -36,8 +36,9 @@ test "after a power loss, the store is as it was at its last commit" (seed: u16)
 }
 
 test "a store that's reopened for each write charges just as one that stays open" {
-  var rng = random.new(1), steady = create("steady", small)
-  _ = create("reopened", small)
+  create("steady", small)
+  create("reopened", small)
+  var rng = random.new(1), steady = open("steady", :writing)
   for _ in 0..120 {
     written = random_write(edit rng, 30)
     var reopened = open("reopened", :writing)
@@ -47,7 +48,8 @@ test "a store that's reopened for each write charges just as one that stays open
 }
 
 test "overwritten data doesn't pile up in the folder" {
-  var store = create("db", small)
+  create("db", small)
+  var store = open("db", :writing)
   for i in 0..200 {
     _ = store.write(put("{i % 3}", "value"))
     store.commit()
@@ -57,7 +59,8 @@ test "overwritten data doesn't pile up in the folder" {
 }
 
 test "after a failed commit, the store has to be reopened" {
-  var store = create("db", small)
+  create("db", small)
+  var store = open("db", :writing)
   _ = store.write(put("k", "v"))
   Fs.failing_syncs = 1
   expect store.commit() fails io.Error { .. }

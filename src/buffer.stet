@@ -62,3 +62,10 @@ pub fn Buffer.pop_first(edit self) -> Entry {
   @size -= popped.value.size()
   popped.value
 }
+
+// A copy of the entries from `key` on, for a scan to consume.
+pub fn Buffer.starting_at(self, key: List<u8>) -> Buffer {
+  var rest = Buffer { log_number: @log_number }
+  for kept in @entries.iter().at_least(key) { rest.remember(kept.value) }
+  rest
+}

@@ -82,6 +82,13 @@ pub fn Level.get(edit self, disk: Files, key: [u8]) -> Entry? {
   merge.source.get(disk, key) else @run.get(disk, key)
 }
 
+// What a scan from `key` has to read here, newest first.
+pub fn Level.sources_from(self, disk: Files, key: List<u8>) -> List<Source> {
+  unmerged = Source.run(@run.starting_at(disk, key))
+  merge = @merge else return [unmerged]
+  [merge.source.starting_at(disk, key), :run(merge.output.starting_at(disk, key)), unmerged]
+}
+
 // Each step takes one entry from one input, so the smallest slice is no larger than one entry.
 type Step = move_new | move_old | drop_old
 

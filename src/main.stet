@@ -16,6 +16,12 @@ type Command =
   | put(dir: cli.File, key: Key, value: Value)  // set a key's value
   | delete(dir: cli.File, key: Key)             // remove a key
   | get(dir: cli.File, key: Key)                // print a key's value
+  | scan(dir: cli.File, Range)                  // print keys and their values, in order
+
+data Range {
+  from: Text = "",  // start at this key
+  before: Text?,    // stop before this key
+}
 
 Command is cli.Cli
 
@@ -63,6 +69,17 @@ fn get(dir: Path, key: [u8]) -> Exit {
   :done
 }
 
+fn scan(dir: Path, range: Range) -> Exit {
+  opened = store.open(dir, :reading)
+  io.with_stdout(add => {
+    opened.scan(raw(range.from), range.before.map(key => raw(key)), (key, value) => {
+      add(concat([key, " ", value, "\n"]))
+    })
+  })
+
+  :done
+}
+
 fn run(command: Command) -> Exit {
   match command {
     :init(dir, config) => {
@@ -72,6 +89,7 @@ fn run(command: Command) -> Exit {
     :put(dir, key, value) => write(dir.path(), Entry { key: raw(key), value: raw(value) })
     :delete(dir, key) => write(dir.path(), Entry { key: raw(key), value: none })
     :get(dir, key) => get(dir.path(), raw(key))
+    :scan(dir, range) => scan(dir.path(), range)
   }
 }
 

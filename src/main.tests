@@ -29,6 +29,15 @@ test "a key can be set, read and removed" with scenarios {
   })
 }
 
+test "a scan prints a range of keys in order" with scenarios {
+  with_store(() => {
+    for key in ["d", "b", "a", "e", "c"] { _ = run_command("put db {key} 'is {key}'") }
+    _ = run_command("delete db c")
+    expect run_command("scan db") == printed("a is a\nb is b\nd is d\ne is e\n")
+    expect run_command("scan db --from b --before e") == printed("b is b\nd is d\n")
+  })
+}
+
 test "a refused write isn't stored, and gets in when it's retried" with scenarios {
   with_store(() => {
     var n = 0, result = put_numbered(n)
@@ -65,7 +74,7 @@ table Concurrent | arguments: Str {
   get            | "get db 00"
 }
 
-const reads: List<Text> = ["get db 00", "get db 01", "get db 02", "get db 09"]
+const reads: List<Text> = ["scan db"]
 
 test "two commands at once act as if one ran after the other" (
   first: Concurrent,

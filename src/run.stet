@@ -120,6 +120,20 @@ pub fn Run.get(edit self, disk: Files, key: [u8]) -> Entry? {
   none
 }
 
+// The entries from `key` on, for a scan to consume. It shares this run's files.
+pub fn Run.starting_at(self, disk: Files, key: [u8]) -> Run {
+  var rest = Run()
+  for position in @table_for(key)..@tables.size {
+    Table { number, start, end, last_key, .. } = @tables[position]
+    rest.tables.push_back(Table { number, start, end, last_key })
+    rest.size += end - start
+  }
+
+  rest.load_first(disk)
+  while rest.first() is some(first) and first.key[..] < key { _ = rest.pop_first(disk) }
+  rest
+}
+
 // The position of the first table that has `key` or a later one.
 fn Run.table_for(self, key: [u8]) -> Int {
   var low = 0, high = @tables.size

@@ -1,4 +1,4 @@
-// What a merge drains: a buffer or a run that no longer takes new entries.
+// What a merge or a scan drains: a buffer or a run that no longer takes new entries.
 must only panic explicitly
 
 import ./buffer { Buffer }
@@ -26,6 +26,13 @@ pub fn Source.get(edit self, disk: Files, key: [u8]) -> Entry? {
   match edit self {
     :buffer(buffer) => buffer.get(key)
     :run(run) => run.get(disk, key)
+  }
+}
+
+pub fn Source.starting_at(self, disk: Files, key: List<u8>) -> Source {
+  match self {
+    :buffer(buffer) => :buffer(buffer.starting_at(key))
+    :run(run) => :run(run.starting_at(disk, key))
   }
 }
 

@@ -48,6 +48,15 @@ pub fn Store.get(edit self, key: [u8]) -> List<u8>? {
   @state.tree.get(@disk, key)
 }
 
+// Calls `visit` with each key and its value, in order, from `from` until just before `before`.
+pub fn Store.scan<E>(self, from: List<u8>, before: List<u8>?, visit: fn([u8], [u8]) fails E) {
+  if @is_interrupted { fail MustReopen {} }
+  var scan = @state.tree.scan(@disk, from, before)
+  while scan.next(@disk) is some(newest) {
+    if newest.value is some(value) { visit(newest.key, value) }
+  }
+}
+
 pub fn Store.write(edit self, take written: Entry) -> Charge {
   if @is_interrupted { fail MustReopen {} }
   @is_interrupted = true

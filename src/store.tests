@@ -12,9 +12,19 @@ fn expect_holds(edit store: Store, model: Map<List<u8>, List<u8>?>) {
     key = n.zero_pad(3).into_bytes()
     expect store.get(key) == (model.get(key) else none)
   }
+
+  for (from, before) in [("", "999"), ("007", "021"), ("0205", "030"), ("020", "010")] {
+    wanted = model
+      .filter_map((key, value) => (copy key, copy try value))
+      .filter(((key, _)) => from.bytes <= key[..] < before.bytes)
+      .sorted()
+    var scanned = List<(List<u8>, List<u8>)>()
+    store.scan(copy from.bytes, copy before.bytes, (key, value) => scanned.push((key, value)))
+    expect scanned == wanted
+  }
 }
 
-test "after a power loss, the store is as it was at its last commit" (seed: u16) {
+test "gets and scans match a plain map, and a power loss goes back to the last commit" (seed: u16) {
   var rng = random.new(seed), committed = Map<List<u8>, List<u8>?>()
   create("db", small)
   for _ in 0..8 {
@@ -23,13 +33,13 @@ test "after a power loss, the store is as it was at its last commit" (seed: u16)
     for _ in 0..20 {
       written = random_write(edit rng, 30)
       if store.write(written).refusal is none { model[written.key] = written.value }
+      expect_holds(edit store, model)
       if rng.below(6) == 0 {
         store.commit()
         committed = model
       }
     }
 
-    expect_holds(edit store, model)
     _ = take store
     Disk.restart(rng.below(10))
   }

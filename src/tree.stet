@@ -10,6 +10,7 @@ import ./entry { Entry }
 import ./files { FileId, Files }
 import ./level { Level, Output }
 import ./pacing { Amount, Gauge }
+import ./scan { Scan }
 import ./source { Source }
 
 // The buffer is level 0. So `levels[n]` is level n + 1, and has the merge that drains level n.
@@ -38,6 +39,12 @@ pub fn Tree.get(edit self, disk: Files, key: [u8]) -> List<u8>? {
   }
 
   none
+}
+
+pub fn Tree.scan(self, disk: Files, from: List<u8>, take before: List<u8>?) -> Scan {
+  var sources: List<Source> = [:buffer(@buffer.starting_at(from))]
+  for level in @levels { sources.append(level.sources_from(disk, from)) }
+  Scan(sources, before)
 }
 
 fn amount(bytes: Int) -> Amount {

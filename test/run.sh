@@ -19,6 +19,7 @@ free='ok (quota 0, work 0)'
 check 0 '' init stores/db
 check 0 "$free" put stores/db greeting 'hello there'
 check 0 'hello there' get stores/db greeting
+check 0 'greeting hello there' scan stores/db
 check 0 "$free" delete stores/db greeting
 check 1 '' get stores/db greeting
 check 4 "paced: there's no store in that folder" get missing greeting

@@ -1,6 +1,7 @@
 // The settings that a store is created with.
 must only panic explicitly
 
+import cli
 import ./entry
 
 // The lower limits leave room for an entry. The upper ones keep its sizes within 32 bits, and the
@@ -16,6 +17,8 @@ pub data Config {
   buffer: BufferSize = 1_048_576,  // the capacity of level 0, in bytes
   growth: Growth = 4,              // how many times larger each level is than the one above
 }
+
+pub Config is cli.Cli
 
 // An entry above the cap could never be merged. One above a quarter of the buffer could use up most
 // of the buffer's runway before its merge had begun.

@@ -12,11 +12,16 @@ import ./store
 
 // A key-value store that spreads its merge work over its writes.
 type Command =
-  | init(dir: cli.File, Config)                 // create a store in a new or empty folder
+  | init(dir: cli.File, Config)  // create a store in a new or empty folder
   | put(dir: cli.File, key: Key, value: Value)  // set a key's value
-  | delete(dir: cli.File, key: Key)             // remove a key
-  | get(dir: cli.File, key: Key)                // print a key's value
-  | scan(dir: cli.File, Range)                  // print keys and their values, in order
+  | delete(dir: cli.File, key: Key)  // remove a key
+  | get(dir: cli.File, key: Key)  // print a key's value
+  | scan(dir: cli.File, Range)  // print keys and their values, in order
+  | report(dir: cli.File, Listing)  // show the merge debt, and what each write was charged
+
+data Listing {
+  last: Size?,  // list only the last N writes
+}
 
 data Range {
   from: Text = "",  // start at this key
@@ -24,6 +29,8 @@ data Range {
 }
 
 Command is cli.Cli
+Range is cli.Cli { from as "--from KEY", before as "--before KEY" }
+Listing is cli.Cli
 
 // The store takes any bytes. These rules keep the command's lines unambiguous.
 type Key = Text where is_key(it.bytes), "has to be one word"
@@ -80,6 +87,12 @@ fn scan(dir: Path, range: Range) -> Exit {
   :done
 }
 
+fn print_report(dir: Path, listing: Listing) -> Exit {
+  opened = store.open(dir, :reading)
+  io.with_stdout(add => report.print(opened, listing.last, add))
+  :done
+}
+
 fn run(command: Command) -> Exit {
   match command {
     :init(dir, config) => {
@@ -90,6 +103,7 @@ fn run(command: Command) -> Exit {
     :delete(dir, key) => write(dir.path(), Entry { key: raw(key), value: none })
     :get(dir, key) => get(dir.path(), raw(key))
     :scan(dir, range) => scan(dir.path(), range)
+    :report(dir, listing) => print_report(dir.path(), listing)
   }
 }
 

@@ -55,6 +55,49 @@ test "a refused write isn't stored, and gets in when it's retried" with scenario
   })
 }
 
+test "the report shows the debt, each write's work and the refusals" with scenarios {
+  with_store(() => {
+    for n in 0..14 { _ = put_numbered(n) }
+    _ = run_command("put db k {"x".repeat(20)}")
+    report = """
+      cap 32, buffer 128, growth 2
+
+      level  capacity  size  headroom  debt  boundary
+          0       128   128         0    64  05
+          1       256   128         0   192  -
+          2       512    64       192     0  -
+
+      debt: 256 bytes
+      accepted: 10 writes, 320 bytes
+      refused: 5 writes
+      merge work: 384 bytes, at most 32 in one write
+
+        write    size   quota    work  outcome
+            1      32       0       0  ok
+            2      32       0       0  ok
+            3      32      32      32  ok (merged 32 for level 0)
+            4      32      32      32  ok (merged 32 for level 0)
+            5      32      32      32  ok (merged 32 for level 0)
+            6      32      32      32  ok (merged 32 for level 0)
+            7      32      32      32  ok (merged 32 for level 0)
+            8      32      32      32  ok (merged 32 for level 0)
+            9      32      32      32  refused: level 0 is full (merged 32 for level 0)
+           10      32      32      32  refused: level 0 is full (merged 32 for level 0)
+           11      32      32      32  refused: level 1 is full (merged 32 for level 0)
+           12      32      32      32  ok (merged 32 for level 1)
+           13      32      32      32  refused: level 1 is full (merged 32 for level 0)
+           14      32      32      32  ok (merged 32 for level 1)
+           15      33       0       0  refused: over 32 bytes
+
+      """
+    expect run_command("report db") == printed(report)
+    lines = report.lines()
+    expect run_command("report db --last 2").stdout.lines()
+      == lines[..lines.size - 15] + lines.last_items(2)
+    expect run_command("report db --last 0").stdout.lines() == lines[..lines.size - 17]
+  })
+}
+
 test "mistakes have their own messages and exit codes" with scenarios {
   with_store(() => {
     expect run_command("get elsewhere k") == failed(4, "there's no store in that folder")

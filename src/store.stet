@@ -7,9 +7,11 @@ import ./charge { Charge }
 import ./config { Config }
 import ./entry { Entry }
 import ./files { Access, Files }
+import ./history { History, Totals }
+import ./pacing { Gauge }
 import ./tree { Tree }
 
-data State is Bytes { tree: Tree }
+data State is Bytes { tree: Tree, history: History }
 
 pub type Store {
   disk: Files,
@@ -29,7 +31,7 @@ pub MustReopen is Shown {
 
 pub fn create(folder: Path, config: Config) {
   var disk = files.create(folder)
-  state = State { tree: Tree(edit disk, config) }
+  state = State { tree: Tree(edit disk, config), history: History() }
   var store = Store { disk, state }
   store.commit()
 }
@@ -42,6 +44,16 @@ pub fn open(folder: Path, access: Access) -> Store {
 }
 
 pub fn Store.config(self) -> Config { @state.tree.config }
+
+pub fn Store.gauges(self) -> List<Gauge> { @state.tree.gauges() }
+
+pub fn Store.boundary(self, level: Int) -> List<u8>? { @state.tree.boundary(level) }
+
+pub fn Store.totals(self) -> Totals { @state.history.totals }
+
+pub fn Store.each_charge<E>(self, visit: fn(Charge) fails E) {
+  @state.history.each_charge(@disk, visit)
+}
 
 pub fn Store.get(edit self, key: [u8]) -> List<u8>? {
   if @is_interrupted { fail MustReopen {} }
@@ -61,6 +73,7 @@ pub fn Store.write(edit self, take written: Entry) -> Charge {
   if @is_interrupted { fail MustReopen {} }
   @is_interrupted = true
   charge = @state.tree.write(edit @disk, written)
+  @state.history.record(edit @disk, charge)
   @is_interrupted = false
   charge
 }
@@ -68,6 +81,7 @@ pub fn Store.write(edit self, take written: Entry) -> Charge {
 pub fn Store.commit(edit self) {
   if @is_interrupted { fail MustReopen {} }
   @is_interrupted = true
-  @disk.commit(bytes.encode(@state), Set.of(@state.tree.files()))
+  @state.history.flush(edit @disk)
+  @disk.commit(bytes.encode(@state), Set.of(@state.tree.files() + [history.file]))
   @is_interrupted = false
 }

@@ -65,7 +65,7 @@ test "overwritten data doesn't pile up in the folder" {
     store.commit()
   }
 
-  expect io.list_names("db").size <= 7
+  expect io.list_names("db").size <= 8
 }
 
 test "after a failed commit, the store has to be reopened" {

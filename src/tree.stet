@@ -74,6 +74,13 @@ pub fn Tree.gauges(self) -> List<Gauge> {
   gauges
 }
 
+// How far the merge that's draining a level has got, if there's one and it has begun.
+pub fn Tree.boundary(self, number: Int) -> List<u8>? {
+  below = try @levels.get(number)
+  merge = try below.merge
+  merge.boundary
+}
+
 // A write that's refused for lack of room has still done its work, so trying it again will get it
 // in. If this fails, the tree is left partway through a slice, and mustn't be used again.
 pub fn Tree.write(edit self, edit disk: Files, take written: Entry) -> Charge {

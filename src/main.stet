@@ -4,10 +4,12 @@ must only panic explicitly
 import cli
 import io
 import system
+import ./batch
 import ./charge { Refusal }
 import ./config { Config }
 import ./entry { Entry }
 import ./report
+import ./request
 import ./store
 
 // A key-value store that spreads its merge work over its writes.
@@ -17,6 +19,7 @@ type Command =
   | delete(dir: cli.File, key: Key)  // remove a key
   | get(dir: cli.File, key: Key)  // print a key's value
   | scan(dir: cli.File, Range)  // print keys and their values, in order
+  | batch(dir: cli.File)  // serve lines of put, delete and get from standard input
   | report(dir: cli.File, Listing)  // show the merge debt, and what each write was charged
 
 data Listing {
@@ -32,15 +35,8 @@ Command is cli.Cli
 Range is cli.Cli { from as "--from KEY", before as "--before KEY" }
 Listing is cli.Cli
 
-// The store takes any bytes. These rules keep the command's lines unambiguous.
-type Key = Text where is_key(it.bytes), "has to be one word"
-type Value = Text where is_value(it.bytes), "has to be one line"
-
-fn is_key(text: [u8]) -> Bool {
-  not text.is_empty() and not text.any(byte => byte.is_space())
-}
-
-fn is_value(text: [u8]) -> Bool { not text.has('\n') and not text.has('\r') }
+type Key = Text where request.is_key(it.bytes), "has to be one word"
+type Value = Text where request.is_value(it.bytes), "has to be one line"
 
 table Exit     | code: u8 {
   done         | 0
@@ -87,6 +83,16 @@ fn scan(dir: Path, range: Range) -> Exit {
   :done
 }
 
+fn run_batch(dir: Path) -> Exit {
+  outcome = batch.run(store.open(dir, :writing))
+  if outcome.bad_line is some(number) {
+    Log.line("paced: line {number}: expected put KEY VALUE, delete KEY or get KEY")
+    return :bad_input
+  }
+
+  if outcome.has_too_large { :bad_input } else if outcome.has_full { :refused } else { :done }
+}
+
 fn print_report(dir: Path, listing: Listing) -> Exit {
   opened = store.open(dir, :reading)
   io.with_stdout(add => report.print(opened, listing.last, add))
@@ -103,6 +109,7 @@ fn run(command: Command) -> Exit {
     :delete(dir, key) => write(dir.path(), Entry { key: raw(key), value: none })
     :get(dir, key) => get(dir.path(), raw(key))
     :scan(dir, range) => scan(dir.path(), range)
+    :batch(dir) => run_batch(dir.path())
     :report(dir, listing) => print_report(dir.path(), listing)
   }
 }

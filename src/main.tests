@@ -1,5 +1,8 @@
 // These tests run the real main on a simulated machine.
-import server/scenarios { CommandResult, check_all_or_nothing, check_concurrent, run_command }
+import server/scenarios {
+  CommandResult, becomes_true, check_all_or_nothing, check_concurrent, power_loss, run_command,
+  start_command,
+}
 
 // Runs a scene that starts with a tiny store in db, whose merges begin after a few writes.
 fn with_store(scene: fn()) {
@@ -52,6 +55,45 @@ test "a refused write isn't stored, and gets in when it's retried" with scenario
     while result.exit_code == 3 { result = put_numbered(n) }
     expect result.exit_code == 0
     expect run_command("get db {n.zero_pad(2)}").exit_code == 0
+  })
+}
+
+test "a batch answers each line, and stops at one that isn't a request" with scenarios {
+  with_store(() => {
+    ok = "ok (quota 0, work 0)\n"
+    expect run_command("batch db", input: "put a 1 2\r\nget a\n\ndelete a\nget a\nput b 3")
+      == printed("{ok}found 1 2\n{ok}missing\n{ok}")
+    expect run_command("batch db", input: "put c 4\nput d\nput e 5\n") == CommandResult {
+      ..failed(2, "line 2: expected put KEY VALUE, delete KEY or get KEY"),
+      stdout: ok,
+    }
+
+    expect run_command("scan db") == printed("b 3\nc 4\n")
+  })
+}
+
+test "a batch carries on after a refusal, and its exit code tells of it" with scenarios {
+  with_store(() => {
+    input =
+      List.filled_by(12, n => "put {n.zero_pad(2)} value-of-number-{n.zero_pad(2)}\n").join("")
+    expect run_command("batch db", input: input).exit_code == 3
+    expect run_command("scan db").stdout.lines().map(line => line.first_bytes(2)).join(" ")
+      == "00 01 02 03 04 05 06 07 11"
+    expect run_command("batch db", input: "put k {"x".repeat(20)}\nget k\n") == CommandResult {
+      exit_code: 2,
+      stdout: "refused: over 32 bytes (quota 0, work 0)\nmissing\n",
+    }
+  })
+}
+
+test "a batch answers without waiting for more input, and its answer means saved" with scenarios {
+  with_store(() => {
+    process = start_command("batch db")
+    process.type_text("put k v\n")
+    expect becomes_true(1s, () => process.stdout() == "ok (quota 0, work 0)\n")
+    expect run_command("get db k") == failed(4, "the store is in use by another command")
+    power_loss()
+    expect run_command("get db k") == printed("v\n")
   })
 }
 

@@ -45,6 +45,8 @@ pub fn open(folder: Path, access: Access) -> Store {
 
 pub fn Store.config(self) -> Config { @state.tree.config }
 
+pub fn Store.uncommitted_bytes(self) -> Size { @disk.uncommitted_bytes }
+
 pub fn Store.gauges(self) -> List<Gauge> { @state.tree.gauges() }
 
 pub fn Store.boundary(self, level: Int) -> List<u8>? { @state.tree.boundary(level) }

@@ -5,8 +5,8 @@
 must only panic explicitly
 
 import bytes { Bytes }
+import crc
 import io
-import ./entry { Entry }
 
 const manifest_name = "manifest"
 const lock_wait = 10s
@@ -86,9 +86,16 @@ pub fn open(folder: Path, access: Access) -> (Files, List<u8>) {
   (Files { folder, _lock: held, access, next_number, on_disk }, state)
 }
 
+fn Manifest.encode(self) -> List<u8> {
+  body = bytes.encode(self)
+  concat([crc.crc32c(0, body).le_bytes(), body])
+}
+
 fn decode_manifest(record: [u8]) -> Manifest? {
-  checked = try entry.decode(record)
-  bytes.try_decode<Manifest>(try checked.value)
+  checksum = try record.le32(0)
+  body = try record.slice(4, record.size)
+  if checksum != crc.crc32c(0, body) { return none }
+  bytes.try_decode<Manifest>(body)
 }
 
 pub fn damaged_manifest() -> Problem { :damaged(manifest_name) }
@@ -142,10 +149,7 @@ pub fn Files.commit(edit self, take state: List<u8>, live: Set<FileId>) {
 
   if has_new_files { io.sync(@folder) }
 
-  manifest = Manifest { next_number: @next_number, state }
-  record = Entry { key: [], value: bytes.encode(manifest) }
-  if record.size() > entry.max_size { fail io.error("{@folder}/{manifest_name}", :too_large) }
-  io.save("{@folder}/{manifest_name}", record.encode())
+  io.save("{@folder}/{manifest_name}", Manifest { next_number: @next_number, state }.encode())
   @tails.clear()
   @uncommitted_bytes = 0
 

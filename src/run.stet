@@ -8,6 +8,7 @@ import ./files { FileId, Files }
 import ./reader { Reader }
 
 const index_spacing = 2048
+const long_key_size = 256
 
 data Fence { key: List<u8>, at: Size }
 
@@ -42,7 +43,6 @@ pub fn Run.new() -> Run {
 
 pub fn Run.files(self) -> List<FileId> { @tables.map(table => table.file()) }
 
-// Starts another table once the last has `table_size` bytes.
 pub fn Run.push(edit self, edit disk: Files, take added: Entry, table_size: Int) {
   require added.size() <= entry.max_size
   claim @size == old @size + (old added).size()
@@ -51,7 +51,7 @@ pub fn Run.push(edit self, edit disk: Files, take added: Entry, table_size: Int)
     panic("a run's keys have to ascend")
   }
 
-  if not (@tables.last() is some(last) and last.end < table_size) {
+  if not (@tables.last() is some(last) and last.has_room(table_size)) {
     @tables.push_back(Table { number: disk.new_number(), start: 0, end: 0, last_key: [] })
   }
 
@@ -146,6 +146,12 @@ fn Run.table_for(self, key: [u8]) -> Int {
 }
 
 fn Table.file(self) -> FileId { :table(@number) }
+
+// Every commit saves each table's last key. So a table that ends in a long key goes on until that
+// key is a small part of it, or commits would take time in proportion to the data.
+fn Table.has_room(self, table_size: Int) -> Bool {
+  @end < table_size or (@last_key.size > long_key_size and @end / 256 < @last_key.size)
+}
 
 // A reader of the only part of the table that could have `key`.
 fn Table.span_for(edit self, disk: Files, key: [u8]) -> Reader {

@@ -57,3 +57,9 @@ test "an entry that has left stays hidden when its run is appended to another an
   var joined = bytes.try_decode<Run>(bytes.encode(early)) else panic("it was just encoded")
   expect_holds(edit joined, disk, [1, 3, 6, 8])
 }
+
+test "long keys don't swell what a commit has to save" {
+  var disk = files.create("db"), run = Run()
+  for n in 0..600 { run.push(edit disk, put(n.zero_pad(3000), ""), table_size) }
+  expect bytes.encode(run).size < run.size / 100
+}

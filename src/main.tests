@@ -177,3 +177,44 @@ test "whatever fails, a write that ends a merge is all or nothing" with scenario
     check_all_or_nothing("put db 00 a-different-value!", reads: reads)
   })
 }
+
+test "whatever fails, a store is created whole or not at all" with scenarios {
+  scenarios.run(main, autostart: false, () => check_all_or_nothing("init db", reads: ["scan db"]))
+}
+
+// Twelve keys are each overwritten, so that merges are under way at two levels.
+fn round_of_puts(round: Int) -> Text {
+  List.filled_by(12, n => "put {(n * 5 % 12).zero_pad(2)} round-{round}\n").join("")
+}
+
+fn with_deep_store(scene: fn()) {
+  scenarios.run(main, autostart: false, () => {
+    expect run_command("init db --cap 400 --buffer 96 --growth 2").exit_code == 0
+    expect run_command("batch db", input: round_of_puts(0) + round_of_puts(1)).exit_code == 0
+    scene()
+  })
+}
+
+test "whatever fails, a group of writes and its merges are all or nothing" with scenarios {
+  with_deep_store(() => {
+    check_all_or_nothing(
+      "batch db",
+      input: "delete 05\n{round_of_puts(2)}delete 07\n",
+      reads: reads,
+    )
+  })
+}
+
+test "whatever fails, an answered write is kept, and the merges go on afterwards" with scenarios {
+  with_deep_store(() => {
+    answer = simulate(() => run_command("put db 03 during")).stdout
+    expect run_command("put db 04 after").exit_code == 0
+    power_loss()
+    expect run_command("get db 04") == printed("after\n")
+    survivor = run_command("get db 03").stdout
+    expect survivor == "during\n" or (survivor == "round-1\n" and answer.is_empty())
+
+    expect run_command("batch db", input: round_of_puts(2)).exit_code == 0
+    expect run_command("scan db").stdout.count("round-2") == 12
+  })
+}

@@ -81,3 +81,38 @@ test "after a failed commit, the store has to be reopened" {
   var reopened = open("db", :reading)
   expect reopened.get("k") is none
 }
+
+fn contents() -> (List<(List<u8>, List<u8>)>, List<Charge>) {
+  store = open("db", :reading)
+  var pairs = List<(List<u8>, List<u8>)>(), charges = List<Charge>()
+  store.scan([], none, (key, value) => pairs.push((key, value)))
+  store.each_charge(charge => charges.push(charge))
+  (pairs, charges)
+}
+
+test "a damaged file is named, unless the damage is to bytes that were merged away" (
+  file_choice: u8,
+  position: u16,
+  is_cut: Bool,
+) {
+  create("db", small)
+  var rng = random.new(7), store = open("db", :writing)
+  for _ in 0..60 { _ = store.write(random_write(edit rng, 30)) }
+  store.commit()
+  _ = take store
+  before = contents()
+
+  names = io.list_names("db")
+  name = names[Int(file_choice) % names.size]
+  var damaged = io.read("db/{name}")
+  at = Int(position) % damaged.size
+  if is_cut { damaged.truncate(at) } else { damaged[at] ^= 0x10 }
+  io.save("db/{name}", damaged)
+
+  after = contents() catch files.Problem(problem) {
+    expect problem == :damaged(name)
+    return
+  }
+
+  expect after == before and name.ends_with(".table") and not is_cut
+}

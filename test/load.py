@@ -1,0 +1,94 @@
+#!/usr/bin/env python3
+"""Loads the built program at a realistic size, and compares it with a plain dictionary."""
+import os
+import random
+import re
+import subprocess
+
+PROGRAM = os.environ["PROGRAM"]
+DEFAULT_CAP = 262_144
+
+
+def paced(*arguments, lines=(), exit_code=0):
+    text = "".join(line + "\n" for line in lines)
+    result = subprocess.run([PROGRAM, *arguments], input=text, capture_output=True, text=True)
+    assert result.returncode == exit_code, (arguments, result.returncode, result.stderr)
+    return result.stdout.splitlines()
+
+
+def random_requests(count, key_count):
+    rng = random.Random(1)
+    for number in range(count):
+        key = f"key{rng.randrange(key_count):07}"
+        verb = rng.choices(["put", "delete", "get"], [8, 1, 1])[0]
+        yield f"put {key} {number:.<{rng.randrange(200)}}" if verb == "put" else f"{verb} {key}"
+
+
+def check_batch(store, requests, exit_code=0):
+    """Checks every answer and the final contents, and returns the work of each write."""
+    model, works = {}, []
+    answers = paced("batch", store, lines=requests, exit_code=exit_code)
+    assert len(answers) == len(requests)
+    for request, answer in zip(requests, answers):
+        verb, key, *value = request.split(" ", 2)
+        if verb == "get":
+            assert answer == (f"found {model[key]}" if key in model else "missing"), request
+            continue
+
+        works.append(int(re.search(r"work (\d+)", answer)[1]))
+        if answer.startswith("ok") and verb == "put":
+            model[key] = value[0]
+        elif answer.startswith("ok"):
+            model.pop(key, None)
+
+    assert paced("scan", store) == [f"{key} {value}" for key, value in sorted(model.items())]
+    assert [int(row.split()[3]) for row in paced("report", store)[-len(works):]] == works
+    return works
+
+
+def steady_load_is_paced_evenly():
+    paced("init", "steady")
+    works = check_batch("steady", list(random_requests(300_000, 200_000)))
+    assert max(works) < DEFAULT_CAP / 40, max(works)
+
+
+def overload_is_refused_and_stays_under_the_cap():
+    paced("init", "overloaded", "--cap", "400", "--buffer", "65536")
+    works = check_batch("overloaded", list(random_requests(60_000, 200_000)), exit_code=3)
+    assert max(works) <= 400
+
+
+def the_largest_writes_get_through():
+    paced("init", "large")
+    size = DEFAULT_CAP - 12
+    requests = [f"put {n * 7 % 40:03} {'v' * (size - 3)}" for n in range(60)]
+    requests += [f"put {n:03}{'k' * (size - 3)} " for n in range(60)]
+    assert max(check_batch("large", requests, exit_code=3)) == DEFAULT_CAP
+    assert paced("batch", "large", lines=[f"put k {'v' * size}"], exit_code=2) == [
+        f"refused: over {DEFAULT_CAP} bytes (quota 0, work 0)"
+    ]
+
+
+def a_kill_loses_no_answered_write():
+    paced("init", "killed", "--buffer", "65536")
+    pairs = [f"{n * 7919 % 100_000:05} {n:.<50}" for n in range(100_000)]
+    saved = 0
+    for answers_wanted in [1, 5_000, 12_000, 20_000]:
+        with open("input", "w") as file:
+            file.writelines(f"put {pair}\n" for pair in pairs[saved:])
+        with open("input") as file:
+            process = subprocess.Popen([PROGRAM, "batch", "killed"], stdin=file, stdout=subprocess.PIPE)
+        answers = [process.stdout.readline() for _ in range(answers_wanted)]
+        process.kill()
+        answers += process.communicate()[0].splitlines()
+
+        found = paced("scan", "killed")
+        assert len(found) >= saved + len(answers)
+        assert found == sorted(pairs[: len(found)])
+        saved = len(found)
+
+
+steady_load_is_paced_evenly()
+overload_is_refused_and_stays_under_the_cap()
+the_largest_writes_get_through()
+a_kill_loses_no_answered_write()

@@ -1,6 +1,5 @@
 // Serves requests from standard input, with one line of output for each. The requests that arrive
 // together share a commit, and none of them is answered before it.
-must only panic explicitly
 
 import io
 import streams

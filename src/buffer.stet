@@ -1,5 +1,4 @@
 // The newest writes: a log on disk, and the same entries sorted in memory.
-must only panic explicitly
 
 import bytes { Bytes }
 import sorted { SortedMap }
@@ -10,9 +9,9 @@ import ./reader { Reader }
 pub type Buffer {
   log_number: Size,
   pub readonly logged_bytes: Size = 0,
-  pub readonly size: Int = 0,  // leaves out entries that were overwritten or merged away
+  pub readonly size: Size = 0,  // leaves out entries that were overwritten or merged away
   entries: SortedMap<List<u8>, Entry> = SortedMap(),
-}
+} where size <= logged_bytes
 
 // `restore` rebuilds the rest from the log.
 pub Buffer is Bytes {
@@ -65,7 +64,7 @@ pub fn Buffer.pop_first(edit self) -> Entry {
 
 // A copy of the entries from `key` on, for a scan to consume.
 pub fn Buffer.starting_at(self, key: List<u8>) -> Buffer {
-  var rest = Buffer { log_number: @log_number }
+  var rest = Buffer { log_number: @log_number, logged_bytes: @logged_bytes }
   for kept in @entries.iter().at_least(key) { rest.remember(kept.value) }
   rest
 }

@@ -1,5 +1,4 @@
 // The settings that a store is created with.
-must only panic explicitly
 
 import cli
 import ./entry

@@ -2,7 +2,6 @@
 // how much of each, belong to the store. Appends wait in memory until `commit`, which makes them
 // durable and then replaces the manifest. So a crash leaves the store at a commit, and a bad
 // checksum is always damage, never a torn write.
-must only panic explicitly
 
 import bytes { Bytes }
 import crc

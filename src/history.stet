@@ -1,6 +1,5 @@
 // The record of what every write was charged. It has no keys or values. Each entry of its file
 // holds a batch of charges.
-must only panic explicitly
 
 import bytes { Bytes }
 import ./charge { Charge }

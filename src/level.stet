@@ -2,7 +2,6 @@
 //
 // A merge goes through the keys in order, a slice at a time. Up to its boundary, the keys are in
 // its output. Past the boundary, they're still in its source and in the level's old run.
-must only panic explicitly
 
 import bytes { Bytes }
 import ./entry { Entry }
@@ -118,6 +117,8 @@ pub fn Level.merge_slice(edit self, edit disk: Files, goal: Int, limit: Size, ho
   edit merge = @merge else return 0
   var work: Size = 0
   while work < goal {
+    invariant work <= limit and merge.source.size() + @run.size + work == old @debt()
+
     merge.source.load_first(disk)
     @run.load_first(disk)
     next = next_step(merge.source.first(), @run.first()) else break

@@ -1,5 +1,4 @@
 // The command that drives the store.
-must only panic explicitly
 
 import cli
 import io

@@ -1,6 +1,5 @@
 // A run is a sequence of entries with distinct keys in ascending order, split over table files. A
 // merge takes entries from the front of its inputs, and adds them to the back of its output.
-must only panic explicitly
 
 import bytes { Bytes }
 import ./entry { Entry }
@@ -28,7 +27,7 @@ pub Table is Bytes {
   skip indexed_to
 }
 
-pub type Run { tables: Deque<Table> = Deque(), pub readonly size: Int = 0, front: Front? = none }
+pub type Run { tables: Deque<Table> = Deque(), pub readonly size: Size = 0, front: Front? = none }
 
 pub Run is Bytes { skip front }
 

@@ -1,5 +1,4 @@
 // Reads several sources as one, giving the newest entry of each key, in order.
-must only panic explicitly
 
 import ./entry { Entry }
 import ./files { Files }

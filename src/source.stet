@@ -1,5 +1,4 @@
 // What a merge or a scan drains: a buffer or a run that no longer takes new entries.
-must only panic explicitly
 
 import ./buffer { Buffer }
 import ./entry { Entry }
@@ -8,7 +7,7 @@ import ./run { Run }
 
 pub type Source = buffer(Buffer) | run(Run)
 
-pub fn Source.size(self) -> Int {
+pub fn Source.size(self) -> Size {
   match self {
     :buffer(buffer) => buffer.size
     :run(run) => run.size

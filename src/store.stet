@@ -1,6 +1,5 @@
 // The storage engine. Keys and values are any bytes. A write can be read at once, and is durable
 // after the next `commit`, along with the merge slices that it paid for.
-must only panic explicitly
 
 import bytes { Bytes }
 import ./charge { Charge }

@@ -1,6 +1,5 @@
 // The write buffer and the levels below it. Each write pays for some merging, and is then logged if
 // there's room for it.
-must only panic explicitly
 
 import bytes { Bytes }
 import ./buffer { Buffer }
@@ -84,6 +83,12 @@ pub fn Tree.boundary(self, number: Int) -> List<u8>? {
 // A write that's refused for lack of room has still done its work, so trying it again will get it
 // in. If this fails, the tree is left partway through a slice, and mustn't be used again.
 pub fn Tree.write(edit self, edit disk: Files, take written: Entry) -> Charge {
+  claim if succeeds { result.work() <= @config.cap and result.quota <= @config.cap }
+  claim if succeeds { (result.refusal is none) == (Buffer.log called) }
+  claim before Buffer.log(_, _, logged) {
+    last pacing.overfilled_by(write_size: logged.size()) returned none
+  }
+
   size = written.size()
   if size > @config.max_write_size() { return Charge { size, refusal: :too_large } }
 
@@ -100,9 +105,15 @@ pub fn Tree.write(edit self, edit disk: Files, take written: Entry) -> Charge {
 
 // Meets each level's goal in turn, and stops at the first that the cap cuts short.
 fn Tree.pay(edit self, edit disk: Files, size: Size) -> Charge {
+  claim @config == old @config
+  claim if succeeds { result.work() <= @config.cap and result.quota <= @config.cap }
+  claim if succeeds { result.refusal is none }
+
   gauges = @gauges()
   var portions = List<Portion>(), left: Size = @config.cap
   for number in pacing.by_urgency(gauges) {
+    invariant portions.sum(portion => portion.work) + left == @config.cap
+
     gauge = gauges[number]
     if gauge.debt == 0 { continue }
 

@@ -56,6 +56,7 @@ pub fn Buffer.first(self) -> read Entry? {
 
 pub fn Buffer.pop_first(edit self) -> Entry {
   claim @size == old @size - result.size()
+  claim (old self).first() == result
 
   popped = @entries.pop_first() else panic("the buffer is empty")
   @size -= popped.value.size()

@@ -56,17 +56,22 @@ pub fn Level.restore(edit self, disk: Files) {
 
 pub fn Level.begin_merge(edit self, take source: Source, starting_size: Amount) {
   require @merge is none
+  claim @awaited() == (old source).size() and @size() == old @size()
 
   @merge = Merge { source, output: Run(), starting_size }
 }
 
 pub fn Level.set_prepaid(edit self, prepaid: Amount) {
+  claim @awaited() == old @awaited() and @size() == old @size() and @debt() == old @debt()
+
   if edit @merge is some(merge) { merge.prepaid = prepaid }
 }
 
 // Gives up all that has arrived, as the source of a merge into the next level. A merge into this
 // level needn't finish first: both sides of its boundary go, and it carries on into an empty level.
 pub fn Level.hand_over(edit self) -> Run {
+  claim result.size == old @size() and @size() == 0 and @awaited() == old @awaited()
+
   var arrived = Run()
   if edit @merge is some(merge) { arrived = replace(edit merge.output, Run()) }
   arrived.append(replace(edit @run, Run()))
@@ -113,11 +118,15 @@ fn next_step(newer: read Entry?, older: read Entry?) -> NextStep? {
 pub fn Level.merge_slice(edit self, edit disk: Files, goal: Int, limit: Size, how: Output) -> Size {
   claim if succeeds { result <= limit }
   claim if succeeds { @debt() == old @debt() - result }
+  claim if succeeds { @awaited() <= old @awaited() }
+  claim if succeeds { @awaited() + @size() <= old @awaited() + old @size() }
 
   edit merge = @merge else return 0
   var work: Size = 0
   while work < goal {
     invariant work <= limit and merge.source.size() + @run.size + work == old @debt()
+    invariant merge.source.size() <= old @awaited()
+    invariant merge.source.size() + @run.size + merge.output.size <= old @awaited() + old @size()
 
     merge.source.load_first(disk)
     @run.load_first(disk)
@@ -125,6 +134,7 @@ pub fn Level.merge_slice(edit self, edit disk: Files, goal: Int, limit: Size, ho
     if next.work > limit - work { break }
 
     taken = if next.step is :move_new { merge.source.pop_first(disk) } else { @run.pop_first(disk) }
+    prove taken.size() == next.work
     work += taken.size()
     if next.step is not :drop_old { merge.emit(edit disk, taken, how) }
   }
@@ -140,6 +150,9 @@ fn Level.end_merge_if_done(edit self) {
 }
 
 fn Merge.emit(edit self, edit disk: Files, take merged: Entry, how: Output) {
+  claim @source.size() == old @source.size()
+  claim @output.size <= old @output.size + (old merged).size()
+
   @boundary = copy merged.key
   if merged.value is not none or how.keeps_deletions {
     @output.push(edit disk, merged, how.table_size)

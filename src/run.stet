@@ -90,6 +90,7 @@ pub fn Run.first(self) -> read Entry? {
 // Loads the next entry too.
 pub fn Run.pop_first(edit self, disk: Files) -> Entry {
   claim if succeeds { @size == old @size - result.size() }
+  claim if succeeds { (old self).first() == result }
 
   Front { first, rest: reader } = @front.take() else panic("the first entry hasn't been loaded")
   var rest = reader

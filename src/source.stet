@@ -51,6 +51,7 @@ pub fn Source.first(self) -> read Entry? {
 
 pub fn Source.pop_first(edit self, disk: Files) -> Entry {
   claim if succeeds { @size() == old @size() - result.size() }
+  claim if succeeds { (old self).first() == result }
 
   match edit self {
     :buffer(buffer) => buffer.pop_first()

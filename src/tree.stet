@@ -1,6 +1,8 @@
 // The write buffer and the levels below it. Each write pays for some merging, and is then logged if
 // there's room for it.
 
+part tree_specs
+
 import bytes { Bytes }
 import ./buffer { Buffer }
 import ./charge { Charge, Portion }
@@ -18,6 +20,8 @@ pub type Tree { pub readonly config: Config, buffer: Buffer, levels: List<Level>
 pub Tree is Bytes
 
 pub fn Tree.new(edit disk: Files, config: Config) -> Tree {
+  claim result.has_room_for(0)
+
   Tree { config, buffer: Buffer(edit disk) }
 }
 
@@ -46,30 +50,36 @@ pub fn Tree.scan(self, disk: Files, from: List<u8>, take before: List<u8>?) -> S
   Scan(sources, before)
 }
 
-fn amount(bytes: Int) -> Amount {
-  Amount.of(bytes) else panic("a count of bytes is out of range")
-}
-
 // One gauge for each level, from level 0 down.
 pub fn Tree.gauges(self) -> List<Gauge> {
+  claim result.size == @levels.size + 1
+  claim every n, gauge in result {
+    gauge.load == @load(n) and gauge.capacity == capacity(@config, n)
+  }
+
   var gauges = List<Gauge>()
-  var capacity: Amount = @config.buffer, load: Amount = 0, arrived = amount(@buffer.logged_bytes)
-  for below in @levels {
-    awaited = amount(below.awaited())
-    size = amount(arrived + awaited)
-    load = amount(load + size)
-    var gauge = Gauge { capacity, size, load, debt: amount(below.debt()) }
+  var limit: Amount = @config.buffer, above = 0, arrived: Int = @buffer.logged_bytes
+  for number, below in @levels {
+    invariant gauges.size == number and limit == capacity(@config, number)
+    invariant above + arrived == @buffer.logged_bytes + held_by_first(@levels, number)
+    invariant every n, gauge in gauges {
+      gauge.load == @load(n) and gauge.capacity == capacity(@config, n)
+    }
+
+    size = arrived + below.awaited()
+    var gauge = Gauge { capacity: limit, size, load: above + size, debt: below.debt() }
     if below.merge is some(merge) {
-      gauge.drained = amount(merge.starting_size - awaited)
+      gauge.drained = merge.starting_size - below.awaited()
       gauge.prepaid = merge.prepaid
     }
 
     gauges.push(gauge)
-    capacity = amount(capacity.checked_mul(@config.growth) else panic("a level is too large"))
-    arrived = amount(below.size())
+    limit *= @config.growth
+    above += size
+    arrived = below.size()
   }
 
-  gauges.push(Gauge { capacity, size: arrived, load: amount(load + arrived) })
+  gauges.push(Gauge { capacity: limit, size: arrived, load: above + arrived })
   gauges
 }
 
@@ -84,6 +94,11 @@ pub fn Tree.boundary(self, number: Int) -> List<u8>? {
 // in. If this fails, the tree is left partway through a slice, and mustn't be used again.
 pub fn Tree.write(edit self, edit disk: Files, take written: Entry) -> Charge {
   claim if succeeds { result.work() <= @config.cap and result.quota <= @config.cap }
+  claim if succeeds and (old self).has_room_for(0) { @has_room_for(0) }
+  claim if succeeds and (old written).size() <= @config.max_write_size() {
+    if (old self).has_room_for((old written).size()) { result.refusal is none }
+  }
+
   claim if succeeds { (result.refusal is none) == (Buffer.log called) }
   claim before Buffer.log(_, _, logged) {
     last pacing.overfilled_by(write_size: logged.size()) returned none
@@ -92,7 +107,9 @@ pub fn Tree.write(edit self, edit disk: Files, take written: Entry) -> Charge {
   size = written.size()
   if size > @config.max_write_size() { return Charge { size, refusal: :too_large } }
 
-  var charge = @pay(edit disk, size)
+  gauges = @gauges()
+  quota = pacing.quota(gauges, size, @config.cap)
+  var charge = Charge { size, quota, portions: @pay(edit disk, gauges, size) }
   if pacing.overfilled_by(@gauges(), size) is some(level) {
     charge.refusal = :full(level)
   } else {
@@ -104,46 +121,85 @@ pub fn Tree.write(edit self, edit disk: Files, take written: Entry) -> Charge {
 }
 
 // Meets each level's goal in turn, and stops at the first that the cap cuts short.
-fn Tree.pay(edit self, edit disk: Files, size: Size) -> Charge {
-  claim @config == old @config
-  claim if succeeds { result.work() <= @config.cap and result.quota <= @config.cap }
-  claim if succeeds { result.refusal is none }
+fn Tree.pay(edit self, edit disk: Files, gauges: [Gauge], size: Size) -> List<Portion> {
+  claim if succeeds { result.sum(portion => portion.work) <= @config.cap }
+  claim if succeeds {
+    result.sum(portion => portion.work) == (old self).debt() - @debt()
+  }
 
-  gauges = @gauges()
+  claim if succeeds { @is_no_fuller_than(old self) }
+  claim if succeeds { is_most_urgent_first(result, gauges, size) }
+
   var portions = List<Portion>(), left: Size = @config.cap
-  for number in pacing.by_urgency(gauges) {
+  order = pacing.by_urgency(gauges)
+  for position, number in order {
     invariant portions.sum(portion => portion.work) + left == @config.cap
+    invariant portions.sum(portion => portion.work) == (old self).debt() - @debt()
+    invariant @is_no_fuller_than(old self)
+    invariant is_most_urgent_first(portions, gauges, size)
+    invariant every done in order[..position] { meets_goal(portions, gauges, size, done) }
 
     gauge = gauges[number]
     if gauge.debt == 0 { continue }
 
-    goal = gauge.goal(size)
-    how = Output { table_size: @config.table_size(), keeps_deletions: number + 1 < @levels.size }
-    edit below = @levels.get(number) else panic("a level with debt has one below it")
-    work = below.merge_slice(edit disk, goal, left, how)
-    below.set_prepaid(amount(gauge.prepaid_after(size, work)))
+    work = @drain(edit disk, number, gauge, size, left)
     left -= work
     if work > 0 { portions.push(Portion { level: number, work }) }
-    if work < goal { break }
+    if work < gauge.goal(size) { break }
   }
 
-  Charge { size, quota: pacing.quota(gauges, size, @config.cap), portions }
+  portions
+}
+
+// Does a write's slice of the merge that's draining one level, and returns the work.
+fn Tree.drain(
+  edit self,
+  edit disk: Files,
+  number: Size,
+  gauge: Gauge,
+  write_size: Size,
+  limit: Size,
+) -> Size {
+  claim if succeeds { result <= limit and result == (old self).debt() - @debt() }
+  claim if succeeds { @is_no_fuller_than(old self) }
+
+  how = Output { table_size: @config.table_size(), keeps_deletions: number + 1 < @levels.size }
+  work = @levels[number].merge_slice(edit disk, gauge.goal(write_size), limit, how)
+  @levels[number].set_prepaid(gauge.prepaid_after(write_size, work))
+  prove every n in 0..=@levels.size { @load(n) <= (old self).load(n) } by {
+    total_after_change(old @levels, @levels, number, n)
+  }
+
+  work
 }
 
 // Beginning a merge rewrites nothing. The deepest goes first, so that the one above it finds an
 // empty level to merge into.
 fn Tree.begin_merges(edit self, edit disk: Files) {
+  claim Level.merge_slice never called
+  claim if (old self).has_room_for(0) { @has_room_for(0) }
+
   loop {
+    invariant if (old self).has_room_for(0) { @has_room_for(0) }
+
     gauges = @gauges()
     number = gauges.find_last_where(gauge => gauge.needs_merge()) else return
-    source: Source = if edit @levels.get(number - 1) is some(level) {
-      :run(level.hand_over())
-    } else {
-      :buffer(replace(edit @buffer, Buffer(edit disk)))
-    }
+    @begin_merge(edit disk, number, gauges[number].size)
+  }
+}
 
-    if number == @levels.size { @levels.push(Level()) }
-    edit below = @levels.get(number) else panic("there's a gauge for each level")
-    below.begin_merge(source, gauges[number].size)
+fn Tree.begin_merge(edit self, edit disk: Files, number: Size, starting_size: Amount) {
+  claim if (old self).has_room_for(0) { @has_room_for(0) }
+
+  source: Source = if number == 0 {
+    :buffer(replace(edit @buffer, Buffer(edit disk)))
+  } else {
+    :run(@levels[number - 1].hand_over())
+  }
+
+  if number == @levels.size { @levels.push(Level()) }
+  @levels[number].begin_merge(source, starting_size)
+  prove every n in 0..=@levels.size { @load(n) <= (old self).load(n) } by {
+    total_after_change(old @levels, @levels, number, n)
   }
 }

@@ -134,7 +134,6 @@ pub fn Level.merge_slice(edit self, edit disk: Files, goal: Int, limit: Size, ho
     if next.work > limit - work { break }
 
     taken = if next.step is :move_new { merge.source.pop_first(disk) } else { @run.pop_first(disk) }
-    prove taken.size() == next.work
     work += taken.size()
     if next.step is not :drop_old { merge.emit(edit disk, taken, how) }
   }

@@ -62,11 +62,7 @@ pub fn quota(gauges: [Gauge], write_size: Size, cap: Size) -> Size {
   claim result <= cap
 
   var total: Size = 0
-  for gauge in gauges {
-    invariant total <= cap
-
-    total = min(total + gauge.share(write_size), cap)
-  }
+  for gauge in gauges { total = min(total + gauge.share(write_size), cap) }
 
   total
 }

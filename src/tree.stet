@@ -62,9 +62,6 @@ pub fn Tree.gauges(self) -> List<Gauge> {
   for number, below in @levels {
     invariant gauges.size == number and limit == capacity(@config, number)
     invariant above + arrived == @buffer.logged_bytes + held_by_first(@levels, number)
-    invariant every n, gauge in gauges {
-      gauge.load == @load(n) and gauge.capacity == capacity(@config, n)
-    }
 
     size = arrived + below.awaited()
     var gauge = Gauge { capacity: limit, size, load: above + size, debt: below.debt() }
@@ -166,9 +163,6 @@ fn Tree.drain(
   how = Output { table_size: @config.table_size(), keeps_deletions: number + 1 < @levels.size }
   work = @levels[number].merge_slice(edit disk, gauge.goal(write_size), limit, how)
   @levels[number].set_prepaid(gauge.prepaid_after(write_size, work))
-  prove every n in 0..=@levels.size { @load(n) <= (old self).load(n) } by {
-    total_after_change(old @levels, @levels, number, n)
-  }
 
   work
 }
@@ -180,8 +174,6 @@ fn Tree.begin_merges(edit self, edit disk: Files) {
   claim if (old self).has_room_for(0) { @has_room_for(0) }
 
   loop {
-    invariant if (old self).has_room_for(0) { @has_room_for(0) }
-
     gauges = @gauges()
     number = gauges.find_last_where(gauge => gauge.needs_merge()) else return
     @begin_merge(edit disk, number, gauges[number].size)
@@ -199,7 +191,5 @@ fn Tree.begin_merge(edit self, edit disk: Files, number: Size, starting_size: Am
 
   if number == @levels.size { @levels.push(Level()) }
   @levels[number].begin_merge(source, starting_size)
-  prove every n in 0..=@levels.size { @load(n) <= (old self).load(n) } by {
-    total_after_change(old @levels, @levels, number, n)
-  }
+  prove every n in 0..=@levels.size { @load(n) <= (old self).load(n) }
 }

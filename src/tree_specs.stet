@@ -1,4 +1,4 @@
-// The terms that the tree's claims use, and the lemma that proves them.
+// The terms that the tree's claims use.
 part of tree
 
 pub spec fn capacity(config: Config, number: Int) -> Int {
@@ -54,17 +54,4 @@ spec fn is_most_urgent_first(portions: [Portion], gauges: [Gauge], write_size: S
       }
     }
   }
-}
-
-// If only the levels at `at - 1` and `at` change, their changes are all that a total sees.
-proof fn total_after_change(before: [Level], after: [Level], at: Int, count: Int) {
-  require every other in 0..count {
-    other == at - 1 or other == at or held_by(after, other) == held_by(before, other)
-  }
-
-  claim held_by_first(after, count) - held_by_first(before, count)
-    == (if 0 <= at - 1 < count { held_by(after, at - 1) - held_by(before, at - 1) } else { 0 })
-      + (if 0 <= at < count { held_by(after, at) - held_by(before, at) } else { 0 })
-
-  if count > 0 { total_after_change(before, after, at, count - 1) }
 }

@@ -1,4 +1,4 @@
-// An entry is one write, and is the unit that every file of the store is made of. It's stored as a
+// An entry is one write, and is the unit that logs and tables are made of. It's stored as a
 // header of three little-endian 32-bit numbers, followed by the key and the value:
 //
 //     checksum of the rest | size of the key | size of the value plus 1, or 0 for a deletion

@@ -91,6 +91,15 @@ pub fn Tree.boundary(self, number: Int) -> List<u8>? {
 // in. If this fails, the tree is left partway through a slice, and mustn't be used again.
 pub fn Tree.write(edit self, edit disk: Files, take written: Entry) -> Charge {
   claim if succeeds { result.work() <= @config.cap and result.quota <= @config.cap }
+  claim Tree.pay.calls.size <= 1
+  claim if succeeds {
+    every Tree.pay returned portions { result.portions == portions }
+  }
+
+  claim if succeeds {
+    is_most_urgent_first(result.portions, (old self).gauges(), (old written).size())
+  }
+
   claim if succeeds and (old self).has_room_for(0) { @has_room_for(0) }
   claim if succeeds and (old written).size() <= @config.max_write_size() {
     if (old self).has_room_for((old written).size()) { result.refusal is none }

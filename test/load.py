@@ -77,7 +77,8 @@ def a_kill_loses_no_answered_write():
         with open("input", "w") as file:
             file.writelines(f"put {pair}\n" for pair in pairs[saved:])
         with open("input") as file:
-            process = subprocess.Popen([PROGRAM, "batch", "killed"], stdin=file, stdout=subprocess.PIPE)
+            command = [PROGRAM, "batch", "killed"]
+            process = subprocess.Popen(command, stdin=file, stdout=subprocess.PIPE)
         answers = [process.stdout.readline() for _ in range(answers_wanted)]
         process.kill()
         answers += process.communicate()[0].splitlines()

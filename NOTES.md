@@ -16,3 +16,23 @@
 6. An acknowledged write survives a crash, and a half-finished merge resumes from its boundary.
 7. Each write pays its fair share, so a steady load never builds up a stall, and a refused write
    gets in if it's tried again often enough.
+
+## Other rules
+- The settings are fixed when a store is created. By default the cap is 256 KiB, the buffer is 1 MiB
+  and the growth is 4.
+- A write can't be larger than the cap, or than a quarter of the buffer. One that is does no merge
+  work, and is listed among the refusals.
+- Only writes do merge work. Reads don't, and an idle store keeps its debt.
+- If two levels have the same headroom, the upper one goes first. If a write would overfill several
+  levels, its refusal names the uppermost.
+- Overwritten entries count against level 0 until its merge begins, since they're still in its log.
+- A deletion is a write, whether or not the key exists. Its space comes back as merges pass over it.
+- In the command, a key is one word and a value is one line, which may be empty. Keys sort by bytes.
+- In a batch, `get` answers `found VALUE` or `missing`. A batch skips empty lines, carries on after
+  a refusal, and stops at a line that isn't a request, keeping what came before it. Its exit code
+  is 2 if any line or write was bad, and otherwise 3 if any write was refused.
+- Any number of commands may read a store at once, but one that writes has it alone, and a batch
+  has it until its input ends. A command gives up after waiting 10 seconds for its turn.
+- `init` needs a folder that's new, or empty but for hidden files.
+- A write that ends with exit code 4 may or may not have been saved, but never in part.
+- Damage is reported with the file's name when it's read, and is never skipped or repaired.

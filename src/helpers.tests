@@ -11,3 +11,18 @@ pub fn random_write(edit rng: random.Rng, key_count: Int) -> Entry {
   if rng.below(5) == 0 { return deletion(key) }
   Entry { key: copy key.bytes, value: List.filled(rng.below(18), u8(rng.below(256))) }
 }
+
+// Keys of up to 21 bytes, which often differ only at their ends, or in how many zeros they end
+// with.
+pub fn varied_key(edit rng: random.Rng) -> List<u8> {
+  var key = List.filled([0, 6, 14, 18][rng.below(4)], u8('k'))
+  for _ in 0..rng.below(4) { key.push([u8(0), 'k', 255][rng.below(3)]) }
+  key
+}
+
+pub fn varied_write(edit rng: random.Rng) -> Entry {
+  key = varied_key(edit rng)
+  if rng.below(5) == 0 { return Entry { key, value: none } }
+  size = rng.below(if rng.below(10) == 0 { 280 } else { 30 })
+  Entry { key, value: List.filled(size, u8(rng.below(256))) }
+}

@@ -1,7 +1,8 @@
 import io
 import random
 import system { FakeDisk }
-import ./helpers { put, random_write }
+import ./helpers { put, random_write, varied_write }
+import ./model { Model }
 
 with Fs, Disk, FileInfo, FileControl = FakeDisk.new()
 
@@ -115,4 +116,64 @@ test "a damaged file is named, unless the damage is to bytes that were merged aw
   }
 
   expect after == before and name.ends_with(".table") and not is_cut
+}
+
+fn expect_matches(edit store: Store, plain: Model) {
+  expect store.gauges() == plain.gauges()
+  for level in 0..plain.gauges().size { expect store.boundary(level) == plain.boundary(level) }
+  for key, value in plain.values { expect store.get(key) == value }
+
+  var pairs = List<(List<u8>, List<u8>)>(), charges = List<Charge>()
+  store.scan([], none, (key, value) => pairs.push((key, value)))
+  store.each_charge(charge => charges.push(charge))
+  expect pairs == plain.values.filter_map((key, value) => (copy key, copy try value)).sorted()
+  expect charges == plain.charges
+}
+
+test "every charge, gauge and boundary is the plain model's" (seed: u16) {
+  var rng = random.new(seed)
+  config = Config {
+    cap: [64, 300, 5000][rng.below(3)],
+    buffer: [256, 1200][rng.below(2)],
+    growth: 2 + rng.below(3),
+  }
+
+  create("db", config)
+  var plain = Model(config)
+  for _ in 0..3 {
+    var store = open("db", :writing)
+    for _ in 0..100 {
+      written = varied_write(edit rng)
+      expect store.write(written) == plain.write(written)
+      if rng.below(40) == 0 { expect_matches(edit store, plain) }
+    }
+
+    store.commit()
+    expect_matches(edit store, plain)
+  }
+}
+
+// The first release wrote these files, by `paced init` and then a batch of the same writes.
+const first_release = embed "first_release/"
+
+fn early_write(n: Int) -> Entry {
+  key = (n * 37 % 101).zero_pad(3)
+  if n % 7 == 0 { helpers.deletion(key) } else { put(key, "value-{n}") }
+}
+
+test "a store that the first release wrote carries on from where it was" {
+  for (name, saved) in first_release { Fs.files["db/{name}"] = saved }
+  var plain = Model(Config { cap: 80, buffer: 512, growth: 2 })
+  for n in 0..150 { _ = plain.write(early_write(n)) }
+
+  var store = open("db", :writing)
+  expect_matches(edit store, plain)
+  for n in 150..each(151, 300) {
+    expect store.write(early_write(n)) == plain.write(early_write(n))
+  }
+
+  store.commit()
+  _ = take store
+  var reopened = open("db", :reading)
+  expect_matches(edit reopened, plain)
 }

@@ -1,0 +1,146 @@
+// The plainest store that follows README.md: lists in memory, with every number worked out afresh
+// for each write. The real one has to charge, refuse and answer exactly as this one does.
+
+import ./charge { Charge, Portion }
+import ./config { Config }
+import ./entry { Entry }
+import ./pacing { Gauge }
+
+data Merge {
+  source: List<Entry>,
+  output: List<Entry> = [],
+  boundary: List<u8>? = none,
+  starting_size: Int,
+  prepaid: Int = 0,
+}
+
+data Level { run: List<Entry> = [], merge: Merge? = none }
+
+pub type Model {
+  config: Config,
+  log: List<Entry> = [],
+  levels: List<Level> = [],
+  pub readonly values: Map<List<u8>, List<u8>?> = Map(),
+  pub readonly charges: List<Charge> = [],
+}
+
+pub fn Model.new(config: Config) -> Model { Model { config } }
+
+fn size_of(entries: [Entry]) -> Int { entries.sum(held => held.size()) }
+
+pub fn Model.gauges(self) -> List<Gauge> {
+  var gauges = List<Gauge>(), above = 0, arrived = size_of(@log)
+  for number in 0..=@levels.size {
+    capacity = Int(@config.buffer) * Int(@config.growth).pow(number)
+    var gauge = Gauge { capacity, size: arrived, load: 0 }
+    if @levels.get(number) is some(below) {
+      arrived = size_of(below.run)
+      if below.merge is some(merge) {
+        gauge.size += size_of(merge.source)
+        gauge.debt = size_of(merge.source) + size_of(below.run)
+        gauge.drained = merge.starting_size - size_of(merge.source)
+        gauge.prepaid = merge.prepaid
+        arrived += size_of(merge.output)
+      }
+    }
+
+    above += gauge.size
+    gauge.load = above
+    gauges.push(gauge)
+  }
+
+  gauges
+}
+
+pub fn Model.boundary(self, number: Int) -> List<u8>? {
+  below = try @levels.get(number)
+  merge = try below.merge
+  merge.boundary
+}
+
+fn share(gauge: Gauge, size: Int) -> Int {
+  runway = gauge.capacity - gauge.load - gauge.drained
+  uncharged = gauge.debt + gauge.prepaid
+  if size >= runway { uncharged } else { (uncharged * size).ceil_div(runway) }
+}
+
+pub fn Model.write(edit self, written: Entry) -> Charge {
+  var charge = Charge { size: written.size() }
+  if charge.size > min(@config.cap, @config.buffer / 4) {
+    charge.refusal = :too_large
+  } else {
+    @pay(edit charge)
+    if @gauges().find_where(gauge => gauge.load + charge.size > gauge.capacity) is some(level) {
+      charge.refusal = :full(level)
+    } else {
+      @log.push(written)
+      @values[written.key] = written.value
+    }
+
+    while @gauges().find_last_where(gauge => is_due(gauge)) is some(number) { @begin_merge(number) }
+  }
+
+  @charges.push(charge)
+  charge
+}
+
+fn is_due(gauge: Gauge) -> Bool {
+  gauge.debt == 0 and gauge.size > 0 and gauge.size >= gauge.capacity - gauge.load
+}
+
+fn Model.pay(edit self, edit charge: Charge) {
+  gauges = @gauges()
+  charge.quota = min(gauges.sum(gauge => share(gauge, charge.size)), @config.cap)
+  order =
+    List.filled_by(gauges.size, n => Int(n)).sorted_by(n => gauges[n].capacity - gauges[n].load)
+  for number in order {
+    if gauges[number].debt == 0 { continue }
+    goal = share(gauges[number], charge.size) - gauges[number].prepaid
+    is_last = number + 1 == @levels.size
+    work = @levels[number].merge_slice(goal, @config.cap - charge.work(), is_last)
+    if work > 0 { charge.portions.push(Portion { level: number, work }) }
+    if work < goal { break }
+  }
+}
+
+fn Level.merge_slice(edit self, goal: Int, limit: Int, is_last: Bool) -> Int {
+  edit merge = @merge else panic("the level above has a debt")
+  var work = 0
+  while work < goal {
+    is_old = @run.size > 0 and (merge.source.is_empty() or @run[0].key <= merge.source[0].key)
+    edit input = if is_old { @run } else { merge.source }
+    if work + input[0].size() > limit { break }
+    taken = input.remove(0)
+    work += taken.size()
+    if is_old and merge.source.size > 0 and merge.source[0].key == taken.key { continue }
+    merge.boundary = copy taken.key
+    if taken.value is not none or not is_last { merge.output.push(taken) }
+  }
+
+  merge.prepaid = max(work - goal, 0)
+  @end_merge_if_done()
+  work
+}
+
+fn Level.end_merge_if_done(edit self) {
+  if @merge is some(merge) and merge.source.is_empty() and @run.is_empty() {
+    self = Level { run: merge.output }
+  }
+}
+
+fn Model.begin_merge(edit self, number: Int) {
+  starting_size = @gauges()[number].size
+  var source = List<Entry>()
+  if number == 0 {
+    source = Map.of(@log.take(), held => (copy held.key, copy held)).values()
+    source.sort_by(held => held.key[..])
+  } else {
+    edit upper = @levels[number - 1]
+    if edit upper.merge is some(merge) { source = merge.output.take() }
+    source.append(upper.run.take())
+    upper.end_merge_if_done()
+  }
+
+  if number == @levels.size { @levels.push(Level {}) }
+  @levels[number].merge = Merge { source, starting_size }
+}

@@ -55,7 +55,7 @@ fn Session.serve(edit self, take asked: Request) {
       @has_writes = true
       if charge.refusal is some(:full(_)) { @outcome.has_full = true }
       if charge.refusal is some(:too_large) { @outcome.has_too_large = true }
-      @answers.extend("{report.answer(charge, @opened.config())}\n")
+      report.add_answer(edit @answers, charge, @opened.config())
     }
   }
 
@@ -63,7 +63,7 @@ fn Session.serve(edit self, take asked: Request) {
 }
 
 fn Session.end_group(edit self) {
-  claim before io.write_stdout(_) { not old @has_writes or Store.commit returned _ }
+  tested claim before io.write_stdout(_) { not old @has_writes or Store.commit returned _ }
 
   if @has_writes { @opened.commit() }
   @has_writes = false

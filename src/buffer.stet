@@ -25,7 +25,7 @@ pub fn Buffer.file(self) -> FileId { :log(@log_number) }
 
 pub fn Buffer.log(edit self, edit disk: Files, take written: Entry) {
   require written.size() <= entry.max_size
-  claim @logged_bytes == old @logged_bytes + (old written).size()
+  tested claim @logged_bytes == old @logged_bytes + (old written).size()
 
   disk.append(@file(), @logged_bytes, written.encode())
   @logged_bytes += written.size()
@@ -55,8 +55,8 @@ pub fn Buffer.first(self) -> read Entry? {
 }
 
 pub fn Buffer.pop_first(edit self) -> Entry {
-  claim @size == old @size - result.size()
-  claim (old self).first() == result
+  tested claim @size == old @size - result.size()
+  tested claim (old self).first() == result
 
   popped = @entries.pop_first() else panic("the buffer is empty")
   @size -= popped.value.size()

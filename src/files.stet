@@ -135,7 +135,7 @@ fn Files.read_saved(self, id: FileId, from: Size, to: Size) -> List<u8> {
 // Saves `state` along with the appends to the `live` files, and removes all the other files.
 pub fn Files.commit(edit self, take state: List<u8>, live: Set<FileId>) {
   // No file is removed while the manifest on disk may still name it.
-  claim before io.remove(_, _) { io.save returned _ }
+  tested claim before io.remove(_, _) { io.save returned _ }
 
   if @access is :reading { panic("a store that's open for reading can't be changed") }
 

@@ -1,5 +1,5 @@
 // The record of what every write was charged. It has no keys or values. Each entry of its file
-// holds a batch of charges.
+// holds a batch of charges, and its key says how they're encoded.
 
 import bytes { Bytes }
 import ./charge { Charge }
@@ -7,7 +7,8 @@ import ./entry { Entry }
 import ./files { FileId, Files, Problem }
 import ./reader { Reader }
 
-const batch_size = 1024
+const batch_bytes = 1 << 15
+const packed_key: List<u8> = [1]
 
 pub const file: FileId = :history
 
@@ -20,12 +21,13 @@ pub data Totals {
   most_work: Int = 0,
 }
 
+// The first release saved these, under an empty key.
 data Batch is Bytes { charges: List<Charge> = [] }
 
 pub type History {
   pub readonly totals: Totals = Totals {},
   file_size: Size = 0,
-  batch: Batch = Batch {},
+  batch: List<u8> = [],  // packed charges that aren't in the file yet
 }
 
 // `flush` has to come before it's saved.
@@ -33,7 +35,7 @@ pub History is Bytes { skip batch }
 
 pub fn History.new() -> History { History {} }
 
-pub fn History.record(edit self, edit disk: Files, take charged: Charge) {
+pub fn History.record(edit self, edit disk: Files, charged: Charge) {
   @totals.writes += 1
   if charged.refusal is none {
     @totals.accepted_bytes += charged.size
@@ -41,31 +43,45 @@ pub fn History.record(edit self, edit disk: Files, take charged: Charge) {
     @totals.refusals += 1
   }
 
-  @totals.work += charged.work()
-  @totals.most_work = max(@totals.most_work, charged.work())
+  work = charged.work()
+  @totals.work += work
+  @totals.most_work = max(@totals.most_work, work)
 
-  @batch.charges.push(charged)
-  if @batch.charges.size >= batch_size { @flush(edit disk) }
+  charged.pack(edit @batch)
+  if @batch.size >= batch_bytes { @flush(edit disk) }
 }
 
 pub fn History.flush(edit self, edit disk: Files) {
-  if @batch.charges.is_empty() { return }
+  if @batch.is_empty() { return }
 
-  batch = Entry { key: [], value: bytes.encode(replace(edit @batch, Batch {})) }
-  if batch.size() > entry.max_size { panic("a batch of charges is small") }
-  disk.append(file, @file_size, batch.encode())
-  @file_size += batch.size()
+  record = Entry { key: packed_key, value: copy @batch }.encode()
+  disk.append(file, @file_size, record)
+  @file_size += record.size
+  @batch.clear()
 }
 
 // Calls `visit` with every charge, oldest first.
 pub fn History.each_charge<E>(self, disk: Files, visit: fn(Charge) fails E) {
   var batches = Reader(file, 0, @file_size)
   while batches.next(disk) is some(stored) {
-    batch = decode_batch(stored) else fail Problem.damaged(file.file_name())
-    for charged in batch.charges { visit(charged) }
+    value = stored.value else fail damaged()
+    if stored.key == packed_key {
+      each_packed(value, visit)
+    } else {
+      batch = bytes.try_decode<Batch>(value) else fail damaged()
+      for charged in batch.charges { visit(charged) }
+    }
   }
 
-  for charged in @batch.charges { visit(charged) }
+  each_packed(@batch, visit)
 }
 
-fn decode_batch(stored: Entry) -> Batch? { bytes.try_decode<Batch>(try stored.value) }
+fn each_packed<E>(packed: [u8], visit: fn(Charge) fails E) {
+  var charged = Charge { size: 0 }, at: Size = 0
+  while at < packed.size {
+    at = charged.unpack(packed, at) else fail damaged()
+    visit(charged)
+  }
+}
+
+fn damaged() -> Problem { :damaged(file.file_name()) }

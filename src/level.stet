@@ -56,13 +56,13 @@ pub fn Level.restore(edit self, disk: Files) {
 
 pub fn Level.begin_merge(edit self, take source: Source, starting_size: Amount) {
   require @merge is none
-  claim @awaited() == (old source).size() and @size() == old @size()
+  tested claim @awaited() == (old source).size() and @size() == old @size()
 
   @merge = Merge { source, output: Run(), starting_size }
 }
 
 pub fn Level.set_prepaid(edit self, prepaid: Amount) {
-  claim @awaited() == old @awaited() and @size() == old @size() and @debt() == old @debt()
+  tested claim @awaited() == old @awaited() and @size() == old @size() and @debt() == old @debt()
 
   if edit @merge is some(merge) { merge.prepaid = prepaid }
 }
@@ -70,7 +70,7 @@ pub fn Level.set_prepaid(edit self, prepaid: Amount) {
 // Gives up all that has arrived, as the source of a merge into the next level. A merge into this
 // level needn't finish first: both sides of its boundary go, and it carries on into an empty level.
 pub fn Level.hand_over(edit self) -> Run {
-  claim result.size == old @size() and @size() == 0 and @awaited() == old @awaited()
+  tested claim result.size == old @size() and @size() == 0 and @awaited() == old @awaited()
 
   var arrived = Run()
   if edit @merge is some(merge) { arrived = replace(edit merge.output, Run()) }
@@ -116,10 +116,10 @@ fn next_step(newer: read Entry?, older: read Entry?) -> NextStep? {
 // Merges whole entries until it has done `goal` bytes of work, or the next entry would take it past
 // `limit`. Returns the work, which is every byte that it took from the inputs, kept or not.
 pub fn Level.merge_slice(edit self, edit disk: Files, goal: Int, limit: Size, how: Output) -> Size {
-  claim if succeeds { result <= limit }
-  claim if succeeds { @debt() == old @debt() - result }
-  claim if succeeds { @awaited() <= old @awaited() }
-  claim if succeeds { @awaited() + @size() <= old @awaited() + old @size() }
+  tested claim if succeeds { result <= limit }
+  tested claim if succeeds { @debt() == old @debt() - result }
+  tested claim if succeeds { @awaited() <= old @awaited() }
+  tested claim if succeeds { @awaited() + @size() <= old @awaited() + old @size() }
 
   edit merge = @merge else return 0
   var work: Size = 0
@@ -149,8 +149,8 @@ fn Level.end_merge_if_done(edit self) {
 }
 
 fn Merge.emit(edit self, edit disk: Files, take merged: Entry, how: Output) {
-  claim @source.size() == old @source.size()
-  claim @output.size <= old @output.size + (old merged).size()
+  tested claim @source.size() == old @source.size()
+  tested claim @output.size <= old @output.size + (old merged).size()
 
   @boundary = copy merged.key
   if merged.value is not none or how.keeps_deletions {

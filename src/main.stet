@@ -60,7 +60,9 @@ fn write(dir: Path, take written: Entry) -> Exit {
   var opened = store.open(dir, :writing)
   charge = opened.write(written)
   opened.commit()
-  Console.print(report.answer(charge, opened.config()))
+  var answer = List<u8>()
+  report.add_answer(edit answer, charge, opened.config())
+  Stdout.write(answer)
   exit_for(charge.refusal)
 }
 

@@ -40,7 +40,7 @@ fn Reader.load(edit self, disk: Files, size: Size) {
 }
 
 fn Reader.loaded(self, size: Size) -> [u8] {
-  claim result.size == size
+  tested claim result.size == size
 
   offset = @at - @chunk_at
   @chunk.slice(offset, offset + size) else panic("bytes have to be loaded before they're used")

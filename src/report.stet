@@ -4,18 +4,27 @@ import io
 import unicode
 import ./charge { Charge, Refusal }
 import ./config { Config }
+import ./digits
 import ./store { Store }
 
-fn outcome(refusal: Refusal?, config: Config) -> Text {
+const print_bytes = 1 << 16
+
+inline fn add_outcome(edit out: List<u8>, refusal: Refusal?, config: Config) {
   match refusal {
-    none => "ok"
-    some(:too_large) => "refused: over {config.max_write_size()} bytes"
-    some(:full(level)) => "refused: level {level} is full"
+    none => out.extend("ok")
+    some(:too_large) => out.extend("refused: over {config.max_write_size()} bytes")
+    some(:full(level)) => out.extend("refused: level {level} is full")
   }
 }
 
-pub fn answer(charge: Charge, config: Config) -> Text {
-  "{outcome(charge.refusal, config)} (quota {charge.quota}, work {charge.work()})"
+// Adds the line that answers a write.
+pub fn add_answer(edit out: List<u8>, charge: Charge, config: Config) {
+  add_outcome(edit out, charge.refusal, config)
+  out.extend(" (quota ")
+  digits.add(edit out, charge.quota)
+  out.extend(", work ")
+  digits.add(edit out, charge.work())
+  out.extend(")\n")
 }
 
 // Shows the levels, the totals, and then each write, or only the `last` so many.
@@ -29,12 +38,18 @@ pub fn print(opened: Store, last: Size?, add: fn([u8]) fails io.Error) {
   skipped = if last is some(count) { max(writes - count, 0) } else { 0 }
   if skipped == writes { return }
 
-  add("\n{write_row(["write", "size", "quota", "work"], "outcome")}")
-  var number = 0
+  add("\n  write    size   quota    work  outcome\n")
+  var number = 0, rows = List<u8>()
   opened.each_charge(charge => {
     number += 1
-    if number > skipped { add(charge_row(number, charge, config)) }
+    if number > skipped { add_row(edit rows, number, charge, config) }
+    if rows.size >= print_bytes {
+      add(rows)
+      rows.clear()
+    }
   })
+
+  add(rows)
 }
 
 fn level_table(opened: Store) -> Text {
@@ -60,18 +75,21 @@ fn summary(opened: Store) -> Text {
     """
 }
 
-fn charge_row(number: Int, charge: Charge, config: Config) -> Text {
-  numbers = [number, charge.size, charge.quota, charge.work()]
-  var note = outcome(charge.refusal, config)
-  if not charge.portions.is_empty() {
-    portions = charge.portions.map(portion => "{portion.work} for level {portion.level}")
-    note.add(" (merged {portions.join(", ")})")
+// The widths are fixed, since there may be too many writes to hold in memory and measure.
+fn add_row(edit out: List<u8>, number: Int, charge: Charge, config: Config) {
+  digits.add_cell(edit out, number)
+  digits.add_cell(edit out, charge.size)
+  digits.add_cell(edit out, charge.quota)
+  digits.add_cell(edit out, charge.work())
+  out.push(' ')
+  add_outcome(edit out, charge.refusal, config)
+  for position, portion in charge.portions {
+    if position == 0 { out.extend(" (merged ") } else { out.extend(", ") }
+    digits.add(edit out, portion.work)
+    out.extend(" for level ")
+    digits.add(edit out, portion.level)
   }
 
-  write_row(numbers.map(n => "{n}"), note)
-}
-
-// The widths are fixed, since there may be too many writes to hold in memory and measure.
-fn write_row(cells: [Text], note: Str) -> Text {
-  "{cells.map(cell => cell.pad_start(7)).join(" ")}  {note}\n"
+  if not charge.portions.is_empty() { out.push(')') }
+  out.push('\n')
 }

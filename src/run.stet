@@ -35,7 +35,7 @@ pub Run is Bytes { skip front }
 data Front { first: Entry, rest: Reader }
 
 pub fn Run.new() -> Run {
-  claim result.size == 0
+  tested claim result.size == 0
 
   Run {}
 }
@@ -44,7 +44,7 @@ pub fn Run.files(self) -> List<FileId> { @tables.map(table => table.file()) }
 
 pub fn Run.push(edit self, edit disk: Files, take added: Entry, table_size: Int) {
   require added.size() <= entry.max_size
-  claim @size == old @size + (old added).size()
+  tested claim @size == old @size + (old added).size()
 
   if @tables.last() is some(last) and added.key <= last.last_key {
     panic("a run's keys have to ascend")
@@ -64,7 +64,7 @@ pub fn Run.push(edit self, edit disk: Files, take added: Entry, table_size: Int)
 
 // All of `later`'s keys have to come after this run's.
 pub fn Run.append(edit self, take later: Run) {
-  claim @size == old @size + (old later).size
+  tested claim @size == old @size + (old later).size
 
   @size += later.size
   for table in take later.tables.into_list() { @tables.push_back(table) }
@@ -72,7 +72,7 @@ pub fn Run.append(edit self, take later: Run) {
 
 // Reads the first entry, if it isn't in memory yet. Call this before `first` or `pop_first`.
 pub fn Run.load_first(edit self, disk: Files) {
-  claim @size == old @size
+  tested claim @size == old @size
 
   if @front is not none { return }
   table = @tables.first() else return
@@ -89,8 +89,8 @@ pub fn Run.first(self) -> read Entry? {
 
 // Loads the next entry too.
 pub fn Run.pop_first(edit self, disk: Files) -> Entry {
-  claim if succeeds { @size == old @size - result.size() }
-  claim if succeeds { (old self).first() == result }
+  tested claim if succeeds { @size == old @size - result.size() }
+  tested claim if succeeds { (old self).first() == result }
 
   Front { first, rest: reader } = @front.take() else panic("the first entry hasn't been loaded")
   var rest = reader
@@ -108,7 +108,7 @@ pub fn Run.pop_first(edit self, disk: Files) -> Entry {
 }
 
 pub fn Run.get(edit self, disk: Files, key: [u8]) -> Entry? {
-  claim @size == old @size
+  tested claim @size == old @size
 
   edit table = try @tables.get(@table_for(key))
   var span = table.span_for(disk, key)

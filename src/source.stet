@@ -37,7 +37,7 @@ pub fn Source.starting_at(self, disk: Files, key: List<u8>) -> Source {
 
 // Call this before `first` or `pop_first`.
 pub fn Source.load_first(edit self, disk: Files) {
-  claim @size() == old @size()
+  tested claim @size() == old @size()
 
   if edit self is :run(run) { run.load_first(disk) }
 }
@@ -50,8 +50,8 @@ pub fn Source.first(self) -> read Entry? {
 }
 
 pub fn Source.pop_first(edit self, disk: Files) -> Entry {
-  claim if succeeds { @size() == old @size() - result.size() }
-  claim if succeeds { (old self).first() == result }
+  tested claim if succeeds { @size() == old @size() - result.size() }
+  tested claim if succeeds { (old self).first() == result }
 
   match edit self {
     :buffer(buffer) => buffer.pop_first()

@@ -20,7 +20,7 @@ pub type Tree { pub readonly config: Config, buffer: Buffer, levels: List<Level>
 pub Tree is Bytes
 
 pub fn Tree.new(edit disk: Files, config: Config) -> Tree {
-  claim result.has_room_for(0)
+  tested claim result.has_room_for(0)
 
   Tree { config, buffer: Buffer(edit disk) }
 }
@@ -52,8 +52,8 @@ pub fn Tree.scan(self, disk: Files, from: List<u8>, take before: List<u8>?) -> S
 
 // One gauge for each level, from level 0 down.
 pub fn Tree.gauges(self) -> List<Gauge> {
-  claim result.size == @levels.size + 1
-  claim every n, gauge in result {
+  tested claim result.size == @levels.size + 1
+  tested claim every n, gauge in result {
     gauge.load == @load(n) and gauge.capacity == capacity(@config, n)
   }
 
@@ -90,23 +90,23 @@ pub fn Tree.boundary(self, number: Int) -> List<u8>? {
 // A write that's refused for lack of room has still done its work, so trying it again will get it
 // in. If this fails, the tree is left partway through a slice, and mustn't be used again.
 pub fn Tree.write(edit self, edit disk: Files, take written: Entry) -> Charge {
-  claim if succeeds { result.work() <= @config.cap and result.quota <= @config.cap }
-  claim Tree.pay.calls.size <= 1
-  claim if succeeds {
+  tested claim if succeeds { result.work() <= @config.cap and result.quota <= @config.cap }
+  tested claim Tree.pay.calls.size <= 1
+  tested claim if succeeds {
     every Tree.pay returned portions { result.portions == portions }
   }
 
-  claim if succeeds {
+  tested claim if succeeds {
     is_most_urgent_first(result.portions, (old self).gauges(), (old written).size())
   }
 
-  claim if succeeds and (old self).has_room_for(0) { @has_room_for(0) }
-  claim if succeeds and (old written).size() <= @config.max_write_size() {
+  tested claim if succeeds and (old self).has_room_for(0) { @has_room_for(0) }
+  tested claim if succeeds and (old written).size() <= @config.max_write_size() {
     if (old self).has_room_for((old written).size()) { result.refusal is none }
   }
 
-  claim if succeeds { (result.refusal is none) == (Buffer.log called) }
-  claim before Buffer.log(_, _, logged) {
+  tested claim if succeeds { (result.refusal is none) == (Buffer.log called) }
+  tested claim before Buffer.log(_, _, logged) {
     last pacing.overfilled_by(write_size: logged.size()) returned none
   }
 
@@ -128,13 +128,13 @@ pub fn Tree.write(edit self, edit disk: Files, take written: Entry) -> Charge {
 
 // Meets each level's goal in turn, and stops at the first that the cap cuts short.
 fn Tree.pay(edit self, edit disk: Files, gauges: [Gauge], size: Size) -> List<Portion> {
-  claim if succeeds { result.sum(portion => portion.work) <= @config.cap }
-  claim if succeeds {
+  tested claim if succeeds { result.sum(portion => portion.work) <= @config.cap }
+  tested claim if succeeds {
     result.sum(portion => portion.work) == (old self).debt() - @debt()
   }
 
-  claim if succeeds { @is_no_fuller_than(old self) }
-  claim if succeeds { is_most_urgent_first(result, gauges, size) }
+  tested claim if succeeds { @is_no_fuller_than(old self) }
+  tested claim if succeeds { is_most_urgent_first(result, gauges, size) }
 
   var portions = List<Portion>(), left: Size = @config.cap
   order = pacing.by_urgency(gauges)
@@ -166,8 +166,8 @@ fn Tree.drain(
   write_size: Size,
   limit: Size,
 ) -> Size {
-  claim if succeeds { result <= limit and result == (old self).debt() - @debt() }
-  claim if succeeds { @is_no_fuller_than(old self) }
+  tested claim if succeeds { result <= limit and result == (old self).debt() - @debt() }
+  tested claim if succeeds { @is_no_fuller_than(old self) }
 
   how = Output { table_size: @config.table_size(), keeps_deletions: number + 1 < @levels.size }
   work = @levels[number].merge_slice(edit disk, gauge.goal(write_size), limit, how)
@@ -179,8 +179,8 @@ fn Tree.drain(
 // Beginning a merge rewrites nothing. The deepest goes first, so that the one above it finds an
 // empty level to merge into.
 fn Tree.begin_merges(edit self, edit disk: Files) {
-  claim Level.merge_slice never called
-  claim if (old self).has_room_for(0) { @has_room_for(0) }
+  tested claim Level.merge_slice never called
+  tested claim if (old self).has_room_for(0) { @has_room_for(0) }
 
   loop {
     gauges = @gauges()
@@ -190,7 +190,7 @@ fn Tree.begin_merges(edit self, edit disk: Files) {
 }
 
 fn Tree.begin_merge(edit self, edit disk: Files, number: Size, starting_size: Amount) {
-  claim if (old self).has_room_for(0) { @has_room_for(0) }
+  tested claim if (old self).has_room_for(0) { @has_room_for(0) }
 
   source: Source = if number == 0 {
     :buffer(replace(edit @buffer, Buffer(edit disk)))

@@ -43,10 +43,12 @@ fn Session.next_input(edit self) -> List<u8>? {
   io.read_stdin_chunk()
 }
 
-fn Session.serve(edit self, take asked: Request) {
-  match take asked {
+fn Session.serve(edit self, asked: Request) {
+  match asked {
     :get(key) => if @opened.get(key) is some(value) {
-      @answers.extend(concat(["found ", value, "\n"]))
+      @answers.extend("found ")
+      @answers.extend(value)
+      @answers.push('\n')
     } else {
       @answers.extend("missing\n")
     }

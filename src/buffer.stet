@@ -1,71 +1,166 @@
-// The newest writes: a log on disk, and the same entries sorted in memory.
+// The newest writes: a log, and a hash table of where each key's latest entry is in it.
+//
+// The keys are sorted a block at a time as they arrive, and the blocks are merged as the buffer is
+// drained. So however large a buffer is, no write has to wait for all of it to be sorted.
 
 import bytes { Bytes }
-import sorted { SortedMap }
-import ./entry { Entry }
+import sorted/numbers
+import ./chains { Chains }
+import ./entry { View }
 import ./files { FileId, Files }
+import ./keys
 import ./reader { Reader }
+
+const block_bits = 13
+const block_size = 1 << block_bits
 
 pub type Buffer {
   log_number: Size,
   pub readonly logged_bytes: Size = 0,
   pub readonly size: Size = 0,  // leaves out entries that were overwritten or merged away
-  entries: SortedMap<List<u8>, Entry> = SortedMap(),
+  records: List<u8> = [],
+  flushed_bytes: Size = 0,
+  latest: Chains = Chains(),
+  order: List<u32> = [],  // positions in `latest.links`, sorted by key within each block
+  blocks: Heap<Block> = Heap.of(List<Block>(), (_, _) => false),
 } where size <= logged_bytes
 
-// `restore` rebuilds the rest from the log.
+// The part of a block of `order` that hasn't been drained.
+data Block { next: Size, end: Size }
+
+// `flush` has to come before it's saved, and `restore` rebuilds the rest from the log.
 pub Buffer is Bytes {
   skip size
-  skip entries
+  skip records
+  skip flushed_bytes
+  skip latest
+  skip order
+  skip blocks
 }
 
 pub fn Buffer.new(edit disk: Files) -> Buffer { Buffer { log_number: disk.new_number() } }
 
 pub fn Buffer.file(self) -> FileId { :log(@log_number) }
 
-pub fn Buffer.log(edit self, edit disk: Files, take written: Entry) {
+pub fn Buffer.log(edit self, disk: Files, written: View) {
   require written.size() <= entry.max_size
-  tested claim @logged_bytes == old @logged_bytes + (old written).size()
+  tested claim @logged_bytes == old @logged_bytes + written.size()
 
-  disk.append(@file(), @logged_bytes, written.encode())
+  at = @records.size
+  written.encode_to(edit @records)
   @logged_bytes += written.size()
-  @remember(written)
+  @remember(written.key, disk.hash(written.key), at)
 }
 
-fn Buffer.remember(edit self, take written: Entry) {
-  @size += written.size()
-  key = copy written.key
-  if @entries.put(key, written) is some(replaced) { @size -= replaced.size() }
+// Hands the log's new records to the disk.
+pub fn Buffer.flush(edit self, edit disk: Files) {
+  if @flushed_bytes == @records.size { return }
+  disk.append(@file(), @flushed_bytes, @records[@flushed_bytes..])
+  @flushed_bytes = @records.size
+}
+
+inline fn Buffer.remember(edit self, key: [u8], hash: u32, at: Size) {
+  @size += entry.size_at(@records, at)
+  if @find(key, hash) is some(known) {
+    @size -= entry.size_at(@records, replace(edit @latest.links[known].at, at))
+    return
+  }
+
+  @latest.add(hash, at)
+  if @latest.links.size - @order.size == block_size { @sort_block() }
 }
 
 // Reads the log back, leaving out the keys that have been merged, up to and including `boundary`.
 pub fn Buffer.restore(edit self, disk: Files, boundary: List<u8>? = none) {
   var log = Reader(@file(), 0, @logged_bytes)
   while log.next(disk) is some(written) {
+    at = @records.size
+    written.view().encode_to(edit @records)
     if boundary is some(merged) and written.key <= merged { continue }
-    @remember(written)
+    @remember(written.key, disk.hash(written.key), at)
   }
+
+  @flushed_bytes = @records.size
 }
 
-pub fn Buffer.get(self, key: [u8]) -> Entry? { copy try @entries.get(copy key) }
-
-pub fn Buffer.first(self) -> read Entry? {
-  first = try @entries.first()
-  first.value
+inline fn Buffer.find(self, key: [u8], hash: u32) -> Size? {
+  @latest.find(hash, at => entry.key_at(@records, at) == key)
 }
 
-pub fn Buffer.pop_first(edit self) -> Entry {
-  tested claim @size == old @size - result.size()
-  tested claim (old self).first() == result
+// Draining doesn't hide an entry from this.
+pub fn Buffer.get(self, key: [u8], hash: u32) -> View? {
+  entry.view_at(@records, @latest.links[try @find(key, hash)].at)
+}
 
-  popped = @entries.pop_first() else panic("the buffer is empty")
-  @size -= popped.value.size()
-  popped.value
+inline fn key_of(records: [u8], latest: Chains, position: Size) -> [u8] {
+  entry.key_at(records, latest.links[position].at)
+}
+
+// Sorts the keys that aren't in a block yet. Each is ranked by one number, which holds its first
+// bytes after those that they all share, and its place in the block. Only ties compare keys.
+fn Buffer.sort_block(edit self) {
+  first = @order.size
+  links = @latest.links[first..]
+  var shared = entry.key_at(@records, links[0].at)
+  for link in links {
+    shared = shared.common_prefix(entry.key_at(@records, link.at))
+  }
+
+  var ranks = List.filled_by(links.size, place => {
+    word = keys.word_at(entry.key_at(@records, links[place].at), shared.size)
+    (word & ~u64(block_size - 1)) | u64(place)
+  })
+
+  numbers.sort_u64s(edit ranks)
+  for rank in ranks { @order.push(u32(first + Int(rank & (block_size - 1)))) }
+
+  var from: Size = 0
+  for to in 1..=ranks.size {
+    if to < ranks.size and ranks[to] >> block_bits == ranks[from] >> block_bits { continue }
+    if to - from > 1 {
+      @order[first + from..first + to].sort_by(position => key_of(@records, @latest, position))
+    }
+
+    from = to
+  }
+
+  @blocks.push(Block { next: first, end: @order.size }, (a, b) => a.next < b.next)
+}
+
+// Ends the buffer's writes, and gets it ready to be drained.
+pub fn Buffer.seal(edit self) {
+  if @order.size < @latest.links.size { @sort_block() }
+  blocks = copy @blocks.unordered()
+  @blocks = Heap.of(blocks, (a, b) => comes_first(@records, @latest, @order, a, b))
+}
+
+inline fn comes_first(records: [u8], latest: Chains, order: [u32], a: Block, b: Block) -> Bool {
+  key_of(records, latest, order[a.next]) < key_of(records, latest, order[b.next])
+}
+
+// The least entry of a sealed buffer that hasn't been drained.
+pub fn Buffer.first(self) -> View? {
+  block = try @blocks.peek()
+  entry.view_at(@records, @latest.links[@order[block.next]].at)
+}
+
+pub fn Buffer.pop_first(edit self) -> entry.Entry {
+  popped = (@first() else panic("the buffer is empty")).to_entry()
+  var block = @blocks.pop((a, b) => comes_first(@records, @latest, @order, a, b))
+    else panic("it has a first entry")
+  block.next += 1
+  if block.next < block.end {
+    @blocks.push(block, (a, b) => comes_first(@records, @latest, @order, a, b))
+  }
+
+  @size -= popped.size()
+  popped
 }
 
 // A copy of the entries from `key` on, for a scan to consume.
 pub fn Buffer.starting_at(self, key: List<u8>) -> Buffer {
-  var rest = Buffer { log_number: @log_number, logged_bytes: @logged_bytes }
-  for kept in @entries.iter().at_least(key) { rest.remember(kept.value) }
+  var rest = copy self
+  rest.seal()
+  while rest.first() is some(first) and first.key < key[..] { _ = rest.pop_first() }
   rest
 }

@@ -2,7 +2,6 @@
 // header of three little-endian 32-bit numbers, followed by the key and the value:
 //
 //     checksum of the rest | size of the key | size of the value plus 1, or 0 for a deletion
-must only panic explicitly
 
 import crc
 
@@ -19,18 +18,60 @@ pub fn Entry.size(self) -> Int {
   header_size + @key.size + if @value is some(value) { value.size } else { 0 }
 }
 
+// An entry that borrows its bytes, from a request or from a stored record.
+pub data View { key: [u8], value: [u8]? }
+
+pub fn Entry.view(self) -> View {
+  View { key: @key, value: if @value is some(value) { value[..] } else { none } }
+}
+
+pub fn View.to_entry(self) -> Entry {
+  Entry { key: copy @key, value: if @value is some(value) { copy value } else { none } }
+}
+
+pub inline fn View.size(self) -> Int {
+  claim result >= header_size
+
+  header_size + @key.size + if @value is some(value) { value.size } else { 0 }
+}
+
+pub fn View.encode_to(self, edit out: List<u8>) {
+  require @size() <= max_size
+
+  at = out.size
+  out.put_le32(0)
+  out.put_le32(u32(@key.size))
+  out.put_le32(if @value is some(value) { u32(value.size + 1) } else { 0 })
+  out.extend(@key)
+  if @value is some(value) { out.extend(value) }
+  out.store_le32(at, crc.crc32c(0, out[at + 4..]))
+}
+
 pub fn Entry.encode(self) -> List<u8> {
   require @size() <= max_size
 
   var record = List<u8>()
   record.reserve(@size())
-  record.put_le32(0)
-  record.put_le32(u32(@key.size))
-  record.put_le32(if @value is some(value) { u32(value.size + 1) } else { 0 })
-  record.extend(@key)
-  if @value is some(value) { record.extend(value) }
-  record.store_le32(0, crc.crc32c(0, record[4..]))
+  @view().encode_to(edit record)
   record
+}
+
+// These read the record at `at`, which has to be known to be whole.
+
+pub inline fn size_at(records: [u8], at: Size) -> Size {
+  header_size + Int(records.load_le32(at + 4)) + max(Int(records.load_le32(at + 8)) - 1, 0)
+}
+
+pub inline fn key_at(records: [u8], at: Size) -> [u8] {
+  records[at + header_size..at + header_size + Int(records.load_le32(at + 4))]
+}
+
+pub inline fn is_deletion_at(records: [u8], at: Size) -> Bool { records.load_le32(at + 8) == 0 }
+
+pub inline fn view_at(records: [u8], at: Size) -> View {
+  key = key_at(records, at)
+  if is_deletion_at(records, at) { return View { key, value: none } }
+  View { key, value: records[at + header_size + key.size..at + size_at(records, at)] }
 }
 
 // Returns the size of the entry that `header` begins. It can't be trusted until `decode` agrees.

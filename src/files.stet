@@ -6,6 +6,7 @@
 import bytes { Bytes }
 import crc
 import io
+import ./keys
 
 const manifest_name = "manifest"
 const lock_wait = 10s
@@ -51,10 +52,13 @@ pub type Files {
   _lock: io.Lock,
   pub readonly access: Access,
   next_number: Size = 1,
+  seed: u64,
   on_disk: Set<FileId> = Set(),
   tails: Map<FileId, Tail> = Map(),
   pub readonly uncommitted_bytes: Size = 0,
 }
+
+fn new_seed() -> u64 { Random.bytes(8).load_le64(0) }
 
 fn lock(folder: Path, access: Access) -> io.Lock {
   io.lock("{folder}/", wait: lock_wait, shared: access is :reading) catch e {
@@ -70,7 +74,7 @@ pub fn create(folder: Path) -> Files {
   io.make_folders(folder)
   held = lock(folder, :writing)
   if io.list_names(folder).any(name => not name.starts_with(".")) { fail Problem.not_empty }
-  Files { folder, _lock: held, access: :writing }
+  Files { folder, _lock: held, access: :writing, seed: new_seed() }
 }
 
 // Also returns the state that was last committed.
@@ -82,7 +86,7 @@ pub fn open(folder: Path, access: Access) -> (Files, List<u8>) {
 
   Manifest { next_number, state } = decode_manifest(record) else fail damaged_manifest()
   on_disk = Set.of(io.list_names(folder).filter_map(name => numbered_file(name)))
-  (Files { folder, _lock: held, access, next_number, on_disk }, state)
+  (Files { folder, _lock: held, access, next_number, seed: new_seed(), on_disk }, state)
 }
 
 fn Manifest.encode(self) -> List<u8> {
@@ -100,6 +104,8 @@ fn decode_manifest(record: [u8]) -> Manifest? {
 pub fn damaged_manifest() -> Problem { :damaged(manifest_name) }
 
 fn Files.path(self, id: FileId) -> Path { "{@folder}/{id.file_name()}" }
+
+pub inline fn Files.hash(self, key: [u8]) -> u32 { keys.hash(@seed, key) }
 
 // Returns a number that no file of this store has had.
 pub fn Files.new_number(edit self) -> Size {

@@ -4,7 +4,7 @@
 // its output. Past the boundary, they're still in its source and in the level's old run.
 
 import bytes { Bytes }
-import ./entry { Entry }
+import ./entry { Entry, View }
 import ./files { FileId, Files }
 import ./pacing { Amount }
 import ./run { Run }
@@ -51,13 +51,23 @@ pub fn Level.files(self) -> List<FileId> {
 // Rebuilds what's only held in memory, after the level has been decoded.
 pub fn Level.restore(edit self, disk: Files) {
   edit merge = @merge else return
-  if edit merge.source is :buffer(buffer) { buffer.restore(disk, merge.boundary) }
+  if edit merge.source is :buffer(buffer) {
+    buffer.restore(disk, merge.boundary)
+    buffer.seal()
+  }
+}
+
+// Hands the disk what's only in memory. This has to come before the level is saved.
+pub fn Level.flush(edit self, edit disk: Files) {
+  edit merge = @merge else return
+  if edit merge.source is :buffer(buffer) { buffer.flush(edit disk) }
 }
 
 pub fn Level.begin_merge(edit self, take source: Source, starting_size: Amount) {
   require @merge is none
   tested claim @awaited() == (old source).size() and @size() == old @size()
 
+  if edit source is :buffer(buffer) { buffer.seal() }
   @merge = Merge { source, output: Run(), starting_size }
 }
 
@@ -98,7 +108,7 @@ type Step = move_new | move_old | drop_old
 
 data NextStep { step: Step, work: Int }
 
-fn next_step(newer: read Entry?, older: read Entry?) -> NextStep? {
+fn next_step(newer: View?, older: View?) -> NextStep? {
   if older is some(held) {
     if newer is none or (newer is some(arriving) and held.key < arriving.key) {
       return NextStep { step: :move_old, work: held.size() }
@@ -130,7 +140,7 @@ pub fn Level.merge_slice(edit self, edit disk: Files, goal: Int, limit: Size, ho
 
     merge.source.load_first(disk)
     @run.load_first(disk)
-    next = next_step(merge.source.first(), @run.first()) else break
+    next = next_step(merge.source.first(), @run.first()?.view()) else break
     if next.work > limit - work { break }
 
     taken = if next.step is :move_new { merge.source.pop_first(disk) } else { @run.pop_first(disk) }

@@ -8,7 +8,8 @@ const keeping = Output { table_size: 30, keeps_deletions: true }
 
 fn source_of(edit disk: Files, entries: [Entry]) -> Source {
   var buffer = Buffer(edit disk)
-  for written in entries { buffer.log(edit disk, written) }
+  for written in entries { buffer.log(disk, written.view()) }
+  buffer.flush(edit disk)
   :buffer(buffer)
 }
 

@@ -6,7 +6,7 @@ import system
 import ./batch
 import ./charge { Refusal }
 import ./config { Config }
-import ./entry { Entry }
+import ./entry { View }
 import ./report
 import ./request
 import ./store
@@ -56,7 +56,7 @@ fn exit_for(refusal: Refusal?) -> Exit {
 
 fn raw(argument: Str) -> List<u8> { system.raw_name_bytes(argument) }
 
-fn write(dir: Path, take written: Entry) -> Exit {
+fn write(dir: Path, written: View) -> Exit {
   var opened = store.open(dir, :writing)
   charge = opened.write(written)
   opened.commit()
@@ -106,8 +106,8 @@ fn run(command: Command) -> Exit {
       store.create(dir.path(), config)
       :done
     }
-    :put(dir, key, value) => write(dir.path(), Entry { key: raw(key), value: raw(value) })
-    :delete(dir, key) => write(dir.path(), Entry { key: raw(key), value: none })
+    :put(dir, key, value) => write(dir.path(), View { key: raw(key), value: raw(value) })
+    :delete(dir, key) => write(dir.path(), View { key: raw(key), value: none })
     :get(dir, key) => get(dir.path(), raw(key))
     :scan(dir, range) => scan(dir.path(), range)
     :batch(dir) => run_batch(dir.path())

@@ -1,10 +1,8 @@
-import ./helpers { deletion, put }
-
 test parse {
-  "put k two  words " => :write(put("k", "two  words "))
-  "put k "            => :write(put("k", ""))
-  "delete k"          => :write(deletion("k"))
-  "get k"             => :get(['k'])
+  "put k two  words " => :write(View { key: "k", value: some("two  words ") })
+  "put k "            => :write(View { key: "k", value: some("") })
+  "delete k"          => :write(View { key: "k", value: none })
+  "get k"             => :get("k")
   "put k"             => none
   "put  v"            => none
   "put k\tv w"        => none

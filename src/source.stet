@@ -1,7 +1,7 @@
 // What a merge or a scan drains: a buffer or a run that no longer takes new entries.
 
 import ./buffer { Buffer }
-import ./entry { Entry }
+import ./entry { Entry, View }
 import ./files { FileId, Files }
 import ./run { Run }
 
@@ -23,7 +23,7 @@ pub fn Source.files(self) -> List<FileId> {
 
 pub fn Source.get(edit self, disk: Files, key: [u8]) -> Entry? {
   match edit self {
-    :buffer(buffer) => buffer.get(key)
+    :buffer(buffer) => buffer.get(key, disk.hash(key))?.to_entry()
     :run(run) => run.get(disk, key)
   }
 }
@@ -42,16 +42,16 @@ pub fn Source.load_first(edit self, disk: Files) {
   if edit self is :run(run) { run.load_first(disk) }
 }
 
-pub fn Source.first(self) -> read Entry? {
+pub fn Source.first(self) -> View? {
   match self {
     :buffer(buffer) => buffer.first()
-    :run(run) => run.first()
+    :run(run) => run.first()?.view()
   }
 }
 
 pub fn Source.pop_first(edit self, disk: Files) -> Entry {
   tested claim if succeeds { @size() == old @size() - result.size() }
-  tested claim if succeeds { (old self).first() == result }
+  tested claim if succeeds { (old self).first() == result.view() }
 
   match edit self {
     :buffer(buffer) => buffer.pop_first()

@@ -4,7 +4,7 @@
 import bytes { Bytes }
 import ./charge { Charge }
 import ./config { Config }
-import ./entry { Entry }
+import ./entry { View }
 import ./files { Access, Files }
 import ./history { History, Totals }
 import ./pacing { Gauge }
@@ -70,7 +70,7 @@ pub fn Store.scan<E>(self, from: List<u8>, before: List<u8>?, visit: fn([u8], [u
   }
 }
 
-pub fn Store.write(edit self, take written: Entry) -> Charge {
+pub fn Store.write(edit self, written: View) -> Charge {
   if @is_interrupted { fail MustReopen {} }
   @is_interrupted = true
   charge = @state.tree.write(edit @disk, written)
@@ -82,6 +82,7 @@ pub fn Store.write(edit self, take written: Entry) -> Charge {
 pub fn Store.commit(edit self) {
   if @is_interrupted { fail MustReopen {} }
   @is_interrupted = true
+  @state.tree.flush(edit @disk)
   @state.history.flush(edit @disk)
   @disk.commit(bytes.encode(@state), Set.of(@state.tree.files() + [history.file]))
   @is_interrupted = false

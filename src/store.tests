@@ -1,6 +1,7 @@
 import io
 import random
 import system { FakeDisk }
+import ./entry { Entry }
 import ./helpers { put, random_write, varied_write }
 import ./model { Model }
 
@@ -33,7 +34,7 @@ test "gets and scans match a plain map, and a power loss goes back to the last c
     expect_holds(edit store, model)
     for _ in 0..20 {
       written = random_write(edit rng, 30)
-      if store.write(written).refusal is none { model[written.key] = written.value }
+      if store.write(written.view()).refusal is none { model[written.key] = written.value }
       expect_holds(edit store, model)
       if rng.below(6) == 0 {
         store.commit()
@@ -53,7 +54,7 @@ test "a store that's reopened for each write charges just as one that stays open
   for _ in 0..120 {
     written = random_write(edit rng, 30)
     var reopened = open("reopened", :writing)
-    expect reopened.write(written) == steady.write(written)
+    expect reopened.write(written.view()) == steady.write(written.view())
     reopened.commit()
   }
 }
@@ -62,7 +63,7 @@ test "overwritten data doesn't pile up in the folder" {
   create("db", small)
   var store = open("db", :writing)
   for i in 0..200 {
-    _ = store.write(put("{i % 3}", "value"))
+    _ = store.write(put("{i % 3}", "value").view())
     store.commit()
   }
 
@@ -72,12 +73,12 @@ test "overwritten data doesn't pile up in the folder" {
 test "after a failed commit, the store has to be reopened" {
   create("db", small)
   var store = open("db", :writing)
-  _ = store.write(put("k", "v"))
+  _ = store.write(put("k", "v").view())
   Fs.failing_syncs = 1
   expect store.commit() fails io.Error { .. }
   expect store.commit() fails MustReopen {}
   expect store.get("k") fails MustReopen {}
-  expect store.write(put("k", "v")) fails MustReopen {}
+  expect store.write(put("k", "v").view()) fails MustReopen {}
   _ = take store
   var reopened = open("db", :reading)
   expect reopened.get("k") is none
@@ -98,7 +99,7 @@ test "a damaged file is named, unless the damage is to bytes that were merged aw
 ) {
   create("db", small)
   var rng = random.new(7), store = open("db", :writing)
-  for _ in 0..60 { _ = store.write(random_write(edit rng, 30)) }
+  for _ in 0..60 { _ = store.write(random_write(edit rng, 30).view()) }
   store.commit()
   _ = take store
   before = contents()
@@ -144,7 +145,7 @@ test "every charge, gauge and boundary is the plain model's" (seed: u16) {
     var store = open("db", :writing)
     for _ in 0..100 {
       written = varied_write(edit rng)
-      expect store.write(written) == plain.write(written)
+      expect store.write(written.view()) == plain.write(written)
       if rng.below(40) == 0 { expect_matches(edit store, plain) }
     }
 
@@ -169,7 +170,7 @@ test "a store that the first release wrote carries on from where it was" {
   var store = open("db", :writing)
   expect_matches(edit store, plain)
   for n in 150..each(151, 300) {
-    expect store.write(early_write(n)) == plain.write(early_write(n))
+    expect store.write(early_write(n).view()) == plain.write(early_write(n))
   }
 
   store.commit()

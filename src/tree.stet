@@ -7,7 +7,7 @@ import bytes { Bytes }
 import ./buffer { Buffer }
 import ./charge { Charge, Portion }
 import ./config { Config }
-import ./entry { Entry }
+import ./entry { View }
 import ./files { FileId, Files }
 import ./level { Level, Output }
 import ./pacing { Amount, Gauge }
@@ -31,12 +31,18 @@ pub fn Tree.restore(edit self, disk: Files) {
   for edit level in @levels { level.restore(disk) }
 }
 
+// Hands the disk what's only in memory. This has to come before the tree is saved.
+pub fn Tree.flush(edit self, edit disk: Files) {
+  @buffer.flush(edit disk)
+  for edit level in @levels { level.flush(edit disk) }
+}
+
 pub fn Tree.files(self) -> List<FileId> {
   [@buffer.file()] + @levels.flat_map(level => level.files())
 }
 
 pub fn Tree.get(edit self, disk: Files, key: [u8]) -> List<u8>? {
-  if @buffer.get(key) is some(newest) { return newest.value }
+  if @buffer.get(key, disk.hash(key)) is some(newest) { return newest.to_entry().value }
   for edit level in @levels {
     if level.get(disk, key) is some(newest) { return newest.value }
   }
@@ -89,7 +95,7 @@ pub fn Tree.boundary(self, number: Int) -> List<u8>? {
 
 // A write that's refused for lack of room has still done its work, so trying it again will get it
 // in. If this fails, the tree is left partway through a slice, and mustn't be used again.
-pub fn Tree.write(edit self, edit disk: Files, take written: Entry) -> Charge {
+pub fn Tree.write(edit self, edit disk: Files, written: View) -> Charge {
   tested claim if succeeds { result.work() <= @config.cap and result.quota <= @config.cap }
   tested claim Tree.pay.calls.size <= 1
   tested claim if succeeds {
@@ -97,12 +103,12 @@ pub fn Tree.write(edit self, edit disk: Files, take written: Entry) -> Charge {
   }
 
   tested claim if succeeds {
-    is_most_urgent_first(result.portions, (old self).gauges(), (old written).size())
+    is_most_urgent_first(result.portions, (old self).gauges(), written.size())
   }
 
   tested claim if succeeds and (old self).has_room_for(0) { @has_room_for(0) }
-  tested claim if succeeds and (old written).size() <= @config.max_write_size() {
-    if (old self).has_room_for((old written).size()) { result.refusal is none }
+  tested claim if succeeds and written.size() <= @config.max_write_size() {
+    if (old self).has_room_for(written.size()) { result.refusal is none }
   }
 
   tested claim if succeeds { (result.refusal is none) == (Buffer.log called) }
@@ -119,7 +125,7 @@ pub fn Tree.write(edit self, edit disk: Files, take written: Entry) -> Charge {
   if pacing.overfilled_by(@gauges(), size) is some(level) {
     charge.refusal = :full(level)
   } else {
-    @buffer.log(edit disk, written)
+    @buffer.log(disk, written)
   }
 
   @begin_merges(edit disk)

@@ -1,5 +1,6 @@
 import random
 import system { FakeDisk }
+import ./entry { Entry }
 import ./helpers { put, random_write }
 
 with Fs, Disk, FileInfo, FileControl = FakeDisk.new()
@@ -10,7 +11,7 @@ test "reads match a plain map after every write" (seed: u16) {
   var tree = Tree(edit disk, config)
   for _ in 0..150 {
     written = random_write(edit rng, 30)
-    if tree.write(edit disk, written).refusal is none { model[written.key] = written.value }
+    if tree.write(edit disk, written.view()).refusal is none { model[written.key] = written.value }
     for key, value in model { expect tree.get(disk, key) == value }
   }
 
@@ -20,9 +21,11 @@ test "reads match a plain map after every write" (seed: u16) {
 test "a write that's too large to merge is refused, and does no work" {
   var disk = files.create("db")
   var tree = Tree(edit disk, each(Config { cap: 20 }, Config { buffer: 80 }))
-  expect tree.write(edit disk, put("k", "12345678")) == Charge { size: 21, refusal: :too_large }
+  expect tree.write(edit disk, put("k", "12345678").view())
+    == Charge { size: 21, refusal: :too_large }
+  tree.flush(edit disk)
   expect disk.uncommitted_bytes == 0
-  expect tree.write(edit disk, put("k", "1234567")) == Charge { size: 20 }
+  expect tree.write(edit disk, put("k", "1234567").view()) == Charge { size: 20 }
 }
 
 // Works out each level's room from the README's words, without the tree's gauges.
@@ -41,7 +44,8 @@ fn checked_write(edit tree: Tree, edit disk: Files, written: Entry) -> Bool {
   bytes_before = disk.uncommitted_bytes
   value_before = tree.get(disk, written.key)
 
-  charge = tree.write(edit disk, written)
+  charge = tree.write(edit disk, written.view())
+  tree.flush(edit disk)
   logged = if charge.refusal is none { written.size() } else { 0 }
   expect charge.work() <= tree.config.cap and charge.quota <= tree.config.cap
   expect disk.uncommitted_bytes - bytes_before - logged <= charge.work()
@@ -101,7 +105,7 @@ test "a steady load is charged evenly, far below the cap" {
       :scattered => i * 7919 % 10_000
     }
 
-    charge = tree.write(edit disk, put(key.zero_pad(4), "0123456789abcdef"))
+    charge = tree.write(edit disk, put(key.zero_pad(4), "0123456789abcdef").view())
     expect charge.refusal is none
     works.push(charge.work())
   }
@@ -114,7 +118,8 @@ test "a steady load is charged evenly, far below the cap" {
 test "a small write that has to merge a large entry spares the writes after it" {
   var disk = files.create("db")
   var tree = Tree(edit disk, Config { buffer: 4000 })
-  for key in ["a", "b"] { _ = tree.write(edit disk, put(key, "x".repeat(987))) }
-  works = List.filled_by(20, i => tree.write(edit disk, put(i.zero_pad(8), "x".repeat(80))).work())
+  for key in ["a", "b"] { _ = tree.write(edit disk, put(key, "x".repeat(987)).view()) }
+  works =
+    List.filled_by(20, i => tree.write(edit disk, put(i.zero_pad(8), "x".repeat(80)).view()).work())
   expect works == [1000] + List.filled(9, 0) + [1000] + List.filled(9, 0)
 }

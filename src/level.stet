@@ -90,10 +90,13 @@ pub fn Level.hand_over(edit self) -> Run {
 }
 
 // Looks in the merge's source too, which is newer than the level's own entries.
-pub fn Level.get(edit self, disk: Files, key: [u8]) -> Entry? {
-  edit merge = @merge else return @run.get(disk, key)
-  if merge.boundary is some(boundary) and key <= boundary[..] { return merge.output.get(disk, key) }
-  merge.source.get(disk, key) else @run.get(disk, key)
+pub fn Level.get(edit self, disk: Files, key: [u8], hash: u32) -> Entry? {
+  edit merge = @merge else return @run.get(disk, key, hash)
+  if merge.boundary is some(boundary) and key <= boundary[..] {
+    return merge.output.get(disk, key, hash, may_grow: true)
+  }
+
+  merge.source.get(disk, key, hash) else @run.get(disk, key, hash)
 }
 
 // What a scan from `key` has to read here, newest first.

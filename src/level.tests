@@ -24,12 +24,14 @@ fn about_to_merge(edit disk: Files) -> Level {
   level
 }
 
+fn Level.look_up(edit self, disk: Files, key: [u8]) -> Entry? { @get(disk, key, disk.hash(key)) }
+
 fn expect_exact_reads(edit level: Level, disk: Files) {
   for wanted in [put("a", "0"), put("b", "1"), put("c", "1"), deletion("d"), put("e", "0")] {
-    expect level.get(disk, wanted.key) == wanted
+    expect level.look_up(disk, wanted.key) == wanted
   }
 
-  expect level.get(disk, "f") is none
+  expect level.look_up(disk, "f") is none
 }
 
 test "reads are exact after each step, and a saved merge resumes from there" {
@@ -65,7 +67,7 @@ test "the last level drops a deletion along with what it hides" {
   var level = about_to_merge(edit disk)
   last = Output { ..keeping, keeps_deletions: false }
   expect level.merge_slice(edit disk, 1000, 1000, last) == 97
-  expect level.get(disk, "d") is none and level.size() == 56
+  expect level.look_up(disk, "d") is none and level.size() == 56
 }
 
 test "a level can hand over its entries at any point of a merge into it" {

@@ -4,18 +4,17 @@ must only panic explicitly
 import ./entry { Entry }
 import ./files { FileId, Files, Problem }
 
-const read_ahead_bytes = 8192
-
 pub type Reader {
   file: FileId,
   pub readonly at: Size,  // where the next entry starts
   end: Size,
+  read_ahead: Size,
   chunk: List<u8> = [],
   chunk_at: Size = 0,
 }
 
-pub fn Reader.new(file: FileId, from: Size, to: Size) -> Reader {
-  Reader { file, at: from, end: to }
+pub fn Reader.new(file: FileId, from: Size, to: Size, read_ahead: Size = 8192) -> Reader {
+  Reader { file, at: from, end: to, read_ahead }
 }
 
 // Returns none at the end, and fails if the entry is damaged.
@@ -34,7 +33,7 @@ pub fn Reader.next(edit self, disk: Files) -> Entry? {
 fn Reader.load(edit self, disk: Files, size: Size) {
   if size > @end - @at { fail Problem.damaged(@file.file_name()) }
   if @at + size > @chunk_at + @chunk.size {
-    @chunk = disk.read(@file, @at, min(@at + max(size, read_ahead_bytes), @end))
+    @chunk = disk.read(@file, @at, min(@at + max(size, @read_ahead), @end))
     @chunk_at = @at
   }
 }

@@ -2,14 +2,13 @@
 // merge takes entries from the front of its inputs, and adds them to the back of its output.
 
 import bytes { Bytes }
+import ./chains { Chains }
 import ./entry { Entry }
 import ./files { FileId, Files }
+import ./index { Index }
 import ./reader { Reader }
 
-const index_spacing = 2048
 const long_key_size = 256
-
-data Fence { key: List<u8>, at: Size }
 
 // The entries before `start` have been merged away, though they're still in the file.
 type Table {
@@ -17,14 +16,16 @@ type Table {
   start: Size,
   end: Size,
   last_key: List<u8>,
-  // Reads build the index as they need it, so writes never pay for one.
-  fences: List<Fence> = [],
+  // Entries are listed in `recent` while the table can grow, and are then packed into `index`.
+  recent: Chains = Chains(),
   indexed_to: Size = 0,
+  index: Index? = none,
 }
 
 pub Table is Bytes {
-  skip fences
+  skip recent
   skip indexed_to
+  skip index
 }
 
 pub type Run { tables: Deque<Table> = Deque(), pub readonly size: Size = 0, front: Front? = none }
@@ -107,17 +108,15 @@ pub fn Run.pop_first(edit self, disk: Files) -> Entry {
   first
 }
 
-pub fn Run.get(edit self, disk: Files, key: [u8]) -> Entry? {
+// `may_grow` says whether the run may be pushed to again.
+pub fn Run.get(edit self, disk: Files, key: [u8], hash: u32, may_grow: Bool = false) -> Entry? {
   tested claim @size == old @size
 
-  edit table = try @tables.get(@table_for(key))
-  var span = table.span_for(disk, key)
-  while span.next(disk) is some(found) {
-    if found.key == key { return found }
-    if found.key[..] > key { break }
-  }
-
-  none
+  position = @table_for(key)
+  is_finished = not may_grow or position + 1 < @tables.size
+  edit table = try @tables.get(position)
+  if table.index is none { table.extend_index(disk, is_finished) }
+  table.get(disk, key, hash)
 }
 
 // The entries from `key` on, for a scan to consume. It shares this run's files.
@@ -153,24 +152,36 @@ fn Table.has_room(self, table_size: Int) -> Bool {
   @end < table_size or (@last_key.size > long_key_size and @end / 256 < @last_key.size)
 }
 
-// A reader of the only part of the table that could have `key`.
-fn Table.span_for(edit self, disk: Files, key: [u8]) -> Reader {
-  @extend_index(disk)
-  next = @fences.partition_point(fence => fence.key[..] <= key)
-  from = if @fences.get(next - 1) is some(fence) { max(fence.at, @start) } else { @start }
-  to = if @fences.get(next) is some(fence) { fence.at } else { @end }
-  Reader(@file(), from, to)
+fn Table.get(self, disk: Files, key: [u8], hash: u32) -> Entry? {
+  var found: Entry? = none
+  if @index is some(packed) {
+    _ = packed.find(hash, at => @read_match(disk, at, key, edit found))
+  } else {
+    _ = @recent.find(hash, at => @read_match(disk, at, key, edit found))
+  }
+
+  found
 }
 
-fn Table.extend_index(edit self, disk: Files) {
+fn Table.read_match(self, disk: Files, at: Size, key: [u8], edit found: Entry?) -> Bool {
+  if at < @start { return false }
+  var reader = Reader(@file(), at, @end, read_ahead: 256)
+  candidate = reader.next(disk) else panic("an index only has the offsets of entries")
+  if candidate.key != key { return false }
+  found = candidate
+  true
+}
+
+fn Table.extend_index(edit self, disk: Files, is_finished: Bool) {
   var unindexed = Reader(@file(), max(@indexed_to, @start), @end)
   loop {
     at = unindexed.at
     found = unindexed.next(disk) else break
-    if not (@fences.last() is some(last) and at - last.at < index_spacing) {
-      @fences.push(Fence { key: found.key, at })
-    }
-
+    @recent.add(disk.hash(found.key), at)
     @indexed_to = unindexed.at
+  }
+
+  if is_finished and @end <= index.max_table_size {
+    @index = Index.of(replace(edit @recent, Chains()).links)
   }
 }

@@ -5,7 +5,7 @@ with Fs, Disk, FileInfo, FileControl = FakeDisk.new()
 
 const table_size = 5000
 
-// Large enough that a table has several fences, and a run has several tables.
+// Large enough that a table has several entries, and a run has several tables.
 fn numbered(n: Int) -> Entry { put(n.zero_pad(3), "x".repeat(n * 37 % 900)) }
 
 fn run_of(edit disk: Files, numbers: [Int]) -> Run {
@@ -14,10 +14,12 @@ fn run_of(edit disk: Files, numbers: [Int]) -> Run {
   run
 }
 
-fn expect_holds(edit run: Run, disk: Files, numbers: [Int]) {
+fn expect_holds(edit run: Run, disk: Files, numbers: [Int], may_grow: Bool = false) {
   expect run.size == numbers.sum(n => numbered(n).size())
   for n in 0..=64 {
-    expect run.get(disk, n.zero_pad(3)) == if numbers.has(n) { numbered(n) } else { none }
+    key = n.zero_pad(3)
+    found = run.get(disk, key, disk.hash(key), may_grow)
+    expect found == if numbers.has(n) { numbered(n) } else { none }
   }
 }
 
@@ -27,7 +29,7 @@ test "every key is found while a run grows" {
   var disk = files.create("db"), run = Run()
   for i, n in evens(30) {
     run.push(edit disk, numbered(n), table_size)
-    expect_holds(edit run, disk, evens(i + 1))
+    expect_holds(edit run, disk, evens(i + 1), may_grow: true)
   }
 
   expect run.files().size == 3

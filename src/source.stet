@@ -21,10 +21,10 @@ pub fn Source.files(self) -> List<FileId> {
   }
 }
 
-pub fn Source.get(edit self, disk: Files, key: [u8]) -> Entry? {
+pub fn Source.get(edit self, disk: Files, key: [u8], hash: u32) -> Entry? {
   match edit self {
-    :buffer(buffer) => buffer.get(key, disk.hash(key))?.to_entry()
-    :run(run) => run.get(disk, key)
+    :buffer(buffer) => buffer.get(key, hash)?.to_entry()
+    :run(run) => run.get(disk, key, hash)
   }
 }
 

@@ -42,9 +42,10 @@ pub fn Tree.files(self) -> List<FileId> {
 }
 
 pub fn Tree.get(edit self, disk: Files, key: [u8]) -> List<u8>? {
-  if @buffer.get(key, disk.hash(key)) is some(newest) { return newest.to_entry().value }
+  hash = disk.hash(key)
+  if @buffer.get(key, hash) is some(newest) { return newest.to_entry().value }
   for edit level in @levels {
-    if level.get(disk, key) is some(newest) { return newest.value }
+    if level.get(disk, key, hash) is some(newest) { return newest.value }
   }
 
   none

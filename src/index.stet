@@ -1,0 +1,61 @@
+// A finished table's hash index, in about 4.5 bytes for each entry. It's kept in memory just as
+// it's saved, as little-endian 32-bit numbers:
+//
+//     bits in an offset | number of buckets | where each bucket starts, and the last ends | items
+//
+// An item has an entry's offset in its low bits, and as much of the key's hash as fits above them.
+
+import ./chains { Link }
+
+const items_per_bucket = 8
+const starts_at = 8
+
+// The offsets have to fit in an item.
+pub const max_table_size = 1 << 31
+
+pub type Index { pub readonly packed: List<u8> }
+
+inline fn bucket_of(hash: u32, buckets: u32) -> Size { Size((u64(hash) * u64(buckets)) >> 32) }
+
+// The links have to be in the order of their offsets.
+pub fn Index.of(links: [Link]) -> Index {
+  offset_bits = u32(links.last()?.at else 0).bit_width()
+  buckets = u32(links.size / items_per_bucket + 1)
+
+  // Each bucket is filled from its end, which leaves its start here.
+  var starts = List.filled(Int(buckets) + 1, u32(0)), total: u32 = 0
+  for link in links { starts[bucket_of(link.hash, buckets)] += 1 }
+  for edit start in starts {
+    total += start
+    start = total
+  }
+
+  items_at = starts_at + 4 * starts.size
+  var packed = List.filled(items_at + 4 * links.size, u8(0))
+  for link in links {
+    edit start = starts[bucket_of(link.hash, buckets)]
+    start -= 1
+    packed.store_le32(items_at + 4 * Int(start), (link.hash <<% offset_bits) | u32(link.at))
+  }
+
+  packed.store_le32(0, u32(offset_bits))
+  packed.store_le32(4, buckets)
+  for bucket, start in starts { packed.store_le32(starts_at + 4 * bucket, start) }
+  Index { packed }
+}
+
+// Offers `is_match` the offset of each entry that may have this hash, until it accepts one.
+pub inline fn Index.find<E>(self, hash: u32, is_match: fn(Size) -> Bool fails E) -> Bool {
+  offset_bits = Int(@packed.load_le32(0))
+  buckets = @packed.load_le32(4)
+  start_at = starts_at + 4 * bucket_of(hash, buckets)
+  items = @packed[starts_at + 4 * (Int(buckets) + 1)..]
+  tag = hash <<% offset_bits
+  offset_limit = u32(1) << offset_bits
+  for item in Int(@packed.load_le32(start_at))..Int(@packed.load_le32(start_at + 4)) {
+    offset = items.load_le32(4 * item) ^ tag
+    if offset < offset_limit and is_match(offset) { return true }
+  }
+
+  false
+}

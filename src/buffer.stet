@@ -6,13 +6,15 @@
 import bytes { Bytes }
 import sorted/numbers
 import ./chains { Chains }
+import ./cursor { Cursor }
 import ./entry { View }
 import ./files { FileId, Files }
 import ./keys
-import ./reader { Reader }
+import ./scan { Input }
 
 const block_bits = 13
 const block_size = 1 << block_bits
+const gathered_bytes = 1 << 13
 
 pub type Buffer {
   log_number: Size,
@@ -49,19 +51,19 @@ pub fn Buffer.log(edit self, disk: Files, written: View) {
   at = @records.size
   written.encode_to(edit @records)
   @logged_bytes += written.size()
-  @remember(written.key, disk.hash(written.key), at)
+  @remember(at, disk.hash(written.key))
 }
 
 // Hands the log's new records to the disk.
 pub fn Buffer.flush(edit self, edit disk: Files) {
   if @flushed_bytes == @records.size { return }
-  disk.append(@file(), @flushed_bytes, @records[@flushed_bytes..])
+  disk.append(@file(), @flushed_bytes, copy @records[@flushed_bytes..])
   @flushed_bytes = @records.size
 }
 
-inline fn Buffer.remember(edit self, key: [u8], hash: u32, at: Size) {
+inline fn Buffer.remember(edit self, at: Size, hash: u32) {
   @size += entry.size_at(@records, at)
-  if @find(key, hash) is some(known) {
+  if @find(entry.key_at(@records, at), hash) is some(known) {
     @size -= entry.size_at(@records, replace(edit @latest.links[known].at, at))
     return
   }
@@ -71,13 +73,13 @@ inline fn Buffer.remember(edit self, key: [u8], hash: u32, at: Size) {
 }
 
 // Reads the log back, leaving out the keys that have been merged, up to and including `boundary`.
-pub fn Buffer.restore(edit self, disk: Files, boundary: List<u8>? = none) {
-  var log = Reader(@file(), 0, @logged_bytes)
-  while log.next(disk) is some(written) {
-    at = @records.size
-    written.view().encode_to(edit @records)
-    if boundary is some(merged) and written.key <= merged { continue }
-    @remember(written.key, disk.hash(written.key), at)
+pub fn Buffer.restore(edit self, edit disk: Files, boundary: List<u8>? = none) {
+  disk.each_chunk(@file(), 0, @logged_bytes, (records, _) => @records.extend(records))
+  var at: Size = 0
+  while at < @records.size {
+    key = entry.key_at(@records, at)
+    if not (boundary is some(merged) and key <= merged[..]) { @remember(at, disk.hash(key)) }
+    at += entry.size_at(@records, at)
   }
 
   @flushed_bytes = @records.size
@@ -138,29 +140,41 @@ inline fn comes_first(records: [u8], latest: Chains, order: [u32], a: Block, b: 
   key_of(records, latest, order[a.next]) < key_of(records, latest, order[b.next])
 }
 
-// The least entry of a sealed buffer that hasn't been drained.
-pub fn Buffer.first(self) -> View? {
-  block = try @blocks.peek()
-  entry.view_at(@records, @latest.links[@order[block.next]].at)
-}
+// Gathers the next few entries of a sealed buffer, in order.
+pub fn Buffer.next_entries(edit self) -> Cursor {
+  var gathered = List<u8>()
+  gathered.reserve(2 * gathered_bytes)
+  while gathered.size < gathered_bytes {
+    var block = @blocks.pop((a, b) => comes_first(@records, @latest, @order, a, b)) else break
+    while block.next < block.end and gathered.size < gathered_bytes {
+      if @blocks.peek() is some(rival) and comes_first(@records, @latest, @order, rival, block) {
+        break
+      }
 
-pub fn Buffer.pop_first(edit self) -> entry.Entry {
-  popped = (@first() else panic("the buffer is empty")).to_entry()
-  var block = @blocks.pop((a, b) => comes_first(@records, @latest, @order, a, b))
-    else panic("it has a first entry")
-  block.next += 1
-  if block.next < block.end {
-    @blocks.push(block, (a, b) => comes_first(@records, @latest, @order, a, b))
+      gathered.extend(entry.record_at(@records, @latest.links[@order[block.next]].at))
+      block.next += 1
+    }
+
+    if block.next < block.end {
+      @blocks.push(block, (a, b) => comes_first(@records, @latest, @order, a, b))
+    }
   }
 
-  @size -= popped.size()
-  popped
+  Cursor.over(gathered)
 }
 
-// A copy of the entries from `key` on, for a scan to consume.
-pub fn Buffer.starting_at(self, key: List<u8>) -> Buffer {
-  var rest = copy self
-  rest.seal()
-  while rest.first() is some(first) and first.key < key[..] { _ = rest.pop_first() }
-  rest
+// Counts some of the gathered entries as merged away.
+pub fn Buffer.drop_first(edit self, bytes: Size) { @size -= bytes }
+
+// A copy of the entries from `key` on, for a scan to consume. It leaves out those up to `after`.
+pub fn Buffer.input_from(self, key: [u8], after: List<u8>? = none) -> Input {
+  var offsets = @latest.links.filter_map(link => {
+    held = entry.key_at(@records, link.at)
+    if held < key or (after is some(merged) and held <= merged[..]) { none } else { link.at }
+  })
+
+  offsets.sort_by(at => entry.key_at(@records, at))
+  var records = List<u8>()
+  for at in offsets { records.extend(entry.record_at(@records, at)) }
+  Input.in_memory(records)
 }

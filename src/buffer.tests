@@ -1,7 +1,7 @@
 import random
 import system { FakeDisk }
 import ./entry { Entry }
-import ./helpers { deletion, put, varied_write }
+import ./helpers { deletion, put, take_all, varied_write }
 
 with Fs, Disk, FileInfo, FileControl = FakeDisk.new()
 
@@ -18,7 +18,13 @@ fn sample(edit disk: Files) -> Buffer {
 fn drain(take buffer: Buffer) -> List<Entry> {
   var entries = List<Entry>()
   buffer.seal()
-  while buffer.first() is not none { entries.push(buffer.pop_first()) }
+  loop {
+    var gathered = buffer.next_entries()
+    if gathered.is_empty() { break }
+    entries.append(take_all(edit gathered))
+    buffer.drop_first(gathered.take_passed())
+  }
+
   expect buffer.size == 0
   entries
 }
@@ -37,8 +43,8 @@ test "a buffer is restored from its log, without the keys that were merged" {
   saved = bytes.encode(sample(edit disk))
   var whole = bytes.try_decode<Buffer>(saved) else panic("it was just encoded")
   var rest = copy whole
-  whole.restore(disk)
-  rest.restore(disk, boundary: copy "b".bytes)
+  whole.restore(edit disk)
+  rest.restore(edit disk, boundary: copy "b".bytes)
   expect drain(whole) == [put("a", "1"), deletion("b"), put("c", "3")]
   expect drain(rest) == [put("c", "3")]
 }

@@ -2,6 +2,8 @@
 // hold the keys, so its user has to check each match.
 
 import hint
+import ./entry
+import ./keys
 
 const fewest_chains = 256
 
@@ -17,6 +19,11 @@ pub inline fn Chains.add(edit self, hash: u32, at: Size) {
   edit head = @heads[Int(hash) & (@heads.size - 1)]
   @links.push(Link { hash, next: head, at })
   head = u32(@links.size)
+}
+
+// Adds a chunk of entries that starts at offset `from` of its file.
+pub fn Chains.add_entries(edit self, seed: u64, records: [u8], from: Size) {
+  entry.each_offset(records, at => @add(keys.hash(seed, entry.key_at(records, at)), from + at))
 }
 
 fn Chains.grow(edit self) {

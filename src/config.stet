@@ -9,7 +9,10 @@ pub type Cap = Int where 16 <= it <= entry.max_size
 pub type BufferSize = Int where 64 <= it <= 1 << 40
 pub type Growth = Int where 2 <= it <= 1000
 
-const max_table_size = 1 << 20
+const max_small_table_size = 1 << 20
+const max_table_size = 1 << 22
+const max_held_capacity = 1 << 24
+const max_chunk_size = 1 << 16
 
 pub data Config {
   cap: Cap = 262_144,              // the most merge work that one write may do, in bytes
@@ -23,4 +26,20 @@ pub Config is cli.Cli
 // of the buffer's runway before its merge had begun.
 pub fn Config.max_write_size(self) -> Size { min(@cap, @buffer / 4) }
 
-pub fn Config.table_size(self) -> Size { min(@buffer, max_table_size) }
+// How a level's merges write their output. None of this changes what a write is charged.
+pub data Layout {
+  table_size: Size = max_small_table_size,
+  chunk_size: Size = max_chunk_size,
+  // A small level is rewritten so often that its tables wait in memory, and most never reach the
+  // disk.
+  is_held: Bool = false,
+}
+
+pub fn Config.layout(self, capacity: Int) -> Layout {
+  table_size = (capacity / 16).clamp(min(@buffer, max_small_table_size), max_table_size)
+  Layout {
+    table_size,
+    chunk_size: min(table_size, max_chunk_size),
+    is_held: capacity <= min(16 * @buffer, max_held_capacity),
+  }
+}

@@ -66,6 +66,8 @@ pub inline fn key_at(records: [u8], at: Size) -> [u8] {
   records[at + header_size..at + header_size + Int(records.load_le32(at + 4))]
 }
 
+pub inline fn record_at(records: [u8], at: Size) -> [u8] { records[at..at + size_at(records, at)] }
+
 pub inline fn is_deletion_at(records: [u8], at: Size) -> Bool { records.load_le32(at + 8) == 0 }
 
 pub inline fn view_at(records: [u8], at: Size) -> View {
@@ -74,24 +76,18 @@ pub inline fn view_at(records: [u8], at: Size) -> View {
   View { key, value: records[at + header_size + key.size..at + size_at(records, at)] }
 }
 
-// Returns the size of the entry that `header` begins. It can't be trusted until `decode` agrees.
-pub fn stated_size(header: [u8]) -> Size {
-  require header.size >= header_size
-
-  header_size + Int(header.load_le32(4)) + max(Int(header.load_le32(8)) - 1, 0)
+pub inline fn each_offset<E>(records: [u8], visit: fn(Size) fails E) {
+  var at: Size = 0
+  while at < records.size {
+    visit(at)
+    at += size_at(records, at)
+  }
 }
 
-// Returns none unless `record` is exactly one undamaged entry.
-pub fn decode(record: [u8]) -> Entry? {
-  claim if result is some(entry) { entry.size() == record.size }
+// Whether a whole, undamaged entry starts at `at`.
+pub inline fn is_intact_at(records: [u8], at: Size) -> Bool {
+  claim if result { at + size_at(records, at) <= records.size }
 
-  if record.size < header_size or stated_size(record) != record.size { return none }
-  if record.load_le32(0) != crc.crc32c(0, record[4..]) { return none }
-
-  key_end = header_size + Int(record.load_le32(4))
-  is_deletion = record.load_le32(8) == 0
-  Entry {
-    key: copy record[header_size..key_end],
-    value: if is_deletion { none } else { copy record[key_end..] },
-  }
+  if at > records.size - header_size or size_at(records, at) > records.size - at { return false }
+  records.load_le32(at) == crc.crc32c(0, records[at + 4..at + size_at(records, at)])
 }

@@ -1,3 +1,8 @@
+fn decode(record: [u8]) -> Entry? {
+  if not is_intact_at(record, 0) or size_at(record, 0) != record.size { return none }
+  view_at(record, 0).to_entry()
+}
+
 test "an entry reads back as it was written" (entry: Entry) {
   record = entry.encode()
   expect record.size == entry.size()

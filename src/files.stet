@@ -1,15 +1,20 @@
 // The store's folder. Its files are only ever appended to, and a manifest says which of them, and
-// how much of each, belong to the store. Appends wait in memory until `commit`, which makes them
-// durable and then replaces the manifest. So a crash leaves the store at a commit, and a bad
-// checksum is always damage, never a torn write.
+// how much of each, belong to the store. `commit` makes the appends durable and then replaces the
+// manifest. So a crash leaves the store at a commit, and a bad checksum is always damage, never a
+// torn write.
 
 import bytes { Bytes }
 import crc
 import io
+import ./cursor { Chunk, Cursor }
+import ./entry
 import ./keys
+import ./reader
+import ./saver { Saver }
 
-const manifest_name = "manifest"
+pub const manifest_name = "manifest"
 const lock_wait = 10s
+const max_open_files = 128
 
 pub type FileId = log(Size) | table(Size) | history
 pub type Access = reading | writing
@@ -35,6 +40,8 @@ pub fn FileId.file_name(self) -> Text {
   }
 }
 
+pub fn FileId.path(self, folder: Path) -> Path { "{folder}/{@file_name()}" }
+
 fn numbered_file(name: Str) -> FileId? {
   (digits, _) = name.cut('.')
   number = try Size.of(try digits.parse_digits(10))
@@ -44,17 +51,20 @@ fn numbered_file(name: Str) -> FileId? {
 
 data Manifest is Bytes { next_number: Size, state: List<u8> }
 
-// What has been appended to a file since the last commit, and the offset where it goes.
-data Tail { at: Size, added: List<u8> }
+// Whole entries that have been appended to a file at offset `at`, and are still in memory.
+data Piece { at: Size, records: Chunk }
 
 pub type Files {
   folder: Path,
   _lock: io.Lock,
   pub readonly access: Access,
   next_number: Size = 1,
-  seed: u64,
+  first_uncommitted: Size = 1,  // no manifest has named a file with this number or a later one
+  pub readonly seed: u64,
   on_disk: Set<FileId> = Set(),
-  tails: Map<FileId, Tail> = Map(),
+  tails: Map<FileId, Deque<Piece>> = Map(),
+  open_files: Map<FileId, io.File> = Map(),
+  saver: Saver,
   pub readonly uncommitted_bytes: Size = 0,
 }
 
@@ -74,7 +84,7 @@ pub fn create(folder: Path) -> Files {
   io.make_folders(folder)
   held = lock(folder, :writing)
   if io.list_names(folder).any(name => not name.starts_with(".")) { fail Problem.not_empty }
-  Files { folder, _lock: held, access: :writing, seed: new_seed() }
+  Files { folder, _lock: held, access: :writing, seed: new_seed(), saver: Saver(folder) }
 }
 
 // Also returns the state that was last committed.
@@ -86,7 +96,18 @@ pub fn open(folder: Path, access: Access) -> (Files, List<u8>) {
 
   Manifest { next_number, state } = decode_manifest(record) else fail damaged_manifest()
   on_disk = Set.of(io.list_names(folder).filter_map(name => numbered_file(name)))
-  (Files { folder, _lock: held, access, next_number, seed: new_seed(), on_disk }, state)
+  disk = Files {
+    folder,
+    _lock: held,
+    access,
+    next_number,
+    first_uncommitted: next_number,
+    seed: new_seed(),
+    on_disk,
+    saver: Saver(folder),
+  }
+
+  (disk, state)
 }
 
 fn Manifest.encode(self) -> List<u8> {
@@ -103,8 +124,6 @@ fn decode_manifest(record: [u8]) -> Manifest? {
 
 pub fn damaged_manifest() -> Problem { :damaged(manifest_name) }
 
-fn Files.path(self, id: FileId) -> Path { "{@folder}/{id.file_name()}" }
-
 pub inline fn Files.hash(self, key: [u8]) -> u32 { keys.hash(@seed, key) }
 
 // Returns a number that no file of this store has had.
@@ -113,59 +132,123 @@ pub fn Files.new_number(edit self) -> Size {
   @next_number - 1
 }
 
-// `at` is the file's size as the caller knows it. Whatever a crash left past that is dropped.
-pub fn Files.append(edit self, id: FileId, at: Size, record: [u8]) {
-  edit tail = @tails.get_or_insert(id, Tail { at, added: [] })
-  if at != tail.at + tail.added.size { panic("an append has to be at the end of its file") }
-  tail.added.extend(record)
-  @uncommitted_bytes += record.size
+// Adds whole entries to a file whose size is `at`. If they're held, they wait in memory for a
+// commit.
+pub fn Files.append(edit self, id: FileId, at: Size, take records: List<u8>, is_held: Bool = true) {
+  edit tail = @tails.get_or_insert(id, Deque())
+  if tail.last() is some(last) and at != last.at + last.records.size {
+    panic("an append has to be at the end of its file")
+  }
+
+  @uncommitted_bytes += records.size
+  tail.push_back(Piece { at, records: Frozen.of(records) })
+  if not is_held and @access is :writing { @write_tail(id) }
 }
 
-// Returns the bytes in `from..to`, whether or not they've been committed.
-pub fn Files.read(self, id: FileId, from: Size, to: Size) -> List<u8> {
-  require from <= to
-
-  tail = @tails.get(id) else return @read_saved(id, from, to)
-  if to <= tail.at { return @read_saved(id, from, to) }
-
-  added = tail.added.slice(max(from - tail.at, 0), to - tail.at)
-    else panic("a read has to be within what was appended")
-  if from >= tail.at { return copy added }
-  @read_saved(id, from, tail.at) + added
+fn Files.write_tail(edit self, id: FileId) {
+  tail = @tails.swap_remove(id) else return
+  if id is not :history { @on_disk.add(id) }
+  for piece in tail { @saver.append(id, piece.at, piece.records.value) }
 }
 
-fn Files.read_saved(self, id: FileId, from: Size, to: Size) -> List<u8> {
-  io.open(@path(id)).read_exact(from, to - from) else fail Problem.damaged(id.file_name())
+// Forgets a table that has been merged away. If a manifest names it, it stays until the next
+// commit.
+pub fn Files.discard_table(edit self, number: Size) {
+  id: FileId = :table(number)
+  _ = @tails.swap_remove(id)
+  _ = @open_files.swap_remove(id)
+  if number >= @first_uncommitted and @access is :writing and @on_disk.swap_remove(id) {
+    @saver.discard(id)
+  }
+}
+
+// Returns the first entries of `from..end`, whether or not they've been committed.
+pub fn Files.read_entries(edit self, id: FileId, from: Size, end: Size) -> Cursor {
+  require from < end
+
+  if @piece_at(id, from) is some(piece) {
+    return Cursor(piece.records, from - piece.at, min(piece.records.size, end - piece.at))
+  }
+
+  saved_end = if @tails.get(id) is some(tail) and tail.first() is some(piece) {
+    piece.at
+  } else {
+    end
+  }
+
+  reader.read_entries(@opened(id), id, from, min(saved_end, end))
+}
+
+// Calls `visit` with each chunk of entries in `from..end`, and its offset.
+pub fn Files.each_chunk<E>(
+  edit self,
+  id: FileId,
+  from: Size,
+  end: Size,
+  visit: fn([u8], Size) fails E,
+) {
+  var at = from
+  while at < end {
+    entries = @read_entries(id, at, end)
+    visit(entries.rest(), at)
+    at += entries.rest().size
+  }
+}
+
+// Calls `visit` with the entry at `at`, which is expected to be no larger than `guess`.
+pub inline fn Files.with_entry<R: Owned>(
+  edit self,
+  id: FileId,
+  at: Size,
+  end: Size,
+  guess: Size,
+  visit: fn(entry.View) -> R,
+) -> R {
+  var saved_end = end
+  if @tails.get(id) is some(tail) and tail.first() is some(first) {
+    if @piece_at(id, at) is some(piece) {
+      return visit(entry.view_at(piece.records.value, at - piece.at))
+    }
+
+    saved_end = first.at
+  }
+
+  visit(entry.view_at(reader.read_first(@opened(id), id, at, saved_end, guess), 0))
+}
+
+fn Files.piece_at(self, id: FileId, at: Size) -> read Piece? {
+  tail = try @tails.get(id)
+  var low = 0, high = tail.size
+  while low < high {
+    middle = low + (high - low) / 2
+    if tail[middle].at <= at { low = middle + 1 } else { high = middle }
+  }
+
+  tail.get(low - 1)
+}
+
+fn Files.opened(edit self, id: FileId) -> edit io.File fails io.Error {
+  if not @open_files.has(id) {
+    if @open_files.size >= max_open_files {
+      _ = @open_files.swap_remove(@open_files.keys()[Random.below(max_open_files)])
+    }
+
+    @open_files[id] = io.open(id.path(@folder))
+  }
+
+  @open_files.get(id) else panic("it was just opened")
 }
 
 // Saves `state` along with the appends to the `live` files, and removes all the other files.
 pub fn Files.commit(edit self, take state: List<u8>, live: Set<FileId>) {
-  // No file is removed while the manifest on disk may still name it.
-  tested claim before io.remove(_, _) { io.save returned _ }
-
   if @access is :reading { panic("a store that's open for reading can't be changed") }
 
-  var has_new_files = false
-  for id, tail in @tails {
-    if not live.has(id) { continue }
-    save_tail(@path(id), tail)
-    if tail.at == 0 { has_new_files = true }
-  }
+  @tails.retain((id, _) => live.has(id))
+  @open_files.retain((id, _) => live.has(id))
+  for id in @tails.keys() { @write_tail(id) }
 
-  if has_new_files { io.sync(@folder) }
-
-  io.save("{@folder}/{manifest_name}", Manifest { next_number: @next_number, state }.encode())
-  @tails.clear()
-  @uncommitted_bytes = 0
-
-  // If a crash brings one of these back, a later commit removes it again.
-  for id in @on_disk.difference(live) { io.remove(@path(id), durable: false) }
-  @on_disk = live
-}
-
-fn save_tail(path: Path, tail: Tail) {
-  file = io.open_to_write(path, create: tail.at == 0, durable: false)
-  if file.size() != tail.at { file.resize(tail.at) }
-  file.write_at(tail.at, tail.added)
-  file.sync()
+  dead = @on_disk.difference(live).keys()
+  @on_disk.retain(id => live.has(id))
+  (@first_uncommitted, @uncommitted_bytes) = (@next_number, 0)
+  @saver.commit(Manifest { next_number: @next_number, state }.encode(), dead)
 }

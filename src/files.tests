@@ -1,29 +1,50 @@
 import system { FakeDisk }
+import ./helpers { put }
 
 with Fs, Disk, FileInfo, FileControl = FakeDisk.new()
 
 const first: FileId = :table(1)
 const second: FileId = :log(2)
 
-fn commit_first(text: Str) {
+fn commit_first(text: [u8]) {
   var disk = create("db")
-  disk.append(first, 0, text)
+  disk.append(first, 0, copy text)
   disk.commit(copy "state".bytes, Set.of([first]))
 }
 
-test "a read spans what's committed and what isn't" {
-  commit_first("abc")
+test "a read spans what's committed, what's written and what's held" {
+  records = ["a", "b", "c", "d", "e"].map(key => put(key, "v").encode())
+  commit_first(records[0])
   var disk = open("db", :writing).0
-  disk.append(first, 3, "def")
-  from = each(0..=6)
-  to = each(from..=6)
-  expect disk.read(first, from, to) == "abcdef".bytes[from..to]
+  disk.append(first, 14, records[1], is_held: false)
+  disk.append(first, 28, records[2] + records[3])
+  disk.append(first, 56, records[4])
+  from = each(0..=5)
+  to = each(from..=5)
+  var seen = List<u8>()
+  disk.each_chunk(first, 14 * from, 14 * to, (chunk, _) => seen.extend(chunk))
+  expect seen == records[from..to].flatten()
+  if from < 5 {
+    found = disk.with_entry(first, 14 * from, 70, each(0, 256), stored => stored.to_entry())
+    expect found.encode() == records[from]
+  }
+}
+
+test "a table that's merged away is removed at once, unless the manifest names it" {
+  var disk = create("db")
+  (saved, unsaved) = (disk.new_number(), disk.new_number() + 1)
+  disk.append(:table(saved), 0, [1], is_held: false)
+  disk.commit([], Set.of([FileId.table(saved)]))
+  expect disk.new_number() == unsaved
+  disk.append(:table(unsaved), 0, [1], is_held: false)
+  for number in [saved, unsaved] { disk.discard_table(number) }
+  expect io.list_names("db") == ["1.table", "manifest"]
 }
 
 test "a commit survives a power loss, and nothing after it does" {
   commit_first("abc")
   var disk = open("db", :writing).0
-  disk.append(first, 3, "def")
+  disk.append(first, 3, copy "def".bytes)
   _ = take disk
   Disk.restart(each(0..10))
   expect open("db", :reading).1 == "state".bytes
@@ -34,7 +55,7 @@ test "an append replaces what a crash left at the end of the file" {
   commit_first("abc")
   io.save("db/1.table", "abc, and a torn end")
   var disk = open("db", :writing).0
-  disk.append(first, 3, "d")
+  disk.append(first, 3, copy "d".bytes)
   disk.commit([], Set.of([first]))
   expect io.read("db/1.table") == "abcd".bytes
 }
@@ -43,8 +64,8 @@ test "a commit removes the store's dead files, and nobody else's" {
   commit_first("abc")
   for name in ["7.table", "07.table", "notes.log"] { io.save("db/{name}", "") }
   var disk = open("db", :writing).0
-  disk.append(second, 0, "kept")
-  disk.append(:table(3), 0, "dead before it was saved")
+  disk.append(second, 0, copy "kept".bytes)
+  disk.append(:table(3), 0, copy "dead before it was saved".bytes)
   disk.commit([], Set.of([second]))
   expect io.list_names("db") == ["07.table", "2.log", "manifest", "notes.log"]
 }

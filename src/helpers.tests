@@ -1,9 +1,20 @@
 import random
+import ./cursor { Cursor }
 import ./entry { Entry }
 
 pub fn put(key: Str, value: Str) -> Entry { Entry { key: copy key.bytes, value: copy value.bytes } }
 
 pub fn deletion(key: Str) -> Entry { Entry { key: copy key.bytes, value: none } }
+
+pub fn take_all(edit cursor: Cursor) -> List<Entry> {
+  var entries = List<Entry>()
+  while not cursor.is_empty() {
+    entries.push(cursor.view().to_entry())
+    cursor.advance()
+  }
+
+  entries
+}
 
 // A write to one of `key_count` keys, of 15 to 32 bytes. One in five is a deletion.
 pub fn random_write(edit rng: random.Rng, key_count: Int) -> Entry {

@@ -3,11 +3,10 @@
 
 import bytes { Bytes }
 import ./charge { Charge }
-import ./entry { Entry }
+import ./entry { View }
 import ./files { FileId, Files, Problem }
-import ./reader { Reader }
 
-const batch_bytes = 1 << 15
+const batch_bytes = 16_000
 const packed_key: List<u8> = [1]
 
 pub const file: FileId = :history
@@ -54,26 +53,27 @@ pub fn History.record(edit self, edit disk: Files, charged: Charge) {
 pub fn History.flush(edit self, edit disk: Files) {
   if @batch.is_empty() { return }
 
-  record = Entry { key: packed_key, value: copy @batch }.encode()
-  disk.append(file, @file_size, record)
-  @file_size += record.size
+  var record = List<u8>()
+  View { key: packed_key, value: @batch[..] }.encode_to(edit record)
+  at = replace(edit @file_size, @file_size + record.size)
+  disk.append(file, at, record, is_held: false)
   @batch.clear()
 }
 
 // Calls `visit` with every charge, oldest first.
-pub fn History.each_charge<E>(self, disk: Files, visit: fn(Charge) fails E) {
-  var batches = Reader(file, 0, @file_size)
-  while batches.next(disk) is some(stored) {
-    value = stored.value else fail damaged()
-    if stored.key == packed_key {
-      each_packed(value, visit)
-    } else {
-      batch = bytes.try_decode<Batch>(value) else fail damaged()
-      for charged in batch.charges { visit(charged) }
-    }
-  }
+pub fn History.each_charge<E>(self, edit disk: Files, visit: fn(Charge) fails E) {
+  disk.each_chunk(file, 0, @file_size, (records, _) => {
+    entry.each_offset(records, at => each_stored(entry.view_at(records, at), visit))
+  })
 
   each_packed(@batch, visit)
+}
+
+fn each_stored<E>(stored: View, visit: fn(Charge) fails E) {
+  value = stored.value else fail damaged()
+  if stored.key == packed_key { return each_packed(value, visit) }
+  batch = bytes.try_decode<Batch>(value) else fail damaged()
+  for charged in batch.charges { visit(charged) }
 }
 
 fn each_packed<E>(packed: [u8], visit: fn(Charge) fails E) {

@@ -14,7 +14,7 @@ test "every charge is kept, across batches, and the totals add them up" {
   for charged in charges { history.record(edit disk, charged) }
 
   var seen = List<Charge>()
-  history.each_charge(disk, charged => seen.push(charged))
+  history.each_charge(edit disk, charged => seen.push(charged))
   expect seen == charges
   expect history.totals == Totals {
     writes: 2100,

@@ -4,43 +4,61 @@
 // its output. Past the boundary, they're still in its source and in the level's old run.
 
 import bytes { Bytes }
-import ./entry { Entry, View }
+import ./config { Layout }
+import ./cursor { Cursor }
 import ./files { FileId, Files }
 import ./pacing { Amount }
-import ./run { Run }
+import ./run { Found, Run }
+import ./scan { Input }
 import ./source { Source }
+import ./window { Window }
 
 pub type Merge {
-  pub readonly source: Source,
+  source: Source,
   output: Run,
-  pub readonly boundary: List<u8>? = none,  // the last key that has been merged
-  pub readonly starting_size: Amount,       // the size of the level above when the merge began
-  pub readonly prepaid: Amount = 0,         // see `pacing.Gauge`
+  boundary: List<u8>? = none,          // the window's, as of the last flush
+  pub readonly starting_size: Amount,  // the size of the level above when the merge began
+  pub readonly prepaid: Amount = 0,    // see `pacing.Gauge`
+  window: Window = Window(),
 }
 
-pub type Level { run: Run, pub readonly merge: Merge? = none }
+pub type Level {
+  run: Run,
+  pub readonly merge: Merge? = none,
+  layout: Layout = Layout {},
+  is_searched: Bool = false,  // once it is, its output is indexed as it's written
+}
 
-pub Merge is Bytes
-pub Level is Bytes
+// `flush` has to come before they're saved.
+pub Merge is Bytes { skip window }
 
-// How a merge writes its output. Deletions can go once there's nothing older left for them to hide.
-pub data Output { table_size: Int, keeps_deletions: Bool }
+pub Level is Bytes {
+  skip layout
+  skip is_searched
+}
 
-pub fn Level.new() -> Level { Level { run: Run() } }
+pub fn Level.new(layout: Layout) -> Level { Level { run: Run(), layout } }
 
 // The bytes that have arrived in this level.
-pub fn Level.size(self) -> Int {
-  @run.size + if @merge is some(merge) { merge.output.size } else { 0 }
+pub inline fn Level.size(self) -> Int {
+  merge = @merge else return @run.size
+  @run.size - merge.window.older.passed() + merge.output.size + merge.window.merged.size
 }
 
 // The bytes of the merge's source that haven't arrived yet.
-pub fn Level.awaited(self) -> Int {
-  if @merge is some(merge) { merge.source.size() } else { 0 }
+pub inline fn Level.awaited(self) -> Int {
+  if @merge is some(merge) { merge.source.size() - merge.window.newer.passed() } else { 0 }
 }
 
 // The bytes that the merge has yet to rewrite.
-pub fn Level.debt(self) -> Int {
-  if @merge is some(merge) { merge.source.size() + @run.size } else { 0 }
+pub inline fn Level.debt(self) -> Int {
+  if @merge is some(merge) { @awaited() + @run.size - merge.window.older.passed() } else { 0 }
+}
+
+// The last key that has been merged.
+pub fn Level.boundary(self) -> List<u8>? {
+  merge = try @merge
+  copy try merge.window.boundary()
 }
 
 pub fn Level.files(self) -> List<FileId> {
@@ -49,18 +67,38 @@ pub fn Level.files(self) -> List<FileId> {
 }
 
 // Rebuilds what's only held in memory, after the level has been decoded.
-pub fn Level.restore(edit self, disk: Files) {
+pub fn Level.restore(edit self, edit disk: Files, layout: Layout) {
+  @layout = layout
   edit merge = @merge else return
+  merge.window = Window(merge.boundary)
   if edit merge.source is :buffer(buffer) {
-    buffer.restore(disk, merge.boundary)
+    buffer.restore(edit disk, merge.boundary)
     buffer.seal()
   }
 }
 
 // Hands the disk what's only in memory. This has to come before the level is saved.
 pub fn Level.flush(edit self, edit disk: Files) {
+  @settle(edit disk)
+  boundary = @boundary()
   edit merge = @merge else return
+  merge.boundary = boundary
   if edit merge.source is :buffer(buffer) { buffer.flush(edit disk) }
+}
+
+// Brings the merge's inputs and its output up to date with its window.
+fn Level.settle(edit self, edit disk: Files) {
+  tested claim if succeeds { @awaited() == old @awaited() and @size() == old @size() }
+
+  edit merge = @merge else return
+  merge.source.drop_first(edit disk, merge.window.newer.take_passed())
+  @run.drop_first(edit disk, merge.window.older.take_passed())
+  merge.push_merged(edit disk, @layout, @is_searched)
+}
+
+fn Merge.push_merged(edit self, edit disk: Files, layout: Layout, is_searched: Bool) {
+  (records, last_key) = @window.take_merged() else return
+  @output.push(edit disk, records, last_key, layout, is_searched)
 }
 
 pub fn Level.begin_merge(edit self, take source: Source, starting_size: Amount) {
@@ -71,7 +109,7 @@ pub fn Level.begin_merge(edit self, take source: Source, starting_size: Amount) 
   @merge = Merge { source, output: Run(), starting_size }
 }
 
-pub fn Level.set_prepaid(edit self, prepaid: Amount) {
+pub inline fn Level.set_prepaid(edit self, prepaid: Amount) {
   tested claim @awaited() == old @awaited() and @size() == old @size() and @debt() == old @debt()
 
   if edit @merge is some(merge) { merge.prepaid = prepaid }
@@ -79,56 +117,60 @@ pub fn Level.set_prepaid(edit self, prepaid: Amount) {
 
 // Gives up all that has arrived, as the source of a merge into the next level. A merge into this
 // level needn't finish first: both sides of its boundary go, and it carries on into an empty level.
-pub fn Level.hand_over(edit self) -> Run {
-  tested claim result.size == old @size() and @size() == 0 and @awaited() == old @awaited()
+pub fn Level.hand_over(edit self, edit disk: Files) -> Run {
+  tested claim if succeeds {
+    result.size == old @size() and @size() == 0 and @awaited() == old @awaited()
+  }
 
+  @settle(edit disk)
   var arrived = Run()
-  if edit @merge is some(merge) { arrived = replace(edit merge.output, Run()) }
+  if edit @merge is some(merge) {
+    arrived = replace(edit merge.output, Run())
+    merge.window.older = Cursor.empty()
+  }
+
   arrived.append(replace(edit @run, Run()))
-  @end_merge_if_done()
+  if @debt() == 0 { @end_merge(edit disk) }
   arrived
 }
 
 // Looks in the merge's source too, which is newer than the level's own entries.
-pub fn Level.get(edit self, disk: Files, key: [u8], hash: u32) -> Entry? {
-  edit merge = @merge else return @run.get(disk, key, hash)
-  if merge.boundary is some(boundary) and key <= boundary[..] {
-    return merge.output.get(disk, key, hash, may_grow: true)
+pub fn Level.get(edit self, edit disk: Files, key: [u8], hash: u32) -> Found? {
+  @is_searched = true
+  edit merge = @merge else return @run.get(edit disk, key, hash)
+  if not merge.window.has_passed(key) {
+    return merge.source.get(edit disk, key, hash) else @run.get(edit disk, key, hash)
   }
 
-  merge.source.get(disk, key, hash) else @run.get(disk, key, hash)
+  if merge.output.reaches(key) {
+    return merge.output.get(edit disk, key, hash, may_grow: true)
+  }
+
+  Found.of(try merge.window.get(key))
 }
 
 // What a scan from `key` has to read here, newest first.
-pub fn Level.sources_from(self, disk: Files, key: List<u8>) -> List<Source> {
-  unmerged = Source.run(@run.starting_at(disk, key))
-  merge = @merge else return [unmerged]
-  [merge.source.starting_at(disk, key), :run(merge.output.starting_at(disk, key)), unmerged]
-}
-
-// Each step takes one entry from one input, so the smallest slice is no larger than one entry.
-type Step = move_new | move_old | drop_old
-
-data NextStep { step: Step, work: Int }
-
-fn next_step(newer: View?, older: View?) -> NextStep? {
-  if older is some(held) {
-    if newer is none or (newer is some(arriving) and held.key < arriving.key) {
-      return NextStep { step: :move_old, work: held.size() }
-    }
-
-    if newer is some(arriving) and held.key == arriving.key {
-      return NextStep { step: :drop_old, work: held.size() }
-    }
+pub fn Level.inputs_from(edit self, edit disk: Files, key: [u8]) -> List<Input> {
+  @settle(edit disk)
+  merge = @merge else return [@run.input_from(key)]
+  newer = match merge.source {
+    :buffer(buffer) => buffer.input_from(key, after: @boundary())
+    :run(run) => run.input_from(key)
   }
 
-  arriving = try newer
-  NextStep { step: :move_new, work: arriving.size() }
+  [newer, merge.output.input_from(key), @run.input_from(key)]
 }
 
 // Merges whole entries until it has done `goal` bytes of work, or the next entry would take it past
 // `limit`. Returns the work, which is every byte that it took from the inputs, kept or not.
-pub fn Level.merge_slice(edit self, edit disk: Files, goal: Int, limit: Size, how: Output) -> Size {
+// Deletions can go once there's nothing older left for them to hide.
+pub fn Level.merge_slice(
+  edit self,
+  edit disk: Files,
+  goal: Int,
+  limit: Size,
+  keeps_deletions: Bool,
+) -> Size {
   tested claim if succeeds { result <= limit }
   tested claim if succeeds { @debt() == old @debt() - result }
   tested claim if succeeds { @awaited() <= old @awaited() }
@@ -137,36 +179,33 @@ pub fn Level.merge_slice(edit self, edit disk: Files, goal: Int, limit: Size, ho
   edit merge = @merge else return 0
   var work: Size = 0
   while work < goal {
-    invariant work <= limit and merge.source.size() + @run.size + work == old @debt()
-    invariant merge.source.size() <= old @awaited()
-    invariant merge.source.size() + @run.size + merge.output.size <= old @awaited() + old @size()
+    if merge.window.newer.is_empty() and merge.source.size() > 0 { merge.load_newer(edit disk) }
+    if merge.window.older.is_empty() and @run.size > 0 { merge.load_older(edit disk, edit @run) }
 
-    merge.source.load_first(disk)
-    @run.load_first(disk)
-    next = next_step(merge.source.first(), @run.first()?.view()) else break
-    if next.work > limit - work { break }
-
-    taken = if next.step is :move_new { merge.source.pop_first(disk) } else { @run.pop_first(disk) }
-    work += taken.size()
-    if next.step is not :drop_old { merge.emit(edit disk, taken, how) }
+    done = merge.window.merge(goal - work, limit - work, @layout.chunk_size, keeps_deletions)
+    if done == 0 { break }
+    work += done
+    if merge.window.merged.size >= @layout.chunk_size {
+      merge.push_merged(edit disk, @layout, @is_searched)
+    }
   }
 
-  @end_merge_if_done()
+  if @debt() == 0 { @end_merge(edit disk) }
   work
 }
 
-fn Level.end_merge_if_done(edit self) {
-  if @debt() > 0 { return }
-  merge = @merge.take() else return
-  @run = take merge.output
+fn Merge.load_newer(edit self, edit disk: Files) {
+  @source.drop_first(edit disk, @window.newer.take_passed())
+  @window.newer = @source.next_entries(edit disk)
 }
 
-fn Merge.emit(edit self, edit disk: Files, take merged: Entry, how: Output) {
-  tested claim @source.size() == old @source.size()
-  tested claim @output.size <= old @output.size + (old merged).size()
+fn Merge.load_older(edit self, edit disk: Files, edit run: Run) {
+  run.drop_first(edit disk, @window.older.take_passed())
+  @window.older = run.first_entries(edit disk)
+}
 
-  @boundary = copy merged.key
-  if merged.value is not none or how.keeps_deletions {
-    @output.push(edit disk, merged, how.table_size)
-  }
+fn Level.end_merge(edit self, edit disk: Files) {
+  @settle(edit disk)
+  merge = @merge.take() else return
+  @run = take merge.output
 }

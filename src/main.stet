@@ -74,13 +74,9 @@ fn get(dir: Path, key: [u8]) -> Exit {
 }
 
 fn scan(dir: Path, range: Range) -> Exit {
-  opened = store.open(dir, :reading)
-  io.with_stdout(add => {
-    opened.scan(raw(range.from), range.before.map(key => raw(key)), (key, value) => {
-      add(concat([key, " ", value, "\n"]))
-    })
-  })
-
+  var opened = store.open(dir, :reading)
+  before = range.before.map(key => raw(key))
+  io.with_stdout(add => report.print_pairs(edit opened, raw(range.from), before, add))
   :done
 }
 
@@ -95,8 +91,8 @@ fn run_batch(dir: Path) -> Exit {
 }
 
 fn print_report(dir: Path, listing: Listing) -> Exit {
-  opened = store.open(dir, :reading)
-  io.with_stdout(add => report.print(opened, listing.last, add))
+  var opened = store.open(dir, :reading)
+  io.with_stdout(add => report.print(edit opened, listing.last, add))
   :done
 }
 

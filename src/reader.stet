@@ -1,46 +1,32 @@
-// Reads the entries in part of a file, in order.
-must only panic explicitly
+// Reads entries from a file, and checks them.
 
-import ./entry { Entry }
-import ./files { FileId, Files, Problem }
+import io
+import ./cursor { Cursor }
+import ./entry
+import ./files { FileId, Problem }
 
-pub type Reader {
-  file: FileId,
-  pub readonly at: Size,  // where the next entry starts
-  end: Size,
-  read_ahead: Size,
-  chunk: List<u8> = [],
-  chunk_at: Size = 0,
+pub const read_ahead_bytes = 1 << 16
+
+// Returns at least one entry from `from..end`, and as many more as are in its first `read_ahead`
+// bytes. Damage is only reported in the first, so that it doesn't stop a read that ends before it.
+pub fn read_entries(file: io.File, id: FileId, from: Size, end: Size) -> Cursor {
+  records = read_first(file, id, from, end, read_ahead_bytes)
+  var checked = entry.size_at(records, 0)
+  while entry.is_intact_at(records, checked) { checked += entry.size_at(records, checked) }
+  Cursor(Frozen.of(records), 0, checked)
 }
 
-pub fn Reader.new(file: FileId, from: Size, to: Size, read_ahead: Size = 8192) -> Reader {
-  Reader { file, at: from, end: to, read_ahead }
+// Returns bytes that begin with the entry at `from`. It takes one read if that's within `guess`.
+pub fn read_first(file: io.File, id: FileId, from: Size, end: Size, guess: Size) -> List<u8> {
+  if end - from < entry.header_size { fail damaged(id) }
+  var records =
+    file.read_exact(from, min(max(guess, entry.header_size), end - from)) else fail damaged(id)
+
+  size = entry.size_at(records, 0)
+  if size > end - from { fail damaged(id) }
+  if size > records.size { records = file.read_exact(from, size) else fail damaged(id) }
+  if not entry.is_intact_at(records, 0) { fail damaged(id) }
+  records
 }
 
-// Returns none at the end, and fails if the entry is damaged.
-pub fn Reader.next(edit self, disk: Files) -> Entry? {
-  if @at >= @end { return none }
-
-  @load(disk, entry.header_size)
-  size = entry.stated_size(@loaded(entry.header_size))
-  @load(disk, size)
-  found = entry.decode(@loaded(size)) else fail Problem.damaged(@file.file_name())
-  @at += size
-  found
-}
-
-// Makes sure that the chunk has the next `size` bytes.
-fn Reader.load(edit self, disk: Files, size: Size) {
-  if size > @end - @at { fail Problem.damaged(@file.file_name()) }
-  if @at + size > @chunk_at + @chunk.size {
-    @chunk = disk.read(@file, @at, min(@at + max(size, @read_ahead), @end))
-    @chunk_at = @at
-  }
-}
-
-fn Reader.loaded(self, size: Size) -> [u8] {
-  tested claim result.size == size
-
-  offset = @at - @chunk_at
-  @chunk.slice(offset, offset + size) else panic("bytes have to be loaded before they're used")
-}
+fn damaged(id: FileId) -> Problem { :damaged(id.file_name()) }

@@ -28,7 +28,7 @@ pub fn add_answer(edit out: List<u8>, charge: Charge, config: Config) {
 }
 
 // Shows the levels, the totals, and then each write, or only the `last` so many.
-pub fn print(opened: Store, last: Size?, add: fn([u8]) fails io.Error) {
+pub fn print(edit opened: Store, last: Size?, add: fn([u8]) fails io.Error) {
   config = opened.config()
   add("cap {config.cap}, buffer {config.buffer}, growth {config.growth}\n\n")
   add(level_table(opened))
@@ -39,17 +39,61 @@ pub fn print(opened: Store, last: Size?, add: fn([u8]) fails io.Error) {
   if skipped == writes { return }
 
   add("\n  write    size   quota    work  outcome\n")
-  var number = 0, rows = List<u8>()
+  var rows = List<u8>()
+  add_rows(edit opened, skipped, edit rows, add) catch e {
+    add(rows)  // What came before the damage is still printed.
+    fail e
+  }
+
+  add(rows)
+}
+
+fn add_rows(edit opened: Store, skipped: Int, edit rows: List<u8>, add: fn([u8]) fails io.Error) {
+  config = opened.config()
+  var number = 0
   opened.each_charge(charge => {
     number += 1
     if number > skipped { add_row(edit rows, number, charge, config) }
-    if rows.size >= print_bytes {
-      add(rows)
-      rows.clear()
-    }
+    print_if_full(edit rows, add)
   })
+}
 
-  add(rows)
+// Shows each key and its value, from `from` until just before `before`.
+pub fn print_pairs(
+  edit opened: Store,
+  from: [u8],
+  before: List<u8>?,
+  add: fn([u8]) fails io.Error,
+) {
+  var lines = List<u8>()
+  add_pairs(edit opened, from, before, edit lines, add) catch e {
+    add(lines)
+    fail e
+  }
+
+  add(lines)
+}
+
+fn add_pairs(
+  edit opened: Store,
+  from: [u8],
+  before: List<u8>?,
+  edit lines: List<u8>,
+  add: fn([u8]) fails io.Error,
+) {
+  opened.scan(from, before, (key, value) => {
+    lines.extend(key)
+    lines.push(' ')
+    lines.extend(value)
+    lines.push('\n')
+    print_if_full(edit lines, add)
+  })
+}
+
+inline fn print_if_full(edit lines: List<u8>, add: fn([u8]) fails io.Error) {
+  if lines.size < print_bytes { return }
+  add(lines)
+  lines.clear()
 }
 
 fn level_table(opened: Store) -> Text {

@@ -3,12 +3,17 @@
 
 import bytes { Bytes }
 import ./chains { Chains }
-import ./entry { Entry }
+import ./config { Layout }
+import ./cursor { Cursor }
+import ./entry { View }
 import ./files { FileId, Files }
 import ./index { Index }
-import ./reader { Reader }
+import ./scan { Input, Span }
 
 const long_key_size = 256
+
+// A get reads this much at first, and reads again if its entry turns out to be larger.
+const usual_entry_size = 256
 
 // The entries before `start` have been merged away, though they're still in the file.
 type Table {
@@ -28,12 +33,16 @@ pub Table is Bytes {
   skip index
 }
 
-pub type Run { tables: Deque<Table> = Deque(), pub readonly size: Size = 0, front: Front? = none }
+pub type Run { tables: Deque<Table> = Deque(), pub readonly size: Size = 0 }
 
-pub Run is Bytes { skip front }
+pub Run is Bytes
 
-// The run's first entry, and a reader of the entries that follow it in its table.
-data Front { first: Entry, rest: Reader }
+// What a get found. A deletion has no value.
+pub data Found { value: List<u8>? }
+
+pub fn Found.of(stored: View) -> Found {
+  Found { value: if stored.value is some(value) { copy value } else { none } }
+}
 
 pub fn Run.new() -> Run {
   tested claim result.size == 0
@@ -43,24 +52,39 @@ pub fn Run.new() -> Run {
 
 pub fn Run.files(self) -> List<FileId> { @tables.map(table => table.file()) }
 
-pub fn Run.push(edit self, edit disk: Files, take added: Entry, table_size: Int) {
-  require added.size() <= entry.max_size
-  tested claim @size == old @size + (old added).size()
+// Adds a chunk of entries, whose keys ascend to `last_key`.
+pub fn Run.push(
+  edit self,
+  edit disk: Files,
+  take records: List<u8>,
+  take last_key: List<u8>,
+  layout: Layout,
+  is_indexed: Bool,
+) {
+  tested claim if succeeds { @size == old @size + (old records).size }
 
-  if @tables.last() is some(last) and added.key <= last.last_key {
-    panic("a run's keys have to ascend")
-  }
-
-  if not (@tables.last() is some(last) and last.has_room(table_size)) {
+  if @reaches(entry.key_at(records, 0)) { panic("a run's keys have to ascend") }
+  if not (@tables.last() is some(last) and last.has_room(layout.table_size)) {
+    if edit @tables.last() is some(full) { full.pack_index() }
     @tables.push_back(Table { number: disk.new_number(), start: 0, end: 0, last_key: [] })
   }
 
   edit table = @tables.last() else panic("there's a table with room")
-  disk.append(table.file(), table.end, added.encode())
-  table.end += added.size()
-  @size += added.size()
-  table.last_key = added.key
-  @front = none
+  at = table.end
+  if is_indexed and table.indexed_to == at {
+    table.recent.add_entries(disk.seed, records, at)
+    table.indexed_to += records.size
+  }
+
+  table.end += records.size
+  table.last_key = last_key
+  @size += records.size
+  disk.append(table.file(), at, records, layout.is_held)
+}
+
+// Whether the run has `key` or a later one.
+pub fn Run.reaches(self, key: [u8]) -> Bool {
+  @tables.last() is some(last) and key <= last.last_key[..]
 }
 
 // All of `later`'s keys have to come after this run's.
@@ -71,66 +95,55 @@ pub fn Run.append(edit self, take later: Run) {
   for table in take later.tables.into_list() { @tables.push_back(table) }
 }
 
-// Reads the first entry, if it isn't in memory yet. Call this before `first` or `pop_first`.
-pub fn Run.load_first(edit self, disk: Files) {
-  tested claim @size == old @size
-
-  if @front is not none { return }
-  table = @tables.first() else return
-  var rest = Reader(table.file(), table.start, table.end)
-  first = rest.next(disk) else panic("a table is dropped when its last entry is")
-  @front = Front { first, rest }
+// Some entries from the front, all of one table.
+pub fn Run.first_entries(self, edit disk: Files) -> Cursor {
+  table = @tables.first() else return Cursor.empty()
+  disk.read_entries(table.file(), table.start, table.end)
 }
 
-pub fn Run.first(self) -> read Entry? {
-  if @tables.is_empty() { return none }
-  front = @front else panic("the first entry hasn't been loaded")
-  front.first
-}
+// Drops some of the entries that `first_entries` gave.
+pub fn Run.drop_first(edit self, edit disk: Files, bytes: Size) {
+  tested claim if succeeds { @size == old @size - bytes }
 
-// Loads the next entry too.
-pub fn Run.pop_first(edit self, disk: Files) -> Entry {
-  tested claim if succeeds { @size == old @size - result.size() }
-  tested claim if succeeds { (old self).first() == result }
-
-  Front { first, rest: reader } = @front.take() else panic("the first entry hasn't been loaded")
-  var rest = reader
-  edit table = @tables.first() else panic("the first entry is in a table")
-  table.start = rest.at
-  @size -= first.size()
-  if rest.next(disk) is some(next) {
-    @front = Front { first: next, rest }
-  } else {
-    @tables.pop_front()
-    @load_first(disk)
-  }
-
-  first
+  if bytes == 0 { return }
+  edit table = @tables.first() else panic("the entries are in a table")
+  table.start += bytes
+  @size -= bytes
+  if table.start < table.end { return }
+  disk.discard_table(table.number)
+  @tables.pop_front()
 }
 
 // `may_grow` says whether the run may be pushed to again.
-pub fn Run.get(edit self, disk: Files, key: [u8], hash: u32, may_grow: Bool = false) -> Entry? {
+pub fn Run.get(
+  edit self,
+  edit disk: Files,
+  key: [u8],
+  hash: u32,
+  may_grow: Bool = false,
+) -> Found? {
   tested claim @size == old @size
 
   position = @table_for(key)
   is_finished = not may_grow or position + 1 < @tables.size
   edit table = try @tables.get(position)
-  if table.index is none { table.extend_index(disk, is_finished) }
-  table.get(disk, key, hash)
-}
-
-// The entries from `key` on, for a scan to consume. It shares this run's files.
-pub fn Run.starting_at(self, disk: Files, key: [u8]) -> Run {
-  var rest = Run()
-  for position in @table_for(key)..@tables.size {
-    Table { number, start, end, last_key, .. } = @tables[position]
-    rest.tables.push_back(Table { number, start, end, last_key })
-    rest.size += end - start
+  if table.index is none {
+    table.extend_index(edit disk)
+    if is_finished { table.pack_index() }
   }
 
-  rest.load_first(disk)
-  while rest.first() is some(first) and first.key[..] < key { _ = rest.pop_first(disk) }
-  rest
+  table.get(edit disk, key, hash)
+}
+
+// The tables that may have `key` or a later one, for a scan to read.
+pub fn Run.input_from(self, key: [u8]) -> Input {
+  var spans = Deque<Span>()
+  for position in @table_for(key)..@tables.size {
+    table = @tables[position]
+    spans.push_back(Span { file: table.file(), from: table.start, to: table.end })
+  }
+
+  Input { front: Cursor.empty(), spans }
 }
 
 // The position of the first table that has `key` or a later one.
@@ -152,36 +165,38 @@ fn Table.has_room(self, table_size: Int) -> Bool {
   @end < table_size or (@last_key.size > long_key_size and @end / 256 < @last_key.size)
 }
 
-fn Table.get(self, disk: Files, key: [u8], hash: u32) -> Entry? {
-  var found: Entry? = none
+fn Table.get(self, edit disk: Files, key: [u8], hash: u32) -> Found? {
+  var found: Found? = none
   if @index is some(packed) {
-    _ = packed.find(hash, at => @read_match(disk, at, key, edit found))
+    _ = packed.find(hash, at => @read_match(edit disk, at, key, edit found))
   } else {
-    _ = @recent.find(hash, at => @read_match(disk, at, key, edit found))
+    _ = @recent.find(hash, at => @read_match(edit disk, at, key, edit found))
   }
 
   found
 }
 
-fn Table.read_match(self, disk: Files, at: Size, key: [u8], edit found: Entry?) -> Bool {
+fn Table.read_match(self, edit disk: Files, at: Size, key: [u8], edit found: Found?) -> Bool {
   if at < @start { return false }
-  var reader = Reader(@file(), at, @end, read_ahead: 256)
-  candidate = reader.next(disk) else panic("an index only has the offsets of entries")
-  if candidate.key != key { return false }
-  found = candidate
-  true
+  found = disk.with_entry(@file(), at, @end, usual_entry_size, stored => {
+    if stored.key == key { some(Found.of(stored)) } else { none }
+  })
+
+  found is not none
 }
 
-fn Table.extend_index(edit self, disk: Files, is_finished: Bool) {
-  var unindexed = Reader(@file(), max(@indexed_to, @start), @end)
-  loop {
-    at = unindexed.at
-    found = unindexed.next(disk) else break
-    @recent.add(disk.hash(found.key), at)
-    @indexed_to = unindexed.at
-  }
+inline fn Table.extend_index(edit self, edit disk: Files) {
+  if @indexed_to == @end { return }
+  seed = disk.seed
+  disk.each_chunk(@file(), max(@indexed_to, @start), @end, (records, at) => {
+    @recent.add_entries(seed, records, at)
+    @indexed_to = at + records.size
+  })
+}
 
-  if is_finished and @end <= index.max_table_size {
+// Call this once the table can't grow. It does nothing if the table isn't all indexed.
+fn Table.pack_index(edit self) {
+  if @index is none and @indexed_to == @end and @end <= index.max_table_size {
     @index = Index.of(replace(edit @recent, Chains()).links)
   }
 }

@@ -1,13 +1,13 @@
-// What a merge or a scan drains: a buffer or a run that no longer takes new entries.
+// What a merge drains: a buffer or a run that no longer takes new entries.
 
 import ./buffer { Buffer }
-import ./entry { Entry, View }
+import ./cursor { Cursor }
 import ./files { FileId, Files }
-import ./run { Run }
+import ./run { Found, Run }
 
 pub type Source = buffer(Buffer) | run(Run)
 
-pub fn Source.size(self) -> Size {
+pub inline fn Source.size(self) -> Size {
   match self {
     :buffer(buffer) => buffer.size
     :run(run) => run.size
@@ -21,40 +21,28 @@ pub fn Source.files(self) -> List<FileId> {
   }
 }
 
-pub fn Source.get(edit self, disk: Files, key: [u8], hash: u32) -> Entry? {
+pub fn Source.get(edit self, edit disk: Files, key: [u8], hash: u32) -> Found? {
   match edit self {
-    :buffer(buffer) => buffer.get(key, hash)?.to_entry()
-    :run(run) => run.get(disk, key, hash)
+    :buffer(buffer) => Found.of(try buffer.get(key, hash))
+    :run(run) => run.get(edit disk, key, hash)
   }
 }
 
-pub fn Source.starting_at(self, disk: Files, key: List<u8>) -> Source {
-  match self {
-    :buffer(buffer) => :buffer(buffer.starting_at(key))
-    :run(run) => :run(run.starting_at(disk, key))
-  }
-}
-
-// Call this before `first` or `pop_first`.
-pub fn Source.load_first(edit self, disk: Files) {
+// The entries at the front. Call this once those of the last call have all been dropped.
+pub fn Source.next_entries(edit self, edit disk: Files) -> Cursor {
   tested claim @size() == old @size()
 
-  if edit self is :run(run) { run.load_first(disk) }
-}
-
-pub fn Source.first(self) -> View? {
-  match self {
-    :buffer(buffer) => buffer.first()
-    :run(run) => run.first()?.view()
+  match edit self {
+    :buffer(buffer) => buffer.next_entries()
+    :run(run) => run.first_entries(edit disk)
   }
 }
 
-pub fn Source.pop_first(edit self, disk: Files) -> Entry {
-  tested claim if succeeds { @size() == old @size() - result.size() }
-  tested claim if succeeds { (old self).first() == result.view() }
+pub fn Source.drop_first(edit self, edit disk: Files, bytes: Size) {
+  tested claim if succeeds { @size() == old @size() - bytes }
 
   match edit self {
-    :buffer(buffer) => buffer.pop_first()
-    :run(run) => run.pop_first(disk)
+    :buffer(buffer) => buffer.drop_first(bytes)
+    :run(run) => run.drop_first(edit disk, bytes)
   }
 }

@@ -8,6 +8,7 @@ import ./entry { View }
 import ./files { Access, Files }
 import ./history { History, Totals }
 import ./pacing { Gauge }
+import ./scan
 import ./tree { Tree }
 
 data State is Bytes { tree: Tree, history: History }
@@ -36,9 +37,9 @@ pub fn create(folder: Path, config: Config) {
 }
 
 pub fn open(folder: Path, access: Access) -> Store {
-  (disk, saved) = files.open(folder, access)
+  var (disk, saved) = files.open(folder, access)
   var state = bytes.try_decode<State>(saved) else fail files.damaged_manifest()
-  state.tree.restore(disk)
+  state.tree.restore(edit disk)
   Store { disk, state }
 }
 
@@ -52,22 +53,22 @@ pub fn Store.boundary(self, level: Int) -> List<u8>? { @state.tree.boundary(leve
 
 pub fn Store.totals(self) -> Totals { @state.history.totals }
 
-pub fn Store.each_charge<E>(self, visit: fn(Charge) fails E) {
-  @state.history.each_charge(@disk, visit)
+pub fn Store.each_charge<E>(edit self, visit: fn(Charge) fails E) {
+  @state.history.each_charge(edit @disk, visit)
 }
 
 pub fn Store.get(edit self, key: [u8]) -> List<u8>? {
   if @is_interrupted { fail MustReopen {} }
-  @state.tree.get(@disk, key)
+  @state.tree.get(edit @disk, key)
 }
 
 // Calls `visit` with each key and its value, in order, from `from` until just before `before`.
-pub fn Store.scan<E>(self, from: List<u8>, before: List<u8>?, visit: fn([u8], [u8]) fails E) {
+pub fn Store.scan<E>(edit self, from: [u8], before: List<u8>?, visit: fn([u8], [u8]) fails E) {
   if @is_interrupted { fail MustReopen {} }
-  var scan = @state.tree.scan(@disk, from, before)
-  while scan.next(@disk) is some(newest) {
-    if newest.value is some(value) { visit(newest.key, value) }
-  }
+  @is_interrupted = true
+  inputs = @state.tree.inputs_from(edit @disk, from)
+  @is_interrupted = false
+  scan.each_pair(edit @disk, inputs, from, before, visit)
 }
 
 pub fn Store.write(edit self, written: View) -> Charge {

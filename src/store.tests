@@ -85,7 +85,7 @@ test "after a failed commit, the store has to be reopened" {
 }
 
 fn contents() -> (List<(List<u8>, List<u8>)>, List<Charge>) {
-  store = open("db", :reading)
+  var store = open("db", :reading)
   var pairs = List<(List<u8>, List<u8>)>(), charges = List<Charge>()
   store.scan([], none, (key, value) => pairs.push((key, value)))
   store.each_charge(charge => charges.push(charge))
@@ -136,7 +136,7 @@ test "every charge, gauge and boundary is the plain model's" (seed: u16) {
   config = Config {
     cap: [64, 300, 5000][rng.below(3)],
     buffer: [256, 1200][rng.below(2)],
-    growth: 2 + rng.below(3),
+    growth: [2, 3, 4, 17][rng.below(4)],
   }
 
   create("db", config)

@@ -6,12 +6,13 @@ part tree_specs
 import bytes { Bytes }
 import ./buffer { Buffer }
 import ./charge { Charge, Portion }
-import ./config { Config }
+import ./config { Config, Layout }
 import ./entry { View }
 import ./files { FileId, Files }
-import ./level { Level, Output }
+import ./level { Level }
 import ./pacing { Amount, Gauge }
-import ./scan { Scan }
+import ./run { Found }
+import ./scan { Input }
 import ./source { Source }
 
 // The buffer is level 0. So `levels[n]` is level n + 1, and has the merge that drains level n.
@@ -26,9 +27,9 @@ pub fn Tree.new(edit disk: Files, config: Config) -> Tree {
 }
 
 // Rebuilds what's only held in memory, after the tree has been decoded.
-pub fn Tree.restore(edit self, disk: Files) {
-  @buffer.restore(disk)
-  for edit level in @levels { level.restore(disk) }
+pub fn Tree.restore(edit self, edit disk: Files) {
+  @buffer.restore(edit disk)
+  for number in 0..@levels.size { @levels[number].restore(edit disk, @layout(number + 1)) }
 }
 
 // Hands the disk what's only in memory. This has to come before the tree is saved.
@@ -37,24 +38,29 @@ pub fn Tree.flush(edit self, edit disk: Files) {
   for edit level in @levels { level.flush(edit disk) }
 }
 
+fn Tree.layout(self, number: Size) -> Layout {
+  @config.layout(@config.buffer * Int(@config.growth).pow(number))
+}
+
 pub fn Tree.files(self) -> List<FileId> {
   [@buffer.file()] + @levels.flat_map(level => level.files())
 }
 
-pub fn Tree.get(edit self, disk: Files, key: [u8]) -> List<u8>? {
+pub fn Tree.get(edit self, edit disk: Files, key: [u8]) -> List<u8>? {
   hash = disk.hash(key)
-  if @buffer.get(key, hash) is some(newest) { return newest.to_entry().value }
+  if @buffer.get(key, hash) is some(newest) { return Found.of(newest).value }
   for edit level in @levels {
-    if level.get(disk, key, hash) is some(newest) { return newest.value }
+    if level.get(edit disk, key, hash) is some(newest) { return newest.value }
   }
 
   none
 }
 
-pub fn Tree.scan(self, disk: Files, from: List<u8>, take before: List<u8>?) -> Scan {
-  var sources: List<Source> = [:buffer(@buffer.starting_at(from))]
-  for level in @levels { sources.append(level.sources_from(disk, from)) }
-  Scan(sources, before)
+// What a scan from `key` has to read, newest first.
+pub fn Tree.inputs_from(edit self, edit disk: Files, key: [u8]) -> List<Input> {
+  var inputs: List<Input> = [@buffer.input_from(key)]
+  for edit level in @levels { inputs.append(level.inputs_from(edit disk, key)) }
+  inputs
 }
 
 // One gauge for each level, from level 0 down.
@@ -90,8 +96,7 @@ pub fn Tree.gauges(self) -> List<Gauge> {
 // How far the merge that's draining a level has got, if there's one and it has begun.
 pub fn Tree.boundary(self, number: Int) -> List<u8>? {
   below = try @levels.get(number)
-  merge = try below.merge
-  merge.boundary
+  below.boundary()
 }
 
 // A write that's refused for lack of room has still done its work, so trying it again will get it
@@ -176,8 +181,8 @@ fn Tree.drain(
   tested claim if succeeds { result <= limit and result == (old self).debt() - @debt() }
   tested claim if succeeds { @is_no_fuller_than(old self) }
 
-  how = Output { table_size: @config.table_size(), keeps_deletions: number + 1 < @levels.size }
-  work = @levels[number].merge_slice(edit disk, gauge.goal(write_size), limit, how)
+  keeps_deletions = number + 1 < @levels.size
+  work = @levels[number].merge_slice(edit disk, gauge.goal(write_size), limit, keeps_deletions)
   @levels[number].set_prepaid(gauge.prepaid_after(write_size, work))
 
   work
@@ -187,7 +192,7 @@ fn Tree.drain(
 // empty level to merge into.
 fn Tree.begin_merges(edit self, edit disk: Files) {
   tested claim Level.merge_slice never called
-  tested claim if (old self).has_room_for(0) { @has_room_for(0) }
+  tested claim if succeeds and (old self).has_room_for(0) { @has_room_for(0) }
 
   loop {
     gauges = @gauges()
@@ -197,15 +202,15 @@ fn Tree.begin_merges(edit self, edit disk: Files) {
 }
 
 fn Tree.begin_merge(edit self, edit disk: Files, number: Size, starting_size: Amount) {
-  tested claim if (old self).has_room_for(0) { @has_room_for(0) }
+  tested claim if succeeds and (old self).has_room_for(0) { @has_room_for(0) }
 
   source: Source = if number == 0 {
     :buffer(replace(edit @buffer, Buffer(edit disk)))
   } else {
-    :run(@levels[number - 1].hand_over())
+    :run(@levels[number - 1].hand_over(edit disk))
   }
 
-  if number == @levels.size { @levels.push(Level()) }
+  if number == @levels.size { @levels.push(Level(@layout(number + 1))) }
   @levels[number].begin_merge(source, starting_size)
   prove every n in 0..=@levels.size { @load(n) <= (old self).load(n) }
 }

@@ -12,10 +12,10 @@ test "reads match a plain map after every write" (seed: u16) {
   for _ in 0..150 {
     written = random_write(edit rng, 30)
     if tree.write(edit disk, written.view()).refusal is none { model[written.key] = written.value }
-    for key, value in model { expect tree.get(disk, key) == value }
+    for key, value in model { expect tree.get(edit disk, key) == value }
   }
 
-  expect tree.get(disk, "never written") is none
+  expect tree.get(edit disk, "never written") is none
 }
 
 test "a write that's too large to merge is refused, and does no work" {
@@ -42,7 +42,7 @@ fn checked_write(edit tree: Tree, edit disk: Files, written: Entry) -> Bool {
   room_before = room(tree)
   gauges = tree.gauges()
   bytes_before = disk.uncommitted_bytes
-  value_before = tree.get(disk, written.key)
+  value_before = tree.get(edit disk, written.key)
 
   charge = tree.write(edit disk, written.view())
   tree.flush(edit disk)
@@ -63,7 +63,7 @@ fn checked_write(edit tree: Tree, edit disk: Files, written: Entry) -> Bool {
   if charge.refusal is some(refusal) {
     expect refusal is :full(number) and room_before[number] < written.size()
     expect charge.work() > 0
-    expect tree.get(disk, written.key) == value_before
+    expect tree.get(edit disk, written.key) == value_before
   }
 
   charge.refusal is none

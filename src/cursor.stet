@@ -1,0 +1,80 @@
+// A place in a chunk of whole, checked entries. Merges and scans work on the stored bytes, and
+// never decode them.
+
+import hint
+import ./entry { View }
+import ./keys { Prefix }
+
+pub type Chunk = Frozen<List<u8>>
+
+pub type Cursor {
+  pub readonly chunk: Chunk,
+  counted_to: Size,
+  pub readonly at: Size,
+  pub readonly end: Size,
+  // These describe the entry at `at`. An empty cursor has a size of 0, and sorts last.
+  pub readonly size: Size = 0,
+  pub readonly prefix: Prefix = keys.highest,
+}
+
+pub fn Cursor.new(take chunk: Chunk, from: Size, end: Size) -> Cursor {
+  var cursor = Cursor { chunk, counted_to: from, at: from, end }
+  cursor.advance()
+  cursor
+}
+
+pub fn Cursor.over(take records: List<u8>) -> Cursor {
+  end = records.size
+  Cursor(Frozen.of(records), 0, end)
+}
+
+pub fn Cursor.empty() -> Cursor { Cursor.over([]) }
+
+pub inline fn Cursor.is_empty(self) -> Bool { @size == 0 }
+
+pub inline fn Cursor.key(self) -> [u8] { entry.key_at(@chunk.value, @at) }
+
+pub inline fn Cursor.view(self) -> View { entry.view_at(@chunk.value, @at) }
+
+pub inline fn Cursor.record(self) -> [u8] { @chunk.value[@at..@at + @size] }
+
+pub inline fn Cursor.is_deletion(self) -> Bool { entry.is_deletion_at(@chunk.value, @at) }
+
+// The bytes that are left, starting with the current entry.
+pub fn Cursor.rest(self) -> [u8] { @chunk.value[@at..@end] }
+
+pub inline fn Cursor.advance(edit self) {
+  @at += @size
+  if @at >= @end {
+    (@size, @prefix) = (0, keys.highest)
+    return
+  }
+
+  @size = entry.size_at(@chunk.value, @at)
+  @prefix = keys.prefix_of(@key())
+}
+
+// The bytes that have been passed, and that the chunk's owner still counts as its own.
+pub inline fn Cursor.passed(self) -> Int { @at - @counted_to }
+
+pub fn Cursor.take_passed(edit self) -> Size {
+  passed = @passed()
+  @counted_to = @at
+  passed
+}
+
+pub type Order = before | same | after
+
+// Compares the current keys. An empty cursor comes after any other.
+pub inline fn Cursor.order(self, other: Cursor) -> Order {
+  if @prefix.is_before(other.prefix) { return :before }
+  if @prefix != other.prefix { return :after }
+  @order_in_full(other)
+}
+
+fn Cursor.order_in_full(self, other: Cursor) -> Order {
+  hint.no_inline()
+  if @is_empty() { return :after }
+  if other.is_empty() { return :before }
+  if @key() == other.key() { :same } else if @key() < other.key() { :before } else { :after }
+}

@@ -1,5 +1,5 @@
 // Serves requests from standard input, with one line of output for each. The requests that arrive
-// together share a commit, and none of them is answered before it.
+// together share a sync, and none of them is answered before it.
 
 import io
 import streams
@@ -8,7 +8,7 @@ import ./report
 import ./request { Request }
 import ./store { Store }
 
-// A group is ended early at this many bytes, which bounds its memory and the time of its commit.
+// A group is ended early at this many bytes, which bounds its memory and the time of its sync.
 const max_group_bytes = 1 << 22
 
 pub data Outcome { has_full: Bool = false, has_too_large: Bool = false, bad_line: Size? = none }
@@ -34,6 +34,7 @@ pub fn run(take opened: Store) -> Outcome {
   }
 
   session.end_group()
+  if session.has_writes { session.opened.commit() }
   session.outcome
 }
 
@@ -61,14 +62,13 @@ fn Session.serve(edit self, asked: Request) {
     }
   }
 
-  if @opened.uncommitted_bytes() + @answers.size >= max_group_bytes { @end_group() }
+  if @opened.unsynced_bytes() + @answers.size >= max_group_bytes { @end_group() }
 }
 
 fn Session.end_group(edit self) {
-  tested claim before io.write_stdout(_) { not old @has_writes or Store.commit returned _ }
+  tested claim before io.write_stdout(_) { Store.sync returned _ }
 
-  if @has_writes { @opened.commit() }
-  @has_writes = false
+  @opened.sync()
   if not @answers.is_empty() { io.write_stdout(@answers) }
   @answers.clear()
 }

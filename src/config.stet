@@ -12,6 +12,7 @@ pub type Growth = Int where 2 <= it <= 1000
 const max_small_table_size = 1 << 20
 const max_table_size = 1 << 22
 const max_held_capacity = 1 << 24
+const max_journal_size = 1 << 25
 const max_chunk_size = 1 << 16
 
 pub data Config {
@@ -25,6 +26,9 @@ pub Config is cli.Cli
 // An entry above the cap could never be merged. One above a quarter of the buffer could use up most
 // of the buffer's runway before its merge had begun.
 pub fn Config.max_write_size(self) -> Size { min(@cap, @buffer / 4) }
+
+// A journal's size limits how much a recovery has to do again.
+pub fn Config.journal_size(self) -> Size { min(32 * @buffer, max_journal_size) }
 
 // How a level's merges write their output. None of this changes what a write is charged.
 pub data Layout {

@@ -1,7 +1,7 @@
-// The store's folder. Its files are only ever appended to, and a manifest says which of them, and
-// how much of each, belong to the store. `commit` makes the appends durable and then replaces the
-// manifest. So a crash leaves the store at a commit, and a bad checksum is always damage, never a
-// torn write.
+// The store's folder. Its tables and logs are only ever appended to, and a manifest says which of
+// them, and how much of each, belong to the store. `commit` makes the appends durable and then
+// replaces the manifest. So a crash leaves the store at a commit, and a bad checksum is always
+// damage, never a torn write.
 
 import bytes { Bytes }
 import crc
@@ -16,8 +16,10 @@ pub const manifest_name = "manifest"
 const lock_wait = 10s
 const max_open_files = 128
 
-pub type FileId = log(Size) | table(Size) | history
-pub type Access = reading | writing
+pub type FileId = log(Size) | table(Size) | journal(Size) | history
+
+// Only gets and scans are exact in a store that's opened for lookups, which never merges.
+pub type Access = looking_up | reading | writing
 
 pub type Problem = no_store | not_empty | in_use | damaged(file: Text)
 
@@ -36,6 +38,7 @@ pub fn FileId.file_name(self) -> Text {
   match self {
     :log(number) => "{number}.log"
     :table(number) => "{number}.table"
+    :journal(number) => "{number}.journal"
     :history => "history"
   }
 }
@@ -45,7 +48,7 @@ pub fn FileId.path(self, folder: Path) -> Path { "{folder}/{@file_name()}" }
 fn numbered_file(name: Str) -> FileId? {
   (digits, _) = name.cut('.')
   number = try Size.of(try digits.parse_digits(10))
-  candidates: List<FileId> = [:log(number), :table(number)]
+  candidates: List<FileId> = [:log(number), :table(number), :journal(number)]
   copy try candidates.first_where(id => id.file_name() == name)
 }
 
@@ -55,7 +58,7 @@ data Manifest is Bytes { next_number: Size, state: List<u8> }
 data Piece { at: Size, records: Chunk }
 
 pub type Files {
-  folder: Path,
+  pub readonly folder: Path,
   _lock: io.Lock,
   pub readonly access: Access,
   next_number: Size = 1,
@@ -71,7 +74,7 @@ pub type Files {
 fn new_seed() -> u64 { Random.bytes(8).load_le64(0) }
 
 fn lock(folder: Path, access: Access) -> io.Lock {
-  io.lock("{folder}/", wait: lock_wait, shared: access is :reading) catch e {
+  io.lock("{folder}/", wait: lock_wait, shared: access is not :writing) catch e {
     if e.reason is :missing { fail Problem.no_store }
     if e.reason is :busy { fail Problem.in_use }
     fail e
@@ -149,6 +152,12 @@ fn Files.write_tail(edit self, id: FileId) {
   tail = @tails.swap_remove(id) else return
   if id is not :history { @on_disk.add(id) }
   for piece in tail { @saver.append(id, piece.at, piece.records.value) }
+}
+
+// Starts a file of zeros, which can be written to once a commit has named it.
+pub fn Files.create_blank(edit self, id: FileId, size: Size) {
+  @on_disk.add(id)
+  @saver.create_blank(id, size)
 }
 
 // Forgets a table that has been merged away. If a manifest names it, it stays until the next
@@ -241,7 +250,7 @@ fn Files.opened(edit self, id: FileId) -> edit io.File fails io.Error {
 
 // Saves `state` along with the appends to the `live` files, and removes all the other files.
 pub fn Files.commit(edit self, take state: List<u8>, live: Set<FileId>) {
-  if @access is :reading { panic("a store that's open for reading can't be changed") }
+  if @access is not :writing { panic("a store that's open for reading can't be changed") }
 
   @tails.retain((id, _) => live.has(id))
   @open_files.retain((id, _) => live.has(id))

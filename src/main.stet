@@ -67,14 +67,14 @@ fn write(dir: Path, written: View) -> Exit {
 }
 
 fn get(dir: Path, key: [u8]) -> Exit {
-  var opened = store.open(dir, :reading)
+  var opened = store.open(dir, :looking_up)
   value = opened.get(key) else return :no_such_key
   io.with_stdout(add => add(concat([value, "\n"])))
   :done
 }
 
 fn scan(dir: Path, range: Range) -> Exit {
-  var opened = store.open(dir, :reading)
+  var opened = store.open(dir, :looking_up)
   before = range.before.map(key => raw(key))
   io.with_stdout(add => report.print_pairs(edit opened, raw(range.from), before, add))
   :done

@@ -17,6 +17,12 @@ pub fn Saver.append(edit self, id: FileId, at: Size, records: [u8]) {
   file.write_at(at, records)
 }
 
+pub fn Saver.create_blank(edit self, id: FileId, size: Size) {
+  @open(id, 0)
+  file = @unsynced.get(id) else panic("it was just opened")
+  file.resize(size)
+}
+
 fn Saver.open(edit self, id: FileId, size: Size) {
   if @unsynced.size >= max_open_files {
     for _, file in @unsynced { file.sync() }

@@ -1,5 +1,8 @@
 // The storage engine. Keys and values are any bytes. A write can be read at once, and is durable
-// after the next `commit`, along with the merge slices that it paid for.
+// after the next `sync` or `commit`.
+//
+// A commit seals the merges' outputs and saves their boundaries. A sync only adds the writes to a
+// journal, from which `open` can bring the last commit up to date.
 
 import bytes { Bytes }
 import ./charge { Charge }
@@ -7,15 +10,25 @@ import ./config { Config }
 import ./entry { View }
 import ./files { Access, Files }
 import ./history { History, Totals }
+import ./journal { Draft, Journal, Record }
 import ./pacing { Gauge }
 import ./scan
 import ./tree { Tree }
 
-data State is Bytes { tree: Tree, history: History }
+// A commit is due once the merges have done this many times a journal's size in work.
+const work_per_journal = 16
+
+// If there are journals, the first is being filled, and the second is ready to follow it.
+data State is Bytes { tree: Tree, history: History, journals: List<Journal> = [] }
 
 pub type Store {
   disk: Files,
   state: State,
+  draft: Draft = Draft(),
+  journal_writer: journal.Writer,
+  journaled_bytes: Size = 0,
+  durable_writes: Int,
+  committed_work: Int,
   // A write or a commit that fails stops partway, and what it leaves must never be saved or read.
   is_interrupted: Bool = false,
 }
@@ -32,7 +45,7 @@ pub MustReopen is Shown {
 pub fn create(folder: Path, config: Config) {
   var disk = files.create(folder)
   state = State { tree: Tree(edit disk, config), history: History() }
-  var store = Store { disk, state }
+  var store = Store(disk, state)
   store.commit()
 }
 
@@ -40,12 +53,51 @@ pub fn open(folder: Path, access: Access) -> Store {
   var (disk, saved) = files.open(folder, access)
   var state = bytes.try_decode<State>(saved) else fail files.damaged_manifest()
   state.tree.restore(edit disk)
-  Store { disk, state }
+  var store = Store(disk, state)
+  if not store.state.journals.is_empty() { store.recover() }
+  store
+}
+
+fn Store.new(take disk: Files, take state: State) -> Store {
+  totals = state.history.totals
+  journal_writer = journal.Writer(disk.folder)
+  Store { disk, state, journal_writer, durable_writes: totals.writes, committed_work: totals.work }
+}
+
+// Catches up with the journals. Only a writer changes the files. It never adds to an old journal,
+// whose end may be torn.
+fn Store.recover(edit self) {
+  journals = copy @state.journals
+  folder = copy @disk.folder
+  journal.replay(folder, journals, @totals().writes, record => {
+    if not @redo(record) { fail journals[0].damaged() }
+  })
+
+  if @disk.access is :writing { @commit() }
+}
+
+// Returns whether the write ended as it did the first time.
+fn Store.redo(edit self, record: Record) -> Bool {
+  is_looking_up = @disk.access is :looking_up
+  match record {
+    :accepted(written) if is_looking_up => @state.tree.overlay(@disk, written)
+    :accepted(written) => return @apply(written).refusal is none
+    :refused(_) if is_looking_up => {}
+    :refused(size) if size > @config().max_write_size() => {
+      @state.history.record(edit @disk, Charge { size, refusal: :too_large })
+    }
+    :refused(size) => {
+      stand_in = List.filled(max(size - entry.header_size, 0), u8(0))
+      return @apply(View { key: stand_in, value: none }).refusal is not none
+    }
+  }
+
+  true
 }
 
 pub fn Store.config(self) -> Config { @state.tree.config }
 
-pub fn Store.uncommitted_bytes(self) -> Size { @disk.uncommitted_bytes }
+pub fn Store.unsynced_bytes(self) -> Size { @draft.frame_size() }
 
 pub fn Store.gauges(self) -> List<Gauge> { @state.tree.gauges() }
 
@@ -72,6 +124,12 @@ pub fn Store.scan<E>(edit self, from: [u8], before: List<u8>?, visit: fn([u8], [
 }
 
 pub fn Store.write(edit self, written: View) -> Charge {
+  charge = @apply(written)
+  @draft.add(if charge.refusal is none { :accepted(written) } else { :refused(charge.size) })
+  charge
+}
+
+fn Store.apply(edit self, written: View) -> Charge {
   if @is_interrupted { fail MustReopen {} }
   @is_interrupted = true
   charge = @state.tree.write(edit @disk, written)
@@ -80,11 +138,47 @@ pub fn Store.write(edit self, written: View) -> Charge {
   charge
 }
 
-pub fn Store.commit(edit self) {
+// Makes the writes durable as quickly as it can. End with a `commit`, or `open` has them to redo.
+pub fn Store.sync(edit self) {
+  if @is_interrupted { fail MustReopen {} }
+  if @draft.is_empty() { return }
+  current = @state.journals.first() else return @save(keeps_journal: true)
+  if @draft.frame_size() > current.size - @journaled_bytes { return @save(keeps_journal: true) }
+
+  @is_interrupted = true
+  frame = @draft.take_frame(current.file(), @journaled_bytes, @durable_writes)
+  @journaled_bytes += frame.bytes.size
+  @durable_writes = @totals().writes
+  @journal_writer.write(frame)
+  @journal_writer.sync()
+  @is_interrupted = false
+
+  if @totals().work - @committed_work > work_per_journal * current.size {
+    @save(keeps_journal: true)
+  }
+}
+
+pub fn Store.commit(edit self) { @save(keeps_journal: false) }
+
+fn Store.save(edit self, keeps_journal: Bool) {
   if @is_interrupted { fail MustReopen {} }
   @is_interrupted = true
+  if keeps_journal { @turn_to_next_journal() } else { @state.journals.clear() }
+  (@draft, @journaled_bytes) = (Draft(), 0)
+  (@durable_writes, @committed_work) = (@totals().writes, @totals().work)
+
   @state.tree.flush(edit @disk)
   @state.history.flush(edit @disk)
-  @disk.commit(bytes.encode(@state), Set.of(@state.tree.files() + [history.file]))
+  live = @state.tree.files() + [history.file] + @state.journals.map(kept => kept.file())
+  @disk.commit(bytes.encode(@state), Set.of(live))
   @is_interrupted = false
+}
+
+fn Store.turn_to_next_journal(edit self) {
+  if not @state.journals.is_empty() { @state.journals.remove(0) }
+  while @state.journals.size < 2 {
+    added = Journal { number: @disk.new_number(), size: @config().journal_size() }
+    @disk.create_blank(added.file(), added.size)
+    @state.journals.push(added)
+  }
 }

@@ -178,3 +178,28 @@ test "a store that the first release wrote carries on from where it was" {
   var reopened = open("db", :reading)
   expect_matches(edit reopened, plain)
 }
+
+test "after a power loss, every synced write is there, and so is every slice" (seed: u16) {
+  var rng = random.new(seed)
+  config = Config { cap: [64, 300][rng.below(2)], buffer: 256, growth: [2, 17][rng.below(2)] }
+  create("db", config)
+  var synced = Model(config)
+  for _ in 0..3 {
+    var store = open("db", :writing), plain = copy synced
+    for _ in 0..rng.below(200) {
+      written = varied_write(edit rng)
+      expect store.write(written.view()) == plain.write(written)
+      if rng.below(8) == 0 {
+        store.sync()
+        synced = plain
+      }
+    }
+
+    _ = take store
+    Disk.restart(rng.below(10))
+    var looking_up = open("db", :looking_up), reading = open("db", :reading)
+    for key, value in synced.values { expect looking_up.get(key) == value }
+    expect looking_up.totals().writes <= synced.charges.size
+    expect_matches(edit reading, synced)
+  }
+}

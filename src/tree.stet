@@ -138,6 +138,9 @@ pub fn Tree.write(edit self, edit disk: Files, written: View) -> Charge {
   charge
 }
 
+// Lets gets and scans see a write, without paying for it. The tree can't be written to afterwards.
+pub fn Tree.overlay(edit self, disk: Files, written: View) { @buffer.log(disk, written) }
+
 // Meets each level's goal in turn, and stops at the first that the cap cuts short.
 fn Tree.pay(edit self, edit disk: Files, gauges: [Gauge], size: Size) -> List<Portion> {
   tested claim if succeeds { result.sum(portion => portion.work) <= @config.cap }

@@ -1,0 +1,163 @@
+// Makes writes durable between commits, at the cost of one sync. The same writes always lead to the
+// same slices of the same merges, so a store is recovered by making them again.
+//
+// A journal is a file of a fixed size, which the manifest names. It's filled with frames:
+//
+//     checksum | size of the records | number of earlier writes | records | room for a seal
+//
+// A seal is written once its frame has been synced. So a bad frame with a seal anywhere after it is
+// damage, and one without is a torn write, which was never acknowledged.
+
+import crc
+import io
+import ./entry { View }
+import ./files { FileId, Problem }
+
+const header_size = 16
+const seal_size = 16
+const search_bytes = 1 << 20
+
+// A seal is this and then its own offset. No key or value of the command can hold it.
+const seal_mark = [u8('\n'); 8]
+
+// In place of a key's size. A refused write has only its size recorded, since it did merge work.
+const refusal_mark: u32 = 0xffff_ffff
+
+pub data Journal { number: Size, size: Size }
+
+pub fn Journal.file(self) -> FileId { :journal(@number) }
+
+pub type Record = accepted(View) | refused(size: Size)
+
+// The writes that are to go in the next frame.
+pub type Draft { bytes: List<u8> = [] }
+
+pub data Frame { file: FileId, at: Size, bytes: List<u8> }
+
+pub fn Draft.new() -> Draft { Draft {} }
+
+pub fn Draft.is_empty(self) -> Bool { @bytes.is_empty() }
+
+pub fn Draft.frame_size(self) -> Size { @bytes.size + seal_size }
+
+pub inline fn Draft.add(edit self, record: Record) {
+  if @bytes.is_empty() { @bytes.grow_by(header_size, 0) }
+  match record {
+    :accepted(written) => {
+      @bytes.put_le32(u32(written.key.size))
+      @bytes.put_le32(if written.value is some(value) { u32(value.size + 1) } else { 0 })
+      @bytes.extend(written.key)
+      if written.value is some(value) { @bytes.extend(value) }
+    }
+    :refused(size) => {
+      @bytes.put_le32(refusal_mark)
+      @bytes.put_le_i64(size)
+    }
+  }
+}
+
+// Leaves the draft empty, with room for a frame that's a little larger.
+pub fn Draft.take_frame(edit self, file: FileId, at: Size, earlier_writes: Int) -> Frame {
+  require not @is_empty()
+
+  var bytes = @bytes.take()
+  @bytes.reserve(bytes.size + bytes.size / 8)
+  bytes.store_le32(4, u32(bytes.size - header_size))
+  bytes.store_le64(8, u64(earlier_writes))
+  bytes.store_le32(0, crc.crc32c(0, bytes[4..]))
+  bytes.grow_by(seal_size, 0)
+  Frame { file, at, bytes }
+}
+
+fn seal(at: Size) -> List<u8> { concat([seal_mark, u64(at).le_bytes()]) }
+
+data Opened { id: FileId, file: io.File, end: Size = 0, is_synced: Bool = true }
+
+pub type Writer { folder: Path, opened: Opened? = none }
+
+pub fn Writer.new(folder: Path) -> Writer { Writer { folder } }
+
+// Frames have to be written in order, and are durable after the next `sync`.
+pub fn Writer.write(edit self, frame: Frame) {
+  if not (@opened is some(current) and current.id == frame.file) {
+    @sync()
+    file = io.open_to_write(frame.file.path(@folder), create: false, durable: false)
+    @opened = Opened { id: frame.file, file }
+  }
+
+  edit opened = @opened else panic("it was just opened")
+  opened.file.write_at(frame.at, frame.bytes)
+  (opened.end, opened.is_synced) = (frame.at + frame.bytes.size, false)
+}
+
+pub fn Writer.sync(edit self) {
+  edit opened = @opened else return
+  if opened.is_synced { return }
+
+  // This one blocks, where the file's own `sync` would wake another thread to make the call.
+  opened.file.handle.sync() catch reason { fail opened.file.error(reason) }
+  opened.is_synced = true
+  opened.file.write_at(opened.end - seal_size, seal(opened.end - seal_size))
+}
+
+// Calls `visit` with each record of the journals. They follow the store's first `writes` writes.
+pub fn replay<E>(folder: Path, journals: [Journal], writes: Int, visit: fn(Record) fails E) {
+  var earlier_writes = writes
+  for journal in journals {
+    file = io.open(journal.file().path(folder))
+    if file.size() != journal.size { fail journal.damaged() }
+
+    var at: Size = 0
+    while journal.read_frame(file, at) is some(frame) {
+      if frame.load_le64(8) != u64(earlier_writes) { fail journal.damaged() }
+      var offset: Size = header_size
+      while offset < frame.size {
+        (record, next) = record_at(frame, offset) else fail journal.damaged()
+        visit(record)
+        (offset, earlier_writes) = (next, earlier_writes + 1)
+      }
+
+      at += frame.size + seal_size
+    }
+
+    if journal.has_seal_after(file, at) { fail journal.damaged() }
+  }
+}
+
+pub fn Journal.damaged(self) -> Problem { :damaged(@file().file_name()) }
+
+// Returns the frame without its seal, or none if there isn't a whole one here.
+fn Journal.read_frame(self, file: io.File, at: Size) -> List<u8>? {
+  header = try file.read_exact(at, header_size)
+  size = header_size + Int(header.load_le32(4))
+  if size == header_size or size > @size - at { return none }
+  frame = try file.read_exact(at, size)
+  if frame.load_le32(0) == crc.crc32c(0, frame[4..]) { frame } else { none }
+}
+
+fn record_at(frame: [u8], at: Size) -> (Record, Size)? {
+  key_size = try frame.le32(at)
+  if key_size == refusal_mark {
+    return (Record.refused(try Size.of(try frame.le_i64(at + 4))), Size(at + 12))
+  }
+
+  stated = Int(try frame.le32(at + 4))
+  key_end = at + 8 + Int(key_size)
+  end = key_end + max(stated - 1, 0)
+  value = if stated == 0 { none } else { some(try frame.slice(key_end, end)) }
+  (Record.accepted(View { key: try frame.slice(at + 8, key_end), value }), Size(end))
+}
+
+fn Journal.has_seal_after(self, file: io.File, from: Size) -> Bool {
+  for at in from..@size by search_bytes {
+    part = file.read_exact(at, min(search_bytes + seal_size, @size - at)) else fail @damaged()
+    var searched: Size = 0
+    while part[searched..].find_bytes(seal_mark) is some(offset) {
+      searched += offset
+      if part[searched..].starts_with(seal(at + searched)) { return true }
+      searched += 1
+    }
+  }
+
+  false
+}

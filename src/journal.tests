@@ -1,0 +1,77 @@
+import system { FakeDisk }
+import ./entry { Entry }
+import ./helpers { deletion, put }
+
+with Fs, Disk, FileInfo, FileControl = FakeDisk.new()
+
+const sample = Journal { number: 1, size: 200 }
+
+type Seen = accepted(Entry) | refused(Size)
+
+const groups: List<List<Seen>> = [
+  [:accepted(put("a", "")), :refused(1 << 40)],
+  [:accepted(deletion("b"))],
+  [:accepted(put("c", "three"))],
+]
+
+// Writes a frame for each group, and syncs the first so many. Returns where each frame ends.
+fn write_groups(synced: Int) -> List<Size> {
+  io.save("db/1.journal", List.filled(sample.size, u8(0)))
+  var writer = Writer("db"), ends = List<Size>(), writes = 7
+  for position, group in groups {
+    var draft = Draft()
+    for seen in group {
+      match seen {
+        :accepted(written) => draft.add(:accepted(written.view()))
+        :refused(size) => draft.add(:refused(size))
+      }
+    }
+
+    frame = draft.take_frame(sample.file(), ends.last() else 0, writes)
+    writer.write(frame)
+    if position < synced { writer.sync() }
+    ends.push(frame.at + frame.bytes.size)
+    writes += group.size
+  }
+
+  ends
+}
+
+fn replayed(writes: Int = 7) -> List<Seen> {
+  var seen = List<Seen>()
+  replay("db", [sample], writes, record => seen.push(match record {
+    :accepted(written) => :accepted(written.to_entry())
+    :refused(size) => :refused(size)
+  }))
+
+  seen
+}
+
+test "a changed byte is damage in a synced frame, and a torn write in any other" {
+  io.make_folders("db")
+  synced = each(1, 3)
+  ends = write_groups(synced)
+  expect replayed() == groups.flatten()
+
+  at = each(0..sample.size)
+  var changed = io.read("db/1.journal")
+  changed[at] ^= 0x10
+  io.save("db/1.journal", changed)
+
+  whole = ends.count(end => end - seal_size <= at)
+  if whole == groups.size or ends.any(end => end - seal_size <= at < end) {
+    expect replayed() == groups.flatten()
+  } else if whole < synced {
+    expect replayed() fails Problem.damaged("1.journal")
+  } else {
+    expect replayed() == groups[..whole].flatten()
+  }
+}
+
+test "a journal that's cut short, or that doesn't follow on from the manifest, is damaged" {
+  io.make_folders("db")
+  _ = write_groups(3)
+  expect replayed(writes: 6) fails Problem.damaged("1.journal")
+  io.save("db/1.journal", io.read("db/1.journal")[..each(0, 50, 199)])
+  expect replayed() fails Problem.damaged("1.journal")
+}

@@ -10,6 +10,8 @@ const fewest_chains = 256
 // `next` and the heads count from 1, and 0 ends a chain.
 pub type Link { pub readonly hash: u32, next: u32, pub at: Size }
 
+pub fn Link.new(hash: u32, at: Size) -> Link { Link { hash, next: 0, at } }
+
 pub type Chains { heads: List<u32> = [], pub links: List<Link> = [] }
 
 pub fn Chains.new() -> Chains { Chains {} }

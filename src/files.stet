@@ -8,9 +8,10 @@ import crc
 import io
 import ./cursor { Chunk, Cursor }
 import ./entry
+import ./index { Index }
 import ./keys
 import ./reader
-import ./saver { Saver }
+import ./saver { Commit, Saver }
 
 pub const manifest_name = "manifest"
 const lock_wait = 10s
@@ -52,7 +53,10 @@ fn numbered_file(name: Str) -> FileId? {
   copy try candidates.first_where(id => id.file_name() == name)
 }
 
-data Manifest is Bytes { next_number: Size, state: List<u8> }
+data Manifest is Bytes { next_number: Size, state: List<u8>, seed: u64? = none }
+
+// A part of a file that holds whole entries.
+pub data Span { file: FileId, from: Size, to: Size }
 
 // Whole entries that have been appended to a file at offset `at`, and are still in memory.
 data Piece { at: Size, records: Chunk }
@@ -67,6 +71,7 @@ pub type Files {
   on_disk: Set<FileId> = Set(),
   tails: Map<FileId, Deque<Piece>> = Map(),
   open_files: Map<FileId, io.File> = Map(),
+  unindexed: List<Span> = [],
   saver: Saver,
   pub readonly uncommitted_bytes: Size = 0,
 }
@@ -97,7 +102,7 @@ pub fn open(folder: Path, access: Access) -> (Files, List<u8>) {
     fail Problem.no_store
   }
 
-  Manifest { next_number, state } = decode_manifest(record) else fail damaged_manifest()
+  Manifest { next_number, state, seed } = decode_manifest(record) else fail damaged_manifest()
   on_disk = Set.of(io.list_names(folder).filter_map(name => numbered_file(name)))
   disk = Files {
     folder,
@@ -105,7 +110,7 @@ pub fn open(folder: Path, access: Access) -> (Files, List<u8>) {
     access,
     next_number,
     first_uncommitted: next_number,
-    seed: new_seed(),
+    seed: seed else new_seed(),
     on_disk,
     saver: Saver(folder),
   }
@@ -158,6 +163,15 @@ fn Files.write_tail(edit self, id: FileId) {
 pub fn Files.create_blank(edit self, id: FileId, size: Size) {
   @on_disk.add(id)
   @saver.create_blank(id, size)
+}
+
+// Has the next commit add an index to a finished table.
+pub fn Files.save_index(edit self, table: Span) { @unindexed.push(table) }
+
+// Returns none if the index has been asked for, but hasn't been written yet.
+pub fn Files.read_index(edit self, id: FileId, at: Size) -> Index? {
+  if @unindexed.any(table => table.file == id) { return none }
+  index.read(@opened(id), id, at)
 }
 
 // Forgets a table that has been merged away. If a manifest names it, it stays until the next
@@ -259,5 +273,7 @@ pub fn Files.commit(edit self, take state: List<u8>, live: Set<FileId>) {
   dead = @on_disk.difference(live).keys()
   @on_disk.retain(id => live.has(id))
   (@first_uncommitted, @uncommitted_bytes) = (@next_number, 0)
-  @saver.commit(Manifest { next_number: @next_number, state }.encode(), dead)
+  manifest = Manifest { next_number: @next_number, state, seed: @seed }.encode()
+  unindexed = @unindexed.take().filter(table => live.has(table.file))
+  @saver.commit(Commit { manifest, dead, unindexed, seed: @seed })
 }

@@ -5,7 +5,12 @@
 //
 // An item has an entry's offset in its low bits, and as much of the key's hash as fits above them.
 
+import io
 import ./chains { Link }
+import ./entry { View }
+import ./files { FileId, Span }
+import ./keys
+import ./reader
 
 const items_per_bucket = 8
 const starts_at = 8
@@ -41,6 +46,33 @@ pub fn Index.of(links: [Link]) -> Index {
   packed.store_le32(0, u32(offset_bits))
   packed.store_le32(4, buckets)
   for bucket, start in starts { packed.store_le32(starts_at + 4 * bucket, start) }
+  Index { packed }
+}
+
+// Indexes a finished table, and adds the index to its file as one more entry.
+pub fn save(file: io.File, table: Span, seed: u64) {
+  var links = List<Link>(), at = table.from
+  while at < table.to {
+    entries = reader.read_entries(file, table.file, at, table.to)
+    records = entries.rest()
+    entry.each_offset(records, offset => {
+      links.push(Link(keys.hash(seed, entry.key_at(records, offset)), at + offset))
+    })
+
+    at += records.size
+  }
+
+  var record = List<u8>()
+  View { key: [], value: Index.of(links).packed[..] }.encode_to(edit record)
+  file.write_at(table.to, record)
+}
+
+// Reads the index that `save` added at offset `at`.
+pub fn read(file: io.File, id: FileId, at: Size) -> Index {
+  end = max(file.size(), at)
+  var packed = reader.read_first(file, id, at, end, guess: end - at)
+  packed.truncate(entry.size_at(packed, 0))
+  packed.remove_range(0, entry.header_size)
   Index { packed }
 }
 

@@ -80,10 +80,14 @@ pub fn Level.restore(edit self, edit disk: Files, layout: Layout) {
 // Hands the disk what's only in memory. This has to come before the level is saved.
 pub fn Level.flush(edit self, edit disk: Files) {
   @settle(edit disk)
-  boundary = @boundary()
+  @run.save_indexes(edit disk)
   edit merge = @merge else return
-  merge.boundary = boundary
-  if edit merge.source is :buffer(buffer) { buffer.flush(edit disk) }
+  merge.boundary = merge.window.boundary()?.list()
+  merge.output.save_indexes(edit disk, may_grow: true)
+  match edit merge.source {
+    :buffer(buffer) => buffer.flush(edit disk)
+    :run(run) => run.save_indexes(edit disk)
+  }
 }
 
 // Brings the merge's inputs and its output up to date with its window.

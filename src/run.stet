@@ -6,14 +6,19 @@ import ./chains { Chains }
 import ./config { Layout }
 import ./cursor { Cursor }
 import ./entry { View }
-import ./files { FileId, Files }
+import ./files { FileId, Files, Span }
 import ./index { Index }
-import ./scan { Input, Span }
+import ./scan { Input }
 
 const long_key_size = 256
+const min_indexed_size = 1024
 
 // A get reads this much at first, and reads again if its entry turns out to be larger.
 const usual_entry_size = 256
+
+// A table's index is saved after its entries, by the first commit that finds it finished. The first
+// release's tables have none, and nor do small ones, so a get has to read those through.
+type SavedIndex = never_saved | wanted | saved
 
 // The entries before `start` have been merged away, though they're still in the file.
 type Table {
@@ -21,6 +26,7 @@ type Table {
   start: Size,
   end: Size,
   last_key: List<u8>,
+  saved_index: SavedIndex = :never_saved,
   // Entries are listed in `recent` while the table can grow, and are then packed into `index`.
   recent: Chains = Chains(),
   indexed_to: Size = 0,
@@ -66,7 +72,8 @@ pub fn Run.push(
   if @reaches(entry.key_at(records, 0)) { panic("a run's keys have to ascend") }
   if not (@tables.last() is some(last) and last.has_room(layout.table_size)) {
     if edit @tables.last() is some(full) { full.pack_index() }
-    @tables.push_back(Table { number: disk.new_number(), start: 0, end: 0, last_key: [] })
+    number = disk.new_number()
+    @tables.push_back(Table { number, start: 0, end: 0, last_key: [], saved_index: :wanted })
   }
 
   edit table = @tables.last() else panic("there's a table with room")
@@ -127,12 +134,29 @@ pub fn Run.get(
   position = @table_for(key)
   is_finished = not may_grow or position + 1 < @tables.size
   edit table = try @tables.get(position)
+  if table.index is none and table.saved_index is :saved and table.indexed_to < table.end {
+    table.index = disk.read_index(table.file(), table.end)
+    if table.index is not none { table.recent = Chains() }
+  }
+
   if table.index is none {
     table.extend_index(edit disk)
     if is_finished { table.pack_index() }
   }
 
   table.get(edit disk, key, hash)
+}
+
+// Has the next commit save the indexes of the finished tables.
+pub fn Run.save_indexes(edit self, edit disk: Files, may_grow: Bool = false) {
+  for position in 0..@tables.size - Int(may_grow) {
+    edit table = @tables[position]
+    if table.saved_index is not :wanted { continue }
+    if min_indexed_size <= table.end - table.start and table.end <= index.max_table_size {
+      disk.save_index(Span { file: table.file(), from: table.start, to: table.end })
+      table.saved_index = :saved
+    }
+  }
 }
 
 // The tables that may have `key` or a later one, for a scan to read.

@@ -1,10 +1,13 @@
 // Makes the changes to the store's folder that `Files` has decided on.
 
 import io
-import ./files { FileId }
+import ./files { FileId, Span }
+import ./index
 
 // A file is kept open from its first write until it's synced, so that no failure is missed.
 const max_open_files = 64
+
+pub data Commit { manifest: List<u8>, dead: List<FileId>, unindexed: List<Span>, seed: u64 }
 
 pub type Saver { folder: Path, unsynced: Map<FileId, io.File> = Map(), has_new_files: Bool = false }
 
@@ -41,18 +44,23 @@ pub fn Saver.discard(edit self, id: FileId) {
   io.remove(id.path(@folder), durable: false)
 }
 
-// Makes the appends durable, saves the manifest, and removes the `dead` files.
-pub fn Saver.commit(edit self, manifest: [u8], dead: [FileId]) {
+// Makes the appends and the new indexes durable, saves the manifest, and removes the `dead` files.
+pub fn Saver.commit(edit self, commit: Commit) {
   // No file is removed while the manifest on disk may still name it.
   claim before io.remove(_, _) { io.save returned _ }
 
-  for id in dead { _ = @unsynced.swap_remove(id) }
+  for id in commit.dead { _ = @unsynced.swap_remove(id) }
+  for table in commit.unindexed {
+    if not @unsynced.has(table.file) { @open(table.file, table.to) }
+    index.save(@unsynced.get(table.file) else panic("it was just opened"), table, commit.seed)
+  }
+
   for _, file in @unsynced { file.sync() }
   @unsynced.clear()
   if replace(edit @has_new_files, false) { io.sync(@folder) }
 
-  io.save("{@folder}/{files.manifest_name}", manifest)
+  io.save("{@folder}/{files.manifest_name}", commit.manifest)
 
   // If a crash brings one of these back, a later commit removes it again.
-  for id in dead { io.remove(id.path(@folder), durable: false) }
+  for id in commit.dead { io.remove(id.path(@folder), durable: false) }
 }

@@ -1,10 +1,7 @@
 // Reads several sorted inputs as one, giving the newest entry of each key, in order.
 
 import ./cursor { Cursor }
-import ./files { FileId, Files }
-
-// A part of a file that holds sorted entries.
-pub data Span { file: FileId, from: Size, to: Size }
+import ./files { Files, Span }
 
 // Some entries in memory, and then those of the spans.
 pub data Input { front: Cursor, spans: Deque<Span> = Deque() }

@@ -119,6 +119,35 @@ test "a damaged file is named, unless the damage is to bytes that were merged aw
   expect after == before and name.ends_with(".table") and not is_cut
 }
 
+type Damage = to_another_entry | to_the_index | cut
+
+test "a get reads a table's saved index, and names the file if that's damaged" {
+  create("db", Config { buffer: 8192 })
+  var store = open("db", :writing)
+  for n in 0..234 { _ = store.write(put(n.zero_pad(3), "x".repeat(20)).view()) }
+  store.commit()
+  _ = take store
+
+  [name] = io.list_names("db").filter(listed => listed.ends_with(".table")).first_items(1)
+    else panic("the first buffer has been merged")
+  var table = io.read("db/{name}")
+  damage = each(Damage.all)
+  match damage {
+    :to_another_entry => table[20] ^= 1
+    :to_the_index => table[table.size - 1] ^= 1
+    :cut => table.truncate(table.size - 1)
+  }
+
+  io.save("db/{name}", table)
+  var reopened = open("db", :looking_up)
+  if damage is :to_another_entry {
+    expect reopened.get("100") == "x".repeat(20).into_bytes()
+    expect reopened.get("000") fails files.Problem.damaged(name)
+  } else {
+    expect reopened.get("100") fails files.Problem.damaged(name)
+  }
+}
+
 fn expect_matches(edit store: Store, plain: Model) {
   expect store.gauges() == plain.gauges()
   for level in 0..plain.gauges().size { expect store.boundary(level) == plain.boundary(level) }

@@ -4,25 +4,58 @@
 import io
 import streams
 import system
+import ./background { Group, Queues, Shared }
+import ./files
+import ./journal
 import ./report
 import ./request { Request }
 import ./store { Store }
 
-// A group is ended early at this many bytes, which bounds its memory and the time of its sync.
-const max_group_bytes = 1 << 22
+// A group is ended early at these, which bounds its memory.
+const max_group_bytes = 1 << 20
+const max_group_jobs = 16
+
+// A group that's this small is probably all that the sender has for now. It's answered from this
+// thread, since waking another would take about as long as the sync.
+const small_group_bytes = 4096
 
 pub data Outcome { has_full: Bool = false, has_too_large: Bool = false, bad_line: Size? = none }
 
+// Carries the outcome out of the thread that serves the requests.
+type Ending { outcome: Outcome = Outcome {} }
+
+locked port Ended = Ending { set, get }
+
+fn Ending.set(edit self, outcome: Outcome) { @outcome = outcome }
+
+fn Ending.get(self) -> Outcome { @outcome }
+
 type Session {
   opened: Store,
+  journal_writer: journal.Writer,
   answers: List<u8> = [],
-  has_writes: Bool = false,
+  commits: Int = 0,
   outcome: Outcome = Outcome {},
 }
 
 // Carries on after a refusal, and stops at a line that isn't a request.
-pub fn run(take opened: Store) -> Outcome {
-  var session = Session { opened }, lines = streams.LineReader.new(system.no_limit)
+pub fn run(folder: Path) -> Outcome {
+  // The lock has to outlast every thread that writes to the folder.
+  _lock = files.lock(folder, :writing)
+  with Shared = Queues(), Ended = Ending {} {
+    background.run(folder, () => Ended.set(serve_all(folder)))
+    Ended.get()
+  }
+}
+
+fn serve_all(folder: Path) -> Outcome {
+  var session = Session {
+    opened: store.open(folder, :writing, is_locked: true),
+    journal_writer: journal.Writer(folder),
+  }
+
+  session.opened.queue_jobs()
+  var lines = streams.LineReader.new(system.no_limit)
   while lines.next(() => session.next_input()) {
     if lines.line().is_empty() { continue }
     asked = request.parse(lines.line()) else {
@@ -34,7 +67,9 @@ pub fn run(take opened: Store) -> Outcome {
   }
 
   session.end_group()
-  if session.has_writes { session.opened.commit() }
+  if session.commits > 0 { session.begin_commit(keeps_journal: false) }
+  background.wait_for_commits(session.commits)
+  background.wait_for_answers()
   session.outcome
 }
 
@@ -55,10 +90,10 @@ fn Session.serve(edit self, asked: Request) {
     }
     :write(written) => {
       charge = @opened.write(written)
-      @has_writes = true
       if charge.refusal is some(:full(_)) { @outcome.has_full = true }
       if charge.refusal is some(:too_large) { @outcome.has_too_large = true }
       report.add_answer(edit @answers, charge, @opened.config())
+      if @opened.queued_jobs() >= max_group_jobs { @send_jobs() }
     }
   }
 
@@ -66,9 +101,37 @@ fn Session.serve(edit self, asked: Request) {
 }
 
 fn Session.end_group(edit self) {
-  tested claim before io.write_stdout(_) { Store.sync returned _ }
+  if @answers.is_empty() { return }
+  size = @opened.unsynced_bytes() + @answers.size
 
-  @opened.sync()
-  if not @answers.is_empty() { io.write_stdout(@answers) }
-  @answers.clear()
+  // Writes that the journal has no room for, as a batch's first don't, wait for a whole commit.
+  frame = @opened.take_frame()
+  if @opened.unsynced_bytes() > 0 {
+    @begin_commit(keeps_journal: true)
+    background.wait_for_commits(@commits)
+  }
+
+  group = Group { frame, answers: @answers.take() }
+  @answers.reserve(group.answers.size + group.answers.size / 8)
+  if size < small_group_bytes and background.is_all_answered() {
+    background.answer(edit @journal_writer, [group])
+  } else {
+    background.send_group(group)
+  }
+
+  if @opened.is_commit_due() { @begin_commit(keeps_journal: true) } else { @send_jobs() }
+}
+
+// The next journal can only be used once the last commit has named it.
+fn Session.begin_commit(edit self, keeps_journal: Bool) {
+  background.wait_for_commits(@commits)
+  @opened.note_progress(background.progress())
+  @opened.commit(keeps_journal)
+  @commits += 1
+  @send_jobs()
+}
+
+fn Session.send_jobs(edit self) {
+  if @opened.queued_jobs() > 0 { background.send_jobs(@opened.take_jobs()) }
+  @opened.note_progress(background.progress())
 }

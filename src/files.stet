@@ -11,7 +11,7 @@ import ./entry
 import ./index { Index }
 import ./keys
 import ./reader
-import ./saver { Commit, Saver }
+import ./saver { Commit, Job, Saver }
 
 pub const manifest_name = "manifest"
 const lock_wait = 10s
@@ -61,24 +61,35 @@ pub data Span { file: FileId, from: Size, to: Size }
 // Whole entries that have been appended to a file at offset `at`, and are still in memory.
 data Piece { at: Size, records: Chunk }
 
+// The first so many of a file's pieces have been given to jobs, and stay until those are done.
+data Tail { pieces: Deque<Piece> = Deque(), ordered: Size = 0 }
+
+// How many of the jobs from `take_jobs` have been run, and how many of their commits are finished.
+pub data Progress { jobs: Int = 0, commits: Int = 0 }
+
 pub type Files {
   pub readonly folder: Path,
-  _lock: io.Lock,
+  _lock: io.Lock?,
   pub readonly access: Access,
   next_number: Size = 1,
   first_uncommitted: Size = 1,  // no manifest has named a file with this number or a later one
   pub readonly seed: u64,
   on_disk: Set<FileId> = Set(),
-  tails: Map<FileId, Deque<Piece>> = Map(),
+  tails: Map<FileId, Tail> = Map(),
   open_files: Map<FileId, io.File> = Map(),
   unindexed: List<Span> = [],
-  saver: Saver,
+  saver: Saver?,  // none if the jobs are queued for the caller to run
+  pub readonly jobs: List<Job> = [],
+  // for each job that isn't done, the file that it appends to
+  unfinished: Deque<FileId?> = Deque(),
+  done: Progress = Progress {},
+  commits: Int = 0,
   pub readonly uncommitted_bytes: Size = 0,
 }
 
 fn new_seed() -> u64 { Random.bytes(8).load_le64(0) }
 
-fn lock(folder: Path, access: Access) -> io.Lock {
+pub fn lock(folder: Path, access: Access) -> io.Lock {
   io.lock("{folder}/", wait: lock_wait, shared: access is not :writing) catch e {
     if e.reason is :missing { fail Problem.no_store }
     if e.reason is :busy { fail Problem.in_use }
@@ -95,9 +106,9 @@ pub fn create(folder: Path) -> Files {
   Files { folder, _lock: held, access: :writing, seed: new_seed(), saver: Saver(folder) }
 }
 
-// Also returns the state that was last committed.
-pub fn open(folder: Path, access: Access) -> (Files, List<u8>) {
-  held = lock(folder, access)
+// Also returns the state that was last committed. `is_locked` says that the caller holds the lock.
+pub fn open(folder: Path, access: Access, is_locked: Bool = false) -> (Files, List<u8>) {
+  held = if is_locked { none } else { some(lock(folder, access)) }
   record = io.read("{folder}/{manifest_name}") catch io.Error { reason: :missing, .. } {
     fail Problem.no_store
   }
@@ -143,26 +154,59 @@ pub fn Files.new_number(edit self) -> Size {
 // Adds whole entries to a file whose size is `at`. If they're held, they wait in memory for a
 // commit.
 pub fn Files.append(edit self, id: FileId, at: Size, take records: List<u8>, is_held: Bool = true) {
-  edit tail = @tails.get_or_insert(id, Deque())
-  if tail.last() is some(last) and at != last.at + last.records.size {
+  edit tail = @tails.get_or_insert(id, Tail {})
+  if tail.pieces.last() is some(last) and at != last.at + last.records.size {
     panic("an append has to be at the end of its file")
   }
 
   @uncommitted_bytes += records.size
-  tail.push_back(Piece { at, records: Frozen.of(records) })
+  tail.pieces.push_back(Piece { at, records: Frozen.of(records) })
   if not is_held and @access is :writing { @write_tail(id) }
 }
 
 fn Files.write_tail(edit self, id: FileId) {
-  tail = @tails.swap_remove(id) else return
   if id is not :history { @on_disk.add(id) }
-  for piece in tail { @saver.append(id, piece.at, piece.records.value) }
+  while edit @tails.get(id) is some(tail) and tail.pieces.get(tail.ordered) is some(piece) {
+    job: Job = :append(id, piece.at, piece.records)
+    tail.ordered += 1
+    @order(job)
+  }
+}
+
+fn Files.order(edit self, take job: Job) {
+  @unfinished.push_back(if job is :append(id, _, _) { id } else { none })
+  edit saver = @saver else return @jobs.push(job)
+  if saver.run(job) is some(sealing) { sealing.finish() }
+  @note_progress(Progress { jobs: @done.jobs + 1, commits: @commits })
+}
+
+// From now on, nothing is written until the caller takes the jobs and runs them, in order.
+pub fn Files.queue_jobs(edit self) {
+  if @uncommitted_bytes > 0 { panic("jobs can only be queued from a commit on") }
+  (@saver, @done, @commits) = (none, Progress {}, 0)
+}
+
+pub fn Files.take_jobs(edit self) -> List<Job> { @jobs.take() }
+
+// Lets go of what's now in the files.
+pub fn Files.note_progress(edit self, progress: Progress) {
+  for _ in @done.jobs..progress.jobs {
+    appended = @unfinished.pop_front() else panic("only a job that was taken can be done")
+    id = appended else continue
+    edit tail = @tails.get(id) else continue
+    tail.pieces.pop_front()
+    tail.ordered -= 1
+    if tail.pieces.is_empty() { _ = @tails.swap_remove(id) }
+  }
+
+  if @done.commits < progress.commits and progress.commits == @commits { @unindexed.clear() }
+  @done = progress
 }
 
 // Starts a file of zeros, which can be written to once a commit has named it.
 pub fn Files.create_blank(edit self, id: FileId, size: Size) {
   @on_disk.add(id)
-  @saver.create_blank(id, size)
+  @order(:create_blank(id, size))
 }
 
 // Has the next commit add an index to a finished table.
@@ -181,7 +225,7 @@ pub fn Files.discard_table(edit self, number: Size) {
   _ = @tails.swap_remove(id)
   _ = @open_files.swap_remove(id)
   if number >= @first_uncommitted and @access is :writing and @on_disk.swap_remove(id) {
-    @saver.discard(id)
+    @order(:discard(id))
   }
 }
 
@@ -193,7 +237,7 @@ pub fn Files.read_entries(edit self, id: FileId, from: Size, end: Size) -> Curso
     return Cursor(piece.records, from - piece.at, min(piece.records.size, end - piece.at))
   }
 
-  saved_end = if @tails.get(id) is some(tail) and tail.first() is some(piece) {
+  saved_end = if @tails.get(id) is some(tail) and tail.pieces.first() is some(piece) {
     piece.at
   } else {
     end
@@ -228,7 +272,7 @@ pub inline fn Files.with_entry<R: Owned>(
   visit: fn(entry.View) -> R,
 ) -> R {
   var saved_end = end
-  if @tails.get(id) is some(tail) and tail.first() is some(first) {
+  if @tails.get(id) is some(tail) and tail.pieces.first() is some(first) {
     if @piece_at(id, at) is some(piece) {
       return visit(entry.view_at(piece.records.value, at - piece.at))
     }
@@ -240,7 +284,7 @@ pub inline fn Files.with_entry<R: Owned>(
 }
 
 fn Files.piece_at(self, id: FileId, at: Size) -> read Piece? {
-  tail = try @tails.get(id)
+  tail = (try @tails.get(id)).pieces
   var low = 0, high = tail.size
   while low < high {
     middle = low + (high - low) / 2
@@ -274,6 +318,7 @@ pub fn Files.commit(edit self, take state: List<u8>, live: Set<FileId>) {
   @on_disk.retain(id => live.has(id))
   (@first_uncommitted, @uncommitted_bytes) = (@next_number, 0)
   manifest = Manifest { next_number: @next_number, state, seed: @seed }.encode()
-  unindexed = @unindexed.take().filter(table => live.has(table.file))
-  @saver.commit(Commit { manifest, dead, unindexed, seed: @seed })
+  unindexed = @unindexed.filter(table => live.has(table.file))
+  @commits += 1
+  @order(:commit(Commit { manifest, dead, unindexed, seed: @seed }))
 }

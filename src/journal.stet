@@ -38,7 +38,9 @@ pub fn Draft.new() -> Draft { Draft {} }
 
 pub fn Draft.is_empty(self) -> Bool { @bytes.is_empty() }
 
-pub fn Draft.frame_size(self) -> Size { @bytes.size + seal_size }
+pub fn Draft.frame_size(self) -> Size {
+  if @is_empty() { 0 } else { @bytes.size + seal_size }
+}
 
 pub inline fn Draft.add(edit self, record: Record) {
   if @bytes.is_empty() { @bytes.grow_by(header_size, 0) }

@@ -81,7 +81,7 @@ fn scan(dir: Path, range: Range) -> Exit {
 }
 
 fn run_batch(dir: Path) -> Exit {
-  outcome = batch.run(store.open(dir, :writing))
+  outcome = batch.run(dir)
   if outcome.bad_line is some(number) {
     Log.line("paced: line {number}: expected put KEY VALUE, delete KEY or get KEY")
     return :bad_input

@@ -1,66 +1,103 @@
 // Makes the changes to the store's folder that `Files` has decided on.
 
 import io
+import tasks
+import ./cursor { Chunk }
 import ./files { FileId, Span }
 import ./index
 
 // A file is kept open from its first write until it's synced, so that no failure is missed.
 const max_open_files = 64
 
+// A disk gets through several files sooner together than in turn.
+const files_at_once = 4
+
+pub type Job =
+  | append(FileId, at: Size, records: Chunk)  // whatever a crash left past `at` is dropped
+  | create_blank(FileId, size: Size)
+  | discard(FileId)  // only for a file that no manifest has named
+  | commit(Commit)
+
 pub data Commit { manifest: List<u8>, dead: List<FileId>, unindexed: List<Span>, seed: u64 }
 
 pub type Saver { folder: Path, unsynced: Map<FileId, io.File> = Map(), has_new_files: Bool = false }
 
+// The slow part of a commit. Later jobs needn't wait for it, unless they're commits.
+pub type Sealing {
+  folder: Path,
+  unsynced: Map<FileId, io.File>,
+  has_new_files: Bool,
+  commit: Commit,
+}
+
 pub fn Saver.new(folder: Path) -> Saver { Saver { folder } }
 
-// `at` is the file's size as the store knows it. Whatever a crash left past that is dropped.
-pub fn Saver.append(edit self, id: FileId, at: Size, records: [u8]) {
-  if not @unsynced.has(id) { @open(id, at) }
-  file = @unsynced.get(id) else panic("it was just opened")
-  file.write_at(at, records)
-}
-
-pub fn Saver.create_blank(edit self, id: FileId, size: Size) {
-  @open(id, 0)
-  file = @unsynced.get(id) else panic("it was just opened")
-  file.resize(size)
-}
-
-fn Saver.open(edit self, id: FileId, size: Size) {
-  if @unsynced.size >= max_open_files {
-    for _, file in @unsynced { file.sync() }
-    @unsynced.clear()
+pub fn Saver.run(edit self, take job: Job) -> Sealing? {
+  match take job {
+    :append(id, at, records) => @opened(id, at).write_at(at, records.value)
+    :create_blank(id, size) => @opened(id, 0).resize(size)
+    :discard(id) => {
+      _ = @unsynced.swap_remove(id)
+      io.remove(id.path(@folder), durable: false)
+    }
+    :commit(commit) => {
+      for id in commit.dead { _ = @unsynced.swap_remove(id) }
+      Saver { folder, unsynced, has_new_files } = replace(edit self, Saver(@folder))
+      return Sealing { folder, unsynced, has_new_files, commit }
+    }
   }
 
-  file = io.open_to_write(id.path(@folder), create: size == 0, durable: false)
+  none
+}
+
+fn Saver.opened(edit self, id: FileId, size: Size) -> edit io.File fails io.Error {
+  if not @unsynced.has(id) {
+    if @unsynced.size >= max_open_files {
+      for _, file in @unsynced { file.sync() }
+      @unsynced.clear()
+    }
+
+    @unsynced[id] = open_at(id.path(@folder), size)
+    if size == 0 { @has_new_files = true }
+  }
+
+  @unsynced.get(id) else panic("it was just opened")
+}
+
+fn open_at(path: Path, size: Size) -> io.File {
+  file = io.open_to_write(path, create: size == 0, durable: false)
   if file.size() != size { file.resize(size) }
-  @unsynced[id] = file
-  if size == 0 { @has_new_files = true }
+  file
 }
 
-// Removes a file that no manifest has named.
-pub fn Saver.discard(edit self, id: FileId) {
-  _ = @unsynced.swap_remove(id)
-  io.remove(id.path(@folder), durable: false)
-}
-
-// Makes the appends and the new indexes durable, saves the manifest, and removes the `dead` files.
-pub fn Saver.commit(edit self, commit: Commit) {
+// Makes the appends and the new indexes durable, saves the manifest, and removes the dead files.
+pub fn Sealing.finish(self) {
   // No file is removed while the manifest on disk may still name it.
   claim before io.remove(_, _) { io.save returned _ }
 
-  for id in commit.dead { _ = @unsynced.swap_remove(id) }
-  for table in commit.unindexed {
-    if not @unsynced.has(table.file) { @open(table.file, table.to) }
-    index.save(@unsynced.get(table.file) else panic("it was just opened"), table, commit.seed)
-  }
+  var ids = @unsynced.keys()
+  for table in @commit.unindexed { ids.push_unique(table.file) }
+  _ = tasks.map(ids, max_tasks: files_at_once, id => @seal(id))
+  if @has_new_files { io.sync(@folder) }
 
-  for _, file in @unsynced { file.sync() }
-  @unsynced.clear()
-  if replace(edit @has_new_files, false) { io.sync(@folder) }
-
-  io.save("{@folder}/{files.manifest_name}", commit.manifest)
+  io.save("{@folder}/{files.manifest_name}", @commit.manifest)
 
   // If a crash brings one of these back, a later commit removes it again.
-  for id in commit.dead { io.remove(id.path(@folder), durable: false) }
+  _ = tasks.map(
+    @commit.dead,
+    max_tasks: files_at_once,
+    id => io.remove(id.path(@folder), durable: false),
+  )
+}
+
+fn Sealing.seal(self, id: FileId) {
+  unindexed = @commit.unindexed.first_where(table => table.file == id)
+  if @unsynced.get(id) is some(file) {
+    if unindexed is some(table) { index.save(file, table, @commit.seed) }
+    file.sync()
+  } else if unindexed is some(table) {
+    file = open_at(id.path(@folder), table.to)
+    index.save(file, table, @commit.seed)
+    file.sync()
+  }
 }

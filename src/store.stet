@@ -1,17 +1,18 @@
 // The storage engine. Keys and values are any bytes. A write can be read at once, and is durable
-// after the next `sync` or `commit`.
+// after the next `commit`, or once the next frame is in the journal.
 //
-// A commit seals the merges' outputs and saves their boundaries. A sync only adds the writes to a
-// journal, from which `open` can bring the last commit up to date.
+// A commit seals the merges' outputs and saves their boundaries. A frame only has the writes, from
+// which `open` can bring the last commit up to date.
 
 import bytes { Bytes }
 import ./charge { Charge }
 import ./config { Config }
 import ./entry { View }
-import ./files { Access, Files }
+import ./files { Access, Files, Progress }
 import ./history { History, Totals }
-import ./journal { Draft, Journal, Record }
+import ./journal { Draft, Frame, Journal, Record }
 import ./pacing { Gauge }
+import ./saver { Job }
 import ./scan
 import ./tree { Tree }
 
@@ -25,9 +26,8 @@ pub type Store {
   disk: Files,
   state: State,
   draft: Draft = Draft(),
-  journal_writer: journal.Writer,
   journaled_bytes: Size = 0,
-  durable_writes: Int,
+  framed_writes: Int,
   committed_work: Int,
   // A write or a commit that fails stops partway, and what it leaves must never be saved or read.
   is_interrupted: Bool = false,
@@ -49,8 +49,8 @@ pub fn create(folder: Path, config: Config) {
   store.commit()
 }
 
-pub fn open(folder: Path, access: Access) -> Store {
-  var (disk, saved) = files.open(folder, access)
+pub fn open(folder: Path, access: Access, is_locked: Bool = false) -> Store {
+  var (disk, saved) = files.open(folder, access, is_locked)
   var state = bytes.try_decode<State>(saved) else fail files.damaged_manifest()
   state.tree.restore(edit disk)
   var store = Store(disk, state)
@@ -60,8 +60,7 @@ pub fn open(folder: Path, access: Access) -> Store {
 
 fn Store.new(take disk: Files, take state: State) -> Store {
   totals = state.history.totals
-  journal_writer = journal.Writer(disk.folder)
-  Store { disk, state, journal_writer, durable_writes: totals.writes, committed_work: totals.work }
+  Store { disk, state, framed_writes: totals.writes, committed_work: totals.work }
 }
 
 // Catches up with the journals. Only a writer changes the files. It never adds to an old journal,
@@ -98,6 +97,16 @@ fn Store.redo(edit self, record: Record) -> Bool {
 pub fn Store.config(self) -> Config { @state.tree.config }
 
 pub fn Store.unsynced_bytes(self) -> Size { @draft.frame_size() }
+
+// These let the caller do the disk's work on other threads, as `Files` explains.
+
+pub fn Store.queue_jobs(edit self) { @disk.queue_jobs() }
+
+pub fn Store.queued_jobs(self) -> Size { @disk.jobs.size }
+
+pub fn Store.take_jobs(edit self) -> List<Job> { @disk.take_jobs() }
+
+pub fn Store.note_progress(edit self, progress: Progress) { @disk.note_progress(progress) }
 
 pub fn Store.gauges(self) -> List<Gauge> { @state.tree.gauges() }
 
@@ -138,34 +147,33 @@ fn Store.apply(edit self, written: View) -> Charge {
   charge
 }
 
-// Makes the writes durable as quickly as it can. End with a `commit`, or `open` has them to redo.
-pub fn Store.sync(edit self) {
+// Returns the latest writes, for a `journal.Writer` to make durable. If there's no journal with
+// room for them, they stay unsynced until a commit.
+pub fn Store.take_frame(edit self) -> Frame? {
   if @is_interrupted { fail MustReopen {} }
-  if @draft.is_empty() { return }
-  current = @state.journals.first() else return @save(keeps_journal: true)
-  if @draft.frame_size() > current.size - @journaled_bytes { return @save(keeps_journal: true) }
+  current = try @state.journals.first()
+  if @draft.is_empty() or @draft.frame_size() > current.size - @journaled_bytes { return none }
 
-  @is_interrupted = true
-  frame = @draft.take_frame(current.file(), @journaled_bytes, @durable_writes)
+  frame = @draft.take_frame(current.file(), @journaled_bytes, @framed_writes)
   @journaled_bytes += frame.bytes.size
-  @durable_writes = @totals().writes
-  @journal_writer.write(frame)
-  @journal_writer.sync()
-  @is_interrupted = false
-
-  if @totals().work - @committed_work > work_per_journal * current.size {
-    @save(keeps_journal: true)
-  }
+  @framed_writes = @totals().writes
+  frame
 }
 
-pub fn Store.commit(edit self) { @save(keeps_journal: false) }
+// Whether the journal is nearly full, or a recovery would have too much merging to do again.
+pub fn Store.is_commit_due(self) -> Bool {
+  current = @state.journals.first() else return false
+  @journaled_bytes > current.size - current.size / 16
+    or @totals().work - @committed_work > work_per_journal * current.size
+}
 
-fn Store.save(edit self, keeps_journal: Bool) {
+// Keeping a journal lets `take_frame` work. End without one, or the next `open` has to search it.
+pub fn Store.commit(edit self, keeps_journal: Bool = false) {
   if @is_interrupted { fail MustReopen {} }
   @is_interrupted = true
   if keeps_journal { @turn_to_next_journal() } else { @state.journals.clear() }
   (@draft, @journaled_bytes) = (Draft(), 0)
-  (@durable_writes, @committed_work) = (@totals().writes, @totals().work)
+  (@framed_writes, @committed_work) = (@totals().writes, @totals().work)
 
   @state.tree.flush(edit @disk)
   @state.history.flush(edit @disk)

@@ -4,6 +4,7 @@ import system { FakeDisk }
 import ./entry { Entry }
 import ./helpers { put, random_write, varied_write }
 import ./model { Model }
+import ./saver { Saver, Sealing }
 
 with Fs, Disk, FileInfo, FileControl = FakeDisk.new()
 
@@ -208,6 +209,13 @@ test "a store that the first release wrote carries on from where it was" {
   expect_matches(edit reopened, plain)
 }
 
+fn Store.sync(edit self) {
+  var writer = journal.Writer("db")
+  if @take_frame() is some(frame) { writer.write(frame) }
+  writer.sync()
+  if @unsynced_bytes() > 0 or @is_commit_due() { @commit(keeps_journal: true) }
+}
+
 test "after a power loss, every synced write is there, and so is every slice" (seed: u16) {
   var rng = random.new(seed)
   config = Config { cap: [64, 300][rng.below(2)], buffer: 256, growth: [2, 17][rng.below(2)] }
@@ -230,5 +238,37 @@ test "after a power loss, every synced write is there, and so is every slice" (s
     for key, value in synced.values { expect looking_up.get(key) == value }
     expect looking_up.totals().writes <= synced.charges.size
     expect_matches(edit reading, synced)
+  }
+}
+
+test "reads are exact however far behind the disk's jobs are" (seed: u16) {
+  var rng = random.new(seed)
+  config = Config { cap: 5000, buffer: 1200, growth: [2, 17][rng.below(2)] }
+  create("db", config)
+  var store = open("db", :writing), plain = Model(config), progress = Progress {}
+  var saver = Saver("db"), jobs = Deque<Job>(), sealing: Sealing? = none, commits = 0
+  store.queue_jobs()
+  for _ in 0..400 {
+    written = varied_write(edit rng)
+    expect store.write(written.view()) == plain.write(written)
+    if progress.commits == commits and rng.below(30) == 0 {
+      store.commit()
+      commits += 1
+    }
+
+    for job in take store.take_jobs() { jobs.push_back(job) }
+    for _ in 0..rng.below(2) {
+      job = jobs.pop_front() else break
+      if saver.run(job) is some(begun) { sealing = begun }
+      progress.jobs += 1
+    }
+
+    if rng.below(10) == 0 and sealing.take() is some(begun) {
+      begun.finish()
+      progress.commits += 1
+    }
+
+    store.note_progress(progress)
+    if rng.below(40) == 0 { expect_matches(edit store, plain) }
   }
 }

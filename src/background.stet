@@ -1,0 +1,191 @@
+// Three threads that keep the disk's delays away from a batch's requests. One writes tables, one
+// syncs the journal and then prints the answers, and one finishes commits. None of them merges.
+
+import cores
+import io
+import tasks
+import ./files { Progress }
+import ./journal { Frame }
+import ./saver { Job, Saver, Sealing }
+
+// The batch waits if more than this is queued, which bounds its memory.
+const max_queued_jobs = 48
+const max_queued_bytes = 1 << 21
+
+const has_jobs = tasks.Notify.new()
+const has_groups = tasks.Notify.new()
+const has_sealing = tasks.Notify.new()
+const has_progressed = tasks.Notify.new()
+
+// Answers, which can't be printed until the frame, and every one before it, is durable.
+pub data Group { frame: Frame?, answers: List<u8> }
+
+fn Group.size(self) -> Int { @answers.size + (@frame?.bytes.size else 0) }
+
+// Another thread has failed, and it's that failure that will be reported.
+pub data Stopped {}
+
+pub type Queues {
+  jobs: Deque<Job> = Deque(),
+  groups: List<Group> = [],
+  queued_bytes: Int = 0,
+  groups_added: Int = 0,
+  groups_answered: Int = 0,
+  sealing: Sealing? = none,
+  // A commit removes a journal, so it has to wait for the groups that may be going into that.
+  groups_before_sealing: Int = 0,
+  progress: Progress = Progress {},
+  is_closed: Bool = false,
+}
+
+pub locked port Shared = Queues {
+  add_jobs,
+  next_job,
+  end_job,
+  add_group,
+  next_groups,
+  end_groups,
+  next_sealing,
+  end_sealing,
+  close,
+  has_room,
+  is_answered,
+  latest_progress,
+}
+
+pub fn Queues.new() -> Queues { Queues {} }
+
+fn Queues.add_jobs(edit self, take jobs: List<Job>) {
+  for job in take jobs { @jobs.push_back(job) }
+}
+
+// Each of the `next` methods returns none if there's nothing yet, and `:done` if there never will
+// be.
+fn Queues.next_job(edit self) -> tasks.Next<Job>? {
+  if @jobs.pop_front() is some(job) { :ok(job) } else if @is_closed { :done } else { none }
+}
+
+fn Queues.end_job(edit self, take sealing: Sealing?) {
+  @progress.jobs += 1
+  if sealing is none { return }
+  if @sealing is not none { panic("a commit only begins once the last has finished") }
+  (@sealing, @groups_before_sealing) = (sealing, @groups_added)
+}
+
+fn Queues.add_group(edit self, take group: Group) {
+  @queued_bytes += group.size()
+  @groups_added += 1
+  @groups.push(group)
+}
+
+fn Queues.next_groups(edit self) -> tasks.Next<List<Group>>? {
+  if not @groups.is_empty() { :ok(@groups.take()) } else if @is_closed { :done } else { none }
+}
+
+// Returns whether a commit is waiting.
+fn Queues.end_groups(edit self, count: Int, bytes: Int) -> Bool {
+  @groups_answered += count
+  @queued_bytes -= bytes
+  @sealing is not none
+}
+
+fn Queues.next_sealing(edit self) -> tasks.Next<Sealing>? {
+  if @groups_answered >= @groups_before_sealing and @sealing.take() is some(sealing) {
+    return :ok(sealing)
+  }
+
+  if @is_closed { :done } else { none }
+}
+
+fn Queues.end_sealing(edit self) { @progress.commits += 1 }
+
+fn Queues.close(edit self) { @is_closed = true }
+
+fn Queues.has_room(self) -> Bool {
+  @jobs.size < max_queued_jobs and @queued_bytes < max_queued_bytes
+}
+
+fn Queues.is_answered(self) -> Bool { @groups_answered == @groups_added }
+
+fn Queues.latest_progress(self) -> Progress { @progress }
+
+// Runs `body` beside the threads. It has to wait for its jobs and its groups before it returns. The
+// first failure stops them all, and they have all ended by the time that this does.
+pub inline fn run<E: Copy>(folder: Path, body: concurrent fn() fails E) {
+  cores.each(4, role => match role {
+    0 => {
+      body()
+      Shared.close()
+      for waiting in [has_jobs, has_groups, has_sealing] { waiting.wake_all() }
+    }
+    1 => run_jobs(folder)
+    2 => answer_groups(folder)
+    else => finish_commits()
+  })
+}
+
+fn run_jobs(folder: Path) {
+  var saver = Saver(folder)
+  while has_jobs.wait_for_item(() => Shared.next_job()) is :ok(:ok(job)) {
+    sealing = saver.run(job)
+    is_commit = sealing is not none
+    Shared.end_job(sealing)
+    if is_commit { has_sealing.wake_all() }
+    has_progressed.wake_all()
+  }
+}
+
+fn answer_groups(folder: Path) {
+  var writer = journal.Writer(folder)
+  while has_groups.wait_for_item(() => Shared.next_groups()) is :ok(:ok(groups)) {
+    answer(edit writer, groups)
+    if Shared.end_groups(groups.size, groups.sum(group => group.size())) { has_sealing.wake_all() }
+    has_progressed.wake_all()
+  }
+}
+
+// The groups share one sync.
+pub fn answer(edit writer: journal.Writer, groups: [Group]) {
+  tested claim before io.write_stdout(_) { journal.Writer.sync returned _ }
+
+  for group in groups {
+    if group.frame is some(frame) { writer.write(frame) }
+  }
+
+  writer.sync()
+  for group in groups {
+    if not group.answers.is_empty() { io.write_stdout(group.answers) }
+  }
+}
+
+fn finish_commits() {
+  while has_sealing.wait_for_item(() => Shared.next_sealing()) is :ok(:ok(sealing)) {
+    sealing.finish()
+    Shared.end_sealing()
+    has_progressed.wake_all()
+  }
+}
+
+fn wait_until(test: nonblocking fn() -> Bool) {
+  if not has_progressed.wait_until(test: test) { fail Stopped {} }
+}
+
+pub fn send_jobs(take jobs: List<Job>) {
+  wait_until(() => Shared.has_room())
+  Shared.add_jobs(jobs)
+  has_jobs.wake_all()
+}
+
+pub fn send_group(take group: Group) {
+  wait_until(() => Shared.has_room())
+  Shared.add_group(group)
+  has_groups.wake_all()
+}
+
+pub fn progress() -> Progress { Shared.latest_progress() }
+
+pub fn is_all_answered() -> Bool { Shared.is_answered() }
+
+pub fn wait_for_answers() { wait_until(() => Shared.is_answered()) }
+
+pub fn wait_for_commits(count: Int) { wait_until(() => Shared.latest_progress().commits >= count) }

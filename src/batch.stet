@@ -5,6 +5,7 @@ import io
 import streams
 import system
 import ./background { Group, Queues, Shared }
+import ./charge { Charge }
 import ./files
 import ./journal
 import ./report
@@ -34,6 +35,7 @@ type Session {
   opened: Store,
   journal_writer: journal.Writer,
   answers: List<u8> = [],
+  charge: Charge = Charge { size: 0 },
   commits: Int = 0,
   outcome: Outcome = Outcome {},
 }
@@ -89,10 +91,10 @@ fn Session.serve(edit self, asked: Request) {
       @answers.extend("missing\n")
     }
     :write(written) => {
-      charge = @opened.write(written)
-      if charge.refusal is some(:full(_)) { @outcome.has_full = true }
-      if charge.refusal is some(:too_large) { @outcome.has_too_large = true }
-      report.add_answer(edit @answers, charge, @opened.config())
+      @opened.write_into(written, edit @charge)
+      if @charge.refusal is some(:full(_)) { @outcome.has_full = true }
+      if @charge.refusal is some(:too_large) { @outcome.has_too_large = true }
+      report.add_answer(edit @answers, @charge, @opened.config())
       if @opened.queued_jobs() >= max_group_jobs { @send_jobs() }
     }
   }

@@ -44,14 +44,17 @@ pub fn Buffer.new(edit disk: Files) -> Buffer { Buffer { log_number: disk.new_nu
 
 pub fn Buffer.file(self) -> FileId { :log(@log_number) }
 
-pub fn Buffer.log(edit self, disk: Files, written: View) {
+pub inline fn Buffer.prefetch(self, hash: u32) { @latest.prefetch(hash) }
+
+// `hash` is the key's.
+pub fn Buffer.log(edit self, written: View, hash: u32) {
   require written.size() <= entry.max_size
   tested claim @logged_bytes == old @logged_bytes + written.size()
 
   at = @records.size
   written.encode_to(edit @records)
   @logged_bytes += written.size()
-  @remember(at, disk.hash(written.key))
+  @remember(at, hash)
 }
 
 // Hands the log's new records to the disk.
@@ -104,7 +107,8 @@ fn Buffer.sort_block(edit self) {
   first = @order.size
   links = @latest.links[first..]
   var shared = entry.key_at(@records, links[0].at)
-  for link in links {
+  for place, link in links {
+    if links.get(place + 16) is some(later) { @records.prefetch(later.at + entry.header_size) }
     shared = shared.common_prefix(entry.key_at(@records, link.at))
   }
 
@@ -141,7 +145,7 @@ inline fn comes_first(records: [u8], latest: Chains, order: [u32], a: Block, b: 
 }
 
 // Gathers the next few entries of a sealed buffer, in order.
-pub fn Buffer.next_entries(edit self) -> Cursor {
+pub simd fn Buffer.next_entries(edit self) -> Cursor {
   var gathered = List<u8>()
   gathered.reserve(2 * gathered_bytes)
   while gathered.size < gathered_bytes {
@@ -151,7 +155,13 @@ pub fn Buffer.next_entries(edit self) -> Cursor {
         break
       }
 
-      gathered.extend(entry.record_at(@records, @latest.links[@order[block.next]].at))
+      if @order.get(block.next + 16) is some(position) { @latest.links.prefetch(position) }
+      if @order.get(block.next + 8) is some(position) {
+        for line in 0..3 { @records.prefetch(@latest.links[position].at + 64 * line) }
+      }
+
+      at = @latest.links[@order[block.next]].at
+      entry.copy_record(@records, at, entry.size_at(@records, at), edit gathered)
       block.next += 1
     }
 

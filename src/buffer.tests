@@ -8,7 +8,7 @@ with Fs, Disk, FileInfo, FileControl = FakeDisk.new()
 fn sample(edit disk: Files) -> Buffer {
   var buffer = Buffer(edit disk)
   for written in [put("c", "old"), put("a", "1"), deletion("b"), put("c", "3")] {
-    buffer.log(disk, written.view())
+    buffer.log(written.view(), disk.hash(written.key))
   }
 
   buffer.flush(edit disk)
@@ -52,7 +52,7 @@ test "a buffer is restored from its log, without the keys that were merged" {
 fn expect_sorts(writes: [Entry]) {
   var disk = files.create("db")
   var buffer = Buffer(edit disk)
-  for written in writes { buffer.log(disk, written.view()) }
+  for written in writes { buffer.log(written.view(), disk.hash(written.key)) }
   latest = Map.of(writes, written => (copy written.key, copy written)).values()
   expect drain(buffer) == latest.sorted_by(written => written.key[..])
 }

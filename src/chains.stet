@@ -37,6 +37,8 @@ fn Chains.grow(edit self) {
   }
 }
 
+pub inline fn Chains.prefetch(self, hash: u32) { @heads.prefetch(Int(hash) & (@heads.size - 1)) }
+
 // Returns the position of a link that has this hash, and whose offset `is_match` accepts.
 pub inline fn Chains.find<E>(self, hash: u32, is_match: fn(Size) -> Bool fails E) -> Size? {
   if @heads.is_empty() { return none }

@@ -36,8 +36,6 @@ pub inline fn Cursor.key(self) -> [u8] { entry.key_at(@chunk.value, @at) }
 
 pub inline fn Cursor.view(self) -> View { entry.view_at(@chunk.value, @at) }
 
-pub inline fn Cursor.record(self) -> [u8] { @chunk.value[@at..@at + @size] }
-
 pub inline fn Cursor.is_deletion(self) -> Bool { entry.is_deletion_at(@chunk.value, @at) }
 
 // The bytes that are left, starting with the current entry.
@@ -45,13 +43,15 @@ pub fn Cursor.rest(self) -> [u8] { @chunk.value[@at..@end] }
 
 pub inline fn Cursor.advance(edit self) {
   @at += @size
-  if @at >= @end {
-    (@size, @prefix) = (0, keys.highest)
-    return
-  }
+  records = @chunk.value[..@end]
 
-  @size = entry.size_at(@chunk.value, @at)
-  @prefix = keys.prefix_of(@key())
+  entry.prefetch_after(records, @at)
+  head = entry.head_at(records, @at)
+  (@size, @prefix) = (head.size, head.prefix)
+}
+
+pub inline fn Cursor.copy_to(self, edit out: List<u8>) {
+  entry.copy_record(@chunk.value, @at, @size, edit out)
 }
 
 // The bytes that have been passed, and that the chunk's owner still counts as its own.
@@ -72,7 +72,7 @@ pub inline fn Cursor.order(self, other: Cursor) -> Order {
   @order_in_full(other)
 }
 
-fn Cursor.order_in_full(self, other: Cursor) -> Order {
+pub fn Cursor.order_in_full(self, other: Cursor) -> Order {
   hint.no_inline()
   if @is_empty() { return :after }
   if other.is_empty() { return :before }

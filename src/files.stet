@@ -64,6 +64,10 @@ data Piece { at: Size, records: Chunk }
 // The first so many of a file's pieces have been given to jobs, and stay until those are done.
 data Tail { pieces: Deque<Piece> = Deque(), ordered: Size = 0 }
 
+// A chunk that this run has written. If it reads back with the same checksum, its entries needn't
+// be checked one by one, which is several times slower.
+data Written { at: Size, end: Size, checksum: u32 }
+
 // How many of the jobs from `take_jobs` have been run, and how many of their commits are finished.
 pub data Progress { jobs: Int = 0, commits: Int = 0 }
 
@@ -76,6 +80,7 @@ pub type Files {
   pub readonly seed: u64,
   on_disk: Set<FileId> = Set(),
   tails: Map<FileId, Tail> = Map(),
+  written: Map<FileId, List<Written>> = Map(),
   open_files: Map<FileId, io.File> = Map(),
   unindexed: List<Span> = [],
   saver: Saver?,  // none if the jobs are queued for the caller to run
@@ -160,8 +165,16 @@ pub fn Files.append(edit self, id: FileId, at: Size, take records: List<u8>, is_
   }
 
   @uncommitted_bytes += records.size
-  tail.pieces.push_back(Piece { at, records: Frozen.of(records) })
-  if not is_held and @access is :writing { @write_tail(id) }
+  chunk = Frozen.of(records)
+  tail.pieces.push_back(Piece { at, records: chunk })
+  if is_held or @access is not :writing { return }
+
+  if id is :table(_) {
+    checksum = crc.crc32c(0, chunk.value)
+    @written.get_or_insert(id, []).push(Written { at, end: at + chunk.size, checksum })
+  }
+
+  @write_tail(id)
 }
 
 fn Files.write_tail(edit self, id: FileId) {
@@ -223,6 +236,7 @@ pub fn Files.read_index(edit self, id: FileId, at: Size) -> Index? {
 pub fn Files.discard_table(edit self, number: Size) {
   id: FileId = :table(number)
   _ = @tails.swap_remove(id)
+  _ = @written.swap_remove(id)
   _ = @open_files.swap_remove(id)
   if number >= @first_uncommitted and @access is :writing and @on_disk.swap_remove(id) {
     @order(:discard(id))
@@ -237,6 +251,7 @@ pub fn Files.read_entries(edit self, id: FileId, from: Size, end: Size) -> Curso
     return Cursor(piece.records, from - piece.at, min(piece.records.size, end - piece.at))
   }
 
+  if @read_written(id, from, end) is some(records) { return Cursor.over(records) }
   saved_end = if @tails.get(id) is some(tail) and tail.pieces.first() is some(piece) {
     piece.at
   } else {
@@ -281,6 +296,14 @@ pub inline fn Files.with_entry<R: Owned>(
   }
 
   visit(entry.view_at(reader.read_first(@opened(id), id, at, saved_end, guess), 0))
+}
+
+fn Files.read_written(edit self, id: FileId, from: Size, end: Size) -> List<u8>? {
+  chunks = try @written.get(id)
+  chunk = copy try chunks.get(chunks.partition_point(earlier => earlier.at < from))
+  if chunk.at != from or chunk.end > end { return none }
+  records = try @opened(id).read_exact(from, chunk.end - from)
+  if crc.crc32c(0, records) == chunk.checksum { records } else { none }
 }
 
 fn Files.piece_at(self, id: FileId, at: Size) -> read Piece? {

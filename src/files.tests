@@ -30,6 +30,15 @@ test "a read spans what's committed, what's written and what's held" {
   }
 }
 
+test "damage is noticed in a chunk that this run wrote" {
+  var disk = create("db"), record = put("k", "v").encode()
+  disk.append(first, 0, record, is_held: false)
+  expect disk.read_entries(first, 0, 14).rest() == record
+  record[13] ^= 1
+  io.open_to_write("db/1.table").write_at(0, record)
+  expect disk.read_entries(first, 0, 14) fails Problem.damaged("1.table")
+}
+
 test "a table that's merged away is removed at once, unless the manifest names it" {
   var disk = create("db")
   (saved, unsaved) = (disk.new_number(), disk.new_number() + 1)

@@ -44,6 +44,7 @@ pub fn Draft.frame_size(self) -> Size {
 
 pub inline fn Draft.add(edit self, record: Record) {
   if @bytes.is_empty() { @bytes.grow_by(header_size, 0) }
+  entry.prefetch_after(@bytes, @bytes.size)
   match record {
     :accepted(written) => {
       @bytes.put_le32(u32(written.key.size))

@@ -15,6 +15,16 @@ pub inline fn prefix_of(key: [u8]) -> Prefix {
   Prefix { high: word_at(key, 0), low: word_at(key, 8) }
 }
 
+const masks: List<Prefix> = List.filled_by(17, size => prefix_of(List.filled(size, u8(0xff))))
+
+// The prefix of a key that starts `bytes`. This is quicker, but reads past a short key's end.
+pub inline fn prefix_in(bytes: [u8], key_size: Size) -> Prefix {
+  require bytes.size >= 16
+
+  mask = masks[min(key_size, 16)]
+  Prefix { high: bytes.load_be64(0) & mask.high, low: bytes.load_be64(8) & mask.low }
+}
+
 // The eight bytes from `at` on, padded with zeros, as a number that sorts as they do.
 pub inline fn word_at(key: [u8], at: Size) -> u64 {
   if at + 8 <= key.size { return key.load_be64(at) }
@@ -24,6 +34,10 @@ pub inline fn word_at(key: [u8], at: Size) -> u64 {
 
 pub inline fn Prefix.is_before(self, other: Prefix) -> Bool {
   (@high < other.high) | ((@high == other.high) & (@low < other.low))
+}
+
+pub inline fn Prefix.equals(self, other: Prefix) -> Bool {
+  ((@high ^ other.high) | (@low ^ other.low)) == 0
 }
 
 // Each store has a secret seed, so that nobody can choose keys that collide. Saved indexes hold

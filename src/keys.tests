@@ -6,6 +6,7 @@ test "prefixes never disagree with the order of their keys" (seed: u16) {
   for _ in 0..50 {
     (a, b) = (varied_key(edit rng), varied_key(edit rng))
     if prefix_of(a).is_before(prefix_of(b)) { expect a < b }
+    expect prefix_in(a + List.filled(16, u8(7)), a.size) == prefix_of(a)
     if a < b {
       expect prefix_of(a).is_before(prefix_of(b)) or prefix_of(a) == prefix_of(b)
     }

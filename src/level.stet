@@ -4,6 +4,7 @@
 // its output. Past the boundary, they're still in its source and in the level's old run.
 
 import bytes { Bytes }
+import hint
 import ./config { Layout }
 import ./cursor { Cursor }
 import ./files { FileId, Files }
@@ -11,7 +12,7 @@ import ./pacing { Amount }
 import ./run { Found, Run }
 import ./scan { Input }
 import ./source { Source }
-import ./window { Window }
+import ./window { Window, newer, older }
 
 pub type Merge {
   source: Source,
@@ -42,17 +43,21 @@ pub fn Level.new(layout: Layout) -> Level { Level { run: Run(), layout } }
 // The bytes that have arrived in this level.
 pub inline fn Level.size(self) -> Int {
   merge = @merge else return @run.size
-  @run.size - merge.window.older.passed() + merge.output.size + merge.window.merged.size
+  @run.size - merge.window.inputs[older].passed() + merge.output.size + merge.window.merged.size
 }
 
 // The bytes of the merge's source that haven't arrived yet.
 pub inline fn Level.awaited(self) -> Int {
-  if @merge is some(merge) { merge.source.size() - merge.window.newer.passed() } else { 0 }
+  if @merge is some(merge) { merge.source.size() - merge.window.inputs[newer].passed() } else { 0 }
 }
 
 // The bytes that the merge has yet to rewrite.
 pub inline fn Level.debt(self) -> Int {
-  if @merge is some(merge) { @awaited() + @run.size - merge.window.older.passed() } else { 0 }
+  if @merge is some(merge) {
+    @awaited() + @run.size - merge.window.inputs[older].passed()
+  } else {
+    0
+  }
 }
 
 // The last key that has been merged.
@@ -95,8 +100,8 @@ fn Level.settle(edit self, edit disk: Files) {
   tested claim if succeeds { @awaited() == old @awaited() and @size() == old @size() }
 
   edit merge = @merge else return
-  merge.source.drop_first(edit disk, merge.window.newer.take_passed())
-  @run.drop_first(edit disk, merge.window.older.take_passed())
+  merge.source.drop_first(edit disk, merge.window.inputs[newer].take_passed())
+  @run.drop_first(edit disk, merge.window.inputs[older].take_passed())
   merge.push_merged(edit disk, @layout, @is_searched)
 }
 
@@ -130,7 +135,7 @@ pub fn Level.hand_over(edit self, edit disk: Files) -> Run {
   var arrived = Run()
   if edit @merge is some(merge) {
     arrived = replace(edit merge.output, Run())
-    merge.window.older = Cursor.empty()
+    merge.window.inputs[older] = Cursor.empty()
   }
 
   arrived.append(replace(edit @run, Run()))
@@ -157,18 +162,18 @@ pub fn Level.get(edit self, edit disk: Files, key: [u8], hash: u32) -> Found? {
 pub fn Level.inputs_from(edit self, edit disk: Files, key: [u8]) -> List<Input> {
   @settle(edit disk)
   merge = @merge else return [@run.input_from(key)]
-  newer = match merge.source {
+  arriving = match merge.source {
     :buffer(buffer) => buffer.input_from(key, after: @boundary())
     :run(run) => run.input_from(key)
   }
 
-  [newer, merge.output.input_from(key), @run.input_from(key)]
+  [arriving, merge.output.input_from(key), @run.input_from(key)]
 }
 
 // Merges whole entries until it has done `goal` bytes of work, or the next entry would take it past
 // `limit`. Returns the work, which is every byte that it took from the inputs, kept or not.
 // Deletions can go once there's nothing older left for them to hide.
-pub fn Level.merge_slice(
+pub simd fn Level.merge_slice(
   edit self,
   edit disk: Files,
   goal: Int,
@@ -180,32 +185,36 @@ pub fn Level.merge_slice(
   tested claim if succeeds { @awaited() <= old @awaited() }
   tested claim if succeeds { @awaited() + @size() <= old @awaited() + old @size() }
 
-  edit merge = @merge else return 0
   var work: Size = 0
-  while work < goal {
-    if merge.window.newer.is_empty() and merge.source.size() > 0 { merge.load_newer(edit disk) }
-    if merge.window.older.is_empty() and @run.size > 0 { merge.load_older(edit disk, edit @run) }
+  while edit @merge is some(merge) {
+    if not merge.window.is_ready(@layout.chunk_size) {
+      merge.prepare(edit disk, edit @run, @layout, @is_searched)
+    }
 
     done = merge.window.merge(goal - work, limit - work, @layout.chunk_size, keeps_deletions)
-    if done == 0 { break }
     work += done
-    if merge.window.merged.size >= @layout.chunk_size {
-      merge.push_merged(edit disk, @layout, @is_searched)
-    }
+    if merge.window.is_ready(@layout.chunk_size) { break }
+    if @debt() == 0 { @end_merge(edit disk) }
+    if done == 0 { break }
   }
 
-  if @debt() == 0 { @end_merge(edit disk) }
   work
 }
 
-fn Merge.load_newer(edit self, edit disk: Files) {
-  @source.drop_first(edit disk, @window.newer.take_passed())
-  @window.newer = @source.next_entries(edit disk)
-}
+// Empties the window's output if it's full, and refills its inputs unless they have ended.
+fn Merge.prepare(edit self, edit disk: Files, edit run: Run, layout: Layout, is_searched: Bool) {
+  hint.no_inline()
+  if @window.merged.size >= layout.chunk_size { @push_merged(edit disk, layout, is_searched) }
+  @window.make_room(layout.chunk_size)
+  if @window.inputs[newer].is_empty() and @source.size() > 0 {
+    @source.drop_first(edit disk, @window.inputs[newer].take_passed())
+    @window.inputs[newer] = @source.next_entries(edit disk)
+  }
 
-fn Merge.load_older(edit self, edit disk: Files, edit run: Run) {
-  run.drop_first(edit disk, @window.older.take_passed())
-  @window.older = run.first_entries(edit disk)
+  if @window.inputs[older].is_empty() and run.size > 0 {
+    run.drop_first(edit disk, @window.inputs[older].take_passed())
+    @window.inputs[older] = run.first_entries(edit disk)
+  }
 }
 
 fn Level.end_merge(edit self, edit disk: Files) {

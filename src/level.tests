@@ -10,7 +10,7 @@ const keeping = true
 
 fn source_of(edit disk: Files, entries: [Entry]) -> Source {
   var buffer = Buffer(edit disk)
-  for written in entries { buffer.log(disk, written.view()) }
+  for written in entries { buffer.log(written.view(), disk.hash(written.key)) }
   buffer.flush(edit disk)
   :buffer(buffer)
 }
@@ -18,11 +18,11 @@ fn source_of(edit disk: Files, entries: [Entry]) -> Source {
 // Every entry is 14 bytes, but for the deletion's 13. The merge has 97 bytes to rewrite.
 fn about_to_merge(edit disk: Files) -> Level {
   var level = Level(layout)
-  older = source_of(edit disk, [put("a", "0"), put("b", "0"), put("d", "0"), put("e", "0")])
-  level.begin_merge(older, 56)
+  first = source_of(edit disk, [put("a", "0"), put("b", "0"), put("d", "0"), put("e", "0")])
+  level.begin_merge(first, 56)
   _ = level.merge_slice(edit disk, 1000, 1000, keeping)
-  newer = source_of(edit disk, [put("b", "1"), put("c", "1"), deletion("d")])
-  level.begin_merge(newer, 41)
+  second = source_of(edit disk, [put("b", "1"), put("c", "1"), deletion("d")])
+  level.begin_merge(second, 41)
   level
 }
 

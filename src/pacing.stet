@@ -31,7 +31,7 @@ pub fn Gauge.needs_merge(self) -> Bool { @debt == 0 and @size > 0 and @size >= @
 
 // A write that uses a tenth of the runway is charged a tenth of the debt. What was prepaid counts
 // as debt here, since no write has been charged for it yet.
-pub fn Gauge.share(self, write_size: Size) -> Int {
+pub inline fn Gauge.share(self, write_size: Size) -> Int {
   claim 0 <= result <= @debt + @prepaid
   claim if write_size >= @runway() { result == @debt + @prepaid }
   claim if write_size < @runway() {
@@ -40,21 +40,29 @@ pub fn Gauge.share(self, write_size: Size) -> Int {
 
   uncharged = @debt + @prepaid
   if write_size >= @runway() { return uncharged }
+
+  // The exact product seldom needs the much slower wide division.
+  if uncharged < 1 << 40 and write_size < 1 << 22 {
+    return (uncharged * write_size + @runway() - 1) / @runway()
+  }
+
   uncharged.mul_div(write_size, @runway(), :ceiling) else never
 }
 
-// The work that a write has to do for this level.
-pub fn Gauge.goal(self, write_size: Size) -> Amount {
+// The work that a write has to do for this level. It's negative if more than that was prepaid.
+pub inline fn Gauge.owed(self, write_size: Size) -> Int {
   claim result <= @debt
 
   // A write that the level would refuse is asked for all of the debt, so retries make progress.
   claim if @load + write_size > @capacity { result == @debt }
 
-  max(@share(write_size) - @prepaid, 0)
+  @share(write_size) - @prepaid
 }
 
-pub fn Gauge.prepaid_after(self, write_size: Size, work: Size) -> Int {
-  max(@prepaid + work - @share(write_size), 0)
+pub inline fn prepaid_after(owed: Int, work: Size) -> Int {
+  require owed >= -(1 << 60)
+
+  max(work - owed, 0)
 }
 
 // What a write is charged: its share of every level's debt, as far as the cap allows.
@@ -78,6 +86,17 @@ pub fn by_urgency(gauges: [Gauge]) -> List<Int> {
   var levels = List.filled_by(gauges.size, level => Int(level))
   levels.sort_by(level => gauges[level].headroom())
   levels
+}
+
+// Whether `order`, which is what `by_urgency` once gave, is what it would give now.
+pub fn is_still_by_urgency(order: [Int], gauges: [Gauge]) -> Bool {
+  if order.size != gauges.size { return false }
+  for position in 1..order.size {
+    (earlier, later) = (order[position - 1], order[position])
+    if (gauges[earlier].headroom(), earlier) >= (gauges[later].headroom(), later) { return false }
+  }
+
+  true
 }
 
 // Returns a level that the write would overfill, or none if it fits in all of them.

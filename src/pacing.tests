@@ -1,8 +1,16 @@
 const half_full = Gauge { capacity: 2000, size: 1000, load: 1000, debt: 3000 }
 
+fn Gauge.goal(self, write_size: Size) -> Int { max(@owed(write_size), 0) }
+
+fn Gauge.prepaid_after(self, write_size: Size, work: Size) -> Int {
+  prepaid_after(@owed(write_size), work)
+}
+
 test "a write is charged in proportion to its size, rounded up" {
   expect half_full.share(10) == 30 and half_full.share(100) == 300
   expect Gauge { ..half_full, debt: 1 }.share(10) == 1
+  huge = Gauge { capacity: 1 << 59, size: 0, load: 0, debt: 1 << 60 }
+  expect huge.share(1 << 30) == 1 << 31
   expect half_full.share(1000) == 3000 and half_full.share(5000) == 3000
 }
 
@@ -42,6 +50,16 @@ fn with_headroom(headroom: Amount) -> Gauge { Gauge { capacity: headroom + 5, si
 test "the level with the least headroom comes first, and the upper one wins a tie" {
   expect by_urgency([with_headroom(7), with_headroom(3), with_headroom(9), with_headroom(3)])
     == [1, 3, 0, 2]
+}
+
+test "an order is only kept while it's the one that sorting would give" (
+  before: List<u8>,
+  now: List<u8>,
+) {
+  order = by_urgency(before.map(headroom => with_headroom(headroom % 3)))
+  gauges = now.map(headroom => with_headroom(headroom % 3))
+  expect is_still_by_urgency(order, gauges) == (order == by_urgency(gauges))
+  expect is_still_by_urgency(by_urgency(gauges), gauges)
 }
 
 test "a write may fill a level exactly" {

@@ -10,13 +10,18 @@ const spaces = ascii_set_where(byte => byte.is_space())
 
 pub fn is_key(text: [u8]) -> Bool { not text.is_empty() and text.find_in(spaces) is none }
 
-pub fn is_value(text: [u8]) -> Bool { not text.has('\n') and not text.has('\r') }
+const line_ends = ascii_set("\r\n")
+
+pub fn is_value(text: [u8]) -> Bool { text.find_in(line_ends) is none }
 
 // A value is all of the line after the key's space, so it may be empty or have spaces of its own.
 pub fn parse(line: [u8]) -> Request? {
   if line.strip_prefix("put ") is some(operands) {
-    (key, value) = operands.cut(' ')
-    if is_key(key) and is_value(try value) { return :write(View { key, value }) }
+    key_size = try operands.find_in(spaces)
+    (key, value) = (operands[..key_size], operands[key_size + 1..])
+    if key_size > 0 and operands[key_size] == ' ' and is_value(value) {
+      return :write(View { key, value })
+    }
   } else if line.strip_prefix("get ") is some(key) {
     if is_key(key) { return :get(key) }
   } else if line.strip_prefix("delete ") is some(key) {

@@ -5,7 +5,7 @@
 // which `open` can bring the last commit up to date.
 
 import bytes { Bytes }
-import ./charge { Charge }
+import ./charge { Charge, Refusal }
 import ./config { Config }
 import ./entry { View }
 import ./files { Access, Files, Progress }
@@ -80,18 +80,24 @@ fn Store.redo(edit self, record: Record) -> Bool {
   is_looking_up = @disk.access is :looking_up
   match record {
     :accepted(written) if is_looking_up => @state.tree.overlay(@disk, written)
-    :accepted(written) => return @apply(written).refusal is none
+    :accepted(written) => return @redo_write(written) is none
     :refused(_) if is_looking_up => {}
     :refused(size) if size > @config().max_write_size() => {
       @state.history.record(edit @disk, Charge { size, refusal: :too_large })
     }
     :refused(size) => {
       stand_in = List.filled(max(size - entry.header_size, 0), u8(0))
-      return @apply(View { key: stand_in, value: none }).refusal is not none
+      return @redo_write(View { key: stand_in, value: none }) is not none
     }
   }
 
   true
+}
+
+fn Store.redo_write(edit self, written: View) -> Refusal? {
+  var charge = Charge { size: 0 }
+  @apply(written, edit charge)
+  charge.refusal
 }
 
 pub fn Store.config(self) -> Config { @state.tree.config }
@@ -108,7 +114,7 @@ pub fn Store.take_jobs(edit self) -> List<Job> { @disk.take_jobs() }
 
 pub fn Store.note_progress(edit self, progress: Progress) { @disk.note_progress(progress) }
 
-pub fn Store.gauges(self) -> List<Gauge> { @state.tree.gauges() }
+pub fn Store.gauges(self) -> List<Gauge> { @state.tree.gauges }
 
 pub fn Store.boundary(self, level: Int) -> List<u8>? { @state.tree.boundary(level) }
 
@@ -133,18 +139,23 @@ pub fn Store.scan<E>(edit self, from: [u8], before: List<u8>?, visit: fn([u8], [
 }
 
 pub fn Store.write(edit self, written: View) -> Charge {
-  charge = @apply(written)
-  @draft.add(if charge.refusal is none { :accepted(written) } else { :refused(charge.size) })
+  var charge = Charge { size: 0 }
+  @write_into(written, edit charge)
   charge
 }
 
-fn Store.apply(edit self, written: View) -> Charge {
+// Like `write`, but it reuses the memory of an earlier charge.
+pub fn Store.write_into(edit self, written: View, edit charge: Charge) {
+  @apply(written, edit charge)
+  @draft.add(if charge.refusal is none { :accepted(written) } else { :refused(charge.size) })
+}
+
+inline fn Store.apply(edit self, written: View, edit charge: Charge) {
   if @is_interrupted { fail MustReopen {} }
   @is_interrupted = true
-  charge = @state.tree.write(edit @disk, written)
+  @state.tree.write(edit @disk, written, edit charge)
   @state.history.record(edit @disk, charge)
   @is_interrupted = false
-  charge
 }
 
 // Returns the latest writes, for a `journal.Writer` to make durable. If there's no journal with

@@ -16,20 +16,32 @@ import ./scan { Input }
 import ./source { Source }
 
 // The buffer is level 0. So `levels[n]` is level n + 1, and has the merge that drains level n.
-pub type Tree { pub readonly config: Config, buffer: Buffer, levels: List<Level> = [] }
+pub type Tree {
+  pub readonly config: Config,
+  buffer: Buffer,
+  levels: List<Level> = [],
+  pub readonly gauges: List<Gauge> = [],  // one for each level, from level 0 down
+  order: List<Int> = [],                  // the levels by urgency, as of the last write
+}
 
-pub Tree is Bytes
+pub Tree is Bytes {
+  skip gauges
+  skip order
+}
 
 pub fn Tree.new(edit disk: Files, config: Config) -> Tree {
-  tested claim result.has_room_for(0)
+  tested claim result.has_room_for(0) and result.is_measured()
 
-  Tree { config, buffer: Buffer(edit disk) }
+  var tree = Tree { config, buffer: Buffer(edit disk) }
+  tree.measure()
+  tree
 }
 
 // Rebuilds what's only held in memory, after the tree has been decoded.
 pub fn Tree.restore(edit self, edit disk: Files) {
   @buffer.restore(edit disk)
   for number in 0..@levels.size { @levels[number].restore(edit disk, @layout(number + 1)) }
+  @measure()
 }
 
 // Hands the disk what's only in memory. This has to come before the tree is saved.
@@ -63,19 +75,16 @@ pub fn Tree.inputs_from(edit self, edit disk: Files, key: [u8]) -> List<Input> {
   inputs
 }
 
-// One gauge for each level, from level 0 down.
-pub fn Tree.gauges(self) -> List<Gauge> {
-  tested claim result.size == @levels.size + 1
-  tested claim every n, gauge in result {
-    gauge.load == @load(n) and gauge.capacity == capacity(@config, n)
+// Brings the gauges up to date.
+fn Tree.measure(edit self) {
+  tested claim @is_measured()
+
+  if @gauges.size != @levels.size + 1 {
+    @gauges = List.filled(@levels.size + 1, Gauge { capacity: 0, size: 0, load: 0 })
   }
 
-  var gauges = List<Gauge>()
   var limit: Amount = @config.buffer, above = 0, arrived: Int = @buffer.logged_bytes
   for number, below in @levels {
-    invariant gauges.size == number and limit == capacity(@config, number)
-    invariant above + arrived == @buffer.logged_bytes + held_by_first(@levels, number)
-
     size = arrived + below.awaited()
     var gauge = Gauge { capacity: limit, size, load: above + size, debt: below.debt() }
     if below.merge is some(merge) {
@@ -83,14 +92,13 @@ pub fn Tree.gauges(self) -> List<Gauge> {
       gauge.prepaid = merge.prepaid
     }
 
-    gauges.push(gauge)
+    @gauges[number] = gauge
     limit *= @config.growth
     above += size
     arrived = below.size()
   }
 
-  gauges.push(Gauge { capacity: limit, size: arrived, load: above + arrived })
-  gauges
+  @gauges[@levels.size] = Gauge { capacity: limit, size: arrived, load: above + arrived }
 }
 
 // How far the merge that's draining a level has got, if there's one and it has begun.
@@ -101,94 +109,84 @@ pub fn Tree.boundary(self, number: Int) -> List<u8>? {
 
 // A write that's refused for lack of room has still done its work, so trying it again will get it
 // in. If this fails, the tree is left partway through a slice, and mustn't be used again.
-pub fn Tree.write(edit self, edit disk: Files, written: View) -> Charge {
-  tested claim if succeeds { result.work() <= @config.cap and result.quota <= @config.cap }
+pub fn Tree.write(edit self, edit disk: Files, written: View, edit charge: Charge) {
+  tested claim if succeeds { charge.work() <= @config.cap and charge.quota <= @config.cap }
   tested claim Tree.pay.calls.size <= 1
-  tested claim if succeeds {
-    every Tree.pay returned portions { result.portions == portions }
-  }
+  tested claim if succeeds and (old self).is_measured() { @is_measured() }
 
   tested claim if succeeds {
-    is_most_urgent_first(result.portions, (old self).gauges(), written.size())
+    is_most_urgent_first(charge.portions, old @gauges, written.size())
   }
 
   tested claim if succeeds and (old self).has_room_for(0) { @has_room_for(0) }
   tested claim if succeeds and written.size() <= @config.max_write_size() {
-    if (old self).has_room_for(written.size()) { result.refusal is none }
+    if (old self).is_measured() and (old self).has_room_for(written.size()) {
+      charge.refusal is none
+    }
   }
 
-  tested claim if succeeds { (result.refusal is none) == (Buffer.log called) }
-  tested claim before Buffer.log(_, _, logged) {
+  tested claim if succeeds { (charge.refusal is none) == (Buffer.log called) }
+  tested claim before Buffer.log(_, logged, _) {
     last pacing.overfilled_by(write_size: logged.size()) returned none
   }
 
   size = written.size()
-  if size > @config.max_write_size() { return Charge { size, refusal: :too_large } }
+  (charge.size, charge.quota, charge.refusal) = (size, 0, none)
+  charge.portions.clear()
+  if size > @config.max_write_size() {
+    charge.refusal = :too_large
+    return
+  }
 
-  gauges = @gauges()
-  quota = pacing.quota(gauges, size, @config.cap)
-  var charge = Charge { size, quota, portions: @pay(edit disk, gauges, size) }
-  if pacing.overfilled_by(@gauges(), size) is some(level) {
+  hash = disk.hash(written.key)
+  @buffer.prefetch(hash)
+  charge.quota = pacing.quota(@gauges, size, @config.cap)
+  @pay(edit disk, size, edit charge.portions)
+  @measure()
+  if pacing.overfilled_by(@gauges, size) is some(level) {
     charge.refusal = :full(level)
   } else {
-    @buffer.log(disk, written)
+    @buffer.log(written, hash)
+    @gauges[0].size += size
+    for edit gauge in @gauges { gauge.load += size }
   }
 
   @begin_merges(edit disk)
-  charge
 }
 
 // Lets gets and scans see a write, without paying for it. The tree can't be written to afterwards.
-pub fn Tree.overlay(edit self, disk: Files, written: View) { @buffer.log(disk, written) }
-
-// Meets each level's goal in turn, and stops at the first that the cap cuts short.
-fn Tree.pay(edit self, edit disk: Files, gauges: [Gauge], size: Size) -> List<Portion> {
-  tested claim if succeeds { result.sum(portion => portion.work) <= @config.cap }
-  tested claim if succeeds {
-    result.sum(portion => portion.work) == (old self).debt() - @debt()
-  }
-
-  tested claim if succeeds { @is_no_fuller_than(old self) }
-  tested claim if succeeds { is_most_urgent_first(result, gauges, size) }
-
-  var portions = List<Portion>(), left: Size = @config.cap
-  order = pacing.by_urgency(gauges)
-  for position, number in order {
-    invariant portions.sum(portion => portion.work) + left == @config.cap
-    invariant portions.sum(portion => portion.work) == (old self).debt() - @debt()
-    invariant @is_no_fuller_than(old self)
-    invariant is_most_urgent_first(portions, gauges, size)
-    invariant every done in order[..position] { meets_goal(portions, gauges, size, done) }
-
-    gauge = gauges[number]
-    if gauge.debt == 0 { continue }
-
-    work = @drain(edit disk, number, gauge, size, left)
-    left -= work
-    if work > 0 { portions.push(Portion { level: number, work }) }
-    if work < gauge.goal(size) { break }
-  }
-
-  portions
+pub fn Tree.overlay(edit self, disk: Files, written: View) {
+  @buffer.log(written, disk.hash(written.key))
 }
 
-// Does a write's slice of the merge that's draining one level, and returns the work.
-fn Tree.drain(
-  edit self,
-  edit disk: Files,
-  number: Size,
-  gauge: Gauge,
-  write_size: Size,
-  limit: Size,
-) -> Size {
-  tested claim if succeeds { result <= limit and result == (old self).debt() - @debt() }
+// Meets each level's goal in turn, and stops at the first that the cap cuts short.
+fn Tree.pay(edit self, edit disk: Files, size: Size, edit portions: List<Portion>) {
+  require portions.is_empty()
+  tested claim if succeeds { portions.sum(portion => portion.work) <= @config.cap }
+  tested claim if succeeds {
+    portions.sum(portion => portion.work) == (old self).debt() - @debt()
+  }
+
   tested claim if succeeds { @is_no_fuller_than(old self) }
+  tested claim if succeeds { is_most_urgent_first(portions, old @gauges, size) }
 
-  keeps_deletions = number + 1 < @levels.size
-  work = @levels[number].merge_slice(edit disk, gauge.goal(write_size), limit, keeps_deletions)
-  @levels[number].set_prepaid(gauge.prepaid_after(write_size, work))
+  if not pacing.is_still_by_urgency(@order, @gauges) { @order = pacing.by_urgency(@gauges) }
+  var left: Size = @config.cap
+  for position in 0..@order.size {
+    number = @order[position]
+    gauge = @gauges[number]
+    if gauge.debt == 0 { continue }
 
-  work
+    owed = gauge.owed(size)
+    keeps_deletions = number + 1 < @levels.size
+    edit below = @levels[number]
+    work = below.merge_slice(edit disk, owed, left, keeps_deletions)
+    below.set_prepaid(pacing.prepaid_after(owed, work))
+
+    left -= work
+    if work > 0 { portions.push(Portion { level: number, work }) }
+    if work < owed { break }
+  }
 }
 
 // Beginning a merge rewrites nothing. The deepest goes first, so that the one above it finds an
@@ -197,10 +195,9 @@ fn Tree.begin_merges(edit self, edit disk: Files) {
   tested claim Level.merge_slice never called
   tested claim if succeeds and (old self).has_room_for(0) { @has_room_for(0) }
 
-  loop {
-    gauges = @gauges()
-    number = gauges.find_last_where(gauge => gauge.needs_merge()) else return
-    @begin_merge(edit disk, number, gauges[number].size)
+  while @gauges.find_last_where(gauge => gauge.needs_merge()) is some(number) {
+    @begin_merge(edit disk, number, @gauges[number].size)
+    @measure()
   }
 }
 

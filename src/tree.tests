@@ -5,13 +5,28 @@ import ./helpers { put, random_write }
 
 with Fs, Disk, FileInfo, FileControl = FakeDisk.new()
 
+fn Tree.charge_for(edit self, edit disk: Files, written: View) -> Charge {
+  var charge = Charge {
+    size: 1,
+    quota: 1,
+    portions: [Portion { level: 1, work: 1 }],
+    refusal: :full(1),
+  }
+
+  @write(edit disk, written, edit charge)
+  charge
+}
+
 test "reads match a plain map after every write" (seed: u16) {
   var rng = random.new(seed), disk = files.create("db"), model = Map<List<u8>, List<u8>?>()
   config = Config { cap: [32, 64, 4096][rng.below(3)], buffer: 128, growth: 2 + rng.below(3) }
   var tree = Tree(edit disk, config)
   for _ in 0..150 {
     written = random_write(edit rng, 30)
-    if tree.write(edit disk, written.view()).refusal is none { model[written.key] = written.value }
+    if tree.charge_for(edit disk, written.view()).refusal is none {
+      model[written.key] = written.value
+    }
+
     for key, value in model { expect tree.get(edit disk, key) == value }
   }
 
@@ -21,11 +36,11 @@ test "reads match a plain map after every write" (seed: u16) {
 test "a write that's too large to merge is refused, and does no work" {
   var disk = files.create("db")
   var tree = Tree(edit disk, each(Config { cap: 20 }, Config { buffer: 80 }))
-  expect tree.write(edit disk, put("k", "12345678").view())
+  expect tree.charge_for(edit disk, put("k", "12345678").view())
     == Charge { size: 21, refusal: :too_large }
   tree.flush(edit disk)
   expect disk.uncommitted_bytes == 0
-  expect tree.write(edit disk, put("k", "1234567").view()) == Charge { size: 20 }
+  expect tree.charge_for(edit disk, put("k", "1234567").view()) == Charge { size: 20 }
 }
 
 // Works out each level's room from the README's words, without the tree's gauges.
@@ -40,11 +55,11 @@ fn room(tree: Tree) -> List<Int> {
 // Makes one write, and checks it against the rules. Returns whether it got in.
 fn checked_write(edit tree: Tree, edit disk: Files, written: Entry) -> Bool {
   room_before = room(tree)
-  gauges = tree.gauges()
+  gauges = copy tree.gauges
   bytes_before = disk.uncommitted_bytes
   value_before = tree.get(edit disk, written.key)
 
-  charge = tree.write(edit disk, written.view())
+  charge = tree.charge_for(edit disk, written.view())
   tree.flush(edit disk)
   logged = if charge.refusal is none { written.size() } else { 0 }
   expect charge.work() <= tree.config.cap and charge.quota <= tree.config.cap
@@ -56,7 +71,7 @@ fn checked_write(edit tree: Tree, edit disk: Files, written: Entry) -> Bool {
     for number, gauge in gauges {
       if room_before[number] >= room_before[portion.level] { continue }
       done = charge.portions[..position].filter(earlier => earlier.level == number)
-      expect done.sum(earlier => earlier.work) >= gauge.goal(written.size())
+      expect done.sum(earlier => earlier.work) >= gauge.owed(written.size())
     }
   }
 
@@ -105,7 +120,7 @@ test "a steady load is charged evenly, far below the cap" {
       :scattered => i * 7919 % 10_000
     }
 
-    charge = tree.write(edit disk, put(key.zero_pad(4), "0123456789abcdef").view())
+    charge = tree.charge_for(edit disk, put(key.zero_pad(4), "0123456789abcdef").view())
     expect charge.refusal is none
     works.push(charge.work())
   }
@@ -118,8 +133,13 @@ test "a steady load is charged evenly, far below the cap" {
 test "a small write that has to merge a large entry spares the writes after it" {
   var disk = files.create("db")
   var tree = Tree(edit disk, Config { buffer: 4000 })
-  for key in ["a", "b"] { _ = tree.write(edit disk, put(key, "x".repeat(987)).view()) }
-  works =
-    List.filled_by(20, i => tree.write(edit disk, put(i.zero_pad(8), "x".repeat(80)).view()).work())
+  for key in ["a", "b"] {
+    _ = tree.charge_for(edit disk, put(key, "x".repeat(987)).view())
+  }
+
+  works = List.filled_by(
+    20,
+    i => tree.charge_for(edit disk, put(i.zero_pad(8), "x".repeat(80)).view()).work(),
+  )
   expect works == [1000] + List.filled(9, 0) + [1000] + List.filled(9, 0)
 }

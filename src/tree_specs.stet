@@ -32,6 +32,13 @@ pub spec fn Tree.has_room_for(self, size: Int) -> Bool {
   every number in 0..=@levels.size { @load(number) + size <= capacity(@config, number) }
 }
 
+// Whether the gauges are up to date, in what a refusal depends on.
+pub spec fn Tree.is_measured(self) -> Bool {
+  @gauges.size == @levels.size + 1 and every n, gauge in @gauges {
+    gauge.load == @load(n) and gauge.capacity == capacity(@config, n)
+  }
+}
+
 spec fn Tree.is_no_fuller_than(self, before: Tree) -> Bool {
   @config == before.config
     and @levels.size == before.levels.size
@@ -41,8 +48,8 @@ spec fn Tree.is_no_fuller_than(self, before: Tree) -> Bool {
 spec fn Tree.debt(self) -> Int { @levels.sum(level => level.debt()) }
 
 spec fn meets_goal(portions: [Portion], gauges: [Gauge], write_size: Size, number: Int) -> Bool {
-  goal = gauges[number].goal(write_size)
-  goal == 0 or any portion in portions { portion.level == number and portion.work >= goal }
+  goal = gauges[number].owed(write_size)
+  goal <= 0 or any portion in portions { portion.level == number and portion.work >= goal }
 }
 
 // A level is only worked on after every level with less headroom has had all that it's owed.

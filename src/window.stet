@@ -8,20 +8,26 @@ import ./keys { Prefix }
 // Room for the entry that takes the output past a chunk's size. A larger one moves it.
 const spare_bytes = 512
 
+// Positions in `inputs`.
+pub const older = 0
+pub const newer = 1
+
 pub type Window {
-  pub newer: Cursor = Cursor.empty(),
-  pub older: Cursor = Cursor.empty(),
+  pub inputs: [Cursor; 2] = [Cursor.empty(), Cursor.empty()],
   pub readonly merged: List<u8> = [],
+  // The halves of the boundary's prefix are kept apart. If they were copied as one, the processor
+  // would have to wait for the two stores that had just written them.
+  boundary_high: u64 = 0,
   last_at: Size = 0,  // where the last entry of `merged` starts
+  boundary_low: u64 = 0,
   // The boundary is usually that entry's key, and is only copied here when it isn't.
   is_boundary_merged: Bool = false,
   copied_boundary: List<u8>? = none,
-  boundary_prefix: Prefix = keys.lowest,
 }
 
 pub fn Window.new(take boundary: List<u8>? = none) -> Window {
-  boundary_prefix = if boundary is some(key) { keys.prefix_of(key) } else { keys.lowest }
-  Window { copied_boundary: boundary, boundary_prefix }
+  prefix = if boundary is some(key) { keys.prefix_of(key) } else { keys.lowest }
+  Window { copied_boundary: boundary, boundary_high: prefix.high, boundary_low: prefix.low }
 }
 
 // The last key that has been merged.
@@ -30,9 +36,13 @@ pub fn Window.boundary(self) -> [u8]? {
   if @copied_boundary is some(key) { key[..] } else { none }
 }
 
+inline fn Window.boundary_prefix(self) -> Prefix {
+  Prefix { high: @boundary_high, low: @boundary_low }
+}
+
 pub inline fn Window.has_passed(self, key: [u8]) -> Bool {
   prefix = keys.prefix_of(key)
-  if prefix != @boundary_prefix { return prefix.is_before(@boundary_prefix) }
+  if prefix != @boundary_prefix() { return prefix.is_before(@boundary_prefix()) }
   @boundary() is some(boundary) and key <= boundary
 }
 
@@ -67,23 +77,28 @@ pub inline fn Window.merge(
 ) -> Size {
   tested claim result <= limit
 
-  if @merged.is_empty() { @merged.reserve_exact(chunk_size + spare_bytes) }
   var work: Size = 0
   while work < goal and @merged.size < chunk_size {
-    order = @newer.order(@older)
-    edit input = if order is :before { @newer } else { @older }
+    var side = Int(@inputs[newer].prefix.is_before(@inputs[older].prefix)), is_overwritten = false
+    if @inputs[newer].prefix.equals(@inputs[older].prefix) {
+      order = @inputs[newer].order_in_full(@inputs[older])
+      (side, is_overwritten) = (Int(order is :before), order is :same)
+    }
+
+    passed = @boundary_prefix()
+    edit input = @inputs[side]
     if input.is_empty() or input.size > limit - work { break }
     work += input.size
 
-    if order is not :same {
-      if not @boundary_prefix.is_before(input.prefix) {
+    if not is_overwritten {
+      if not passed.is_before(input.prefix) {
         check_order(@merged, @last_at, @is_boundary_merged, @copied_boundary, input.key())
       }
 
-      @boundary_prefix = input.prefix
+      (@boundary_high, @boundary_low) = (input.prefix.high, input.prefix.low)
       if keeps_deletions or not input.is_deletion() {
         (@last_at, @is_boundary_merged) = (@merged.size, true)
-        @merged.extend(input.record())
+        input.copy_to(edit @merged)
       } else {
         (@copied_boundary, @is_boundary_merged) = (copy input.key(), false)
       }
@@ -94,6 +109,18 @@ pub inline fn Window.merge(
   }
 
   work
+}
+
+pub fn Window.make_room(edit self, chunk_size: Size) {
+  if @merged.is_empty() { @merged.reserve_exact(chunk_size + spare_bytes) }
+}
+
+// Whether `merge` can go on as it is.
+pub inline fn Window.is_ready(self, chunk_size: Size) -> Bool {
+  (@inputs[older].size > 0)
+    & (@inputs[newer].size > 0)
+    & (0 < @merged.size)
+    & (@merged.size < chunk_size)
 }
 
 fn check_order(merged: [u8], last_at: Size, is_merged: Bool, copied: List<u8>?, key: [u8]) {

@@ -1,9 +1,11 @@
 // Three threads that keep the disk's delays away from a batch's requests. One writes tables, one
-// syncs the journal and then prints the answers, and one finishes commits. None of them merges.
+// syncs the journal and then reads and prints the answers, and one finishes commits. None of them
+// merges.
 
 import cores
 import io
 import tasks
+import ./answers { Answers }
 import ./files { Progress }
 import ./journal { Frame }
 import ./saver { Job, Saver, Sealing }
@@ -17,10 +19,11 @@ const has_groups = tasks.Notify.new()
 const has_sealing = tasks.Notify.new()
 const has_progressed = tasks.Notify.new()
 
-// Answers, which can't be printed until the frame, and every one before it, is durable.
-pub data Group { frame: Frame?, answers: List<u8> }
+// Answers, which can't be printed until the frame, and every one before it, is durable. These or
+// earlier answers may still have to read the retired files.
+pub data Group { frame: Frame?, answers: Answers, retired_files: List<io.File> }
 
-fn Group.size(self) -> Int { @answers.size + (@frame?.bytes.size else 0) }
+fn Group.size(self) -> Int { @answers.size() + (@frame?.bytes.size else 0) }
 
 // Another thread has failed, and it's that failure that will be reported.
 pub data Stopped {}
@@ -153,9 +156,7 @@ pub fn answer(edit writer: journal.Writer, groups: [Group]) {
   }
 
   writer.sync()
-  for group in groups {
-    if not group.answers.is_empty() { io.write_stdout(group.answers) }
-  }
+  for group in groups { group.answers.print(writer.folder) }
 }
 
 fn finish_commits() {

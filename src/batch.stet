@@ -4,11 +4,11 @@
 import io
 import streams
 import system
+import ./answers { Answers }
 import ./background { Group, Queues, Shared }
 import ./charge { Charge }
 import ./files
 import ./journal
-import ./report
 import ./request { Request }
 import ./store { Store }
 
@@ -34,7 +34,7 @@ fn Ending.get(self) -> Outcome { @outcome }
 type Session {
   opened: Store,
   journal_writer: journal.Writer,
-  answers: List<u8> = [],
+  answers: Answers = Answers(),
   charge: Charge = Charge { size: 0 },
   commits: Int = 0,
   outcome: Outcome = Outcome {},
@@ -57,22 +57,31 @@ fn serve_all(folder: Path) -> Outcome {
   }
 
   session.opened.queue_jobs()
+  session.serve_lines() catch e {
+    background.wait_for_answers()  // The groups that came before the failure still get theirs.
+    fail e
+  }
+
+  if session.commits > 0 { session.begin_commit(keeps_journal: false) }
+  background.wait_for_answers()
+  _ = session.opened.take_retired_files()
+  background.wait_for_commits(session.commits)
+  session.outcome
+}
+
+fn Session.serve_lines(edit self) {
   var lines = streams.LineReader.new(system.no_limit)
-  while lines.next(() => session.next_input()) {
+  while lines.next(() => @next_input()) {
     if lines.line().is_empty() { continue }
     asked = request.parse(lines.line()) else {
-      session.outcome.bad_line = lines.number
+      @outcome.bad_line = lines.number
       break
     }
 
-    session.serve(asked)
+    @serve(asked)
   }
 
-  session.end_group()
-  if session.commits > 0 { session.begin_commit(keeps_journal: false) }
-  background.wait_for_commits(session.commits)
-  background.wait_for_answers()
-  session.outcome
+  @end_group()
 }
 
 // The sender may be waiting for its answers before it sends more.
@@ -83,28 +92,22 @@ fn Session.next_input(edit self) -> List<u8>? {
 
 fn Session.serve(edit self, asked: Request) {
   match asked {
-    :get(key) => if @opened.get(key) is some(value) {
-      @answers.extend("found ")
-      @answers.extend(value)
-      @answers.push('\n')
-    } else {
-      @answers.extend("missing\n")
-    }
+    :get(key) => @answers.add_get(edit @opened, key)
     :write(written) => {
       @opened.write_into(written, edit @charge)
       if @charge.refusal is some(:full(_)) { @outcome.has_full = true }
       if @charge.refusal is some(:too_large) { @outcome.has_too_large = true }
-      report.add_answer(edit @answers, @charge, @opened.config())
+      @answers.add_write(@charge, @opened.config())
       if @opened.queued_jobs() >= max_group_jobs { @send_jobs() }
     }
   }
 
-  if @opened.unsynced_bytes() + @answers.size >= max_group_bytes { @end_group() }
+  if @opened.unsynced_bytes() + @answers.size() >= max_group_bytes { @end_group() }
 }
 
 fn Session.end_group(edit self) {
-  if @answers.is_empty() { return }
-  size = @opened.unsynced_bytes() + @answers.size
+  if @answers.size() == 0 { return }
+  size = @opened.unsynced_bytes() + @answers.size()
 
   // Writes that the journal has no room for, as a batch's first don't, wait for a whole commit.
   frame = @opened.take_frame()
@@ -113,10 +116,9 @@ fn Session.end_group(edit self) {
     background.wait_for_commits(@commits)
   }
 
-  group = Group { frame, answers: @answers.take() }
-  @answers.reserve(group.answers.size + group.answers.size / 8)
-  if size < small_group_bytes and background.is_all_answered() {
-    background.answer(edit @journal_writer, [group])
+  group = Group { frame, answers: @answers.take(), retired_files: @opened.take_retired_files() }
+  if size < small_group_bytes and group.retired_files.is_empty() and background.is_all_answered() {
+    background.answer(edit @journal_writer, [take group])
   } else {
     background.send_group(group)
   }

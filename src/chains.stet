@@ -1,7 +1,6 @@
 // A hash table that can grow, from the hashes of keys to the offsets of their entries. It doesn't
 // hold the keys, so its user has to check each match.
 
-import hint
 import ./entry
 import ./keys
 
@@ -17,27 +16,42 @@ pub type Chains { heads: List<u32> = [], pub links: List<Link> = [] }
 pub fn Chains.new() -> Chains { Chains {} }
 
 pub inline fn Chains.add(edit self, hash: u32, at: Size) {
-  if @links.size >= @heads.size { @grow() }
-  edit head = @heads[Int(hash) & (@heads.size - 1)]
-  @links.push(Link { hash, next: head, at })
-  head = u32(@links.size)
+  @links.push(Link(hash, at))
+  @link_from(@links.size - 1)
 }
 
 // Adds a chunk of entries that starts at offset `from` of its file.
 pub fn Chains.add_entries(edit self, seed: u64, records: [u8], from: Size) {
-  entry.each_offset(records, at => @add(keys.hash(seed, entry.key_at(records, at)), from + at))
+  first = @links.size
+  entry.each_offset(records, at => {
+    hash = keys.hash(seed, entry.key_at(records, at))
+    @prefetch(hash)
+    @links.push(Link(hash, from + at))
+  })
+
+  @link_from(first)
 }
 
-fn Chains.grow(edit self) {
-  hint.no_inline()
-  @heads = List.filled(max(4 * @heads.size, fewest_chains), u32(0))
-  for number, edit link in @links {
-    edit head = @heads[Int(link.hash) & (@heads.size - 1)]
-    link.next = replace(edit head, u32(number + 1))
+// Puts the latest links in their chains.
+inline fn Chains.link_from(edit self, first: Size) {
+  var from = first
+  if @links.size > @heads.size {
+    @heads = List.filled(max(2 << u64(@links.size).bit_width(), fewest_chains), u32(0))
+    from = 0
+  }
+
+  for position in from..@links.size {
+    edit link = @links[position]
+    link.next = replace(edit @heads[Int(link.hash) & (@heads.size - 1)], u32(position + 1))
   }
 }
 
 pub inline fn Chains.prefetch(self, hash: u32) { @heads.prefetch(Int(hash) & (@heads.size - 1)) }
+
+pub inline fn Chains.prefetch_link(self, hash: u32) {
+  head = @heads.get(Int(hash) & (@heads.size - 1)) else return
+  @links.prefetch(Int(head) - 1)
+}
 
 // Returns the position of a link that has this hash, and whose offset `is_match` accepts.
 pub inline fn Chains.find<E>(self, hash: u32, is_match: fn(Size) -> Bool fails E) -> Size? {

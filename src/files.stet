@@ -6,10 +6,12 @@
 import bytes { Bytes }
 import crc
 import io
+import system
 import ./cursor { Chunk, Cursor }
 import ./entry
 import ./index { Index }
 import ./keys
+import ./lookup { Found, Place }
 import ./reader
 import ./saver { Commit, Job, Saver }
 
@@ -82,6 +84,7 @@ pub type Files {
   tails: Map<FileId, Tail> = Map(),
   written: Map<FileId, List<Written>> = Map(),
   open_files: Map<FileId, io.File> = Map(),
+  retired_files: List<io.File> = [],
   unindexed: List<Span> = [],
   saver: Saver?,  // none if the jobs are queued for the caller to run
   pub readonly jobs: List<Job> = [],
@@ -228,7 +231,7 @@ pub fn Files.save_index(edit self, table: Span) { @unindexed.push(table) }
 // Returns none if the index has been asked for, but hasn't been written yet.
 pub fn Files.read_index(edit self, id: FileId, at: Size) -> Index? {
   if @unindexed.any(table => table.file == id) { return none }
-  index.read(@opened(id), id, at)
+  @with_file(id, file => index.read(file, id, at))
 }
 
 // Forgets a table that has been merged away. If a manifest names it, it stays until the next
@@ -237,7 +240,7 @@ pub fn Files.discard_table(edit self, number: Size) {
   id: FileId = :table(number)
   _ = @tails.swap_remove(id)
   _ = @written.swap_remove(id)
-  _ = @open_files.swap_remove(id)
+  @retire(id)
   if number >= @first_uncommitted and @access is :writing and @on_disk.swap_remove(id) {
     @order(:discard(id))
   }
@@ -252,13 +255,8 @@ pub fn Files.read_entries(edit self, id: FileId, from: Size, end: Size) -> Curso
   }
 
   if @read_written(id, from, end) is some(records) { return Cursor.over(records) }
-  saved_end = if @tails.get(id) is some(tail) and tail.pieces.first() is some(piece) {
-    piece.at
-  } else {
-    end
-  }
-
-  reader.read_entries(@opened(id), id, from, min(saved_end, end))
+  saved_end = @saved_end(id, end)
+  @with_file(id, file => reader.read_entries(file, id, from, saved_end))
 }
 
 // Calls `visit` with each chunk of entries in `from..end`, and its offset.
@@ -277,32 +275,43 @@ pub fn Files.each_chunk<E>(
   }
 }
 
-// Calls `visit` with the entry at `at`, which is expected to be no larger than `guess`.
-pub inline fn Files.with_entry<R: Owned>(
+// If the entry at `at` is in memory, returns it if it's the key's. Otherwise it lists its place.
+pub fn Files.try_entry(
   edit self,
   id: FileId,
   at: Size,
   end: Size,
-  guess: Size,
-  visit: fn(entry.View) -> R,
-) -> R {
-  var saved_end = end
-  if @tails.get(id) is some(tail) and tail.pieces.first() is some(first) {
-    if @piece_at(id, at) is some(piece) {
-      return visit(entry.view_at(piece.records.value, at - piece.at))
-    }
-
-    saved_end = first.at
+  key: [u8],
+  edit places: List<Place>,
+) -> Found? {
+  if @piece_at(id, at) is some(piece) {
+    return Found.if_match(entry.view_at(piece.records.value, at - piece.at), key)
   }
 
-  visit(entry.view_at(reader.read_first(@opened(id), id, at, saved_end, guess), 0))
+  saved_end = @saved_end(id, end)
+  if @kept_open(id) is some(file) {
+    places.push(Place { file, id, at, end: saved_end })
+    return none
+  }
+
+  record = reader.read_first(io.open(id.path(@folder)), id, at, saved_end, guess: 0)
+  Found.if_match(entry.view_at(record, 0), key)
+}
+
+// How much of a file's first `end` bytes can be read from the disk.
+fn Files.saved_end(self, id: FileId, end: Size) -> Size {
+  if @tails.get(id) is some(tail) and tail.pieces.first() is some(piece) {
+    min(piece.at, end)
+  } else {
+    end
+  }
 }
 
 fn Files.read_written(edit self, id: FileId, from: Size, end: Size) -> List<u8>? {
   chunks = try @written.get(id)
   chunk = copy try chunks.get(chunks.partition_point(earlier => earlier.at < from))
   if chunk.at != from or chunk.end > end { return none }
-  records = try @opened(id).read_exact(from, chunk.end - from)
+  records = try @with_file(id, file => file.read_exact(from, chunk.end - from))
   if crc.crc32c(0, records) == chunk.checksum { records } else { none }
 }
 
@@ -317,24 +326,40 @@ fn Files.piece_at(self, id: FileId, at: Size) -> read Piece? {
   tail.get(low - 1)
 }
 
-fn Files.opened(edit self, id: FileId) -> edit io.File fails io.Error {
-  if not @open_files.has(id) {
-    if @open_files.size >= max_open_files {
-      _ = @open_files.swap_remove(@open_files.keys()[Random.below(max_open_files)])
-    }
-
-    @open_files[id] = io.open(id.path(@folder))
-  }
-
-  @open_files.get(id) else panic("it was just opened")
+// Returns none if too many other files are open.
+inline fn Files.kept_open(edit self, id: FileId) -> system.FileId? {
+  if @open_files.get(id) is some(file) { return file.handle.id() }
+  if @open_files.size >= max_open_files { return none }
+  @open_files[id] = io.open(id.path(@folder))
+  @open_files.get(id)?.handle.id()
 }
+
+fn Files.with_file<R: Owned, E>(
+  edit self,
+  id: FileId,
+  read: fn(io.File) -> R fails E | io.Error,
+) -> R {
+  _ = @kept_open(id)
+  if @open_files.get(id) is some(file) { read(file) } else { read(io.open(id.path(@folder))) }
+}
+
+// A caller that runs the jobs may also have places left to read, so it chooses when a file closes.
+fn Files.retire(edit self, id: FileId) {
+  if @open_files.swap_remove(id) is some(file) and @saver is none { @retired_files.push(file) }
+}
+
+// These have to stay open until every place that has been listed so far has been read.
+pub fn Files.take_retired_files(edit self) -> List<io.File> { @retired_files.take() }
 
 // Saves `state` along with the appends to the `live` files, and removes all the other files.
 pub fn Files.commit(edit self, take state: List<u8>, live: Set<FileId>) {
   if @access is not :writing { panic("a store that's open for reading can't be changed") }
 
   @tails.retain((id, _) => live.has(id))
-  @open_files.retain((id, _) => live.has(id))
+  for id in @open_files.keys() {
+    if not live.has(id) { @retire(id) }
+  }
+
   for id in @tails.keys() { @write_tail(id) }
 
   dead = @on_disk.difference(live).keys()

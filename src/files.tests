@@ -1,5 +1,5 @@
 import system { FakeDisk }
-import ./helpers { put }
+import ./helpers { look_up, put }
 
 with Fs, Disk, FileInfo, FileControl = FakeDisk.new()
 
@@ -25,8 +25,9 @@ test "a read spans what's committed, what's written and what's held" {
   disk.each_chunk(first, 14 * from, 14 * to, (chunk, _) => seen.extend(chunk))
   expect seen == records[from..to].flatten()
   if from < 5 {
-    found = disk.with_entry(first, 14 * from, 70, each(0, 256), stored => stored.to_entry())
-    expect found.encode() == records[from]
+    key = entry.key_at(records[from], 0)
+    found = look_up(key, (edit places) => disk.try_entry(first, 14 * from, 70, key, edit places))
+    expect found?.encode() == records[from]
   }
 }
 

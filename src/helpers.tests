@@ -1,10 +1,23 @@
 import random
 import ./cursor { Cursor }
 import ./entry { Entry }
+import ./lookup { Found, Place }
 
 pub fn put(key: Str, value: Str) -> Entry { Entry { key: copy key.bytes, value: copy value.bytes } }
 
 pub fn deletion(key: Str) -> Entry { Entry { key: copy key.bytes, value: none } }
+
+// Runs both halves of a get, and returns the key's entry.
+pub fn look_up<E>(key: [u8], search: fn(edit List<Place>) -> Found? fails E) -> Entry? {
+  var places = List<Place>()
+  found = search(edit places)
+  for place in places {
+    record = place.read("db")
+    if entry.key_at(record, 0) == key { return entry.view_at(record, 0).to_entry() }
+  }
+
+  Entry { key, value: (try found).value }
+}
 
 pub fn take_all(edit cursor: Cursor) -> List<Entry> {
   var entries = List<Entry>()

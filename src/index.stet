@@ -15,10 +15,20 @@ import ./reader
 const items_per_bucket = 8
 const starts_at = 8
 
+// This many items are compared at once, so as many blanks follow the last.
+const lanes = 16
+
 // The offsets have to fit in an item.
 pub const max_table_size = 1 << 31
 
-pub type Index { pub readonly packed: List<u8> }
+type OffsetBits = Int where 0 <= it < 32
+
+pub type Index { packed: List<u8>, offset_bits: OffsetBits, buckets: u32, items_at: Size }
+
+fn Index.new(take packed: List<u8>) -> Index {
+  (offset_bits, buckets) = (packed.load_le32(0), packed.load_le32(4))
+  Index { packed, offset_bits, buckets, items_at: starts_at + 4 * (Int(buckets) + 1) }
+}
 
 inline fn bucket_of(hash: u32, buckets: u32) -> Size { Size((u64(hash) * u64(buckets)) >> 32) }
 
@@ -36,7 +46,7 @@ pub fn Index.of(links: [Link]) -> Index {
   }
 
   items_at = starts_at + 4 * starts.size
-  var packed = List.filled(items_at + 4 * links.size, u8(0))
+  var packed = List.filled(items_at + 4 * (links.size + lanes), u8(0))
   for link in links {
     edit start = starts[bucket_of(link.hash, buckets)]
     start -= 1
@@ -46,7 +56,7 @@ pub fn Index.of(links: [Link]) -> Index {
   packed.store_le32(0, u32(offset_bits))
   packed.store_le32(4, buckets)
   for bucket, start in starts { packed.store_le32(starts_at + 4 * bucket, start) }
-  Index { packed }
+  Index(packed)
 }
 
 // Indexes a finished table, and adds the index to its file as one more entry.
@@ -73,20 +83,41 @@ pub fn read(file: io.File, id: FileId, at: Size) -> Index {
   var packed = reader.read_first(file, id, at, end, guess: end - at)
   packed.truncate(entry.size_at(packed, 0))
   packed.remove_range(0, entry.header_size)
-  Index { packed }
+  Index(packed)
+}
+
+inline fn Index.start_at(self, hash: u32) -> Size { starts_at + 4 * bucket_of(hash, @buckets) }
+
+pub inline fn Index.prefetch_start(self, hash: u32) { @packed.prefetch(@start_at(hash)) }
+
+pub inline fn Index.prefetch_bucket(self, hash: u32) {
+  at = @items_at + 4 * Int(@packed.load_le32(@start_at(hash)))
+  for line in 0..2 { @packed.prefetch(at + (4 * lanes - 1) * line) }
 }
 
 // Offers `is_match` the offset of each entry that may have this hash, until it accepts one.
 pub inline fn Index.find<E>(self, hash: u32, is_match: fn(Size) -> Bool fails E) -> Bool {
-  offset_bits = Int(@packed.load_le32(0))
-  buckets = @packed.load_le32(4)
-  start_at = starts_at + 4 * bucket_of(hash, buckets)
-  items = @packed[starts_at + 4 * (Int(buckets) + 1)..]
-  tag = hash <<% offset_bits
-  offset_limit = u32(1) << offset_bits
-  for item in Int(@packed.load_le32(start_at))..Int(@packed.load_le32(start_at + 4)) {
-    offset = items.load_le32(4 * item) ^ tag
-    if offset < offset_limit and is_match(offset) { return true }
+  var first = Int(@packed.load_le32(@start_at(hash)))
+  end = Int(@packed.load_le32(@start_at(hash) + 4))
+  tag = hash <<% @offset_bits
+  while first < end {
+    items = @packed[@items_at + 4 * first..][..4 * lanes]
+    var matches: u32 = 0
+    for lane in 0..lanes {
+      matches |= if (items.load_le32(4 * lane) ^ tag) >> @offset_bits == 0 {
+        u32(1) << lane
+      } else {
+        0
+      }
+    }
+
+    matches &= (u32(1) << min(end - first, lanes)) - 1
+    while matches != 0 {
+      if is_match(items.load_le32(4 * matches.trailing_zeros()) ^ tag) { return true }
+      matches &= matches - 1
+    }
+
+    first += lanes
   }
 
   false

@@ -76,7 +76,7 @@ fn seal(at: Size) -> List<u8> { concat([seal_mark, u64(at).le_bytes()]) }
 
 data Opened { id: FileId, file: io.File, end: Size = 0, is_synced: Bool = true }
 
-pub type Writer { folder: Path, opened: Opened? = none }
+pub type Writer { pub readonly folder: Path, opened: Opened? = none }
 
 pub fn Writer.new(folder: Path) -> Writer { Writer { folder } }
 

@@ -8,8 +8,9 @@ import hint
 import ./config { Layout }
 import ./cursor { Cursor }
 import ./files { FileId, Files }
+import ./lookup { Found, Place, Probe }
 import ./pacing { Amount }
-import ./run { Found, Run }
+import ./run { Run }
 import ./scan { Input }
 import ./source { Source }
 import ./window { Window, newer, older }
@@ -74,11 +75,16 @@ pub fn Level.files(self) -> List<FileId> {
 // Rebuilds what's only held in memory, after the level has been decoded.
 pub fn Level.restore(edit self, edit disk: Files, layout: Layout) {
   @layout = layout
+  @run.restore()
   edit merge = @merge else return
+  merge.output.restore()
   merge.window = Window(merge.boundary)
-  if edit merge.source is :buffer(buffer) {
-    buffer.restore(edit disk, merge.boundary)
-    buffer.seal()
+  match edit merge.source {
+    :buffer(buffer) => {
+      buffer.restore(edit disk, merge.boundary)
+      buffer.seal()
+    }
+    :run(run) => run.restore()
   }
 }
 
@@ -143,19 +149,35 @@ pub fn Level.hand_over(edit self, edit disk: Files) -> Run {
   arrived
 }
 
+// Calls `visit` with the runs that `search` would look in.
+pub inline fn Level.each_run_for(edit self, probe: Probe, visit: fn(edit Run)) {
+  if edit @merge is some(merge) {
+    if merge.window.has_passed(probe) { return visit(edit merge.output) }
+    if edit merge.source is :run(run) { visit(edit run) }
+  }
+
+  visit(edit @run)
+}
+
 // Looks in the merge's source too, which is newer than the level's own entries.
-pub fn Level.get(edit self, edit disk: Files, key: [u8], hash: u32) -> Found? {
+pub inline fn Level.search(
+  edit self,
+  edit disk: Files,
+  probe: Probe,
+  edit places: List<Place>,
+) -> Found? {
   @is_searched = true
-  edit merge = @merge else return @run.get(edit disk, key, hash)
-  if not merge.window.has_passed(key) {
-    return merge.source.get(edit disk, key, hash) else @run.get(edit disk, key, hash)
+  edit merge = @merge else return @run.search(edit disk, probe, edit places)
+  if not merge.window.has_passed(probe) {
+    return merge.source.search(edit disk, probe, edit places)
+      else @run.search(edit disk, probe, edit places)
   }
 
-  if merge.output.reaches(key) {
-    return merge.output.get(edit disk, key, hash, may_grow: true)
+  if merge.output.reaches(probe.key, probe.prefix) {
+    return merge.output.search(edit disk, probe, edit places, may_grow: true)
   }
 
-  Found.of(try merge.window.get(key))
+  Found.of(try merge.window.get(probe.key))
 }
 
 // What a scan from `key` has to read here, newest first.

@@ -27,8 +27,8 @@ fn about_to_merge(edit disk: Files) -> Level {
 }
 
 fn Level.look_up(edit self, edit disk: Files, key: [u8]) -> Entry? {
-  found = try @get(edit disk, key, disk.hash(key))
-  Entry { key, value: found.value }
+  probe = Probe(disk.seed, key)
+  helpers.look_up(key, (edit places) => @search(edit disk, probe, edit places))
 }
 
 fn expect_exact_reads(edit level: Level, edit disk: Files) {

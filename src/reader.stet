@@ -18,13 +18,23 @@ pub fn read_entries(file: io.File, id: FileId, from: Size, end: Size) -> Cursor 
 
 // Returns bytes that begin with the entry at `from`. It takes one read if that's within `guess`.
 pub fn read_first(file: io.File, id: FileId, from: Size, end: Size, guess: Size) -> List<u8> {
+  read_first_by(id, from, end, guess, size => file.read_exact(from, size))
+}
+
+// `read` returns so many bytes from `from` on, or none if the file ends first.
+pub inline fn read_first_by(
+  id: FileId,
+  from: Size,
+  end: Size,
+  guess: Size,
+  read: fn(Size) -> List<u8>? fails io.Error,
+) -> List<u8> {
   if end - from < entry.header_size { fail damaged(id) }
-  var records =
-    file.read_exact(from, min(max(guess, entry.header_size), end - from)) else fail damaged(id)
+  var records = read(min(max(guess, entry.header_size), end - from)) else fail damaged(id)
 
   size = entry.size_at(records, 0)
   if size > end - from { fail damaged(id) }
-  if size > records.size { records = file.read_exact(from, size) else fail damaged(id) }
+  if size > records.size { records = read(size) else fail damaged(id) }
   if not entry.is_intact_at(records, 0) { fail damaged(id) }
   records
 }

@@ -7,7 +7,7 @@ import ./config { Config }
 import ./digits
 import ./store { Store }
 
-const print_bytes = 1 << 16
+pub const print_bytes = 1 << 16
 
 inline fn add_outcome(edit out: List<u8>, refusal: Refusal?, config: Config) {
   match refusal {

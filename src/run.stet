@@ -5,16 +5,15 @@ import bytes { Bytes }
 import ./chains { Chains }
 import ./config { Layout }
 import ./cursor { Cursor }
-import ./entry { View }
+import ./entry
 import ./files { FileId, Files, Span }
 import ./index { Index }
+import ./keys { Prefix }
+import ./lookup { Found, Place, Probe }
 import ./scan { Input }
 
 const long_key_size = 256
 const min_indexed_size = 1024
-
-// A get reads this much at first, and reads again if its entry turns out to be larger.
-const usual_entry_size = 256
 
 // A table's index is saved after its entries, by the first commit that finds it finished. The first
 // release's tables have none, and nor do small ones, so a get has to read those through.
@@ -26,6 +25,7 @@ type Table {
   start: Size,
   end: Size,
   last_key: List<u8>,
+  last_prefix: Prefix = keys.lowest,
   saved_index: SavedIndex = :never_saved,
   // Entries are listed in `recent` while the table can grow, and are then packed into `index`.
   recent: Chains = Chains(),
@@ -34,26 +34,31 @@ type Table {
 }
 
 pub Table is Bytes {
+  skip last_prefix
   skip recent
   skip indexed_to
   skip index
 }
 
-pub type Run { tables: Deque<Table> = Deque(), pub readonly size: Size = 0 }
-
-pub Run is Bytes
-
-// What a get found. A deletion has no value.
-pub data Found { value: List<u8>? }
-
-pub fn Found.of(stored: View) -> Found {
-  Found { value: if stored.value is some(value) { copy value } else { none } }
+pub type Run {
+  tables: Deque<Table> = Deque(),
+  pub readonly size: Size = 0,
+  aimed: Size = 0,  // a guess at the table of the next search
 }
+
+pub Run is Bytes { skip aimed }
 
 pub fn Run.new() -> Run {
   tested claim result.size == 0
 
   Run {}
+}
+
+// Rebuilds what's only held in memory, after the run has been decoded.
+pub fn Run.restore(edit self) {
+  for position in 0..@tables.size {
+    @tables[position].last_prefix = keys.prefix_of(@tables[position].last_key)
+  }
 }
 
 pub fn Run.files(self) -> List<FileId> { @tables.map(table => table.file()) }
@@ -69,7 +74,10 @@ pub fn Run.push(
 ) {
   tested claim if succeeds { @size == old @size + (old records).size }
 
-  if @reaches(entry.key_at(records, 0)) { panic("a run's keys have to ascend") }
+  if @reaches(entry.key_at(records, 0), entry.head_at(records, 0).prefix) {
+    panic("a run's keys have to ascend")
+  }
+
   if not (@tables.last() is some(last) and last.has_room(layout.table_size)) {
     if edit @tables.last() is some(full) { full.pack_index() }
     number = disk.new_number()
@@ -84,14 +92,14 @@ pub fn Run.push(
   }
 
   table.end += records.size
-  table.last_key = last_key
+  (table.last_prefix, table.last_key) = (keys.prefix_of(last_key), last_key)
   @size += records.size
   disk.append(table.file(), at, records, layout.is_held)
 }
 
 // Whether the run has `key` or a later one.
-pub fn Run.reaches(self, key: [u8]) -> Bool {
-  @tables.last() is some(last) and key <= last.last_key[..]
+pub inline fn Run.reaches(self, key: [u8], prefix: Prefix) -> Bool {
+  @tables.last() is some(last) and not last.ends_before(key, prefix)
 }
 
 // All of `later`'s keys have to come after this run's.
@@ -121,30 +129,60 @@ pub fn Run.drop_first(edit self, edit disk: Files, bytes: Size) {
   @tables.pop_front()
 }
 
+// Finds the key's table, and starts to load the part of its index that a search will need first.
+pub inline fn Run.aim(edit self, probe: Probe) {
+  @aimed = @table_for(probe.key, probe.prefix)
+  table = @tables.get(@aimed) else return
+  if table.index is some(packed) {
+    packed.prefetch_start(probe.hash)
+  } else {
+    table.recent.prefetch(probe.hash)
+  }
+}
+
+// Starts to load the part that it will need next.
+pub inline fn Run.prefetch_bucket(self, probe: Probe) {
+  table = @tables.get(@aimed) else return
+  if table.index is some(packed) {
+    packed.prefetch_bucket(probe.hash)
+  } else {
+    table.recent.prefetch_link(probe.hash)
+  }
+}
+
+// Returns the key's entry if it's in memory, and lists the places on disk where it may be.
 // `may_grow` says whether the run may be pushed to again.
-pub fn Run.get(
+pub simd fn Run.search(
   edit self,
   edit disk: Files,
-  key: [u8],
-  hash: u32,
+  probe: Probe,
+  edit places: List<Place>,
   may_grow: Bool = false,
 ) -> Found? {
   tested claim @size == old @size
 
-  position = @table_for(key)
+  is_aimed = @tables.get(@aimed) is some(guess)
+    and not guess.ends_before(probe.key, probe.prefix)
+    and @tables[max(@aimed - 1, 0)].ends_before(probe.key, probe.prefix) == (@aimed > 0)
+  position = if is_aimed { @aimed } else { @table_for(probe.key, probe.prefix) }
   is_finished = not may_grow or position + 1 < @tables.size
   edit table = try @tables.get(position)
-  if table.index is none and table.saved_index is :saved and table.indexed_to < table.end {
-    table.index = disk.read_index(table.file(), table.end)
-    if table.index is not none { table.recent = Chains() }
+  if table.index is none { table.update_index(edit disk, is_finished) }
+
+  var found: Found? = none
+  if table.index is some(packed) {
+    _ = packed.find(
+      probe.hash,
+      at => table.try_entry(edit disk, at, probe.key, edit places, edit found),
+    )
+  } else {
+    _ = table.recent.find(
+      probe.hash,
+      at => table.try_entry(edit disk, at, probe.key, edit places, edit found),
+    )
   }
 
-  if table.index is none {
-    table.extend_index(edit disk)
-    if is_finished { table.pack_index() }
-  }
-
-  table.get(edit disk, key, hash)
+  found
 }
 
 // Has the next commit save the indexes of the finished tables.
@@ -162,7 +200,7 @@ pub fn Run.save_indexes(edit self, edit disk: Files, may_grow: Bool = false) {
 // The tables that may have `key` or a later one, for a scan to read.
 pub fn Run.input_from(self, key: [u8]) -> Input {
   var spans = Deque<Span>()
-  for position in @table_for(key)..@tables.size {
+  for position in @table_for(key, keys.prefix_of(key))..@tables.size {
     table = @tables[position]
     spans.push_back(Span { file: table.file(), from: table.start, to: table.end })
   }
@@ -171,14 +209,19 @@ pub fn Run.input_from(self, key: [u8]) -> Input {
 }
 
 // The position of the first table that has `key` or a later one.
-fn Run.table_for(self, key: [u8]) -> Int {
-  var low = 0, high = @tables.size
-  while low < high {
-    middle = low + (high - low) / 2
-    if @tables[middle].last_key[..] < key { low = middle + 1 } else { high = middle }
+inline fn Run.table_for(self, key: [u8], prefix: Prefix) -> Size {
+  var low: Size = 0, count = @tables.size
+  while count > 0 {
+    half = count / 2
+    low += (count - half) * Int(@tables[low + half].ends_before(key, prefix))
+    count = half
   }
 
   low
+}
+
+inline fn Table.ends_before(self, key: [u8], prefix: Prefix) -> Bool {
+  if @last_prefix.equals(prefix) { @last_key[..] < key } else { @last_prefix.is_before(prefix) }
 }
 
 fn Table.file(self) -> FileId { :table(@number) }
@@ -189,33 +232,36 @@ fn Table.has_room(self, table_size: Int) -> Bool {
   @end < table_size or (@last_key.size > long_key_size and @end / 256 < @last_key.size)
 }
 
-fn Table.get(self, edit disk: Files, key: [u8], hash: u32) -> Found? {
-  var found: Found? = none
-  if @index is some(packed) {
-    _ = packed.find(hash, at => @read_match(edit disk, at, key, edit found))
-  } else {
-    _ = @recent.find(hash, at => @read_match(edit disk, at, key, edit found))
-  }
-
-  found
-}
-
-fn Table.read_match(self, edit disk: Files, at: Size, key: [u8], edit found: Found?) -> Bool {
+// Returns whether the entry is known to be the key's.
+fn Table.try_entry(
+  self,
+  edit disk: Files,
+  at: Size,
+  key: [u8],
+  edit places: List<Place>,
+  edit found: Found?,
+) -> Bool {
   if at < @start { return false }
-  found = disk.with_entry(@file(), at, @end, usual_entry_size, stored => {
-    if stored.key == key { some(Found.of(stored)) } else { none }
-  })
-
+  found = disk.try_entry(@file(), at, @end, key, edit places)
   found is not none
 }
 
-inline fn Table.extend_index(edit self, edit disk: Files) {
-  if @indexed_to == @end { return }
+fn Table.update_index(edit self, edit disk: Files, is_finished: Bool) {
+  if @indexed_to < @end and @saved_index is :saved {
+    @index = disk.read_index(@file(), @end)
+    if @index is not none {
+      @recent = Chains()
+      return
+    }
+  }
+
   seed = disk.seed
   disk.each_chunk(@file(), max(@indexed_to, @start), @end, (records, at) => {
     @recent.add_entries(seed, records, at)
     @indexed_to = at + records.size
   })
+
+  if is_finished { @pack_index() }
 }
 
 // Call this once the table can't grow. It does nothing if the table isn't all indexed.

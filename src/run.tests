@@ -1,6 +1,6 @@
 import system { FakeDisk }
 import ./entry { Entry }
-import ./helpers { put }
+import ./helpers { look_up, put }
 
 with Fs, Disk, FileInfo, FileControl = FakeDisk.new()
 
@@ -29,8 +29,10 @@ fn expect_holds(edit run: Run, edit disk: Files, numbers: [Int], may_grow: Bool 
   expect run.size == numbers.sum(n => numbered(n).size())
   for n in 0..=64 {
     key = n.zero_pad(3)
-    found = run.get(edit disk, key, disk.hash(key), may_grow)
-    expect found == if numbers.has(n) { Found { value: numbered(n).value } } else { none }
+    probe = Probe(disk.seed, key)
+    if n % 3 == 0 { run.aim(probe) }
+    found = look_up(key, (edit places) => run.search(edit disk, probe, edit places, may_grow))
+    expect found == if numbers.has(n) { numbered(n) } else { none }
   }
 }
 
@@ -66,6 +68,7 @@ test "an entry that has left stays hidden when its run is appended to another an
   _ = late.pop(edit disk)
   early.append(late)
   var joined = bytes.try_decode<Run>(bytes.encode(early)) else panic("it was just encoded")
+  joined.restore()
   expect_holds(edit joined, edit disk, [1, 3, 6, 8])
 }
 

@@ -3,7 +3,8 @@
 import ./buffer { Buffer }
 import ./cursor { Cursor }
 import ./files { FileId, Files }
-import ./run { Found, Run }
+import ./lookup { Found, Place, Probe }
+import ./run { Run }
 
 pub type Source = buffer(Buffer) | run(Run)
 
@@ -21,10 +22,15 @@ pub fn Source.files(self) -> List<FileId> {
   }
 }
 
-pub fn Source.get(edit self, edit disk: Files, key: [u8], hash: u32) -> Found? {
+pub inline fn Source.search(
+  edit self,
+  edit disk: Files,
+  probe: Probe,
+  edit places: List<Place>,
+) -> Found? {
   match edit self {
-    :buffer(buffer) => Found.of(try buffer.get(key, hash))
-    :run(run) => run.get(edit disk, key, hash)
+    :buffer(buffer) => Found.of(try buffer.get(probe.key, probe.hash))
+    :run(run) => run.search(edit disk, probe, edit places)
   }
 }
 

@@ -5,12 +5,14 @@
 // which `open` can bring the last commit up to date.
 
 import bytes { Bytes }
+import io
 import ./charge { Charge, Refusal }
 import ./config { Config }
 import ./entry { View }
 import ./files { Access, Files, Progress }
 import ./history { History, Totals }
 import ./journal { Draft, Frame, Journal, Record }
+import ./lookup { Place }
 import ./pacing { Gauge }
 import ./saver { Job }
 import ./scan
@@ -112,6 +114,8 @@ pub fn Store.queued_jobs(self) -> Size { @disk.jobs.size }
 
 pub fn Store.take_jobs(edit self) -> List<Job> { @disk.take_jobs() }
 
+pub fn Store.take_retired_files(edit self) -> List<io.File> { @disk.take_retired_files() }
+
 pub fn Store.note_progress(edit self, progress: Progress) { @disk.note_progress(progress) }
 
 pub fn Store.gauges(self) -> List<Gauge> { @state.tree.gauges }
@@ -125,8 +129,15 @@ pub fn Store.each_charge<E>(edit self, visit: fn(Charge) fails E) {
 }
 
 pub fn Store.get(edit self, key: [u8]) -> List<u8>? {
+  var places = List<Place>()
+  otherwise = @search(key, edit places)
+  lookup.finish(@disk.folder, key, places, otherwise, value => value?.list())
+}
+
+// The first half of a get, whose result and new `places` are for `lookup.finish`.
+pub fn Store.search(edit self, key: [u8], edit places: List<Place>) -> List<u8>? {
   if @is_interrupted { fail MustReopen {} }
-  @state.tree.get(edit @disk, key)
+  @state.tree.search(edit @disk, key, edit places)
 }
 
 // Calls `visit` with each key and its value, in order, from `from` until just before `before`.

@@ -272,3 +272,33 @@ test "reads are exact however far behind the disk's jobs are" (seed: u16) {
     if rng.below(40) == 0 { expect_matches(edit store, plain) }
   }
 }
+
+test "a get that's finished late has the value from when it was asked, though its table is gone" {
+  create("db", Config { buffer: 128, growth: 17 })
+  var store = open("db", :writing), places = List<Place>(), saver = Saver("db")
+  for n in 0..30 { _ = store.write(put("{n}", "old").view()) }
+  store.commit()
+  store.queue_jobs()
+  otherwise = store.search("0", edit places)
+
+  for n in 0..60 { _ = store.write(put("{n % 30}", "new").view()) }
+  store.commit()
+  for job in take store.take_jobs() {
+    if saver.run(job) is some(sealing) { sealing.finish() }
+  }
+
+  expect places.size > 0 and not io.exists(places[0].id.path("db"))
+  expect lookup.finish("db", "0", places, otherwise, value => value?.list()) == "old".bytes.list()
+}
+
+test "gets are exact when there are more tables than can be kept open" {
+  var disk = files.create("db"), places = List<Place>()
+  for n in 0..140 {
+    record = put("{n}", "v").encode()
+    disk.append(:table(n), 0, record, is_held: false)
+    found = disk.try_entry(:table(n), 0, record.size, "{n}", edit places)
+    expect (found?.value == "v".bytes.list()) == (n >= 128)
+  }
+
+  expect places.size == 128
+}

@@ -10,8 +10,8 @@ import ./config { Config, Layout }
 import ./entry { View }
 import ./files { FileId, Files }
 import ./level { Level }
+import ./lookup { Found, Place, Probe }
 import ./pacing { Amount, Gauge }
-import ./run { Found }
 import ./scan { Input }
 import ./source { Source }
 
@@ -58,11 +58,26 @@ pub fn Tree.files(self) -> List<FileId> {
   [@buffer.file()] + @levels.flat_map(level => level.files())
 }
 
-pub fn Tree.get(edit self, edit disk: Files, key: [u8]) -> List<u8>? {
-  hash = disk.hash(key)
-  if @buffer.get(key, hash) is some(newest) { return Found.of(newest).value }
+// Returns the newest value that's in memory, and lists the places on disk that may have a newer
+// one.
+pub simd fn Tree.search(
+  edit self,
+  edit disk: Files,
+  key: [u8],
+  edit places: List<Place>,
+) -> List<u8>? {
+  probe = Probe(disk.seed, key)
+
+  // Each index costs two cache misses in a row, so those of all the levels are waited for together.
+  @buffer.prefetch(probe.hash)
+  for edit level in @levels { level.each_run_for(probe, (edit run) => run.aim(probe)) }
+  if @buffer.get(key, probe.hash) is some(newest) { return Found.of(newest).value }
   for edit level in @levels {
-    if level.get(edit disk, key, hash) is some(newest) { return newest.value }
+    level.each_run_for(probe, (edit run) => run.prefetch_bucket(probe))
+  }
+
+  for edit level in @levels {
+    if level.search(edit disk, probe, edit places) is some(newest) { return newest.value }
   }
 
   none

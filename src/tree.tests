@@ -17,6 +17,12 @@ fn Tree.charge_for(edit self, edit disk: Files, written: View) -> Charge {
   charge
 }
 
+fn Tree.get(edit self, edit disk: Files, key: [u8]) -> List<u8>? {
+  var places = List<Place>()
+  otherwise = @search(edit disk, key, edit places)
+  lookup.finish("db", key, places, otherwise, value => value?.list())
+}
+
 test "reads match a plain map after every write" (seed: u16) {
   var rng = random.new(seed), disk = files.create("db"), model = Map<List<u8>, List<u8>?>()
   config = Config { cap: [32, 64, 4096][rng.below(3)], buffer: 128, growth: 2 + rng.below(3) }

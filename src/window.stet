@@ -4,6 +4,7 @@ import hint
 import ./cursor { Cursor }
 import ./entry { View }
 import ./keys { Prefix }
+import ./lookup { Probe }
 
 // Room for the entry that takes the output past a chunk's size. A larger one moves it.
 const spare_bytes = 512
@@ -40,10 +41,12 @@ inline fn Window.boundary_prefix(self) -> Prefix {
   Prefix { high: @boundary_high, low: @boundary_low }
 }
 
-pub inline fn Window.has_passed(self, key: [u8]) -> Bool {
-  prefix = keys.prefix_of(key)
-  if prefix != @boundary_prefix() { return prefix.is_before(@boundary_prefix()) }
-  @boundary() is some(boundary) and key <= boundary
+pub inline fn Window.has_passed(self, probe: Probe) -> Bool {
+  if not probe.prefix.equals(@boundary_prefix()) {
+    return probe.prefix.is_before(@boundary_prefix())
+  }
+
+  @boundary() is some(boundary) and probe.key <= boundary
 }
 
 pub fn Window.get(self, key: [u8]) -> View? {

@@ -1,0 +1,58 @@
+// A get has two halves. The first only looks in memory, and lists the places on disk where the
+// key's entry may be. The second reads those, and can be left to another thread.
+
+import io
+import system
+import ./entry { View }
+import ./files { FileId }
+import ./keys { Prefix }
+import ./reader
+
+// A get reads this much at first, and reads again if its entry turns out to be larger.
+const usual_entry_size = 256
+
+pub data Probe { key: [u8], hash: u32, prefix: Prefix }
+
+pub fn Probe.new(seed: u64, key: [u8]) -> Probe {
+  Probe { key, hash: keys.hash(seed, key), prefix: keys.prefix_of(key) }
+}
+
+// A key's entry. A deletion has no value.
+pub data Found { value: List<u8>? }
+
+pub fn Found.of(stored: View) -> Found {
+  Found { value: if stored.value is some(value) { copy value } else { none } }
+}
+
+pub inline fn Found.if_match(stored: View, key: [u8]) -> Found? {
+  if stored.key == key { Found.of(stored) } else { none }
+}
+
+// An entry that ends by `end`. It can be read for as long as its file is open, even if the table
+// has been merged away and removed.
+pub data Place { file: system.FileId, id: FileId, at: Size, end: Size }
+
+pub inline fn Place.read(self, folder: Path) -> List<u8> {
+  reader.read_first_by(@id, @at, @end, usual_entry_size, size => {
+    system.OpenFile.read_exact(@file, @at, size) catch reason {
+      fail io.error(@id.path(folder), reason)
+    }
+  })
+}
+
+// Calls `visit` with the key's value, which is `otherwise` unless one of the places has the key.
+// The places go from newest to oldest.
+pub inline fn finish<R: Owned>(
+  folder: Path,
+  key: [u8],
+  places: [Place],
+  otherwise: List<u8>?,
+  visit: fn([u8]?) -> R,
+) -> R {
+  for place in places {
+    record = place.read(folder)
+    if entry.key_at(record, 0) == key { return visit(entry.view_at(record, 0).value) }
+  }
+
+  visit(if otherwise is some(value) { value[..] } else { none })
+}

@@ -13,6 +13,7 @@ const max_small_table_size = 1 << 20
 const max_table_size = 1 << 22
 const max_held_capacity = 1 << 24
 const max_journal_size = 1 << 25
+const min_chunk_size = 1 << 14
 const max_chunk_size = 1 << 16
 
 pub data Config {
@@ -43,7 +44,7 @@ pub fn Config.layout(self, capacity: Int) -> Layout {
   table_size = (capacity / 16).clamp(min(@buffer, max_small_table_size), max_table_size)
   Layout {
     table_size,
-    chunk_size: min(table_size, max_chunk_size),
+    chunk_size: (capacity / 256).clamp(min(table_size, min_chunk_size), max_chunk_size),
     is_held: capacity <= min(16 * @buffer, max_held_capacity),
   }
 }

@@ -74,7 +74,9 @@ pub fn Draft.take_frame(edit self, file: FileId, at: Size, earlier_writes: Int) 
 
 fn seal(at: Size) -> List<u8> { concat([seal_mark, u64(at).le_bytes()]) }
 
-data Opened { id: FileId, file: io.File, end: Size = 0, is_synced: Bool = true }
+// The file is synced through a second handle, which is only for reading. A sync through the first
+// also asks for the file's times, and Linux then rewrites its inode in each one, a third more work.
+data Opened { id: FileId, file: io.File, to_sync: io.File, end: Size = 0, is_synced: Bool = true }
 
 pub type Writer { pub readonly folder: Path, opened: Opened? = none }
 
@@ -85,7 +87,7 @@ pub fn Writer.write(edit self, frame: Frame) {
   if not (@opened is some(current) and current.id == frame.file) {
     @sync()
     file = io.open_to_write(frame.file.path(@folder), create: false, durable: false)
-    @opened = Opened { id: frame.file, file }
+    @opened = Opened { id: frame.file, file, to_sync: io.open(frame.file.path(@folder)) }
   }
 
   edit opened = @opened else panic("it was just opened")
@@ -98,7 +100,7 @@ pub fn Writer.sync(edit self) {
   if opened.is_synced { return }
 
   // This one blocks, where the file's own `sync` would wake another thread to make the call.
-  opened.file.handle.sync() catch reason { fail opened.file.error(reason) }
+  opened.to_sync.handle.sync() catch reason { fail opened.file.error(reason) }
   opened.is_synced = true
   opened.file.write_at(opened.end - seal_size, seal(opened.end - seal_size))
 }

@@ -10,6 +10,7 @@ import ./store { Store }
 
 // What a gap counts for in `size`, which is about what it takes in memory.
 const gap_size = 100
+const print_bytes = 1 << 16
 
 // `at` is in the lines. The gap's key and its places start where the last gap's end.
 data Gap { at: Size, key_end: Size, places_end: Size, otherwise: List<u8>? }
@@ -63,7 +64,7 @@ pub fn Answers.print(self, folder: Path) {
   var out = List<u8>(), last = Gap { at: 0, key_end: 0, places_end: 0, otherwise: none }
   out.reserve(@size())
   for gap in @gaps {
-    if out.size >= report.print_bytes {
+    if out.size >= print_bytes {
       io.write_stdout(out)
       out.clear()
     }

@@ -1,13 +1,13 @@
 // The record of what every write was charged. It has no keys or values. Each entry of its file
-// holds a batch of charges, and its key says how they're encoded.
+// holds a batch of charges, and its key is how many.
 
 import bytes { Bytes }
 import ./charge { Charge }
+import ./cursor { Cursor }
 import ./entry { View }
 import ./files { FileId, Files, Problem }
 
 const batch_bytes = 16_000
-const packed_key: List<u8> = [1]
 
 pub const file: FileId = :history
 
@@ -27,10 +27,14 @@ pub type History {
   pub readonly totals: Totals = Totals {},
   file_size: Size = 0,
   batch: List<u8> = [],  // packed charges that aren't in the file yet
+  batch_count: u32 = 0,
 }
 
 // `flush` has to come before it's saved.
-pub History is Bytes { skip batch }
+pub History is Bytes {
+  skip batch
+  skip batch_count
+}
 
 pub fn History.new() -> History { History {} }
 
@@ -47,6 +51,7 @@ pub fn History.record(edit self, edit disk: Files, charged: Charge) {
   @totals.most_work = max(@totals.most_work, work)
 
   charged.pack(edit @batch)
+  @batch_count += 1
   if @batch.size >= batch_bytes { @flush(edit disk) }
 }
 
@@ -54,33 +59,56 @@ pub fn History.flush(edit self, edit disk: Files) {
   if @batch.is_empty() { return }
 
   var record = List<u8>()
-  View { key: packed_key, value: @batch[..] }.encode_to(edit record)
+  View { key: replace(edit @batch_count, 0).le_bytes(), value: @batch[..] }.encode_to(edit record)
   at = replace(edit @file_size, @file_size + record.size)
   disk.append(file, at, record, is_held: false)
   @batch.clear()
 }
 
-// Calls `visit` with every charge, oldest first.
-pub fn History.each_charge<E>(self, edit disk: Files, visit: fn(Charge) fails E) {
-  disk.each_chunk(file, 0, @file_size, (records, _) => {
-    entry.each_offset(records, at => each_stored(entry.view_at(records, at), visit))
-  })
+// How far a reader has got.
+pub type Bookmark { at: Size = 0, loaded: Cursor = Cursor.empty(), writes: Int = 0 }
 
-  each_packed(@batch, visit)
+pub fn Bookmark.new() -> Bookmark { Bookmark {} }
+
+// The charges of some writes, which come after `earlier` others.
+pub type Charges { pub readonly earlier: Int, pub readonly count: Int, packed: List<u8> }
+
+pub fn History.next_charges(self, edit disk: Files, edit bookmark: Bookmark) -> Charges? {
+  if bookmark.loaded.is_empty() and bookmark.at < @file_size {
+    bookmark.loaded = disk.read_entries(file, bookmark.at, @file_size)
+    bookmark.at += bookmark.loaded.rest().size
+  }
+
+  var charges = Charges { earlier: bookmark.writes, count: 0, packed: [] }
+  if bookmark.loaded.is_empty() {
+    if bookmark.writes >= @totals.writes { return none }
+    (charges.count, charges.packed) = (@totals.writes - bookmark.writes, @batch)
+  } else {
+    (charges.count, charges.packed) = read_batch(bookmark.loaded.view()) else fail damaged()
+    bookmark.loaded.advance()
+  }
+
+  bookmark.writes += charges.count
+  charges
 }
 
-fn each_stored<E>(stored: View, visit: fn(Charge) fails E) {
-  value = stored.value else fail damaged()
-  if stored.key == packed_key { return each_packed(value, visit) }
-  batch = bytes.try_decode<Batch>(value) else fail damaged()
-  for charged in batch.charges { visit(charged) }
+// Returns the number of charges, and the charges packed.
+fn read_batch(stored: View) -> (Int, List<u8>)? {
+  value = try stored.value
+  if stored.key.le32(0) is some(count) { return (Int(count), copy value) }
+
+  batch = try bytes.try_decode<Batch>(value)
+  var packed = List<u8>()
+  for charged in batch.charges { charged.pack(edit packed) }
+  (batch.charges.size, packed)
 }
 
-fn each_packed<E>(packed: [u8], visit: fn(Charge) fails E) {
+// Calls `visit` with each write's number, counting from 1, and its charge.
+pub inline fn Charges.each(self, visit: fn(Int, Charge)) {
   var charged = Charge { size: 0 }, at: Size = 0
-  while at < packed.size {
-    at = charged.unpack(packed, at) else fail damaged()
-    visit(charged)
+  for number in @earlier + 1..=@earlier + @count {
+    at = charged.unpack(@packed, at) else fail damaged()
+    visit(number, charged)
   }
 }
 

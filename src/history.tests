@@ -13,8 +13,14 @@ test "every charge is kept, across batches, and the totals add them up" {
   charges = List.filled_by(2100, n => numbered(n))
   for charged in charges { history.record(edit disk, charged) }
 
-  var seen = List<Charge>()
-  history.each_charge(edit disk, charged => seen.push(charged))
+  var seen = List<Charge>(), bookmark = Bookmark()
+  while history.next_charges(edit disk, edit bookmark) is some(batch) {
+    batch.each((number, charged) => {
+      seen.push(charged)
+      expect number == seen.size
+    })
+  }
+
   expect seen == charges
   expect history.totals == Totals {
     writes: 2100,

@@ -74,9 +74,11 @@ fn get(dir: Path, key: [u8]) -> Exit {
 }
 
 fn scan(dir: Path, range: Range) -> Exit {
-  var opened = store.open(dir, :looking_up)
-  before = range.before.map(key => raw(key))
-  io.with_stdout(add => report.print_pairs(edit opened, raw(range.from), before, add))
+  report.print_pairs(
+    store.open(dir, :looking_up),
+    raw(range.from),
+    range.before.map(key => raw(key)),
+  )
   :done
 }
 
@@ -91,8 +93,7 @@ fn run_batch(dir: Path) -> Exit {
 }
 
 fn print_report(dir: Path, listing: Listing) -> Exit {
-  var opened = store.open(dir, :reading)
-  io.with_stdout(add => report.print(edit opened, listing.last, add))
+  report.print(store.open(dir, :reading), listing.last)
   :done
 }
 

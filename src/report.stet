@@ -1,13 +1,18 @@
-// The text that the command prints about writes and debt.
+// The text that the command prints about writes and debt, and for a scan.
 
+import cores
 import io
 import unicode
 import ./charge { Charge, Refusal }
 import ./config { Config }
 import ./digits
+import ./history { Bookmark, Charges }
 import ./store { Store }
 
-pub const print_bytes = 1 << 16
+const usual_row_size = 128
+
+// Fewer rows than this are printed sooner than the other cores could be started.
+const parallel_rows = 30_000
 
 inline fn add_outcome(edit out: List<u8>, refusal: Refusal?, config: Config) {
   match refusal {
@@ -27,73 +32,72 @@ pub fn add_answer(edit out: List<u8>, charge: Charge, config: Config) {
   out.extend(")\n")
 }
 
+fn print_bytes(text: [u8]) { io.with_stdout(add => add(text)) }
+
+data Listing { opened: Store, bookmark: Bookmark = Bookmark(), skipped: Int }
+
 // Shows the levels, the totals, and then each write, or only the `last` so many.
-pub fn print(edit opened: Store, last: Size?, add: fn([u8]) fails io.Error) {
+pub fn print(take opened: Store, last: Size?) {
   config = opened.config()
-  add("cap {config.cap}, buffer {config.buffer}, growth {config.growth}\n\n")
-  add(level_table(opened))
-  add("\n{summary(opened)}")
+  settings = "cap {config.cap}, buffer {config.buffer}, growth {config.growth}"
+  print_bytes("{settings}\n\n{level_table(opened)}\n{summary(opened)}")
 
   writes = opened.totals().writes
   skipped = if last is some(count) { max(writes - count, 0) } else { 0 }
   if skipped == writes { return }
 
-  add("\n  write    size   quota    work  outcome\n")
-  var rows = List<u8>()
-  add_rows(edit opened, skipped, edit rows, add) catch e {
-    add(rows)  // What came before the damage is still printed.
-    fail e
+  print_bytes("\n  write    size   quota    work  outcome\n")
+  var listing = Listing { opened, skipped }
+  if writes - skipped < parallel_rows {
+    while listing.next() is some(charges) { print_bytes(rows_for(charges, skipped, config)) }
+    return
   }
 
-  add(rows)
+  _ended = cores.fold_stream(
+    listing,
+    Listing.next,
+    :in_order,
+    false,
+    charges => rows_for(charges, skipped, config),
+    (edit _, take rows) => print_bytes(rows),
+  )
 }
 
-fn add_rows(edit opened: Store, skipped: Int, edit rows: List<u8>, add: fn([u8]) fails io.Error) {
-  config = opened.config()
-  var number = 0
-  opened.each_charge(charge => {
-    number += 1
-    if number > skipped { add_row(edit rows, number, charge, config) }
-    print_if_full(edit rows, add)
+fn Listing.next(edit self) -> Charges? {
+  while @opened.next_charges(edit @bookmark) is some(charges) {
+    if charges.earlier + charges.count > @skipped { return charges }
+  }
+
+  none
+}
+
+fn rows_for(charges: Charges, skipped: Int, config: Config) -> List<u8> {
+  var rows = List<u8>()
+  rows.reserve(usual_row_size * charges.count)
+  charges.each((number, charge) => if number > skipped {
+    add_row(edit rows, number, charge, config)
   })
+
+  rows
 }
 
 // Shows each key and its value, from `from` until just before `before`.
-pub fn print_pairs(
-  edit opened: Store,
-  from: [u8],
-  before: List<u8>?,
-  add: fn([u8]) fails io.Error,
-) {
-  var lines = List<u8>()
-  add_pairs(edit opened, from, before, edit lines, add) catch e {
-    add(lines)
-    fail e
-  }
+pub fn print_pairs(take opened: Store, from: [u8], take before: List<u8>?) {
+  var scan = opened.begin_scan(from, before), lines = List<u8>()
+  io.with_stdout(
+    add => while not scan.has_ended {
+      opened.load_scan(edit scan)
+      scan.step((key, value) => {
+        lines.extend(key)
+        lines.push(' ')
+        lines.extend(value)
+        lines.push('\n')
+      })
 
-  add(lines)
-}
-
-fn add_pairs(
-  edit opened: Store,
-  from: [u8],
-  before: List<u8>?,
-  edit lines: List<u8>,
-  add: fn([u8]) fails io.Error,
-) {
-  opened.scan(from, before, (key, value) => {
-    lines.extend(key)
-    lines.push(' ')
-    lines.extend(value)
-    lines.push('\n')
-    print_if_full(edit lines, add)
-  })
-}
-
-inline fn print_if_full(edit lines: List<u8>, add: fn([u8]) fails io.Error) {
-  if lines.size < print_bytes { return }
-  add(lines)
-  lines.clear()
+      add(lines)
+      lines.clear()
+    }
+  )
 }
 
 fn level_table(opened: Store) -> Text {

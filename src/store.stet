@@ -10,12 +10,12 @@ import ./charge { Charge, Refusal }
 import ./config { Config }
 import ./entry { View }
 import ./files { Access, Files, Progress }
-import ./history { History, Totals }
+import ./history { Bookmark, Charges, History, Totals }
 import ./journal { Draft, Frame, Journal, Record }
 import ./lookup { Place }
 import ./pacing { Gauge }
 import ./saver { Job }
-import ./scan
+import ./scan { Scan }
 import ./tree { Tree }
 
 // A commit is due once the merges have done this many times a journal's size in work.
@@ -124,8 +124,9 @@ pub fn Store.boundary(self, level: Int) -> List<u8>? { @state.tree.boundary(leve
 
 pub fn Store.totals(self) -> Totals { @state.history.totals }
 
-pub fn Store.each_charge<E>(edit self, visit: fn(Charge) fails E) {
-  @state.history.each_charge(edit @disk, visit)
+// Returns the charges that follow `bookmark`, a batch at a time, and then none.
+pub fn Store.next_charges(edit self, edit bookmark: Bookmark) -> Charges? {
+  @state.history.next_charges(edit @disk, edit bookmark)
 }
 
 pub fn Store.get(edit self, key: [u8]) -> List<u8>? {
@@ -140,14 +141,17 @@ pub fn Store.search(edit self, key: [u8], edit places: List<Place>) -> List<u8>?
   @state.tree.search(edit @disk, key, edit places)
 }
 
-// Calls `visit` with each key and its value, in order, from `from` until just before `before`.
-pub fn Store.scan<E>(edit self, from: [u8], before: List<u8>?, visit: fn([u8], [u8]) fails E) {
+// A scan from `from` until just before `before`. It has to end before the next write.
+pub fn Store.begin_scan(edit self, from: [u8], take before: List<u8>?) -> Scan {
   if @is_interrupted { fail MustReopen {} }
   @is_interrupted = true
   inputs = @state.tree.inputs_from(edit @disk, from)
   @is_interrupted = false
-  scan.each_pair(edit @disk, inputs, from, before, visit)
+  Scan(inputs, copy from, before)
 }
+
+// Call this before each of the scan's steps.
+pub fn Store.load_scan(edit self, edit scan: Scan) { scan.load(edit @disk) }
 
 pub fn Store.write(edit self, written: View) -> Charge {
   var charge = Charge { size: 0 }

@@ -10,6 +10,19 @@ with Fs, Disk, FileInfo, FileControl = FakeDisk.new()
 
 const small = Config { cap: 64, buffer: 128, growth: 2 }
 
+fn Store.scan(edit self, from: [u8], before: List<u8>?, visit: fn([u8], [u8])) {
+  var scan = @begin_scan(from, before)
+  while not scan.has_ended {
+    @load_scan(edit scan)
+    scan.step(visit)
+  }
+}
+
+fn Store.each_charge(edit self, visit: fn(Charge)) {
+  var bookmark = Bookmark()
+  while @next_charges(edit bookmark) is some(charges) { charges.each((_, charge) => visit(charge)) }
+}
+
 fn expect_holds(edit store: Store, model: Map<List<u8>, List<u8>?>) {
   for n in 0..30 {
     key = n.zero_pad(3).into_bytes()

@@ -11,8 +11,8 @@ import ./journal { Frame }
 import ./saver { Job, Saver, Sealing }
 
 // The batch waits if more than this is queued, which bounds its memory.
-const max_queued_jobs = 48
-const max_queued_bytes = 1 << 21
+const max_queued_jobs = 128
+const max_queued_bytes = 1 << 22
 
 const has_jobs = tasks.Notify.new()
 const has_groups = tasks.Notify.new()

@@ -14,7 +14,7 @@ import ./store { Store }
 
 // A group is ended early at these, which bounds its memory.
 const max_group_bytes = 1 << 20
-const max_group_jobs = 16
+const max_group_jobs = 32
 
 // A group that's this small is probably all that the sender has for now. It's answered from this
 // thread, since waking another would take about as long as the sync.

@@ -42,6 +42,21 @@ pub Buffer is Bytes {
 
 pub fn Buffer.new(edit disk: Files) -> Buffer { Buffer { log_number: disk.new_number() } }
 
+// A new buffer, with room for a little more than this one was given.
+pub fn Buffer.successor(self, edit disk: Files) -> Buffer {
+  claim result.logged_bytes == 0
+
+  var next = Buffer(edit disk)
+  next.records.reserve_exact(with_margin(@records.size))
+  next.latest.reserve(with_margin(@latest.links.size))
+  next
+}
+
+// It's rounded so that one buffer after another asks for the same block.
+fn with_margin(size: Size) -> Size {
+  (size + size / 16).round_up(1 << max(u64(size).bit_width() - 3, 0))
+}
+
 pub fn Buffer.file(self) -> FileId { :log(@log_number) }
 
 pub inline fn Buffer.prefetch(self, hash: u32) { @latest.prefetch(hash) }
@@ -77,6 +92,7 @@ inline fn Buffer.remember(edit self, at: Size, hash: u32) {
 
 // Reads the log back, leaving out the keys that have been merged, up to and including `boundary`.
 pub fn Buffer.restore(edit self, edit disk: Files, boundary: List<u8>? = none) {
+  @records.reserve_exact(with_margin(@logged_bytes))
   disk.each_chunk(@file(), 0, @logged_bytes, (records, _) => @records.extend(records))
   var at: Size = 0
   while at < @records.size {

@@ -15,6 +15,14 @@ pub type Chains { heads: List<u32> = [], pub links: List<Link> = [] }
 
 pub fn Chains.new() -> Chains { Chains {} }
 
+// Makes room for so many links at once. Lists that grow by steps leave the heap full of holes.
+pub fn Chains.reserve(edit self, count: Size) {
+  require @links.is_empty()
+
+  @links.reserve_exact(count)
+  @heads = List.filled(max(1 << u64(count).bit_width(), fewest_chains), u32(0))
+}
+
 pub inline fn Chains.add(edit self, hash: u32, at: Size) {
   @links.push(Link(hash, at))
   @link_from(@links.size - 1)
@@ -36,7 +44,7 @@ pub fn Chains.add_entries(edit self, seed: u64, records: [u8], from: Size) {
 inline fn Chains.link_from(edit self, first: Size) {
   var from = first
   if @links.size > @heads.size {
-    @heads = List.filled(max(2 << u64(@links.size).bit_width(), fewest_chains), u32(0))
+    @heads = List.filled(max(1 << u64(@links.size).bit_width(), fewest_chains), u32(0))
     from = 0
   }
 

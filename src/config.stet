@@ -13,8 +13,8 @@ const max_small_table_size = 1 << 20
 const max_table_size = 1 << 22
 const max_held_capacity = 1 << 24
 const max_journal_size = 1 << 25
-const min_chunk_size = 1 << 14
-const max_chunk_size = 1 << 16
+const min_chunk_size = 15_800
+const max_chunk_size = 32_000
 
 pub data Config {
   cap: Cap = 262_144,              // the most merge work that one write may do, in bytes

@@ -64,7 +64,7 @@ pub fn Draft.take_frame(edit self, file: FileId, at: Size, earlier_writes: Int) 
   require not @is_empty()
 
   var bytes = @bytes.take()
-  @bytes.reserve(bytes.size + bytes.size / 8)
+  @bytes.reserve_exact(bytes.size + bytes.size / 16)
   bytes.store_le32(4, u32(bytes.size - header_size))
   bytes.store_le64(8, u64(earlier_writes))
   bytes.store_le32(0, crc.crc32c(0, bytes[4..]))

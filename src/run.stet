@@ -87,6 +87,10 @@ pub fn Run.push(
   edit table = @tables.last() else panic("there's a table with room")
   at = table.end
   if is_indexed and table.indexed_to == at {
+    if at == 0 {
+      table.recent.reserve(entries_to_expect(records, layout.table_size))
+    }
+
     table.recent.add_entries(disk.seed, records, at)
     table.indexed_to += records.size
   }
@@ -95,6 +99,13 @@ pub fn Run.push(
   (table.last_prefix, table.last_key) = (keys.prefix_of(last_key), last_key)
   @size += records.size
   disk.append(table.file(), at, records, layout.is_held)
+}
+
+// A generous guess at how many entries a table will have, if it starts with these.
+fn entries_to_expect(records: [u8], table_size: Size) -> Size {
+  var count = 0
+  entry.each_offset(records, _ => count += 1)
+  count * (table_size + table_size / 8).ceil_div(records.size)
 }
 
 // Whether the run has `key` or a later one.

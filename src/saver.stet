@@ -9,8 +9,8 @@ import ./index
 // A file is kept open from its first write until it's synced, so that no failure is missed.
 const max_open_files = 64
 
-// A disk gets through several files sooner together than in turn.
-const files_at_once = 4
+// A disk gets through several files sooner together than in turn, but more would delay the journal.
+const files_at_once = 2
 
 pub type Job =
   | append(FileId, at: Size, records: Chunk)  // whatever a crash left past `at` is dropped

@@ -220,7 +220,8 @@ fn Tree.begin_merge(edit self, edit disk: Files, number: Size, starting_size: Am
   tested claim if succeeds and (old self).has_room_for(0) { @has_room_for(0) }
 
   source: Source = if number == 0 {
-    :buffer(replace(edit @buffer, Buffer(edit disk)))
+    next = @buffer.successor(edit disk)
+    :buffer(replace(edit @buffer, next))
   } else {
     :run(@levels[number - 1].hand_over(edit disk))
   }

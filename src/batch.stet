@@ -34,7 +34,7 @@ fn Ending.get(self) -> Outcome { @outcome }
 type Session {
   opened: Store,
   journal_writer: journal.Writer,
-  answers: Answers = Answers(),
+  answers: Answers,
   charge: Charge = Charge { size: 0 },
   commits: Int = 0,
   outcome: Outcome = Outcome {},
@@ -51,8 +51,10 @@ pub fn run(folder: Path) -> Outcome {
 }
 
 fn serve_all(folder: Path) -> Outcome {
+  opened = store.open(folder, :writing, is_locked: true)
   var session = Session {
-    opened: store.open(folder, :writing, is_locked: true),
+    answers: Answers(opened.config()),
+    opened,
     journal_writer: journal.Writer(folder),
   }
 
@@ -97,7 +99,7 @@ fn Session.serve(edit self, asked: Request) {
       @opened.write_into(written, edit @charge)
       if @charge.refusal is some(:full(_)) { @outcome.has_full = true }
       if @charge.refusal is some(:too_large) { @outcome.has_too_large = true }
-      @answers.add_write(@charge, @opened.config())
+      @answers.add_write(@charge)
       if @opened.queued_jobs() >= max_group_jobs { @send_jobs() }
     }
   }

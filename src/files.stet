@@ -352,7 +352,12 @@ fn Files.retire(edit self, id: FileId) {
 pub fn Files.take_retired_files(edit self) -> List<io.File> { @retired_files.take() }
 
 // Saves `state` along with the appends to the `live` files, and removes all the other files.
-pub fn Files.commit(edit self, take state: List<u8>, live: Set<FileId>) {
+pub fn Files.commit(
+  edit self,
+  take state: List<u8>,
+  live: Set<FileId>,
+  is_beside_journal: Bool = false,
+) {
   if @access is not :writing { panic("a store that's open for reading can't be changed") }
 
   @tails.retain((id, _) => live.has(id))
@@ -368,5 +373,5 @@ pub fn Files.commit(edit self, take state: List<u8>, live: Set<FileId>) {
   manifest = Manifest { next_number: @next_number, state, seed: @seed }.encode()
   unindexed = @unindexed.filter(table => live.has(table.file))
   @commits += 1
-  @order(:commit(Commit { manifest, dead, unindexed, seed: @seed }))
+  @order(:commit(Commit { manifest, dead, unindexed, seed: @seed, is_beside_journal }))
 }

@@ -46,7 +46,7 @@ pub inline fn finish<R: Owned>(
   folder: Path,
   key: [u8],
   places: [Place],
-  otherwise: List<u8>?,
+  otherwise: [u8]?,
   visit: fn([u8]?) -> R,
 ) -> R {
   for place in places {
@@ -54,5 +54,5 @@ pub inline fn finish<R: Owned>(
     if entry.key_at(record, 0) == key { return visit(entry.view_at(record, 0).value) }
   }
 
-  visit(if otherwise is some(value) { value[..] } else { none })
+  visit(otherwise)
 }

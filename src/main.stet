@@ -61,7 +61,7 @@ fn write(dir: Path, written: View) -> Exit {
   charge = opened.write(written)
   opened.commit()
   var answer = List<u8>()
-  report.add_answer(edit answer, charge, opened.config())
+  report.add_answer(edit answer, report.Receipt.of(charge), opened.config())
   Stdout.write(answer)
   exit_for(charge.refusal)
 }

@@ -22,13 +22,20 @@ inline fn add_outcome(edit out: List<u8>, refusal: Refusal?, config: Config) {
   }
 }
 
+// What the answer to a write tells of its charge.
+pub data Receipt { quota: Size, work: Int, refusal: Refusal? }
+
+pub inline fn Receipt.of(charge: Charge) -> Receipt {
+  Receipt { quota: charge.quota, work: charge.work(), refusal: charge.refusal }
+}
+
 // Adds the line that answers a write.
-pub fn add_answer(edit out: List<u8>, charge: Charge, config: Config) {
-  add_outcome(edit out, charge.refusal, config)
+pub fn add_answer(edit out: List<u8>, receipt: Receipt, config: Config) {
+  add_outcome(edit out, receipt.refusal, config)
   out.extend(" (quota ")
-  digits.add(edit out, charge.quota)
+  digits.add(edit out, receipt.quota)
   out.extend(", work ")
-  digits.add(edit out, charge.work())
+  digits.add(edit out, receipt.work)
   out.extend(")\n")
 }
 

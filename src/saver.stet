@@ -9,8 +9,10 @@ import ./index
 // A file is kept open from its first write until it's synced, so that no failure is missed.
 const max_open_files = 64
 
-// A disk gets through several files sooner together than in turn, but more would delay the journal.
-const files_at_once = 2
+// A disk gets through several files sooner together than in turn, but they delay a journal's syncs.
+fn Commit.files_at_once(self) -> Int {
+  if @is_beside_journal { 2 } else { 8 }
+}
 
 pub type Job =
   | append(FileId, at: Size, records: Chunk)  // whatever a crash left past `at` is dropped
@@ -18,7 +20,13 @@ pub type Job =
   | discard(FileId)  // only for a file that no manifest has named
   | commit(Commit)
 
-pub data Commit { manifest: List<u8>, dead: List<FileId>, unindexed: List<Span>, seed: u64 }
+pub data Commit {
+  manifest: List<u8>,
+  dead: List<FileId>,
+  unindexed: List<Span>,
+  seed: u64,
+  is_beside_journal: Bool,
+}
 
 pub type Saver { folder: Path, unsynced: Map<FileId, io.File> = Map(), has_new_files: Bool = false }
 
@@ -77,7 +85,7 @@ pub fn Sealing.finish(self) {
 
   var ids = @unsynced.keys()
   for table in @commit.unindexed { ids.push_unique(table.file) }
-  _ = tasks.map(ids, max_tasks: files_at_once, id => @seal(id))
+  _ = tasks.map(ids, max_tasks: @commit.files_at_once(), id => @seal(id))
   if @has_new_files { io.sync(@folder) }
 
   io.save("{@folder}/{files.manifest_name}", @commit.manifest)
@@ -85,7 +93,7 @@ pub fn Sealing.finish(self) {
   // If a crash brings one of these back, a later commit removes it again.
   _ = tasks.map(
     @commit.dead,
-    max_tasks: files_at_once,
+    max_tasks: @commit.files_at_once(),
     id => io.remove(id.path(@folder), durable: false),
   )
 }

@@ -197,6 +197,7 @@ pub fn Store.is_commit_due(self) -> Bool {
 pub fn Store.commit(edit self, keeps_journal: Bool = false) {
   if @is_interrupted { fail MustReopen {} }
   @is_interrupted = true
+  is_beside_journal = keeps_journal and @draft.is_empty()
   if keeps_journal { @turn_to_next_journal() } else { @state.journals.clear() }
   (@draft, @journaled_bytes) = (Draft(), 0)
   (@framed_writes, @committed_work) = (@totals().writes, @totals().work)
@@ -204,7 +205,7 @@ pub fn Store.commit(edit self, keeps_journal: Bool = false) {
   @state.tree.flush(edit @disk)
   @state.history.flush(edit @disk)
   live = @state.tree.files() + [history.file] + @state.journals.map(kept => kept.file())
-  @disk.commit(bytes.encode(@state), Set.of(live))
+  @disk.commit(bytes.encode(@state), Set.of(live), is_beside_journal)
   @is_interrupted = false
 }
 

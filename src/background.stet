@@ -14,6 +14,9 @@ import ./saver { Job, Saver, Sealing }
 const max_queued_jobs = 128
 const max_queued_bytes = 1 << 22
 
+// What an open file counts for, so that the same limit bounds those.
+const retired_file_bytes = 1 << 15
+
 const has_jobs = tasks.Notify.new()
 const has_groups = tasks.Notify.new()
 const has_sealing = tasks.Notify.new()
@@ -23,7 +26,9 @@ const has_progressed = tasks.Notify.new()
 // earlier answers may still have to read the retired files.
 pub data Group { frame: Frame?, answers: Answers, retired_files: List<io.File> }
 
-fn Group.size(self) -> Int { @answers.size() + (@frame?.bytes.size else 0) }
+fn Group.size(self) -> Int {
+  @answers.size() + (@frame?.bytes.size else 0) + retired_file_bytes * @retired_files.size
+}
 
 // Another thread has failed, and it's that failure that will be reported.
 pub data Stopped {}

@@ -329,7 +329,7 @@ fn Files.piece_at(self, id: FileId, at: Size) -> read Piece? {
 // Returns none if too many other files are open.
 inline fn Files.kept_open(edit self, id: FileId) -> system.FileId? {
   if @open_files.get(id) is some(file) { return file.handle.id() }
-  if @open_files.size >= max_open_files { return none }
+  if @open_files.size + @retired_files.size >= max_open_files { return none }
   @open_files[id] = io.open(id.path(@folder))
   @open_files.get(id)?.handle.id()
 }
@@ -359,6 +359,7 @@ pub fn Files.commit(
   is_beside_journal: Bool = false,
 ) {
   if @access is not :writing { panic("a store that's open for reading can't be changed") }
+  if @done.commits < @commits { panic("a commit can only begin once the last has finished") }
 
   @tails.retain((id, _) => live.has(id))
   for id in @open_files.keys() {

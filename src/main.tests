@@ -218,3 +218,53 @@ test "whatever fails, an answered write is kept, and the merges go on afterwards
     expect run_command("scan db").stdout.count("round-2") == 12
   })
 }
+
+// A round's gets make it too large to be answered by the thread that serves it.
+fn round_with_gets(round: Int, gets: Int) -> Text { round_of_puts(round) + "get 05\n".repeat(gets) }
+
+// Sends each round once the last has been answered. Returns how many were, before any failure.
+fn answered_rounds(rounds: Int, gets: Int) -> Int {
+  process = start_command("batch db")
+  for round in 0..rounds {
+    process.type_text(round_with_gets(2 + round, gets))
+    if not becomes_true(60s, () => process.stdout().count("\n") == (12 + gets) * (round + 1)) {
+      return round
+    }
+
+    expect process.stdout().count("found round-{2 + round}\n") == gets
+  }
+
+  rounds
+}
+
+fn expect_rounds_kept(answered: Int) {
+  power_loss()
+  kept = run_command("scan db").stdout
+  expect kept.count("round-{1 + answered}") == 12 or kept.count("round-{2 + answered}") == 12
+
+  // A report and a writer each redo the journal's merges, and have to agree with the scan.
+  writes = if kept.contains("round-{1 + answered}") {
+    24 + 12 * answered
+  } else {
+    36 + 12 * answered
+  }
+
+  expect run_command("report db --last 0").stdout.contains("accepted: {writes} writes")
+  expect run_command("put db zz after").exit_code == 0
+  expect run_command("scan db").stdout == "{kept}zz after\n"
+}
+
+test "answered groups survive a power loss, as one journal follows another" with scenarios {
+  rounds = each(2, 11, 12, 25)
+  gets = each(1, 100)
+  with_deep_store(() => {
+    expect answered_rounds(rounds, gets) == rounds
+    expect_rounds_kept(rounds)
+  })
+}
+
+test "whatever fails, a batch's answered groups are kept, and the rest are all or nothing"
+    with scenarios {
+  gets = each(1, 100)
+  with_deep_store(() => expect_rounds_kept(simulate(() => answered_rounds(3, gets))))
+}

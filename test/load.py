@@ -89,7 +89,26 @@ def a_kill_loses_no_answered_write():
         saved = len(found)
 
 
+def a_kill_between_lone_requests_loses_none():
+    paced("init", "lone", "--buffer", "2048")
+    pipes = {"stdin": subprocess.PIPE, "stdout": subprocess.PIPE, "text": True, "bufsize": 1}
+    process = subprocess.Popen([PROGRAM, "batch", "lone"], **pipes)
+    requests, answers = list(random_requests(1_500, 300)), []
+    for request in requests:
+        process.stdin.write(request + "\n")
+        answers.append(process.stdout.readline().rstrip("\n"))
+    process.kill()
+    process.wait()
+
+    paced("init", "unbroken", "--buffer", "2048")
+    assert paced("batch", "unbroken", lines=requests) == answers
+    for command in ["scan", "report"]:
+        assert paced(command, "lone") == paced(command, "unbroken")
+    assert paced("batch", "lone", lines=requests) == paced("batch", "unbroken", lines=requests)
+
+
 steady_load_is_paced_evenly()
 overload_is_refused_and_stays_under_the_cap()
 the_largest_writes_get_through()
 a_kill_loses_no_answered_write()
+a_kill_between_lone_requests_loses_none()

@@ -154,7 +154,7 @@ fn answer_groups(folder: Path) {
 
 // The groups share one sync.
 pub fn answer(edit writer: journal.Writer, groups: [Group]) {
-  tested claim before io.write_stdout(_) { journal.Writer.sync returned _ }
+  claim before io.write_stdout(_) { journal.Writer.sync returned _ }
 
   for group in groups {
     if group.frame is some(frame) { writer.write(frame) }

@@ -11,6 +11,7 @@ import ./entry { View }
 import ./files { FileId, Files }
 import ./keys
 import ./scan { Input }
+import ./stored
 
 const block_bits = 13
 const block_size = 1 << block_bits
@@ -64,7 +65,7 @@ pub inline fn Buffer.prefetch(self, hash: u32) { @latest.prefetch(hash) }
 // `hash` is the key's.
 pub fn Buffer.log(edit self, written: View, hash: u32) {
   require written.size() <= entry.max_size
-  tested claim @logged_bytes == old @logged_bytes + written.size()
+  claim @logged_bytes == old @logged_bytes + written.size()
 
   at = @records.size
   written.encode_to(edit @records)
@@ -80,9 +81,9 @@ pub fn Buffer.flush(edit self, edit disk: Files) {
 }
 
 inline fn Buffer.remember(edit self, at: Size, hash: u32) {
-  @size += entry.size_at(@records, at)
-  if @find(entry.key_at(@records, at), hash) is some(known) {
-    @size -= entry.size_at(@records, replace(edit @latest.links[known].at, at))
+  @size += stored.size_at(@records, at)
+  if @find(stored.key_at(@records, at), hash) is some(known) {
+    @size -= stored.size_at(@records, replace(edit @latest.links[known].at, at))
     return
   }
 
@@ -96,25 +97,25 @@ pub fn Buffer.restore(edit self, edit disk: Files, boundary: List<u8>? = none) {
   disk.each_chunk(@file(), 0, @logged_bytes, (records, _) => @records.extend(records))
   var at: Size = 0
   while at < @records.size {
-    key = entry.key_at(@records, at)
+    key = stored.key_at(@records, at)
     if not (boundary is some(merged) and key <= merged[..]) { @remember(at, disk.hash(key)) }
-    at += entry.size_at(@records, at)
+    at += stored.size_at(@records, at)
   }
 
   @flushed_bytes = @records.size
 }
 
 inline fn Buffer.find(self, key: [u8], hash: u32) -> Size? {
-  @latest.find(hash, at => entry.key_at(@records, at) == key)
+  @latest.find(hash, at => stored.key_at(@records, at) == key)
 }
 
 // Draining doesn't hide an entry from this.
 pub fn Buffer.get(self, key: [u8], hash: u32) -> View? {
-  entry.view_at(@records, @latest.links[try @find(key, hash)].at)
+  stored.view_at(@records, @latest.links[try @find(key, hash)].at)
 }
 
 inline fn key_of(records: [u8], latest: Chains, position: Size) -> [u8] {
-  entry.key_at(records, latest.links[position].at)
+  stored.key_at(records, latest.links[position].at)
 }
 
 // Sorts the keys that aren't in a block yet. Each is ranked by one number, which holds its first
@@ -122,14 +123,14 @@ inline fn key_of(records: [u8], latest: Chains, position: Size) -> [u8] {
 fn Buffer.sort_block(edit self) {
   first = @order.size
   links = @latest.links[first..]
-  var shared = entry.key_at(@records, links[0].at)
+  var shared = stored.key_at(@records, links[0].at)
   for place, link in links {
     if links.get(place + 16) is some(later) { @records.prefetch(later.at + entry.header_size) }
-    shared = shared.common_prefix(entry.key_at(@records, link.at))
+    shared = shared.common_prefix(stored.key_at(@records, link.at))
   }
 
   var ranks = List.filled_by(links.size, place => {
-    word = keys.word_at(entry.key_at(@records, links[place].at), shared.size)
+    word = keys.word_at(stored.key_at(@records, links[place].at), shared.size)
     (word & ~u64(block_size - 1)) | u64(place)
   })
 
@@ -177,7 +178,7 @@ pub simd fn Buffer.next_entries(edit self) -> Cursor {
       }
 
       at = @latest.links[@order[block.next]].at
-      entry.copy_record(@records, at, entry.size_at(@records, at), edit gathered)
+      stored.copy_record(@records, at, stored.size_at(@records, at), edit gathered)
       block.next += 1
     }
 
@@ -195,12 +196,12 @@ pub fn Buffer.drop_first(edit self, bytes: Size) { @size -= bytes }
 // A copy of the entries from `key` on, for a scan to consume. It leaves out those up to `after`.
 pub fn Buffer.input_from(self, key: [u8], after: List<u8>? = none) -> Input {
   var offsets = @latest.links.filter_map(link => {
-    held = entry.key_at(@records, link.at)
+    held = stored.key_at(@records, link.at)
     if held < key or (after is some(merged) and held <= merged[..]) { none } else { link.at }
   })
 
-  offsets.sort_by(at => entry.key_at(@records, at))
+  offsets.sort_by(at => stored.key_at(@records, at))
   var records = List<u8>()
-  for at in offsets { records.extend(entry.record_at(@records, at)) }
+  for at in offsets { records.extend(stored.record_at(@records, at)) }
   Input.in_memory(records)
 }

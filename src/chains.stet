@@ -1,8 +1,8 @@
 // A hash table that can grow, from the hashes of keys to the offsets of their entries. It doesn't
 // hold the keys, so its user has to check each match.
 
-import ./entry
 import ./keys
+import ./stored
 
 const fewest_chains = 256
 
@@ -31,8 +31,8 @@ pub inline fn Chains.add(edit self, hash: u32, at: Size) {
 // Adds a chunk of entries that starts at offset `from` of its file.
 pub fn Chains.add_entries(edit self, seed: u64, records: [u8], from: Size) {
   first = @links.size
-  entry.each_offset(records, at => {
-    hash = keys.hash(seed, entry.key_at(records, at))
+  stored.each_offset(records, at => {
+    hash = keys.hash(seed, stored.key_at(records, at))
     @prefetch(hash)
     @links.push(Link(hash, from + at))
   })

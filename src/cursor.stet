@@ -4,6 +4,7 @@
 import hint
 import ./entry { View }
 import ./keys { Prefix }
+import ./stored
 
 pub type Chunk = Frozen<List<u8>>
 
@@ -32,11 +33,11 @@ pub fn Cursor.empty() -> Cursor { Cursor.over([]) }
 
 pub inline fn Cursor.is_empty(self) -> Bool { @size == 0 }
 
-pub inline fn Cursor.key(self) -> [u8] { entry.key_at(@chunk.value, @at) }
+pub inline fn Cursor.key(self) -> [u8] { stored.key_at(@chunk.value, @at) }
 
-pub inline fn Cursor.view(self) -> View { entry.view_at(@chunk.value, @at) }
+pub inline fn Cursor.view(self) -> View { stored.view_at(@chunk.value, @at) }
 
-pub inline fn Cursor.is_deletion(self) -> Bool { entry.is_deletion_at(@chunk.value, @at) }
+pub inline fn Cursor.is_deletion(self) -> Bool { stored.is_deletion_at(@chunk.value, @at) }
 
 // The bytes that are left, starting with the current entry.
 pub fn Cursor.rest(self) -> [u8] { @chunk.value[@at..@end] }
@@ -46,12 +47,12 @@ pub inline fn Cursor.advance(edit self) {
   records = @chunk.value[..@end]
 
   entry.prefetch_after(records, @at)
-  head = entry.head_at(records, @at)
+  head = stored.head_at(records, @at)
   (@size, @prefix) = (head.size, head.prefix)
 }
 
 pub inline fn Cursor.copy_to(self, edit out: List<u8>) {
-  entry.copy_record(@chunk.value, @at, @size, edit out)
+  stored.copy_record(@chunk.value, @at, @size, edit out)
 }
 
 // The bytes that have been passed, and that the chunk's owner still counts as its own.

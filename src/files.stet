@@ -8,12 +8,12 @@ import crc
 import io
 import system
 import ./cursor { Chunk, Cursor }
-import ./entry
 import ./index { Index }
 import ./keys
 import ./lookup { Found, Place }
 import ./reader
 import ./saver { Commit, Job, Saver }
+import ./stored
 
 pub const manifest_name = "manifest"
 const lock_wait = 10s
@@ -285,7 +285,7 @@ pub fn Files.try_entry(
   edit places: List<Place>,
 ) -> Found? {
   if @piece_at(id, at) is some(piece) {
-    return Found.if_match(entry.view_at(piece.records.value, at - piece.at), key)
+    return Found.if_match(stored.view_at(piece.records.value, at - piece.at), key)
   }
 
   saved_end = @saved_end(id, end)
@@ -295,7 +295,7 @@ pub fn Files.try_entry(
   }
 
   record = reader.read_first(io.open(id.path(@folder)), id, at, saved_end, guess: 0)
-  Found.if_match(entry.view_at(record, 0), key)
+  Found.if_match(stored.view_at(record, 0), key)
 }
 
 // How much of a file's first `end` bytes can be read from the disk.

@@ -25,7 +25,7 @@ test "a read spans what's committed, what's written and what's held" {
   disk.each_chunk(first, 14 * from, 14 * to, (chunk, _) => seen.extend(chunk))
   expect seen == records[from..to].flatten()
   if from < 5 {
-    key = entry.key_at(records[from], 0)
+    key = stored.key_at(records[from], 0)
     found = look_up(key, (edit places) => disk.try_entry(first, 14 * from, 70, key, edit places))
     expect found?.encode() == records[from]
   }

@@ -2,6 +2,7 @@ import random
 import ./cursor { Cursor }
 import ./entry { Entry }
 import ./lookup { Found, Place }
+import ./stored
 
 pub fn put(key: Str, value: Str) -> Entry { Entry { key: copy key.bytes, value: copy value.bytes } }
 
@@ -13,7 +14,7 @@ pub fn look_up<E>(key: [u8], search: fn(edit List<Place>) -> Found? fails E) -> 
   found = search(edit places)
   for place in places {
     record = place.read("db")
-    if entry.key_at(record, 0) == key { return entry.view_at(record, 0).to_entry() }
+    if stored.key_at(record, 0) == key { return stored.view_at(record, 0).to_entry() }
   }
 
   Entry { key, value: (try found).value }

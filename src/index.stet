@@ -11,6 +11,7 @@ import ./entry { View }
 import ./files { FileId, Span }
 import ./keys
 import ./reader
+import ./stored
 
 const items_per_bucket = 8
 const starts_at = 8
@@ -65,8 +66,8 @@ pub fn save(file: io.File, table: Span, seed: u64) {
   while at < table.to {
     entries = reader.read_entries(file, table.file, at, table.to)
     records = entries.rest()
-    entry.each_offset(records, offset => {
-      links.push(Link(keys.hash(seed, entry.key_at(records, offset)), at + offset))
+    stored.each_offset(records, offset => {
+      links.push(Link(keys.hash(seed, stored.key_at(records, offset)), at + offset))
     })
 
     at += records.size
@@ -81,7 +82,7 @@ pub fn save(file: io.File, table: Span, seed: u64) {
 pub fn read(file: io.File, id: FileId, at: Size) -> Index {
   end = max(file.size(), at)
   var packed = reader.read_first(file, id, at, end, guess: end - at)
-  packed.truncate(entry.size_at(packed, 0))
+  packed.truncate(stored.size_at(packed, 0))
   packed.remove_range(0, entry.header_size)
   Index(packed)
 }

@@ -103,7 +103,7 @@ pub fn Level.flush(edit self, edit disk: Files) {
 
 // Brings the merge's inputs and its output up to date with its window.
 fn Level.settle(edit self, edit disk: Files) {
-  tested claim if succeeds { @awaited() == old @awaited() and @size() == old @size() }
+  claim if succeeds { @awaited() == old @awaited() and @size() == old @size() }
 
   edit merge = @merge else return
   merge.source.drop_first(edit disk, merge.window.inputs[newer].take_passed())
@@ -118,14 +118,14 @@ fn Merge.push_merged(edit self, edit disk: Files, layout: Layout, is_searched: B
 
 pub fn Level.begin_merge(edit self, take source: Source, starting_size: Amount) {
   require @merge is none
-  tested claim @awaited() == (old source).size() and @size() == old @size()
+  claim @awaited() == (old source).size() and @size() == old @size()
 
   if edit source is :buffer(buffer) { buffer.seal() }
   @merge = Merge { source, output: Run(), starting_size }
 }
 
 pub inline fn Level.set_prepaid(edit self, prepaid: Amount) {
-  tested claim @awaited() == old @awaited() and @size() == old @size() and @debt() == old @debt()
+  claim @awaited() == old @awaited() and @size() == old @size() and @debt() == old @debt()
 
   if edit @merge is some(merge) { merge.prepaid = prepaid }
 }
@@ -133,7 +133,7 @@ pub inline fn Level.set_prepaid(edit self, prepaid: Amount) {
 // Gives up all that has arrived, as the source of a merge into the next level. A merge into this
 // level needn't finish first: both sides of its boundary go, and it carries on into an empty level.
 pub fn Level.hand_over(edit self, edit disk: Files) -> Run {
-  tested claim if succeeds {
+  claim if succeeds {
     result.size == old @size() and @size() == 0 and @awaited() == old @awaited()
   }
 
@@ -202,13 +202,16 @@ pub simd fn Level.merge_slice(
   limit: Size,
   keeps_deletions: Bool,
 ) -> Size {
-  tested claim if succeeds { result <= limit }
-  tested claim if succeeds { @debt() == old @debt() - result }
-  tested claim if succeeds { @awaited() <= old @awaited() }
-  tested claim if succeeds { @awaited() + @size() <= old @awaited() + old @size() }
+  claim if succeeds { result <= limit }
+  claim if succeeds { @debt() == old @debt() - result }
+  claim if succeeds { @awaited() <= old @awaited() }
+  claim if succeeds { @awaited() + @size() <= old @awaited() + old @size() }
 
   var work: Size = 0
   while edit @merge is some(merge) {
+    invariant work <= limit and @debt() + work == old @debt() and @awaited() <= old @awaited()
+    invariant @awaited() + @size() <= old @awaited() + old @size()
+
     if not merge.window.is_ready(@layout.chunk_size) {
       merge.prepare(edit disk, edit @run, @layout, @is_searched)
     }
@@ -225,6 +228,19 @@ pub simd fn Level.merge_slice(
 
 // Empties the window's output if it's full, and refills its inputs unless they have ended.
 fn Merge.prepare(edit self, edit disk: Files, edit run: Run, layout: Layout, is_searched: Bool) {
+  claim if succeeds {
+    @source.size() - @window.inputs[newer].passed()
+      == old @source.size() - old @window.inputs[newer].passed()
+  }
+
+  claim if succeeds {
+    run.size - @window.inputs[older].passed() == old run.size - old @window.inputs[older].passed()
+  }
+
+  claim if succeeds {
+    @output.size + @window.merged.size == old @output.size + old @window.merged.size
+  }
+
   hint.no_inline()
   if @window.merged.size >= layout.chunk_size { @push_merged(edit disk, layout, is_searched) }
   @window.make_room(layout.chunk_size)
@@ -240,6 +256,11 @@ fn Merge.prepare(edit self, edit disk: Files, edit run: Run, layout: Layout, is_
 }
 
 fn Level.end_merge(edit self, edit disk: Files) {
+  claim if succeeds { @merge is none }
+  claim if succeeds and old @debt() == 0 {
+    old @awaited() >= 0 and @size() <= old @size() + old @awaited()
+  }
+
   @settle(edit disk)
   merge = @merge.take() else return
   @run = take merge.output

@@ -7,6 +7,7 @@ import ./entry { View }
 import ./files { FileId }
 import ./keys { Prefix }
 import ./reader
+import ./stored
 
 // A get reads this much at first, and reads again if its entry turns out to be larger.
 const usual_entry_size = 256
@@ -20,12 +21,12 @@ pub fn Probe.new(seed: u64, key: [u8]) -> Probe {
 // A key's entry. A deletion has no value.
 pub data Found { value: List<u8>? }
 
-pub fn Found.of(stored: View) -> Found {
-  Found { value: if stored.value is some(value) { copy value } else { none } }
+pub fn Found.of(viewed: View) -> Found {
+  Found { value: if viewed.value is some(value) { copy value } else { none } }
 }
 
-pub inline fn Found.if_match(stored: View, key: [u8]) -> Found? {
-  if stored.key == key { Found.of(stored) } else { none }
+pub inline fn Found.if_match(viewed: View, key: [u8]) -> Found? {
+  if viewed.key == key { Found.of(viewed) } else { none }
 }
 
 // An entry that ends by `end`. It can be read for as long as its file is open, even if the table
@@ -51,7 +52,7 @@ pub inline fn finish<R: Owned>(
 ) -> R {
   for place in places {
     record = place.read(folder)
-    if entry.key_at(record, 0) == key { return visit(entry.view_at(record, 0).value) }
+    if stored.key_at(record, 0) == key { return visit(stored.view_at(record, 0).value) }
   }
 
   visit(otherwise)

@@ -88,12 +88,44 @@ pub fn by_urgency(gauges: [Gauge]) -> List<Int> {
   levels
 }
 
-// Whether `order`, which is what `by_urgency` once gave, is what it would give now.
-pub fn is_still_by_urgency(order: [Int], gauges: [Gauge]) -> Bool {
-  if order.size != gauges.size { return false }
-  for position in 1..order.size {
-    (earlier, later) = (order[position - 1], order[position])
-    if (gauges[earlier].headroom(), earlier) >= (gauges[later].headroom(), later) { return false }
+// The levels by urgency. Their order seldom changes, so it's kept from one write to the next.
+pub type Urgency { pub readonly levels: List<Int> = [] }
+  claim is_permutation(@levels, range_list(0, @levels.size))
+
+pub fn Urgency.new() -> Urgency { Urgency {} }
+
+// Makes `levels` what `by_urgency` would give.
+pub fn Urgency.update(edit self, gauges: [Gauge]) {
+  claim is_permutation(@levels, range_list(0, gauges.size))
+  claim every level in @levels { 0 <= level < gauges.size }
+  claim every i in 0..@levels.size {
+    every j in i..@levels.size {
+      gauges[@levels[i]].headroom() <= gauges[@levels[j]].headroom()
+    }
+  }
+
+  if @levels.size != gauges.size or not is_in_order(@levels, gauges) {
+    @levels = by_urgency(gauges)
+  }
+}
+
+fn is_in_order(levels: [Int], gauges: [Gauge]) -> Bool {
+  proved require every level in levels { 0 <= level < gauges.size }
+  claim if result {
+    every i in 0..levels.size {
+      every j in i..levels.size { gauges[levels[i]].headroom() <= gauges[levels[j]].headroom() }
+    }
+  }
+
+  for position in 1..levels.size {
+    invariant every i in 0..min(position, levels.size) {
+      every j in i..min(position, levels.size) {
+        gauges[levels[i]].headroom() <= gauges[levels[j]].headroom()
+      }
+    }
+
+    (earlier, later) = (levels[position - 1], levels[position])
+    if (gauges[earlier].headroom(), earlier) > (gauges[later].headroom(), later) { return false }
   }
 
   true

@@ -56,10 +56,12 @@ test "an order is only kept while it's the one that sorting would give" (
   before: List<u8>,
   now: List<u8>,
 ) {
-  order = by_urgency(before.map(headroom => with_headroom(headroom % 3)))
-  gauges = now.map(headroom => with_headroom(headroom % 3))
-  expect is_still_by_urgency(order, gauges) == (order == by_urgency(gauges))
-  expect is_still_by_urgency(by_urgency(gauges), gauges)
+  var urgency = Urgency()
+  for headrooms in [before, now, now.reversed(), now.reversed()] {
+    gauges = headrooms.map(headroom => with_headroom(headroom % 3))
+    urgency.update(gauges)
+    expect urgency.levels == by_urgency(gauges)
+  }
 }
 
 test "a write may fill a level exactly" {

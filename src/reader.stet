@@ -4,6 +4,7 @@ import io
 import ./cursor { Cursor }
 import ./entry
 import ./files { FileId, Problem }
+import ./stored
 
 pub const read_ahead_bytes = 1 << 16
 
@@ -11,8 +12,8 @@ pub const read_ahead_bytes = 1 << 16
 // bytes. Damage is only reported in the first, so that it doesn't stop a read that ends before it.
 pub fn read_entries(file: io.File, id: FileId, from: Size, end: Size) -> Cursor {
   records = read_first(file, id, from, end, read_ahead_bytes)
-  var checked = entry.size_at(records, 0)
-  while entry.is_intact_at(records, checked) { checked += entry.size_at(records, checked) }
+  var checked = stored.size_at(records, 0)
+  while stored.is_intact_at(records, checked) { checked += stored.size_at(records, checked) }
   Cursor(Frozen.of(records), 0, checked)
 }
 
@@ -32,10 +33,10 @@ pub inline fn read_first_by(
   if end - from < entry.header_size { fail damaged(id) }
   var records = read(min(max(guess, entry.header_size), end - from)) else fail damaged(id)
 
-  size = entry.size_at(records, 0)
+  size = stored.size_at(records, 0)
   if size > end - from { fail damaged(id) }
   if size > records.size { records = read(size) else fail damaged(id) }
-  if not entry.is_intact_at(records, 0) { fail damaged(id) }
+  if not stored.is_intact_at(records, 0) { fail damaged(id) }
   records
 }
 

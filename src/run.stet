@@ -5,12 +5,12 @@ import bytes { Bytes }
 import ./chains { Chains }
 import ./config { Layout }
 import ./cursor { Cursor }
-import ./entry
 import ./files { FileId, Files, Span }
 import ./index { Index }
 import ./keys { Prefix }
 import ./lookup { Found, Place, Probe }
 import ./scan { Input }
+import ./stored
 
 const long_key_size = 256
 const min_indexed_size = 1024
@@ -49,7 +49,7 @@ pub type Run {
 pub Run is Bytes { skip aimed }
 
 pub fn Run.new() -> Run {
-  tested claim result.size == 0
+  claim result.size == 0
 
   Run {}
 }
@@ -72,9 +72,9 @@ pub fn Run.push(
   layout: Layout,
   is_indexed: Bool,
 ) {
-  tested claim if succeeds { @size == old @size + (old records).size }
+  claim if succeeds { @size == old @size + (old records).size }
 
-  if @reaches(entry.key_at(records, 0), entry.head_at(records, 0).prefix) {
+  if @reaches(stored.key_at(records, 0), stored.head_at(records, 0).prefix) {
     panic("a run's keys have to ascend")
   }
 
@@ -104,7 +104,7 @@ pub fn Run.push(
 // A generous guess at how many entries a table will have, if it starts with these.
 fn entries_to_expect(records: [u8], table_size: Size) -> Size {
   var count = 0
-  entry.each_offset(records, _ => count += 1)
+  stored.each_offset(records, _ => count += 1)
   count * (table_size + table_size / 8).ceil_div(records.size)
 }
 
@@ -115,7 +115,7 @@ pub inline fn Run.reaches(self, key: [u8], prefix: Prefix) -> Bool {
 
 // All of `later`'s keys have to come after this run's.
 pub fn Run.append(edit self, take later: Run) {
-  tested claim @size == old @size + (old later).size
+  claim @size == old @size + (old later).size
 
   @size += later.size
   for table in take later.tables.into_list() { @tables.push_back(table) }
@@ -129,7 +129,7 @@ pub fn Run.first_entries(self, edit disk: Files) -> Cursor {
 
 // Drops some of the entries that `first_entries` gave.
 pub fn Run.drop_first(edit self, edit disk: Files, bytes: Size) {
-  tested claim if succeeds { @size == old @size - bytes }
+  claim if succeeds { @size == old @size - bytes }
 
   if bytes == 0 { return }
   edit table = @tables.first() else panic("the entries are in a table")
@@ -170,7 +170,7 @@ pub simd fn Run.search(
   edit places: List<Place>,
   may_grow: Bool = false,
 ) -> Found? {
-  tested claim @size == old @size
+  claim @size == old @size
 
   is_aimed = @tables.get(@aimed) is some(guess)
     and not guess.ends_before(probe.key, probe.prefix)

@@ -36,7 +36,8 @@ pub inline fn Source.search(
 
 // The entries at the front. Call this once those of the last call have all been dropped.
 pub fn Source.next_entries(edit self, edit disk: Files) -> Cursor {
-  tested claim @size() == old @size()
+  claim @size() == old @size()
+  claim if succeeds { result.passed() == 0 }
 
   match edit self {
     :buffer(buffer) => buffer.next_entries()
@@ -45,7 +46,7 @@ pub fn Source.next_entries(edit self, edit disk: Files) -> Cursor {
 }
 
 pub fn Source.drop_first(edit self, edit disk: Files, bytes: Size) {
-  tested claim if succeeds { @size() == old @size() - bytes }
+  claim if succeeds { @size() == old @size() - bytes }
 
   match edit self {
     :buffer(buffer) => buffer.drop_first(bytes)

@@ -11,7 +11,7 @@ import ./entry { View }
 import ./files { FileId, Files }
 import ./level { Level }
 import ./lookup { Found, Place, Probe }
-import ./pacing { Amount, Gauge }
+import ./pacing { Amount, Gauge, Urgency }
 import ./scan { Input }
 import ./source { Source }
 
@@ -21,16 +21,16 @@ pub type Tree {
   buffer: Buffer,
   levels: List<Level> = [],
   pub readonly gauges: List<Gauge> = [],  // one for each level, from level 0 down
-  order: List<Int> = [],                  // the levels by urgency, as of the last write
+  urgency: Urgency = Urgency(),
 }
 
 pub Tree is Bytes {
   skip gauges
-  skip order
+  skip urgency
 }
 
 pub fn Tree.new(edit disk: Files, config: Config) -> Tree {
-  tested claim result.has_room_for(0) and result.is_measured()
+  claim result.has_room_for(0) and result.is_measured()
 
   var tree = Tree { config, buffer: Buffer(edit disk) }
   tree.measure()
@@ -39,6 +39,8 @@ pub fn Tree.new(edit disk: Files, config: Config) -> Tree {
 
 // Rebuilds what's only held in memory, after the tree has been decoded.
 pub fn Tree.restore(edit self, edit disk: Files) {
+  claim if succeeds { @is_measured() }
+
   @buffer.restore(edit disk)
   for number in 0..@levels.size { @levels[number].restore(edit disk, @layout(number + 1)) }
   @measure()
@@ -92,7 +94,7 @@ pub fn Tree.inputs_from(edit self, edit disk: Files, key: [u8]) -> List<Input> {
 
 // Brings the gauges up to date.
 fn Tree.measure(edit self) {
-  tested claim @is_measured()
+  claim @is_measured()
 
   if @gauges.size != @levels.size + 1 {
     @gauges = List.filled(@levels.size + 1, Gauge { capacity: 0, size: 0, load: 0 })
@@ -100,6 +102,14 @@ fn Tree.measure(edit self) {
 
   var limit: Amount = @config.buffer, above = 0, arrived: Int = @buffer.logged_bytes
   for number, below in @levels {
+    invariant @gauges.size == @levels.size + 1 and limit == capacity(@config, number)
+    invariant above + arrived == @buffer.logged_bytes + held_by_first(@levels, number)
+    invariant every n in 0..number {
+      @gauges[n].load == @load(n)
+        and @gauges[n].capacity == capacity(@config, n)
+        and @gauges[n].debt == @levels[n].debt()
+    }
+
     size = arrived + below.awaited()
     var gauge = Gauge { capacity: limit, size, load: above + size, debt: below.debt() }
     if below.merge is some(merge) {
@@ -125,23 +135,27 @@ pub fn Tree.boundary(self, number: Int) -> List<u8>? {
 // A write that's refused for lack of room has still done its work, so trying it again will get it
 // in. If this fails, the tree is left partway through a slice, and mustn't be used again.
 pub fn Tree.write(edit self, edit disk: Files, written: View, edit charge: Charge) {
-  tested claim if succeeds { charge.work() <= @config.cap and charge.quota <= @config.cap }
-  tested claim Tree.pay.calls.size <= 1
-  tested claim if succeeds and (old self).is_measured() { @is_measured() }
+  claim if succeeds { charge.work() <= @config.cap and charge.quota <= @config.cap }
+  claim Tree.pay.calls.size <= 1
+  claim if succeeds {
+    every Tree.pay returned portions { charge.portions == portions }
+  }
 
-  tested claim if succeeds {
+  claim if succeeds and (old self).is_measured() { @is_measured() }
+
+  claim if succeeds {
     is_most_urgent_first(charge.portions, old @gauges, written.size())
   }
 
-  tested claim if succeeds and (old self).has_room_for(0) { @has_room_for(0) }
-  tested claim if succeeds and written.size() <= @config.max_write_size() {
+  claim if succeeds and (old self).has_room_for(0) { @has_room_for(0) }
+  claim if succeeds and written.size() <= @config.max_write_size() {
     if (old self).is_measured() and (old self).has_room_for(written.size()) {
       charge.refusal is none
     }
   }
 
-  tested claim if succeeds { (charge.refusal is none) == (Buffer.log called) }
-  tested claim before Buffer.log(_, logged, _) {
+  claim if succeeds { (charge.refusal is none) == (Buffer.log called) }
+  claim before Buffer.log(_, logged, _) {
     last pacing.overfilled_by(write_size: logged.size()) returned none
   }
 
@@ -156,7 +170,7 @@ pub fn Tree.write(edit self, edit disk: Files, written: View, edit charge: Charg
   hash = disk.hash(written.key)
   @buffer.prefetch(hash)
   charge.quota = pacing.quota(@gauges, size, @config.cap)
-  @pay(edit disk, size, edit charge.portions)
+  charge.portions = @pay(edit disk, size, charge.portions.take())
   @measure()
   if pacing.overfilled_by(@gauges, size) is some(level) {
     charge.refusal = :full(level)
@@ -174,21 +188,35 @@ pub fn Tree.overlay(edit self, disk: Files, written: View) {
   @buffer.log(written, disk.hash(written.key))
 }
 
-// Meets each level's goal in turn, and stops at the first that the cap cuts short.
-fn Tree.pay(edit self, edit disk: Files, size: Size, edit portions: List<Portion>) {
+// Meets each level's goal in turn, and stops at the first that the cap cuts short. The result
+// reuses the memory of `portions`.
+fn Tree.pay(
+  edit self,
+  edit disk: Files,
+  size: Size,
+  take portions: List<Portion>,
+) -> List<Portion> {
   require portions.is_empty()
-  tested claim if succeeds { portions.sum(portion => portion.work) <= @config.cap }
-  tested claim if succeeds {
-    portions.sum(portion => portion.work) == (old self).debt() - @debt()
+  claim if succeeds { result.sum(portion => portion.work) <= @config.cap }
+  claim if succeeds {
+    result.sum(portion => portion.work) == (old self).debt() - @debt()
   }
 
-  tested claim if succeeds { @is_no_fuller_than(old self) }
-  tested claim if succeeds { is_most_urgent_first(portions, old @gauges, size) }
+  claim if succeeds { @is_no_fuller_than(old self) }
+  claim if succeeds { is_most_urgent_first(result, old @gauges, size) }
 
-  if not pacing.is_still_by_urgency(@order, @gauges) { @order = pacing.by_urgency(@gauges) }
+  @urgency.update(@gauges)
   var left: Size = @config.cap
-  for position in 0..@order.size {
-    number = @order[position]
+  for position in 0..@urgency.levels.size {
+    invariant portions.sum(portion => portion.work) + left == @config.cap
+    invariant portions.sum(portion => portion.work) == (old self).debt() - @debt()
+    invariant @is_no_fuller_than(old self)
+    invariant is_most_urgent_first(portions, @gauges, size)
+    invariant every done in @urgency.levels[..position] {
+      meets_goal(portions, @gauges, size, done)
+    }
+
+    number = @urgency.levels[position]
     gauge = @gauges[number]
     if gauge.debt == 0 { continue }
 
@@ -202,13 +230,15 @@ fn Tree.pay(edit self, edit disk: Files, size: Size, edit portions: List<Portion
     if work > 0 { portions.push(Portion { level: number, work }) }
     if work < owed { break }
   }
+
+  portions
 }
 
 // Beginning a merge rewrites nothing. The deepest goes first, so that the one above it finds an
 // empty level to merge into.
 fn Tree.begin_merges(edit self, edit disk: Files) {
-  tested claim Level.merge_slice never called
-  tested claim if succeeds and (old self).has_room_for(0) { @has_room_for(0) }
+  claim Level.merge_slice never called
+  claim if succeeds and (old self).has_room_for(0) { @has_room_for(0) }
 
   while @gauges.find_last_where(gauge => gauge.needs_merge()) is some(number) {
     @begin_merge(edit disk, number, @gauges[number].size)
@@ -217,7 +247,7 @@ fn Tree.begin_merges(edit self, edit disk: Files) {
 }
 
 fn Tree.begin_merge(edit self, edit disk: Files, number: Size, starting_size: Amount) {
-  tested claim if succeeds and (old self).has_room_for(0) { @has_room_for(0) }
+  claim if succeeds and (old self).has_room_for(0) { @has_room_for(0) }
 
   source: Source = if number == 0 {
     next = @buffer.successor(edit disk)

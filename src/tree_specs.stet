@@ -32,10 +32,12 @@ pub spec fn Tree.has_room_for(self, size: Int) -> Bool {
   every number in 0..=@levels.size { @load(number) + size <= capacity(@config, number) }
 }
 
-// Whether the gauges are up to date, in what a refusal depends on.
+// Whether the gauges are up to date, in their loads, capacities and debts.
 pub spec fn Tree.is_measured(self) -> Bool {
   @gauges.size == @levels.size + 1 and every n, gauge in @gauges {
-    gauge.load == @load(n) and gauge.capacity == capacity(@config, n)
+    gauge.load == @load(n)
+      and gauge.capacity == capacity(@config, n)
+      and gauge.debt == if n < @levels.size { @levels[n].debt() } else { 0 }
   }
 }
 

@@ -5,6 +5,7 @@ import ./cursor { Cursor }
 import ./entry { View }
 import ./keys { Prefix }
 import ./lookup { Probe }
+import ./stored
 
 // Room for the entry that takes the output past a chunk's size. A larger one moves it.
 const spare_bytes = 512
@@ -33,7 +34,7 @@ pub fn Window.new(take boundary: List<u8>? = none) -> Window {
 
 // The last key that has been merged.
 pub fn Window.boundary(self) -> [u8]? {
-  if @is_boundary_merged { return entry.key_at(@merged, @last_at) }
+  if @is_boundary_merged { return stored.key_at(@merged, @last_at) }
   if @copied_boundary is some(key) { key[..] } else { none }
 }
 
@@ -52,8 +53,8 @@ pub inline fn Window.has_passed(self, probe: Probe) -> Bool {
 pub fn Window.get(self, key: [u8]) -> View? {
   var at: Size = 0
   while at < @merged.size {
-    if entry.key_at(@merged, at) == key { return entry.view_at(@merged, at) }
-    at += entry.size_at(@merged, at)
+    if stored.key_at(@merged, at) == key { return stored.view_at(@merged, at) }
+    at += stored.size_at(@merged, at)
   }
 
   none
@@ -62,10 +63,12 @@ pub fn Window.get(self, key: [u8]) -> View? {
 // Gives up the output, if there's any, along with its last key.
 pub fn Window.take_merged(edit self) -> (List<u8>, List<u8>)? {
   if @merged.is_empty() { return none }
-  last_key = copy entry.key_at(@merged, @last_at)
+  last_key = copy stored.key_at(@merged, @last_at)
   if replace(edit @is_boundary_merged, false) { @copied_boundary = copy last_key }
   (@merged.take(), last_key)
 }
+
+pub spec fn Window.passed(self) -> Int { @inputs[older].passed() + @inputs[newer].passed() }
 
 // Takes entries until it has done `goal` bytes of work, the next would take it past `limit`, an
 // input needs its next chunk, or the output has `chunk_size` bytes. Returns the work.
@@ -78,10 +81,16 @@ pub inline fn Window.merge(
   chunk_size: Size,
   keeps_deletions: Bool,
 ) -> Size {
-  tested claim result <= limit
+  claim result <= limit and @passed() == old @passed() + result
+  claim @inputs[newer].passed() >= old @inputs[newer].passed()
+  claim @merged.size <= old @merged.size + result
 
   var work: Size = 0
   while work < goal and @merged.size < chunk_size {
+    invariant work <= limit and @passed() == old @passed() + work
+    invariant @inputs[newer].passed() >= old @inputs[newer].passed()
+    invariant @merged.size <= old @merged.size + work
+
     var side = Int(@inputs[newer].prefix.is_before(@inputs[older].prefix)), is_overwritten = false
     if @inputs[newer].prefix.equals(@inputs[older].prefix) {
       order = @inputs[newer].order_in_full(@inputs[older])
@@ -129,7 +138,7 @@ pub inline fn Window.is_ready(self, chunk_size: Size) -> Bool {
 fn check_order(merged: [u8], last_at: Size, is_merged: Bool, copied: List<u8>?, key: [u8]) {
   hint.no_inline()
   is_after = if is_merged {
-    key > entry.key_at(merged, last_at)
+    key > stored.key_at(merged, last_at)
   } else {
     copied is none or (copied is some(boundary) and key > boundary[..])
   }

@@ -1,7 +1,6 @@
 // A place in a chunk of whole, checked entries. Merges and scans work on the stored bytes, and
 // never decode them.
 
-import hint
 import ./entry { View }
 import ./keys { Prefix }
 import ./stored
@@ -74,7 +73,6 @@ pub inline fn Cursor.order(self, other: Cursor) -> Order {
 }
 
 pub fn Cursor.order_in_full(self, other: Cursor) -> Order {
-  hint.no_inline()
   if @is_empty() { return :after }
   if other.is_empty() { return :before }
   if @key() == other.key() { :same } else if @key() < other.key() { :before } else { :after }

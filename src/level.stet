@@ -4,7 +4,6 @@
 // its output. Past the boundary, they're still in its source and in the level's old run.
 
 import bytes { Bytes }
-import hint
 import ./config { Layout }
 import ./cursor { Cursor }
 import ./files { FileId, Files }
@@ -241,7 +240,6 @@ fn Merge.prepare(edit self, edit disk: Files, edit run: Run, layout: Layout, is_
     @output.size + @window.merged.size == old @output.size + old @window.merged.size
   }
 
-  hint.no_inline()
   if @window.merged.size >= layout.chunk_size { @push_merged(edit disk, layout, is_searched) }
   @window.make_room(layout.chunk_size)
   if @window.inputs[newer].is_empty() and @source.size() > 0 {

@@ -1,6 +1,5 @@
 // The part of a merge that's in memory: a chunk of each input, and the latest of its output.
 
-import hint
 import ./cursor { Cursor }
 import ./entry { View }
 import ./keys { Prefix }
@@ -136,7 +135,6 @@ pub inline fn Window.is_ready(self, chunk_size: Size) -> Bool {
 }
 
 fn check_order(merged: [u8], last_at: Size, is_merged: Bool, copied: List<u8>?, key: [u8]) {
-  hint.no_inline()
   is_after = if is_merged {
     key > stored.key_at(merged, last_at)
   } else {

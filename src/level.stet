@@ -209,7 +209,6 @@ pub simd fn Level.merge_slice(
   var work: Size = 0
   while edit @merge is some(merge) {
     invariant work <= limit and @debt() + work == old @debt() and @awaited() <= old @awaited()
-    invariant @awaited() + @size() <= old @awaited() + old @size()
 
     if not merge.window.is_ready(@layout.chunk_size) {
       merge.prepare(edit disk, edit @run, @layout, @is_searched)

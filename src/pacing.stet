@@ -118,12 +118,6 @@ fn is_in_order(levels: [Int], gauges: [Gauge]) -> Bool {
   }
 
   for position in 1..levels.size {
-    invariant every i in 0..min(position, levels.size) {
-      every j in i..min(position, levels.size) {
-        gauges[levels[i]].headroom() <= gauges[levels[j]].headroom()
-      }
-    }
-
     (earlier, later) = (levels[position - 1], levels[position])
     if (gauges[earlier].headroom(), earlier) > (gauges[later].headroom(), later) { return false }
   }

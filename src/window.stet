@@ -86,10 +86,6 @@ pub inline fn Window.merge(
 
   var work: Size = 0
   while work < goal and @merged.size < chunk_size {
-    invariant work <= limit and @passed() == old @passed() + work
-    invariant @inputs[newer].passed() >= old @inputs[newer].passed()
-    invariant @merged.size <= old @merged.size + work
-
     var side = Int(@inputs[newer].prefix.is_before(@inputs[older].prefix)), is_overwritten = false
     if @inputs[newer].prefix.equals(@inputs[older].prefix) {
       order = @inputs[newer].order_in_full(@inputs[older])

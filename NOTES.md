@@ -5,6 +5,10 @@
   the store keeps a record of every write for good. That file only grows, even if the data doesn't.
 - **Should a refused write pay?** Here it does its merge work before it's judged. Nothing merges in
   the background, so a full store would otherwise refuse every write forever.
+- **Does a recovery count against the cap?** Here it doesn't. If a batch is killed, the next command
+  that writes or reports first does again the slices since the last commit, which can take a second
+  or so. They were charged to the earlier writes. Sealing every slice as it's made would avoid that,
+  but makes each answer wait for several syncs in place of one.
 
 ## Rules that must always hold
 1. No write does more merge work than the cap.
@@ -34,5 +38,11 @@
 - Any number of commands may read a store at once, but one that writes has it alone, and a batch
   has it until its input ends. A command gives up after waiting 10 seconds for its turn.
 - `init` needs a folder that's new, or empty but for hidden files.
-- A write that ends with exit code 4 may or may not have been saved, but never in part.
-- Damage is reported with the file's name when it's read, and is never skipped or repaired.
+- A write that ends with exit code 4 may or may not have been saved, but never in part. A batch that
+  ends so may have saved some of the writes after its last answer, in order and with no gaps.
+- Damage is reported with the file's name when it's read, and is never skipped or repaired. The one
+  exception is a journal's last frame after a power loss, where damage can look like a torn write.
+- A batch that has written keeps two journals in the folder until it ends. Each is a sparse file of
+  32 times the buffer, and at most 32 MiB.
+- A store from the first release opens as it is. Once it has been written to, that release can't
+  open it.

@@ -173,7 +173,7 @@ pub fn Files.append(edit self, id: FileId, at: Size, take records: List<u8>, is_
   if is_held or @access is not :writing { return }
 
   if id is :table(_) {
-    checksum = crc.crc32c(0, chunk.value)
+    checksum = chunk_checksum(chunk.value)
     @written.get_or_insert(id, []).push(Written { at, end: at + chunk.size, checksum })
   }
 
@@ -307,12 +307,16 @@ fn Files.saved_end(self, id: FileId, end: Size) -> Size {
   }
 }
 
+// This mustn't be the CRC-32C that the entries hold, or damage to one entry could be cancelled out
+// by damage to the next one's checksum.
+fn chunk_checksum(records: [u8]) -> u32 { crc.crc32(0, records) }
+
 fn Files.read_written(edit self, id: FileId, from: Size, end: Size) -> List<u8>? {
   chunks = try @written.get(id)
   chunk = copy try chunks.get(chunks.partition_point(earlier => earlier.at < from))
   if chunk.at != from or chunk.end > end { return none }
   records = try @with_file(id, file => file.read_exact(from, chunk.end - from))
-  if crc.crc32c(0, records) == chunk.checksum { records } else { none }
+  if chunk_checksum(records) == chunk.checksum { records } else { none }
 }
 
 fn Files.piece_at(self, id: FileId, at: Size) -> read Piece? {

@@ -40,6 +40,15 @@ test "damage is noticed in a chunk that this run wrote" {
   expect disk.read_entries(first, 0, 14) fails Problem.damaged("1.table")
 }
 
+// One entry's key and the next one's checksum are changed in ways that cancel out in a CRC-32C.
+test "damage is noticed when part of a chunk is copied over a later part" {
+  var disk = create("db"), records = ["10", "11", "12", "13"].flat_map(k => put(k, "old").encode())
+  disk.append(first, 0, records, is_held: false)
+  io.open_to_write("db/1.table").write_at(38, records[4..21])
+  expect disk.read_entries(first, 0, 68).rest() == records[..34]
+  expect disk.read_entries(first, 34, 68) fails Problem.damaged("1.table")
+}
+
 test "a table that's merged away is removed at once, unless the manifest names it" {
   var disk = create("db")
   (saved, unsaved) = (disk.new_number(), disk.new_number() + 1)

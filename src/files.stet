@@ -11,7 +11,7 @@ import ./cursor { Chunk, Cursor }
 import ./index { Index }
 import ./keys
 import ./lookup { Found, Place }
-import ./reader
+import ./reader { Bounds }
 import ./saver { Commit, Job, Saver }
 import ./stored
 
@@ -58,7 +58,7 @@ fn numbered_file(name: Str) -> FileId? {
 data Manifest is Bytes { next_number: Size, state: List<u8>, seed: u64? = none }
 
 // A part of a file that holds whole entries.
-pub data Span { file: FileId, from: Size, to: Size }
+pub data Span { file: FileId, from: Size, to: Size, bounds: Bounds }
 
 // Whole entries that have been appended to a file at offset `at`, and are still in memory.
 data Piece { at: Size, records: Chunk }
@@ -247,7 +247,13 @@ pub fn Files.discard_table(edit self, number: Size) {
 }
 
 // Returns the first entries of `from..end`, whether or not they've been committed.
-pub fn Files.read_entries(edit self, id: FileId, from: Size, end: Size) -> Cursor {
+pub fn Files.read_entries(
+  edit self,
+  id: FileId,
+  from: Size,
+  end: Size,
+  bounds: Bounds = Bounds {},
+) -> Cursor {
   require from < end
 
   if @piece_at(id, from) is some(piece) {
@@ -256,7 +262,7 @@ pub fn Files.read_entries(edit self, id: FileId, from: Size, end: Size) -> Curso
 
   if @read_written(id, from, end) is some(records) { return Cursor.over(records) }
   saved_end = @saved_end(id, end)
-  @with_file(id, file => reader.read_entries(file, id, from, saved_end))
+  @with_file(id, file => reader.read_entries(file, id, from, saved_end, bounds))
 }
 
 // Calls `visit` with each chunk of entries in `from..end`, and its offset.

@@ -185,10 +185,10 @@ pub fn Level.inputs_from(edit self, edit disk: Files, key: [u8]) -> List<Input> 
   merge = @merge else return [@run.input_from(key)]
   arriving = match merge.source {
     :buffer(buffer) => buffer.input_from(key, after: @boundary())
-    :run(run) => run.input_from(key)
+    :run(run) => run.input_from(key, after: merge.window.boundary())
   }
 
-  [arriving, merge.output.input_from(key), @run.input_from(key)]
+  [arriving, merge.output.input_from(key), @run.input_from(key, after: merge.window.boundary())]
 }
 
 // Merges whole entries until it has done `goal` bytes of work, or the next entry would take it past
@@ -243,12 +243,12 @@ fn Merge.prepare(edit self, edit disk: Files, edit run: Run, layout: Layout, is_
   @window.make_room(layout.chunk_size)
   if @window.inputs[newer].is_empty() and @source.size() > 0 {
     @source.drop_first(edit disk, @window.inputs[newer].take_passed())
-    @window.inputs[newer] = @source.next_entries(edit disk)
+    @window.inputs[newer] = @source.next_entries(edit disk, @window.boundary())
   }
 
   if @window.inputs[older].is_empty() and run.size > 0 {
     run.drop_first(edit disk, @window.inputs[older].take_passed())
-    @window.inputs[older] = run.first_entries(edit disk)
+    @window.inputs[older] = run.first_entries(edit disk, @window.boundary())
   }
 }
 

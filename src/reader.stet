@@ -8,13 +8,55 @@ import ./stored
 
 pub const read_ahead_bytes = 1 << 16
 
+// Where the manifest says that some of a table's keys lie.
+pub data Bounds { after: List<u8>? = none, up_to: List<u8>? = none }
+
 // Returns at least one entry from `from..end`, and as many more as are in its first `read_ahead`
-// bytes. Damage is only reported in the first, so that it doesn't stop a read that ends before it.
-pub fn read_entries(file: io.File, id: FileId, from: Size, end: Size) -> Cursor {
+// bytes. A bad checksum is only reported in the first, so that it doesn't stop a read that ends
+// before it. A table's keys also have to ascend, within the bounds.
+pub fn read_entries(
+  file: io.File,
+  id: FileId,
+  from: Size,
+  end: Size,
+  bounds: Bounds = Bounds {},
+) -> Cursor {
   records = read_first(file, id, from, end, read_ahead_bytes)
   var checked = stored.size_at(records, 0)
   while stored.is_intact_at(records, checked) { checked += stored.size_at(records, checked) }
+
+  if id is :table(_) {
+    last_key = last_key_if_ascending(records[..checked]) else fail damaged(id)
+    if bounds.after is some(key) and stored.key_at(records, 0) <= key[..] { fail damaged(id) }
+    if bounds.up_to is some(key) and last_key > key[..] { fail damaged(id) }
+    if is_misplaced(file, id, from + checked, end, last_key) { fail damaged(id) }
+  }
+
   Cursor(Frozen.of(records), 0, checked)
+}
+
+fn last_key_if_ascending(records: [u8]) -> [u8]? {
+  var at: Size = 0, head = stored.head_at(records, 0)
+  while at + head.size < records.size {
+    next = stored.head_at(records, at + head.size)
+    ascends = head.prefix.is_before(next.prefix)
+      or stored.key_at(records, at) < stored.key_at(records, at + head.size)
+    if not ascends { return none }
+    (at, head) = (at + head.size, next)
+  }
+
+  stored.key_at(records, at)
+}
+
+// Whether there's an intact entry at `at` whose key isn't after `previous`. An entry that comes too
+// early only shows by the next one, so a chunk's last is compared with that before it's used.
+fn is_misplaced(file: io.File, id: FileId, at: Size, end: Size, previous: [u8]) -> Bool {
+  if end - at < entry.header_size { return false }
+  needed = min(entry.header_size + previous.size + 1, end - at)
+  start = file.read_exact(at, needed) else return false
+  if previous < start[entry.header_size..].first_items(start.load_le32(4)) { return false }
+  _ = read_first(file, id, at, end, needed) catch Problem(_) { return false }
+  true
 }
 
 // Returns bytes that begin with the entry at `from`. It takes one read if that's within `guess`.

@@ -4,11 +4,11 @@ import ./helpers { put, take_all }
 
 with Fs, Disk, FileInfo, FileControl = FakeDisk.new()
 
-fn read_all(contents: [u8]) -> List<Entry> {
-  io.save("1.log", contents)
+fn read_all(contents: [u8], id: FileId = :log(1), bounds: Bounds = Bounds {}) -> List<Entry> {
+  io.save(id.path("."), contents)
   var entries = List<Entry>(), at: Size = 0
   while at < contents.size {
-    var found = read_entries(io.open("1.log"), :log(1), at, contents.size)
+    var found = read_entries(io.open(id.path(".")), id, at, contents.size, bounds)
     entries.append(take_all(edit found))
     at += found.take_passed()
   }
@@ -32,4 +32,26 @@ test "damage is reported when its entry is reached, and not before" {
   expect read_all(records) fails Problem.damaged("1.log")
   var found = read_entries(io.open("1.log"), :log(1), 0, records.size)
   expect take_all(edit found) == [put("a", "1")]
+}
+
+test "a table's keys have to ascend, within a chunk and from one chunk to the next" {
+  (stem, value) = ("k".repeat(each(0, 20)), "v".repeat(each(1, 30_000, 70_000)))
+  var records = ["", "a", "aa", "b"].map(ending => put(stem + ending, value).encode())
+  expect read_all(records.flatten(), :table(1)).size == 4
+
+  earlier = each(0..3)
+  later = each(earlier + 1..4)
+  if each(false, true) { records.swap(earlier, later) } else { records[later] = records[earlier] }
+  expect read_all(records.flatten(), :table(1)) fails Problem.damaged("1.table")
+}
+
+test "a table's keys have to be within its bounds" {
+  records = put("b", "").encode() + put("d", "").encode()
+  (after, up_to) = (each("a", "b"), each("c", "d"))
+  bounds = Bounds { after: copy after.bytes, up_to: copy up_to.bytes }
+  if after == "a" and up_to == "d" {
+    expect read_all(records, :table(1), bounds).size == 2
+  } else {
+    expect read_all(records, :table(1), bounds) fails Problem.damaged("1.table")
+  }
 }

@@ -9,6 +9,7 @@ import ./files { FileId, Files, Span }
 import ./index { Index }
 import ./keys { Prefix }
 import ./lookup { Found, Place, Probe }
+import ./reader { Bounds }
 import ./scan { Input }
 import ./stored
 
@@ -121,10 +122,11 @@ pub fn Run.append(edit self, take later: Run) {
   for table in take later.tables.into_list() { @tables.push_back(table) }
 }
 
-// Some entries from the front, all of one table.
-pub fn Run.first_entries(self, edit disk: Files) -> Cursor {
+// Some entries from the front, all of one table. Their keys have to come after `after`.
+pub fn Run.first_entries(self, edit disk: Files, after: [u8]? = none) -> Cursor {
   table = @tables.first() else return Cursor.empty()
-  disk.read_entries(table.file(), table.start, table.end)
+  span = table.span(after)
+  disk.read_entries(span.file, span.from, span.to, span.bounds)
 }
 
 // Drops some of the entries that `first_entries` gave.
@@ -202,18 +204,20 @@ pub fn Run.save_indexes(edit self, edit disk: Files, may_grow: Bool = false) {
     edit table = @tables[position]
     if table.saved_index is not :wanted { continue }
     if min_indexed_size <= table.end - table.start and table.end <= index.max_table_size {
-      disk.save_index(Span { file: table.file(), from: table.start, to: table.end })
+      disk.save_index(table.span())
       table.saved_index = :saved
     }
   }
 }
 
-// The tables that may have `key` or a later one, for a scan to read.
-pub fn Run.input_from(self, key: [u8]) -> Input {
+// The tables that may have `key` or a later one, for a scan to read. The run's keys have to come
+// after `after`.
+pub fn Run.input_from(self, key: [u8], after: [u8]? = none) -> Input {
   var spans = Deque<Span>()
   for position in @table_for(key, keys.prefix_of(key))..@tables.size {
     table = @tables[position]
-    spans.push_back(Span { file: table.file(), from: table.start, to: table.end })
+    passed = if position == 0 { after } else { some(@tables[position - 1].last_key[..]) }
+    spans.push_back(table.span(passed))
   }
 
   Input { front: Cursor.empty(), spans }
@@ -236,6 +240,11 @@ inline fn Table.ends_before(self, key: [u8], prefix: Prefix) -> Bool {
 }
 
 fn Table.file(self) -> FileId { :table(@number) }
+
+fn Table.span(self, after: [u8]? = none) -> Span {
+  bounds = Bounds { after: after?.list(), up_to: @last_key }
+  Span { file: @file(), from: @start, to: @end, bounds }
+}
 
 // Every commit saves each table's last key. So a table that ends in a long key goes on until that
 // key is a small part of it, or commits would take time in proportion to the data.

@@ -20,7 +20,7 @@ fn Input.refill(edit self, edit disk: Files, from: [u8]) {
     while not @front.is_empty() and @front.key() < from { @front.advance() }
     if not @front.is_empty() { return }
     edit span = @spans.first() else return
-    @front = disk.read_entries(span.file, span.from, span.to)
+    @front = disk.read_entries(span.file, span.from, span.to, span.bounds)
     span.from += @front.rest().size
     if span.from == span.to { @spans.pop_front() }
   }

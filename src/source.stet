@@ -34,14 +34,15 @@ pub inline fn Source.search(
   }
 }
 
-// The entries at the front. Call this once those of the last call have all been dropped.
-pub fn Source.next_entries(edit self, edit disk: Files) -> Cursor {
+// The entries at the front, which follow `boundary`. Call this once those of the last call have all
+// been dropped.
+pub fn Source.next_entries(edit self, edit disk: Files, boundary: [u8]?) -> Cursor {
   claim @size() == old @size()
   claim if succeeds { result.passed() == 0 }
 
   match edit self {
     :buffer(buffer) => buffer.next_entries()
-    :run(run) => run.first_entries(edit disk)
+    :run(run) => run.first_entries(edit disk, boundary)
   }
 }
 

@@ -133,6 +133,51 @@ test "a damaged file is named, unless the damage is to bytes that were merged aw
   expect after == before and name.ends_with(".table") and not is_cut
 }
 
+const even_entry_size = 20
+
+fn even_write(n: Int) -> Entry { put((n * 37 % 211).zero_pad(3), n.zero_pad(5)) }
+
+// Swaps two of a file's entries from `even_write`.
+fn swap_entries(name: Str, first: Size, second: Size) {
+  var records = io.read("db/{name}")
+  for offset in 0..even_entry_size {
+    records.swap(first * even_entry_size + offset, second * even_entry_size + offset)
+  }
+
+  io.save("db/{name}", records)
+}
+
+fn Store.write_evenly(edit self, count: Int) {
+  for n in 0..count { _ = @write(even_write(n).view()) }
+}
+
+test "a scan and a merge each name a table that has two entries swapped" (seed: u16) {
+  create("db", Config { buffer: 256, growth: 2 })
+  var rng = random.new(seed), store = open("db", :writing)
+  store.write_evenly(40 + rng.below(100))
+  store.commit()
+  _ = take store
+  (pairs, _) = contents()
+
+  // A table's last entry is never one that has been merged away.
+  tables = io.list_names("db").filter(listed => {
+    listed.ends_with(".table") and Fs.files["db/{listed}"].size > even_entry_size
+  })
+
+  name = tables[rng.below(tables.size)]
+  last = io.read("db/{name}").size / even_entry_size - 1
+  swap_entries(name, rng.below(last), last)
+
+  var reopened = open("db", :writing), scanned = List<(List<u8>, List<u8>)>()
+  expect reopened.scan(
+    [],
+    none,
+    (key, value) => scanned.push((key, value)),
+  ) fails files.Problem.damaged(name)
+  expect scanned == pairs[..scanned.size]
+  expect reopened.write_evenly(2000) fails files.Problem.damaged(name)
+}
+
 type Damage = to_another_entry | to_the_index | cut
 
 test "a get reads a table's saved index, and names the file if that's damaged" {

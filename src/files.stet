@@ -8,7 +8,7 @@ import crc
 import io
 import system
 import ./cursor { Chunk, Cursor }
-import ./index { Index }
+import ./index { Index, Sieve }
 import ./keys
 import ./lookup { Found, Place }
 import ./reader { Bounds }
@@ -288,6 +288,7 @@ pub fn Files.try_entry(
   at: Size,
   end: Size,
   key: [u8],
+  sieve: Sieve,
   edit places: List<Place>,
 ) -> Found? {
   if @piece_at(id, at) is some(piece) {
@@ -296,12 +297,12 @@ pub fn Files.try_entry(
 
   saved_end = @saved_end(id, end)
   if @kept_open(id) is some(file) {
-    places.push(Place { file, id, at, end: saved_end })
+    places.push(Place { file, id, at, end: saved_end, sieve })
     return none
   }
 
   record = reader.read_first(io.open(id.path(@folder)), id, at, saved_end, guess: 0)
-  Found.if_match(stored.view_at(record, 0), key)
+  if lookup.is_for(key, record, id, sieve) { Found.of(stored.view_at(record, 0)) } else { none }
 }
 
 // How much of a file's first `end` bytes can be read from the disk.

@@ -26,7 +26,10 @@ test "a read spans what's committed, what's written and what's held" {
   expect seen == records[from..to].flatten()
   if from < 5 {
     key = stored.key_at(records[from], 0)
-    found = look_up(key, (edit places) => disk.try_entry(first, 14 * from, 70, key, edit places))
+    found = look_up(
+      key,
+      (edit places) => disk.try_entry(first, 14 * from, 70, key, Sieve { seed: 0 }, edit places),
+    )
     expect found?.encode() == records[from]
   }
 }

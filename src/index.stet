@@ -33,6 +33,20 @@ fn Index.new(take packed: List<u8>) -> Index {
 
 inline fn bucket_of(hash: u32, buckets: u32) -> Size { Size((u64(hash) * u64(buckets)) >> 32) }
 
+// How finely an index tells keys apart. The defaults go by the whole hash, as `Chains` does.
+pub data Sieve { seed: u64, offset_bits: OffsetBits = 0, buckets: u32 = 1 }
+
+// Whether a search for one of these keys is offered the other's entry too.
+pub fn Sieve.confuses(self, key: [u8], other: [u8]) -> Bool {
+  (hash, other_hash) = (keys.hash(@seed, key), keys.hash(@seed, other))
+  bucket_of(hash, @buckets) == bucket_of(other_hash, @buckets)
+    and hash <<% @offset_bits == other_hash <<% @offset_bits
+}
+
+pub inline fn Index.sieve(self, seed: u64) -> Sieve {
+  Sieve { seed, offset_bits: @offset_bits, buckets: @buckets }
+}
+
 // The links have to be in the order of their offsets.
 pub fn Index.of(links: [Link]) -> Index {
   offset_bits = u32(links.last()?.at else 0).bit_width()

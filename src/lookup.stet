@@ -4,7 +4,8 @@
 import io
 import system
 import ./entry { View }
-import ./files { FileId }
+import ./files { FileId, Problem }
+import ./index { Sieve }
 import ./keys { Prefix }
 import ./reader
 import ./stored
@@ -31,7 +32,7 @@ pub inline fn Found.if_match(viewed: View, key: [u8]) -> Found? {
 
 // An entry that ends by `end`. It can be read for as long as its file is open, even if the table
 // has been merged away and removed.
-pub data Place { file: system.FileId, id: FileId, at: Size, end: Size }
+pub data Place { file: system.FileId, id: FileId, at: Size, end: Size, sieve: Sieve }
 
 pub inline fn Place.read(self, folder: Path) -> List<u8> {
   reader.read_first_by(@id, @at, @end, usual_entry_size, size => {
@@ -39,6 +40,15 @@ pub inline fn Place.read(self, folder: Path) -> List<u8> {
       fail io.error(@id.path(folder), reason)
     }
   })
+}
+
+// Whether the record that an index led to is the key's. One that it couldn't have led to has been
+// moved there, and to pass over it would give an older value.
+pub inline fn is_for(key: [u8], record: [u8], id: FileId, sieve: Sieve) -> Bool {
+  held = stored.key_at(record, 0)
+  if held == key { return true }
+  if not sieve.confuses(key, held) { fail Problem.damaged(id.file_name()) }
+  false
 }
 
 // Calls `visit` with the key's value, which is `otherwise` unless one of the places has the key.
@@ -52,7 +62,7 @@ pub inline fn finish<R: Owned>(
 ) -> R {
   for place in places {
     record = place.read(folder)
-    if stored.key_at(record, 0) == key { return visit(stored.view_at(record, 0).value) }
+    if is_for(key, record, place.id, place.sieve) { return visit(stored.view_at(record, 0).value) }
   }
 
   visit(otherwise)

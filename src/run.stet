@@ -6,7 +6,7 @@ import ./chains { Chains }
 import ./config { Layout }
 import ./cursor { Cursor }
 import ./files { FileId, Files, Span }
-import ./index { Index }
+import ./index { Index, Sieve }
 import ./keys { Prefix }
 import ./lookup { Found, Place, Probe }
 import ./reader { Bounds }
@@ -262,7 +262,8 @@ fn Table.try_entry(
   edit found: Found?,
 ) -> Bool {
   if at < @start { return false }
-  found = disk.try_entry(@file(), at, @end, key, edit places)
+  sieve = @index?.sieve(disk.seed) else Sieve { seed: disk.seed }
+  found = disk.try_entry(@file(), at, @end, key, sieve, edit places)
   found is not none
 }
 

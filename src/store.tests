@@ -3,8 +3,10 @@ import random
 import system { FakeDisk }
 import ./entry { Entry }
 import ./helpers { put, random_write, varied_write }
+import ./index { Sieve }
 import ./model { Model }
 import ./saver { Saver, Sealing }
+import ./stored
 
 with Fs, Disk, FileInfo, FileControl = FakeDisk.new()
 
@@ -135,7 +137,7 @@ test "a damaged file is named, unless the damage is to bytes that were merged aw
 
 const even_entry_size = 20
 
-fn even_write(n: Int) -> Entry { put((n * 37 % 211).zero_pad(3), n.zero_pad(5)) }
+fn even_write(n: Int) -> Entry { put((n * 37 % 997).zero_pad(3), n.zero_pad(5)) }
 
 // Swaps two of a file's entries from `even_write`.
 fn swap_entries(name: Str, first: Size, second: Size) {
@@ -176,6 +178,20 @@ test "a scan and a merge each name a table that has two entries swapped" (seed: 
   ) fails files.Problem.damaged(name)
   expect scanned == pairs[..scanned.size]
   expect reopened.write_evenly(2000) fails files.Problem.damaged(name)
+}
+
+test "a get names a table whose index leads to an entry that has been swapped" {
+  create("db", Config { buffer: 8192 })
+  var store = open("db", :writing)
+  store.write_evenly(420)
+  store.commit()
+  _ = take store
+
+  name = io.list_names("db").filter(listed => listed.ends_with(".table"))[0]
+  key = copy stored.key_at(io.read("db/{name}"), 100 * even_entry_size)
+  swap_entries(name, 100, each(0, 99, 101, 200))
+  var reopened = open("db", :looking_up)
+  expect reopened.get(key) fails files.Problem.damaged(name)
 }
 
 type Damage = to_another_entry | to_the_index | cut
@@ -354,7 +370,7 @@ test "gets are exact when there are more tables than can be kept open" {
   for n in 0..140 {
     record = put("{n}", "v").encode()
     disk.append(:table(n), 0, record, is_held: false)
-    found = disk.try_entry(:table(n), 0, record.size, "{n}", edit places)
+    found = disk.try_entry(:table(n), 0, record.size, "{n}", Sieve { seed: 0 }, edit places)
     expect (found?.value == "v".bytes.list()) == (n >= 128)
   }
 

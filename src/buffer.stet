@@ -4,11 +4,12 @@
 // drained. So however large a buffer is, no write has to wait for all of it to be sorted.
 
 import bytes { Bytes }
+import crc
 import sorted/numbers
 import ./chains { Chains }
 import ./cursor { Cursor }
 import ./entry { View }
-import ./files { FileId, Files }
+import ./files { FileId, Files, Problem }
 import ./keys
 import ./scan { Input }
 import ./stored
@@ -20,6 +21,9 @@ const gathered_bytes = 1 << 13
 pub type Buffer {
   log_number: Size,
   pub readonly logged_bytes: Size = 0,
+  // Of the flushed records, since their own checksums don't cover their order. It's a different CRC
+  // from theirs, as a chunk's is in `files`. Earlier releases saved none.
+  checksum: u32? = none,
   pub readonly size: Size = 0,  // leaves out entries that were overwritten or merged away
   records: List<u8> = [],
   flushed_bytes: Size = 0,
@@ -76,6 +80,7 @@ pub fn Buffer.log(edit self, written: View, hash: u32) {
 // Hands the log's new records to the disk.
 pub fn Buffer.flush(edit self, edit disk: Files) {
   if @flushed_bytes == @records.size { return }
+  @checksum = crc.crc32(@checksum else 0, @records[@flushed_bytes..])
   disk.append(@file(), @flushed_bytes, copy @records[@flushed_bytes..])
   @flushed_bytes = @records.size
 }
@@ -95,6 +100,10 @@ inline fn Buffer.remember(edit self, at: Size, hash: u32) {
 pub fn Buffer.restore(edit self, edit disk: Files, boundary: List<u8>? = none) {
   @records.reserve_exact(with_margin(@logged_bytes))
   disk.each_chunk(@file(), 0, @logged_bytes, (records, _) => @records.extend(records))
+  checksum = crc.crc32(0, @records)
+  if @checksum is some(saved) and saved != checksum { fail Problem.damaged(@file().file_name()) }
+  @checksum = checksum
+
   var at: Size = 0
   while at < @records.size {
     key = stored.key_at(@records, at)

@@ -1,5 +1,5 @@
 // The record of what every write was charged. It has no keys or values. Each entry of its file
-// holds a batch of charges, and its key is how many.
+// holds a batch of charges, and its key is how many, and then how many came before them.
 
 import bytes { Bytes }
 import ./charge { Charge }
@@ -59,7 +59,9 @@ pub fn History.flush(edit self, edit disk: Files) {
   if @batch.is_empty() { return }
 
   var record = List<u8>()
-  View { key: replace(edit @batch_count, 0).le_bytes(), value: @batch[..] }.encode_to(edit record)
+  count = replace(edit @batch_count, 0)
+  key = concat([count.le_bytes(), u64(@totals.writes - Int(count)).le_bytes()])
+  View { key, value: @batch[..] }.encode_to(edit record)
   at = replace(edit @file_size, @file_size + record.size)
   disk.append(file, at, record, is_held: false)
   @batch.clear()
@@ -84,7 +86,8 @@ pub fn History.next_charges(self, edit disk: Files, edit bookmark: Bookmark) -> 
     if bookmark.writes >= @totals.writes { return none }
     (charges.count, charges.packed) = (@totals.writes - bookmark.writes, @batch)
   } else {
-    (charges.count, charges.packed) = read_batch(bookmark.loaded.view()) else fail damaged()
+    (charges.count, charges.packed) =
+      read_batch(bookmark.loaded.view(), bookmark.writes) else fail damaged()
     bookmark.loaded.advance()
   }
 
@@ -93,8 +96,11 @@ pub fn History.next_charges(self, edit disk: Files, edit bookmark: Bookmark) -> 
 }
 
 // Returns the number of charges, and the charges packed.
-fn read_batch(stored: View) -> (Int, List<u8>)? {
+fn read_batch(stored: View, earlier: Int) -> (Int, List<u8>)? {
   value = try stored.value
+
+  // Earlier releases didn't say how many came before.
+  if stored.key.le64(4) is some(stated) and stated != u64(earlier) { return none }
   if stored.key.le32(0) is some(count) { return (Int(count), copy value) }
 
   batch = try bytes.try_decode<Batch>(value)

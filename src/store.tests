@@ -194,6 +194,31 @@ test "a get names a table whose index leads to an entry that has been swapped" {
   expect reopened.get(key) fails files.Problem.damaged(name)
 }
 
+test "a log that has two writes of one key swapped is named" {
+  create("db", Config {})
+  for value in ["older", "newer"] {
+    var store = open("db", :writing)
+    _ = store.write(put("key", value).view())
+    store.commit()
+  }
+
+  swap_entries("1.log", 0, 1)
+  expect open("db", :looking_up) fails files.Problem.damaged("1.log")
+}
+
+test "a history that has two batches swapped is named" {
+  create("db", Config {})
+  for value in ["a", "bb"] {
+    var store = open("db", :writing)
+    _ = store.write(put("key", value).view())
+    store.commit()
+  }
+
+  saved = io.read("db/history")
+  io.save("db/history", concat([saved[saved.size / 2..], saved[..saved.size / 2]]))
+  expect contents() fails files.Problem.damaged("history")
+}
+
 type Damage = to_another_entry | to_the_index | cut
 
 test "a get reads a table's saved index, and names the file if that's damaged" {

@@ -21,6 +21,10 @@ import ./tree { Tree }
 // A commit is due once the merges have done this many times a journal's size in work.
 const work_per_journal = 16
 
+// A frame can't take them past this many. A manifest names two journals, so a recovery never does
+// more than twice this again.
+const max_work_per_journal = 20
+
 // If there are journals, the first is being filled, and the second is ready to follow it.
 data State is Bytes { tree: Tree, history: History, journals: List<Journal> = [] }
 
@@ -174,11 +178,16 @@ inline fn Store.apply(edit self, written: View, edit charge: Charge) {
 }
 
 // Returns the latest writes, for a `journal.Writer` to make durable. If there's no journal with
-// room for them, they stay unsynced until a commit.
+// room for them and for their work, they stay unsynced until a commit.
 pub fn Store.take_frame(edit self) -> Frame? {
+  claim if succeeds and result is not none {
+    @state.journals.first() is some(current) and @uncommitted_work() <= 20 * current.size
+  }
+
   if @is_interrupted { fail MustReopen {} }
   current = try @state.journals.first()
   if @draft.is_empty() or @draft.frame_size() > current.size - @journaled_bytes { return none }
+  if @uncommitted_work() > max_work_per_journal * current.size { return none }
 
   frame = @draft.take_frame(current.file(), @journaled_bytes, @framed_writes)
   @journaled_bytes += frame.bytes.size
@@ -190,8 +199,10 @@ pub fn Store.take_frame(edit self) -> Frame? {
 pub fn Store.is_commit_due(self) -> Bool {
   current = @state.journals.first() else return false
   @journaled_bytes > current.size - current.size / 16
-    or @totals().work - @committed_work > work_per_journal * current.size
+    or @uncommitted_work() > work_per_journal * current.size
 }
+
+fn Store.uncommitted_work(self) -> Int { @totals().work - @committed_work }
 
 // Keeping a journal lets `take_frame` work. End without one, or the next `open` has to search it.
 pub fn Store.commit(edit self, keeps_journal: Bool = false) {

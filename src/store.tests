@@ -308,11 +308,16 @@ test "a store that the first release wrote carries on from where it was" {
   expect_matches(edit reopened, plain)
 }
 
-fn Store.sync(edit self) {
+fn Store.make_durable(edit self) {
   var writer = journal.Writer("db")
   if @take_frame() is some(frame) { writer.write(frame) }
   writer.sync()
-  if @unsynced_bytes() > 0 or @is_commit_due() { @commit(keeps_journal: true) }
+  if @unsynced_bytes() > 0 { @commit(keeps_journal: true) }
+}
+
+fn Store.sync(edit self) {
+  @make_durable()
+  if @is_commit_due() { @commit(keeps_journal: true) }
 }
 
 test "after a power loss, every synced write is there, and so is every slice" (seed: u16) {
@@ -338,6 +343,45 @@ test "after a power loss, every synced write is there, and so is every slice" (s
     expect looking_up.totals().writes <= synced.charges.size
     expect_matches(edit reading, synced)
   }
+}
+
+// With this growth, every buffer is merged with all that came before, so the merges' work soon
+// outruns the journal's bytes.
+const costly = Config { cap: 1 << 20, buffer: 256, growth: 1000 }
+const costly_journal_size = 8192
+
+fn costly_write(n: Int) -> Entry { put((n * 37 % 997).zero_pad(3), "x".repeat(49)) }
+
+test "a commit is due just when the merges have done 16 times a journal's size" {
+  create("db", costly)
+  var store = open("db", :writing), work = 0
+  for n in 0..100 { _ = store.write(costly_write(n).view()) }
+  store.commit(keeps_journal: true)
+  for n in 100..150 {
+    work += store.write(costly_write(n).view()).work()
+    expect store.is_commit_due() == (work > 16 * costly_journal_size)
+  }
+
+  expect store.is_commit_due()
+}
+
+test "however many writes share a sync, a journal holds at most 20 times its size in work" {
+  create("db", costly)
+  var store = open("db", :writing), most_redone = 0
+  for n in 1..=210 {
+    _ = store.write(costly_write(n).view())
+
+    // The last group is large enough to pass the limit by itself.
+    if n % 10 != 0 or 150 < n < 210 { continue }
+    store.make_durable()
+    committed = open("db", :looking_up, is_locked: true).totals()
+    recovered = open("db", :reading, is_locked: true).totals()
+    expect recovered == store.totals()
+    most_redone = max(most_redone, recovered.work - committed.work)
+    store.sync()
+  }
+
+  expect 10 * costly_journal_size < most_redone <= 20 * costly_journal_size
 }
 
 test "reads are exact however far behind the disk's jobs are" (seed: u16) {

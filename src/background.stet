@@ -45,6 +45,9 @@ pub type Queues {
   progress: Progress = Progress {},
   is_closed: Bool = false,
 }
+  claim every method except [end_job] { @groups_before_sealing == old @groups_before_sealing }
+  claim every method except [add_group] { @groups_added == old @groups_added }
+  claim every method except [end_groups] { @groups_answered == old @groups_answered }
 
 pub locked port Shared = Queues {
   add_jobs,
@@ -74,6 +77,10 @@ fn Queues.next_job(edit self) -> tasks.Next<Job>? {
 }
 
 fn Queues.end_job(edit self, take sealing: Sealing?) {
+  claim if sealing is not none {
+    @sealing is not none and @groups_before_sealing == @groups_added
+  }
+
   @progress.jobs += 1
   if sealing is none { return }
   if @sealing is not none { panic("a commit only begins once the last has finished") }
@@ -81,6 +88,8 @@ fn Queues.end_job(edit self, take sealing: Sealing?) {
 }
 
 fn Queues.add_group(edit self, take group: Group) {
+  claim @groups_added == old @groups_added + 1
+
   @queued_bytes += group.size()
   @groups_added += 1
   @groups.push(group)
@@ -92,12 +101,18 @@ fn Queues.next_groups(edit self) -> tasks.Next<List<Group>>? {
 
 // Returns whether a commit is waiting.
 fn Queues.end_groups(edit self, count: Int, bytes: Int) -> Bool {
+  claim @groups_answered == old @groups_answered + count
+
   @groups_answered += count
   @queued_bytes -= bytes
   @sealing is not none
 }
 
 fn Queues.next_sealing(edit self) -> tasks.Next<Sealing>? {
+  // A commit goes ahead just when all the groups that were sent before it have been answered.
+  claim (result is some(:ok(_)))
+    == ((old @sealing) is not none and @groups_answered >= @groups_before_sealing)
+
   if @groups_answered >= @groups_before_sealing and @sealing.take() is some(sealing) {
     return :ok(sealing)
   }
@@ -144,6 +159,10 @@ fn run_jobs(folder: Path) {
 }
 
 fn answer_groups(folder: Path) {
+  claim before Shared.end_groups(count, _) {
+    last answer(_, answered) returned _ and answered.size == count
+  }
+
   var writer = journal.Writer(folder)
   while has_groups.wait_for_item(() => Shared.next_groups()) is :ok(:ok(groups)) {
     answer(edit writer, groups)

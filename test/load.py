@@ -4,6 +4,8 @@ import os
 import random
 import re
 import subprocess
+import threading
+import time
 
 PROGRAM = os.environ["PROGRAM"]
 DEFAULT_CAP = 262_144
@@ -107,8 +109,30 @@ def a_kill_between_lone_requests_loses_none():
     assert paced("batch", "lone", lines=requests) == paced("batch", "unbroken", lines=requests)
 
 
+def answers_that_are_read_late_keep_their_journal():
+    """The groups queue up behind a full pipe, while commits that would remove a journal come due."""
+    paced("init", "late", "--buffer", "2048")
+    pipes = {"stdin": subprocess.PIPE, "stdout": subprocess.PIPE, "bufsize": 0}
+    process = subprocess.Popen([PROGRAM, "batch", "late"], **pipes)
+    values = [f"{n:.<400}" for n in range(100)]
+
+    def send():
+        with process.stdin:
+            for value in values:
+                process.stdin.write(f"put k {value}\nget k\n".encode() * 9)
+                time.sleep(0.005)
+
+    sender = threading.Thread(target=send)
+    sender.start()
+    sender.join(timeout=2)
+    answers = process.stdout.read().decode().splitlines()
+    assert process.wait() == 0
+    assert answers[1::2] == [f"found {value}" for value in values for _ in range(9)]
+
+
 steady_load_is_paced_evenly()
 overload_is_refused_and_stays_under_the_cap()
 the_largest_writes_get_through()
 a_kill_loses_no_answered_write()
 a_kill_between_lone_requests_loses_none()
+answers_that_are_read_late_keep_their_journal()

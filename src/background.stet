@@ -4,6 +4,7 @@
 
 import cores
 import io
+import system
 import tasks
 import ./answers { Answers }
 import ./files { Progress }
@@ -48,6 +49,7 @@ pub type Queues {
   claim every method except [end_job] { @groups_before_sealing == old @groups_before_sealing }
   claim every method except [add_group] { @groups_added == old @groups_added }
   claim every method except [end_groups] { @groups_answered == old @groups_answered }
+  claim every method except [end_sealing] { @progress.commits == old @progress.commits }
 
 pub locked port Shared = Queues {
   add_jobs,
@@ -120,7 +122,11 @@ fn Queues.next_sealing(edit self) -> tasks.Next<Sealing>? {
   if @is_closed { :done } else { none }
 }
 
-fn Queues.end_sealing(edit self) { @progress.commits += 1 }
+fn Queues.end_sealing(edit self) {
+  claim @progress.commits == old @progress.commits + 1
+
+  @progress.commits += 1
+}
 
 fn Queues.close(edit self) { @is_closed = true }
 
@@ -173,7 +179,16 @@ fn answer_groups(folder: Path) {
 
 // The groups share one sync.
 pub fn answer(edit writer: journal.Writer, groups: [Group]) {
-  claim before io.write_stdout(_) { journal.Writer.sync returned _ }
+  // Nothing is printed until every frame has been written, and then synced.
+  claim before io.write_stdout(_) {
+    every group in groups {
+      if group.frame is some(frame) { journal.Writer.write(_, frame) returned _ }
+    }
+  }
+
+  claim before io.write_stdout(_) {
+    after journal.Writer.write(_, _) returned _ { system.OpenFile.sync returned _ }
+  }
 
   for group in groups {
     if group.frame is some(frame) { writer.write(frame) }
@@ -184,6 +199,10 @@ pub fn answer(edit writer: journal.Writer, groups: [Group]) {
 }
 
 fn finish_commits() {
+  claim before Shared.end_sealing() {
+    Sealing.finish never failed and Shared.end_sealing.calls.size < Sealing.finish.calls.size
+  }
+
   while has_sealing.wait_for_item(() => Shared.next_sealing()) is :ok(:ok(sealing)) {
     sealing.finish()
     Shared.end_sealing()
@@ -213,4 +232,10 @@ pub fn is_all_answered() -> Bool { Shared.is_answered() }
 
 pub fn wait_for_answers() { wait_until(() => Shared.is_answered()) }
 
-pub fn wait_for_commits(count: Int) { wait_until(() => Shared.latest_progress().commits >= count) }
+pub fn wait_for_commits(count: Int) {
+  claim if succeeds {
+    any Shared.latest_progress() returned seen { seen.commits >= count }
+  }
+
+  wait_until(() => Shared.latest_progress().commits >= count)
+}

@@ -42,6 +42,11 @@ type Session {
 
 // Carries on after a refusal, and stops at a line that isn't a request.
 pub fn run(folder: Path) -> Outcome {
+  // An answer has no way out but through `Session.end_group` and then `background.answer`.
+  claim never uses Stdout except [background.answer]
+  claim never uses background.answer except [Session.end_group, background.answer_groups]
+  claim never uses background.send_group except [Session.end_group]
+
   // The lock has to outlast every thread that writes to the folder.
   _lock = files.lock(folder, :writing)
   with Shared = Queues(), Ended = Ending {} {
@@ -108,6 +113,16 @@ fn Session.serve(edit self, asked: Request) {
 }
 
 fn Session.end_group(edit self) {
+  // A group's writes either go with it in a frame, or are in a commit that has finished.
+  claim before Session.deliver(_, group, _) {
+    (old @opened).unsynced_bytes() == 0
+      or (group.frame is not none and Store.take_frame returned group.frame)
+      or (Session.begin_commit returned _
+        and after Session.begin_commit(begun, _) returned _ {
+          background.wait_for_commits(begun.commits) returned _
+        })
+  }
+
   if @answers.size() == 0 { return }
   size = @opened.unsynced_bytes() + @answers.size()
 
@@ -119,17 +134,23 @@ fn Session.end_group(edit self) {
   }
 
   group = Group { frame, answers: @answers.take(), retired_files: @opened.take_retired_files() }
+  @deliver(group, size)
+  if @opened.is_commit_due() { @begin_commit(keeps_journal: true) } else { @send_jobs() }
+}
+
+fn Session.deliver(edit self, take group: Group, size: Int) {
   if size < small_group_bytes and group.retired_files.is_empty() and background.is_all_answered() {
     background.answer(edit @journal_writer, [take group])
   } else {
     background.send_group(group)
   }
-
-  if @opened.is_commit_due() { @begin_commit(keeps_journal: true) } else { @send_jobs() }
 }
 
-// The next journal can only be used once the last commit has named it.
 fn Session.begin_commit(edit self, keeps_journal: Bool) {
+  // The next journal can only be used once the last commit has named it.
+  claim before Store.commit(_, _) { background.wait_for_commits(old @commits) returned _ }
+  claim if succeeds { Store.commit returned _ and @commits == old @commits + 1 }
+
   background.wait_for_commits(@commits)
   @opened.note_progress(background.progress())
   @opened.commit(keeps_journal)

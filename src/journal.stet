@@ -10,6 +10,7 @@
 
 import crc
 import io
+import system
 import ./entry { View }
 import ./files { FileId, Problem }
 
@@ -82,8 +83,21 @@ pub type Writer { pub readonly folder: Path, opened: Opened? = none }
 
 pub fn Writer.new(folder: Path) -> Writer { Writer { folder } }
 
+pub spec fn Writer.is_synced(self) -> Bool {
+  not (@opened is some(opened) and not opened.is_synced)
+}
+
 // Frames have to be written in order, and are durable after the next `sync`.
 pub fn Writer.write(edit self, frame: Frame) {
+  claim if succeeds {
+    @opened is some(opened) and opened.id == frame.file and not @is_synced()
+  }
+
+  claim if succeeds { io.File.write_at(_, frame.at, frame.bytes) returned _ }
+
+  // One journal is synced before the next is begun.
+  claim before io.open_to_write(_) { (old self).is_synced() or system.OpenFile.sync returned _ }
+
   if not (@opened is some(current) and current.id == frame.file) {
     @sync()
     file = io.open_to_write(frame.file.path(@folder), create: false, durable: false)
@@ -96,6 +110,9 @@ pub fn Writer.write(edit self, frame: Frame) {
 }
 
 pub fn Writer.sync(edit self) {
+  claim if succeeds { (old self).is_synced() or system.OpenFile.sync returned _ }
+  claim before io.File.write_at(_, _, _) { system.OpenFile.sync returned _ }
+
   edit opened = @opened else return
   if opened.is_synced { return }
 

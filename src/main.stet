@@ -57,6 +57,11 @@ fn exit_for(refusal: Refusal?) -> Exit {
 fn raw(argument: Str) -> List<u8> { system.raw_name_bytes(argument) }
 
 fn write(dir: Path, written: View) -> Exit {
+  claim before Stdout.write(_) {
+    store.Store.write returned _
+      and after store.Store.write(_, _) returned _ { store.Store.commit returned _ }
+  }
+
   var opened = store.open(dir, :writing)
   charge = opened.write(written)
   opened.commit()

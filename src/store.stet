@@ -165,6 +165,8 @@ pub fn Store.write(edit self, written: View) -> Charge {
 
 // Like `write`, but it reuses the memory of an earlier charge.
 pub fn Store.write_into(edit self, written: View, edit charge: Charge) {
+  claim if succeeds { @unsynced_bytes() > 0 }
+
   @apply(written, edit charge)
   @draft.add(if charge.refusal is none { :accepted(written) } else { :refused(charge.size) })
 }

@@ -60,6 +60,15 @@ pub inline fn Level.debt(self) -> Int {
   }
 }
 
+// What the merge has taken out of the level above.
+pub spec fn Level.drained(self) -> Int {
+  if @merge is some(merge) { merge.starting_size - @awaited() } else { 0 }
+}
+
+pub spec fn Level.prepaid(self) -> Int {
+  if @merge is some(merge) { merge.prepaid } else { 0 }
+}
+
 // The last key that has been merged.
 pub fn Level.boundary(self) -> List<u8>? {
   merge = try @merge

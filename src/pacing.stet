@@ -52,6 +52,7 @@ pub inline fn Gauge.share(self, write_size: Size) -> Int {
 // The work that a write has to do for this level. It's negative if more than that was prepaid.
 pub inline fn Gauge.owed(self, write_size: Size) -> Int {
   claim result <= @debt
+  claim result + @prepaid == @share(write_size)
 
   // A write that the level would refuse is asked for all of the debt, so retries make progress.
   claim if @load + write_size > @capacity { result == @debt }
@@ -68,6 +69,7 @@ pub inline fn prepaid_after(owed: Int, work: Size) -> Int {
 // What a write is charged: its share of every level's debt, as far as the cap allows.
 pub fn quota(gauges: [Gauge], write_size: Size, cap: Size) -> Size {
   claim result <= cap
+  claim result == min(gauges.sum(gauge => gauge.share(write_size)), cap)
 
   var total: Size = 0
   for gauge in gauges { total = min(total + gauge.share(write_size), cap) }

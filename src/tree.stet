@@ -104,11 +104,8 @@ fn Tree.measure(edit self) {
   for number, below in @levels {
     invariant @gauges.size == @levels.size + 1 and limit == capacity(@config, number)
     invariant above + arrived == @buffer.logged_bytes + held_by_first(@levels, number)
-    invariant every n in 0..number {
-      @gauges[n].load == @load(n)
-        and @gauges[n].capacity == capacity(@config, n)
-        and @gauges[n].debt == @levels[n].debt()
-    }
+    invariant arrived + awaited_by(@levels, number) == @size_of(number)
+    invariant every n in 0..number { @is_gauged_by(n, @gauges[n]) }
 
     size = arrived + below.awaited()
     var gauge = Gauge { capacity: limit, size, load: above + size, debt: below.debt() }
@@ -142,6 +139,9 @@ pub fn Tree.write(edit self, edit disk: Files, written: View, edit charge: Charg
   }
 
   claim if succeeds and (old self).is_measured() { @is_measured() }
+  claim if succeeds and charge.refusal is not some(:too_large) {
+    every number in 0..=@levels.size { not @is_due_to_merge(number) }
+  }
 
   claim if succeeds {
     is_most_urgent_first(charge.portions, old @gauges, written.size())
@@ -237,16 +237,24 @@ fn Tree.pay(
 // Beginning a merge rewrites nothing. The deepest goes first, so that the one above it finds an
 // empty level to merge into.
 fn Tree.begin_merges(edit self, edit disk: Files) {
+  proved require @is_measured()
   claim Level.merge_slice never called
   claim if succeeds and (old self).has_room_for(0) { @has_room_for(0) }
+  claim if succeeds { @is_measured() }
+  claim if succeeds {
+    every number in 0..=@levels.size { not @is_due_to_merge(number) }
+  }
 
   while @gauges.find_last_where(gauge => gauge.needs_merge()) is some(number) {
+    invariant @is_measured()
+
     @begin_merge(edit disk, number, @gauges[number].size)
     @measure()
   }
 }
 
 fn Tree.begin_merge(edit self, edit disk: Files, number: Size, starting_size: Amount) {
+  proved require @is_due_to_merge(number) and starting_size == @size_of(number)
   claim if succeeds and (old self).has_room_for(0) { @has_room_for(0) }
 
   source: Source = if number == 0 {

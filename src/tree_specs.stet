@@ -32,13 +32,41 @@ pub spec fn Tree.has_room_for(self, size: Int) -> Bool {
   every number in 0..=@levels.size { @load(number) + size <= capacity(@config, number) }
 }
 
-// Whether the gauges are up to date, in their loads, capacities and debts.
-pub spec fn Tree.is_measured(self) -> Bool {
-  @gauges.size == @levels.size + 1 and every n, gauge in @gauges {
-    gauge.load == @load(n)
-      and gauge.capacity == capacity(@config, n)
-      and gauge.debt == if n < @levels.size { @levels[n].debt() } else { 0 }
+// The bytes in a level, including those that its merge has yet to take.
+spec fn Tree.size_of(self, number: Int) -> Int {
+  arrived = if 0 < number <= @levels.size {
+    @levels[number - 1].size()
+  } else {
+    @buffer.logged_bytes
   }
+
+  arrived + awaited_by(@levels, number)
+}
+
+// Whether every number in the gauge is the level's own.
+spec fn Tree.is_gauged_by(self, number: Int, gauge: Gauge) -> Bool {
+  gauge.capacity == capacity(@config, number)
+    and gauge.size == @size_of(number)
+    and gauge.load == @load(number)
+    and if 0 <= number < @levels.size {
+      below = @levels[number]
+      gauge.debt == below.debt()
+        and gauge.drained == below.drained()
+        and gauge.prepaid == below.prepaid()
+    } else {
+      gauge.debt == 0 and gauge.drained == 0 and gauge.prepaid == 0
+    }
+}
+
+pub spec fn Tree.is_measured(self) -> Bool {
+  @gauges.size == @levels.size + 1
+    and every number, gauge in @gauges { @is_gauged_by(number, gauge) }
+}
+
+// A level starts to merge once it holds as much as its headroom.
+spec fn Tree.is_due_to_merge(self, number: Int) -> Bool {
+  not (0 <= number < @levels.size and @levels[number].debt() > 0)
+    and @size_of(number) >= max(capacity(@config, number) - @load(number), 1)
 }
 
 spec fn Tree.is_no_fuller_than(self, before: Tree) -> Bool {

@@ -69,6 +69,15 @@ pub spec fn Level.prepaid(self) -> Int {
   if @merge is some(merge) { merge.prepaid } else { 0 }
 }
 
+// Whether the two are the same in all that pacing goes by.
+pub spec fn Level.measures_as(self, other: Level) -> Bool {
+  @size() == other.size()
+    and @awaited() == other.awaited()
+    and @debt() == other.debt()
+    and @drained() == other.drained()
+    and @prepaid() == other.prepaid()
+}
+
 // The last key that has been merged.
 pub fn Level.boundary(self) -> List<u8>? {
   merge = try @merge
@@ -98,6 +107,8 @@ pub fn Level.restore(edit self, edit disk: Files, layout: Layout) {
 
 // Hands the disk what's only in memory. This has to come before the level is saved.
 pub fn Level.flush(edit self, edit disk: Files) {
+  claim if succeeds { @measures_as(old self) }
+
   @settle(edit disk)
   @run.save_indexes(edit disk)
   edit merge = @merge else return
@@ -111,7 +122,7 @@ pub fn Level.flush(edit self, edit disk: Files) {
 
 // Brings the merge's inputs and its output up to date with its window.
 fn Level.settle(edit self, edit disk: Files) {
-  claim if succeeds { @awaited() == old @awaited() and @size() == old @size() }
+  claim if succeeds { @measures_as(old self) }
 
   edit merge = @merge else return
   merge.source.drop_first(edit disk, merge.window.inputs[newer].take_passed())
@@ -174,6 +185,8 @@ pub inline fn Level.search(
   probe: Probe,
   edit places: List<Place>,
 ) -> Found? {
+  claim @measures_as(old self)
+
   @is_searched = true
   edit merge = @merge else return @run.search(edit disk, probe, edit places)
   if not merge.window.has_passed(probe) {
@@ -190,6 +203,8 @@ pub inline fn Level.search(
 
 // What a scan from `key` has to read here, newest first.
 pub fn Level.inputs_from(edit self, edit disk: Files, key: [u8]) -> List<Input> {
+  claim if succeeds { @measures_as(old self) }
+
   @settle(edit disk)
   merge = @merge else return [@run.input_from(key)]
   arriving = match merge.source {

@@ -38,6 +38,8 @@ pub type Store {
   // A write or a commit that fails stops partway, and what it leaves must never be saved or read.
   is_interrupted: Bool = false,
 }
+  // A store that's only for lookups holds all of the journals' writes in its buffer.
+  claim @is_interrupted or @disk.access is :looking_up or @state.tree.is_sound()
 
 // Opening the store again goes back to its last commit.
 pub type MustReopen {}
@@ -65,6 +67,8 @@ pub fn open(folder: Path, access: Access, is_locked: Bool = false) -> Store {
 }
 
 fn Store.new(take disk: Files, take state: State) -> Store {
+  proved require state.tree.is_sound()
+
   totals = state.history.totals
   Store { disk, state, framed_writes: totals.writes, committed_work: totals.work }
 }
@@ -172,6 +176,8 @@ pub fn Store.write_into(edit self, written: View, edit charge: Charge) {
 }
 
 inline fn Store.apply(edit self, written: View, edit charge: Charge) {
+  require @disk.access is not :looking_up
+
   if @is_interrupted { fail MustReopen {} }
   @is_interrupted = true
   @state.tree.write(edit @disk, written, edit charge)
@@ -208,6 +214,10 @@ fn Store.uncommitted_work(self) -> Int { @totals().work - @committed_work }
 
 // Keeping a journal lets `take_frame` work. End without one, or the next `open` has to search it.
 pub fn Store.commit(edit self, keeps_journal: Bool = false) {
+  require @disk.access is :writing
+  claim before bytes.encode<State>(saved) { saved.tree.is_sound() }
+  claim if succeeds { Files.commit returned _ }
+
   if @is_interrupted { fail MustReopen {} }
   @is_interrupted = true
   is_beside_journal = keeps_journal and @draft.is_empty()

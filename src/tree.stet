@@ -30,24 +30,28 @@ pub Tree is Bytes {
 }
 
 pub fn Tree.new(edit disk: Files, config: Config) -> Tree {
-  claim result.has_room_for(0) and result.is_measured()
+  claim result.is_sound()
 
   var tree = Tree { config, buffer: Buffer(edit disk) }
   tree.measure()
   tree
 }
 
-// Rebuilds what's only held in memory, after the tree has been decoded.
+// Rebuilds what's only held in memory, after the tree has been decoded. No overfilled tree is ever
+// saved, so to find one is damage.
 pub fn Tree.restore(edit self, edit disk: Files) {
-  claim if succeeds { @is_measured() }
+  claim if succeeds { @is_sound() }
 
   @buffer.restore(edit disk)
   for number in 0..@levels.size { @levels[number].restore(edit disk, @layout(number + 1)) }
   @measure()
+  if pacing.overfilled_by(@gauges, 0) is not none { fail files.damaged_manifest() }
 }
 
 // Hands the disk what's only in memory. This has to come before the tree is saved.
 pub fn Tree.flush(edit self, edit disk: Files) {
+  claim if succeeds and (old self).is_sound() { @is_sound() } by { stays_sound(old self, self) }
+
   @buffer.flush(edit disk)
   for edit level in @levels { level.flush(edit disk) }
 }
@@ -68,6 +72,8 @@ pub simd fn Tree.search(
   key: [u8],
   edit places: List<Place>,
 ) -> List<u8>? {
+  claim if (old self).is_sound() { @is_sound() } by { stays_sound(old self, self) }
+
   probe = Probe(disk.seed, key)
 
   // Each index costs two cache misses in a row, so those of all the levels are waited for together.
@@ -87,6 +93,8 @@ pub simd fn Tree.search(
 
 // What a scan from `key` has to read, newest first.
 pub fn Tree.inputs_from(edit self, edit disk: Files, key: [u8]) -> List<Input> {
+  claim if succeeds and (old self).is_sound() { @is_sound() } by { stays_sound(old self, self) }
+
   var inputs: List<Input> = [@buffer.input_from(key)]
   for edit level in @levels { inputs.append(level.inputs_from(edit disk, key)) }
   inputs
@@ -132,13 +140,14 @@ pub fn Tree.boundary(self, number: Int) -> List<u8>? {
 // A write that's refused for lack of room has still done its work, so trying it again will get it
 // in. If this fails, the tree is left partway through a slice, and mustn't be used again.
 pub fn Tree.write(edit self, edit disk: Files, written: View, edit charge: Charge) {
+  proved require @is_sound()
+  claim if succeeds { @is_sound() }
   claim if succeeds { charge.work() <= @config.cap and charge.quota <= @config.cap }
   claim Tree.pay.calls.size <= 1
   claim if succeeds {
     every Tree.pay returned portions { charge.portions == portions }
   }
 
-  claim if succeeds and (old self).is_measured() { @is_measured() }
   claim if succeeds and charge.refusal is not some(:too_large) {
     every number in 0..=@levels.size { not @is_due_to_merge(number) }
   }
@@ -147,11 +156,8 @@ pub fn Tree.write(edit self, edit disk: Files, written: View, edit charge: Charg
     is_most_urgent_first(charge.portions, old @gauges, written.size())
   }
 
-  claim if succeeds and (old self).has_room_for(0) { @has_room_for(0) }
   claim if succeeds and written.size() <= @config.max_write_size() {
-    if (old self).is_measured() and (old self).has_room_for(written.size()) {
-      charge.refusal is none
-    }
+    if (old self).has_room_for(written.size()) { charge.refusal is none }
   }
 
   claim if succeeds { (charge.refusal is none) == (Buffer.log called) }

@@ -149,3 +149,17 @@ test "a small write that has to merge a large entry spares the writes after it" 
   )
   expect works == [1000] + List.filled(9, 0) + [1000] + List.filled(9, 0)
 }
+
+test "a saved tree is only restored if no level is overfilled" {
+  var disk = files.create("db")
+  var tree = Tree(edit disk, Config { buffer: 64 })
+  size = each(64, 65)
+  tree.overlay(disk, put("k", "v".repeat(size - 13)).view())
+  tree.flush(edit disk)
+  var saved = bytes.try_decode<Tree>(bytes.encode(tree)) else panic("it was just encoded")
+  if size == 64 {
+    expect saved.restore(edit disk) succeeds
+  } else {
+    expect saved.restore(edit disk) fails files.Problem.damaged("manifest")
+  }
+}

@@ -63,6 +63,26 @@ pub spec fn Tree.is_measured(self) -> Bool {
     and every number, gauge in @gauges { @is_gauged_by(number, gauge) }
 }
 
+// No level is overfilled, and the gauges are right.
+pub spec fn Tree.is_sound(self) -> Bool { @has_room_for(0) and @is_measured() }
+
+spec fn Tree.measures_as(self, other: Tree) -> Bool {
+  @config == other.config
+    and @gauges == other.gauges
+    and @buffer.logged_bytes == other.buffer.logged_bytes
+    and @levels.size == other.levels.size
+    and every n in 0..@levels.size { @levels[n].measures_as(other.levels[n]) }
+}
+
+proof fn stays_sound(before: Tree, after: Tree) {
+  require after.measures_as(before)
+  claim if before.is_sound() { after.is_sound() }
+
+  prove every n in 0..=after.levels.size {
+    held_by_first(after.levels, n) == held_by_first(before.levels, n)
+  }
+}
+
 // A level starts to merge once it holds as much as its headroom.
 spec fn Tree.is_due_to_merge(self, number: Int) -> Bool {
   not (0 <= number < @levels.size and @levels[number].debt() > 0)

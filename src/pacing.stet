@@ -127,7 +127,7 @@ fn is_in_order(levels: [Int], gauges: [Gauge]) -> Bool {
   true
 }
 
-// Returns a level that the write would overfill, or none if it fits in all of them.
+// Returns the uppermost level that the write would overfill, or none if it fits in all of them.
 pub fn overfilled_by(gauges: [Gauge], write_size: Size) -> Int? {
   claim (result is none) == every gauge in gauges { gauge.load + write_size <= gauge.capacity }
   claim if result is some(level) { gauges[level].load + write_size > gauges[level].capacity }

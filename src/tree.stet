@@ -160,6 +160,19 @@ pub fn Tree.write(edit self, edit disk: Files, written: View, edit charge: Charg
     if (old self).has_room_for(written.size()) { charge.refusal is none }
   }
 
+  // A write within the size limit pays, and is then judged by the room that there is.
+  spec is_too_large = written.size() > min(old @config.cap, old @config.buffer / 4)
+  claim if succeeds { (charge.refusal is some(:too_large)) == is_too_large }
+  claim if succeeds { (Tree.pay returned _) == not is_too_large }
+  claim if succeeds {
+    every Tree.pay(paid, _, _, _) returned _ {
+      (charge.refusal is none) == paid.has_room_for(written.size())
+        and if charge.refusal is some(:full(number)) {
+          paid.is_uppermost_full(number, written.size())
+        }
+    }
+  }
+
   claim if succeeds { (charge.refusal is none) == (Buffer.log called) }
   claim before Buffer.log(_, logged, _) {
     last pacing.overfilled_by(write_size: logged.size()) returned none

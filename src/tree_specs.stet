@@ -32,6 +32,12 @@ pub spec fn Tree.has_room_for(self, size: Int) -> Bool {
   every number in 0..=@levels.size { @load(number) + size <= capacity(@config, number) }
 }
 
+spec fn Tree.is_uppermost_full(self, number: Int, size: Int) -> Bool {
+  number <= @levels.size
+    and @load(number) + size > capacity(@config, number)
+    and every above in 0..number { @load(above) + size <= capacity(@config, above) }
+}
+
 // The bytes in a level, including those that its merge has yet to take.
 spec fn Tree.size_of(self, number: Int) -> Int {
   arrived = if 0 < number <= @levels.size {

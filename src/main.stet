@@ -7,9 +7,16 @@ import ./batch
 import ./charge { Refusal }
 import ./config { Config }
 import ./entry { View }
+import ./level
 import ./report
 import ./request
 import ./store
+import ./tree
+
+// All merging is a write's payment, either as it's made or as a recovery makes it again.
+claim never uses level.Level.merge_slice except [tree.Tree.pay]
+claim never uses tree.Tree.pay except [tree.Tree.write]
+claim never uses tree.Tree.write except [store.Store.write_into, store.Store.recover]
 
 // A key-value store that spreads its merge work over its writes.
 type Command =
@@ -57,6 +64,7 @@ fn exit_for(refusal: Refusal?) -> Exit {
 fn raw(argument: Str) -> List<u8> { system.raw_name_bytes(argument) }
 
 fn write(dir: Path, written: View) -> Exit {
+  claim store.open.calls.size <= 1 and store.Store.write.calls.size <= 1
   claim before Stdout.write(_) {
     store.Store.write returned _
       and after store.Store.write(_, _) returned _ { store.Store.commit returned _ }

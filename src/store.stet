@@ -58,6 +58,12 @@ pub fn create(folder: Path, config: Config) {
 }
 
 pub fn open(folder: Path, access: Access, is_locked: Bool = false) -> Store {
+  // It only merges if a batch has left its journals behind, and never for a get or a scan.
+  claim before Tree.write(_, _, _, _) {
+    access is not :looking_up
+      and any bytes.try_decode<State>(_) returned some(saved) { not saved.journals.is_empty() }
+  }
+
   var (disk, saved) = files.open(folder, access, is_locked)
   var state = bytes.try_decode<State>(saved) else fail files.damaged_manifest()
   state.tree.restore(edit disk)
@@ -169,6 +175,11 @@ pub fn Store.write(edit self, written: View) -> Charge {
 
 // Like `write`, but it reuses the memory of an earlier charge.
 pub fn Store.write_into(edit self, written: View, edit charge: Charge) {
+  claim Tree.write.calls.size <= 1
+  claim if succeeds {
+    any Tree.write(_, _, _, charged) returned _ { charged == charge }
+  }
+
   claim if succeeds { @unsynced_bytes() > 0 }
 
   @apply(written, edit charge)

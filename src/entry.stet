@@ -5,6 +5,7 @@
 must only panic explicitly
 
 import crc
+import ./format_specs { first_key, first_size, first_value }
 
 pub const header_size = 12
 pub const max_size = 1 << 30
@@ -40,6 +41,9 @@ pub inline fn View.size(self) -> Int {
 
 pub fn View.encode_to(self, edit out: List<u8>) {
   require @size() <= max_size
+  claim out.size == old out.size + @size() and out[..old out.size] == old out
+  claim first_size(out[old out.size..]) == @size()
+  claim first_key(out[old out.size..]) == @key and first_value(out[old out.size..]) == @value
 
   at = out.size
   prefetch_after(out, at)

@@ -3,15 +3,20 @@
 
 import crc
 import ./entry { View, header_size, prefetch_after }
+import ./format_specs { first_key, first_size, first_value }
 import ./keys { Prefix }
 
 const block_size = 192
 
 pub inline fn size_at(records: [u8], at: Size) -> Size {
+  claim result == first_size(records[at..])
+
   header_size + Int(records.load_le32(at + 4)) + max(Int(records.load_le32(at + 8)) - 1, 0)
 }
 
 pub inline fn key_at(records: [u8], at: Size) -> [u8] {
+  claim result == first_key(records[at..])
+
   records[at + header_size..at + header_size + Int(records.load_le32(at + 4))]
 }
 
@@ -20,6 +25,9 @@ pub inline fn record_at(records: [u8], at: Size) -> [u8] { records[at..at + size
 pub inline fn is_deletion_at(records: [u8], at: Size) -> Bool { records.load_le32(at + 8) == 0 }
 
 pub inline fn view_at(records: [u8], at: Size) -> View {
+  claim result.key == first_key(records[at..]) and result.value == first_value(records[at..])
+  claim result.size() == first_size(records[at..])
+
   key = key_at(records, at)
   if is_deletion_at(records, at) { return View { key, value: none } }
   View { key, value: records[at + header_size + key.size..at + size_at(records, at)] }
@@ -30,6 +38,12 @@ pub data Head { size: Size, prefix: Prefix }
 
 // At the end of the records, the size is 0 and the prefix sorts last.
 pub inline fn head_at(records: [u8], at: Size) -> Head {
+  claim if at < records.size {
+    result.size == first_size(records[at..]) and result.prefix.is_of(first_key(records[at..]))
+  } else {
+    result.size == 0 and result.prefix == keys.highest
+  }
+
   if at + header_size + 16 <= records.size {
     start = records[at..at + header_size + 16]
     prefix = keys.prefix_in(start[header_size..], start.load_le32(4))
@@ -42,6 +56,8 @@ pub inline fn head_at(records: [u8], at: Size) -> Head {
 
 // Most entries are copied as a block, which needs no branch on their size.
 pub inline fn copy_record(records: [u8], at: Size, size: Size, edit out: List<u8>) {
+  claim out == old out + records[at..at + size]
+
   prefetch_after(out, out.size)
   if size <= block_size and at + block_size <= records.size {
     end = out.size + size

@@ -2,6 +2,7 @@
 // never decode them.
 
 import ./entry { View }
+import ./format_specs { first_key, first_size }
 import ./keys { Prefix }
 import ./stored
 
@@ -16,11 +17,21 @@ pub type Cursor {
   pub readonly size: Size = 0,
   pub readonly prefix: Prefix = keys.highest,
 }
+  claim @at <= @end <= @chunk.size or @size == 0
+  claim if @left().size > 0 {
+    @size == first_size(@left()) and @prefix.is_of(first_key(@left()))
+  } else {
+    @size == 0 and @prefix == keys.highest
+  }
+
+// `rest`, for claims.
+pub spec fn Cursor.left(self) -> [u8] {
+  if @at <= @end <= @chunk.size { @chunk.value[@at..@end] } else { [] }
+}
 
 pub fn Cursor.new(take chunk: Chunk, from: Size, end: Size) -> Cursor {
-  var cursor = Cursor { chunk, counted_to: from, at: from, end }
-  cursor.advance()
-  cursor
+  head = stored.head_at(chunk.value[..end], from)
+  Cursor { chunk, counted_to: from, at: from, end, size: head.size, prefix: head.prefix }
 }
 
 pub fn Cursor.over(take records: List<u8>) -> Cursor {
@@ -42,6 +53,9 @@ pub inline fn Cursor.is_deletion(self) -> Bool { stored.is_deletion_at(@chunk.va
 pub fn Cursor.rest(self) -> [u8] { @chunk.value[@at..@end] }
 
 pub inline fn Cursor.advance(edit self) {
+  claim @passed() == old @passed() + old @size
+  claim if old @size <= (old self).left().size { @left() == (old self).left()[old @size..] }
+
   @at += @size
   records = @chunk.value[..@end]
 

@@ -43,7 +43,11 @@ pub fn Cursor.empty() -> Cursor { Cursor.over([]) }
 
 pub inline fn Cursor.is_empty(self) -> Bool { @size == 0 }
 
-pub inline fn Cursor.key(self) -> [u8] { stored.key_at(@chunk.value, @at) }
+pub inline fn Cursor.key(self) -> [u8] {
+  claim if 0 < @size <= @left().size { result == first_key(@left()) }
+
+  stored.key_at(@chunk.value, @at)
+}
 
 pub inline fn Cursor.view(self) -> View { stored.view_at(@chunk.value, @at) }
 

@@ -50,7 +50,18 @@ pub proof fn first_ignores_the_rest(bytes: [u8], end: Int) {
   claim first_value(bytes[..end]) == first_value(bytes)
 }
 
-pub proof fn entries_join(first: [u8], second: [u8]) {
+// Copying the first entry of `from` to the end of `to` adds just that entry.
+pub proof fn first_moves_whole(from: [u8], to: [u8]) {
+  require first_size(from) <= from.size, is_whole(to)
+
+  spec first = from[..first_size(from)]
+  claim is_whole(to + first) and entries(to + first) == entries(to) + [first_entry(from)]
+
+  first_ignores_the_rest(from, first_size(from))
+  entries_join(to, first)
+}
+
+proof fn entries_join(first: [u8], second: [u8]) {
   require is_whole(first)
   claim entries(first + second) == entries(first) + entries(second)
   claim is_whole(first + second) == is_whole(second)

@@ -60,6 +60,10 @@ pub spec fn Merging.takes_newer(self) -> Bool {
   @newer.size > 0 and (@older.size == 0 or @newer[0].key < @older[0].key)
 }
 
+pub spec fn Merging.is_overwriting(self) -> Bool {
+  @newer.size > 0 and @older.size > 0 and @newer[0].key == @older[0].key
+}
+
 pub spec fn Merging.step(self, keeps_deletions: Bool) -> Merging {
   if @takes_newer() {
     return Merging { ..self, newer: @newer[1..] }.pass(@newer[0], keeps_deletions)
@@ -67,7 +71,7 @@ pub spec fn Merging.step(self, keeps_deletions: Bool) -> Merging {
 
   if @older.size == 0 { return self }
   rest = Merging { ..self, older: @older[1..] }
-  if @newer.size > 0 and @newer[0].key == @older[0].key { return rest }
+  if @is_overwriting() { return rest }
   rest.pass(@older[0], keeps_deletions)
 }
 

@@ -2,8 +2,10 @@
 
 import ./cursor { Cursor }
 import ./entry { View }
+import ./format_specs { entries, first_key, first_size, is_whole }
 import ./keys { Prefix }
 import ./lookup { Probe }
+import ./merge_specs { Merging }
 import ./stored
 
 // Room for the entry that takes the output past a chunk's size. A larger one moves it.
@@ -12,6 +14,15 @@ const spare_bytes = 512
 // Positions in `inputs`.
 pub const older = 0
 pub const newer = 1
+
+type Side = Int where 0 <= it <= 1
+
+// The input that a merge takes from next, and whether the other has a newer entry for that key.
+data Next { side: Side, is_overwritten: Bool }
+
+spec fn Next.is_for(self, plain: Merging) -> Bool {
+  (@side == newer) == plain.takes_newer() and @is_overwritten == plain.is_overwriting()
+}
 
 pub type Window {
   pub inputs: [Cursor; 2] = [Cursor.empty(), Cursor.empty()],
@@ -35,6 +46,29 @@ pub fn Window.new(take boundary: List<u8>? = none) -> Window {
 pub fn Window.boundary(self) -> [u8]? {
   if @is_boundary_merged { return stored.key_at(@merged, @last_at) }
   if @copied_boundary is some(key) { key[..] } else { none }
+}
+
+// The window as plain lists.
+pub spec fn Window.plain(self) -> Merging {
+  Merging {
+    newer: entries(@inputs[newer].left()),
+    older: entries(@inputs[older].left()),
+    output: entries(@merged),
+    boundary: @last_key(),
+  }
+}
+
+// `boundary`, for claims.
+pub spec fn Window.last_key(self) -> [u8]? {
+  if @is_boundary_merged {
+    some(first_key(@merged[min(@last_at, @merged.size)..]))
+  } else {
+    @copied_boundary
+  }
+}
+
+pub spec fn Window.has_whole_entries(self) -> Bool {
+  is_whole(@inputs[newer].left()) and is_whole(@inputs[older].left()) and is_whole(@merged)
 }
 
 inline fn Window.boundary_prefix(self) -> Prefix {
@@ -71,8 +105,6 @@ pub spec fn Window.passed(self) -> Int { @inputs[older].passed() + @inputs[newer
 
 // Takes entries until it has done `goal` bytes of work, the next would take it past `limit`, an
 // input needs its next chunk, or the output has `chunk_size` bytes. Returns the work.
-//
-// Each step takes one entry from one input, so the smallest slice is no larger than one entry.
 pub inline fn Window.merge(
   edit self,
   goal: Int,
@@ -84,38 +116,84 @@ pub inline fn Window.merge(
   claim @inputs[newer].passed() >= old @inputs[newer].passed()
   claim @merged.size <= old @merged.size + result
 
+  // Every key keeps its newest entry, on the side of the boundary where a get will look.
+  spec was_in_order = (old self).has_whole_entries() and (old self).plain().is_in_order()
+  claim if was_in_order {
+    @has_whole_entries() and @plain().reads_as((old self).plain(), keeps_deletions)
+  }
+
   var work: Size = 0
   while work < goal and @merged.size < chunk_size {
-    var side = Int(@inputs[newer].prefix.is_before(@inputs[older].prefix)), is_overwritten = false
-    if @inputs[newer].prefix.equals(@inputs[older].prefix) {
-      order = @inputs[newer].order_in_full(@inputs[older])
-      (side, is_overwritten) = (Int(order is :before), order is :same)
+    invariant if was_in_order {
+      @has_whole_entries() and @plain().reads_as((old self).plain(), keeps_deletions)
     }
 
-    passed = @boundary_prefix()
-    edit input = @inputs[side]
-    if input.is_empty() or input.size > limit - work { break }
-    work += input.size
-
-    if not is_overwritten {
-      if not passed.is_before(input.prefix) {
-        check_order(@merged, @last_at, @is_boundary_merged, @copied_boundary, input.key())
-      }
-
-      (@boundary_high, @boundary_low) = (input.prefix.high, input.prefix.low)
-      if keeps_deletions or not input.is_deletion() {
-        (@last_at, @is_boundary_merged) = (@merged.size, true)
-        input.copy_to(edit @merged)
-      } else {
-        (@copied_boundary, @is_boundary_merged) = (copy input.key(), false)
-      }
+    next = @next()
+    size = @inputs[next.side].size
+    if size == 0 or size > limit - work { break }
+    work += size
+    proof if was_in_order {
+      merge_specs.a_step_changes_no_read((old self).plain(), @plain(), keeps_deletions)
     }
 
-    input.advance()
-    if input.is_empty() { break }
+    @step(next, keeps_deletions)
+    if @inputs[next.side].is_empty() { break }
   }
 
   work
+}
+
+inline fn Window.next(self) -> Next {
+  claim if @has_whole_entries() { result.is_for(@plain()) }
+  claim @inputs[result.side].size > 0 or @inputs.all(input => input.size == 0)
+
+  spec (new_left, old_left) = (@inputs[newer].left(), @inputs[older].left())
+  proof if new_left.size > 0 and old_left.size > 0 {
+    keys.prefixes_sort_as_keys(
+      @inputs[newer].prefix,
+      first_key(new_left),
+      @inputs[older].prefix,
+      first_key(old_left),
+    )
+  }
+
+  if @inputs[newer].prefix.equals(@inputs[older].prefix) {
+    order = @inputs[newer].order_in_full(@inputs[older])
+    return Next { side: Int(order is :before), is_overwritten: order is :same }
+  }
+
+  Next { side: Int(@inputs[newer].prefix.is_before(@inputs[older].prefix)), is_overwritten: false }
+}
+
+// Takes one entry from one input, so the smallest slice is no larger than one entry.
+inline fn Window.step(edit self, next: Next, keeps_deletions: Bool) {
+  proved require next.is_for(@plain()) or not @has_whole_entries()
+  proved require @inputs[next.side].size > 0
+  claim if (old self).has_whole_entries() {
+    @has_whole_entries() and @plain() == (old self).plain().step(keeps_deletions)
+  }
+
+  passed = @boundary_prefix()
+  edit input = @inputs[next.side]
+  proof if is_whole(@merged) and is_whole(input.left()) {
+    format_specs.first_moves_whole(input.left(), @merged)
+  }
+
+  if not next.is_overwritten {
+    if not passed.is_before(input.prefix) {
+      check_order(@merged, @last_at, @is_boundary_merged, @copied_boundary, input.key())
+    }
+
+    (@boundary_high, @boundary_low) = (input.prefix.high, input.prefix.low)
+    if keeps_deletions or not input.is_deletion() {
+      (@last_at, @is_boundary_merged) = (@merged.size, true)
+      input.copy_to(edit @merged)
+    } else {
+      (@copied_boundary, @is_boundary_merged) = (copy input.key(), false)
+    }
+  }
+
+  input.advance()
 }
 
 pub fn Window.make_room(edit self, chunk_size: Size) {

@@ -16,8 +16,8 @@ pub type Cursor {
   // These describe the entry at `at`. An empty cursor has a size of 0, and sorts last.
   pub readonly size: Size = 0,
   pub readonly prefix: Prefix = keys.highest,
-}
-  claim @at <= @end <= @chunk.size or @size == 0
+} where at + size <= end
+  claim @end <= @chunk.size
   claim if @left().size > 0 {
     @size == first_size(@left()) and @prefix.is_of(first_key(@left()))
   } else {
@@ -44,7 +44,7 @@ pub fn Cursor.empty() -> Cursor { Cursor.over([]) }
 pub inline fn Cursor.is_empty(self) -> Bool { @size == 0 }
 
 pub inline fn Cursor.key(self) -> [u8] {
-  claim if 0 < @size <= @left().size { result == first_key(@left()) }
+  claim if @size > 0 { result == first_key(@left()) }
 
   stored.key_at(@chunk.value, @at)
 }
@@ -58,14 +58,14 @@ pub fn Cursor.rest(self) -> [u8] { @chunk.value[@at..@end] }
 
 pub inline fn Cursor.advance(edit self) {
   claim @passed() == old @passed() + old @size
-  claim if old @size <= (old self).left().size { @left() == (old self).left()[old @size..] }
+  claim @left() == (old self).left()[old @size..]
 
-  @at += @size
+  at = @at + @size
   records = @chunk.value[..@end]
 
-  entry.prefetch_after(records, @at)
-  head = stored.head_at(records, @at)
-  (@size, @prefix) = (head.size, head.prefix)
+  entry.prefetch_after(records, at)
+  head = stored.head_at(records, at)
+  (@at, @size, @prefix) = (at, head.size, head.prefix)
 }
 
 pub inline fn Cursor.copy_to(self, edit out: List<u8>) {

@@ -52,13 +52,16 @@ pub proof fn first_ignores_the_rest(bytes: [u8], end: Int) {
 
 // Copying the first entry of `from` to the end of `to` adds just that entry.
 pub proof fn first_moves_whole(from: [u8], to: [u8]) {
-  require first_size(from) <= from.size, is_whole(to)
+  require first_size(from) <= from.size
 
-  spec first = from[..first_size(from)]
-  claim is_whole(to + first) and entries(to + first) == entries(to) + [first_entry(from)]
+  spec joined = to + from[..first_size(from)]
+  claim first_key(joined[to.size..]) == first_key(from)
+  claim if is_whole(to) {
+    is_whole(joined) and entries(joined) == entries(to) + [first_entry(from)]
+  }
 
   first_ignores_the_rest(from, first_size(from))
-  entries_join(to, first)
+  if is_whole(to) { entries_join(to, from[..first_size(from)]) }
 }
 
 proof fn entries_join(first: [u8], second: [u8]) {

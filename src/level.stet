@@ -8,6 +8,7 @@ import ./config { Layout }
 import ./cursor { Cursor }
 import ./files { FileId, Files }
 import ./lookup { Found, Place, Probe }
+import ./merge_specs { is_up_to }
 import ./pacing { Amount }
 import ./run { Run }
 import ./scan { Input }
@@ -186,6 +187,29 @@ pub inline fn Level.search(
   edit places: List<Place>,
 ) -> Found? {
   claim @measures_as(old self)
+
+  // Up to the boundary it only looks in the output, and past it only in the inputs.
+  spec is_passed = (old @merge) is some(was) and is_up_to(was.window.last_key(), probe.key)
+  claim before Source.search(_, _, _, _) { not is_passed }
+  claim before Window.get(_, key) { is_passed and key == probe.key }
+  claim before Run.search(searched, _, _, _, _) {
+    match old @merge {
+      none => identical(searched, old @run)
+      some(was) if is_passed => identical(searched, was.output)
+      some(was) => (was.source is :run(upper) and identical(searched, upper))
+        or (identical(searched, old @run) and Source.search returned none)
+    }
+  }
+
+  // It doesn't give up before it has looked there, and the source's entry wins.
+  claim if succeeds and is_passed { Run.search returned result or Window.get called }
+  claim if succeeds and not is_passed {
+    (result is not none and Source.search returned result)
+      or (last Run.search returned result
+        and after Source.search(_, _, _, _) returned found {
+          found is none and Run.search returned _
+        })
+  }
 
   @is_searched = true
   edit merge = @merge else return @run.search(edit disk, probe, edit places)

@@ -13,7 +13,8 @@ import ./stored
 // A get reads this much at first, and reads again if its entry turns out to be larger.
 const usual_entry_size = 256
 
-pub data Probe { key: [u8], hash: u32, prefix: Prefix }
+pub type Probe { pub readonly key: [u8], pub readonly hash: u32, pub readonly prefix: Prefix }
+  claim @prefix.is_of(@key)
 
 pub fn Probe.new(seed: u64, key: [u8]) -> Probe {
   Probe { key, hash: keys.hash(seed, key), prefix: keys.prefix_of(key) }

@@ -5,7 +5,7 @@ import ./entry { View }
 import ./format_specs { entries, first_key, first_size, is_whole }
 import ./keys { Prefix }
 import ./lookup { Probe }
-import ./merge_specs { Merging }
+import ./merge_specs { Merging, find, is_up_to }
 import ./stored
 
 // Room for the entry that takes the output past a chunk's size. A larger one moves it.
@@ -36,6 +36,16 @@ pub type Window {
   is_boundary_merged: Bool = false,
   copied_boundary: List<u8>? = none,
 }
+  claim is_prefix_of(
+    Prefix { high: @boundary_high, low: @boundary_low },
+    if @is_boundary_merged { some(key_from(@merged, @last_at)) } else { @copied_boundary },
+  )
+
+spec fn key_from(records: [u8], at: Size) -> [u8] { first_key(records[min(at, records.size)..]) }
+
+spec fn is_prefix_of(prefix: Prefix, boundary: [u8]?) -> Bool {
+  if boundary is some(key) { prefix.is_of(key) } else { prefix == keys.lowest }
+}
 
 pub fn Window.new(take boundary: List<u8>? = none) -> Window {
   prefix = if boundary is some(key) { keys.prefix_of(key) } else { keys.lowest }
@@ -44,6 +54,8 @@ pub fn Window.new(take boundary: List<u8>? = none) -> Window {
 
 // The last key that has been merged.
 pub fn Window.boundary(self) -> [u8]? {
+  claim result == @last_key()
+
   if @is_boundary_merged { return stored.key_at(@merged, @last_at) }
   if @copied_boundary is some(key) { key[..] } else { none }
 }
@@ -60,11 +72,7 @@ pub spec fn Window.plain(self) -> Merging {
 
 // `boundary`, for claims.
 pub spec fn Window.last_key(self) -> [u8]? {
-  if @is_boundary_merged {
-    some(first_key(@merged[min(@last_at, @merged.size)..]))
-  } else {
-    @copied_boundary
-  }
+  if @is_boundary_merged { some(key_from(@merged, @last_at)) } else { @copied_boundary }
 }
 
 pub spec fn Window.has_whole_entries(self) -> Bool {
@@ -76,6 +84,12 @@ inline fn Window.boundary_prefix(self) -> Prefix {
 }
 
 pub inline fn Window.has_passed(self, probe: Probe) -> Bool {
+  claim result == is_up_to(@last_key(), probe.key)
+
+  proof if @last_key() is some(key) {
+    keys.prefixes_sort_as_keys(probe.prefix, probe.key, @boundary_prefix(), key)
+  }
+
   if not probe.prefix.equals(@boundary_prefix()) {
     return probe.prefix.is_before(@boundary_prefix())
   }
@@ -84,8 +98,22 @@ pub inline fn Window.has_passed(self, probe: Probe) -> Bool {
 }
 
 pub fn Window.get(self, key: [u8]) -> View? {
+  claim if is_whole(@merged) {
+    if find(entries(@merged), key) is some(held) {
+      result is some(found) and found.value == held.value
+    } else {
+      result is none
+    }
+  }
+
   var at: Size = 0
   while at < @merged.size {
+    invariant if is_whole(@merged) {
+      at <= @merged.size
+        and is_whole(@merged[at..])
+        and find(entries(@merged[at..]), key) == find(entries(@merged), key)
+    }
+
     if stored.key_at(@merged, at) == key { return stored.view_at(@merged, at) }
     at += stored.size_at(@merged, at)
   }
@@ -95,6 +123,9 @@ pub fn Window.get(self, key: [u8]) -> View? {
 
 // Gives up the output, if there's any, along with its last key.
 pub fn Window.take_merged(edit self) -> (List<u8>, List<u8>)? {
+  claim @last_key() == (old self).last_key() and @merged.is_empty()
+  claim if result is some((records, _)) { records == old @merged } else { (old @merged).is_empty() }
+
   if @merged.is_empty() { return none }
   last_key = copy stored.key_at(@merged, @last_at)
   if replace(edit @is_boundary_merged, false) { @copied_boundary = copy last_key }
@@ -175,10 +206,7 @@ inline fn Window.step(edit self, next: Next, keeps_deletions: Bool) {
 
   passed = @boundary_prefix()
   edit input = @inputs[next.side]
-  proof if is_whole(@merged) and is_whole(input.left()) {
-    format_specs.first_moves_whole(input.left(), @merged)
-  }
-
+  proof format_specs.first_moves_whole(input.left(), @merged)
   if not next.is_overwritten {
     if not passed.is_before(input.prefix) {
       check_order(@merged, @last_at, @is_boundary_merged, @copied_boundary, input.key())

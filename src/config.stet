@@ -31,10 +31,12 @@ pub fn Config.max_write_size(self) -> Size { min(@cap, @buffer / 4) }
 // A journal's size limits how much a recovery has to do again.
 pub fn Config.journal_size(self) -> Size { min(32 * @buffer, max_journal_size) }
 
+pub type ChunkSize = Int where 1 <= it <= max_chunk_size
+
 // How a level's merges write their output. None of this changes what a write is charged.
 pub data Layout {
   table_size: Size = max_small_table_size,
-  chunk_size: Size = max_chunk_size,
+  chunk_size: ChunkSize = max_chunk_size,
   // A small level is rewritten so often that its tables wait in memory, and most never reach the
   // disk.
   is_held: Bool = false,

@@ -17,7 +17,7 @@ pub type Cursor {
   pub readonly size: Size = 0,
   pub readonly prefix: Prefix = keys.highest,
 } where at + size <= end
-  claim @end <= @chunk.size
+  claim @counted_to <= @at and @end <= @chunk.size
   claim if @left().size > 0 {
     @size == first_size(@left()) and @prefix.is_of(first_key(@left()))
   } else {

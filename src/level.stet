@@ -70,6 +70,12 @@ pub spec fn Level.prepaid(self) -> Int {
   if @merge is some(merge) { merge.prepaid } else { 0 }
 }
 
+// The size of the entry that the merge has to take next.
+pub spec fn Level.next_size(self) -> Int {
+  opaque
+  if @merge is some(merge) { merge.window.next_size() } else { 0 }
+}
+
 // Whether the two are the same in all that pacing goes by.
 pub spec fn Level.measures_as(self, other: Level) -> Bool {
   @size() == other.size()
@@ -146,6 +152,7 @@ pub fn Level.begin_merge(edit self, take source: Source, starting_size: Amount) 
 
 pub inline fn Level.set_prepaid(edit self, prepaid: Amount) {
   claim @awaited() == old @awaited() and @size() == old @size() and @debt() == old @debt()
+  claim @next_size() == (old self).next_size()
 
   if edit @merge is some(merge) { merge.prepaid = prepaid }
 }
@@ -250,6 +257,10 @@ pub simd fn Level.merge_slice(
   keeps_deletions: Bool,
 ) -> Size {
   claim if succeeds { result <= limit }
+  claim if succeeds {
+    result >= min(goal, old @debt()) or result + @next_size() > limit
+  }
+
   claim if succeeds { @debt() == old @debt() - result }
   claim if succeeds { @awaited() <= old @awaited() }
   claim if succeeds { @awaited() + @size() <= old @awaited() + old @size() }
@@ -287,16 +298,27 @@ fn Merge.prepare(edit self, edit disk: Files, edit run: Run, layout: Layout, is_
     @output.size + @window.merged.size == old @output.size + old @window.merged.size
   }
 
+  claim if succeeds { @window.merged.size < layout.chunk_size }
+  claim if succeeds { @window.inputs[newer].size > 0 or @source.size() == 0 }
+  claim if succeeds { @window.inputs[older].size > 0 or run.size == 0 }
+  claim if succeeds { @window.last_key() == (old @window).last_key() }
+
   if @window.merged.size >= layout.chunk_size { @push_merged(edit disk, layout, is_searched) }
   @window.make_room(layout.chunk_size)
   if @window.inputs[newer].is_empty() and @source.size() > 0 {
     @source.drop_first(edit disk, @window.inputs[newer].take_passed())
     @window.inputs[newer] = @source.next_entries(edit disk, @window.boundary())
+    if @window.inputs[newer].is_empty() and @source.size() > 0 {
+      panic("a source has the entries that it counts")
+    }
   }
 
   if @window.inputs[older].is_empty() and run.size > 0 {
     run.drop_first(edit disk, @window.inputs[older].take_passed())
     @window.inputs[older] = run.first_entries(edit disk, @window.boundary())
+    if @window.inputs[older].is_empty() and run.size > 0 {
+      panic("a run has the entries that it counts")
+    }
   }
 }
 

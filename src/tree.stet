@@ -145,7 +145,10 @@ pub fn Tree.write(edit self, edit disk: Files, written: View, edit charge: Charg
   claim if succeeds { charge.work() <= @config.cap and charge.quota <= @config.cap }
   claim Tree.pay.calls.size <= 1
   claim if succeeds {
-    every Tree.pay returned portions { charge.portions == portions }
+    every Tree.pay(paid, _, _, _) returned portions {
+      charge.portions == portions
+        and paid.has_paid_all_it_can(portions, old @gauges, written.size())
+    }
   }
 
   claim if succeeds and charge.refusal is not some(:too_large) {
@@ -216,6 +219,7 @@ fn Tree.pay(
   take portions: List<Portion>,
 ) -> List<Portion> {
   require portions.is_empty()
+  proved require @is_measured()
   claim if succeeds { result.sum(portion => portion.work) <= @config.cap }
   claim if succeeds {
     result.sum(portion => portion.work) == (old self).debt() - @debt()
@@ -223,6 +227,7 @@ fn Tree.pay(
 
   claim if succeeds { @is_no_fuller_than(old self) }
   claim if succeeds { is_most_urgent_first(result, old @gauges, size) }
+  claim if succeeds { @has_paid_all_it_can(result, old @gauges, size) }
 
   @urgency.update(@gauges)
   var left: Size = @config.cap
@@ -231,6 +236,12 @@ fn Tree.pay(
     invariant portions.sum(portion => portion.work) == (old self).debt() - @debt()
     invariant @is_no_fuller_than(old self)
     invariant is_most_urgent_first(portions, @gauges, size)
+    invariant every later in position..@urgency.levels.size {
+      waiting = @urgency.levels[later]
+      waiting >= @levels.size or @levels[waiting].debt() == @gauges[waiting].debt
+    }
+
+    invariant every portion in portions { @urgency.levels[..position].has(portion.level) }
     invariant every done in @urgency.levels[..position] {
       meets_goal(portions, @gauges, size, done)
     }
@@ -247,7 +258,12 @@ fn Tree.pay(
 
     left -= work
     if work > 0 { portions.push(Portion { level: number, work }) }
-    if work < owed { break }
+    if work < owed {
+      prove @levels[number].next_size() > left
+      prove not meets_goal(portions, @gauges, size, number)
+      prove has_its_turn(portions, @gauges, size, number)
+      break
+    }
   }
 
   portions

@@ -108,13 +108,34 @@ spec fn meets_goal(portions: [Portion], gauges: [Gauge], write_size: Size, numbe
   goal <= 0 or any portion in portions { portion.level == number and portion.work >= goal }
 }
 
-// A level is only worked on after every level with less headroom has had all that it's owed.
+// Every level has had all that it's owed, unless the next entry of one that hasn't would take the
+// write past the cap.
+spec fn Tree.has_paid_all_it_can(
+  self,
+  portions: [Portion],
+  gauges: [Gauge],
+  write_size: Size,
+) -> Bool {
+  left = @config.cap - portions.sum(portion => portion.work)
+  (every number in 0..gauges.size { meets_goal(portions, gauges, write_size, number) })
+    or any stopped in 0..min(@levels.size, gauges.size) {
+      @levels[stopped].next_size() > left
+        and not meets_goal(portions, gauges, write_size, stopped)
+        and has_its_turn(portions, gauges, write_size, stopped)
+    }
+}
+
+// A level's turn comes once every level with less headroom has had all that it's owed.
+spec fn has_its_turn(portions: [Portion], gauges: [Gauge], write_size: Size, level: Int) -> Bool {
+  0 <= level < gauges.size and every number, gauge in gauges {
+    if gauge.headroom() < gauges[level].headroom() {
+      meets_goal(portions, gauges, write_size, number)
+    }
+  }
+}
+
 spec fn is_most_urgent_first(portions: [Portion], gauges: [Gauge], write_size: Size) -> Bool {
   every position, portion in portions {
-    portion.level < gauges.size and every number, gauge in gauges {
-      if gauge.headroom() < gauges[portion.level].headroom() {
-        meets_goal(portions[..position], gauges, write_size, number)
-      }
-    }
+    has_its_turn(portions[..position], gauges, write_size, portion.level)
   }
 }

@@ -134,6 +134,16 @@ pub fn Window.take_merged(edit self) -> (List<u8>, List<u8>)? {
 
 pub spec fn Window.passed(self) -> Int { @inputs[older].passed() + @inputs[newer].passed() }
 
+// The size of the entry that the merge has to take next.
+pub spec fn Window.next_size(self) -> Int {
+  @inputs[if @plain().takes_newer() { newer } else { older }].size
+}
+
+spec fn Window.has_run_dry_since(self, before: Window) -> Bool {
+  (@inputs[older].size == 0 and before.inputs[older].size > 0)
+    or (@inputs[newer].size == 0 and before.inputs[newer].size > 0)
+}
+
 // Takes entries until it has done `goal` bytes of work, the next would take it past `limit`, an
 // input needs its next chunk, or the output has `chunk_size` bytes. Returns the work.
 pub inline fn Window.merge(
@@ -146,6 +156,14 @@ pub inline fn Window.merge(
   claim result <= limit and @passed() == old @passed() + result
   claim @inputs[newer].passed() >= old @inputs[newer].passed()
   claim @merged.size <= old @merged.size + result
+  claim result >= goal
+    or result + @next_size() > limit
+    or @merged.size >= chunk_size
+    or (result > 0 and @has_run_dry_since(old self))
+    or @inputs[older].size + @inputs[newer].size == 0
+
+  // It stops when an input runs dry, since its next chunk may have the least key.
+  claim before Window.step(stepped, _, _) { not stepped.has_run_dry_since(old self) }
 
   // Every key keeps its newest entry, on the side of the boundary where a get will look.
   spec was_in_order = (old self).has_whole_entries() and (old self).plain().is_in_order()
@@ -155,6 +173,7 @@ pub inline fn Window.merge(
 
   var work: Size = 0
   while work < goal and @merged.size < chunk_size {
+    invariant not @has_run_dry_since(old self) and not (old self).has_run_dry_since(self)
     invariant if was_in_order {
       @has_whole_entries() and @plain().reads_as((old self).plain(), keeps_deletions)
     }
@@ -175,8 +194,8 @@ pub inline fn Window.merge(
 }
 
 inline fn Window.next(self) -> Next {
-  claim if @has_whole_entries() { result.is_for(@plain()) }
-  claim @inputs[result.side].size > 0 or @inputs.all(input => input.size == 0)
+  claim result.is_for(@plain())
+  claim @inputs[result.side].size > 0 or @inputs[older].size + @inputs[newer].size == 0
 
   spec (new_left, old_left) = (@inputs[newer].left(), @inputs[older].left())
   proof if new_left.size > 0 and old_left.size > 0 {
@@ -198,7 +217,7 @@ inline fn Window.next(self) -> Next {
 
 // Takes one entry from one input, so the smallest slice is no larger than one entry.
 inline fn Window.step(edit self, next: Next, keeps_deletions: Bool) {
-  proved require next.is_for(@plain()) or not @has_whole_entries()
+  proved require next.is_for(@plain())
   proved require @inputs[next.side].size > 0
   claim if (old self).has_whole_entries() {
     @has_whole_entries() and @plain() == (old self).plain().step(keeps_deletions)

@@ -262,7 +262,8 @@ pub fn Files.read_entries(
 
   if @read_written(id, from, end) is some(records) { return Cursor.over(records) }
   saved_end = @saved_end(id, end)
-  @with_file(id, file => reader.read_entries(file, id, from, saved_end, bounds))
+  saved = if saved_end < end { Bounds { after: bounds.after } } else { bounds }
+  @with_file(id, file => reader.read_entries(file, id, from, saved_end, saved))
 }
 
 // Calls `visit` with each chunk of entries in `from..end`, and its offset.

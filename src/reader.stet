@@ -8,8 +8,8 @@ import ./stored
 
 pub const read_ahead_bytes = 1 << 16
 
-// Where the manifest says that some of a table's keys lie.
-pub data Bounds { after: List<u8>? = none, up_to: List<u8>? = none }
+// What the manifest says of a part of a table: a key that comes before it, and its own last key.
+pub data Bounds { after: List<u8>? = none, last: List<u8>? = none }
 
 // Returns at least one entry from `from..end`, and as many more as are in its first `read_ahead`
 // bytes. A bad checksum is only reported in the first, so that it doesn't stop a read that ends
@@ -22,30 +22,31 @@ pub fn read_entries(
   bounds: Bounds = Bounds {},
 ) -> Cursor {
   records = read_first(file, id, from, end, read_ahead_bytes)
-  var checked = stored.size_at(records, 0)
-  while stored.is_intact_at(records, checked) { checked += stored.size_at(records, checked) }
+  var last_at: Size = 0, last = stored.head_at(records, 0)
+  while stored.is_intact_at(records, last_at + last.size) {
+    next_at = last_at + last.size
+    next = stored.head_at(records, next_at)
+    if id is :table(_) and not last.prefix.is_before(next.prefix) {
+      if stored.key_at(records, last_at) >= stored.key_at(records, next_at) { fail damaged(id) }
+    }
 
-  if id is :table(_) {
-    last_key = last_key_if_ascending(records[..checked]) else fail damaged(id)
-    if bounds.after is some(key) and stored.key_at(records, 0) <= key[..] { fail damaged(id) }
-    if bounds.up_to is some(key) and last_key > key[..] { fail damaged(id) }
-    if is_misplaced(file, id, from + checked, end, last_key) { fail damaged(id) }
+    (last_at, last) = (next_at, next)
   }
 
+  checked = last_at + last.size
+  last_key = stored.key_at(records, last_at)
+  if not bounds.allow(stored.key_at(records, 0), last_key, is_at_end: from + checked == end) {
+    fail damaged(id)
+  }
+
+  if id is :table(_) and is_misplaced(file, id, from + checked, end, last_key) { fail damaged(id) }
   Cursor(Frozen.of(records), 0, checked)
 }
 
-fn last_key_if_ascending(records: [u8]) -> [u8]? {
-  var at: Size = 0, head = stored.head_at(records, 0)
-  while at + head.size < records.size {
-    next = stored.head_at(records, at + head.size)
-    ascends = head.prefix.is_before(next.prefix)
-      or stored.key_at(records, at) < stored.key_at(records, at + head.size)
-    if not ascends { return none }
-    (at, head) = (at + head.size, next)
-  }
-
-  stored.key_at(records, at)
+fn Bounds.allow(self, first_key: [u8], last_key: [u8], is_at_end: Bool) -> Bool {
+  if @after is some(key) and first_key <= key[..] { return false }
+  last = @last else return true
+  if is_at_end { last_key == last[..] } else { last_key < last[..] }
 }
 
 // Whether there's an intact entry at `at` whose key isn't after `previous`. An entry that comes too

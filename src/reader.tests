@@ -47,9 +47,9 @@ test "a table's keys have to ascend, within a chunk and from one chunk to the ne
 
 test "a table's keys have to be within its bounds" {
   records = put("b", "").encode() + put("d", "").encode()
-  (after, up_to) = (each("a", "b"), each("c", "d"))
-  bounds = Bounds { after: copy after.bytes, up_to: copy up_to.bytes }
-  if after == "a" and up_to == "d" {
+  (after, last) = (each("a", "b"), each("c", "d", "e"))
+  bounds = Bounds { after: copy after.bytes, last: copy last.bytes }
+  if after == "a" and last == "d" {
     expect read_all(records, :table(1), bounds).size == 2
   } else {
     expect read_all(records, :table(1), bounds) fails Problem.damaged("1.table")

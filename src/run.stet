@@ -242,7 +242,7 @@ inline fn Table.ends_before(self, key: [u8], prefix: Prefix) -> Bool {
 fn Table.file(self) -> FileId { :table(@number) }
 
 fn Table.span(self, after: [u8]? = none) -> Span {
-  bounds = Bounds { after: after?.list(), up_to: @last_key }
+  bounds = Bounds { after: after?.list(), last: @last_key }
   Span { file: @file(), from: @start, to: @end, bounds }
 }
 

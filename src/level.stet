@@ -265,6 +265,9 @@ pub simd fn Level.merge_slice(
   claim if succeeds { @awaited() <= old @awaited() }
   claim if succeeds { @awaited() + @size() <= old @awaited() + old @size() }
 
+  // The window's proof takes this as given. It depends on the buffer's sort, and on the disk.
+  tested claim before Window.merge(given, _, _, _, _) { given.is_in_order() }
+
   var work: Size = 0
   while edit @merge is some(merge) {
     invariant work <= limit and @debt() + work == old @debt() and @awaited() <= old @awaited()

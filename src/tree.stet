@@ -142,25 +142,20 @@ pub fn Tree.boundary(self, number: Int) -> List<u8>? {
 pub fn Tree.write(edit self, edit disk: Files, written: View, edit charge: Charge) {
   proved require @is_sound()
   claim if succeeds { @is_sound() }
+
+  // It pays once, as much as it owes and the cap allows, and the most urgent level first.
   claim if succeeds { charge.work() <= @config.cap and charge.quota <= @config.cap }
   claim Tree.pay.calls.size <= 1
   claim if succeeds {
     every Tree.pay(paid, _, _, _) returned portions {
       charge.portions == portions
+        and charge.quota == pacing.quota(old @gauges, written.size(), @config.cap)
         and paid.has_paid_all_it_can(portions, old @gauges, written.size())
     }
   }
 
-  claim if succeeds and charge.refusal is not some(:too_large) {
-    every number in 0..=@levels.size { not @is_due_to_merge(number) }
-  }
-
   claim if succeeds {
     is_most_urgent_first(charge.portions, old @gauges, written.size())
-  }
-
-  claim if succeeds and written.size() <= @config.max_write_size() {
-    if (old self).has_room_for(written.size()) { charge.refusal is none }
   }
 
   // A write within the size limit pays, and is then judged by the room that there is.
@@ -176,9 +171,19 @@ pub fn Tree.write(edit self, edit disk: Files, written: View, edit charge: Charg
     }
   }
 
+  claim if succeeds and not is_too_large and (old self).has_room_for(written.size()) {
+    charge.refusal is none
+  }
+
+  // It's logged only once it has been found to fit.
   claim if succeeds { (charge.refusal is none) == (Buffer.log called) }
   claim before Buffer.log(_, logged, _) {
-    last pacing.overfilled_by(write_size: logged.size()) returned none
+    logged == written and last pacing.overfilled_by(write_size: logged.size()) returned none
+  }
+
+  // It leaves no merge waiting to begin.
+  claim if succeeds and not is_too_large {
+    every number in 0..=@levels.size { not @is_due_to_merge(number) }
   }
 
   size = written.size()
@@ -229,6 +234,11 @@ fn Tree.pay(
   claim if succeeds { is_most_urgent_first(result, old @gauges, size) }
   claim if succeeds { @has_paid_all_it_can(result, old @gauges, size) }
 
+  // Only the last level drops deletions, since nothing below it can come back.
+  claim before Level.merge_slice(merged, _, _, _, is_keeping) {
+    is_keeping or ((old @levels).last() is some(last) and identical(merged, last))
+  }
+
   @urgency.update(@gauges)
   var left: Size = @config.cap
   for position in 0..@urgency.levels.size {
@@ -238,7 +248,7 @@ fn Tree.pay(
     invariant is_most_urgent_first(portions, @gauges, size)
     invariant every later in position..@urgency.levels.size {
       waiting = @urgency.levels[later]
-      waiting >= @levels.size or @levels[waiting].debt() == @gauges[waiting].debt
+      waiting >= @levels.size or identical(@levels[waiting], (old @levels)[waiting])
     }
 
     invariant every portion in portions { @urgency.levels[..position].has(portion.level) }

@@ -75,7 +75,9 @@ pub spec fn Window.last_key(self) -> [u8]? {
   if @is_boundary_merged { some(key_from(@merged, @last_at)) } else { @copied_boundary }
 }
 
-pub spec fn Window.has_whole_entries(self) -> Bool {
+pub spec fn Window.is_in_order(self) -> Bool { @has_whole_entries() and @plain().is_in_order() }
+
+spec fn Window.has_whole_entries(self) -> Bool {
   is_whole(@inputs[newer].left()) and is_whole(@inputs[older].left()) and is_whole(@merged)
 }
 
@@ -166,7 +168,7 @@ pub inline fn Window.merge(
   claim before Window.step(stepped, _, _) { not stepped.has_run_dry_since(old self) }
 
   // Every key keeps its newest entry, on the side of the boundary where a get will look.
-  spec was_in_order = (old self).has_whole_entries() and (old self).plain().is_in_order()
+  spec was_in_order = (old self).is_in_order()
   claim if was_in_order {
     @has_whole_entries() and @plain().reads_as((old self).plain(), keeps_deletions)
   }

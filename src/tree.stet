@@ -230,7 +230,7 @@ fn Tree.pay(
     result.sum(portion => portion.work) == (old self).debt() - @debt()
   }
 
-  claim if succeeds { @is_no_fuller_than(old self) }
+  claim if succeeds { @is_no_fuller_than(old self) } by { loads_follow_levels(old self, self) }
   claim if succeeds { is_most_urgent_first(result, old @gauges, size) }
   claim if succeeds { @has_paid_all_it_can(result, old @gauges, size) }
 
@@ -244,7 +244,7 @@ fn Tree.pay(
   for position in 0..@urgency.levels.size {
     invariant portions.sum(portion => portion.work) + left == @config.cap
     invariant portions.sum(portion => portion.work) == (old self).debt() - @debt()
-    invariant @is_no_fuller_than(old self)
+    invariant every n in 0..@levels.size { holds_no_more(@levels[n], (old @levels)[n]) }
     invariant is_most_urgent_first(portions, @gauges, size)
     invariant every later in position..@urgency.levels.size {
       waiting = @urgency.levels[later]

@@ -101,6 +101,22 @@ spec fn Tree.is_no_fuller_than(self, before: Tree) -> Bool {
     and every number in 0..=@levels.size { @load(number) <= before.load(number) }
 }
 
+spec fn holds_no_more(now: Level, before: Level) -> Bool {
+  now.awaited() <= before.awaited()
+    and now.awaited() + now.size() <= before.awaited() + before.size()
+}
+
+proof fn loads_follow_levels(before: Tree, after: Tree) {
+  require after.config == before.config, after.levels.size == before.levels.size
+  require after.buffer.logged_bytes == before.buffer.logged_bytes
+  require every n in 0..after.levels.size { holds_no_more(after.levels[n], before.levels[n]) }
+  claim after.is_no_fuller_than(before)
+
+  prove every n in 0..=after.levels.size {
+    held_by_first(after.levels, n) <= held_by_first(before.levels, n)
+  }
+}
+
 spec fn Tree.debt(self) -> Int { @levels.sum(level => level.debt()) }
 
 spec fn meets_goal(portions: [Portion], gauges: [Gauge], write_size: Size, number: Int) -> Bool {

@@ -60,7 +60,6 @@ pub proof fn first_moves_whole(from: [u8], to: [u8]) {
     is_whole(joined) and entries(joined) == entries(to) + [first_entry(from)]
   }
 
-  first_ignores_the_rest(from, first_size(from))
   if is_whole(to) { entries_join(to, from[..first_size(from)]) }
 }
 
@@ -72,6 +71,5 @@ proof fn entries_join(first: [u8], second: [u8]) {
   if first.size > 0 {
     first_ignores_the_rest(first + second, first.size)
     entries_join(first[first_size(first)..], second)
-    prove (first + second)[first_size(first)..] == first[first_size(first)..] + second
   }
 }

@@ -84,16 +84,9 @@ pub proof fn a_step_changes_no_read(first: Merging, now: Merging, keeps_deletion
   require now.reads_as(first, keeps_deletions)
   claim now.step(keeps_deletions).reads_as(first, keeps_deletions)
 
-  a_step_keeps_the_order(now, keeps_deletions)
   prove every key: List<u8> { now.step(keeps_deletions).keeps(first, key, keeps_deletions) } by {
     a_step_keeps_a_key(now, key, keeps_deletions)
-    prove now.keeps(first, key, keeps_deletions)
   }
-}
-
-proof fn a_step_keeps_the_order(now: Merging, keeps_deletions: Bool) {
-  require now.is_in_order()
-  claim now.step(keeps_deletions).is_in_order()
 }
 
 proof fn a_step_keeps_a_key(now: Merging, key: [u8], keeps_deletions: Bool) {
@@ -101,8 +94,6 @@ proof fn a_step_keeps_a_key(now: Merging, key: [u8], keeps_deletions: Bool) {
   claim now.step(keeps_deletions).keeps(now, key, keeps_deletions)
 
   finds_what_is_there(now.newer, key)
-  finds_what_is_there(now.older, key)
-  finds_what_is_there(now.output, key)
   if now.newer.size > 0 { finds_an_added_entry_last(now.output, now.newer[0], key) }
   if now.older.size > 0 { finds_an_added_entry_last(now.output, now.older[0], key) }
 }

@@ -111,10 +111,6 @@ proof fn loads_follow_levels(before: Tree, after: Tree) {
   require after.buffer.logged_bytes == before.buffer.logged_bytes
   require every n in 0..after.levels.size { holds_no_more(after.levels[n], before.levels[n]) }
   claim after.is_no_fuller_than(before)
-
-  prove every n in 0..=after.levels.size {
-    held_by_first(after.levels, n) <= held_by_first(before.levels, n)
-  }
 }
 
 spec fn Tree.debt(self) -> Int { @levels.sum(level => level.debt()) }

@@ -191,6 +191,8 @@ pub fn answer(edit writer: journal.Writer, groups: [Group]) {
   }
 
   for group in groups {
+    invariant not (journal.Writer.write called and writer.is_synced())
+
     if group.frame is some(frame) { writer.write(frame) }
   }
 

@@ -23,7 +23,11 @@ pub fn Gauge.headroom(self) -> Int { @capacity - @load }
 
 // How much can be written before the merge is due. The room that the merge frees isn't counted, or
 // its deadline would recede as it worked. That room is the reserve for when the cap holds it back.
-pub fn Gauge.runway(self) -> Amount { max(@headroom() - @drained, 0) }
+pub fn Gauge.runway(self) -> Amount {
+  claim result == max(@capacity - @load - @drained, 0)
+
+  max(@headroom() - @drained, 0)
+}
 
 // A level is drained once it holds as much as it has room for. It then takes in about as much
 // again during the merge, so in a steady state one merge follows another at an even pace.

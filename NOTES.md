@@ -5,21 +5,24 @@
   the store keeps a record of every write for good. That file only grows, even if the data doesn't.
 - **Should a refused write pay?** Here it does its merge work before it's judged. Nothing merges in
   the background, so a full store would otherwise refuse every write forever.
-- **Does a recovery count against the cap?** Here it doesn't. If a batch is killed, the next command
-  that writes or reports first does again the slices since the last commit, which can take a second
-  or so. They were charged to the earlier writes. Sealing every slice as it's made would avoid that,
-  but makes each answer wait for several syncs in place of one.
+- **Does a recovery count against the cap?** Here it doesn't, so one `put` command can merge far
+  more than the cap. If a batch is killed, the next command that writes or reports first does again
+  the slices since the last commit, which can take a second or so. They were charged to the earlier
+  writes. Sealing every slice as it's made would avoid that, but makes each answer wait for several
+  syncs in place of one.
 
 ## Rules that must always hold
 1. No write does more merge work than the cap.
 2. No level is ever overfilled. A write that would overfill one is refused, and no write is refused
    if there's room for it.
 3. A refused write is never logged, so it never shows up later.
-4. Merge work goes first to the level that's closest to blocking.
+4. Merge work goes first to the level that's closest to blocking, and a write does all that it owes
+   unless the cap stops it.
 5. A read gives the latest accepted write, however far along the merges are.
 6. An acknowledged write survives a crash, and a half-finished merge resumes from its boundary.
 7. Each write pays its fair share, so a steady load never builds up a stall, and a refused write
    gets in if it's tried again often enough.
+8. A recovery does at most 40 times a journal's size in merge work.
 
 ## Other rules
 - The settings are fixed when a store is created. By default the cap is 256 KiB, the buffer is 1 MiB
@@ -40,9 +43,11 @@
 - `init` needs a folder that's new, or empty but for hidden files.
 - A write that ends with exit code 4 may or may not have been saved, but never in part. A batch that
   ends so may have saved some of the writes after its last answer, in order and with no gaps.
-- Damage is reported with the file's name when it's read, and is never skipped or repaired. The one
-  exception is a journal's last frame after a power loss, where damage can look like a torn write.
+- Damage is reported with the file's name when it's read, and is never skipped or repaired. Two
+  kinds can go unnoticed. In a journal's last frame after a power loss, damage can look like a torn
+  write. And an entry's checksum doesn't cover its place, so a table's entry can be replaced by an
+  intact one from elsewhere, if that has the same size and leaves the keys in order.
 - A batch that has written keeps two journals in the folder until it ends. Each is a sparse file of
   32 times the buffer, and at most 32 MiB.
-- A store from the first release opens as it is. Once it has been written to, that release can't
+- A store from an earlier release opens as it is. Once it has been written to, that release can't
   open it.

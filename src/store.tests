@@ -6,7 +6,6 @@ import ./helpers { put, random_write, varied_write }
 import ./index { Sieve }
 import ./model { Model }
 import ./saver { Saver, Sealing }
-import ./stored
 
 with Fs, Disk, FileInfo, FileControl = FakeDisk.new()
 
@@ -187,8 +186,9 @@ test "a get names a table whose index leads to an entry that has been swapped" {
   store.commit()
   _ = take store
 
+  // The first table has the first 205 writes, which half filled the buffer.
   name = io.list_names("db").filter(listed => listed.ends_with(".table"))[0]
-  key = copy stored.key_at(io.read("db/{name}"), 100 * even_entry_size)
+  key = List.filled_by(205, n => even_write(n).key).sorted()[100]
   swap_entries(name, 100, each(0, 99, 101, 200))
   var reopened = open("db", :looking_up)
   expect reopened.get(key) fails files.Problem.damaged(name)

@@ -20,8 +20,9 @@ pub fn read_entries(
   from: Size,
   end: Size,
   bounds: Bounds = Bounds {},
+  read_ahead: Size = read_ahead_bytes,
 ) -> Cursor {
-  records = read_first(file, id, from, end, read_ahead_bytes)
+  records = read_first(file, id, from, end, read_ahead)
   var last_at: Size = 0, last = stored.head_at(records, 0)
   while stored.is_intact_at(records, last_at + last.size) {
     next_at = last_at + last.size

@@ -4,11 +4,16 @@ import ./helpers { put, take_all }
 
 with Fs, Disk, FileInfo, FileControl = FakeDisk.new()
 
-fn read_all(contents: [u8], id: FileId = :log(1), bounds: Bounds = Bounds {}) -> List<Entry> {
+fn read_all(
+  contents: [u8],
+  id: FileId = :log(1),
+  bounds: Bounds = Bounds {},
+  read_ahead: Size = read_ahead_bytes,
+) -> List<Entry> {
   io.save(id.path("."), contents)
   var entries = List<Entry>(), at: Size = 0
   while at < contents.size {
-    var found = read_entries(io.open(id.path(".")), id, at, contents.size, bounds)
+    var found = read_entries(io.open(id.path(".")), id, at, contents.size, bounds, read_ahead)
     entries.append(take_all(edit found))
     at += found.take_passed()
   }
@@ -35,14 +40,16 @@ test "damage is reported when its entry is reached, and not before" {
 }
 
 test "a table's keys have to ascend, within a chunk and from one chunk to the next" {
-  (stem, value) = ("k".repeat(each(0, 20)), "v".repeat(each(1, 30_000, 70_000)))
-  var records = ["", "a", "aa", "b"].map(ending => put(stem + ending, value).encode())
-  expect read_all(records.flatten(), :table(1)).size == 4
+  (stem, read_ahead) = ("k".repeat(each(0, 20)), each(1, 30, 70, 1000))
+  var records = ["", "a", "aa", "b"].map(ending => put(stem + ending, "v").encode())
+  expect read_all(records.flatten(), :table(1), Bounds {}, read_ahead).size == 4
 
   earlier = each(0..3)
   later = each(earlier + 1..4)
   if each(false, true) { records.swap(earlier, later) } else { records[later] = records[earlier] }
-  expect read_all(records.flatten(), :table(1)) fails Problem.damaged("1.table")
+  expect read_all(records.flatten(), :table(1), Bounds {}, read_ahead) fails Problem.damaged(
+    "1.table"
+  )
 }
 
 test "a table's keys have to be within its bounds" {

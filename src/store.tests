@@ -248,6 +248,30 @@ test "a get reads a table's saved index, and names the file if that's damaged" {
   }
 }
 
+fn table_names() -> List<Text> {
+  io.list_names("db").filter(listed => listed.ends_with(".table"))
+}
+
+test "a get names a table that another has been copied over" {
+  // Only the larger buffer's tables have saved indexes.
+  (buffer, count) = each((256, 60), (2048, 480))
+  create("db", Config { buffer })
+  var store = open("db", :writing)
+  store.write_evenly(count)
+  store.commit()
+  _ = take store
+
+  // A table's last key is never one that has been merged away.
+  (name, other) = (table_names()[0], each(table_names()[1..]))
+  held = List
+    .filled_by(count, n => even_write(n))
+    .filter(written => Fs.files["db/{name}"].contains(written.encode()))
+  key = held.map(written => written.key).sorted()[held.size - 1]
+  io.copy_file("db/{other}", "db/{name}")
+  var reopened = open("db", :looking_up)
+  expect reopened.get(key) fails files.Problem.damaged(name)
+}
+
 fn expect_matches(edit store: Store, plain: Model) {
   expect store.gauges() == plain.gauges()
   for level in 0..plain.gauges().size { expect store.boundary(level) == plain.boundary(level) }

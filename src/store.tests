@@ -272,6 +272,50 @@ test "a get names a table that another has been copied over" {
   expect reopened.get(key) fails files.Problem.damaged(name)
 }
 
+type Mishap = replaced | shifted | flipped | zeroed | cut
+
+test "whatever happens to a table, each get gives the right value or names it" (
+  mishap: Mishap,
+  is_indexed: Bool,
+  seed: u16,
+) {
+  var rng = random.new(seed)
+  (buffer, count) = if is_indexed {
+    (2048, 300 + rng.below(300))
+  } else {
+    (256, 40 + rng.below(99))
+  }
+
+  create("db", Config { buffer })
+  var store = open("db", :writing)
+  store.write_evenly(count)
+  store.commit()
+  _ = take store
+
+  tables = table_names()
+  (name, other) = (tables[rng.below(tables.size)], tables[rng.below(tables.size)])
+  var table = io.read("db/{name}")
+  at = rng.below(table.size)
+  match mishap {
+    :replaced => table = io.read("db/{other}")
+    :shifted => table = concat([table[..at - at % even_entry_size], table])
+    :flipped => table[at] ^= 0x10
+    :zeroed => table[at..].fill(0)
+    :cut => table.truncate(at)
+  }
+
+  io.save("db/{name}", table)
+  var reopened = open("db", :looking_up)
+  for n in 0..count {
+    found = reopened.get(even_write(n).key) catch files.Problem(problem) {
+      expect problem == :damaged(name)
+      continue
+    }
+
+    expect found == even_write(n).value
+  }
+}
+
 fn expect_matches(edit store: Store, plain: Model) {
   expect store.gauges() == plain.gauges()
   for level in 0..plain.gauges().size { expect store.boundary(level) == plain.boundary(level) }

@@ -45,8 +45,8 @@
   ends so may have saved some of the writes after its last answer, in order and with no gaps.
 - Damage is reported with the file's name when it's read, and is never skipped or repaired. Two
   kinds can go unnoticed. In a journal's last frame after a power loss, damage can look like a torn
-  write. And an entry's checksum doesn't cover its place, so a table's entry can be replaced by an
-  intact one from elsewhere, if that has the same size and leaves the keys in order.
+  write. And an entry's checksum doesn't cover its place, so intact entries from elsewhere, or a
+  whole table of them, are believed for as long as the keys that are read stay in order.
 - A batch that has written keeps two journals in the folder until it ends. Each is a sparse file of
   32 times the buffer, and at most 32 MiB.
 - A store from an earlier release opens as it is. Once it has been written to, that release can't

@@ -11,6 +11,7 @@ import ./cursor { Cursor }
 import ./entry { View }
 import ./files { FileId, Files, Problem }
 import ./keys
+import ./reader { unbounded }
 import ./scan { Input }
 import ./stored
 
@@ -99,7 +100,7 @@ inline fn Buffer.remember(edit self, at: Size, hash: u32) {
 // Reads the log back, leaving out the keys that have been merged, up to and including `boundary`.
 pub fn Buffer.restore(edit self, edit disk: Files, boundary: List<u8>? = none) {
   @records.reserve_exact(with_margin(@logged_bytes))
-  disk.each_chunk(@file(), 0, @logged_bytes, (records, _) => @records.extend(records))
+  disk.each_chunk(@file(), 0, @logged_bytes, unbounded, (records, _) => @records.extend(records))
   checksum = crc.crc32(0, @records)
   if @checksum is some(saved) and saved != checksum { fail Problem.damaged(@file().file_name()) }
   @checksum = checksum

@@ -229,9 +229,10 @@ pub fn Files.create_blank(edit self, id: FileId, size: Size) {
 pub fn Files.save_index(edit self, table: Span) { @unindexed.push(table) }
 
 // Returns none if the index has been asked for, but hasn't been written yet.
-pub fn Files.read_index(edit self, id: FileId, at: Size) -> Index? {
+pub fn Files.read_index(edit self, id: FileId, at: Size, last_key: [u8]) -> Index? {
   if @unindexed.any(table => table.file == id) { return none }
-  @with_file(id, file => index.read(file, id, at))
+  seed = @seed
+  @with_file(id, file => index.read(file, id, at, last_key, seed))
 }
 
 // Forgets a table that has been merged away. If a manifest names it, it stays until the next
@@ -247,13 +248,7 @@ pub fn Files.discard_table(edit self, number: Size) {
 }
 
 // Returns the first entries of `from..end`, whether or not they've been committed.
-pub fn Files.read_entries(
-  edit self,
-  id: FileId,
-  from: Size,
-  end: Size,
-  bounds: Bounds = Bounds {},
-) -> Cursor {
+pub fn Files.read_entries(edit self, id: FileId, from: Size, end: Size, bounds: Bounds) -> Cursor {
   require from < end
 
   if @piece_at(id, from) is some(piece) {
@@ -272,11 +267,12 @@ pub fn Files.each_chunk<E>(
   id: FileId,
   from: Size,
   end: Size,
+  bounds: Bounds,
   visit: fn([u8], Size) fails E,
 ) {
   var at = from
   while at < end {
-    entries = @read_entries(id, at, end)
+    entries = @read_entries(id, at, end, bounds)
     visit(entries.rest(), at)
     at += entries.rest().size
   }

@@ -22,7 +22,7 @@ test "a read spans what's committed, what's written and what's held" {
   from = each(0..=5)
   to = each(from..=5)
   var seen = List<u8>()
-  disk.each_chunk(first, 14 * from, 14 * to, (chunk, _) => seen.extend(chunk))
+  disk.each_chunk(first, 14 * from, 14 * to, Bounds {}, (chunk, _) => seen.extend(chunk))
   expect seen == records[from..to].flatten()
   if from < 5 {
     key = stored.key_at(records[from], 0)
@@ -37,10 +37,10 @@ test "a read spans what's committed, what's written and what's held" {
 test "damage is noticed in a chunk that this run wrote" {
   var disk = create("db"), record = put("k", "v").encode()
   disk.append(first, 0, record, is_held: false)
-  expect disk.read_entries(first, 0, 14).rest() == record
+  expect disk.read_entries(first, 0, 14, Bounds {}).rest() == record
   record[13] ^= 1
   io.open_to_write("db/1.table").write_at(0, record)
-  expect disk.read_entries(first, 0, 14) fails Problem.damaged("1.table")
+  expect disk.read_entries(first, 0, 14, Bounds {}) fails Problem.damaged("1.table")
 }
 
 // One entry's key and the next one's checksum are changed in ways that cancel out in a CRC-32C.
@@ -48,8 +48,8 @@ test "damage is noticed when part of a chunk is copied over a later part" {
   var disk = create("db"), records = ["10", "11", "12", "13"].flat_map(k => put(k, "old").encode())
   disk.append(first, 0, records, is_held: false)
   io.open_to_write("db/1.table").write_at(38, records[4..21])
-  expect disk.read_entries(first, 0, 68).rest() == records[..34]
-  expect disk.read_entries(first, 34, 68) fails Problem.damaged("1.table")
+  expect disk.read_entries(first, 0, 68, Bounds {}).rest() == records[..34]
+  expect disk.read_entries(first, 34, 68, Bounds {}) fails Problem.damaged("1.table")
 }
 
 test "a table that's merged away is removed at once, unless the manifest names it" {

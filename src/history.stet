@@ -6,6 +6,7 @@ import ./charge { Charge }
 import ./cursor { Cursor }
 import ./entry { View }
 import ./files { FileId, Files, Problem }
+import ./reader { unbounded }
 
 const batch_bytes = 16_000
 
@@ -77,7 +78,7 @@ pub type Charges { pub readonly earlier: Int, pub readonly count: Int, packed: L
 
 pub fn History.next_charges(self, edit disk: Files, edit bookmark: Bookmark) -> Charges? {
   if bookmark.loaded.is_empty() and bookmark.at < @file_size {
-    bookmark.loaded = disk.read_entries(file, bookmark.at, @file_size)
+    bookmark.loaded = disk.read_entries(file, bookmark.at, @file_size, unbounded)
     bookmark.at += bookmark.loaded.rest().size
   }
 

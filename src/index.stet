@@ -8,7 +8,7 @@
 import io
 import ./chains { Link }
 import ./entry { View }
-import ./files { FileId, Span }
+import ./files { FileId, Problem, Span }
 import ./keys
 import ./reader
 import ./stored
@@ -78,7 +78,7 @@ pub fn Index.of(links: [Link]) -> Index {
 pub fn save(file: io.File, table: Span, seed: u64) {
   var links = List<Link>(), at = table.from
   while at < table.to {
-    entries = reader.read_entries(file, table.file, at, table.to)
+    entries = reader.read_entries(file, table.file, at, table.to, table.bounds)
     records = entries.rest()
     stored.each_offset(records, offset => {
       links.push(Link(keys.hash(seed, stored.key_at(records, offset)), at + offset))
@@ -92,13 +92,23 @@ pub fn save(file: io.File, table: Span, seed: u64) {
   file.write_at(table.to, record)
 }
 
-// Reads the index that `save` added at offset `at`.
-pub fn read(file: io.File, id: FileId, at: Size) -> Index {
+// Reads the index that `save` added at offset `at`, after the entry for `last_key`. Another table's
+// index would have a good checksum too, and would say that this one's keys are missing.
+pub fn read(file: io.File, id: FileId, at: Size, last_key: [u8], seed: u64) -> Index {
   end = max(file.size(), at)
   var packed = reader.read_first(file, id, at, end, guess: end - at)
+  if not stored.key_at(packed, 0).is_empty() { fail Problem.damaged(id.file_name()) }
   packed.truncate(stored.size_at(packed, 0))
   packed.remove_range(0, entry.header_size)
-  Index(packed)
+  saved = Index(packed)
+
+  is_its_own = saved.find(keys.hash(seed, last_key), from => {
+    record = reader.read_first(file, id, from, at, guess: 0)
+    stored.key_at(record, 0) == last_key and from + stored.size_at(record, 0) == at
+  })
+
+  if not is_its_own { fail Problem.damaged(id.file_name()) }
+  saved
 }
 
 inline fn Index.start_at(self, hash: u32) -> Size { starts_at + 4 * bucket_of(hash, @buckets) }

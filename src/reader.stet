@@ -11,6 +11,9 @@ pub const read_ahead_bytes = 1 << 16
 // What the manifest says of a part of a table: a key that comes before it, and its own last key.
 pub data Bounds { after: List<u8>? = none, last: List<u8>? = none }
 
+// For a log or the history, whose keys are in no order.
+pub const unbounded = Bounds {}
+
 // Returns at least one entry from `from..end`, and as many more as are in its first `read_ahead`
 // bytes. A bad checksum is only reported in the first, so that it doesn't stop a read that ends
 // before it. A table's keys also have to ascend, within the bounds.
@@ -19,7 +22,7 @@ pub fn read_entries(
   id: FileId,
   from: Size,
   end: Size,
-  bounds: Bounds = Bounds {},
+  bounds: Bounds,
   read_ahead: Size = read_ahead_bytes,
 ) -> Cursor {
   records = read_first(file, id, from, end, read_ahead)

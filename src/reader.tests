@@ -35,7 +35,7 @@ test "damage is reported when its entry is reached, and not before" {
   var records = put("a", "1").encode() + put("b", "2").encode()
   records[20] ^= 1
   expect read_all(records) fails Problem.damaged("1.log")
-  var found = read_entries(io.open("1.log"), :log(1), 0, records.size)
+  var found = read_entries(io.open("1.log"), :log(1), 0, records.size, unbounded)
   expect take_all(edit found) == [put("a", "1")]
 }
 

@@ -269,15 +269,15 @@ fn Table.try_entry(
 
 fn Table.update_index(edit self, edit disk: Files, is_finished: Bool) {
   if @indexed_to < @end and @saved_index is :saved {
-    @index = disk.read_index(@file(), @end)
+    @index = disk.read_index(@file(), @end, @last_key)
     if @index is not none {
       @recent = Chains()
       return
     }
   }
 
-  seed = disk.seed
-  disk.each_chunk(@file(), max(@indexed_to, @start), @end, (records, at) => {
+  (seed, bounds) = (disk.seed, Bounds { last: @last_key })
+  disk.each_chunk(@file(), max(@indexed_to, @start), @end, bounds, (records, at) => {
     @recent.add_entries(seed, records, at)
     @indexed_to = at + records.size
   })

@@ -134,6 +134,10 @@ test "a damaged file is named, unless the damage is to bytes that were merged aw
   expect after == before and name.ends_with(".table") and not is_cut
 }
 
+fn table_names() -> List<Text> {
+  io.list_names("db").filter(listed => listed.ends_with(".table"))
+}
+
 const even_entry_size = 20
 
 fn even_write(n: Int) -> Entry { put((n * 37 % 997).zero_pad(3), n.zero_pad(5)) }
@@ -187,7 +191,7 @@ test "a get names a table whose index leads to an entry that has been swapped" {
   _ = take store
 
   // The first table has the first 205 writes, which half filled the buffer.
-  name = io.list_names("db").filter(listed => listed.ends_with(".table"))[0]
+  name = table_names()[0]
   key = List.filled_by(205, n => even_write(n).key).sorted()[100]
   swap_entries(name, 100, each(0, 99, 101, 200))
   var reopened = open("db", :looking_up)
@@ -228,8 +232,7 @@ test "a get reads a table's saved index, and names the file if that's damaged" {
   store.commit()
   _ = take store
 
-  [name] = io.list_names("db").filter(listed => listed.ends_with(".table")).first_items(1)
-    else panic("the first buffer has been merged")
+  [name] = table_names().first_items(1) else panic("the first buffer has been merged")
   var table = io.read("db/{name}")
   damage = each(Damage.all)
   match damage {
@@ -246,10 +249,6 @@ test "a get reads a table's saved index, and names the file if that's damaged" {
   } else {
     expect reopened.get("100") fails files.Problem.damaged(name)
   }
-}
-
-fn table_names() -> List<Text> {
-  io.list_names("db").filter(listed => listed.ends_with(".table"))
 }
 
 test "a get names a table that another has been copied over" {

@@ -27,3 +27,13 @@ check 4 "paced: there's no store in that folder" get missing greeting
 not_utf8=$(printf 'a\377')
 check 0 "$free" put stores/db -- -k "$not_utf8"
 check 0 "$not_utf8" get stores/db -- -k
+
+for command in 'put stores/db k v' 'get stores/db k' 'scan stores/db' 'batch stores/db' \
+  'delete stores/db k' 'report stores/db'; do
+  code=0
+  message=$(echo 'get k' | "$PROGRAM" $command 2>&1 >/dev/full) || code=$?
+  if [ "$code" != 4 ] || [ "$message" != 'paced: "standard output": the disk is full' ]; then
+    echo "$command: with no room for its output, it gave $code and '$message'"
+    exit 1
+  fi
+done

@@ -43,6 +43,8 @@
 - `init` needs a folder that's new, or empty but for hidden files.
 - A write that ends with exit code 4 may or may not have been saved, but never in part. A batch that
   ends so may have saved some of the writes after its last answer, in order and with no gaps.
+- Output that can't be written gives exit code 4. But `get`, `scan` and `report` end quietly with
+  141 if their reader has gone, as after `| head`.
 - Damage is reported with the file's name when it's read, and is never skipped or repaired. Two
   kinds can go unnoticed. In a journal's last frame after a power loss, damage can look like a torn
   write. And an entry's checksum doesn't cover its place, so intact entries from elsewhere, or a

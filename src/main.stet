@@ -65,7 +65,8 @@ fn raw(argument: Str) -> List<u8> { system.raw_name_bytes(argument) }
 
 fn write(dir: Path, written: View) -> Exit {
   claim store.open.calls.size <= 1 and store.Store.write.calls.size <= 1
-  claim before Stdout.write(_) {
+  claim never uses Stdout except [io.write_stdout]
+  claim before io.write_stdout(_) {
     store.Store.write returned _
       and after store.Store.write(_, _) returned _ { store.Store.commit returned _ }
   }
@@ -75,7 +76,7 @@ fn write(dir: Path, written: View) -> Exit {
   opened.commit()
   var answer = List<u8>()
   report.add_answer(edit answer, report.Receipt.of(charge), opened.config())
-  Stdout.write(answer)
+  io.write_stdout(answer)
   exit_for(charge.refusal)
 }
 

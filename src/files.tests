@@ -1,4 +1,5 @@
 import system { FakeDisk }
+import tasks
 import ./helpers { look_up, put }
 
 with Fs, Disk, FileInfo, FileControl = FakeDisk.new()
@@ -106,6 +107,23 @@ test "readers share the store, and a writer has it alone" {
   _first = open("db", :reading)
   _second = open("db", :reading)
   expect open("db", :writing) fails Problem.in_use
+}
+
+fn hold(access: Access, time: Duration) {
+  _held = lock("db", access)
+  _ = tasks.sleep(time)
+}
+
+test "a writer gets its turn between readers that keep overlapping" {
+  commit_first("abc")
+  _ = tasks.map_index(3, n => {
+    _ = tasks.sleep(150ms * n)
+    if n == 2 {
+      hold(:writing, 1ms)
+    } else {
+      for _ in 0..40 { hold(:reading, 300ms) }
+    }
+  })
 }
 
 test "a missing store, a used folder and a damaged manifest are told apart" {

@@ -109,9 +109,14 @@ test "readers share the store, and a writer has it alone" {
   expect open("db", :writing) fails Problem.in_use
 }
 
-fn hold(access: Access, time: Duration) {
+data Turn { asked: MonotonicTime, began: MonotonicTime, ended: MonotonicTime }
+
+fn hold(access: Access, time: Duration) -> Turn {
+  asked = Clock.monotonic()
   _held = lock("db", access)
+  began = Clock.monotonic()
   _ = tasks.sleep(time)
+  Turn { asked, began, ended: Clock.monotonic() }
 }
 
 test "a writer gets its turn between readers that keep overlapping" {
@@ -119,11 +124,37 @@ test "a writer gets its turn between readers that keep overlapping" {
   _ = tasks.map_index(3, n => {
     _ = tasks.sleep(150ms * n)
     if n == 2 {
-      hold(:writing, 1ms)
+      _ = hold(:writing, 1ms)
     } else {
-      for _ in 0..40 { hold(:reading, 300ms) }
+      for _ in 0..40 { _ = hold(:reading, 300ms) }
     }
   })
+}
+
+data Visit { arrival: u8, length: u8 }
+
+test "a writer only waits for the readers that came before it, and they only wait for it" (
+  writing: Visit,
+  reading: List<Visit>,
+) {
+  commit_first("abc")
+  visits = [writing] + reading
+  turns = tasks.map_index(visits.size, n => {
+    _ = tasks.sleep(10ms * Int(visits[n].arrival))
+    hold(if n == 0 { :writing } else { :reading }, 10ms * Int(visits[n].length))
+  })
+
+  // A command that's waiting tries the lock again at least this often.
+  retry = 150ms
+  writer = turns[0]
+  var free = writer.asked
+  for turn in turns[1..] {
+    expect turn.ended <= writer.began or writer.ended <= turn.began
+    expect turn.began == turn.asked or writer.ended <= turn.began <= writer.ended + retry
+    if turn.asked <= writer.asked { free = max(free, turn.ended) }
+  }
+
+  expect writer.began <= free + retry
 }
 
 test "a missing store, a used folder and a damaged manifest are told apart" {

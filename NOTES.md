@@ -40,6 +40,8 @@
   is 2 if any line or write was bad, and otherwise 3 if any write was refused.
 - Any number of commands may read a store at once, but one that writes has it alone, and a batch
   has it until its input ends. A command gives up after waiting 10 seconds for its turn.
+- A writer that's waiting holds back the readers that come after it, by a lock on an empty file,
+  .turnstile, which stays in the folder. Writers aren't served in any order among themselves.
 - `init` needs a folder that's new, or empty but for hidden files.
 - A write that ends with exit code 4 may or may not have been saved, but never in part. A batch that
   ends so may have saved some of the writes after its last answer, in order and with no gaps.

@@ -16,6 +16,7 @@ import ./saver { Commit, Job, Saver }
 import ./stored
 
 pub const manifest_name = "manifest"
+const turnstile_name = ".turnstile"
 const lock_wait = 10s
 const max_open_files = 128
 
@@ -97,11 +98,34 @@ pub type Files {
 
 fn new_seed() -> u64 { Random.bytes(8).load_le64(0) }
 
+// Readers that keep overlapping would never leave the folder's lock free. So a writer that has to
+// wait locks a turnstile, which holds back the readers that come after it.
 pub fn lock(folder: Path, access: Access) -> io.Lock {
-  io.lock("{folder}/", wait: lock_wait, shared: access is not :writing) catch e {
+  if access is :writing and lock_folder(folder, access, 0s) is some(held) { return held }
+
+  deadline = Clock.monotonic() + lock_wait
+  _turnstile = lock_turnstile(folder, access)
+  lock_folder(folder, access, max(deadline - Clock.monotonic(), 0s)) else fail Problem.in_use
+}
+
+fn lock_folder(folder: Path, access: Access, wait: Duration) -> io.Lock? {
+  io.lock("{folder}/", wait, shared: access is not :writing) catch e {
     if e.reason is :missing { fail Problem.no_store }
-    if e.reason is :busy { fail Problem.in_use }
+    if e.reason is :busy { return none }
     fail e
+  }
+}
+
+// Returns none if no writer has ever had to wait, or if the turnstile stayed locked. The folder is
+// still worth a try then, since it's the folder's lock that keeps the store safe.
+fn lock_turnstile(folder: Path, access: Access) -> io.File? {
+  path: Path = "{folder}/{turnstile_name}"
+  {
+    file = if access is :writing { io.open_to_write(path, durable: false) } else { io.open(path) }
+    file.lock(lock_wait, shared: access is not :writing)
+    some(file)
+  } catch io.Error { reason: :missing | :not_folder | :busy, .. } {
+    none
   }
 }
 

@@ -124,7 +124,7 @@ test "a writer gets its turn between readers that keep overlapping" {
   _ = tasks.map_index(3, n => {
     _ = tasks.sleep(150ms * n)
     if n == 2 {
-      _ = hold(:writing, 1ms)
+      expect hold(:writing, 1ms) succeeds
     } else {
       for _ in 0..40 { _ = hold(:reading, 300ms) }
     }
@@ -133,10 +133,19 @@ test "a writer gets its turn between readers that keep overlapping" {
 
 data Visit { arrival: u8, length: u8 }
 
+// Each try at a lock draws its own delay, and a crowd makes too many tries for a test to generate.
+shared type NoJitter {}
+
+NoJitter is Random {
+  fn below(self, _n: Int) -> Int { 0 }
+
+  fn bytes(self, n: Int) -> List<u8> { List.filled(n, u8(0)) }
+}
+
 test "a writer only waits for the readers that came before it, and they only wait for it" (
   writing: Visit,
   reading: List<Visit>,
-) {
+) with Random = NoJitter {} {
   commit_first("abc")
   visits = [writing] + reading
   turns = tasks.map_index(visits.size, n => {
@@ -155,6 +164,20 @@ test "a writer only waits for the readers that came before it, and they only wai
   }
 
   expect writer.began <= free + retry
+}
+
+test "writers that are stuck behind a slow reader delay a read, but don't make it fail" {
+  commit_first("abc")
+  _slow = lock("db", :reading)
+  _ = tasks.map_index(4, n => {
+    _ = tasks.sleep(1s * n)
+    if n == 3 {
+      turn = hold(:reading, 0s)
+      expect turn.began - turn.asked <= 10.1s
+    } else {
+      for _ in 0..3 { expect hold(:writing, 0s) fails Problem.in_use }
+    }
+  })
 }
 
 test "a missing store, a used folder and a damaged manifest are told apart" {

@@ -230,7 +230,11 @@ pub fn send_group(take group: Group) {
 
 pub fn progress() -> Progress { Shared.latest_progress() }
 
-pub fn is_all_answered() -> Bool { Shared.is_answered() }
+pub fn is_all_answered() -> Bool {
+  claim Shared.is_answered returned result
+
+  Shared.is_answered()
+}
 
 pub fn wait_for_answers() { wait_until(() => Shared.is_answered()) }
 

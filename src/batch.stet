@@ -98,6 +98,8 @@ fn Session.next_input(edit self) -> List<u8>? {
 }
 
 fn Session.serve(edit self, asked: Request) {
+  claim Store.write_into.calls.size <= Int(asked is :write(_))
+
   match asked {
     :get(key) => @answers.add_get(edit @opened, key)
     :write(written) => {
@@ -139,6 +141,9 @@ fn Session.end_group(edit self) {
 }
 
 fn Session.deliver(edit self, take group: Group, size: Int) {
+  // A group never overtakes one that's still queued.
+  claim before background.answer(_, _) { Shared.is_answered returned true }
+
   if size < small_group_bytes and group.retired_files.is_empty() and background.is_all_answered() {
     background.answer(edit @journal_writer, [take group])
   } else {

@@ -80,11 +80,28 @@ fn open_at(path: Path, size: Size) -> io.File {
 
 // Makes the appends and the new indexes durable, saves the manifest, and removes the dead files.
 pub fn Sealing.finish(self) {
+  // The manifest is saved durably, and only once the files that it names have been synced.
+  claim if succeeds { io.save returned _ }
+  claim before io.save(_, saved, is_durable) { saved == @commit.manifest and is_durable }
+  claim before io.save(_, _, _) { not @has_new_files or io.sync returned _ }
+  claim before io.save(_, _, _) {
+    every id in @unsynced.keys() { Sealing.seal(_, id) returned _ }
+  }
+
+  claim before io.save(_, _, _) {
+    every table in @commit.unindexed { Sealing.seal(_, table.file) returned _ }
+  }
+
   // No file is removed while the manifest on disk may still name it.
   claim before io.remove(_, _) { io.save returned _ }
 
   var ids = @unsynced.keys()
-  for table in @commit.unindexed { ids.push_unique(table.file) }
+  for position, table in @commit.unindexed {
+    invariant every listed in @commit.unindexed[..position] { ids.has(listed.file) }
+
+    ids.push_unique(table.file)
+  }
+
   _ = tasks.map(ids, max_tasks: @commit.files_at_once(), id => @seal(id))
   if @has_new_files { io.sync(@folder) }
 
@@ -99,6 +116,11 @@ pub fn Sealing.finish(self) {
 }
 
 fn Sealing.seal(self, id: FileId) {
+  claim if succeeds and @unsynced.has(id) { io.File.sync returned _ }
+  claim if succeeds {
+    after index.save(_, _, _) returned _ { io.File.sync returned _ }
+  }
+
   unindexed = @commit.unindexed.first_where(table => table.file == id)
   if @unsynced.get(id) is some(file) {
     if unindexed is some(table) { index.save(file, table, @commit.seed) }

@@ -168,6 +168,8 @@ pub fn Store.begin_scan(edit self, from: [u8], take before: List<u8>?) -> Scan {
 pub fn Store.load_scan(edit self, edit scan: Scan) { scan.load(edit @disk) }
 
 pub fn Store.write(edit self, written: View) -> Charge {
+  claim Tree.write.calls.size <= 1
+
   var charge = Charge { size: 0 }
   @write_into(written, edit charge)
   charge
@@ -180,7 +182,16 @@ pub fn Store.write_into(edit self, written: View, edit charge: Charge) {
     any Tree.write(_, _, _, charged) returned _ { charged == charge }
   }
 
-  claim if succeeds { @unsynced_bytes() > 0 }
+  // The journal gets an accepted write whole, and only the size of a refused one.
+  claim if succeeds { Draft.add.calls.size == 1 and @unsynced_bytes() > 0 }
+  claim before Draft.add(_, record) {
+    any Tree.write(_, _, _, charged) returned _ {
+      match record {
+        :accepted(added) => charged.refusal is none and added == written
+        :refused(size) => charged.refusal is not none and size == written.size()
+      }
+    }
+  }
 
   @apply(written, edit charge)
   @draft.add(if charge.refusal is none { :accepted(written) } else { :refused(charge.size) })

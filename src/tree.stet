@@ -141,7 +141,7 @@ pub fn Tree.boundary(self, number: Int) -> List<u8>? {
 // in. If this fails, the tree is left partway through a slice, and mustn't be used again.
 pub fn Tree.write(edit self, edit disk: Files, written: View, edit charge: Charge) {
   proved require @is_sound()
-  claim if succeeds { @is_sound() }
+  claim if succeeds { @is_sound() and charge.size == written.size() }
 
   // It pays once, as much as it owes and the cap allows, and the most urgent level first.
   claim if succeeds { charge.work() <= @config.cap and charge.quota <= @config.cap }

@@ -375,6 +375,21 @@ test "a store that the first release wrote carries on from where it was" {
   expect_matches(edit reopened, plain)
 }
 
+// An earlier build left these, when its batch was killed after answering 180 writes. The last 50,
+// some of which were refused, are only in a journal, and one table has a saved index.
+const killed_batch = embed "killed_batch/"
+
+test "a store whose batch was killed under an earlier build is read and recovered" {
+  for (name, saved) in killed_batch { Fs.files["db/{name}"] = saved }
+  var plain = Model(Config { cap: 150, buffer: 256, growth: 70 })
+  for n in 0..180 { _ = plain.write(early_write(n)) }
+
+  access = each(Access.all)
+  var store = open("db", access)
+  for key, value in plain.values { expect store.get(key) == value }
+  if access is not :looking_up { expect_matches(edit store, plain) }
+}
+
 fn Store.make_durable(edit self) {
   var writer = journal.Writer("db")
   if @take_frame() is some(frame) { writer.write(frame) }

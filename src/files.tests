@@ -74,6 +74,16 @@ test "a commit survives a power loss, and nothing after it does" {
   expect io.read("db/1.table") == "abc".bytes
 }
 
+test "a commit of more files than can be kept open survives a power loss" {
+  var disk = create("db")
+  ids = List.filled_by(150, n => FileId.table(n))
+  for id in ids { disk.append(id, 0, [1, 2, 3]) }
+  disk.commit([], Set.of(ids))
+  _ = take disk
+  Disk.restart(0)
+  for id in ids { expect io.read(id.path("db")) == [1, 2, 3] }
+}
+
 test "an append replaces what a crash left at the end of the file" {
   commit_first("abc")
   io.save("db/1.table", "abc, and a torn end")

@@ -75,3 +75,12 @@ test "a journal that's cut short, or that doesn't follow on from the manifest, i
   io.save("db/1.journal", io.read("db/1.journal")[..each(0, 50, 199)])
   expect replayed() fails Problem.damaged("1.journal")
 }
+
+test "a bad frame's seal is found, even where it spans two of the search's reads" {
+  large = Journal { number: 1, size: search_bytes + 100 }
+  at = search_bytes - each(0..=seal_size)
+  file = io.open_to_write("1.journal")
+  file.resize(large.size)
+  file.write_at(at, seal(at))
+  expect replay(".", [large], 0, _ => {}) fails Problem.damaged("1.journal")
+}

@@ -10,6 +10,16 @@
   the slices since the last commit, which can take a second or so. They were charged to the earlier
   writes. Sealing every slice as it's made would avoid that, but makes each answer wait for several
   syncs in place of one.
+- **Should a write spend its whole cap before it's refused?** Here it only pays for the merges that
+  had begun when it came. Once the cap has held a merge back, a write can finish that merge with
+  little work, and be refused because the next hasn't begun. Beginning the next and paying again
+  would spare some refusals, but a journal from an earlier build could then no longer be recovered.
+- **Should an entry's checksum cover its place?** Here it doesn't, so an older copy of a table with
+  the same size and last key gives old values, and no error. A scan or a merge may also use the
+  start of a wrong table before its end shows it up. Covering the place needs a new table format.
+- **Should a batch accept a last line that has no newline?** Here it does, as `printf` users expect.
+  But if the sender dies partway through `put balance 1000`, then `10` may be stored. The
+  alternative is to treat that as a bad line.
 
 ## Rules that must always hold
 1. No write does more merge work than the cap.
@@ -23,6 +33,8 @@
 7. Each write pays its fair share, so a steady load never builds up a stall, and a refused write
    gets in if it's tried again often enough.
 8. A recovery does at most 40 times a journal's size in merge work.
+9. Every build hashes keys alike, and accepts and refuses the same writes, since saved indexes and
+   journals depend on that.
 
 ## Other rules
 - The settings are fixed when a store is created. By default the cap is 256 KiB, the buffer is 1 MiB
@@ -35,6 +47,7 @@
 - Overwritten entries count against level 0 until its merge begins, since they're still in its log.
 - A deletion is a write, whether or not the key exists. Its space comes back as merges pass over it.
 - In the command, a key is one word and a value is one line, which may be empty. Keys sort by bytes.
+  Put `--` before a key or a value that may begin with `-`, or it can be taken for an option.
 - In a batch, `get` answers `found VALUE` or `missing`. A batch skips empty lines, carries on after
   a refusal, and stops at a line that isn't a request, keeping what came before it. Its exit code
   is 2 if any line or write was bad, and otherwise 3 if any write was refused.
@@ -49,8 +62,8 @@
   141 if their reader has gone, as after `| head`.
 - Damage is reported with the file's name when it's read, and is never skipped or repaired. Two
   kinds can go unnoticed. In a journal's last frame after a power loss, damage can look like a torn
-  write. And an entry's checksum doesn't cover its place, so intact entries from elsewhere, or a
-  whole table of them, are believed for as long as the keys that are read stay in order.
+  write. And intact entries from elsewhere are believed for as long as the keys that are read fit
+  the table, as the open question above explains.
 - A batch that has written keeps two journals in the folder until it ends. Each is a sparse file of
   32 times the buffer, and at most 32 MiB.
 - A store from an earlier release opens as it is. Once it has been written to, that release can't

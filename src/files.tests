@@ -142,6 +142,7 @@ test "a writer gets its turn between readers that keep overlapping" {
 }
 
 data Visit { arrival: u8, length: u8 }
+type Crowd = List<Visit> where it.size <= 12
 
 // Each try at a lock draws its own delay, and a crowd makes too many tries for a test to generate.
 shared type NoJitter {}
@@ -154,7 +155,7 @@ NoJitter is Random {
 
 test "a writer only waits for the readers that came before it, and they only wait for it" (
   writing: Visit,
-  reading: List<Visit>,
+  reading: Crowd,
 ) with Random = NoJitter {} {
   commit_first("abc")
   visits = [writing] + reading

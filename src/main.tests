@@ -223,8 +223,9 @@ test "whatever fails, an answered write is kept, and the merges go on afterwards
 fn round_with_gets(round: Int, gets: Int) -> Text { round_of_puts(round) + "get 05\n".repeat(gets) }
 
 // Sends each round once the last has been answered. Returns how many were, before any failure.
-fn answered_rounds(rounds: Int, gets: Int) -> Int {
+fn answered_rounds(rounds: Int, gets: Int, preamble: Str = "") -> Int {
   process = start_command("batch db")
+  process.type_text(preamble)
   for round in 0..rounds {
     process.type_text(round_with_gets(2 + round, gets))
     if not becomes_true(60s, () => process.stdout().count("\n") == (12 + gets) * (round + 1)) {
@@ -263,8 +264,40 @@ test "answered groups survive a power loss, as one journal follows another" with
   })
 }
 
+// A simulation may hand over the first 200 bytes one at a time. If those are empty lines, each
+// round is still one group.
+const empty_lines = "\n".repeat(200)
+
 test "whatever fails, a batch's answered groups are kept, and the rest are all or nothing"
     with scenarios {
   gets = each(1, 100)
-  with_deep_store(() => expect_rounds_kept(simulate(() => answered_rounds(3, gets))))
+  with_deep_store(() => expect_rounds_kept(simulate(() => answered_rounds(3, gets, empty_lines))))
+}
+
+// The store has the answered rounds, and then just the first so many writes of the next.
+fn expect_no_gaps(answered: Int) {
+  power_loss()
+  kept = run_command("scan db").stdout
+  count = kept.count("round-{2 + answered}")
+  puts = round_of_puts(2 + answered).lines()[..count] + round_of_puts(1 + answered).lines()[count..]
+  expect kept.lines().map(pair => "put {pair}") == puts.map(line => "{line}").sorted()
+
+  writes = 24 + 12 * answered + count
+  expect run_command("report db --last 0").stdout.contains("accepted: {writes} writes")
+  expect run_command("put db zz after").exit_code == 0
+  expect run_command("scan db").stdout == "{kept}zz after\n"
+}
+
+test "however a batch's input is split, a failure keeps its writes in order, with no gaps"
+    with scenarios {
+  gets = each(1, 100)
+  with_deep_store(() => expect_no_gaps(simulate(() => answered_rounds(3, gets))))
+}
+
+test "a round that arrives in pieces may be kept in part" with scenarios {
+  faults = "short_reads(stdin, 1), error(Stdout.write_unbuffered, 1, failed(other))"
+  with_deep_store(() => {
+    expect_no_gaps(simulate(replay: faults, () => answered_rounds(3, 100)))
+    expect run_command("scan db").stdout.count("round-2") == 1
+  })
 }

@@ -1,22 +1,11 @@
 # Notes
 
 ## Open questions
-- **How long should the report remember?** The spec asks for "the work charged to each write", so
-  the store keeps a record of every write for good. That file only grows, even if the data doesn't.
-- **Should a refused write pay?** Here it does its merge work before it's judged. Nothing merges in
-  the background, so a full store would otherwise refuse every write forever.
 - **Does a recovery count against the cap?** Here it doesn't, so one `put` command can merge far
   more than the cap. If a batch is killed, the next command that writes or reports first does again
   the slices since the last commit, which can take a second or so. They were charged to the earlier
   writes. Sealing every slice as it's made would avoid that, but makes each answer wait for several
   syncs in place of one.
-- **Should a write spend its whole cap before it's refused?** Here it only pays for the merges that
-  had begun when it came. Once the cap has held a merge back, a write can finish that merge with
-  little work, and be refused because the next hasn't begun. Beginning the next and paying again
-  would spare some refusals, but a journal from an earlier build could then no longer be recovered.
-- **Should an entry's checksum cover its place?** Here it doesn't, so an older copy of a table with
-  the same size and last key gives old values, and no error. A scan or a merge may also use the
-  start of a wrong table before its end shows it up. Covering the place needs a new table format.
 - **Should a batch accept a last line that has no newline?** Here it does, as `printf` users expect.
   But if the sender dies partway through `put balance 1000`, then `10` may be stored. The
   alternative is to treat that as a bad line.
@@ -35,12 +24,22 @@
 8. A recovery does at most 40 times a journal's size in merge work.
 9. Every build hashes keys alike, and accepts and refuses the same writes, since saved indexes and
    journals depend on that.
+10. The report's totals count every write, however few it lists.
 
 ## Other rules
 - The settings are fixed when a store is created. By default the cap is 256 KiB, the buffer is 1 MiB
   and the growth is 4.
+- `--history N` is from 0 to 1,000,000,000. It's 1,000,000 by default, and for a store that an
+  earlier release created. The report lists the latest N writes, accepted or refused, under their
+  original numbers, and `--last M` lists the latest M of those.
+- The record of charges takes at most the space of 2N writes' charges, plus 1 MB, even while a batch
+  is open, and no write waits for it to be rewritten. A store from an earlier release may keep its
+  extra space until a million more writes have come.
 - A write can't be larger than the cap, or than a quarter of the buffer. One that is does no merge
   work, and is listed among the refusals.
+- A write that's refused for lack of room still pays, or a full store would refuse writes forever.
+- A write pays only for the merges that had begun when it came, even if it's then refused with some
+  of its cap unspent.
 - Only writes do merge work. Reads don't, and an idle store keeps its debt.
 - If two levels have the same headroom, the upper one goes first. If a write would overfill several
   levels, its refusal names the uppermost.
@@ -62,8 +61,9 @@
   141 if their reader has gone, as after `| head`.
 - Damage is reported with the file's name when it's read, and is never skipped or repaired. Two
   kinds can go unnoticed. In a journal's last frame after a power loss, damage can look like a torn
-  write. And intact entries from elsewhere are believed for as long as the keys that are read fit
-  the table, as the open question above explains.
+  write. And an entry's checksum doesn't cover its place, so an older copy of a table with the same
+  size and last key gives old values, and a scan or a merge may use the start of a wrong table
+  before its end shows it up.
 - A batch that has written keeps two journals in the folder until it ends. Each is a sparse file of
   32 times the buffer, and at most 32 MiB.
 - A store from an earlier release opens as it is. Once it has been written to, that release can't

@@ -72,6 +72,21 @@ test "a batch answers each line, and stops at one that isn't a request" with sce
   })
 }
 
+fn cut_off(line: Int, answers: Str) -> CommandResult {
+  message = "line {line}: it has no newline, so it may have been cut off"
+  CommandResult { ..failed(2, message), stdout: answers }
+}
+
+test "a last line with no newline isn't carried out" with scenarios {
+  with_store(() => {
+    expect run_command("batch db", input: "put user:1 ann\nput balance 1000\nput balance 10")
+      == cut_off(3, "ok (quota 0, work 0)\n".repeat(2))
+    expect run_command("batch db", input: "\ndelete user:1") == cut_off(2, "")
+    expect run_command("batch db", input: "") == CommandResult {}
+    expect run_command("scan db") == printed("balance 1000\nuser:1 ann\n")
+  })
+}
+
 test "a batch carries on after a refusal, and its exit code tells of it" with scenarios {
   with_store(() => {
     input =

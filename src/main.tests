@@ -87,6 +87,35 @@ test "a last line with no newline isn't carried out" with scenarios {
   })
 }
 
+table Line  | text: Str {
+  put       | "put user:1 ann\n"
+  other_put | "put user:12 1000\r\n"
+  delete    | "delete user:12\n"
+  get       | "get user:12\n"
+  empty     | "\r\n"
+}
+
+type Lines = List<Line> where it.size <= 6
+
+test "wherever its input is cut, a batch does just what its whole lines ask" (
+  lines: Lines,
+  position: u8,
+) with scenarios {
+  input = lines.map(line => "{line.text}").join("")
+  sent = input.first_bytes(Int(position) % (input.size + 1))
+  whole = sent.first_bytes((sent.find_last('\n') else -1) + 1)
+  with_store(() => {
+    _ = run_command("init whole --cap 32 --buffer 128 --growth 2")
+    wanted = run_command("batch whole", input: whole)
+    result = run_command("batch db", input: sent)
+    expect result
+      == if sent == whole { wanted } else { cut_off(whole.count("\n") + 1, wanted.stdout) }
+    for command in ["scan", "report"] {
+      expect run_command("{command} db") == run_command("{command} whole")
+    }
+  })
+}
+
 test "a batch carries on after a refusal, and its exit code tells of it" with scenarios {
   with_store(() => {
     input =

@@ -6,9 +6,6 @@
   the slices since the last commit, which can take a second or so. They were charged to the earlier
   writes. Sealing every slice as it's made would avoid that, but makes each answer wait for several
   syncs in place of one.
-- **Should a batch accept a last line that has no newline?** Here it does, as `printf` users expect.
-  But if the sender dies partway through `put balance 1000`, then `10` may be stored. The
-  alternative is to treat that as a bad line.
 
 ## Rules that must always hold
 1. No write does more merge work than the cap.
@@ -25,6 +22,7 @@
 9. Every build hashes keys alike, and accepts and refuses the same writes, since saved indexes and
    journals depend on that.
 10. The report's totals count every write, however few it lists.
+11. A line that was cut off never changes the store.
 
 ## Other rules
 - The settings are fixed when a store is created. By default the cap is 256 KiB, the buffer is 1 MiB
@@ -50,6 +48,8 @@
 - In a batch, `get` answers `found VALUE` or `missing`. A batch skips empty lines, carries on after
   a refusal, and stops at a line that isn't a request, keeping what came before it. Its exit code
   is 2 if any line or write was bad, and otherwise 3 if any write was refused.
+- A last line with no newline is a bad line, whatever it asks. It isn't carried out, answered or
+  counted as a write, and standard error gives its number.
 - Any number of commands may read a store at once, but one that writes has it alone, and a batch
   has it until its input ends. A command gives up after waiting 10 seconds for its turn.
 - A writer that's waiting holds back the readers that come after it, by a lock on an empty file,

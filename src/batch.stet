@@ -20,7 +20,14 @@ const max_group_jobs = 32
 // thread, since waking another would take about as long as the sync.
 const small_group_bytes = 4096
 
-pub data Outcome { has_full: Bool = false, has_too_large: Bool = false, bad_line: Size? = none }
+pub table Flaw  | message: LogLine {
+  not_a_request | "expected put KEY VALUE, delete KEY or get KEY"
+  no_newline    | "it has no newline, so it may have been cut off"
+}
+
+pub data BadLine { number: Size, flaw: Flaw }
+
+pub data Outcome { has_full: Bool = false, has_too_large: Bool = false, bad_line: BadLine? = none }
 
 // Carries the outcome out of the thread that serves the requests.
 type Ending { outcome: Outcome = Outcome {} }
@@ -40,7 +47,7 @@ type Session {
   outcome: Outcome = Outcome {},
 }
 
-// Carries on after a refusal, and stops at a line that isn't a request.
+// Carries on after a refusal, and stops at a line that isn't a whole request.
 pub fn run(folder: Path) -> Outcome {
   // An answer has no way out but through `Session.end_group` and then `background.answer`.
   claim never uses Stdout except [background.answer]
@@ -79,9 +86,14 @@ fn serve_all(folder: Path) -> Outcome {
 fn Session.serve_lines(edit self) {
   var lines = streams.LineReader.new(system.no_limit)
   while lines.next(() => @next_input()) {
+    if not lines.line_with_ending().ends_with("\n") {
+      @outcome.bad_line = BadLine { number: lines.number, flaw: :no_newline }
+      break
+    }
+
     if lines.line().is_empty() { continue }
     asked = request.parse(lines.line()) else {
-      @outcome.bad_line = lines.number
+      @outcome.bad_line = BadLine { number: lines.number, flaw: :not_a_request }
       break
     }
 

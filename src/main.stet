@@ -98,8 +98,8 @@ fn scan(dir: Path, range: Range) -> Exit {
 
 fn run_batch(dir: Path) -> Exit {
   outcome = batch.run(dir)
-  if outcome.bad_line is some(number) {
-    Log.line("paced: line {number}: expected put KEY VALUE, delete KEY or get KEY")
+  if outcome.bad_line is some(bad) {
+    Log.line("paced: line {bad.number}: {bad.flaw.message}")
     return :bad_input
   }
 

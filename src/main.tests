@@ -61,7 +61,7 @@ test "a refused write isn't stored, and gets in when it's retried" with scenario
 test "a batch answers each line, and stops at one that isn't a request" with scenarios {
   with_store(() => {
     ok = "ok (quota 0, work 0)\n"
-    expect run_command("batch db", input: "put a 1 2\r\nget a\n\ndelete a\nget a\nput b 3")
+    expect run_command("batch db", input: "put a 1 2\r\nget a\n\ndelete a\nget a\nput b 3\n")
       == printed("{ok}found 1 2\n{ok}missing\n{ok}")
     expect run_command("batch db", input: "put c 4\nput d\nput e 5\n") == CommandResult {
       ..failed(2, "line 2: expected put KEY VALUE, delete KEY or get KEY"),

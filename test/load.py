@@ -9,6 +9,7 @@ import time
 
 PROGRAM = os.environ["PROGRAM"]
 DEFAULT_CAP = 262_144
+DEFAULT_BUFFER = 1_048_576
 
 
 def paced(*arguments, lines=(), exit_code=0):
@@ -109,6 +110,53 @@ def a_kill_between_lone_requests_loses_none():
     assert paced("batch", "lone", lines=requests) == paced("batch", "unbroken", lines=requests)
 
 
+def bytes_written():
+    """By this process, and by the children that it has waited for."""
+    with open("/proc/self/io") as counts:
+        return int(re.search(r"wchar: (\d+)", counts.read())[1])
+
+
+def start_batch(store):
+    pipes = {"stdin": subprocess.PIPE, "stdout": subprocess.PIPE, "text": True}
+    return subprocess.Popen([PROGRAM, "batch", store], **pipes)
+
+
+def ask(process, requests):
+    """Returns the answers of a batch, and leaves its input open."""
+
+    def send():
+        process.stdin.writelines(request + "\n" for request in requests)
+        process.stdin.flush()
+
+    sender = threading.Thread(target=send)
+    sender.start()
+    answers = [process.stdout.readline().rstrip("\n") for _ in requests]
+    sender.join()
+    return answers
+
+
+def the_first_put_after_a_kill_keeps_the_cap():
+    rng = random.Random(1)
+    puts = [f"put {rng.getrandbits(64):016x} {n:.<100}" for n in range(400_000)]
+    paced("init", "restarted")
+    process = start_batch("restarted")
+
+    # The last few are sent apart, so that they're only in a journal.
+    answers = ask(process, puts[:199_200]) + ask(process, puts[199_200:200_000])
+    process.kill()
+    process.wait()
+
+    before = bytes_written()
+    answers += paced("put", "restarted", "a", "1")
+    written = bytes_written() - before
+    assert written < DEFAULT_CAP + DEFAULT_BUFFER, written
+
+    answers += paced("batch", "restarted", lines=puts[200_000:])
+    rows = [row.split() for row in paced("report", "restarted")[-len(answers):]]
+    assert answers == [f"ok (quota {row[2]}, work {row[3]})" for row in rows]
+    assert paced("scan", "restarted") == sorted([put[4:] for put in puts] + ["a 1"])
+
+
 def answers_that_are_read_late_keep_their_journal():
     """The groups queue up behind a full pipe, while commits that would remove a journal come due."""
     paced("init", "late", "--buffer", "2048")
@@ -135,4 +183,5 @@ overload_is_refused_and_stays_under_the_cap()
 the_largest_writes_get_through()
 a_kill_loses_no_answered_write()
 a_kill_between_lone_requests_loses_none()
+the_first_put_after_a_kill_keeps_the_cap()
 answers_that_are_read_late_keep_their_journal()

@@ -427,6 +427,36 @@ test "after a power loss, every synced write is there, and so is every slice" (s
   }
 }
 
+fn table_sizes() -> Map<Text, Int> {
+  Map.of(table_names(), name => (copy name, Int(Fs.files["db/{name}"].size)))
+}
+
+test "after a power loss, the tables gain no more than the work that writes show" (seed: u16) {
+  var rng = random.new(seed)
+
+  // These tables are too small for indexes, and a commit is what brings them to the disk.
+  create("db", Config { cap: [64, 300][rng.below(2)], buffer: 1024, growth: 2 })
+  for _ in 0..6 {
+    before = table_sizes()
+    var store = open("db", :writing), shown = 0
+    for _ in 0..rng.below(3) {
+      shown += store.write(random_write(edit rng, 30).view()).work()
+    }
+
+    store.commit(keeps_journal: true)
+    gains = table_sizes().map((name, size) => size - (before.get(name) else 0))
+    expect gains.sum() <= shown
+
+    for _ in 0..rng.below(60) {
+      _ = store.write(random_write(edit rng, 30).view())
+      if rng.below(3) == 0 { store.sync() }
+    }
+
+    _ = take store
+    Disk.restart(rng.below(10))
+  }
+}
+
 // With this growth, every buffer is merged with all that came before, so the merges' work soon
 // outruns the journal's bytes.
 const costly = Config { cap: 1 << 20, buffer: 256, growth: 1000 }

@@ -1,26 +1,24 @@
 # Notes
 
 ## Open questions
-- **Does a recovery count against the cap?** Here it doesn't, so one `put` command can merge far
-  more than the cap. If a batch is killed, the next command that writes or reports first does again
-  the slices since the last commit, which can take a second or so. They were charged to the earlier
-  writes. Sealing every slice as it's made would avoid that, but makes each answer wait for several
-  syncs in place of one.
+None.
 
 ## Rules that must always hold
-1. No write does more merge work than the cap.
+1. No write does more merge work than the cap, even the first after a crash.
 2. No level is ever overfilled. A write that would overfill one is refused, and no write is refused
    if there's room for it.
 3. A refused write is never logged, so it never shows up later.
 4. Merge work goes first to the level that's closest to blocking, and a write does all that it owes
    unless the cap stops it.
 5. A read gives the latest accepted write, however far along the merges are.
-6. An acknowledged write survives a crash, and a half-finished merge resumes from its boundary.
+6. An acknowledged write survives a crash, with the charge that its answer gave, and a half-finished
+   merge resumes from its last sealed boundary.
 7. Each write pays its fair share, so a steady load never builds up a stall, and a refused write
    gets in if it's tried again often enough.
-8. A recovery does at most 40 times a journal's size in merge work.
+8. A recovery merges nothing, so a command merges only what its writes show as `work`. The one
+   exception is a store that an earlier build left killed, until its first write.
 9. Every build hashes keys alike, and accepts and refuses the same writes, since saved indexes and
-   journals depend on that.
+   an earlier build's journals depend on that.
 10. The report's totals count every write, however few it lists.
 11. A line that was cut off never changes the store.
 
@@ -39,6 +37,9 @@
 - A write pays only for the merges that had begun when it came, even if it's then refused with some
   of its cap unspent.
 - Only writes do merge work. Reads don't, and an idle store keeps its debt.
+- After a crash, merging that wasn't sealed is debt again, and the report counts the work both
+  times. The writes that follow may be charged up to the cap, with as little as a quarter of the
+  usual headroom, so a load that needs most of the cap may see refusals.
 - If two levels have the same headroom, the upper one goes first. If a write would overfill several
   levels, its refusal names the uppermost.
 - Overwritten entries count against level 0 until its merge begins, since they're still in its log.
@@ -65,6 +66,6 @@
   size and last key gives old values, and a scan or a merge may use the start of a wrong table
   before its end shows it up.
 - A batch that has written keeps two journals in the folder until it ends. Each is a sparse file of
-  32 times the buffer, and at most 32 MiB.
+  half the buffer, from 2 KiB to 32 MiB.
 - A store from an earlier release opens as it is. Once it has been written to, that release can't
   open it.

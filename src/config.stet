@@ -12,6 +12,7 @@ pub type Growth = Int where 2 <= it <= 1000
 const max_small_table_size = 1 << 20
 const max_table_size = 1 << 22
 const max_held_capacity = 1 << 24
+const min_journal_size = 1 << 11
 const max_journal_size = 1 << 25
 const min_chunk_size = 15_800
 const max_chunk_size = 32_000
@@ -28,8 +29,8 @@ pub Config is cli.Cli
 // of the buffer's runway before its merge had begun.
 pub fn Config.max_write_size(self) -> Size { min(@cap, @buffer / 4) }
 
-// A journal's size limits how much a recovery has to do again.
-pub fn Config.journal_size(self) -> Size { min(32 * @buffer, max_journal_size) }
+// A journal's writes have to fit in level 0's headroom, which is usually half of the buffer.
+pub fn Config.journal_size(self) -> Size { (@buffer / 2).clamp(min_journal_size, max_journal_size) }
 
 pub type ChunkSize = Int where 1 <= it <= max_chunk_size
 

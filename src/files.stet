@@ -228,6 +228,9 @@ pub fn Files.queue_jobs(edit self) {
 
 pub fn Files.take_jobs(edit self) -> List<Job> { @jobs.take() }
 
+// Whether a crash could still go back to the commit before the latest.
+pub fn Files.is_committing(self) -> Bool { @done.commits < @commits }
+
 // Lets go of what's now in the files.
 pub fn Files.note_progress(edit self, progress: Progress) {
   for _ in @done.jobs..progress.jobs {
@@ -391,7 +394,7 @@ pub fn Files.commit(
   is_beside_journal: Bool = false,
 ) {
   if @access is not :writing { panic("a store that's open for reading can't be changed") }
-  if @done.commits < @commits { panic("a commit can only begin once the last has finished") }
+  if @is_committing() { panic("a commit can only begin once the last has finished") }
 
   @tails.retain((id, _) => live.has(id))
   for id in @open_files.keys() {

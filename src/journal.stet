@@ -1,5 +1,5 @@
-// Makes writes durable between commits, at the cost of one sync. The same writes always lead to the
-// same slices of the same merges, so a store is recovered by making them again.
+// Makes writes durable between commits, at the cost of one sync. Each record is followed by its
+// write's packed charge, so a recovery can tell what the write did without doing it again.
 //
 // A journal is a file of a fixed size, which the manifest names. It's filled with frames:
 //
@@ -11,6 +11,7 @@
 import crc
 import io
 import system
+import ./charge { Charge }
 import ./entry { View }
 import ./files { FileId, Problem }
 
@@ -24,7 +25,8 @@ const seal_mark = [u8('\n'); 8]
 // In place of a key's size. A refused write has only its size recorded, since it did merge work.
 const refusal_mark: u32 = 0xffff_ffff
 
-pub data Journal { number: Size, size: Size }
+// An earlier build's journals have no charges.
+pub data Journal { number: Size, size: Size, has_charges: Bool = false }
 
 pub fn Journal.file(self) -> FileId { :journal(@number) }
 
@@ -43,7 +45,7 @@ pub fn Draft.frame_size(self) -> Size {
   if @is_empty() { 0 } else { @bytes.size + seal_size }
 }
 
-pub inline fn Draft.add(edit self, record: Record) {
+pub inline fn Draft.add(edit self, record: Record, charge: Charge) {
   if @bytes.is_empty() { @bytes.grow_by(header_size, 0) }
   entry.prefetch_after(@bytes, @bytes.size)
   match record {
@@ -58,6 +60,8 @@ pub inline fn Draft.add(edit self, record: Record) {
       @bytes.put_le_i64(size)
     }
   }
+
+  charge.pack(edit @bytes)
 }
 
 // Leaves the draft empty, with room for a frame that's a little larger.
@@ -122,9 +126,15 @@ pub fn Writer.sync(edit self) {
   opened.file.write_at(opened.end - seal_size, seal(opened.end - seal_size))
 }
 
-// Calls `visit` with each record of the journals. They follow the store's first `writes` writes.
-pub fn replay<E>(folder: Path, journals: [Journal], writes: Int, visit: fn(Record) fails E) {
-  var earlier_writes = writes
+// Calls `visit` with each record of the journals, and its charge if they have those. They follow
+// the store's first `writes` writes.
+pub fn replay<E>(
+  folder: Path,
+  journals: [Journal],
+  writes: Int,
+  visit: fn(Record, read Charge?) fails E,
+) {
+  var earlier_writes = writes, charge = Charge { size: 0 }
   for journal in journals {
     file = io.open(journal.file().path(folder))
     if file.size() != journal.size { fail journal.damaged() }
@@ -135,8 +145,13 @@ pub fn replay<E>(folder: Path, journals: [Journal], writes: Int, visit: fn(Recor
       var offset: Size = header_size
       while offset < frame.size {
         (record, next) = record_at(frame, offset) else fail journal.damaged()
-        visit(record)
         (offset, earlier_writes) = (next, earlier_writes + 1)
+        if journal.has_charges {
+          offset = charge.unpack(frame, offset) else fail journal.damaged()
+          visit(record, charge)
+        } else {
+          visit(record, none)
+        }
       }
 
       at += frame.size + seal_size

@@ -1,10 +1,11 @@
 import system { FakeDisk }
+import ./charge { Portion }
 import ./entry { Entry }
 import ./helpers { deletion, put }
 
 with Fs, Disk, FileInfo, FileControl = FakeDisk.new()
 
-const sample = Journal { number: 1, size: 200 }
+const sample = Journal { number: 1, size: 250, has_charges: true }
 
 type Seen = accepted(Entry) | refused(Size)
 
@@ -14,6 +15,17 @@ const groups: List<List<Seen>> = [
   [:accepted(put("c", "three"))],
 ]
 
+fn charge_for(seen: Seen) -> Charge {
+  match seen {
+    :accepted(written) => Charge {
+      size: written.size(),
+      quota: 5,
+      portions: [Portion { level: 1, work: 7 }],
+    }
+    :refused(size) => Charge { size, refusal: :too_large }
+  }
+}
+
 // Writes a frame for each group, and syncs the first so many. Returns where each frame ends.
 fn write_groups(synced: Int) -> List<Size> {
   io.save("db/1.journal", List.filled(sample.size, u8(0)))
@@ -22,8 +34,8 @@ fn write_groups(synced: Int) -> List<Size> {
     var draft = Draft()
     for seen in group {
       match seen {
-        :accepted(written) => draft.add(:accepted(written.view()))
-        :refused(size) => draft.add(:refused(size))
+        :accepted(written) => draft.add(:accepted(written.view()), charge_for(seen))
+        :refused(size) => draft.add(:refused(size), charge_for(seen))
       }
     }
 
@@ -39,10 +51,14 @@ fn write_groups(synced: Int) -> List<Size> {
 
 fn replayed(writes: Int = 7) -> List<Seen> {
   var seen = List<Seen>()
-  replay("db", [sample], writes, record => seen.push(match record {
-    :accepted(written) => :accepted(written.to_entry())
-    :refused(size) => :refused(size)
-  }))
+  replay("db", [sample], writes, (record, charge) => {
+    seen.push(match record {
+      :accepted(written) => :accepted(written.to_entry())
+      :refused(size) => :refused(size)
+    })
+
+    expect charge == charge_for(seen[seen.size - 1])
+  })
 
   seen
 }
@@ -72,7 +88,7 @@ test "a journal that's cut short, or that doesn't follow on from the manifest, i
   io.make_folders("db")
   _ = write_groups(3)
   expect replayed(writes: 6) fails Problem.damaged("1.journal")
-  io.save("db/1.journal", io.read("db/1.journal")[..each(0, 50, 199)])
+  io.save("db/1.journal", io.read("db/1.journal")[..each(0, 50, 249)])
   expect replayed() fails Problem.damaged("1.journal")
 }
 
@@ -82,5 +98,5 @@ test "a bad frame's seal is found, even where it spans two of the search's reads
   file = io.open_to_write("1.journal")
   file.resize(large.size)
   file.write_at(at, seal(at))
-  expect replay(".", [large], 0, _ => {}) fails Problem.damaged("1.journal")
+  expect replay(".", [large], 0, (_, _) => {}) fails Problem.damaged("1.journal")
 }

@@ -231,9 +231,13 @@ fn round_of_puts(round: Int) -> Text {
   List.filled_by(12, n => "put {(n * 5 % 12).zero_pad(2)} round-{round}\n").join("")
 }
 
-fn with_deep_store(scene: fn()) {
+// The usual buffer is too small for a round to go in a journal. With this one, a batch's second and
+// third rounds do, and then a commit is due.
+const journaling_buffer = 1536
+
+fn with_deep_store(buffer: Int = 96, scene: fn()) {
   scenarios.run(main, autostart: false, () => {
-    expect run_command("init db --cap 400 --buffer 96 --growth 2").exit_code == 0
+    expect run_command("init db --cap 400 --buffer {buffer} --growth 2").exit_code == 0
     expect run_command("batch db", input: round_of_puts(0) + round_of_puts(1)).exit_code == 0
     scene()
   })
@@ -287,7 +291,7 @@ fn expect_rounds_kept(answered: Int) {
   kept = run_command("scan db").stdout
   expect kept.count("round-{1 + answered}") == 12 or kept.count("round-{2 + answered}") == 12
 
-  // A report and a writer each redo the journal's merges, and have to agree with the scan.
+  // A report and a writer each recover the journal's writes, and have to agree with the scan.
   writes = if kept.contains("round-{1 + answered}") {
     24 + 12 * answered
   } else {
@@ -302,7 +306,7 @@ fn expect_rounds_kept(answered: Int) {
 test "answered groups survive a power loss, as one journal follows another" with scenarios {
   rounds = each(2, 11, 12, 25)
   gets = each(1, 100)
-  with_deep_store(() => {
+  with_deep_store(each(96, journaling_buffer), () => {
     expect answered_rounds(rounds, gets) == rounds
     expect_rounds_kept(rounds)
   })
@@ -315,7 +319,10 @@ const empty_lines = "\n".repeat(200)
 test "whatever fails, a batch's answered groups are kept, and the rest are all or nothing"
     with scenarios {
   gets = each(1, 100)
-  with_deep_store(() => expect_rounds_kept(simulate(() => answered_rounds(3, gets, empty_lines))))
+  with_deep_store(
+    each(96, journaling_buffer),
+    () => expect_rounds_kept(simulate(() => answered_rounds(3, gets, empty_lines))),
+  )
 }
 
 // The store has the answered rounds, and then just the first so many writes of the next.
@@ -335,7 +342,10 @@ fn expect_no_gaps(answered: Int) {
 test "however a batch's input is split, a failure keeps its writes in order, with no gaps"
     with scenarios {
   gets = each(1, 100)
-  with_deep_store(() => expect_no_gaps(simulate(() => answered_rounds(3, gets))))
+  with_deep_store(
+    each(96, journaling_buffer),
+    () => expect_no_gaps(simulate(() => answered_rounds(3, gets))),
+  )
 }
 
 test "a round that arrives in pieces may be kept in part" with scenarios {

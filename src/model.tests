@@ -73,15 +73,30 @@ pub fn Model.write(edit self, written: Entry) -> Charge {
     if @gauges().find_where(gauge => gauge.load + charge.size > gauge.capacity) is some(level) {
       charge.refusal = :full(level)
     } else {
-      @log.push(written)
-      @values[written.key] = written.value
+      @accept(written)
     }
 
-    while @gauges().find_last_where(gauge => is_due(gauge)) is some(number) { @begin_merge(number) }
+    @begin_merges()
   }
 
   @charges.push(charge)
   charge
+}
+
+// After a crash, an answered write keeps its charge, but the merging that it did is gone.
+pub fn Model.recover(edit self, written: Entry, charge: Charge) {
+  if charge.refusal is none { @accept(written) }
+  @begin_merges()
+  @charges.push(charge)
+}
+
+fn Model.accept(edit self, written: Entry) {
+  @log.push(written)
+  @values[written.key] = written.value
+}
+
+fn Model.begin_merges(edit self) {
+  while @gauges().find_last_where(gauge => is_due(gauge)) is some(number) { @begin_merge(number) }
 }
 
 fn is_due(gauge: Gauge) -> Bool {

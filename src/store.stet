@@ -1,8 +1,8 @@
 // The storage engine. Keys and values are any bytes. A write can be read at once, and is durable
 // after the next `commit`, or once the next frame is in the journal.
 //
-// A commit seals the merges' outputs and saves their boundaries. A frame only has the writes, from
-// which `open` can bring the last commit up to date.
+// A commit seals the merges' outputs and saves their boundaries. A frame only has the writes and
+// their charges. After a crash, `open` adds those to the last commit, and merges nothing.
 
 import bytes { Bytes }
 import io
@@ -18,12 +18,14 @@ import ./saver { Job }
 import ./scan { Scan }
 import ./tree { Tree }
 
-// A commit is due once the merges have done this many times a journal's size in work.
-const work_per_journal = 16
+// How far the total of accepted bytes can go on a commit, with the later writes only in a journal.
+data Allowance { due: Int, limit: Int }
 
-// A frame can't take them past this many. A manifest names two journals, so a recovery never does
-// more than twice this again.
-const max_work_per_journal = 20
+// A recovery has to fit the journal's writes into the room that the commit had. They may take three
+// quarters of it, which leaves the writes after a crash some time to pay the debt that comes back.
+fn Allowance.new(accepted_bytes: Int, room: Int) -> Allowance {
+  Allowance { due: accepted_bytes + room / 2, limit: accepted_bytes + room - room / 4 }
+}
 
 // If there are journals, the first is being filled, and the second is ready to follow it.
 data State is Bytes { tree: Tree, history: History, journals: List<Journal> = [] }
@@ -34,7 +36,10 @@ pub type Store {
   draft: Draft = Draft(),
   journaled_bytes: Size = 0,
   framed_writes: Int,
-  committed_work: Int,
+  allowance: Allowance? = none,  // the latest commit's, if it keeps a journal
+  // The one before, which holds too until the latest commit has finished. It's none if its journal
+  // lacks some of the writes, since no frame can follow a gap.
+  earlier_allowance: Allowance? = none,
   // A write or a commit that fails stops partway, and what it leaves must never be saved or read.
   is_interrupted: Bool = false,
 }
@@ -58,10 +63,11 @@ pub fn create(folder: Path, config: Config) {
 }
 
 pub fn open(folder: Path, access: Access, is_locked: Bool = false) -> Store {
-  // It only merges if a batch has left its journals behind, and never for a get or a scan.
+  // It only merges if an earlier build has left its journals behind, and never for a get or a scan.
   claim before Tree.write(_, _, _, _) {
-    access is not :looking_up
-      and any bytes.try_decode<State>(_) returned some(saved) { not saved.journals.is_empty() }
+    access is not :looking_up and any bytes.try_decode<State>(_) returned some(saved) {
+      saved.journals.any(left => not left.has_charges)
+    }
   }
 
   var (disk, saved) = files.open(folder, access, is_locked)
@@ -75,8 +81,7 @@ pub fn open(folder: Path, access: Access, is_locked: Bool = false) -> Store {
 fn Store.new(take disk: Files, take state: State) -> Store {
   proved require state.tree.is_sound()
 
-  totals = state.history.totals
-  Store { disk, state, framed_writes: totals.writes, committed_work: totals.work }
+  Store { disk, framed_writes: state.history.totals.writes, state }
 }
 
 // Catches up with the journals. Only a writer changes the files. It never adds to an old journal,
@@ -84,20 +89,37 @@ fn Store.new(take disk: Files, take state: State) -> Store {
 fn Store.recover(edit self) {
   journals = copy @state.journals
   folder = copy @disk.folder
-  journal.replay(folder, journals, @totals().writes, record => {
-    if not @redo(record) { fail journals[0].damaged() }
+  journal.replay(folder, journals, @totals().writes, (record, charge) => {
+    if not @catch_up(record, charge) { fail journals[0].damaged() }
   })
 
   if @disk.access is :writing { @commit() }
 }
 
-// Returns whether the write ended as it did the first time.
+// Returns false if the write can't have followed the ones before it.
+fn Store.catch_up(edit self, record: Record, charge: read Charge?) -> Bool {
+  if @disk.access is :looking_up {
+    if record is :accepted(written) { @state.tree.overlay(@disk, written) }
+    return true
+  }
+
+  charged = charge else return @redo(record)
+  if @is_interrupted { fail MustReopen {} }
+  @is_interrupted = true
+  if record is :accepted(written) and not @state.tree.log_unpaid(edit @disk, written) {
+    return false
+  }
+
+  @state.history.record(edit @disk, charged)
+  @is_interrupted = false
+  true
+}
+
+// An earlier build counted on its writes being made again, with their merging. Returns whether this
+// one ended as it did the first time.
 fn Store.redo(edit self, record: Record) -> Bool {
-  is_looking_up = @disk.access is :looking_up
   match record {
-    :accepted(written) if is_looking_up => @state.tree.overlay(@disk, written)
     :accepted(written) => return @redo_write(written) is none
-    :refused(_) if is_looking_up => {}
     :refused(size) if size > @config().max_write_size() => {
       @state.history.record(edit @disk, Charge { size, refusal: :too_large })
     }
@@ -182,11 +204,12 @@ pub fn Store.write_into(edit self, written: View, edit charge: Charge) {
     any Tree.write(_, _, _, charged) returned _ { charged == charge }
   }
 
-  // The journal gets an accepted write whole, and only the size of a refused one.
+  // The journal gets the write's charge, with an accepted write whole, and only the size of a
+  // refused one.
   claim if succeeds { Draft.add.calls.size == 1 and @unsynced_bytes() > 0 }
-  claim before Draft.add(_, record) {
+  claim before Draft.add(_, record, journaled) {
     any Tree.write(_, _, _, charged) returned _ {
-      match record {
+      journaled == charged and match record {
         :accepted(added) => charged.refusal is none and added == written
         :refused(size) => charged.refusal is not none and size == written.size()
       }
@@ -194,7 +217,10 @@ pub fn Store.write_into(edit self, written: View, edit charge: Charge) {
   }
 
   @apply(written, edit charge)
-  @draft.add(if charge.refusal is none { :accepted(written) } else { :refused(charge.size) })
+  @draft.add(
+    if charge.refusal is none { :accepted(written) } else { :refused(charge.size) },
+    charge,
+  )
 }
 
 inline fn Store.apply(edit self, written: View, edit charge: Charge) {
@@ -207,17 +233,23 @@ inline fn Store.apply(edit self, written: View, edit charge: Charge) {
   @is_interrupted = false
 }
 
-// Returns the latest writes, for a `journal.Writer` to make durable. If there's no journal with
-// room for them and for their work, they stay unsynced until a commit.
+// Returns the latest writes, for a `journal.Writer` to make durable. If the journal has no room for
+// them, or a recovery would have none, they stay unsynced until a commit.
 pub fn Store.take_frame(edit self) -> Frame? {
+  // The writes are within the allowance of each commit that a crash could go back to.
   claim if succeeds and result is not none {
-    @state.journals.first() is some(current) and @uncommitted_work() <= 20 * current.size
+    @allowance is some(latest) and @totals().accepted_bytes <= latest.limit
+  }
+
+  claim if succeeds and result is not none and @disk.is_committing() {
+    @earlier_allowance is some(earlier) and @totals().accepted_bytes <= earlier.limit
   }
 
   if @is_interrupted { fail MustReopen {} }
   current = try @state.journals.first()
   if @draft.is_empty() or @draft.frame_size() > current.size - @journaled_bytes { return none }
-  if @uncommitted_work() > max_work_per_journal * current.size { return none }
+  if not @is_within(@allowance) { return none }
+  if @disk.is_committing() and not @is_within(@earlier_allowance) { return none }
 
   frame = @draft.take_frame(current.file(), @journaled_bytes, @framed_writes)
   @journaled_bytes += frame.bytes.size
@@ -225,14 +257,16 @@ pub fn Store.take_frame(edit self) -> Frame? {
   frame
 }
 
-// Whether the journal is nearly full, or a recovery would have too much merging to do again.
+fn Store.is_within(self, allowance: Allowance?) -> Bool {
+  allowance is some(given) and @totals().accepted_bytes <= given.limit
+}
+
+// Whether the journal or its allowance will soon be used up.
 pub fn Store.is_commit_due(self) -> Bool {
   current = @state.journals.first() else return false
   @journaled_bytes > current.size - current.size / 16
-    or @uncommitted_work() > work_per_journal * current.size
+    or (@allowance is some(latest) and @totals().accepted_bytes > latest.due)
 }
-
-fn Store.uncommitted_work(self) -> Int { @totals().work - @committed_work }
 
 // Keeping a journal lets `take_frame` work. End without one, or the next `open` has to search it.
 pub fn Store.commit(edit self, keeps_journal: Bool = false) {
@@ -240,15 +274,32 @@ pub fn Store.commit(edit self, keeps_journal: Bool = false) {
   claim before bytes.encode<State>(saved) { saved.tree.is_sound() }
   claim if succeeds { Files.commit returned _ }
 
+  // What's saved has room for all that its journal will be allowed.
+  claim if succeeds and @allowance is some(given) {
+    @state.tree.has_room_for(given.limit - @totals().accepted_bytes)
+  }
+
+  claim if succeeds {
+    @earlier_allowance
+      == if keeps_journal and (old @draft).is_empty() { old @allowance } else { none }
+  }
+
   if @is_interrupted { fail MustReopen {} }
   @is_interrupted = true
   is_beside_journal = keeps_journal and @draft.is_empty()
   if keeps_journal { @turn_to_next_journal() } else { @state.journals.clear() }
   (@draft, @journaled_bytes) = (Draft(), 0)
-  (@framed_writes, @committed_work) = (@totals().writes, @totals().work)
+  @framed_writes = @totals().writes
 
   @state.tree.flush(edit @disk)
   @state.history.flush(edit @disk)
+  @earlier_allowance = if is_beside_journal { @allowance } else { none }
+  @allowance = if keeps_journal {
+    Allowance(@totals().accepted_bytes, @state.tree.room())
+  } else {
+    none
+  }
+
   live = @state.tree.files() + [history.file] + @state.journals.map(kept => kept.file())
   @disk.commit(bytes.encode(@state), Set.of(live), is_beside_journal)
   @is_interrupted = false
@@ -257,7 +308,12 @@ pub fn Store.commit(edit self, keeps_journal: Bool = false) {
 fn Store.turn_to_next_journal(edit self) {
   if not @state.journals.is_empty() { @state.journals.remove(0) }
   while @state.journals.size < 2 {
-    added = Journal { number: @disk.new_number(), size: @config().journal_size() }
+    added = Journal {
+      number: @disk.new_number(),
+      size: @config().journal_size(),
+      has_charges: true,
+    }
+
     @disk.create_blank(added.file(), added.size)
     @state.journals.push(added)
   }

@@ -390,40 +390,61 @@ test "a store whose batch was killed under an earlier build is read and recovere
   if access is not :looking_up { expect_matches(edit store, plain) }
 }
 
-fn Store.make_durable(edit self) {
+// Returns whether the writes went in a frame.
+fn Store.write_frame(edit self) -> Bool {
+  frame = @take_frame() else return false
   var writer = journal.Writer("db")
-  if @take_frame() is some(frame) { writer.write(frame) }
+  writer.write(frame)
   writer.sync()
-  if @unsynced_bytes() > 0 { @commit(keeps_journal: true) }
+  true
 }
 
-fn Store.sync(edit self) {
-  @make_durable()
-  if @is_commit_due() { @commit(keeps_journal: true) }
+// Returns whether it took a commit.
+fn Store.sync(edit self) -> Bool {
+  _ = @write_frame()
+  if @unsynced_bytes() == 0 and not @is_commit_due() { return false }
+  @commit(keeps_journal: true)
+  true
 }
 
-test "after a power loss, every synced write is there, and so is every slice" (seed: u16) {
+fn expect_recovers_as(plain: Model) {
+  var looking_up = open("db", :looking_up, is_locked: true)
+  var reading = open("db", :reading, is_locked: true)
+  for key, value in plain.values { expect looking_up.get(key) == value }
+  expect looking_up.totals().writes <= plain.charges.size
+  expect_matches(edit reading, plain)
+  expect reading.gauges().all(gauge => gauge.load <= gauge.capacity)
+  expect reading.totals().work == plain.charges.sum(charge => charge.work())
+}
+
+test "after a power loss, every synced write and its charge are there, with the committed slices" (
+  seed: u16,
+) {
   var rng = random.new(seed)
-  config = Config { cap: [64, 300][rng.below(2)], buffer: 256, growth: [2, 17][rng.below(2)] }
+  config = Config {
+    cap: [64, 300][rng.below(2)],
+    buffer: [256, 1200][rng.below(2)],
+    growth: [2, 17][rng.below(2)],
+  }
+
   create("db", config)
   var synced = Model(config)
   for _ in 0..3 {
-    var store = open("db", :writing), plain = copy synced
+    var store = open("db", :writing), plain = copy synced, unpaid = copy synced
     for _ in 0..rng.below(200) {
       written = varied_write(edit rng)
-      expect store.write(written.view()) == plain.write(written)
-      if rng.below(8) == 0 {
-        store.sync()
-        synced = plain
+      charge = store.write(written.view())
+      expect charge == plain.write(written)
+      unpaid.recover(written, charge)
+      if rng.below(4) == 0 {
+        if store.sync() { unpaid = plain }
+        synced = unpaid
       }
     }
 
     _ = take store
     Disk.restart(rng.below(10))
-    var looking_up = open("db", :looking_up), reading = open("db", :reading)
-    for key, value in synced.values { expect looking_up.get(key) == value }
-    expect looking_up.totals().writes <= synced.charges.size
-    expect_matches(edit reading, synced)
+    expect_recovers_as(synced)
   }
 }
 
@@ -449,7 +470,7 @@ test "after a power loss, the tables gain no more than the work that writes show
 
     for _ in 0..rng.below(60) {
       _ = store.write(random_write(edit rng, 30).view())
-      if rng.below(3) == 0 { store.sync() }
+      if rng.below(3) == 0 { _ = store.sync() }
     }
 
     _ = take store
@@ -457,43 +478,53 @@ test "after a power loss, the tables gain no more than the work that writes show
   }
 }
 
-// With this growth, every buffer is merged with all that came before, so the merges' work soon
-// outruns the journal's bytes.
-const costly = Config { cap: 1 << 20, buffer: 256, growth: 1000 }
-const costly_journal_size = 8192
-
-fn costly_write(n: Int) -> Entry { put((n * 37 % 997).zero_pad(3), "x".repeat(49)) }
-
-test "a commit is due just when the merges have done 16 times a journal's size" {
-  create("db", costly)
-  var store = open("db", :writing), work = 0
-  for n in 0..100 { _ = store.write(costly_write(n).view()) }
+test "a commit is due past half of the last one's room, and a journal takes three quarters" {
+  create("db", Config { buffer: 1600 })
+  var store = open("db", :writing)
   store.commit(keeps_journal: true)
-  for n in 100..150 {
-    work += store.write(costly_write(n).view()).work()
-    expect store.is_commit_due() == (work > 16 * costly_journal_size)
+  for n in 1..=20 {
+    _ = store.write(put(n.zero_pad(3), "x".repeat(65)).view())
+    expect store.write_frame() == (80 * n <= 1200)
+    expect store.is_commit_due() == (80 * n > 800)
   }
-
-  expect store.is_commit_due()
 }
 
-test "however many writes share a sync, a journal holds at most 20 times its size in work" {
-  create("db", costly)
-  var store = open("db", :writing), most_redone = 0
-  for n in 1..=210 {
-    _ = store.write(costly_write(n).view())
+test "however late a commit finishes, a recovery has room for every frame" (seed: u16) {
+  var rng = random.new(seed)
+  config = Config { cap: [64, 300][rng.below(2)], buffer: 1200, growth: 2 }
+  create("db", config)
+  var store = open("db", :writing), saver = Saver("db"), progress = Progress {}
+  var plain = Model(config), unpaid = Model(config), synced = Model(config)
 
-    // The last group is large enough to pass the limit by itself.
-    if n % 10 != 0 or 150 < n < 210 { continue }
-    store.make_durable()
-    committed = open("db", :looking_up, is_locked: true).totals()
-    recovered = open("db", :reading, is_locked: true).totals()
-    expect recovered == store.totals()
-    most_redone = max(most_redone, recovered.work - committed.work)
-    store.sync()
+  // A commit that has begun, and what `unpaid` and `synced` will be once it has finished.
+  var begun: (Sealing, Model, Model)? = none
+  store.queue_jobs()
+  for _ in 0..100 {
+    written = random_write(edit rng, 99)
+    charge = store.write(written.view())
+    unpaid.recover(written, plain.write(written))
+    if edit begun is some((_, next, _)) { next.recover(written, charge) }
+    if rng.below(2) == 0 and store.write_frame() {
+      synced = unpaid
+      if edit begun is some((_, next, next_synced)) { next_synced = copy next }
+    }
+
+    if begun is none and rng.below(10) == 0 { store.commit(keeps_journal: true) }
+    for job in take store.take_jobs() {
+      if saver.run(job) is some(sealing) { begun = (sealing, copy plain, copy plain) }
+      progress.jobs += 1
+    }
+
+    if rng.below(15) == 0 and begun.take() is some((sealing, next, next_synced)) {
+      expect_recovers_as(synced)
+      sealing.finish()
+      (unpaid, synced) = (next, next_synced)
+      progress.commits += 1
+      expect_recovers_as(synced)
+    }
+
+    store.note_progress(progress)
   }
-
-  expect 10 * costly_journal_size < most_redone <= 20 * costly_journal_size
 }
 
 test "reads are exact however far behind the disk's jobs are" (seed: u16) {

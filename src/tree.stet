@@ -202,12 +202,42 @@ pub fn Tree.write(edit self, edit disk: Files, written: View, edit charge: Charg
   if pacing.overfilled_by(@gauges, size) is some(level) {
     charge.refusal = :full(level)
   } else {
-    @buffer.log(written, hash)
-    @gauges[0].size += size
-    for edit gauge in @gauges { gauge.load += size }
+    @log(written, hash)
   }
 
   @begin_merges(edit disk)
+}
+
+// Logs a write again after a crash. Whatever it had merged is owed again, by the writes to come.
+// Returns false if there's no room for it.
+pub fn Tree.log_unpaid(edit self, edit disk: Files, written: View) -> Bool {
+  proved require @is_sound()
+  claim Level.merge_slice never called
+  claim if succeeds {
+    @is_sound() and result == (old self).has_room_for(written.size())
+  }
+
+  claim if succeeds { result == (Buffer.log(_, written, _) called) }
+
+  if pacing.overfilled_by(@gauges, written.size()) is not none { return false }
+  @log(written, disk.hash(written.key))
+  @begin_merges(edit disk)
+  true
+}
+
+inline fn Tree.log(edit self, written: View, hash: u32) {
+  size = written.size()
+  @buffer.log(written, hash)
+  @gauges[0].size += size
+  for edit gauge in @gauges { gauge.load += size }
+}
+
+// How much can be written with no merging at all.
+pub fn Tree.room(self) -> Int {
+  proved require @is_sound()
+  claim result >= 0 and @has_room_for(result) and not @has_room_for(result + 1)
+
+  @gauges.map(gauge => gauge.headroom()).min() else panic("there's always level 0")
 }
 
 // Lets gets and scans see a write, without paying for it. The tree can't be written to afterwards.

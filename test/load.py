@@ -1,5 +1,6 @@
 #!/usr/bin/env python3
 """Loads the built program at a realistic size, and compares it with a plain dictionary."""
+import itertools
 import os
 import random
 import re
@@ -92,6 +93,11 @@ def a_kill_loses_no_answered_write():
         saved = len(found)
 
 
+def charges(store):
+    """The report, from its totals of writes on."""
+    return list(itertools.dropwhile(lambda line: not line.startswith("accepted"), paced("report", store)))
+
+
 def a_kill_between_lone_requests_loses_none():
     paced("init", "lone", "--buffer", "2048")
     pipes = {"stdin": subprocess.PIPE, "stdout": subprocess.PIPE, "text": True, "bufsize": 1}
@@ -105,9 +111,13 @@ def a_kill_between_lone_requests_loses_none():
 
     paced("init", "unbroken", "--buffer", "2048")
     assert paced("batch", "unbroken", lines=requests) == answers
-    for command in ["scan", "report"]:
-        assert paced(command, "lone") == paced(command, "unbroken")
-    assert paced("batch", "lone", lines=requests) == paced("batch", "unbroken", lines=requests)
+    assert paced("scan", "lone") == paced("scan", "unbroken")
+    assert charges("lone") == charges("unbroken")
+
+    # Merging that wasn't sealed is owed again, so only the charges may differ from here on.
+    again = [paced("batch", store, lines=requests) for store in ["lone", "unbroken"]]
+    lone, unbroken = ([answer.split(" (quota")[0] for answer in answers] for answers in again)
+    assert lone == unbroken
 
 
 def bytes_written():

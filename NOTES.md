@@ -51,6 +51,8 @@ None.
   is 2 if any line or write was bad, and otherwise 3 if any write was refused.
 - A last line with no newline is a bad line, whatever it asks. It isn't carried out, answered or
   counted as a write, and standard error gives its number.
+- While requests keep coming with no pause of a millisecond, a batch may save up their answers for a
+  tenth of a second, and then for as long as a commit takes.
 - Any number of commands may read a store at once, but one that writes has it alone, and a batch
   has it until its input ends. A command gives up after waiting 10 seconds for its turn.
 - A writer that's waiting holds back the readers that come after it, by a lock on an empty file,

@@ -27,7 +27,7 @@ const has_progressed = tasks.Notify.new()
 // earlier answers may still have to read the retired files.
 pub data Group { frame: Frame?, answers: Answers, retired_files: List<io.File> }
 
-fn Group.size(self) -> Int {
+pub fn Group.size(self) -> Int {
   @answers.size() + (@frame?.bytes.size else 0) + retired_file_bytes * @retired_files.size
 }
 
@@ -61,7 +61,8 @@ pub locked port Shared = Queues {
   next_sealing,
   end_sealing,
   close,
-  has_room,
+  has_room_for_jobs,
+  has_room_for_group,
   is_answered,
   latest_progress,
 }
@@ -130,9 +131,9 @@ fn Queues.end_sealing(edit self) {
 
 fn Queues.close(edit self) { @is_closed = true }
 
-fn Queues.has_room(self) -> Bool {
-  @jobs.size < max_queued_jobs and @queued_bytes < max_queued_bytes
-}
+fn Queues.has_room_for_jobs(self) -> Bool { @jobs.size < max_queued_jobs }
+
+fn Queues.has_room_for_group(self) -> Bool { @queued_bytes < max_queued_bytes }
 
 fn Queues.is_answered(self) -> Bool { @groups_answered == @groups_added }
 
@@ -217,13 +218,13 @@ fn wait_until(test: nonblocking fn() -> Bool) {
 }
 
 pub fn send_jobs(take jobs: List<Job>) {
-  wait_until(() => Shared.has_room())
+  wait_until(() => Shared.has_room_for_jobs())
   Shared.add_jobs(jobs)
   has_jobs.wake_all()
 }
 
 pub fn send_group(take group: Group) {
-  wait_until(() => Shared.has_room())
+  wait_until(() => Shared.has_room_for_group())
   Shared.add_group(group)
   has_groups.wake_all()
 }

@@ -1,20 +1,29 @@
 // Serves requests from standard input, with one line of output for each. The requests that arrive
 // together share a sync, and none of them is answered before it.
+//
+// A group that the journal can't take has to wait for a commit. The batch goes on serving
+// meanwhile, so the faster that requests come, the more of them share each commit.
 
 import io
 import streams
 import system
+import tasks
 import ./answers { Answers }
 import ./background { Group, Queues, Shared }
 import ./charge { Charge }
 import ./files
-import ./journal
+import ./journal { Frame }
 import ./request { Request }
 import ./store { Store }
 
 // A group is ended early at these, which bounds its memory.
-const max_group_bytes = 1 << 20
+const max_group_bytes = 1 << 23
 const max_group_jobs = 32
+
+// A group that needs a commit grows until the input pauses for this long, or until it's this old.
+// The age is reached by degrees, so that a batch's first answers come at once.
+const input_pause = 1ms
+const max_group_age = 100ms
 
 // A group that's this small is probably all that the sender has for now. It's answered from this
 // thread, since waking another would take about as long as the sync.
@@ -41,7 +50,10 @@ fn Ending.get(self) -> Outcome { @outcome }
 type Session {
   opened: Store,
   journal_writer: journal.Writer,
-  answers: Answers,
+  answers: Answers,  // of the group that's growing
+  began: MonotonicTime,
+  group_began: MonotonicTime,
+  held: Group? = none,  // the group before, while its writes are being committed
   charge: Charge = Charge { size: 0 },
   commits: Int = 0,
   outcome: Outcome = Outcome {},
@@ -49,10 +61,11 @@ type Session {
 
 // Carries on after a refusal, and stops at a line that isn't a whole request.
 pub fn run(folder: Path) -> Outcome {
-  // An answer has no way out but through `Session.end_group` and then `background.answer`.
+  // An answer has no way out but through `Session.end_group` or `Session.finish_commit`.
   claim never uses Stdout except [background.answer]
-  claim never uses background.answer except [Session.end_group, background.answer_groups]
-  claim never uses background.send_group except [Session.end_group]
+  claim never uses background.answer except [Session.deliver, background.answer_groups]
+  claim never uses background.send_group except [Session.deliver]
+  claim never uses Session.deliver except [Session.end_group, Session.finish_commit]
 
   // The lock has to outlast every thread that writes to the folder.
   _lock = files.lock(folder, :writing)
@@ -64,22 +77,31 @@ pub fn run(folder: Path) -> Outcome {
 
 fn serve_all(folder: Path) -> Outcome {
   opened = store.open(folder, :writing, is_locked: true)
+  began = Clock.monotonic()
   var session = Session {
     answers: Answers(opened.config()),
+    began,
+    group_began: began,
     opened,
     journal_writer: journal.Writer(folder),
   }
 
   session.opened.queue_jobs()
   session.serve_lines() catch e {
-    background.wait_for_answers()  // The groups that came before the failure still get theirs.
+    // The groups that ended before the failure still get their answers.
+    if session.held is not none { session.finish_commit() }
+    background.wait_for_answers()
     fail e
   }
 
-  if session.commits > 0 { session.begin_commit(keeps_journal: false) }
+  session.finish_commit()
+  session.end_group()
+  if session.commits > 0 or session.opened.unsynced_bytes() > 0 {
+    session.begin_commit(keeps_journal: false)
+  }
+
+  session.finish_commit()
   background.wait_for_answers()
-  _ = session.opened.take_retired_files()
-  background.wait_for_commits(session.commits)
   session.outcome
 }
 
@@ -99,19 +121,40 @@ fn Session.serve_lines(edit self) {
 
     @serve(asked)
   }
-
-  @end_group()
 }
 
 // The sender may be waiting for its answers before it sends more.
 fn Session.next_input(edit self) -> List<u8>? {
-  @end_group()
-  io.read_stdin_chunk()
+  var has_paused = false
+  loop {
+    is_small = @opened.unsynced_bytes() + @answers.size() < small_group_bytes
+    @move_on(is_urgent: has_paused or is_small)
+    if @answers.size() == 0 and @held is none { return io.read_stdin_chunk() }
+
+    is_committing = @opened.is_committing()
+    return read_briefly(if is_committing { @commits } else { none }) catch e {
+      if tasks.is_canceled() or e.reason is not :busy | :canceled { fail e }
+      has_paused = not is_committing
+      continue
+    }
+  }
+}
+
+// Fails if no input comes before so many commits have finished, or else within `input_pause`.
+fn read_briefly(commits: Int?) -> List<u8>? {
+  count = commits else return tasks.limit_waits(input_pause, () => io.read_stdin_chunk())
+  tasks.cancel_when(
+    () => io.read_stdin_chunk(),
+    () => {
+      background.wait_for_commits(count) catch _ {}
+    },
+  )
 }
 
 fn Session.serve(edit self, asked: Request) {
   claim Store.write_into.calls.size <= Int(asked is :write(_))
 
+  if @answers.size() == 0 { @group_began = Clock.monotonic() }
   match asked {
     :get(key) => @answers.add_get(edit @opened, key)
     :write(written) => {
@@ -123,56 +166,83 @@ fn Session.serve(edit self, asked: Request) {
     }
   }
 
-  if @opened.unsynced_bytes() + @answers.size() >= max_group_bytes { @end_group() }
+  if @answers.size() >= max_group_bytes {
+    @finish_commit()
+    @move_on(is_urgent: true)
+  }
 }
 
+// Hands on the answers that can be made safe, and begins a commit if it's time for one. It doesn't
+// wait for a commit.
+fn Session.move_on(edit self, is_urgent: Bool) {
+  @send_jobs()
+  is_committing = @opened.is_committing()
+  if not is_committing { @finish_commit() }
+  @end_group()
+  if is_committing { return }
+
+  is_due = if @answers.size() == 0 {
+    @opened.is_commit_due()
+  } else {
+    is_urgent or Clock.monotonic() - @group_began >= min((@group_began - @began) / 4, max_group_age)
+  }
+
+  if is_due { @begin_commit(keeps_journal: true) }
+}
+
+// The group carries on if it needs a commit, as a batch's first writes do, or if one is held.
 fn Session.end_group(edit self) {
-  // A group's writes either go with it in a frame, or are in a commit that has finished.
-  claim before Session.deliver(_, group, _) {
-    (old @opened).unsynced_bytes() == 0
-      or (group.frame is not none and Store.take_frame returned group.frame)
-      or (Session.begin_commit returned _
-        and after Session.begin_commit(begun, _) returned _ {
-          background.wait_for_commits(begun.commits) returned _
-        })
+  // A group's writes go with it in a frame, and it never overtakes one that's held.
+  claim before Session.deliver(_, group) {
+    (old @held) is none
+      and ((old @opened).unsynced_bytes() == 0
+        or (group.frame is not none and Store.take_frame returned group.frame))
   }
 
-  if @answers.size() == 0 { return }
-  size = @opened.unsynced_bytes() + @answers.size()
-
-  // Writes that the journal has no room for, as a batch's first don't, wait for a whole commit.
+  if @answers.size() == 0 or @held is not none { return }
   frame = @opened.take_frame()
-  if @opened.unsynced_bytes() > 0 {
-    @begin_commit(keeps_journal: true)
-    background.wait_for_commits(@commits)
-  }
-
-  group = Group { frame, answers: @answers.take(), retired_files: @opened.take_retired_files() }
-  @deliver(group, size)
-  if @opened.is_commit_due() { @begin_commit(keeps_journal: true) } else { @send_jobs() }
+  if @opened.unsynced_bytes() == 0 { @deliver(@take_group(frame)) }
 }
 
-fn Session.deliver(edit self, take group: Group, size: Int) {
+fn Session.take_group(edit self, take frame: Frame?) -> Group {
+  Group { frame, answers: @answers.take(), retired_files: @opened.take_retired_files() }
+}
+
+fn Session.deliver(edit self, take group: Group) {
   // A group never overtakes one that's still queued.
   claim before background.answer(_, _) { Shared.is_answered returned true }
 
-  if size < small_group_bytes and group.retired_files.is_empty() and background.is_all_answered() {
+  if group.size() < small_group_bytes and background.is_all_answered() {
     background.answer(edit @journal_writer, [take group])
   } else {
     background.send_group(group)
   }
 }
 
+// Ends the group too, and holds it until the commit has finished.
 fn Session.begin_commit(edit self, keeps_journal: Bool) {
   // The next journal can only be used once the last commit has named it.
   claim before Store.commit(_, _) { background.wait_for_commits(old @commits) returned _ }
   claim if succeeds { Store.commit returned _ and @commits == old @commits + 1 }
 
-  background.wait_for_commits(@commits)
-  @opened.note_progress(background.progress())
+  @finish_commit()
   @opened.commit(keeps_journal)
   @commits += 1
+  if @answers.size() > 0 { @held = @take_group(none) }
   @send_jobs()
+}
+
+fn Session.finish_commit(edit self) {
+  // A group that's held is only handed on once every commit has finished.
+  claim before Session.deliver(_, group) {
+    background.wait_for_commits(old @commits) returned _ and identical(some(group), old @held)
+  }
+
+  claim if succeeds { @held is none }
+
+  background.wait_for_commits(@commits)
+  @opened.note_progress(background.progress())
+  if @held.take() is some(group) { @deliver(group) }
 }
 
 fn Session.send_jobs(edit self) {

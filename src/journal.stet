@@ -32,12 +32,12 @@ pub fn Journal.file(self) -> FileId { :journal(@number) }
 
 pub type Record = accepted(View) | refused(size: Size)
 
-// The writes that are to go in the next frame.
-pub type Draft { bytes: List<u8> = [] }
+// The writes that are to go in the next frame. It stops growing once no journal could take it.
+pub type Draft { journal_size: Size, bytes: List<u8> = [] }
 
 pub data Frame { file: FileId, at: Size, bytes: List<u8> }
 
-pub fn Draft.new() -> Draft { Draft {} }
+pub fn Draft.new(journal_size: Size) -> Draft { Draft { journal_size } }
 
 pub fn Draft.is_empty(self) -> Bool { @bytes.is_empty() }
 
@@ -46,6 +46,7 @@ pub fn Draft.frame_size(self) -> Size {
 }
 
 pub inline fn Draft.add(edit self, record: Record, charge: Charge) {
+  if @frame_size() > @journal_size { return }
   if @bytes.is_empty() { @bytes.grow_by(header_size, 0) }
   entry.prefetch_after(@bytes, @bytes.size)
   match record {
@@ -66,7 +67,7 @@ pub inline fn Draft.add(edit self, record: Record, charge: Charge) {
 
 // Leaves the draft empty, with room for a frame that's a little larger.
 pub fn Draft.take_frame(edit self, file: FileId, at: Size, earlier_writes: Int) -> Frame {
-  require not @is_empty()
+  require 0 < @frame_size() <= @journal_size
 
   var bytes = @bytes.take()
   @bytes.reserve_exact(bytes.size + bytes.size / 16)

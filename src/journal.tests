@@ -31,7 +31,7 @@ fn write_groups(synced: Int) -> List<Size> {
   io.save("db/1.journal", List.filled(sample.size, u8(0)))
   var writer = Writer("db"), ends = List<Size>(), writes = 7
   for position, group in groups {
-    var draft = Draft()
+    var draft = Draft(sample.size)
     for seen in group {
       match seen {
         :accepted(written) => draft.add(:accepted(written.view()), charge_for(seen))

@@ -3,6 +3,7 @@ import server/scenarios {
   CommandResult, becomes_true, check_all_or_nothing, check_concurrent, power_loss, run_command,
   start_command,
 }
+import tasks
 
 // Runs a scene that starts with a tiny store in db, whose merges begin after a few writes.
 fn with_store(scene: fn()) {
@@ -353,5 +354,55 @@ test "a round that arrives in pieces may be kept in part" with scenarios {
   with_deep_store(() => {
     expect_no_gaps(simulate(replay: faults, () => answered_rounds(3, 100)))
     expect run_command("scan db").stdout.count("round-2") == 1
+  })
+}
+
+// Each burst is too large for a journal, and for the batch to take it as all that there is to come.
+fn burst(round: Int) -> Text {
+  List.filled_by(90, n => "put {n % 30} {round}-{n}\n").join("")
+}
+
+// The quota and the work of each write, as its answer would give them.
+fn reported_answers() -> List<Text> {
+  rows = run_command("report db").stdout.lines().filter(line => line.contains("  ok"))
+  rows.map(row => "ok (quota {row.words().list()[2]}, work {row.words().list()[3]})")
+}
+
+test "a burst that needs a commit is answered without waiting for more input" with scenarios {
+  with_deep_store(journaling_buffer, () => {
+    process = start_command("batch db")
+    for round in 1..=3 {
+      process.type_text("{burst(round)}get 29\n")
+      expect becomes_true(1s, () => process.stdout().ends_with("found {round}-89\n"))
+    }
+  })
+}
+
+test "whatever fails, writes that are sent without waiting keep their answers" with scenarios {
+  with_deep_store(journaling_buffer, () => {
+    earlier = reported_answers()
+    groups = [round_of_puts(2), burst(3), round_of_puts(4), burst(5), round_of_puts(6)]
+    pause = each(2ms, 25ms)
+    printed = simulate(() => {
+      process = start_command("batch db")
+      for group in groups {
+        process.type_text(group)
+        _ = tasks.sleep(pause)
+      }
+
+      _ = becomes_true(60s, () => process.stdout().count("\n") == 216)
+      process.stdout()
+    })
+
+    power_loss()
+    answers = printed.lines().first_items(printed.count("\n")).map(line => "{line}")
+    reported = reported_answers()
+    expect reported.first_items(earlier.size + answers.size) == earlier + answers
+
+    // The store has just the writes that the report lists.
+    sent = round_of_puts(0) + round_of_puts(1) + groups.join("")
+    _ = run_command("init unbroken")
+    _ = run_command("batch unbroken", input: sent.lines()[..reported.size].join("\n") + "\n")
+    expect run_command("scan db") == run_command("scan unbroken")
   })
 }

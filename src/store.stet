@@ -33,7 +33,7 @@ data State is Bytes { tree: Tree, history: History, journals: List<Journal> = []
 pub type Store {
   disk: Files,
   state: State,
-  draft: Draft = Draft(),
+  draft: Draft,
   journaled_bytes: Size = 0,
   framed_writes: Int,
   allowance: Allowance? = none,  // the latest commit's, if it keeps a journal
@@ -81,7 +81,12 @@ pub fn open(folder: Path, access: Access, is_locked: Bool = false) -> Store {
 fn Store.new(take disk: Files, take state: State) -> Store {
   proved require state.tree.is_sound()
 
-  Store { disk, framed_writes: state.history.totals.writes, state }
+  Store {
+    disk,
+    draft: Draft(state.tree.config.journal_size()),
+    framed_writes: state.history.totals.writes,
+    state,
+  }
 }
 
 // Catches up with the journals. Only a writer changes the files. It never adds to an old journal,
@@ -153,6 +158,8 @@ pub fn Store.take_jobs(edit self) -> List<Job> { @disk.take_jobs() }
 pub fn Store.take_retired_files(edit self) -> List<io.File> { @disk.take_retired_files() }
 
 pub fn Store.note_progress(edit self, progress: Progress) { @disk.note_progress(progress) }
+
+pub fn Store.is_committing(self) -> Bool { @disk.is_committing() }
 
 pub fn Store.gauges(self) -> List<Gauge> { @state.tree.gauges }
 
@@ -288,7 +295,7 @@ pub fn Store.commit(edit self, keeps_journal: Bool = false) {
   @is_interrupted = true
   is_beside_journal = keeps_journal and @draft.is_empty()
   if keeps_journal { @turn_to_next_journal() } else { @state.journals.clear() }
-  (@draft, @journaled_bytes) = (Draft(), 0)
+  (@draft, @journaled_bytes) = (Draft(@config().journal_size()), 0)
   @framed_writes = @totals().writes
 
   @state.tree.flush(edit @disk)

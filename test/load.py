@@ -167,6 +167,16 @@ def the_first_put_after_a_kill_keeps_the_cap():
     assert paced("scan", "restarted") == sorted([put[4:] for put in puts] + ["a 1"])
 
 
+def groups_of_large_answers_keep_their_order():
+    """The gets fill several groups, behind writes that have to wait for a commit."""
+    paced("init", "wide")
+    requests = []
+    for n in range(8):
+        requests += [f"put k {n:.<200000}"] + ["get k"] * 50
+    answers = paced("batch", "wide", lines=requests)
+    assert [answer[:7] for answer in answers] == [a for n in range(8) for a in ["ok (quo"] + [f"found {n}"] * 50]
+
+
 def answers_that_are_read_late_keep_their_journal():
     """The groups queue up behind a full pipe, while commits that would remove a journal come due."""
     paced("init", "late", "--buffer", "2048")
@@ -194,4 +204,5 @@ the_largest_writes_get_through()
 a_kill_loses_no_answered_write()
 a_kill_between_lone_requests_loses_none()
 the_first_put_after_a_kill_keeps_the_cap()
+groups_of_large_answers_keep_their_order()
 answers_that_are_read_late_keep_their_journal()

@@ -8,6 +8,7 @@ import ./entry
 pub type Cap = Int where 16 <= it <= entry.max_size
 pub type BufferSize = Int where 64 <= it <= 1 << 40
 pub type Growth = Int where 2 <= it <= 1000
+pub type HistoryLength = Int where 0 <= it <= 1_000_000_000
 
 const max_small_table_size = 1 << 20
 const max_table_size = 1 << 22
@@ -18,9 +19,10 @@ const min_chunk_size = 15_800
 const max_chunk_size = 32_000
 
 pub data Config {
-  cap: Cap = 262_144,              // the most merge work that one write may do, in bytes
-  buffer: BufferSize = 1_048_576,  // the capacity of level 0, in bytes
-  growth: Growth = 4,              // how many times larger each level is than the one above
+  cap: Cap = 262_144,                  // the most merge work that one write may do, in bytes
+  buffer: BufferSize = 1_048_576,      // the capacity of level 0, in bytes
+  growth: Growth = 4,                  // how many times larger each level is than the one above
+  history: HistoryLength = 1_000_000,  // how many of the latest writes the report lists
 }
 
 pub Config is cli.Cli

@@ -185,6 +185,79 @@ test "the report shows the debt, each write's work and the refusals" with scenar
   })
 }
 
+test "the report lists the latest writes that the store remembers, and totals them all"
+    with scenarios {
+  scenarios.run(main, autostart: false, () => {
+    expect run_command("init db --cap 48 --buffer 128 --history 3") == CommandResult {}
+    _ = run_command("batch db", input: "put user:1 ann\nput balance 1000\nput balance 10")
+    input = """
+      get balance
+      get user:1
+      put note far too long for this store
+      put user:2 bob
+      put user:3 cy
+      put user:4 dee
+      put a 1
+      delete user:2
+      put memo also too long for this store
+      put b 2
+      get balance
+      """
+    answers = """
+      found 1000
+      found ann
+      refused: over 32 bytes (quota 0, work 0)
+      ok (quota 0, work 0)
+      ok (quota 21, work 23)
+      ok (quota 22, work 21)
+      ok (quota 14, work 21)
+      ok (quota 0, work 0)
+      refused: over 32 bytes (quota 0, work 0)
+      ok (quota 36, work 37)
+
+      """
+    expect run_command("batch db", input: input) == cut_off(11, answers)
+
+    report = """
+      cap 48, buffer 128, growth 4
+
+      level  capacity  size  headroom  debt  boundary
+          0       128    73        55   101  balance
+          1       512    79       360     0  -
+
+      debt: 101 bytes
+      accepted: 8 writes, 152 bytes
+      refused: 2 writes
+      merge work: 102 bytes, at most 37 in one write
+
+        write    size   quota    work  outcome
+            8      18       0       0  ok
+            9      44       0       0  refused: over 32 bytes
+           10      14      36      37  ok (merged 37 for level 0)
+
+      """
+    expect run_command("report db") == printed(report)
+    expect run_command("report db --last 5") == printed(report)
+    lines = report.lines()
+    expect run_command("report db --last 1").stdout.lines() == lines[..12] + lines[14..]
+  })
+}
+
+test "a store may remember from no writes to a billion" with scenarios {
+  scenarios.run(main, autostart: false, () => {
+    for length in ["1000000001", "-1", "1.5", "many"] {
+      result = run_command("init db --history {length}")
+      expect result.exit_code == 2 and result.stderr.contains("--history")
+    }
+
+    length = each(0, 1_000_000_000)
+    expect run_command("init db --history {length}") == CommandResult {}
+    _ = run_command("put db k v")
+    report = run_command("report db --last 1").stdout
+    expect report.contains("accepted: 1 write,") and report.contains("outcome") == (length > 0)
+  })
+}
+
 test "mistakes have their own messages and exit codes" with scenarios {
   with_store(() => {
     expect run_command("get elsewhere k") == failed(4, "there's no store in that folder")

@@ -43,14 +43,16 @@ fn print_bytes(text: [u8]) { io.with_stdout(add => add(text)) }
 
 data Listing { opened: Store, bookmark: Bookmark = Bookmark(), skipped: Int }
 
-// Shows the levels, the totals, and then each write, or only the `last` so many.
+// Shows the levels, the totals, and then the writes that the store remembers, or only the `last` so
+// many of those.
 pub fn print(take opened: Store, last: Size?) {
   config = opened.config()
   settings = "cap {config.cap}, buffer {config.buffer}, growth {config.growth}"
   print_bytes("{settings}\n\n{level_table(opened)}\n{summary(opened)}")
 
   writes = opened.totals().writes
-  skipped = if last is some(count) { max(writes - count, 0) } else { 0 }
+  listed = if last is some(count) { min(count, config.history) } else { config.history }
+  skipped = max(writes - listed, 0)
   if skipped == writes { return }
 
   print_bytes("\n  write    size   quota    work  outcome\n")

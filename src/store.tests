@@ -364,6 +364,7 @@ test "a store that the first release wrote carries on from where it was" {
   for n in 0..150 { _ = plain.write(early_write(n)) }
 
   var store = open("db", :writing)
+  expect store.config().history == 1_000_000
   expect_matches(edit store, plain)
   for n in 150..each(151, 300) {
     expect store.write(early_write(n).view()) == plain.write(early_write(n))

@@ -31,6 +31,8 @@ None.
 - The record of charges takes at most the space of 2N writes' charges, plus 1 MB, even while a batch
   is open, and no write waits for it to be rewritten. A store from an earlier release may keep its
   extra space until a million more writes have come.
+- The charges are in the files `history` and `N.history`, which the store removes as they age. They
+  mustn't be deleted by hand.
 - A write can't be larger than the cap, or than a quarter of the buffer. One that is does no merge
   work, and is listed among the refusals.
 - A write that's refused for lack of room still pays, or a full store would refuse writes forever.

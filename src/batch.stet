@@ -172,9 +172,11 @@ fn Session.serve(edit self, asked: Request) {
   }
 }
 
-// Hands on the answers that can be made safe, and begins a commit if it's time for one. It doesn't
-// wait for a commit.
+// Hands on the answers that can be made safe, and begins a commit if it's time for one. It only
+// waits for a commit if the next is overdue.
 fn Session.move_on(edit self, is_urgent: Bool) {
+  if @opened.is_commit_overdue() { return @begin_commit(keeps_journal: true) }
+
   @send_jobs()
   is_committing = @opened.is_committing()
   if not is_committing { @finish_commit() }

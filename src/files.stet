@@ -20,7 +20,7 @@ const turnstile_name = ".turnstile"
 const lock_wait = 10s
 const max_open_files = 128
 
-pub type FileId = log(Size) | table(Size) | journal(Size) | history
+pub type FileId = log(Size) | table(Size) | journal(Size) | history(Size)
 
 // Only gets and scans are exact in a store that's opened for lookups, which never merges.
 pub type Access = looking_up | reading | writing
@@ -43,16 +43,18 @@ pub fn FileId.file_name(self) -> Text {
     :log(number) => "{number}.log"
     :table(number) => "{number}.table"
     :journal(number) => "{number}.journal"
-    :history => "history"
+    :history(0) => "history"  // the first, which was all that earlier releases had
+    :history(number) => "{number}.history"
   }
 }
 
 pub fn FileId.path(self, folder: Path) -> Path { "{folder}/{@file_name()}" }
 
 fn numbered_file(name: Str) -> FileId? {
+  if name == FileId.history(0).file_name() { return :history(0) }
   (digits, _) = name.cut('.')
   number = try Size.of(try digits.parse_digits(10))
-  candidates: List<FileId> = [:log(number), :table(number), :journal(number)]
+  candidates: List<FileId> = [:log(number), :table(number), :journal(number), :history(number)]
   copy try candidates.first_where(id => id.file_name() == name)
 }
 
@@ -205,7 +207,7 @@ pub fn Files.append(edit self, id: FileId, at: Size, take records: List<u8>, is_
 }
 
 fn Files.write_tail(edit self, id: FileId) {
-  if id is not :history { @on_disk.add(id) }
+  @on_disk.add(id)
   while edit @tails.get(id) is some(tail) and tail.pieces.get(tail.ordered) is some(piece) {
     job: Job = :append(id, piece.at, piece.records)
     tail.ordered += 1

@@ -1,5 +1,8 @@
-// The record of what every write was charged. It has no keys or values. Each entry of its file
-// holds a batch of charges, and its key is how many, and then how many came before them.
+// The totals of every write, and the record of what the latest were charged. It has no keys or
+// values. Each entry of its files holds a batch of charges, and its key is how many, and then how
+// many came before them. Nothing is ever rewritten: old charges go a whole file at a time.
+//
+// The `length` that these functions take is how many of the latest writes have to be remembered.
 
 import bytes { Bytes }
 import ./charge { Charge }
@@ -10,7 +13,11 @@ import ./reader { unbounded }
 
 const batch_bytes = 16_000
 
-pub const file: FileId = :history
+// A file is full once it has this many bytes, and an eighth of the writes to be remembered.
+const min_file_bytes = 1 << 17
+
+// A record this small has room for a second copy of itself within its spare megabyte.
+const small_record_bytes = 1 << 19
 
 // `writes` includes the refused ones, and `accepted_bytes` doesn't.
 pub data Totals {
@@ -24,12 +31,21 @@ pub data Totals {
 // The first release saved these, under an empty key.
 data Batch is Bytes { charges: List<Charge> = [] }
 
+// A file of charges, of which the last is for write number `end`.
+data Segment { number: Size, size: Size, end: Int }
+
+fn Segment.file(self) -> FileId { :history(@number) }
+
 pub type History {
   pub readonly totals: Totals = Totals {},
+  forgotten: Int = 0,        // the writes that come before the first file's
+  full: List<Segment> = [],  // oldest first
+  file_number: Size = 0,     // of the file that's being filled
   file_size: Size = 0,
   batch: List<u8> = [],  // packed charges that aren't in the file yet
   batch_count: u32 = 0,
 }
+  claim every method except [record] { @totals == old @totals }
 
 // `flush` has to come before it's saved.
 pub History is Bytes {
@@ -39,7 +55,14 @@ pub History is Bytes {
 
 pub fn History.new() -> History { History {} }
 
-pub fn History.record(edit self, edit disk: Files, charged: Charge) {
+pub fn History.record(edit self, edit disk: Files, charged: Charge, length: Size) {
+  claim @totals.writes == old @totals.writes + 1
+  claim @totals.refusals == old @totals.refusals + Int(charged.refusal is not none)
+  claim @totals.accepted_bytes
+    == old @totals.accepted_bytes + if charged.refusal is none { charged.size } else { 0 }
+  claim @totals.work == old @totals.work + charged.work()
+  claim @totals.most_work == max(old @totals.most_work, charged.work())
+
   @totals.writes += 1
   if charged.refusal is none {
     @totals.accepted_bytes += charged.size
@@ -53,42 +76,96 @@ pub fn History.record(edit self, edit disk: Files, charged: Charge) {
 
   charged.pack(edit @batch)
   @batch_count += 1
-  if @batch.size >= batch_bytes { @flush(edit disk) }
+  if @batch.size >= batch_bytes { @append_batch(edit disk, length) }
 }
 
-pub fn History.flush(edit self, edit disk: Files) {
-  if @batch.is_empty() { return }
+// The charges wait in memory for a commit, which is also what removes the files that they replace.
+fn History.append_batch(edit self, edit disk: Files, length: Size) {
+  latest = @latest()
+  if latest.size >= min_file_bytes and latest.end - @writes_before(@full.size) >= length / 8 {
+    @full.push(latest)
+    (@file_number, @file_size) = (disk.new_number(), 0)
+  }
 
   var record = List<u8>()
-  count = replace(edit @batch_count, 0)
-  key = concat([count.le_bytes(), u64(@totals.writes - Int(count)).le_bytes()])
+  key = concat([replace(edit @batch_count, 0).le_bytes(), u64(latest.end).le_bytes()])
   View { key, value: @batch[..] }.encode_to(edit record)
   at = replace(edit @file_size, @file_size + record.size)
-  disk.append(file, at, record, is_held: false)
+  disk.append(:history(@file_number), at, record)
   @batch.clear()
 }
 
-// How far a reader has got.
-pub type Bookmark { at: Size = 0, loaded: Cursor = Cursor.empty(), writes: Int = 0 }
+// Hands the disk what's only in memory, and forgets the files that are no longer needed.
+pub fn History.flush(edit self, edit disk: Files, length: Size) {
+  claim @forgotten == old @forgotten or @forgotten <= @totals.writes - length
 
-pub fn Bookmark.new() -> Bookmark { Bookmark {} }
+  if not @batch.is_empty() { @append_batch(edit disk, length) }
+  expired = @files_up_to(@totals.writes - length)
+  @forgotten = @writes_before(expired)
+  @full.remove_range(0, expired)
+}
+
+// A commit saves the new charges before it removes the old, so the folder has both for a moment.
+// This says when one has to begin, for that to stay within twice `length` charges and a megabyte.
+pub fn History.needs_commit(self, length: Size) -> Bool {
+  expired = @files_up_to(@totals.writes - length)
+  @writes_before(expired) - @forgotten > length / 2
+    and @full[expired..].sum(segment => Int(segment.size)) + @file_size > small_record_bytes
+}
+
+pub fn History.files(self) -> List<FileId> {
+  @full.map(segment => segment.file()) + [@latest().file()]
+}
+
+fn History.latest(self) -> Segment {
+  Segment { number: @file_number, size: @file_size, end: @totals.writes - Int(@batch_count) }
+}
+
+// How many of the full files have nothing after write `number`.
+fn History.files_up_to(self, number: Int) -> Size {
+  @full.find_where(segment => segment.end > number) else @full.size
+}
+
+fn History.writes_before(self, position: Size) -> Int {
+  if position == 0 { @forgotten } else { @full[position - 1].end }
+}
+
+// How far a reader has got. `position` is that of its file.
+pub type Bookmark { position: Size, at: Size = 0, loaded: Cursor = Cursor.empty(), writes: Int }
+
+// The start of the first file that may have a write after the first `skipped`.
+pub fn History.bookmark(self, skipped: Int) -> Bookmark {
+  position = @files_up_to(skipped)
+  Bookmark { position, writes: @writes_before(position) }
+}
 
 // The charges of some writes, which come after `earlier` others.
-pub type Charges { pub readonly earlier: Int, pub readonly count: Int, packed: List<u8> }
+pub type Charges {
+  pub readonly earlier: Int,
+  pub readonly count: Int,
+  packed: List<u8>,
+  file: FileId,
+}
 
 pub fn History.next_charges(self, edit disk: Files, edit bookmark: Bookmark) -> Charges? {
-  if bookmark.loaded.is_empty() and bookmark.at < @file_size {
-    bookmark.loaded = disk.read_entries(file, bookmark.at, @file_size, unbounded)
+  if bookmark.loaded.is_empty() and @full.get(bookmark.position)?.size == bookmark.at {
+    (bookmark.position, bookmark.at) = (bookmark.position + 1, 0)
+  }
+
+  segment = if bookmark.position < @full.size { @full[bookmark.position] } else { @latest() }
+  file = segment.file()
+  if bookmark.loaded.is_empty() and bookmark.at < segment.size {
+    bookmark.loaded = disk.read_entries(file, bookmark.at, segment.size, unbounded)
     bookmark.at += bookmark.loaded.rest().size
   }
 
-  var charges = Charges { earlier: bookmark.writes, count: 0, packed: [] }
+  var charges = Charges { earlier: bookmark.writes, count: 0, packed: [], file }
   if bookmark.loaded.is_empty() {
     if bookmark.writes >= @totals.writes { return none }
     (charges.count, charges.packed) = (@totals.writes - bookmark.writes, @batch)
   } else {
     (charges.count, charges.packed) =
-      read_batch(bookmark.loaded.view(), bookmark.writes) else fail damaged()
+      read_batch(bookmark.loaded.view(), bookmark.writes) else fail damaged(file)
     bookmark.loaded.advance()
   }
 
@@ -114,9 +191,9 @@ fn read_batch(stored: View, earlier: Int) -> (Int, List<u8>)? {
 pub inline fn Charges.each(self, visit: fn(Int, Charge)) {
   var charged = Charge { size: 0 }, at: Size = 0
   for number in @earlier + 1..=@earlier + @count {
-    at = charged.unpack(@packed, at) else fail damaged()
+    at = charged.unpack(@packed, at) else fail damaged(@file)
     visit(number, charged)
   }
 }
 
-fn damaged() -> Problem { :damaged(file.file_name()) }
+fn damaged(file: FileId) -> Problem { :damaged(file.file_name()) }

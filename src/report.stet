@@ -41,7 +41,7 @@ pub fn add_answer(edit out: List<u8>, receipt: Receipt, config: Config) {
 
 fn print_bytes(text: [u8]) { io.with_stdout(add => add(text)) }
 
-data Listing { opened: Store, bookmark: Bookmark = Bookmark(), skipped: Int }
+data Listing { opened: Store, bookmark: Bookmark, skipped: Int }
 
 // Shows the levels, the totals, and then the writes that the store remembers, or only the `last` so
 // many of those.
@@ -56,7 +56,7 @@ pub fn print(take opened: Store, last: Size?) {
   if skipped == writes { return }
 
   print_bytes("\n  write    size   quota    work  outcome\n")
-  var listing = Listing { opened, skipped }
+  var listing = Listing { bookmark: opened.bookmark(skipped), opened, skipped }
   if writes - skipped < parallel_rows {
     while listing.next() is some(charges) { print_bytes(rows_for(charges, skipped, config)) }
     return

@@ -115,7 +115,7 @@ fn Store.catch_up(edit self, record: Record, charge: read Charge?) -> Bool {
     return false
   }
 
-  @state.history.record(edit @disk, charged)
+  @state.history.record(edit @disk, charged, @config().history)
   @is_interrupted = false
   true
 }
@@ -126,7 +126,7 @@ fn Store.redo(edit self, record: Record) -> Bool {
   match record {
     :accepted(written) => return @redo_write(written) is none
     :refused(size) if size > @config().max_write_size() => {
-      @state.history.record(edit @disk, Charge { size, refusal: :too_large })
+      @state.history.record(edit @disk, Charge { size, refusal: :too_large }, @config().history)
     }
     :refused(size) => {
       stand_in = List.filled(max(size - entry.header_size, 0), u8(0))
@@ -166,6 +166,10 @@ pub fn Store.gauges(self) -> List<Gauge> { @state.tree.gauges }
 pub fn Store.boundary(self, level: Int) -> List<u8>? { @state.tree.boundary(level) }
 
 pub fn Store.totals(self) -> Totals { @state.history.totals }
+
+// A place in the charges, from which those of the writes after the first `skipped` can be read, if
+// the store remembers them.
+pub fn Store.bookmark(self, skipped: Int) -> Bookmark { @state.history.bookmark(skipped) }
 
 // Returns the charges that follow `bookmark`, a batch at a time, and then none.
 pub fn Store.next_charges(edit self, edit bookmark: Bookmark) -> Charges? {
@@ -211,6 +215,11 @@ pub fn Store.write_into(edit self, written: View, edit charge: Charge) {
     any Tree.write(_, _, _, charged) returned _ { charged == charge }
   }
 
+  // Accepted or refused, it's counted once.
+  claim if succeeds {
+    History.record(_, _, charge) returned _ and @totals().writes == old @totals().writes + 1
+  }
+
   // The journal gets the write's charge, with an accepted write whole, and only the size of a
   // refused one.
   claim if succeeds { Draft.add.calls.size == 1 and @unsynced_bytes() > 0 }
@@ -236,7 +245,7 @@ inline fn Store.apply(edit self, written: View, edit charge: Charge) {
   if @is_interrupted { fail MustReopen {} }
   @is_interrupted = true
   @state.tree.write(edit @disk, written, edit charge)
-  @state.history.record(edit @disk, charge)
+  @state.history.record(edit @disk, charge, @config().history)
   @is_interrupted = false
 }
 
@@ -275,6 +284,9 @@ pub fn Store.is_commit_due(self) -> Bool {
     or (@allowance is some(latest) and @totals().accepted_bytes > latest.due)
 }
 
+// Whether the record of charges could outgrow its space, if more writes came before a commit.
+pub fn Store.is_commit_overdue(self) -> Bool { @state.history.needs_commit(@config().history) }
+
 // Keeping a journal lets `take_frame` work. End without one, or the next `open` has to search it.
 pub fn Store.commit(edit self, keeps_journal: Bool = false) {
   require @disk.access is :writing
@@ -299,7 +311,7 @@ pub fn Store.commit(edit self, keeps_journal: Bool = false) {
   @framed_writes = @totals().writes
 
   @state.tree.flush(edit @disk)
-  @state.history.flush(edit @disk)
+  @state.history.flush(edit @disk, @config().history)
   @earlier_allowance = if is_beside_journal { @allowance } else { none }
   @allowance = if keeps_journal {
     Allowance(@totals().accepted_bytes, @state.tree.room())
@@ -307,7 +319,7 @@ pub fn Store.commit(edit self, keeps_journal: Bool = false) {
     none
   }
 
-  live = @state.tree.files() + [history.file] + @state.journals.map(kept => kept.file())
+  live = @state.tree.files() + @state.history.files() + @state.journals.map(kept => kept.file())
   @disk.commit(bytes.encode(@state), Set.of(live), is_beside_journal)
   @is_interrupted = false
 }

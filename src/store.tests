@@ -20,7 +20,7 @@ fn Store.scan(edit self, from: [u8], before: List<u8>?, visit: fn([u8], [u8])) {
 }
 
 fn Store.each_charge(edit self, visit: fn(Charge)) {
-  var bookmark = Bookmark()
+  var bookmark = @bookmark(0)
   while @next_charges(edit bookmark) is some(charges) { charges.each((_, charge) => visit(charge)) }
 }
 

@@ -1,5 +1,6 @@
 #!/usr/bin/env python3
 """Loads the built program at a realistic size, and compares it with a plain dictionary."""
+import contextlib
 import itertools
 import os
 import random
@@ -167,6 +168,32 @@ def the_first_put_after_a_kill_keeps_the_cap():
     assert paced("scan", "restarted") == sorted([put[4:] for put in puts] + ["a 1"])
 
 
+def history_bytes(store):
+    sizes = []
+    for name in os.listdir(store):
+        with contextlib.suppress(FileNotFoundError):
+            sizes.append(os.path.getsize(f"{store}/{name}") if name.endswith("history") else 0)
+    return sum(sizes)
+
+
+def the_record_of_charges_stays_small(length):
+    """Each of these charges takes 9 bytes at the most."""
+    store = f"remembers-{length}"
+    paced("init", store, "--history", str(length))
+    process = start_batch(store)
+    answers = []
+    for _ in range(12):
+        answers += ask(process, [f"put {n % 100} v" for n in range(50_000)])
+        assert history_bytes(store) <= 2 * length * 9 + 1_000_000
+    process.kill()
+    process.wait()
+
+    report = charges(store)
+    assert report[0].startswith("accepted: 600,000 writes")
+    listed = [(int(row[0]), f"ok (quota {row[2]}, work {row[3]})") for row in map(str.split, report[5:])]
+    assert listed == list(enumerate(answers, 1))[len(answers) - length :]
+
+
 def groups_of_large_answers_keep_their_order():
     """The gets fill several groups, behind writes that have to wait for a commit."""
     paced("init", "wide")
@@ -204,5 +231,7 @@ the_largest_writes_get_through()
 a_kill_loses_no_answered_write()
 a_kill_between_lone_requests_loses_none()
 the_first_put_after_a_kill_keeps_the_cap()
+for length in [0, 1_000, 100_000]:
+    the_record_of_charges_stays_small(length)
 groups_of_large_answers_keep_their_order()
 answers_that_are_read_late_keep_their_journal()

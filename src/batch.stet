@@ -66,6 +66,7 @@ pub fn run(folder: Path) -> Outcome {
   claim never uses background.answer except [Session.deliver, background.answer_groups]
   claim never uses background.send_group except [Session.deliver]
   claim never uses Session.deliver except [Session.end_group, Session.finish_commit]
+  claim never uses Answers.take except [Session.end_group, Session.begin_commit]
 
   // The lock has to outlast every thread that writes to the folder.
   _lock = files.lock(folder, :writing)
@@ -226,6 +227,7 @@ fn Session.begin_commit(edit self, keeps_journal: Bool) {
   // The next journal can only be used once the last commit has named it.
   claim before Store.commit(_, _) { background.wait_for_commits(old @commits) returned _ }
   claim if succeeds { Store.commit returned _ and @commits == old @commits + 1 }
+  claim before Answers.take(_) { Store.commit returned _ }
 
   @finish_commit()
   @opened.commit(keeps_journal)

@@ -16,7 +16,7 @@ import ./tree
 // All merging is a write's payment. It's only made again for a journal that an earlier build left.
 claim never uses level.Level.merge_slice except [tree.Tree.pay]
 claim never uses tree.Tree.pay except [tree.Tree.write]
-claim never uses tree.Tree.write except [store.Store.write_into, store.Store.redo]
+claim never uses tree.Tree.write except [store.Store.write_into, store.open]
 
 // A key-value store that spreads its merge work over its writes.
 type Command =

@@ -1,5 +1,5 @@
 #!/usr/bin/env python3
-"""Times $PROGRAM on the load in TICKET.md. Run it in an empty folder.
+"""Times $PROGRAM on the load in README.md. Run it in an empty folder.
 
 Each line ends with a digest of what was printed, so two builds can be compared. The inputs are kept
 for the next run.
@@ -63,6 +63,19 @@ def one_at_a_time():
     )
 
 
+def in_rounds(count=300, size=1000):
+    with open("load", "rb") as file:
+        rounds = [b"".join(file.readline() for _ in range(size)) for _ in range(count)]
+    answers, start = [], time.perf_counter()
+    with subprocess.Popen([PROGRAM, "batch", "db"], stdin=subprocess.PIPE, stdout=subprocess.PIPE) as batch:
+        for requests in rounds:
+            batch.stdin.write(requests)
+            batch.stdin.flush()
+            answers += [batch.stdout.readline() for _ in range(size)]
+    assert batch.returncode == 0
+    print(f"rounds {time.perf_counter() - start:7.2f} s  {hashlib.md5(b''.join(answers)).hexdigest()[:8]}")
+
+
 if not os.path.exists("one"):
     make_inputs()
 shutil.rmtree("db", ignore_errors=True)
@@ -73,3 +86,4 @@ timed("mix", "batch", "mix")
 one_at_a_time()
 timed("scan", "scan")
 timed("report", "report")
+in_rounds()

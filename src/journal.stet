@@ -22,7 +22,7 @@ const search_bytes = 1 << 20
 // A seal is this and then its own offset. No key or value of the command can hold it.
 const seal_mark = [u8('\n'); 8]
 
-// In place of a key's size. A refused write has only its size recorded, since it did merge work.
+// In place of a key's size. A refused write has only its size recorded, and none of its data.
 const refusal_mark: u32 = 0xffff_ffff
 
 // An earlier build's journals have no charges.

@@ -490,6 +490,16 @@ test "a commit is due past half of the last one's room, and a journal takes thre
   }
 }
 
+test "a journal that would overfill a level is named as damaged" {
+  create("db", Config { buffer: 256 })
+  var store = open("db", :writing)
+  store.commit(keeps_journal: true)
+  store.allowance = Allowance { due: 1000, limit: 1000 }
+  store.write_evenly(13)
+  expect store.write_frame()
+  expect open("db", :reading, is_locked: true) fails files.Problem.damaged("2.journal")
+}
+
 test "however late a commit finishes, a recovery has room for every frame" (seed: u16) {
   var rng = random.new(seed)
   config = Config { cap: [64, 300][rng.below(2)], buffer: 1200, growth: 2 }

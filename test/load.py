@@ -76,11 +76,13 @@ def the_largest_writes_get_through():
 
 def a_kill_loses_no_answered_write():
     paced("init", "killed", "--buffer", "65536")
-    pairs = [f"{n * 7919 % 100_000:05} {n:.<50}" for n in range(100_000)]
+
+    # On a slow disk, one commit may save all of a batch's input, so each has 100,000 of its own.
+    pairs = [f"{n * 7919 % 400_000:06} {n:.<50}" for n in range(400_000)]
     saved = 0
     for answers_wanted in [1, 5_000, 12_000, 20_000]:
         with open("input", "w") as file:
-            file.writelines(f"put {pair}\n" for pair in pairs[saved:])
+            file.writelines(f"put {pair}\n" for pair in pairs[saved : saved + 100_000])
         with open("input") as file:
             command = [PROGRAM, "batch", "killed"]
             process = subprocess.Popen(command, stdin=file, stdout=subprocess.PIPE)

@@ -70,6 +70,7 @@ None.
   size and last key gives old values, and a scan or a merge may use the start of a wrong table
   before its end shows it up.
 - A batch that has written keeps two journals in the folder until it ends. Each is a sparse file of
-  half the buffer, from 2 KiB to 32 MiB.
+  half the buffer, from 2 KiB to 32 MiB. They have copies of the latest charges, which don't count
+  toward the record's space.
 - A store from an earlier release opens as it is. Once it has been written to, that release can't
   open it.

@@ -4,23 +4,30 @@
 None.
 
 ## Rules that must always hold
-1. No write does more merge work than the cap, even the first after a crash.
+1. No write or step does more merge work than the cap, even the first after a crash.
 2. No level is ever overfilled. A write that would overfill one is refused, and no write is refused
    if there's room for it.
 3. A refused write is never logged, so it never shows up later.
 4. Merge work goes first to the level that's closest to blocking, and a write does all that it owes
-   unless the cap stops it.
+   unless the cap stops it. A step owes all of the debt.
 5. A read gives the latest accepted write, however far along the merges are.
-6. An acknowledged write survives a crash, with the charge that its answer gave, and a half-finished
-   merge resumes from its last sealed boundary.
+6. An acknowledged write survives a crash, with the charge that its answer gave, wherever among the
+   steps it falls. A half-finished merge or sweep resumes from what was last sealed.
 7. Each write pays its fair share, so a steady load never builds up a stall, and a refused write
    gets in if it's tried again often enough.
-8. A recovery merges nothing, so a command merges only what its writes show as `work`. The one
-   exception is a store that an earlier build left killed, until its first write.
+8. A recovery merges nothing, so a command merges only what its writes and steps show as `work`. The
+   one exception is a store that an earlier build left killed, until its first write or `merge`.
 9. Every build hashes keys alike, and accepts and refuses the same writes, since saved indexes and
    an earlier build's journals depend on that.
 10. The report's totals count every write, however few it lists.
 11. A line that was cut off never changes the store.
+12. No step takes headroom from a level, or changes what any read gives.
+13. Steps alone always reach `done`. After a sweep with no writes during it, the levels hold just
+    the live entries.
+14. The steps' work and the sweep's place are sealed before `paced merge` answers, and before a
+    batch answers `merge all` or says `done`. At other times, a crash loses at most 64,000,000 bytes
+    of the steps' work, plus one step.
+15. By `done`, the files that the steps made needless are gone.
 
 ## Other rules
 - The settings are fixed when a store is created. By default the cap is 256 KiB, the buffer is 1 MiB
@@ -38,10 +45,20 @@ None.
 - A write that's refused for lack of room still pays, or a full store would refuse writes forever.
 - A write pays only for the merges that had begun when it came, even if it's then refused with some
   of its cap unspent.
-- Only writes do merge work. Reads don't, and an idle store keeps its debt.
-- After a crash, merging that wasn't sealed is debt again, and the report counts the work both
-  times. The writes that follow may be charged up to the cap, with as little as a quarter of the
-  usual headroom, so a load that needs most of the cap may see refusals.
+- Only writes and steps do merge work. Reads don't, and a store keeps its debt until it's asked.
+- A step isn't a write. It has no number or row in the report, doesn't affect a batch's exit code,
+  and leaves the writes' credit for work done ahead as it was.
+- Writes pay for a sweep's merges, but never move it on or send it back. It lasts from one command
+  to the next until a step says `done`, and starting another starts again from level 0.
+- A `merge` with nothing to do writes nothing. Ending a sweep counts as something to do, and so does
+  clearing up after a crash, which may have left a journal or needless files.
+- `paced merge` lets a waiting command in within a second, at the default settings. It then carries
+  on with the store as it finds it. If it's kept out for 10 seconds, it keeps its work, prints no
+  answer and exits with 4.
+- `idle work` is left out of the report while it's 0, and drops any work that a crash has undone.
+- After a crash, merging that wasn't sealed is debt again, and the report counts a write's work
+  both times. The writes that follow may be charged up to the cap, with as little as a quarter of
+  the usual headroom, so a load that needs most of the cap may see refusals.
 - If two levels have the same headroom, the upper one goes first. If a write would overfill several
   levels, its refusal names the uppermost.
 - Overwritten entries count against level 0 until its merge begins, since they're still in its log.
@@ -58,7 +75,8 @@ None.
 - Any number of commands may read a store at once, but one that writes has it alone, and a batch
   has it until its input ends. A command gives up after waiting 10 seconds for its turn.
 - A writer that's waiting holds back the readers that come after it, by a lock on an empty file,
-  .turnstile, which stays in the folder. Writers aren't served in any order among themselves.
+  .turnstile, which stays in the folder. A long `paced merge` makes that file too, to see who's
+  waiting. Writers aren't served in any order among themselves.
 - `init` needs a folder that's new, or empty but for hidden files.
 - A write that ends with exit code 4 may or may not have been saved, but never in part. A batch that
   ends so may have saved some of the writes after its last answer, in order and with no gaps.
@@ -69,8 +87,8 @@ None.
   write. And an entry's checksum doesn't cover its place, so an older copy of a table with the same
   size and last key gives old values, and a scan or a merge may use the start of a wrong table
   before its end shows it up.
-- A batch that has written keeps two journals in the folder until it ends. Each is a sparse file of
-  half the buffer, from 2 KiB to 32 MiB. They have copies of the latest charges, which don't count
-  toward the record's space.
+- A batch that has written or merged keeps two journals in the folder until it ends. Each is a
+  sparse file of half the buffer, from 2 KiB to 32 MiB. They have copies of the latest charges,
+  which don't count toward the record's space.
 - A store from an earlier release opens as it is. Once it has been written to, that release can't
   open it.

@@ -13,9 +13,10 @@ import ./request
 import ./store
 import ./tree
 
-// All merging is a write's payment. It's only made again for a journal that an earlier build left.
+// All merging is a write's payment or a step. A write is only made again for a journal that an
+// earlier build left.
 claim never uses level.Level.merge_slice except [tree.Tree.pay]
-claim never uses tree.Tree.pay except [tree.Tree.write]
+claim never uses tree.Tree.pay except [tree.Tree.write, tree.Tree.step]
 claim never uses tree.Tree.write except [store.Store.write_into, store.open]
 
 // A key-value store that spreads its merge work over its writes.

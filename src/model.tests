@@ -5,6 +5,7 @@ import ./charge { Charge, Portion }
 import ./config { Config }
 import ./entry { Entry }
 import ./pacing { Gauge }
+import ./tree { Step }
 
 data Merge {
   source: List<Entry>,
@@ -22,6 +23,7 @@ pub type Model {
   levels: List<Level> = [],
   pub readonly values: Map<List<u8>, List<u8>?> = Map(),
   pub readonly charges: List<Charge> = [],
+  pub readonly idle_work: Int = 0,
 }
 
 pub fn Model.new(config: Config) -> Model { Model { config } }
@@ -81,6 +83,28 @@ pub fn Model.write(edit self, written: Entry) -> Charge {
 
   @charges.push(charge)
   charge
+}
+
+fn Model.debt(self) -> Int { @gauges().sum(gauge => Int(gauge.debt)) }
+
+pub fn Model.step(edit self) -> Step {
+  gauges = @gauges()
+  order = List
+    .filled_by(gauges.size, n => Int(n))
+    .sorted_by(n => (gauges[n].capacity - gauges[n].load, n))
+  var work = 0
+  for number in order {
+    credit = @levels.get(number)?.merge?.prepaid else continue
+    is_last = number + 1 == @levels.size
+    work += @levels[number].merge_slice(gauges[number].debt, @config.cap - work, is_last)
+    edit unfinished = @levels[number].merge else continue
+    unfinished.prepaid = credit
+    break
+  }
+
+  @idle_work += work
+  @begin_merges()
+  Step { work, debt: @debt(), is_done: @debt() == 0 }
 }
 
 // After a crash, an answered write keeps its charge, but the merging that it did is gone.

@@ -64,6 +64,17 @@ pub inline fn Gauge.owed(self, write_size: Size) -> Int {
   @share(write_size) - @prepaid
 }
 
+// Who's doing some merging: a write of some size, or a step, which merges without writing.
+pub type Payer = write(size: Size) | step
+
+// The work that the payer does for this level, if the cap allows.
+pub inline fn Gauge.owed_by(self, payer: Payer) -> Int {
+  match payer {
+    :write(size) => @owed(size)
+    :step => @debt
+  }
+}
+
 pub inline fn prepaid_after(owed: Int, work: Size) -> Int {
   require owed >= -(1 << 60)
 

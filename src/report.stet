@@ -124,7 +124,7 @@ fn summary(opened: Store) -> Text {
   totals = opened.totals()
   accepted = totals.writes - totals.refusals
   """
-    debt: {opened.gauges().sum(gauge => Int(gauge.debt))} bytes
+    debt: {opened.debt()} bytes
     accepted: {accepted.with_noun("write", "writes")}, {totals.accepted_bytes} bytes
     refused: {totals.refusals.with_noun("write", "writes")}
     merge work: {totals.work} bytes, at most {totals.most_work} in one write

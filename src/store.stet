@@ -16,7 +16,7 @@ import ./lookup { Place }
 import ./pacing { Gauge }
 import ./saver { Job }
 import ./scan { Scan }
-import ./tree { Tree }
+import ./tree { Step, Tree }
 
 // How far the total of accepted bytes can go on a commit, with the later writes only in a journal.
 data Allowance { due: Int, limit: Int }
@@ -163,6 +163,10 @@ pub fn Store.is_committing(self) -> Bool { @disk.is_committing() }
 
 pub fn Store.gauges(self) -> List<Gauge> { @state.tree.gauges }
 
+pub fn Store.debt(self) -> Int { @state.tree.total_debt() }
+
+pub fn Store.idle_work(self) -> Int { @state.tree.idle.work }
+
 pub fn Store.boundary(self, level: Int) -> List<u8>? { @state.tree.boundary(level) }
 
 pub fn Store.totals(self) -> Totals { @state.history.totals }
@@ -247,6 +251,17 @@ inline fn Store.apply(edit self, written: View, edit charge: Charge) {
   @state.tree.write(edit @disk, written, edit charge)
   @state.history.record(edit @disk, charge, @config().history)
   @is_interrupted = false
+}
+
+// Merges without writing. No frame has a step, so only a commit makes it durable.
+pub fn Store.step(edit self) -> Step {
+  require @disk.access is :writing
+
+  if @is_interrupted { fail MustReopen {} }
+  @is_interrupted = true
+  done = @state.tree.step(edit @disk)
+  @is_interrupted = false
+  done
 }
 
 // Returns the latest writes, for a `journal.Writer` to make durable. If the journal has no room for

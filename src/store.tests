@@ -316,7 +316,7 @@ test "whatever happens to a table, each get gives the right value or names it" (
 }
 
 fn expect_matches(edit store: Store, plain: Model) {
-  expect store.gauges() == plain.gauges()
+  expect store.gauges() == plain.gauges() and store.idle_work() == plain.idle_work
   for level in 0..plain.gauges().size { expect store.boundary(level) == plain.boundary(level) }
   for key, value in plain.values { expect store.get(key) == value }
 
@@ -342,6 +342,31 @@ test "every charge, gauge and boundary is the plain model's" (seed: u16) {
     for _ in 0..100 {
       written = varied_write(edit rng)
       expect store.write(written.view()) == plain.write(written)
+      if rng.below(40) == 0 { expect_matches(edit store, plain) }
+    }
+
+    store.commit()
+    expect_matches(edit store, plain)
+  }
+}
+
+test "among writes, every step is the plain model's" (seed: u16) {
+  var rng = random.new(seed)
+  config = Config {
+    cap: [64, 300, 5000][rng.below(3)],
+    buffer: [256, 1200][rng.below(2)],
+    growth: [2, 3, 17][rng.below(3)],
+  }
+
+  create("db", config)
+  var plain = Model(config)
+  for _ in 0..4 {
+    var store = open("db", :writing)
+    writes_per_step = [1, 4, 30][rng.below(3)]
+    for _ in 0..70 {
+      written = varied_write(edit rng)
+      expect store.write(written.view()) == plain.write(written)
+      while rng.below(writes_per_step + 1) == 0 { expect store.step() == plain.step() }
       if rng.below(40) == 0 { expect_matches(edit store, plain) }
     }
 

@@ -1,5 +1,5 @@
 // The write buffer and the levels below it. Each write pays for some merging, and is then logged if
-// there's room for it.
+// there's room for it. A step only pays.
 
 part tree_specs
 
@@ -11,15 +11,22 @@ import ./entry { View }
 import ./files { FileId, Files }
 import ./level { Level }
 import ./lookup { Found, Place, Probe }
-import ./pacing { Amount, Gauge, Urgency }
+import ./pacing { Amount, Gauge, Payer, Urgency }
 import ./scan { Input }
 import ./source { Source }
+
+// What the steps have done so far.
+pub data Idle { work: Int = 0 }
+
+// The work of a step or of several, and what was then left.
+pub data Step { work: Int, debt: Int, is_done: Bool }
 
 // The buffer is level 0. So `levels[n]` is level n + 1, and has the merge that drains level n.
 pub type Tree {
   pub readonly config: Config,
   buffer: Buffer,
   levels: List<Level> = [],
+  pub readonly idle: Idle = Idle {},
   pub readonly gauges: List<Gauge> = [],  // one for each level, from level 0 down
   urgency: Urgency = Urgency(),
 }
@@ -150,12 +157,12 @@ pub fn Tree.write(edit self, edit disk: Files, written: View, edit charge: Charg
     every Tree.pay(paid, _, _, _) returned portions {
       charge.portions == portions
         and charge.quota == pacing.quota(old @gauges, written.size(), @config.cap)
-        and paid.has_paid_all_it_can(portions, old @gauges, written.size())
+        and paid.has_paid_all_it_can(portions, old @gauges, :write(written.size()))
     }
   }
 
   claim if succeeds {
-    is_most_urgent_first(charge.portions, old @gauges, written.size())
+    is_most_urgent_first(charge.portions, old @gauges, :write(written.size()))
   }
 
   // A write within the size limit pays, and is then judged by the room that there is.
@@ -197,7 +204,7 @@ pub fn Tree.write(edit self, edit disk: Files, written: View, edit charge: Charg
   hash = disk.hash(written.key)
   @buffer.prefetch(hash)
   charge.quota = pacing.quota(@gauges, size, @config.cap)
-  charge.portions = @pay(edit disk, size, charge.portions.take())
+  charge.portions = @pay(edit disk, :write(size), charge.portions.take())
   @measure()
   if pacing.overfilled_by(@gauges, size) is some(level) {
     charge.refusal = :full(level)
@@ -206,6 +213,19 @@ pub fn Tree.write(edit self, edit disk: Files, written: View, edit charge: Charg
   }
 
   @begin_merges(edit disk)
+}
+
+// Pays off as much debt as the cap allows. If this fails, the tree mustn't be used again.
+pub fn Tree.step(edit self, edit disk: Files) -> Step {
+  proved require @is_sound()
+  claim if succeeds { @is_sound() and result.work <= @config.cap }
+
+  work = @pay(edit disk, :step, []).sum(portion => portion.work)
+  @idle.work += work
+  @measure()
+  @begin_merges(edit disk)
+  debt = @total_debt()
+  Step { work, debt, is_done: debt == 0 }
 }
 
 // Logs a write again after a crash. Whatever it had merged is owed again, by the writes to come.
@@ -232,6 +252,8 @@ inline fn Tree.log(edit self, written: View, hash: u32) {
   for edit gauge in @gauges { gauge.load += size }
 }
 
+pub fn Tree.total_debt(self) -> Int { @gauges.sum(gauge => Int(gauge.debt)) }
+
 // How much can be written with no merging at all.
 pub fn Tree.room(self) -> Int {
   proved require @is_sound()
@@ -250,7 +272,7 @@ pub fn Tree.overlay(edit self, disk: Files, written: View) {
 fn Tree.pay(
   edit self,
   edit disk: Files,
-  size: Size,
+  payer: Payer,
   take portions: List<Portion>,
 ) -> List<Portion> {
   require portions.is_empty()
@@ -261,8 +283,8 @@ fn Tree.pay(
   }
 
   claim if succeeds { @is_no_fuller_than(old self) } by { loads_follow_levels(old self, self) }
-  claim if succeeds { is_most_urgent_first(result, old @gauges, size) }
-  claim if succeeds { @has_paid_all_it_can(result, old @gauges, size) }
+  claim if succeeds { is_most_urgent_first(result, old @gauges, payer) }
+  claim if succeeds { @has_paid_all_it_can(result, old @gauges, payer) }
 
   // Only the last level drops deletions, since nothing below it can come back.
   claim before Level.merge_slice(merged, _, _, _, is_keeping) {
@@ -275,7 +297,7 @@ fn Tree.pay(
     invariant portions.sum(portion => portion.work) + left == @config.cap
     invariant portions.sum(portion => portion.work) == (old self).debt() - @debt()
     invariant every n in 0..@levels.size { holds_no_more(@levels[n], (old @levels)[n]) }
-    invariant is_most_urgent_first(portions, @gauges, size)
+    invariant is_most_urgent_first(portions, @gauges, payer)
     invariant every later in position..@urgency.levels.size {
       waiting = @urgency.levels[later]
       waiting >= @levels.size or identical(@levels[waiting], (old @levels)[waiting])
@@ -283,25 +305,25 @@ fn Tree.pay(
 
     invariant every portion in portions { @urgency.levels[..position].has(portion.level) }
     invariant every done in @urgency.levels[..position] {
-      meets_goal(portions, @gauges, size, done)
+      meets_goal(portions, @gauges, payer, done)
     }
 
     number = @urgency.levels[position]
     gauge = @gauges[number]
     if gauge.debt == 0 { continue }
 
-    owed = gauge.owed(size)
+    owed = gauge.owed_by(payer)
     keeps_deletions = number + 1 < @levels.size
     edit below = @levels[number]
     work = below.merge_slice(edit disk, owed, left, keeps_deletions)
-    below.set_prepaid(pacing.prepaid_after(owed, work))
+    if payer is :write(_) { below.set_prepaid(pacing.prepaid_after(owed, work)) }
 
     left -= work
     if work > 0 { portions.push(Portion { level: number, work }) }
     if work < owed {
       prove @levels[number].next_size() > left
-      prove not meets_goal(portions, @gauges, size, number)
-      prove has_its_turn(portions, @gauges, size, number)
+      prove not meets_goal(portions, @gauges, payer, number)
+      prove has_its_turn(portions, @gauges, payer, number)
       break
     }
   }

@@ -113,6 +113,49 @@ test "if the cap never holds a merge back, no write is refused" (seed: u16) {
   }
 }
 
+// Takes steps until they're done, and checks each against the rules.
+fn checked_steps(edit tree: Tree, edit disk: Files, values: Map<List<u8>, List<u8>?>) {
+  loop {
+    room_before = room(tree)
+    step = tree.step(edit disk)
+    expect step.work <= tree.config.cap and (step.work > 0 or step.is_done)
+    for number, left in room_before { expect room(tree)[number] >= left }
+    for key, value in values { expect tree.get(edit disk, key) == value }
+    if step.is_done { break }
+  }
+
+  expect tree.levels.all(level => level.merge is none)
+}
+
+test "steps keep the cap, take no room, change no read, and come to an end" (seed: u16) {
+  var rng = random.new(seed), disk = files.create("db"), values = Map<List<u8>, List<u8>?>()
+  config = Config { cap: [32, 50, 4096][rng.below(3)], buffer: 128, growth: 2 + rng.below(3) }
+  var tree = Tree(edit disk, config)
+  for _ in 0..4 {
+    for _ in 0..rng.below(60) {
+      written = random_write(edit rng, 40)
+      if tree.charge_for(edit disk, written.view()).refusal is none {
+        values[written.key] = written.value
+      }
+    }
+
+    checked_steps(edit tree, edit disk, values)
+  }
+}
+
+test "a step leaves the credit for work that a write did ahead" {
+  var disk = files.create("db")
+  var tree = Tree(edit disk, Config { cap: 500, buffer: 4000 })
+  for key in ["a", "b", "c", "d"] {
+    _ = tree.charge_for(edit disk, put(key, "x".repeat(487)).view())
+  }
+
+  expect tree.charge_for(edit disk, put("e", "x".repeat(87)).view()).work() == 500
+  expect tree.gauges[0].prepaid == 400
+  expect tree.step(edit disk) == Step { work: 500, debt: 1000, is_done: false }
+  expect tree.gauges[0].prepaid == 400
+}
+
 type KeyOrder = ascending | descending | scattered
 
 test "a steady load is charged evenly, far below the cap" {

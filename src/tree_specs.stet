@@ -115,39 +115,32 @@ proof fn loads_follow_levels(before: Tree, after: Tree) {
 
 spec fn Tree.debt(self) -> Int { @levels.sum(level => level.debt()) }
 
-spec fn meets_goal(portions: [Portion], gauges: [Gauge], write_size: Size, number: Int) -> Bool {
-  goal = gauges[number].owed(write_size)
+spec fn meets_goal(portions: [Portion], gauges: [Gauge], payer: Payer, number: Int) -> Bool {
+  goal = gauges[number].owed_by(payer)
   goal <= 0 or any portion in portions { portion.level == number and portion.work >= goal }
 }
 
 // Every level has had all that it's owed, unless the next entry of one that hasn't would take the
-// write past the cap.
-spec fn Tree.has_paid_all_it_can(
-  self,
-  portions: [Portion],
-  gauges: [Gauge],
-  write_size: Size,
-) -> Bool {
+// payer past the cap.
+spec fn Tree.has_paid_all_it_can(self, portions: [Portion], gauges: [Gauge], payer: Payer) -> Bool {
   left = @config.cap - portions.sum(portion => portion.work)
-  (every number in 0..gauges.size { meets_goal(portions, gauges, write_size, number) })
+  (every number in 0..gauges.size { meets_goal(portions, gauges, payer, number) })
     or any stopped in 0..min(@levels.size, gauges.size) {
       @levels[stopped].next_size() > left
-        and not meets_goal(portions, gauges, write_size, stopped)
-        and has_its_turn(portions, gauges, write_size, stopped)
+        and not meets_goal(portions, gauges, payer, stopped)
+        and has_its_turn(portions, gauges, payer, stopped)
     }
 }
 
 // A level's turn comes once every level with less headroom has had all that it's owed.
-spec fn has_its_turn(portions: [Portion], gauges: [Gauge], write_size: Size, level: Int) -> Bool {
+spec fn has_its_turn(portions: [Portion], gauges: [Gauge], payer: Payer, level: Int) -> Bool {
   0 <= level < gauges.size and every number, gauge in gauges {
-    if gauge.headroom() < gauges[level].headroom() {
-      meets_goal(portions, gauges, write_size, number)
-    }
+    if gauge.headroom() < gauges[level].headroom() { meets_goal(portions, gauges, payer, number) }
   }
 }
 
-spec fn is_most_urgent_first(portions: [Portion], gauges: [Gauge], write_size: Size) -> Bool {
+spec fn is_most_urgent_first(portions: [Portion], gauges: [Gauge], payer: Payer) -> Bool {
   every position, portion in portions {
-    has_its_turn(portions[..position], gauges, write_size, portion.level)
+    has_its_turn(portions[..position], gauges, payer, portion.level)
   }
 }

@@ -7,6 +7,7 @@ import ./config { Config }
 import ./lookup { Place }
 import ./report { Receipt }
 import ./store { Store }
+import ./tree { Step }
 
 // What an answer counts for in `size`, apart from its bytes. It's about what it takes in memory.
 const answer_size = 48
@@ -14,13 +15,14 @@ const print_bytes = 1 << 16
 
 // Each get has the next so many of the `bytes` and the `places`: its key, and then any value that
 // it has if none of the places has the key.
-type Answer = write(Receipt) | get(key_size: Size, value_size: Size?, places: Size)
+type Answer = write(Receipt) | step(Step) | get(key_size: Size, value_size: Size?, places: Size)
 
 pub type Answers {
   config: Config,
   items: List<Answer> = [],
   bytes: List<u8> = [],
   places: List<Place> = [],
+  pub readonly needs_seal: Bool = false,  // whether one of them tells that the steps are sealed
 }
 
 pub fn Answers.new(config: Config) -> Answers { Answers { config } }
@@ -38,6 +40,11 @@ pub fn Answers.take(edit self) -> Answers {
 
 pub inline fn Answers.add_write(edit self, charge: Charge) {
   @items.push(:write(Receipt.of(charge)))
+}
+
+pub fn Answers.add_step(edit self, step: Step) {
+  @items.push(:step(step))
+  if step.is_done { @needs_seal = true }
 }
 
 pub fn Answers.add_get(edit self, edit opened: Store, key: [u8]) {
@@ -59,6 +66,7 @@ pub fn Answers.print(self, folder: Path) {
 
     match item {
       :write(receipt) => report.add_answer(edit out, receipt, @config)
+      :step(step) => out.extend(report.step_answer(step))
       :get(key_size, value_size, count) => {
         end = key_size + (value_size else 0)
         otherwise = if value_size is none { none } else { some(bytes[key_size..end]) }

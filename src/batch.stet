@@ -3,6 +3,9 @@
 //
 // A group that the journal can't take has to wait for a commit. The batch goes on serving
 // meanwhile, so the faster that requests come, the more of them share each commit.
+//
+// A step isn't in the journal, so a group also waits for a commit if it says that the steps are
+// done.
 
 import io
 import streams
@@ -25,12 +28,16 @@ const max_group_jobs = 32
 const input_pause = 1ms
 const max_group_age = 100ms
 
+// One chunk of input can ask for seconds of steps, so a group of this age doesn't wait for the
+// rest.
+const max_stepping_age = 10ms
+
 // A group that's this small is probably all that the sender has for now. It's answered from this
 // thread, since waking another would take about as long as the sync.
 const small_group_bytes = 4096
 
 pub table Flaw  | message: LogLine {
-  not_a_request | "expected put KEY VALUE, delete KEY or get KEY"
+  not_a_request | "expected put KEY VALUE, delete KEY, get KEY or merge"
   no_newline    | "it has no newline, so it may have been cut off"
 }
 
@@ -97,13 +104,17 @@ fn serve_all(folder: Path) -> Outcome {
 
   session.finish_commit()
   session.end_group()
-  if session.commits > 0 or session.opened.unsynced_bytes() > 0 {
+  if session.commits > 0 or session.has_unsaved_changes() {
     session.begin_commit(keeps_journal: false)
   }
 
   session.finish_commit()
   background.wait_for_answers()
   session.outcome
+}
+
+fn Session.has_unsaved_changes(self) -> Bool {
+  @opened.unsynced_bytes() > 0 or @opened.unsealed_work() > 0 or @answers.needs_seal
 }
 
 fn Session.serve_lines(edit self) {
@@ -165,12 +176,19 @@ fn Session.serve(edit self, asked: Request) {
       @answers.add_write(@charge)
       if @opened.queued_jobs() >= max_group_jobs { @send_jobs() }
     }
+    :merge => @step()
   }
 
   if @answers.size() >= max_group_bytes {
     @finish_commit()
     @move_on(is_urgent: true)
   }
+}
+
+fn Session.step(edit self) {
+  @answers.add_step(@opened.step())
+  if @opened.queued_jobs() >= max_group_jobs { @send_jobs() }
+  if Clock.monotonic() - @group_began >= max_stepping_age { @move_on(is_urgent: false) }
 }
 
 // Hands on the answers that can be made safe, and begins a commit if it's time for one. It only
@@ -202,7 +220,12 @@ fn Session.end_group(edit self) {
         or (group.frame is not none and Store.take_frame returned group.frame))
   }
 
+  claim before Session.deliver(_, _) {
+    not (old @answers).needs_seal or (old @opened).are_steps_sealed()
+  }
+
   if @answers.size() == 0 or @held is not none { return }
+  if @answers.needs_seal and not @opened.are_steps_sealed() { return }
   frame = @opened.take_frame()
   if @opened.unsynced_bytes() == 0 { @deliver(@take_group(frame)) }
 }

@@ -26,7 +26,7 @@ type Command =
   | delete(dir: cli.File, key: Key)  // remove a key
   | get(dir: cli.File, key: Key)  // print a key's value
   | scan(dir: cli.File, Range)  // print keys and their values, in order
-  | batch(dir: cli.File)  // serve lines of put, delete and get from standard input
+  | batch(dir: cli.File)  // serve lines of put, delete, get and merge from standard input
   | report(dir: cli.File, Listing)  // show the merge debt, and what each write was charged
 
 data Listing {

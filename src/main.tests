@@ -65,7 +65,7 @@ test "a batch answers each line, and stops at one that isn't a request" with sce
     expect run_command("batch db", input: "put a 1 2\r\nget a\n\ndelete a\nget a\nput b 3\n")
       == printed("{ok}found 1 2\n{ok}missing\n{ok}")
     expect run_command("batch db", input: "put c 4\nput d\nput e 5\n") == CommandResult {
-      ..failed(2, "line 2: expected put KEY VALUE, delete KEY or get KEY"),
+      ..failed(2, "line 2: expected put KEY VALUE, delete KEY, get KEY or merge"),
       stdout: ok,
     }
 
@@ -477,5 +477,50 @@ test "whatever fails, writes that are sent without waiting keep their answers" w
     _ = run_command("init unbroken")
     _ = run_command("batch unbroken", input: sent.lines()[..reported.size].join("\n") + "\n")
     expect run_command("scan db") == run_command("scan unbroken")
+  })
+}
+
+// Leaves level 0 with a debt of 64 bytes, which is two steps.
+fn run_up_debt() {
+  for n in 0..2 { _ = put_numbered(n) }
+}
+
+test "a batch's steps are answered in turn, and the report totals them apart from the writes"
+    with scenarios {
+  with_store(() => {
+    run_up_debt()
+    expect run_command("batch db", input: "get 01\nmerge\nget 00\n")
+      == printed("found value-of-number-01\nmore (work 32, debt 32)\nfound value-of-number-00\n")
+    expect run_command("batch db", input: "merge\r\nmerge\n")
+      == printed("done (work 32, debt 0)\ndone (work 0, debt 0)\n")
+    totals = """
+      accepted: 2 writes, 64 bytes
+      refused: 0 writes
+      merge work: 0 bytes, at most 0 in one write
+      idle work: 64 bytes
+
+        write    size   quota    work  outcome
+            1      32       0       0  ok
+            2      32       0       0  ok
+
+      """
+    expect run_command("report db").stdout.ends_with(totals)
+  })
+}
+
+test "once a batch has said done, a power loss keeps the steps' work" with scenarios {
+  with_store(() => {
+    run_up_debt()
+    process = start_command("batch db")
+    for count, line in ["merge", each("get 00", "delete 00"), "merge"] {
+      process.type_text("{line}\n")
+      expect becomes_true(1s, () => process.stdout().count("\n") == count + 1)
+    }
+
+    expect process.stdout().contains("done")
+    power_loss()
+    idle_work = if process.stdout().contains("done (work 0,") { 32 } else { 64 }
+    report = run_command("report db").stdout
+    expect report.contains("debt: 0 bytes") and report.contains("idle work: {idle_work} bytes")
   })
 }

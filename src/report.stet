@@ -8,6 +8,7 @@ import ./config { Config }
 import ./digits
 import ./history { Bookmark, Charges }
 import ./store { Store }
+import ./tree { Step }
 
 const usual_row_size = 128
 
@@ -37,6 +38,11 @@ pub fn add_answer(edit out: List<u8>, receipt: Receipt, config: Config) {
   out.extend(", work ")
   digits.add(edit out, receipt.work)
   out.extend(")\n")
+}
+
+// The line that answers a step, or several.
+pub fn step_answer(step: Step) -> Text {
+  "{if step.is_done { "done" } else { "more" }} (work {step.work}, debt {step.debt})\n"
 }
 
 fn print_bytes(text: [u8]) { io.with_stdout(add => add(text)) }
@@ -123,12 +129,13 @@ fn level_table(opened: Store) -> Text {
 fn summary(opened: Store) -> Text {
   totals = opened.totals()
   accepted = totals.writes - totals.refusals
+  idle = if opened.idle_work() > 0 { "idle work: {opened.idle_work()} bytes\n" } else { "" }
   """
     debt: {opened.debt()} bytes
     accepted: {accepted.with_noun("write", "writes")}, {totals.accepted_bytes} bytes
     refused: {totals.refusals.with_noun("write", "writes")}
     merge work: {totals.work} bytes, at most {totals.most_work} in one write
-
+    {idle}
     """
 }
 

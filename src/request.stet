@@ -4,7 +4,7 @@ must not panic
 
 import ./entry { View }
 
-pub type Request = write(View) | get(key: [u8])
+pub type Request = write(View) | get(key: [u8]) | merge
 
 const spaces = ascii_set_where(byte => byte.is_space())
 
@@ -26,6 +26,8 @@ pub fn parse(line: [u8]) -> Request? {
     if is_key(key) { return :get(key) }
   } else if line.strip_prefix("delete ") is some(key) {
     if is_key(key) { return :write(View { key, value: none }) }
+  } else if line == "merge" {
+    return :merge
   }
 
   none

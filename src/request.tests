@@ -3,6 +3,10 @@ test parse {
   "put k "            => :write(View { key: "k", value: some("") })
   "delete k"          => :write(View { key: "k", value: none })
   "get k"             => :get("k")
+  "merge"             => :merge
+  "merge "            => none
+  "merge now"         => none
+  "merged"            => none
   "put k"             => none
   "put  v"            => none
   "put k\tv w"        => none

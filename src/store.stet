@@ -16,7 +16,7 @@ import ./lookup { Place }
 import ./pacing { Gauge }
 import ./saver { Job }
 import ./scan { Scan }
-import ./tree { Step, Tree }
+import ./tree { Idle, Step, Tree }
 
 // How far the total of accepted bytes can go on a commit, with the later writes only in a journal.
 data Allowance { due: Int, limit: Int }
@@ -40,7 +40,10 @@ pub type Store {
   // The one before, which holds too until the latest commit has finished. It's none if its journal
   // lacks some of the writes, since no frame can follow a gap.
   earlier_allowance: Allowance? = none,
-  // A write or a commit that fails stops partway, and what it leaves must never be saved or read.
+  // How far the steps had got at the latest commit, and at the one before.
+  committed_idle: Idle,
+  earlier_idle: Idle,
+  // A change or a commit that fails stops partway, and what it leaves must never be saved or read.
   is_interrupted: Bool = false,
 }
   // A store that's only for lookups holds all of the journals' writes in its buffer.
@@ -85,6 +88,8 @@ fn Store.new(take disk: Files, take state: State) -> Store {
     disk,
     draft: Draft(state.tree.config.journal_size()),
     framed_writes: state.history.totals.writes,
+    committed_idle: state.tree.idle,
+    earlier_idle: state.tree.idle,
     state,
   }
 }
@@ -264,6 +269,15 @@ pub fn Store.step(edit self) -> Step {
   done
 }
 
+// What a crash now would leave of the steps.
+fn Store.sealed_idle(self) -> Idle {
+  if @disk.is_committing() { @earlier_idle } else { @committed_idle }
+}
+
+pub fn Store.unsealed_work(self) -> Int { @idle_work() - @sealed_idle().work }
+
+pub fn Store.are_steps_sealed(self) -> Bool { @sealed_idle() == @state.tree.idle }
+
 // Returns the latest writes, for a `journal.Writer` to make durable. If the journal has no room for
 // them, or a recovery would have none, they stay unsynced until a commit.
 pub fn Store.take_frame(edit self) -> Frame? {
@@ -324,6 +338,7 @@ pub fn Store.commit(edit self, keeps_journal: Bool = false) {
   if keeps_journal { @turn_to_next_journal() } else { @state.journals.clear() }
   (@draft, @journaled_bytes) = (Draft(@config().journal_size()), 0)
   @framed_writes = @totals().writes
+  @earlier_idle = replace(edit @committed_idle, @state.tree.idle)
 
   @state.tree.flush(edit @disk)
   @state.history.flush(edit @disk, @config().history)

@@ -186,9 +186,16 @@ fn Session.serve(edit self, asked: Request) {
 }
 
 fn Session.step(edit self) {
+  if not @opened.may_step() {
+    @begin_commit(keeps_journal: true)
+    @finish_commit()
+  }
+
   @answers.add_step(@opened.step())
   if @opened.queued_jobs() >= max_group_jobs { @send_jobs() }
-  if Clock.monotonic() - @group_began >= max_stepping_age { @move_on(is_urgent: false) }
+  if @opened.is_commit_due() or Clock.monotonic() - @group_began >= max_stepping_age {
+    @move_on(is_urgent: false)
+  }
 }
 
 // Hands on the answers that can be made safe, and begins a commit if it's time for one. It only

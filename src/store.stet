@@ -18,6 +18,11 @@ import ./saver { Job }
 import ./scan { Scan }
 import ./tree { Idle, Step, Tree }
 
+// A crash may lose this much of the steps' work, plus one step. A commit is due well before, so
+// that it can finish while the steps go on, and has little to sync.
+const max_unsealed_work = 64_000_000
+const usual_unsealed_work = 16_000_000
+
 // How far the total of accepted bytes can go on a commit, with the later writes only in a journal.
 data Allowance { due: Int, limit: Int }
 
@@ -260,7 +265,7 @@ inline fn Store.apply(edit self, written: View, edit charge: Charge) {
 
 // Merges without writing. No frame has a step, so only a commit makes it durable.
 pub fn Store.step(edit self) -> Step {
-  require @disk.access is :writing
+  require @disk.access is :writing and @may_step()
 
   if @is_interrupted { fail MustReopen {} }
   @is_interrupted = true
@@ -275,6 +280,9 @@ fn Store.sealed_idle(self) -> Idle {
 }
 
 pub fn Store.unsealed_work(self) -> Int { @idle_work() - @sealed_idle().work }
+
+// If not, a commit has to finish first.
+pub fn Store.may_step(self) -> Bool { @unsealed_work() <= max_unsealed_work }
 
 pub fn Store.are_steps_sealed(self) -> Bool { @sealed_idle() == @state.tree.idle }
 
@@ -306,8 +314,9 @@ fn Store.is_within(self, allowance: Allowance?) -> Bool {
   allowance is some(given) and @totals().accepted_bytes <= given.limit
 }
 
-// Whether the journal or its allowance will soon be used up.
+// Whether the journal or its allowance will soon be used up, or the steps have done enough to seal.
 pub fn Store.is_commit_due(self) -> Bool {
+  if @idle_work() - @committed_idle.work >= usual_unsealed_work { return true }
   current = @state.journals.first() else return false
   @journaled_bytes > current.size - current.size / 16
     or (@allowance is some(latest) and @totals().accepted_bytes > latest.due)

@@ -445,6 +445,7 @@ fn expect_recovers_as(plain: Model) {
 
 test "after a power loss, every synced write and its charge are there, with the committed slices" (
   seed: u16,
+  takes_steps: Bool,
 ) {
   var rng = random.new(seed)
   config = Config {
@@ -462,6 +463,7 @@ test "after a power loss, every synced write and its charge are there, with the 
       charge = store.write(written.view())
       expect charge == plain.write(written)
       unpaid.recover(written, charge)
+      while takes_steps and rng.below(4) == 0 { expect store.step() == plain.step() }
       if rng.below(4) == 0 {
         if store.sync() { unpaid = plain }
         synced = unpaid
@@ -513,6 +515,27 @@ test "a commit is due past half of the last one's room, and a journal takes thre
     expect store.write_frame() == (80 * n <= 1200)
     expect store.is_commit_due() == (80 * n > 800)
   }
+}
+
+test "the steps' work only counts as sealed once its commit has finished" {
+  create("db", Config { cap: 20, buffer: 160 })
+  var store = open("db", :writing), saver = Saver("db"), jobs = 0
+  store.queue_jobs()
+  store.write_evenly(4)
+  expect store.are_steps_sealed()
+  _ = store.step()
+  store.commit()
+  expect store.unsealed_work() == 20 and not store.are_steps_sealed()
+  _ = store.step()
+  expect store.unsealed_work() == 40
+
+  for job in take store.take_jobs() {
+    if saver.run(job) is some(sealing) { sealing.finish() }
+    jobs += 1
+  }
+
+  store.note_progress(Progress { jobs, commits: 1 })
+  expect store.unsealed_work() == 20 and not store.are_steps_sealed()
 }
 
 test "a journal that would overfill a level is named as damaged" {

@@ -42,9 +42,9 @@ pub inline fn Answers.add_write(edit self, charge: Charge) {
   @items.push(:write(Receipt.of(charge)))
 }
 
-pub fn Answers.add_step(edit self, step: Step) {
+pub fn Answers.add_step(edit self, step: Step, has_started_sweep: Bool) {
   @items.push(:step(step))
-  if step.is_done { @needs_seal = true }
+  if step.is_done or has_started_sweep { @needs_seal = true }
 }
 
 pub fn Answers.add_get(edit self, edit opened: Store, key: [u8]) {

@@ -4,8 +4,8 @@
 // A group that the journal can't take has to wait for a commit. The batch goes on serving
 // meanwhile, so the faster that requests come, the more of them share each commit.
 //
-// A step isn't in the journal, so a group also waits for a commit if it says that the steps are
-// done.
+// A step isn't in the journal, so a group also waits for a commit if it starts a sweep, or says
+// that the steps are done.
 
 import io
 import streams
@@ -37,7 +37,7 @@ const max_stepping_age = 10ms
 const small_group_bytes = 4096
 
 pub table Flaw  | message: LogLine {
-  not_a_request | "expected put KEY VALUE, delete KEY, get KEY or merge"
+  not_a_request | "expected put KEY VALUE, delete KEY, get KEY, merge or merge all"
   no_newline    | "it has no newline, so it may have been cut off"
 }
 
@@ -176,7 +176,7 @@ fn Session.serve(edit self, asked: Request) {
       @answers.add_write(@charge)
       if @opened.queued_jobs() >= max_group_jobs { @send_jobs() }
     }
-    :merge => @step()
+    :merge(starts_sweep) => @step(starts_sweep)
   }
 
   if @answers.size() >= max_group_bytes {
@@ -185,13 +185,13 @@ fn Session.serve(edit self, asked: Request) {
   }
 }
 
-fn Session.step(edit self) {
+fn Session.step(edit self, starts_sweep: Bool) {
   if not @opened.may_step() {
     @begin_commit(keeps_journal: true)
     @finish_commit()
   }
 
-  @answers.add_step(@opened.step())
+  @answers.add_step(@opened.step(starts_sweep), starts_sweep)
   if @opened.queued_jobs() >= max_group_jobs { @send_jobs() }
   if @opened.is_commit_due() or Clock.monotonic() - @group_began >= max_stepping_age {
     @move_on(is_urgent: false)

@@ -65,7 +65,7 @@ test "a batch answers each line, and stops at one that isn't a request" with sce
     expect run_command("batch db", input: "put a 1 2\r\nget a\n\ndelete a\nget a\nput b 3\n")
       == printed("{ok}found 1 2\n{ok}missing\n{ok}")
     expect run_command("batch db", input: "put c 4\nput d\nput e 5\n") == CommandResult {
-      ..failed(2, "line 2: expected put KEY VALUE, delete KEY, get KEY or merge"),
+      ..failed(2, "line 2: expected put KEY VALUE, delete KEY, get KEY, merge or merge all"),
       stdout: ok,
     }
 
@@ -522,5 +522,66 @@ test "once a batch has said done, a power loss keeps the steps' work" with scena
     idle_work = if process.stdout().contains("done (work 0,") { 32 } else { 64 }
     report = run_command("report db").stdout
     expect report.contains("debt: 0 bytes") and report.contains("idle work: {idle_work} bytes")
+  })
+}
+
+test "once a batch has answered merge all, the sweep carries on after a power loss" with scenarios {
+  with_store(() => {
+    _ = run_command("batch db", input: "put a 1\nput b 2\nput c 3\ndelete b\n")
+    process = start_command("batch db")
+    process.type_text("merge all\n")
+    expect becomes_true(1s, () => process.stdout() == "more (work 27, debt 14)\n")
+    power_loss()
+    expect run_command("batch db", input: "merge\n") == printed("done (work 14, debt 0)\n")
+  })
+}
+
+// Sends each line once the last has been answered, and returns the answers up to any failure.
+fn answers_one_by_one(lines: [Text]) -> List<Text> {
+  process = start_command("batch db")
+  for count, line in lines {
+    process.type_text("{line}\n")
+    if not becomes_true(60s, () => process.stdout().count("\n") > count) { break }
+  }
+
+  process.stdout().lines().first_items(process.stdout().count("\n")).map(line => "{line}")
+}
+
+fn work_in(answer: Str) -> Int {
+  answer.words().list()[2].trim_suffix(",").to_int() else never
+}
+
+fn reported_idle_work() -> Int {
+  (_, rest) = run_command("report db --last 0").stdout.cut_text("idle work: ")
+  (rest?.cut(' ').0 else "0").to_int() else panic("it's a number")
+}
+
+test "whatever fails among the steps, answered writes and sealed steps are kept" with scenarios {
+  with_deep_store(each(96, journaling_buffer), () => {
+    lines: List<Text> = [
+      "put a 1", "merge all", "put b 2", "merge", "put c 3", "merge", "merge", "put d 4",
+    ]
+    earlier = run_command("scan db").stdout
+    answers = simulate(() => answers_one_by_one(lines))
+    power_loss()
+
+    var kept = copy earlier, work = 0, sealed_work = 0
+    for position, answer in answers {
+      if lines[position].strip_prefix("put ") is some(pair) {
+        expect answer.starts_with("ok")
+        kept.add("{pair}\n")
+      } else {
+        work += work_in(answer)
+        if answer.starts_with("done") or lines[position] == "merge all" { sealed_work = work }
+      }
+    }
+
+    found = run_command("scan db").stdout
+    unanswered = lines.get(answers.size)?.strip_prefix("put ") else ""
+    expect found == kept or found == "{kept}{unanswered}\n"
+    expect sealed_work <= reported_idle_work() <= work + 400
+    expect run_command("batch db", input: "merge\n".repeat(20)).stdout
+      .ends_with("done (work 0, debt 0)\n")
+    expect run_command("scan db").stdout == found
   })
 }

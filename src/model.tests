@@ -24,6 +24,7 @@ pub type Model {
   pub readonly values: Map<List<u8>, List<u8>?> = Map(),
   pub readonly charges: List<Charge> = [],
   pub readonly idle_work: Int = 0,
+  swept: List<Int>? = none,  // the levels whose merges the sweep has begun
 }
 
 pub fn Model.new(config: Config) -> Model { Model { config } }
@@ -87,7 +88,23 @@ pub fn Model.write(edit self, written: Entry) -> Charge {
 
 fn Model.debt(self) -> Int { @gauges().sum(gauge => Int(gauge.debt)) }
 
-pub fn Model.step(edit self) -> Step {
+fn Model.level_to_sweep(self) -> Int? {
+  begun = try @swept
+  for number, gauge in @gauges() {
+    is_left_out = number == @levels.size and number != 0
+    if gauge.size > 0 and not is_left_out and begun.all(upper => upper < number) { return number }
+  }
+
+  none
+}
+
+pub fn Model.step(edit self, starts_sweep: Bool = false) -> Step {
+  if starts_sweep { @swept = some([]) }
+  if @debt() == 0 and @level_to_sweep() is some(number) and edit @swept is some(begun) {
+    begun.push(number)
+    @begin_merge(number)
+  }
+
   gauges = @gauges()
   order = List
     .filled_by(gauges.size, n => Int(n))
@@ -104,7 +121,9 @@ pub fn Model.step(edit self) -> Step {
 
   @idle_work += work
   @begin_merges()
-  Step { work, debt: @debt(), is_done: @debt() == 0 }
+  is_done = @debt() == 0 and @level_to_sweep() is none
+  if is_done { @swept = none }
+  Step { work, debt: @debt(), is_done }
 }
 
 // After a crash, an answered write keeps its charge, but the merging that it did is gone.

@@ -4,7 +4,7 @@ must not panic
 
 import ./entry { View }
 
-pub type Request = write(View) | get(key: [u8]) | merge
+pub type Request = write(View) | get(key: [u8]) | merge(starts_sweep: Bool)
 
 const spaces = ascii_set_where(byte => byte.is_space())
 
@@ -27,7 +27,9 @@ pub fn parse(line: [u8]) -> Request? {
   } else if line.strip_prefix("delete ") is some(key) {
     if is_key(key) { return :write(View { key, value: none }) }
   } else if line == "merge" {
-    return :merge
+    return :merge(false)
+  } else if line == "merge all" {
+    return :merge(true)
   }
 
   none

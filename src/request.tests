@@ -3,7 +3,10 @@ test parse {
   "put k "            => :write(View { key: "k", value: some("") })
   "delete k"          => :write(View { key: "k", value: none })
   "get k"             => :get("k")
-  "merge"             => :merge
+  "merge"             => :merge(false)
+  "merge all"         => :merge(true)
+  "merge  all"        => none
+  "merge all "        => none
   "merge "            => none
   "merge now"         => none
   "merged"            => none

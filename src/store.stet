@@ -264,12 +264,12 @@ inline fn Store.apply(edit self, written: View, edit charge: Charge) {
 }
 
 // Merges without writing. No frame has a step, so only a commit makes it durable.
-pub fn Store.step(edit self) -> Step {
+pub fn Store.step(edit self, starts_sweep: Bool = false) -> Step {
   require @disk.access is :writing and @may_step()
 
   if @is_interrupted { fail MustReopen {} }
   @is_interrupted = true
-  done = @state.tree.step(edit @disk)
+  done = @state.tree.step(edit @disk, starts_sweep)
   @is_interrupted = false
   done
 }

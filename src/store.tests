@@ -350,6 +350,11 @@ test "every charge, gauge and boundary is the plain model's" (seed: u16) {
   }
 }
 
+fn expect_same_step(edit store: Store, edit plain: Model, edit rng: random.Rng) {
+  starts_sweep = rng.below(12) == 0
+  expect store.step(starts_sweep) == plain.step(starts_sweep)
+}
+
 test "among writes, every step is the plain model's" (seed: u16) {
   var rng = random.new(seed)
   config = Config {
@@ -366,7 +371,10 @@ test "among writes, every step is the plain model's" (seed: u16) {
     for _ in 0..70 {
       written = varied_write(edit rng)
       expect store.write(written.view()) == plain.write(written)
-      while rng.below(writes_per_step + 1) == 0 { expect store.step() == plain.step() }
+      while rng.below(writes_per_step + 1) == 0 {
+        expect_same_step(edit store, edit plain, edit rng)
+      }
+
       if rng.below(40) == 0 { expect_matches(edit store, plain) }
     }
 
@@ -416,6 +424,26 @@ test "a store whose batch was killed under an earlier build is read and recovere
   if access is not :looking_up { expect_matches(edit store, plain) }
 }
 
+test "a store from an earlier build can be swept" {
+  is_killed = each(false, true)
+  for (name, saved) in if is_killed { killed_batch[..] } else { first_release[..] } {
+    Fs.files["db/{name}"] = saved
+  }
+
+  var store = open("db", :writing), plain = Model(store.config())
+  for n in 0..store.totals().writes { _ = plain.write(early_write(n)) }
+  var step = store.step(starts_sweep: true)
+  expect step == plain.step(starts_sweep: true)
+  while not step.is_done {
+    step = store.step()
+    expect step == plain.step()
+  }
+
+  store.commit()
+  _ = take store
+  expect_recovers_as(plain)
+}
+
 // Returns whether the writes went in a frame.
 fn Store.write_frame(edit self) -> Bool {
   frame = @take_frame() else return false
@@ -463,7 +491,7 @@ test "after a power loss, every synced write and its charge are there, with the 
       charge = store.write(written.view())
       expect charge == plain.write(written)
       unpaid.recover(written, charge)
-      while takes_steps and rng.below(4) == 0 { expect store.step() == plain.step() }
+      while takes_steps and rng.below(4) == 0 { expect_same_step(edit store, edit plain, edit rng) }
       if rng.below(4) == 0 {
         if store.sync() { unpaid = plain }
         synced = unpaid

@@ -16,7 +16,10 @@ import ./scan { Input }
 import ./source { Source }
 
 // What the steps have done so far.
-pub data Idle { work: Int = 0 }
+pub data Idle {
+  work: Int = 0,
+  sweep: Size? = none,  // during a sweep, the level below the last whose merge it began, or else 0
+}
 
 // The work of a step or of several, and what was then left.
 pub data Step { work: Int, debt: Int, is_done: Bool }
@@ -215,17 +218,37 @@ pub fn Tree.write(edit self, edit disk: Files, written: View, edit charge: Charg
   @begin_merges(edit disk)
 }
 
-// Pays off as much debt as the cap allows. If this fails, the tree mustn't be used again.
-pub fn Tree.step(edit self, edit disk: Files) -> Step {
+// Pays off as much debt as the cap allows. If there's none, a sweep first begins its next merge. If
+// this fails, the tree mustn't be used again.
+pub fn Tree.step(edit self, edit disk: Files, starts_sweep: Bool) -> Step {
   proved require @is_sound()
   claim if succeeds { @is_sound() and result.work <= @config.cap }
+
+  if starts_sweep { @idle.sweep = 0 }
+  if @total_debt() == 0 and @level_to_sweep() is some(number) {
+    @begin_merge(edit disk, number, @gauges[number].size)
+    @idle.sweep = number + 1
+    @measure()
+  }
 
   work = @pay(edit disk, :step, []).sum(portion => portion.work)
   @idle.work += work
   @measure()
   @begin_merges(edit disk)
   debt = @total_debt()
-  Step { work, debt, is_done: debt == 0 }
+  is_done = debt == 0 and @level_to_sweep() is none
+  if is_done { @idle.sweep = none }
+  Step { work, debt, is_done }
+}
+
+// The last level has nothing that's deleted or overwritten, unless it's the buffer.
+fn Tree.level_to_sweep(self) -> Size? {
+  first = try @idle.sweep
+  for number in first..max(@levels.size, 1) {
+    if @gauges[number].size > 0 { return number }
+  }
+
+  none
 }
 
 // Logs a write again after a crash. Whatever it had merged is owed again, by the writes to come.
@@ -338,6 +361,7 @@ fn Tree.begin_merges(edit self, edit disk: Files) {
   claim Level.merge_slice never called
   claim if succeeds and (old self).has_room_for(0) { @has_room_for(0) }
   claim if succeeds { @is_measured() }
+  claim before Tree.begin_merge(begun, _, number, _) { begun.is_due_to_merge(number) }
   claim if succeeds {
     every number in 0..=@levels.size { not @is_due_to_merge(number) }
   }
@@ -351,7 +375,7 @@ fn Tree.begin_merges(edit self, edit disk: Files) {
 }
 
 fn Tree.begin_merge(edit self, edit disk: Files, number: Size, starting_size: Amount) {
-  proved require @is_due_to_merge(number) and starting_size == @size_of(number)
+  proved require starting_size == @size_of(number) > 0
   claim if succeeds and (old self).has_room_for(0) { @has_room_for(0) }
 
   source: Source = if number == 0 {

@@ -114,10 +114,16 @@ test "if the cap never holds a merge back, no write is refused" (seed: u16) {
 }
 
 // Takes steps until they're done, and checks each against the rules.
-fn checked_steps(edit tree: Tree, edit disk: Files, values: Map<List<u8>, List<u8>?>) {
+fn checked_steps(
+  edit tree: Tree,
+  edit disk: Files,
+  values: Map<List<u8>, List<u8>?>,
+  is_sweep: Bool,
+) {
+  var starts_sweep = is_sweep
   loop {
     room_before = room(tree)
-    step = tree.step(edit disk)
+    step = tree.step(edit disk, replace(edit starts_sweep, false))
     expect step.work <= tree.config.cap and (step.work > 0 or step.is_done)
     for number, left in room_before { expect room(tree)[number] >= left }
     for key, value in values { expect tree.get(edit disk, key) == value }
@@ -127,7 +133,9 @@ fn checked_steps(edit tree: Tree, edit disk: Files, values: Map<List<u8>, List<u
   expect tree.levels.all(level => level.merge is none)
 }
 
-test "steps keep the cap, take no room, change no read, and come to an end" (seed: u16) {
+test "steps keep the cap, the room and every read, and a sweep leaves just the live entries" (
+  seed: u16,
+) {
   var rng = random.new(seed), disk = files.create("db"), values = Map<List<u8>, List<u8>?>()
   config = Config { cap: [32, 50, 4096][rng.below(3)], buffer: 128, growth: 2 + rng.below(3) }
   var tree = Tree(edit disk, config)
@@ -139,7 +147,12 @@ test "steps keep the cap, take no room, change no read, and come to an end" (see
       }
     }
 
-    checked_steps(edit tree, edit disk, values)
+    is_sweep = rng.below(2) == 0
+    checked_steps(edit tree, edit disk, values, is_sweep)
+    live = values.filter_map((key, value) => 12 + key.size + (try value).size)
+    if is_sweep {
+      expect tree.gauges.sum(gauge => Int(gauge.size)) == live.sum()
+    }
   }
 }
 
@@ -152,7 +165,7 @@ test "a step leaves the credit for work that a write did ahead" {
 
   expect tree.charge_for(edit disk, put("e", "x".repeat(87)).view()).work() == 500
   expect tree.gauges[0].prepaid == 400
-  expect tree.step(edit disk) == Step { work: 500, debt: 1000, is_done: false }
+  expect tree.step(edit disk, starts_sweep: false) == Step { work: 500, debt: 1000, is_done: false }
   expect tree.gauges[0].prepaid == 400
 }
 

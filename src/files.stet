@@ -388,12 +388,15 @@ fn Files.retire(edit self, id: FileId) {
 // These have to stay open until every place that has been listed so far has been read.
 pub fn Files.take_retired_files(edit self) -> List<io.File> { @retired_files.take() }
 
+pub fn Files.has_files_besides(self, live: Set<FileId>) -> Bool { not live.has_all(@on_disk) }
+
 // Saves `state` along with the appends to the `live` files, and removes all the other files.
 pub fn Files.commit(
   edit self,
   take state: List<u8>,
   live: Set<FileId>,
   is_beside_journal: Bool = false,
+  syncs_removals: Bool = false,
 ) {
   if @access is not :writing { panic("a store that's open for reading can't be changed") }
   if @is_committing() { panic("a commit can only begin once the last has finished") }
@@ -411,5 +414,12 @@ pub fn Files.commit(
   manifest = Manifest { next_number: @next_number, state, seed: @seed }.encode()
   unindexed = @unindexed.filter(table => live.has(table.file))
   @commits += 1
-  @order(:commit(Commit { manifest, dead, unindexed, seed: @seed, is_beside_journal }))
+  @order(:commit(Commit {
+    manifest,
+    dead,
+    unindexed,
+    seed: @seed,
+    is_beside_journal,
+    syncs_removals,
+  }))
 }

@@ -8,6 +8,7 @@ import ./charge { Refusal }
 import ./config { Config }
 import ./entry { View }
 import ./level
+import ./merging
 import ./report
 import ./request
 import ./store
@@ -27,6 +28,7 @@ type Command =
   | get(dir: cli.File, key: Key)  // print a key's value
   | scan(dir: cli.File, Range)  // print keys and their values, in order
   | batch(dir: cli.File)  // serve lines of put, delete, get and merge from standard input
+  | merge(dir: cli.File, merging.Options)  // pay off the merge debt, without writing
   | report(dir: cli.File, Listing)  // show the merge debt, and what each write was charged
 
 data Listing {
@@ -107,6 +109,11 @@ fn run_batch(dir: Path) -> Exit {
   if outcome.has_too_large { :bad_input } else if outcome.has_full { :refused } else { :done }
 }
 
+fn merge(dir: Path, options: merging.Options) -> Exit {
+  io.write_stdout(report.step_answer(merging.run(dir, options)))
+  :done
+}
+
 fn print_report(dir: Path, listing: Listing) -> Exit {
   report.print(store.open(dir, :reading), listing.last)
   :done
@@ -123,6 +130,7 @@ fn run(command: Command) -> Exit {
     :get(dir, key) => get(dir.path(), raw(key))
     :scan(dir, range) => scan(dir.path(), range)
     :batch(dir) => run_batch(dir.path())
+    :merge(dir, options) => merge(dir.path(), options)
     :report(dir, listing) => print_report(dir.path(), listing)
   }
 }

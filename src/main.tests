@@ -1,7 +1,7 @@
 // These tests run the real main on a simulated machine.
 import server/scenarios {
-  CommandResult, becomes_true, check_all_or_nothing, check_concurrent, power_loss, run_command,
-  start_command,
+  CommandResult, becomes_true, check_all_or_nothing, check_concurrent, main_host, power_loss,
+  read_file, run_command, start_command, write_file,
 }
 import tasks
 
@@ -275,6 +275,7 @@ table Concurrent | arguments: Str {
   other_put      | "put db 09 added"
   delete         | "delete db 00"
   get            | "get db 00"
+  merge          | "merge db --all"
 }
 
 const reads: List<Text> = ["scan db"]
@@ -583,5 +584,151 @@ test "whatever fails among the steps, answered writes and sealed steps are kept"
     expect run_command("batch db", input: "merge\n".repeat(20)).stdout
       .ends_with("done (work 0, debt 0)\n")
     expect run_command("scan db").stdout == found
+  })
+}
+
+// Requests, each with its answer.
+const quiet_moments: List<(Text, Text)> = [
+  ("merge", "done (work 0, debt 0)"),
+  ("merge all", "done (work 0, debt 0)"),
+  ("put a 111", "ok (quota 0, work 0)"),
+  ("put b 222", "ok (quota 0, work 0)"),
+  ("put c 333", "ok (quota 0, work 0)"),
+  ("put d 444", "ok (quota 0, work 0)"),
+  ("merge", "more (work 48, debt 16)"),
+  ("get a", "found 111"),
+  ("get d", "found 444"),
+  ("put e 555", "ok (quota 4, work 16)"),
+  ("merge", "done (work 0, debt 0)"),
+  ("put f 666", "ok (quota 0, work 0)"),
+  ("put g 777", "ok (quota 0, work 0)"),
+  ("put h 888", "ok (quota 0, work 0)"),
+  ("merge", "more (work 48, debt 80)"),
+  ("merge", "more (work 48, debt 32)"),
+  ("merge", "done (work 32, debt 0)"),
+  ("merge", "done (work 0, debt 0)"),
+  ("delete b", "ok (quota 0, work 0)"),
+  ("put a 1", "ok (quota 0, work 0)"),
+]
+
+const overload_and_sweep: List<(Text, Text)> = [
+  ("put i iiiiiiiiiiii", "ok (quota 0, work 0)"),
+  ("put j jjjjjjjjjjjj", "ok (quota 0, work 0)"),
+  ("put k kkkkkkkkkkkk", "ok (quota 0, work 0)"),
+  ("put l llllllllllll", "ok (quota 48, work 46)"),
+  ("put m mmmmmmmmmmmm", "ok (quota 48, work 48)"),
+  ("put n nnnnnnnnnnnn", "ok (quota 48, work 41)"),
+  ("put o oooooooooooo", "ok (quota 48, work 25)"),
+  ("put p pppppppppppp", "ok (quota 25, work 25)"),
+  ("delete c", "refused: level 0 is full (quota 48, work 46)"),
+  ("merge all", "more (work 48, debt 216)"),
+  ("merge", "more (work 41, debt 175)"),
+  ("merge", "more (work 25, debt 150)"),
+  ("merge", "more (work 25, debt 125)"),
+  ("merge", "more (work 25, debt 310)"),
+  ("delete c", "ok (quota 48, work 25)"),
+  ("get c", "missing"),
+]
+
+fn requests_of(exchanges: [(Text, Text)]) -> Text {
+  exchanges.map(((request, _)) => "{request}\n").join("")
+}
+
+fn answers_of(exchanges: [(Text, Text)]) -> Text {
+  exchanges.map(((_, answer)) => "{answer}\n").join("")
+}
+
+test "steps and sweeps carry on from one command to the next" with scenarios {
+  scenarios.run(main, autostart: false, () => {
+    expect run_command("init db --cap 48 --buffer 128") == CommandResult {}
+    expect run_command("batch db", input: requests_of(quiet_moments))
+      == printed(answers_of(quiet_moments))
+    expect run_command("merge db --all --steps 2") == printed("more (work 91, debt 64)\n")
+    expect run_command("merge db") == printed("done (work 64, debt 0)\n")
+    expect run_command("batch db", input: "{requests_of(overload_and_sweep)}merge now\nmerge\n")
+      == CommandResult {
+        ..failed(2, "line 17: expected put KEY VALUE, delete KEY, get KEY, merge or merge all"),
+        stdout: answers_of(overload_and_sweep),
+      }
+
+    expect run_command("merge db --steps 1000") == printed("done (work 721, debt 0)\n")
+    report = """
+      cap 48, buffer 128, growth 4
+
+      level  capacity  size  headroom  debt  boundary
+          0       128     0       128     0  -
+          1       512     0       512     0  -
+          2      2048   294      1754     0  -
+
+      debt: 0 bytes
+      accepted: 19 writes, 368 bytes
+      refused: 1 write
+      merge work: 272 bytes, at most 48 in one write
+      idle work: 1216 bytes
+
+        write    size   quota    work  outcome
+           20      13      48      25  ok (merged 25 for level 0)
+
+      """
+    expect run_command("report db --last 1") == printed(report)
+  })
+}
+
+test "merge takes from one step to a billion" with scenarios {
+  with_store(() => {
+    run_up_debt()
+    for count in ["0", "1000000001", "-1", "1.5", "many"] {
+      result = run_command("merge db --steps {count}")
+      expect result.exit_code == 2 and result.stdout == "" and result.stderr.contains("--steps")
+    }
+
+    expect run_command("merge db --steps 1") == printed("more (work 32, debt 32)\n")
+    expect run_command("merge db --steps 1000000000") == printed("done (work 32, debt 0)\n")
+    expect run_command("merge elsewhere") == failed(4, "there's no store in that folder")
+  })
+}
+
+test "a sweep stays ended, though it was writes that finished its last merge" with scenarios {
+  with_store(() => {
+    _ = run_command("batch db", input: "put a 1\nput b 2\nput c 3\n")
+    expect run_command("merge db --all --steps 1") == printed("more (work 28, debt 14)\n")
+    _ = run_command("put db a 4")
+    expect run_command(each("merge db", "batch db"), input: "merge\n")
+      == printed("done (work 0, debt 0)\n")
+
+    // These make a level 2, so a sweep that was still on would take level 1 down to it.
+    for n in 0..6 { _ = put_numbered(n) }
+    expect run_command("merge db").stdout.starts_with("done")
+    expect run_command("merge db --all").stdout != "done (work 0, debt 0)\n"
+  })
+}
+
+test "whatever fails, merge's steps are all or nothing" with scenarios {
+  with_deep_store(() => {
+    check_all_or_nothing("merge db --all", reads: ["scan db", "report db"])
+  })
+}
+
+fn disk_changes() -> Int { main_host().edit_disk(disk => disk.changes_tried) }
+
+test "a merge with nothing to do writes nothing" with scenarios {
+  with_deep_store(() => {
+    expect run_command("merge db --all").stdout.starts_with("done")
+    before = disk_changes()
+    nothing = "done (work 0, debt 0)\n"
+    expect run_command(each("merge db", "merge db --all")) == printed(nothing)
+    expect run_command("batch db", input: "merge\nmerge all\n") == printed(nothing.repeat(2))
+    expect disk_changes() == before
+  })
+}
+
+test "a merge removes the needless files that a crash has left" with scenarios {
+  with_deep_store(() => {
+    _ = run_command("merge db --all")
+    write_file("db/2.table", "merged away")
+    expect run_command(each("merge db", "batch db"), input: "merge\n")
+      == printed("done (work 0, debt 0)\n")
+    power_loss()
+    expect read_file("db/2.table") is none
   })
 }

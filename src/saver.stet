@@ -26,6 +26,7 @@ pub data Commit {
   unindexed: List<Span>,
   seed: u64,
   is_beside_journal: Bool,
+  syncs_removals: Bool = false,
 }
 
 pub type Saver { folder: Path, unsynced: Map<FileId, io.File> = Map(), has_new_files: Bool = false }
@@ -113,6 +114,8 @@ pub fn Sealing.finish(self) {
     max_tasks: @commit.files_at_once(),
     id => io.remove(id.path(@folder), durable: false),
   )
+
+  if @commit.syncs_removals and not @commit.dead.is_empty() { io.sync(@folder) }
 }
 
 fn Sealing.seal(self, id: FileId) {

@@ -9,7 +9,7 @@ import io
 import ./charge { Charge, Refusal }
 import ./config { Config }
 import ./entry { View }
-import ./files { Access, Files, Progress }
+import ./files { Access, FileId, Files, Progress }
 import ./history { Bookmark, Charges, History, Totals }
 import ./journal { Draft, Frame, Journal, Record }
 import ./lookup { Place }
@@ -48,6 +48,7 @@ pub type Store {
   // How far the steps had got at the latest commit, and at the one before.
   committed_idle: Idle,
   earlier_idle: Idle,
+  has_leftovers: Bool = false,  // files that a crash left, which the next commit will remove
   // A change or a commit that fails stops partway, and what it leaves must never be saved or read.
   is_interrupted: Bool = false,
 }
@@ -82,7 +83,12 @@ pub fn open(folder: Path, access: Access, is_locked: Bool = false) -> Store {
   var state = bytes.try_decode<State>(saved) else fail files.damaged_manifest()
   state.tree.restore(edit disk)
   var store = Store(disk, state)
-  if not store.state.journals.is_empty() { store.recover() }
+  if not store.state.journals.is_empty() {
+    store.recover()
+  } else if access is :writing {
+    store.has_leftovers = store.disk.has_files_besides(store.live_files())
+  }
+
   store
 }
 
@@ -284,7 +290,11 @@ pub fn Store.unsealed_work(self) -> Int { @idle_work() - @sealed_idle().work }
 // If not, a commit has to finish first.
 pub fn Store.may_step(self) -> Bool { @unsealed_work() <= max_unsealed_work }
 
-pub fn Store.are_steps_sealed(self) -> Bool { @sealed_idle() == @state.tree.idle }
+// Whether a crash would keep all that the steps have done, and the files that they made needless
+// are gone. A crash may have come between the two.
+pub fn Store.are_steps_sealed(self) -> Bool {
+  @sealed_idle() == @state.tree.idle and not @has_leftovers
+}
 
 // Returns the latest writes, for a `journal.Writer` to make durable. If the journal has no room for
 // them, or a recovery would have none, they stay unsynced until a commit.
@@ -358,9 +368,14 @@ pub fn Store.commit(edit self, keeps_journal: Bool = false) {
     none
   }
 
-  live = @state.tree.files() + @state.history.files() + @state.journals.map(kept => kept.file())
-  @disk.commit(bytes.encode(@state), Set.of(live), is_beside_journal)
+  // The space that steps have given back has to stay free, since no write may ever come to do it.
+  syncs_removals = replace(edit @has_leftovers, false) or @earlier_idle != @committed_idle
+  @disk.commit(bytes.encode(@state), @live_files(), is_beside_journal, syncs_removals)
   @is_interrupted = false
+}
+
+fn Store.live_files(self) -> Set<FileId> {
+  Set.of(@state.tree.files() + @state.history.files() + @state.journals.map(kept => kept.file()))
 }
 
 fn Store.turn_to_next_journal(edit self) {

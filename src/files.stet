@@ -18,6 +18,7 @@ import ./stored
 pub const manifest_name = "manifest"
 const turnstile_name = ".turnstile"
 const lock_wait = 10s
+const turnstile_recheck = 50ms
 const max_open_files = 128
 
 pub type FileId = log(Size) | table(Size) | journal(Size) | history(Size)
@@ -104,11 +105,27 @@ fn new_seed() -> u64 { Random.bytes(8).load_le64(0) }
 // wait locks a turnstile, which holds back the readers that come after it.
 pub fn lock(folder: Path, access: Access) -> io.Lock {
   if access is :writing and lock_folder(folder, access, 0s) is some(held) { return held }
-
-  deadline = Clock.monotonic() + lock_wait
-  _turnstile = lock_turnstile(folder, access)
-  lock_folder(folder, access, max(deadline - Clock.monotonic(), 0s)) else fail Problem.in_use
+  queue(folder, access)
 }
+
+// Goes through the turnstile even if the folder is free, so as not to overtake a command that's
+// waiting. A reader that finds no turnstile keeps looking, so that `is_awaited` can see it.
+pub fn queue(folder: Path, access: Access) -> io.Lock {
+  deadline = Clock.monotonic() + lock_wait
+  loop {
+    turnstile = lock_turnstile(folder, access, time_until(deadline))
+    left = time_until(deadline)
+    wait = if turnstile is none { min(left, turnstile_recheck) } else { left }
+    if lock_folder(folder, access, wait) is some(held) { return held }
+    if wait == left { fail Problem.in_use }
+  }
+}
+
+fn time_until(deadline: MonotonicTime) -> Duration { max(deadline - Clock.monotonic(), 0s) }
+
+// Tells a writer that has the folder whether another command is waiting for it. The first call may
+// have to make the turnstile, and then misses the readers.
+pub fn is_awaited(folder: Path) -> Bool { lock_turnstile(folder, :writing, 0s) is none }
 
 fn lock_folder(folder: Path, access: Access, wait: Duration) -> io.Lock? {
   io.lock("{folder}/", wait, shared: access is not :writing) catch e {
@@ -118,13 +135,13 @@ fn lock_folder(folder: Path, access: Access, wait: Duration) -> io.Lock? {
   }
 }
 
-// Returns none if no writer has ever had to wait, or if the turnstile stayed locked. The folder is
+// Returns none if no writer has made the turnstile yet, or if it stayed locked. The folder is
 // still worth a try then, since it's the folder's lock that keeps the store safe.
-fn lock_turnstile(folder: Path, access: Access) -> io.File? {
+fn lock_turnstile(folder: Path, access: Access, wait: Duration) -> io.File? {
   path: Path = "{folder}/{turnstile_name}"
   {
     file = if access is :writing { io.open_to_write(path, durable: false) } else { io.open(path) }
-    file.lock(lock_wait, shared: access is not :writing)
+    file.lock(wait, shared: access is not :writing)
     some(file)
   } catch io.Error { reason: :missing | :not_folder | :busy, .. } {
     none

@@ -191,6 +191,33 @@ test "writers that are stuck behind a slow reader delay a read, but don't make i
   })
 }
 
+test "a writer sees a command that's waiting, and doesn't overtake it when it queues again"
+    with Random = NoJitter {} {
+  commit_first("abc")
+  access = each(Access.all)
+  patience = each(0s, 3s)
+  turns = tasks.map_index(2, n => {
+    if n == 1 {
+      _ = tasks.sleep(10ms)
+      return hold(access, 100ms)
+    }
+
+    held = lock("db", :writing)
+    _ = tasks.sleep(20ms + patience)
+    _ = is_awaited("db")
+    _ = tasks.sleep(60ms)
+    expect is_awaited("db")
+    _ = take held
+
+    asked = Clock.monotonic()
+    _again = queue("db", :writing)
+    expect not is_awaited("db")
+    Turn { asked, began: Clock.monotonic(), ended: Clock.monotonic() }
+  })
+
+  expect turns[1].began <= turns[0].asked + 150ms and turns[1].ended <= turns[0].began
+}
+
 test "a missing store, a used folder and a damaged manifest are told apart" {
   expect open("db", :reading) fails Problem.no_store
   commit_first("abc")

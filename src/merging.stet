@@ -1,8 +1,18 @@
-// The merge command, which takes steps until they're done.
+// The merge command, which takes steps until they're done. It gives the store up to any command
+// that's waiting, and then queues for it again.
 
 import cli
+import tasks
+import ./files
 import ./store { Store }
 import ./tree { Step }
+
+// It looks this often for a command that's waiting.
+const turn_length = 50ms
+
+// Only the first of the commands that are waiting holds the turnstile. This lets the rest go ahead
+// of the merge too.
+const pause_between_turns = 20ms
 
 pub type StepCount = Int where 1 <= it <= 1_000_000_000
 
@@ -13,18 +23,44 @@ pub data Options {
 
 pub Options is cli.Cli
 
+// The steps so far.
+type Tally { options: Options, steps: Int = 0, work: Int = 0 }
+
 // Returns the work of all the steps, and what the last one left. They're sealed by then.
 pub fn run(folder: Path, options: Options) -> Step {
-  var opened = store.open(folder, :writing), steps = 0, work = 0
+  var tally = Tally { options }
   loop {
-    step = opened.step(starts_sweep: options.all and steps == 0)
-    steps += 1
-    work += step.work
-    if step.is_done or options.steps == steps {
-      if not opened.are_steps_sealed() { opened.commit() }
-      return Step { ..step, work }
+    held = if tally.steps == 0 {
+      files.lock(folder, :writing)
+    } else {
+      files.queue(folder, :writing)
     }
 
+    if tally.take_turn(folder) is some(last) { return Step { ..last, work: tally.work } }
+    _ = take held
+    _ = tasks.sleep(pause_between_turns)
+  }
+}
+
+// Returns the last step, or none if it has only stopped for another command.
+fn Tally.take_turn(edit self, folder: Path) -> Step? {
+  var opened = store.open(folder, :writing, is_locked: true)
+  last = @take_steps(edit opened, folder)
+  if not opened.are_steps_sealed() { opened.commit() }
+  last
+}
+
+fn Tally.take_steps(edit self, edit opened: Store, folder: Path) -> Step? {
+  var looked = Clock.monotonic()
+  loop {
+    step = opened.step(starts_sweep: @options.all and @steps == 0)
+    @steps += 1
+    @work += step.work
+    if step.is_done or @options.steps == @steps { return step }
     if opened.is_commit_due() { opened.commit() }
+    if Clock.monotonic() - looked >= turn_length {
+      if files.is_awaited(folder) { return none }
+      looked = Clock.monotonic()
+    }
   }
 }

@@ -55,7 +55,8 @@ pub fn Answers.add_get(edit self, edit opened: Store, key: [u8]) {
   @items.push(:get(key.size, otherwise?.size, @places.size - earlier_places))
 }
 
-pub fn Answers.print(self, folder: Path) {
+// Calls `when_read` once the gets have read the disk, before the last of the answers are printed.
+pub fn Answers.print(self, folder: Path, when_read: fn()) {
   var out = List<u8>(), bytes = @bytes[..], places = @places[..]
   out.reserve(min(@size(), print_bytes))
   for item in @items {
@@ -82,6 +83,7 @@ pub fn Answers.print(self, folder: Path) {
     }
   }
 
+  when_read()
   io.write_stdout(out)
 }
 

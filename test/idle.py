@@ -11,6 +11,7 @@ from concurrent.futures import ThreadPoolExecutor
 
 PROGRAM = os.environ["PROGRAM"]
 DEFAULT_CAP = 262_144
+MAX_UNSEALED_WORK = 64_000_000
 KEYS = [f"{n * 7919 % 1_000_003:07}" for n in range(1_000_000)]
 
 
@@ -41,9 +42,9 @@ def idle_work(store):
     return int(found[1]) if found else 0
 
 
-def fill(store, *settings):
+def fill(store):
     """With 111 MB."""
-    paced("init", store, *settings)
+    paced("init", store)
     paced("batch", store, lines=[f"put {key} {key:.<92}" for key in KEYS])
 
 
@@ -57,6 +58,51 @@ def pauses_make_room_for_the_next_burst():
             assert 0 < work_of(answer) <= DEFAULT_CAP
     batch.stdin.close()
     assert batch.wait() == 0
+
+
+def folder_bytes(store):
+    """Apart from the record of charges."""
+    return sum(file.stat().st_size for file in os.scandir(store) if not file.name.endswith("history"))
+
+
+def removed_but_open(process):
+    paths = []
+    for handle in os.scandir(f"/proc/{process.pid}/fd"):
+        with contextlib.suppress(FileNotFoundError):
+            paths.append(os.readlink(handle))
+    return [path for path in paths if path.endswith((".table (deleted)", ".log (deleted)"))]
+
+
+def a_sweep_gives_an_emptied_store_back():
+    shutil.copytree("full", "emptied")
+    paced("batch", "emptied", lines=[f"delete {key}" for key in KEYS])
+    assert folder_bytes("emptied") > 50_000_000
+
+    batch = start("batch", "emptied")
+    answer = ask(batch, "merge all")
+    while answer.startswith("more"):
+        answer = ask(batch, "merge")
+    assert removed_but_open(batch) == [] and folder_bytes("emptied") < 2_000_000
+    assert ask(batch, f"get {KEYS[0]}") == "missing"
+    batch.communicate()
+    assert paced("scan", "emptied") == []
+
+
+def a_kill_loses_little_of_a_sweep(steps):
+    """The steps are sent all at once, so that the commits have trouble keeping up."""
+    shutil.copytree("full", "killed")
+    batch = start("batch", "killed")
+    batch.stdin.write("merge all\n" + "merge\n" * (steps - 1))
+    batch.stdin.flush()
+    works = [work_of(batch.stdout.readline().rstrip()) for _ in range(steps)]
+    batch.kill()
+    batch.wait()
+
+    kept = idle_work("killed")
+    assert max(works) <= DEFAULT_CAP and sum(works) - kept <= MAX_UNSEALED_WORK + DEFAULT_CAP
+    assert kept + work_of(*paced("merge", "killed")) == whole_sweep
+    assert paced("scan", "killed") == paced("scan", "full")
+    shutil.rmtree("killed")
 
 
 @contextlib.contextmanager
@@ -112,5 +158,9 @@ pauses_make_room_for_the_next_burst()
 fill("full")
 shutil.copytree("full", "unbroken")
 whole_sweep = work_of(*paced("merge", "unbroken", "--all"))
+shutil.rmtree("unbroken")
+a_sweep_gives_an_emptied_store_back()
+for steps in [1, 600]:
+    a_kill_loses_little_of_a_sweep(steps)
 a_merge_takes_turns_with_other_commands()
 a_merge_that_is_kept_out_keeps_its_work()

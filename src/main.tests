@@ -732,3 +732,63 @@ test "a merge removes the needless files that a crash has left" with scenarios {
     expect read_file("db/2.table") is none
   })
 }
+
+// Simulated time only passes in a sync. This sweep writes enough tables to need some on its way,
+// and so looks once for commands that are waiting. files.tests has the look that makes the
+// turnstile.
+fn with_long_sweep(scene: fn(scenarios.HostProcess)) {
+  scenarios.run(main, autostart: false, () => {
+    input = List.filled_by(400, n => "put {(n * 37 % 401).zero_pad(3)} value\n").join("")
+    for dir in ["db", "unbroken"] {
+      _ = run_command("init {dir} --cap 400 --buffer 80 --growth 2")
+      _ = run_command("batch {dir}", input: input)
+    }
+
+    write_file("db/.turnstile", "")
+    sweep = start_command("merge db --all")
+    _ = tasks.sleep(10ms)
+    scene(sweep)
+  })
+}
+
+test "a merge lets waiting commands in within a second, and carries on" with scenarios {
+  with_long_sweep(sweep => {
+    commands = each(["get db 000"], ["put db a 1"], ["put db a 1", "get db 000", "put db b 2"])
+    waiting = commands.map(command => start_command(command))
+    for _ in 0..200 {
+      if waiting.any(process => process.exit_code() is none) { _ = tasks.sleep(5ms) }
+    }
+
+    expect waiting.all(process => process.exit_code() == 0)
+    expect sweep.exit_code() is none
+    expect sweep.wait_for_exit(60s) == 0
+    expect sweep.stdout() == "done (work {reported_idle_work()}, debt 0)\n"
+    expect run_command("scan db").stdout.count("\n")
+      == 400 + commands.count(command => command.starts_with("put"))
+  })
+}
+
+test "a merge that's kept out for 10 seconds gives up, and keeps its work" with scenarios {
+  with_long_sweep(sweep => {
+    batch = start_command("batch db")
+    expect sweep.wait_for_exit(10s) is none and sweep.wait_for_exit(1s) == 4
+    expect sweep.stdout() == "" and sweep.stderr().contains("in use")
+    batch.close_input()
+    expect batch.wait_for_exit(1s) == 0
+    power_loss()
+    kept = reported_idle_work()
+    rest = work_in(run_command("merge db").stdout)
+    expect kept > 0 and rest > 0
+    expect kept + rest == work_in(run_command("merge unbroken --all").stdout)
+  })
+}
+
+test "two merges at once share the work" with scenarios {
+  with_long_sweep(sweep => {
+    other = run_command("merge db")
+    expect other.exit_code == 0 and sweep.wait_for_exit(60s) == 0
+    expect work_in(other.stdout) > 0
+    expect work_in(other.stdout) + work_in(sweep.stdout())
+      == work_in(run_command("merge unbroken --all").stdout)
+  })
+}

@@ -4,10 +4,7 @@ import contextlib
 import os
 import re
 import shutil
-import signal
 import subprocess
-import time
-from concurrent.futures import ThreadPoolExecutor
 
 PROGRAM = os.environ["PROGRAM"]
 DEFAULT_CAP = 262_144
@@ -23,7 +20,7 @@ def paced(*arguments, lines=(), exit_code=0):
 
 
 def start(*arguments):
-    pipes = {"stdin": subprocess.PIPE, "stdout": subprocess.PIPE, "stderr": subprocess.PIPE}
+    pipes = {"stdin": subprocess.PIPE, "stdout": subprocess.PIPE}
     return subprocess.Popen([PROGRAM, *arguments], text=True, **pipes)
 
 
@@ -105,55 +102,6 @@ def a_kill_loses_little_of_a_sweep(steps):
     shutil.rmtree("killed")
 
 
-@contextlib.contextmanager
-def slow_sweep(store):
-    """The sweep is paused for most of the time, as it would be on a slower machine with more data."""
-    shutil.copytree("full", store)
-    merge = start("merge", store, "--all")
-
-    def throttle():
-        while merge.poll() is None:
-            merge.send_signal(signal.SIGSTOP)
-            time.sleep(0.02)
-            merge.send_signal(signal.SIGCONT)
-            time.sleep(0.002)
-
-    with ThreadPoolExecutor() as pool:
-        pool.submit(throttle)
-        try:
-            yield merge
-        finally:
-            merge.kill()
-    shutil.rmtree(store)
-
-
-def a_merge_takes_turns_with_other_commands():
-    with slow_sweep("shared") as merge:
-        while idle_work("shared") == 0:
-            pass
-        commands = [("put", "shared", f"new{n}", "v") for n in range(3)] + [("get", "shared", KEYS[0])] * 3
-        with ThreadPoolExecutor(len(commands)) as pool:
-            list(pool.map(lambda command: paced(*command), commands))
-        assert merge.poll() is None
-
-        answer = merge.stdout.read().rstrip()
-        assert merge.wait() == 0 and answer == f"done (work {idle_work('shared')}, debt 0)"
-        assert paced("scan", "shared", "--from", "new") == ["new0 v", "new1 v", "new2 v"]
-
-
-def a_merge_that_is_kept_out_keeps_its_work():
-    with slow_sweep("blocked") as merge:
-        while (work := idle_work("blocked")) == 0:
-            pass
-        batch = start("batch", "blocked")
-        assert merge.wait() == 4 and merge.stdout.read() == "" and "in use" in merge.stderr.read()
-        batch.communicate()
-
-        kept = idle_work("blocked")
-        [answer] = paced("merge", "blocked")
-        assert kept >= work and kept + work_of(answer) == whole_sweep
-
-
 pauses_make_room_for_the_next_burst()
 fill("full")
 shutil.copytree("full", "unbroken")
@@ -162,5 +110,3 @@ shutil.rmtree("unbroken")
 a_sweep_gives_an_emptied_store_back()
 for steps in [1, 600]:
     a_kill_loses_little_of_a_sweep(steps)
-a_merge_takes_turns_with_other_commands()
-a_merge_that_is_kept_out_keeps_its_work()

@@ -43,6 +43,8 @@ pub inline fn Answers.add_write(edit self, charge: Charge) {
 }
 
 pub fn Answers.add_step(edit self, step: Step, has_started_sweep: Bool) {
+  claim @needs_seal == (old @needs_seal or step.is_done or has_started_sweep)
+
   @items.push(:step(step))
   if step.is_done or has_started_sweep { @needs_seal = true }
 }

@@ -74,6 +74,7 @@ pub fn run(folder: Path) -> Outcome {
   claim never uses background.send_group except [Session.deliver]
   claim never uses Session.deliver except [Session.end_group, Session.finish_commit]
   claim never uses Answers.take except [Session.end_group, Session.begin_commit]
+  claim never uses Store.step except [Session.serve]
 
   // The lock has to outlast every thread that writes to the folder.
   _lock = files.lock(folder, :writing)
@@ -165,6 +166,7 @@ fn read_briefly(commits: Int?) -> List<u8>? {
 
 fn Session.serve(edit self, asked: Request) {
   claim Store.write_into.calls.size <= Int(asked is :write(_))
+  claim Store.step.calls.size <= Int(asked is :merge(_))
 
   if @answers.size() == 0 { @group_began = Clock.monotonic() }
   match asked {
@@ -227,6 +229,7 @@ fn Session.end_group(edit self) {
         or (group.frame is not none and Store.take_frame returned group.frame))
   }
 
+  // If it tells that the steps are sealed, they are.
   claim before Session.deliver(_, _) {
     not (old @answers).needs_seal or (old @opened).are_steps_sealed()
   }

@@ -20,6 +20,10 @@ claim never uses level.Level.merge_slice except [tree.Tree.pay]
 claim never uses tree.Tree.pay except [tree.Tree.write, tree.Tree.step]
 claim never uses tree.Tree.write except [store.Store.write_into, store.open]
 
+// Only `merge` takes steps.
+claim never uses tree.Tree.step except [store.Store.step]
+claim never uses store.Store.step except [batch.run, merging.run]
+
 // A key-value store that spreads its merge work over its writes.
 type Command =
   | init(dir: cli.File, Config)  // create a store in a new or empty folder

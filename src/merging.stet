@@ -28,6 +28,8 @@ type Tally { options: Options, steps: Int = 0, work: Int = 0 }
 
 // Returns the work of all the steps, and what the last one left. They're sealed by then.
 pub fn run(folder: Path, options: Options) -> Step {
+  claim never uses Store.step except [Tally.take_turn]
+
   var tally = Tally { options }
   loop {
     held = if tally.steps == 0 {
@@ -44,6 +46,13 @@ pub fn run(folder: Path, options: Options) -> Step {
 
 // Returns the last step, or none if it has only stopped for another command.
 fn Tally.take_turn(edit self, folder: Path) -> Step? {
+  // It only gives the store up, or has an answer, once its steps are sealed.
+  claim if succeeds {
+    after Tally.take_steps(_, _, _) returned _ {
+      Store.are_steps_sealed returned true or Store.commit returned _
+    }
+  }
+
   var opened = store.open(folder, :writing, is_locked: true)
   last = @take_steps(edit opened, folder)
   if not opened.are_steps_sealed() { opened.commit() }

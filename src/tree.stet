@@ -191,6 +191,9 @@ pub fn Tree.write(edit self, edit disk: Files, written: View, edit charge: Charg
     logged == written and last pacing.overfilled_by(write_size: logged.size()) returned none
   }
 
+  // It never moves a sweep on or sends it back.
+  claim @idle == old @idle
+
   // It leaves no merge waiting to begin.
   claim if succeeds and not is_too_large {
     every number in 0..=@levels.size { not @is_due_to_merge(number) }
@@ -223,6 +226,26 @@ pub fn Tree.write(edit self, edit disk: Files, written: View, edit charge: Charg
 pub fn Tree.step(edit self, edit disk: Files, starts_sweep: Bool) -> Step {
   proved require @is_sound()
   claim if succeeds { @is_sound() and result.work <= @config.cap }
+  claim if succeeds { @config == old @config and @has_headroom_of(old self) }
+
+  // It pays once, for all of the debt that the cap allows, and the writes get no credit for that.
+  claim Tree.pay.calls.size <= 1 and Level.set_prepaid never called
+  claim if succeeds {
+    any Tree.pay(_, _, payer, _) returned portions {
+      payer is :step and result.work == portions.sum(portion => portion.work)
+    }
+  }
+
+  claim if succeeds { @idle.work == old @idle.work + result.work }
+
+  // It leaves no merge waiting to begin, and is only done if nothing is left, which ends any sweep.
+  claim if succeeds {
+    every number in 0..=@levels.size { not @is_due_to_merge(number) }
+  }
+
+  claim if succeeds and result.is_done {
+    @idle.sweep is none and every level in @levels { level.debt() == 0 }
+  }
 
   if starts_sweep { @idle.sweep = 0 }
   if @total_debt() == 0 and @level_to_sweep() is some(number) {
@@ -255,7 +278,7 @@ fn Tree.level_to_sweep(self) -> Size? {
 // Returns false if there's no room for it.
 pub fn Tree.log_unpaid(edit self, edit disk: Files, written: View) -> Bool {
   proved require @is_sound()
-  claim Level.merge_slice never called
+  claim Level.merge_slice never called and @idle == old @idle
   claim if succeeds {
     @is_sound() and result == (old self).has_room_for(written.size())
   }
@@ -308,6 +331,7 @@ fn Tree.pay(
   claim if succeeds { @is_no_fuller_than(old self) } by { loads_follow_levels(old self, self) }
   claim if succeeds { is_most_urgent_first(result, old @gauges, payer) }
   claim if succeeds { @has_paid_all_it_can(result, old @gauges, payer) }
+  claim if payer is :step { Level.set_prepaid never called }
 
   // Only the last level drops deletions, since nothing below it can come back.
   claim before Level.merge_slice(merged, _, _, _, is_keeping) {
@@ -360,14 +384,14 @@ fn Tree.begin_merges(edit self, edit disk: Files) {
   proved require @is_measured()
   claim Level.merge_slice never called
   claim if succeeds and (old self).has_room_for(0) { @has_room_for(0) }
-  claim if succeeds { @is_measured() }
+  claim if succeeds { @is_measured() and @has_headroom_of(old self) }
   claim before Tree.begin_merge(begun, _, number, _) { begun.is_due_to_merge(number) }
   claim if succeeds {
     every number in 0..=@levels.size { not @is_due_to_merge(number) }
   }
 
   while @gauges.find_last_where(gauge => gauge.needs_merge()) is some(number) {
-    invariant @is_measured()
+    invariant @is_measured() and @has_headroom_of(old self)
 
     @begin_merge(edit disk, number, @gauges[number].size)
     @measure()
@@ -377,6 +401,7 @@ fn Tree.begin_merges(edit self, edit disk: Files) {
 fn Tree.begin_merge(edit self, edit disk: Files, number: Size, starting_size: Amount) {
   proved require starting_size == @size_of(number) > 0
   claim if succeeds and (old self).has_room_for(0) { @has_room_for(0) }
+  claim if succeeds { @has_headroom_of(old self) }
 
   source: Source = if number == 0 {
     next = @buffer.successor(edit disk)

@@ -101,6 +101,12 @@ spec fn Tree.is_no_fuller_than(self, before: Tree) -> Bool {
     and every number in 0..=@levels.size { @load(number) <= before.load(number) }
 }
 
+// No level has lost headroom, though there may be new ones.
+spec fn Tree.has_headroom_of(self, before: Tree) -> Bool {
+  @levels.size >= before.levels.size
+    and every number in 0..=before.levels.size { @load(number) <= before.load(number) }
+}
+
 spec fn holds_no_more(now: Level, before: Level) -> Bool {
   now.awaited() <= before.awaited()
     and now.awaited() + now.size() <= before.awaited() + before.size()

@@ -188,6 +188,8 @@ fn Session.serve(edit self, asked: Request) {
 }
 
 fn Session.step(edit self, starts_sweep: Bool) {
+  claim before Answers.add_step(_, step, has_started) { Store.step(_, has_started) returned step }
+
   if not @opened.may_step() {
     @begin_commit(keeps_journal: true)
     @finish_commit()

@@ -69,6 +69,8 @@ pub type Payer = write(size: Size) | step
 
 // The work that the payer does for this level, if the cap allows.
 pub inline fn Gauge.owed_by(self, payer: Payer) -> Int {
+  claim if payer is :write(size) { result + @prepaid == @share(size) } else { result == @debt }
+
   match payer {
     :write(size) => @owed(size)
     :step => @debt

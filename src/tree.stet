@@ -193,6 +193,7 @@ pub fn Tree.write(edit self, edit disk: Files, written: View, edit charge: Charg
 
   // It never moves a sweep on or sends it back.
   claim @idle == old @idle
+  claim never uses Tree.begin_merge except [Tree.begin_merges]
 
   // It leaves no merge waiting to begin.
   claim if succeeds and not is_too_large {
@@ -279,6 +280,7 @@ fn Tree.level_to_sweep(self) -> Size? {
 pub fn Tree.log_unpaid(edit self, edit disk: Files, written: View) -> Bool {
   proved require @is_sound()
   claim Level.merge_slice never called and @idle == old @idle
+  claim never uses Tree.begin_merge except [Tree.begin_merges]
   claim if succeeds {
     @is_sound() and result == (old self).has_room_for(written.size())
   }

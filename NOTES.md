@@ -55,6 +55,8 @@ None.
 - `paced merge` lets a waiting command in within a second, at the default settings. It then carries
   on with the store as it finds it. If it's kept out for 10 seconds, it keeps its work, prints no
   answer and exits with 4.
+- If a batch answers a `get` together with `done`, the needless files have left the folder by then,
+  but the disk may free the last of their space a moment later.
 - `idle work` is left out of the report while it's 0, and drops any work that a crash has undone.
 - After a crash, merging that wasn't sealed is debt again, and the report counts a write's work
   both times. The writes that follow may be charged up to the cap, with as little as a quarter of

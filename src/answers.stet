@@ -29,6 +29,8 @@ pub fn Answers.new(config: Config) -> Answers { Answers { config } }
 
 pub fn Answers.size(self) -> Int { @bytes.size + answer_size * @items.size }
 
+pub fn Answers.reads_disk(self) -> Bool { not @places.is_empty() }
+
 // Leaves these empty, with room for a few more than they had.
 pub fn Answers.take(edit self) -> Answers {
   taken = replace(edit self, Answers(@config))
@@ -57,8 +59,7 @@ pub fn Answers.add_get(edit self, edit opened: Store, key: [u8]) {
   @items.push(:get(key.size, otherwise?.size, @places.size - earlier_places))
 }
 
-// Calls `when_read` once the gets have read the disk, before the last of the answers are printed.
-pub fn Answers.print(self, folder: Path, when_read: fn()) {
+pub fn Answers.print(self, folder: Path) {
   var out = List<u8>(), bytes = @bytes[..], places = @places[..]
   out.reserve(min(@size(), print_bytes))
   for item in @items {
@@ -85,7 +86,6 @@ pub fn Answers.print(self, folder: Path, when_read: fn()) {
     }
   }
 
-  when_read()
   io.write_stdout(out)
 }
 

@@ -172,18 +172,17 @@ fn answer_groups(folder: Path) {
 
   var writer = journal.Writer(folder)
   while has_groups.wait_for_item(() => Shared.next_groups()) is :ok(:ok(groups)) {
-    (count, bytes) = (groups.size, groups.sum(group => group.size()))
     answer(edit writer, groups)
-    if Shared.end_groups(count, bytes) { has_sealing.wake_all() }
+    if Shared.end_groups(groups.size, groups.sum(group => group.size())) { has_sealing.wake_all() }
     has_progressed.wake_all()
   }
 }
 
 // The groups share one sync.
-pub fn answer(edit writer: journal.Writer, take groups: List<Group>) {
+pub fn answer(edit writer: journal.Writer, groups: [Group]) {
   // Nothing is printed until every frame has been written, and then synced.
   claim before io.write_stdout(_) {
-    every group in old groups {
+    every group in groups {
       if group.frame is some(frame) { journal.Writer.write(_, frame) returned _ }
     }
   }
@@ -199,13 +198,7 @@ pub fn answer(edit writer: journal.Writer, take groups: List<Group>) {
   }
 
   writer.sync()
-
-  // A removed file keeps its space while it's open, and `done` says that the space is back.
-  for edit group in groups {
-    group.answers.print(writer.folder, () => if group.answers.needs_seal {
-      group.retired_files.clear()
-    })
-  }
+  for group in groups { group.answers.print(writer.folder) }
 }
 
 fn finish_commits() {

@@ -267,8 +267,17 @@ fn Session.begin_commit(edit self, keeps_journal: Bool) {
   @finish_commit()
   @opened.commit(keeps_journal)
   @commits += 1
+  if @answers.needs_seal { @close_retired_files() }
   if @answers.size() > 0 { @held = @take_group(none) }
   @send_jobs()
+}
+
+// A file that's removed while it's open gives its space back a little later, which may be after
+// `done`. So these are closed first, unless one of the group's gets may have to read them.
+fn Session.close_retired_files(edit self) {
+  if @answers.reads_disk() { return }
+  background.wait_for_answers()
+  _ = @opened.take_retired_files()
 }
 
 fn Session.finish_commit(edit self) {

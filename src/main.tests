@@ -674,6 +674,52 @@ test "steps and sweeps carry on from one command to the next" with scenarios {
   })
 }
 
+fn expect_batch(exchanges: [(Text, Text)]) {
+  expect run_command("batch db", input: requests_of(exchanges)) == printed(answers_of(exchanges))
+}
+
+test "a sweep carries on through batches that read and write" with scenarios {
+  scenarios.run(main, autostart: false, () => {
+    expect run_command("init db --cap 40 --buffer 128 --growth 2") == CommandResult {}
+    expect_batch([
+      ("put m mmm", "ok (quota 0, work 0)"),
+      ("put c ccc", "ok (quota 0, work 0)"),
+      ("put x xxx", "ok (quota 0, work 0)"),
+      ("put a aaa", "ok (quota 0, work 0)"),
+      ("put q qqq", "ok (quota 16, work 16)"),
+      ("put h hhh", "ok (quota 16, work 16)"),
+      ("put t ttt", "ok (quota 16, work 16)"),
+      ("put f fff", "ok (quota 16, work 16)"),
+      ("put k kkk", "ok (quota 32, work 32)"),
+      ("put b bbb", "ok (quota 32, work 32)"),
+      ("delete c", "ok (quota 26, work 32)"),
+      ("put q new", "ok (quota 32, work 32)"),
+      ("delete x", "ok (quota 13, work 16)"),
+    ])
+    expect run_command("merge db --all --steps 1") == printed("more (work 29, debt 125)\n")
+    expect_batch([
+      ("merge", "more (work 32, debt 93)"),
+      ("merge", "more (work 32, debt 61)"),
+      ("get c", "missing"),
+      ("get q", "found new"),
+      ("merge", "more (work 29, debt 32)"),
+    ])
+    expect_batch([
+      ("put c back", "ok (quota 10, work 16)"),
+      ("merge", "more (work 16, debt 0)"),
+      ("delete a", "ok (quota 0, work 0)"),
+      ("merge", "more (work 29, debt 91)"),
+      ("get a", "missing"),
+      ("get c", "found back"),
+    ])
+    expect run_command("merge db") == printed("done (work 294, debt 0)\n")
+    expect run_command("batch db", input: "merge all\nmerge\nmerge\n")
+      == printed("done (work 0, debt 0)\n".repeat(3))
+    expect run_command("scan db")
+      == printed("b bbb\nc back\nf fff\nh hhh\nk kkk\nm mmm\nq new\nt ttt\n")
+  })
+}
+
 test "merge takes from one step to a billion" with scenarios {
   with_store(() => {
     run_up_debt()

@@ -838,3 +838,24 @@ test "two merges at once share the work" with scenarios {
       == work_in(run_command("merge unbroken --all").stdout)
   })
 }
+
+fn names_in_store() -> List<Text> {
+  paths = main_host().edit_disk(disk => disk.files.keys())
+  paths.filter_map(path => "{try path.cut_text("db/").1}")
+}
+
+test "after a sweep is killed, a batch carries on merging while it commits" with scenarios {
+  with_long_sweep(sweep => {
+    sweep.signal(:kill)
+    batch = start_command("batch db")
+    batch.type_text("merge all\n")
+
+    // Its first commit begins by making the journals.
+    while not names_in_store().any(name => name.ends_with(".journal")) { _ = tasks.sleep(1ms) }
+    batch.type_text("merge\n".repeat(30))
+    batch.close_input()
+    expect batch.wait_for_exit(60s) == 0 and batch.stderr() == ""
+    expect batch.stdout().count("more") == 31
+    expect run_command("scan db") == run_command("scan unbroken")
+  })
+}

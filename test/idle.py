@@ -2,6 +2,7 @@
 """Has the built program merge without writing, at the default settings and a realistic size."""
 import contextlib
 import os
+import random
 import re
 import shutil
 import subprocess
@@ -102,7 +103,29 @@ def a_kill_loses_little_of_a_sweep(steps):
     shutil.rmtree("killed")
 
 
+def a_batch_carries_on_a_sweep_that_was_killed():
+    rng = random.Random(1)
+    puts = [f"put {rng.randrange(200_000):06} {n:.<960}" for n in range(200_000)]
+    paced("init", "resumed")
+    paced("batch", "resumed", lines=puts)
+    pairs = paced("scan", "resumed")
+    paced("merge", "resumed", "--all", "--steps", "1")
+
+    batch = start("batch", "resumed")
+    for _ in range(100):
+        ask(batch, "merge")
+    batch.kill()
+    batch.wait()
+
+    batch = start("batch", "resumed")
+    for count in range(400):
+        assert ask(batch, "merge").startswith(("more", "done")), count
+    batch.communicate()
+    assert batch.returncode == 0 and paced("scan", "resumed") == pairs
+
+
 pauses_make_room_for_the_next_burst()
+a_batch_carries_on_a_sweep_that_was_killed()
 fill("full")
 shutil.copytree("full", "unbroken")
 whole_sweep = work_of(*paced("merge", "unbroken", "--all"))

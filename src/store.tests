@@ -614,35 +614,88 @@ test "however late a commit finishes, a recovery has room for every frame" (seed
   }
 }
 
+// Stands in for a batch's threads, which may be any way behind.
+type Threads {
+  saver: Saver = Saver("db"),
+  jobs: Deque<Job> = Deque(),
+  sealing: Sealing? = none,
+  progress: Progress = Progress {},
+}
+
+// Runs up to `most_jobs` of the store's jobs. Returns whether it also finished a commit.
+fn Threads.run(edit self, edit store: Store, edit rng: random.Rng, most_jobs: Int) -> Bool {
+  for job in take store.take_jobs() { @jobs.push_back(job) }
+  for _ in 0..rng.below(most_jobs + 1) {
+    job = @jobs.pop_front() else break
+    if @saver.run(job) is some(begun) { @sealing = begun }
+    @progress.jobs += 1
+  }
+
+  commits = @progress.commits
+  if rng.below(10) == 0 and @sealing.take() is some(begun) {
+    begun.finish()
+    @progress.commits += 1
+  }
+
+  store.note_progress(@progress)
+  @progress.commits > commits
+}
+
 test "reads are exact however far behind the disk's jobs are" (seed: u16) {
   var rng = random.new(seed)
   config = Config { cap: 5000, buffer: 1200, growth: [2, 17][rng.below(2)] }
   create("db", config)
-  var store = open("db", :writing), plain = Model(config), progress = Progress {}
-  var saver = Saver("db"), jobs = Deque<Job>(), sealing: Sealing? = none, commits = 0
+  var store = open("db", :writing), plain = Model(config), threads = Threads {}
   store.queue_jobs()
   for _ in 0..400 {
     written = varied_write(edit rng)
     expect store.write(written.view()) == plain.write(written)
-    if progress.commits == commits and rng.below(30) == 0 {
-      store.commit()
-      commits += 1
-    }
-
-    for job in take store.take_jobs() { jobs.push_back(job) }
-    for _ in 0..rng.below(2) {
-      job = jobs.pop_front() else break
-      if saver.run(job) is some(begun) { sealing = begun }
-      progress.jobs += 1
-    }
-
-    if rng.below(10) == 0 and sealing.take() is some(begun) {
-      begun.finish()
-      progress.commits += 1
-    }
-
-    store.note_progress(progress)
+    if not store.is_committing() and rng.below(30) == 0 { store.commit() }
+    _ = threads.run(edit store, edit rng, most_jobs: 1)
     if rng.below(40) == 0 { expect_matches(edit store, plain) }
+  }
+}
+
+test "through one crash after another, however late the jobs are, each commit keeps its files" (
+  seed: u16,
+) {
+  var rng = random.new(seed)
+
+  // With the larger growth, every table goes to the disk before its commit.
+  config = Config { cap: [64, 300][rng.below(2)], buffer: 128, growth: [2, 17][rng.below(2)] }
+  create("db", config)
+  var sealed = Model(config)
+  for _ in 0..8 {
+    var store = open("db", :writing), threads = Threads {}, plain = copy sealed, begun = copy sealed
+    store.queue_jobs()
+    (most_jobs, keeps_journal) = ([2, 20][rng.below(2)], rng.below(4) == 0)
+
+    // The commits stop at some point, so that the crash has plenty to leave behind.
+    committing = rng.below(50)
+    for turn in 0..committing + rng.below(50) {
+      if rng.below(3) == 0 {
+        expect_same_step(edit store, edit plain, edit rng)
+      } else {
+        written = random_write(edit rng, 60)
+        expect store.write(written.view()) == plain.write(written)
+      }
+
+      if turn < committing and not store.is_committing() and rng.below(4) == 0 {
+        store.commit(keeps_journal)
+        begun = plain
+      }
+
+      if threads.run(edit store, edit rng, most_jobs) {
+        sealed = begun
+        expect_matches(edit store, plain)
+        expect_recovers_as(sealed)
+      }
+    }
+
+    _ = take store
+    _ = take threads
+    if rng.below(2) == 0 { Disk.restart(rng.below(10)) }
+    expect_recovers_as(sealed)
   }
 }
 

@@ -28,6 +28,8 @@ None.
     batch answers `merge all` or says `done`. At other times, a crash loses at most 64,000,000 bytes
     of the steps' work, plus one step.
 15. By `done`, the files that the steps made needless are gone.
+16. Wherever a command is killed or interrupted, every later command works. No file that the store
+    still needs is ever removed.
 
 ## Other rules
 - The settings are fixed when a store is created. By default the cap is 256 KiB, the buffer is 1 MiB

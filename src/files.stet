@@ -51,11 +51,15 @@ pub fn FileId.file_name(self) -> Text {
 
 pub fn FileId.path(self, folder: Path) -> Path { "{folder}/{@file_name()}" }
 
+fn files_numbered(number: Size) -> List<FileId> {
+  [:log(number), :table(number), :journal(number), :history(number)]
+}
+
 fn numbered_file(name: Str) -> FileId? {
   if name == FileId.history(0).file_name() { return :history(0) }
   (digits, _) = name.cut('.')
   number = try Size.of(try digits.parse_digits(10))
-  candidates: List<FileId> = [:log(number), :table(number), :journal(number), :history(number)]
+  candidates = files_numbered(number)
   copy try candidates.first_where(id => id.file_name() == name)
 }
 
@@ -84,6 +88,7 @@ pub type Files {
   next_number: Size = 1,
   first_uncommitted: Size = 1,  // no manifest has named a file with this number or a later one
   pub readonly seed: u64,
+  found: Set<FileId> = Set(),  // what was in the folder when it was opened
   on_disk: Set<FileId> = Set(),
   tails: Map<FileId, Tail> = Map(),
   written: Map<FileId, List<Written>> = Map(),
@@ -165,7 +170,7 @@ pub fn open(folder: Path, access: Access, is_locked: Bool = false) -> (Files, Li
   }
 
   Manifest { next_number, state, seed } = decode_manifest(record) else fail damaged_manifest()
-  on_disk = Set.of(io.list_names(folder).filter_map(name => numbered_file(name)))
+  found = Set.of(io.list_names(folder).filter_map(name => numbered_file(name)))
   disk = Files {
     folder,
     _lock: held,
@@ -173,7 +178,8 @@ pub fn open(folder: Path, access: Access, is_locked: Bool = false) -> (Files, Li
     next_number,
     first_uncommitted: next_number,
     seed: seed else new_seed(),
-    on_disk,
+    found,
+    on_disk: found,
     saver: Saver(folder),
   }
 
@@ -196,8 +202,10 @@ pub fn damaged_manifest() -> Problem { :damaged(manifest_name) }
 
 pub inline fn Files.hash(self, key: [u8]) -> u32 { keys.hash(@seed, key) }
 
-// Returns a number that no file of this store has had.
+// Returns a number that no manifest has named, and that no file in the folder has. A crash leaves
+// files with numbers past the manifest's, and a commit may be removing those while this goes on.
 pub fn Files.new_number(edit self) -> Size {
+  while files_numbered(@next_number).any(id => @found.has(id)) { @next_number += 1 }
   @next_number += 1
   @next_number - 1
 }

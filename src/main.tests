@@ -1,7 +1,7 @@
 // These tests run the real main on a simulated machine.
 import server/scenarios {
   CommandResult, becomes_true, check_all_or_nothing, check_concurrent, main_host, power_loss,
-  read_file, run_command, start_command, write_file,
+  read_file, read_file_bytes, remove_file, run_command, start_command, write_file,
 }
 import tasks
 
@@ -858,4 +858,25 @@ test "after a sweep is killed, a batch carries on merging while it commits" with
     expect batch.stdout().count("more") == 31
     expect run_command("scan db") == run_command("scan unbroken")
   })
+}
+
+// Kills a put just before its manifest replaces the last, and then merges.
+fn expect_merge_clears_up_after_a_put() {
+  before = names_in_store().sorted()
+  expect simulate(replay: "crash(Disk.publish, 1)", () => run_command("put db k v")).stdout == ""
+  expect names_in_store().size > before.size
+  expect run_command(each("merge db", "batch db"), input: "merge\n")
+    == printed("done (work 0, debt 0)\n")
+  expect names_in_store().sorted() == before
+}
+
+test "a merge removes a manifest that a crash left half saved" with scenarios {
+  with_store(() => {
+    _ = run_command("put db a 1")
+    expect_merge_clears_up_after_a_put()
+  })
+}
+
+test "a merge removes a log and a history that hold only a killed write" with scenarios {
+  with_store(() => expect_merge_clears_up_after_a_put())
 }

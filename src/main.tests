@@ -880,3 +880,33 @@ test "a merge removes a manifest that a crash left half saved" with scenarios {
 test "a merge removes a log and a history that hold only a killed write" with scenarios {
   with_store(() => expect_merge_clears_up_after_a_put())
 }
+
+// A file is needed if a scan or a report can't do without it.
+fn needless_files() -> List<Text> {
+  names_in_store().filter(name => {
+    contents = read_file_bytes("db/{name}") else panic("it was just listed")
+    remove_file("db/{name}")
+    is_needless = ["scan db", "report db"].all(command => run_command(command).exit_code == 0)
+    write_file("db/{name}", contents)
+    is_needless
+  })
+}
+
+table Past | input: Str {
+  unused   | ""
+  swept    | "put a 1\nput b 2\nput c 3\nmerge all\nmerge\n"
+  merging  | "put a 1\nput b 2\nput c 3\nput d 4\nput e 5\nput f 6\n"
+}
+
+test "whatever stops a command, the next merge gets to done, and leaves no needless file"
+    with scenarios {
+  with_store(() => {
+    _ = run_command("batch db", input: each(Past.all).input)
+    stopped = each("put db k v", "merge db --all", "batch db")
+    _ = simulate(() => run_command(stopped, input: "put k v\nmerge all\n"))
+    pairs = run_command("scan db")
+    result = run_command(each("merge db", "batch db"), input: "merge\n".repeat(12))
+    expect result.exit_code == 0 and result.stderr == "" and result.stdout.contains("done")
+    expect run_command("scan db") == pairs and needless_files() == []
+  })
+}

@@ -881,9 +881,10 @@ test "a merge removes a log and a history that hold only a killed write" with sc
   with_store(() => expect_merge_clears_up_after_a_put())
 }
 
-// A file is needed if a scan or a report can't do without it.
+// A file is needed if a scan or a report can't do without it, or if it's the turnstile.
 fn needless_files() -> List<Text> {
   names_in_store().filter(name => {
+    if name == ".turnstile" { return false }
     contents = read_file_bytes("db/{name}") else panic("it was just listed")
     remove_file("db/{name}")
     is_needless = ["scan db", "report db"].all(command => run_command(command).exit_code == 0)
@@ -898,15 +899,27 @@ table Past | input: Str {
   merging  | "put a 1\nput b 2\nput c 3\nput d 4\nput e 5\nput f 6\n"
 }
 
+fn expect_put_kept_if(is_answered: Bool, earlier: Str) {
+  found = run_command("scan db")
+  expect found == printed("{earlier}k v\n") or (found == printed(earlier) and not is_answered)
+}
+
 test "whatever stops a command, the next merge gets to done, and leaves no needless file"
     with scenarios {
   with_store(() => {
     _ = run_command("batch db", input: each(Past.all).input)
+    earlier = run_command("scan db").stdout
     stopped = each("put db k v", "merge db --all", "batch db")
-    _ = simulate(() => run_command(stopped, input: "put k v\nmerge all\n"))
-    pairs = run_command("scan db")
+    input = "put k v\nmerge all\n"
+
+    // The simulation's own power losses may come after `done`, and leave files for the next merge.
+    answers = simulate(except: [:power_loss], () => run_command(stopped, input: input)).stdout
+    if each(false, true) { power_loss() }
+    expect_put_kept_if(answers.starts_with("ok"), earlier)
+
     result = run_command(each("merge db", "batch db"), input: "merge\n".repeat(12))
     expect result.exit_code == 0 and result.stderr == "" and result.stdout.contains("done")
-    expect run_command("scan db") == pairs and needless_files() == []
+    expect_put_kept_if(answers.starts_with("ok"), earlier)
+    expect needless_files() == []
   })
 }

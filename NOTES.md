@@ -27,7 +27,7 @@ None.
 14. The steps' work and the sweep's place are sealed before `paced merge` answers, and before a
     batch answers `merge all` or says `done`. At other times, a crash loses at most 64,000,000 bytes
     of the steps' work, plus one step.
-15. By `done`, the files that the steps made needless are gone.
+15. By `done`, the files that the steps made needless are gone, and so are those that a crash left.
 16. Wherever a command is killed or interrupted, every later command works. No file that the store
     still needs is ever removed.
 
@@ -59,6 +59,8 @@ None.
   answer and exits with 4.
 - If a batch answers a `get` together with `done`, the needless files have left the folder by then,
   but the disk may free the last of their space a moment later.
+- A file that the store still needs may have unsealed bytes at its end after a crash, even at
+  `done`. They're never read, and go when the file is next added to or removed.
 - `idle work` is left out of the report while it's 0, and drops any work that a crash has undone.
 - After a crash, merging that wasn't sealed is debt again, and the report counts a write's work
   both times. The writes that follow may be charged up to the cap, with as little as a quarter of

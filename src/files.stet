@@ -5,6 +5,7 @@
 
 import bytes { Bytes }
 import crc
+import file_trees
 import io
 import system
 import ./cursor { Chunk, Cursor }
@@ -63,6 +64,11 @@ fn numbered_file(name: Str) -> FileId? {
   copy try candidates.first_where(id => id.file_name() == name)
 }
 
+// A crash can leave one of these, which the next save of the manifest removes.
+fn is_half_saved_manifest(name: Str) -> Bool {
+  file_trees.is_unfinished(name) and name.contains(manifest_name)
+}
+
 data Manifest is Bytes { next_number: Size, state: List<u8>, seed: u64? = none }
 
 // A part of a file that holds whole entries.
@@ -89,6 +95,7 @@ pub type Files {
   first_uncommitted: Size = 1,  // no manifest has named a file with this number or a later one
   pub readonly seed: u64,
   found: Set<FileId> = Set(),  // what was in the folder when it was opened
+  found_half_saved_manifest: Bool = false,
   on_disk: Set<FileId> = Set(),
   tails: Map<FileId, Tail> = Map(),
   written: Map<FileId, List<Written>> = Map(),
@@ -170,7 +177,8 @@ pub fn open(folder: Path, access: Access, is_locked: Bool = false) -> (Files, Li
   }
 
   Manifest { next_number, state, seed } = decode_manifest(record) else fail damaged_manifest()
-  found = Set.of(io.list_names(folder).filter_map(name => numbered_file(name)))
+  names = io.list_names(folder)
+  found = Set.of(names.filter_map(name => numbered_file(name)))
   disk = Files {
     folder,
     _lock: held,
@@ -179,6 +187,7 @@ pub fn open(folder: Path, access: Access, is_locked: Bool = false) -> (Files, Li
     first_uncommitted: next_number,
     seed: seed else new_seed(),
     found,
+    found_half_saved_manifest: names.any(name => is_half_saved_manifest(name)),
     on_disk: found,
     saver: Saver(folder),
   }
@@ -413,7 +422,10 @@ fn Files.retire(edit self, id: FileId) {
 // These have to stay open until every place that has been listed so far has been read.
 pub fn Files.take_retired_files(edit self) -> List<io.File> { @retired_files.take() }
 
-pub fn Files.has_files_besides(self, live: Set<FileId>) -> Bool { not live.has_all(@on_disk) }
+// Whether the folder had any file for a commit to remove, when it was opened.
+pub fn Files.found_files_besides(self, live: Set<FileId>) -> Bool {
+  @found_half_saved_manifest or not live.has_all(@found)
+}
 
 // Saves `state` along with the appends to the `live` files, and removes all the other files.
 pub fn Files.commit(

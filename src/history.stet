@@ -114,7 +114,7 @@ pub fn History.needs_commit(self, length: Size) -> Bool {
 }
 
 pub fn History.files(self) -> List<FileId> {
-  @full.map(segment => segment.file()) + [@latest().file()]
+  (@full + [@latest()]).filter(segment => segment.size > 0).map(segment => segment.file())
 }
 
 fn History.latest(self) -> Segment {

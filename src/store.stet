@@ -86,7 +86,7 @@ pub fn open(folder: Path, access: Access, is_locked: Bool = false) -> Store {
   if not store.state.journals.is_empty() {
     store.recover()
   } else if access is :writing {
-    store.has_leftovers = store.disk.has_files_besides(store.live_files())
+    store.has_leftovers = store.disk.found_files_besides(store.live_files())
   }
 
   store
@@ -374,6 +374,8 @@ pub fn Store.commit(edit self, keeps_journal: Bool = false) {
   @is_interrupted = false
 }
 
+// A log or a history with nothing in it isn't live, though its name will be used. That's safe
+// because only a commit writes those, and it begins once the last has finished its removals.
 fn Store.live_files(self) -> Set<FileId> {
   Set.of(@state.tree.files() + @state.history.files() + @state.journals.map(kept => kept.file()))
 }

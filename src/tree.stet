@@ -71,7 +71,8 @@ fn Tree.layout(self, number: Size) -> Layout {
 }
 
 pub fn Tree.files(self) -> List<FileId> {
-  [@buffer.file()] + @levels.flat_map(level => level.files())
+  below = @levels.flat_map(level => level.files())
+  if @buffer.logged_bytes == 0 { below } else { [@buffer.file()] + below }
 }
 
 // Returns the newest value that's in memory, and lists the places on disk that may have a newer

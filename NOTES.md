@@ -1,10 +1,13 @@
 # Notes
 
 ## Open questions
-None.
+- Is it right to refuse a cap that's below an entry that the store holds? The ticket gives N the
+  range of `init`. But entries can't be split, so under such a cap a merge would stop at that entry
+  for good, against rules 7 and 13, or go over the cap, against rule 1. So it's refused (rule 17).
 
 ## Rules that must always hold
-1. No write or step does more merge work than the cap, even the first after a crash.
+1. No write or step does more merge work than the cap that's in force when it comes, even the first
+   after a crash.
 2. No level is ever overfilled. A write that would overfill one is refused, and no write is refused
    if there's room for it.
 3. A refused write is never logged, so it never shows up later.
@@ -16,7 +19,8 @@ None.
 7. Each write pays its fair share, so a steady load never builds up a stall, and a refused write
    gets in if it's tried again often enough.
 8. A recovery merges nothing, so a command merges only what its writes and steps show as `work`. The
-   one exception is a store that an earlier build left killed, until its first write or `merge`.
+   one exception is a store that an earlier build left killed, until its first write, `merge` or
+   `cap`.
 9. Every build hashes keys alike, and accepts and refuses the same writes, since saved indexes and
    an earlier build's journals depend on that.
 10. The report's totals count every write, however few it lists.
@@ -30,10 +34,26 @@ None.
 15. By `done`, the files that the steps made needless are gone, and so are those that a crash left.
 16. Wherever a command is killed or interrupted, every later command works. No file that the store
     still needs is ever removed.
+17. The cap is never below an entry that a merge may have to take. No other cap in the range is
+    refused, and one that's refused changes nothing.
+18. Once it's answered, a change of cap survives a crash, along with the writes answered before it.
+    A write that came after it never survives without it.
+19. Setting the cap merges nothing, and leaves the merges, the sweep, the writes' credit, and the
+    report's totals and rows as they were.
 
 ## Other rules
-- The settings are fixed when a store is created. By default the cap is 256 KiB, the buffer is 1 MiB
-  and the growth is 4.
+- The settings are fixed when a store is created, apart from the cap. By default the cap is 256 KiB,
+  the buffer is 1 MiB and the growth is 4.
+- `paced cap` takes its turn as a write does, and a batch's `cap N` holds from the next line. N is
+  from 16 to 1,073,741,824. Either one commits before it answers, even if N is the present cap.
+- A cap that isn't accepted gets no answer, and exits with 2. In a batch it's a bad line. If it's
+  below an entry, standard error gives the size of the largest, which is the least cap that will do.
+- A deletion is an entry too, and an overwritten or deleted entry holds the cap up until a merge has
+  dropped it, as a sweep does. One that was overwritten while still in the buffer never does.
+- Lowering the cap may read the whole store, and other requests wait for that. It only does so if
+  the store has held an entry above the new cap since it was last read for this, or if it's from an
+  earlier release and has never been.
+- A row that says `refused: over N bytes` gives the limit that was in force for that write.
 - `--history N` is from 0 to 1,000,000,000. It's 1,000,000 by default, and for a store that an
   earlier release created. The report lists the latest N writes, accepted or refused, under their
   original numbers, and `--last M` lists the latest M of those.
@@ -42,8 +62,8 @@ None.
   extra space until a million more writes have come.
 - The charges are in the files `history` and `N.history`, which the store removes as they age. They
   mustn't be deleted by hand.
-- A write can't be larger than the cap, or than a quarter of the buffer. One that is does no merge
-  work, and is listed among the refusals.
+- A write can't be larger than the cap in force, or than a quarter of the buffer. One that is does
+  no merge work, and is listed among the refusals.
 - A write that's refused for lack of room still pays, or a full store would refuse writes forever.
 - A write pays only for the merges that had begun when it came, even if it's then refused with some
   of its cap unspent.
@@ -84,8 +104,9 @@ None.
   .turnstile, which stays in the folder. A long `paced merge` makes that file too, to see who's
   waiting. Writers aren't served in any order among themselves.
 - `init` needs a folder that's new, or empty but for hidden files.
-- A write that ends with exit code 4 may or may not have been saved, but never in part. A batch that
-  ends so may have saved some of the writes after its last answer, in order and with no gaps.
+- A write or a change of cap that ends with exit code 4 may or may not have been saved, but never in
+  part. A batch that ends so may have saved some of those after its last answer, in order and with
+  no gaps.
 - Output that can't be written gives exit code 4. But `get`, `scan` and `report` end quietly with
   141 if their reader has gone, as after `| head`.
 - Damage is reported with the file's name when it's read, and is never skipped or repaired. Two
@@ -93,7 +114,7 @@ None.
   write. And an entry's checksum doesn't cover its place, so an older copy of a table with the same
   size and last key gives old values, and a scan or a merge may use the start of a wrong table
   before its end shows it up.
-- A batch that has written or merged keeps two journals in the folder until it ends. Each is a
+- A batch that has changed the store keeps two journals in the folder until it ends. Each is a
   sparse file of half the buffer, from 2 KiB to 32 MiB. They have copies of the latest charges,
   which don't count toward the record's space.
 - A store from an earlier release opens as it is. Once it has been written to, that release can't

@@ -3,7 +3,6 @@
 
 import io
 import ./charge { Charge }
-import ./config { Config }
 import ./lookup { Place }
 import ./report { Receipt }
 import ./store { Store }
@@ -18,14 +17,13 @@ const print_bytes = 1 << 16
 type Answer = write(Receipt) | step(Step) | get(key_size: Size, value_size: Size?, places: Size)
 
 pub type Answers {
-  config: Config,
   items: List<Answer> = [],
   bytes: List<u8> = [],
   places: List<Place> = [],
   pub readonly needs_seal: Bool = false,  // whether one of them tells that the steps are sealed
 }
 
-pub fn Answers.new(config: Config) -> Answers { Answers { config } }
+pub fn Answers.new() -> Answers { Answers {} }
 
 pub fn Answers.size(self) -> Int { @bytes.size + answer_size * @items.size }
 
@@ -33,7 +31,7 @@ pub fn Answers.reads_disk(self) -> Bool { not @places.is_empty() }
 
 // Leaves these empty, with room for a few more than they had.
 pub fn Answers.take(edit self) -> Answers {
-  taken = replace(edit self, Answers(@config))
+  taken = replace(edit self, Answers())
   @items.reserve(taken.items.size + taken.items.size / 8)
   @bytes.reserve(taken.bytes.size + taken.bytes.size / 8)
   @places.reserve(taken.places.size + taken.places.size / 8)
@@ -69,7 +67,7 @@ pub fn Answers.print(self, folder: Path) {
     }
 
     match item {
-      :write(receipt) => report.add_answer(edit out, receipt, @config)
+      :write(receipt) => report.add_answer(edit out, receipt)
       :step(step) => out.extend(report.step_answer(step))
       :get(key_size, value_size, count) => {
         end = key_size + (value_size else 0)

@@ -1,9 +1,6 @@
-import ./config { Config }
 import ./saver { Commit }
 
-fn empty_group() -> Group {
-  Group { frame: none, answers: Answers(Config {}), retired_files: [] }
-}
+fn empty_group() -> Group { Group { frame: none, answers: Answers(), retired_files: [] } }
 
 fn empty_sealing() -> Sealing? {
   var saver = Saver("db")

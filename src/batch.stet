@@ -88,7 +88,7 @@ fn serve_all(folder: Path) -> Outcome {
   opened = store.open(folder, :writing, is_locked: true)
   began = Clock.monotonic()
   var session = Session {
-    answers: Answers(opened.config()),
+    answers: Answers(),
     began,
     group_began: began,
     opened,
@@ -174,7 +174,7 @@ fn Session.serve(edit self, asked: Request) {
     :write(written) => {
       @opened.write_into(written, edit @charge)
       if @charge.refusal is some(:full(_)) { @outcome.has_full = true }
-      if @charge.refusal is some(:too_large) { @outcome.has_too_large = true }
+      if @charge.refusal is some(:too_large(_)) { @outcome.has_too_large = true }
       @answers.add_write(@charge)
       if @opened.queued_jobs() >= max_group_jobs { @send_jobs() }
     }

@@ -3,7 +3,7 @@
 // Work on the merge that's draining `level`.
 pub data Portion { level: Size, work: Size }
 
-pub type Refusal = too_large | full(level: Size)
+pub type Refusal = too_large(limit: Size) | full(level: Size)
 
 pub data Charge {
   size: Size,
@@ -16,10 +16,11 @@ pub fn Charge.work(self) -> Int { @portions.sum(portion => portion.work) }
 
 // A packed charge has a byte for its outcome and one for its number of portions, then its size and
 // its quota, and then a level's byte and the work for each portion. Capacities at least double, so
-// there are never more than 60 levels.
+// there are never more than 60 levels. A write that was too large ends with the limit on its size.
 const accepted_code = 0
-const too_large_code = 1
+const over_first_limit_code = 1  // from earlier releases, which didn't state the limit
 const first_full_code = 2
+const too_large_code = 0xff
 
 // A number takes 16 bits, or is this mark and then 64 bits. Numbers of a steady width are much
 // quicker to write and read than those whose width a processor can't predict.
@@ -46,7 +47,7 @@ inline fn take_number(packed: [u8], edit at: Size) -> Size? {
 pub fn Charge.pack(self, edit out: List<u8>) {
   out.push(match @refusal {
     none => accepted_code
-    some(:too_large) => too_large_code
+    some(:too_large(_)) => too_large_code
     some(:full(level)) => u8(first_full_code + level)
   })
 
@@ -57,18 +58,15 @@ pub fn Charge.pack(self, edit out: List<u8>) {
     out.push(u8(portion.level))
     put_number(edit out, portion.work)
   }
+
+  if @refusal is some(:too_large(limit)) { put_number(edit out, limit) }
 }
 
 // Becomes the charge that's packed at `from`. Returns where that ends, or none if it's cut short.
-pub fn Charge.unpack(edit self, packed: [u8], from: Size) -> Size? {
+// `first_limit` is the limit on a write's size that the store was created with.
+pub fn Charge.unpack(edit self, packed: [u8], from: Size, first_limit: Size) -> Size? {
   code = Int(try packed.get(from))
   count = Int(try packed.get(from + 1))
-  @refusal = match code {
-    charge.accepted_code => none
-    charge.too_large_code => some(:too_large)
-    else => some(:full(code - first_full_code))
-  }
-
   var at: Size = from + 2
   @size = try take_number(packed, edit at)
   @quota = try take_number(packed, edit at)
@@ -77,6 +75,13 @@ pub fn Charge.unpack(edit self, packed: [u8], from: Size) -> Size? {
     level = Size(try packed.get(at))
     at += 1
     @portions.push(Portion { level, work: try take_number(packed, edit at) })
+  }
+
+  @refusal = match code {
+    charge.accepted_code => none
+    charge.over_first_limit_code => some(:too_large(first_limit))
+    charge.too_large_code => some(:too_large(try take_number(packed, edit at)))
+    else => some(:full(code - first_full_code))
   }
 
   at

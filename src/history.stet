@@ -5,7 +5,7 @@
 // The `length` that these functions take is how many of the latest writes have to be remembered.
 
 import bytes { Bytes }
-import ./charge { Charge }
+import ./charge { Charge, Portion }
 import ./cursor { Cursor }
 import ./entry { View }
 import ./files { FileId, Files, Problem }
@@ -29,7 +29,29 @@ pub data Totals {
 }
 
 // The first release saved these, under an empty key.
-data Batch is Bytes { charges: List<Charge> = [] }
+data Batch is Bytes { charges: List<FirstCharge> = [] }
+
+data FirstCharge {
+  size: Size,
+  quota: Size = 0,
+  portions: List<Portion> = [],
+  refusal: FirstRefusal? = none,
+}
+
+type FirstRefusal = too_large | full(level: Size)
+
+fn FirstCharge.to_charge(self, first_limit: Size) -> Charge {
+  Charge {
+    size: @size,
+    quota: @quota,
+    portions: @portions,
+    refusal: match @refusal {
+      none => none
+      some(:too_large) => some(:too_large(first_limit))
+      some(:full(level)) => some(:full(level))
+    },
+  }
+}
 
 // A file of charges, of which the last is for write number `end`.
 data Segment { number: Size, size: Size, end: Int }
@@ -145,9 +167,16 @@ pub type Charges {
   pub readonly count: Int,
   packed: List<u8>,
   file: FileId,
+  first_limit: Size,
 }
 
-pub fn History.next_charges(self, edit disk: Files, edit bookmark: Bookmark) -> Charges? {
+// `first_limit` is for `Charge.unpack`.
+pub fn History.next_charges(
+  self,
+  edit disk: Files,
+  edit bookmark: Bookmark,
+  first_limit: Size,
+) -> Charges? {
   if bookmark.loaded.is_empty() and @full.get(bookmark.position)?.size == bookmark.at {
     (bookmark.position, bookmark.at) = (bookmark.position + 1, 0)
   }
@@ -159,13 +188,13 @@ pub fn History.next_charges(self, edit disk: Files, edit bookmark: Bookmark) -> 
     bookmark.at += bookmark.loaded.rest().size
   }
 
-  var charges = Charges { earlier: bookmark.writes, count: 0, packed: [], file }
+  var charges = Charges { earlier: bookmark.writes, count: 0, packed: [], file, first_limit }
   if bookmark.loaded.is_empty() {
     if bookmark.writes >= @totals.writes { return none }
     (charges.count, charges.packed) = (@totals.writes - bookmark.writes, @batch)
   } else {
     (charges.count, charges.packed) =
-      read_batch(bookmark.loaded.view(), bookmark.writes) else fail damaged(file)
+      read_batch(bookmark.loaded.view(), bookmark.writes, first_limit) else fail damaged(file)
     bookmark.loaded.advance()
   }
 
@@ -174,7 +203,7 @@ pub fn History.next_charges(self, edit disk: Files, edit bookmark: Bookmark) -> 
 }
 
 // Returns the number of charges, and the charges packed.
-fn read_batch(stored: View, earlier: Int) -> (Int, List<u8>)? {
+fn read_batch(stored: View, earlier: Int, first_limit: Size) -> (Int, List<u8>)? {
   value = try stored.value
 
   // Earlier releases didn't say how many came before.
@@ -183,7 +212,7 @@ fn read_batch(stored: View, earlier: Int) -> (Int, List<u8>)? {
 
   batch = try bytes.try_decode<Batch>(value)
   var packed = List<u8>()
-  for charged in batch.charges { charged.pack(edit packed) }
+  for charged in batch.charges { charged.to_charge(first_limit).pack(edit packed) }
   (batch.charges.size, packed)
 }
 
@@ -191,7 +220,7 @@ fn read_batch(stored: View, earlier: Int) -> (Int, List<u8>)? {
 pub inline fn Charges.each(self, visit: fn(Int, Charge)) {
   var charged = Charge { size: 0 }, at: Size = 0
   for number in @earlier + 1..=@earlier + @count {
-    at = charged.unpack(@packed, at) else fail damaged(@file)
+    at = charged.unpack(@packed, at, @first_limit) else fail damaged(@file)
     visit(number, charged)
   }
 }

@@ -1,3 +1,4 @@
+import codec
 import io
 import random
 import system { FakeDisk }
@@ -16,7 +17,7 @@ test "every charge is kept, across batches, and the totals add them up" {
   for charged in charges { history.record(edit disk, charged, 2100) }
 
   var seen = List<Charge>(), bookmark = history.bookmark(0)
-  while history.next_charges(edit disk, edit bookmark) is some(batch) {
+  while history.next_charges(edit disk, edit bookmark, first_limit: 16) is some(batch) {
     batch.each((number, charged) => {
       seen.push(charged)
       expect number == seen.size
@@ -49,7 +50,7 @@ fn History.commit(edit self, edit disk: Files, length: Size) {
 
 fn History.expect_remembers(self, edit disk: Files, count: Int) {
   var seen = max(@totals.writes - count, 0), bookmark = @bookmark(seen)
-  while @next_charges(edit disk, edit bookmark) is some(batch) {
+  while @next_charges(edit disk, edit bookmark, first_limit: 16) is some(batch) {
     batch.each((number, charged) => if number > @totals.writes - count {
       seen += 1
       expect number == seen and charged.quota == number
@@ -112,4 +113,18 @@ test "a file of charges that another has been copied over is named" {
   history.commit(edit disk, 700)
   io.copy_file("db/2.history", "db/1.history")
   expect history.expect_remembers(edit disk, 700) fails Problem.damaged("1.history")
+}
+
+test "a write that was too large for the first release is given the store's first limit" {
+  saved = codec.from_hex("81139ca204ce3e1d5603dbfcfa60c05f1900181aa102447cf8890110c1454c01181810")
+  (count, packed) =
+    read_batch(View { key: "", value: saved }, 0, first_limit: 24) else panic("it's whole")
+  var seen = List<Charge>()
+  Charges { earlier: 0, count, packed, file: :history(0), first_limit: 24 }.each(
+    (_, charged) => seen.push(charged)
+  )
+  expect seen == [
+    Charge { size: 26, refusal: :too_large(24) },
+    Charge { size: 16, quota: 24, portions: [Portion { level: 1, work: 16 }], refusal: :full(1) },
+  ]
 }

@@ -128,11 +128,12 @@ pub fn Writer.sync(edit self) {
 }
 
 // Calls `visit` with each record of the journals, and its charge if they have those. They follow
-// the store's first `writes` writes.
+// the store's first `writes` writes. `first_limit` is for `Charge.unpack`.
 pub fn replay<E>(
   folder: Path,
   journals: [Journal],
   writes: Int,
+  first_limit: Size,
   visit: fn(Record, read Charge?) fails E,
 ) {
   var earlier_writes = writes, charge = Charge { size: 0 }
@@ -148,7 +149,7 @@ pub fn replay<E>(
         (record, next) = record_at(frame, offset) else fail journal.damaged()
         (offset, earlier_writes) = (next, earlier_writes + 1)
         if journal.has_charges {
-          offset = charge.unpack(frame, offset) else fail journal.damaged()
+          offset = charge.unpack(frame, offset, first_limit) else fail journal.damaged()
           visit(record, charge)
         } else {
           visit(record, none)

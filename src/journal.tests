@@ -22,7 +22,7 @@ fn charge_for(seen: Seen) -> Charge {
       quota: 5,
       portions: [Portion { level: 1, work: 7 }],
     }
-    :refused(size) => Charge { size, refusal: :too_large }
+    :refused(size) => Charge { size, refusal: :too_large(40) }
   }
 }
 
@@ -51,7 +51,7 @@ fn write_groups(synced: Int) -> List<Size> {
 
 fn replayed(writes: Int = 7) -> List<Seen> {
   var seen = List<Seen>()
-  replay("db", [sample], writes, (record, charge) => {
+  replay("db", [sample], writes, 16, (record, charge) => {
     seen.push(match record {
       :accepted(written) => :accepted(written.to_entry())
       :refused(size) => :refused(size)
@@ -98,5 +98,5 @@ test "a bad frame's seal is found, even where it spans two of the search's reads
   file = io.open_to_write("1.journal")
   file.resize(large.size)
   file.write_at(at, seal(at))
-  expect replay(".", [large], 0, (_, _) => {}) fails Problem.damaged("1.journal")
+  expect replay(".", [large], 0, 16, (_, _) => {}) fails Problem.damaged("1.journal")
 }

@@ -63,7 +63,7 @@ table Exit     | code: u8 {
 fn exit_for(refusal: Refusal?) -> Exit {
   match refusal {
     none => :done
-    some(:too_large) => :bad_input
+    some(:too_large(_)) => :bad_input
     some(:full(_)) => :refused
   }
 }
@@ -82,7 +82,7 @@ fn write(dir: Path, written: View) -> Exit {
   charge = opened.write(written)
   opened.commit()
   var answer = List<u8>()
-  report.add_answer(edit answer, report.Receipt.of(charge), opened.config())
+  report.add_answer(edit answer, report.Receipt.of(charge))
   io.write_stdout(answer)
   exit_for(charge.refusal)
 }

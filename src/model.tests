@@ -69,8 +69,9 @@ fn share(gauge: Gauge, size: Int) -> Int {
 
 pub fn Model.write(edit self, written: Entry) -> Charge {
   var charge = Charge { size: written.size() }
-  if charge.size > min(@config.cap, @config.buffer / 4) {
-    charge.refusal = :too_large
+  limit = min(@config.cap, @config.buffer / 4)
+  if charge.size > limit {
+    charge.refusal = :too_large(limit)
   } else {
     @pay(edit charge)
     if @gauges().find_where(gauge => gauge.load + charge.size > gauge.capacity) is some(level) {

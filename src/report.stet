@@ -4,7 +4,6 @@ import cores
 import io
 import unicode
 import ./charge { Charge, Refusal }
-import ./config { Config }
 import ./digits
 import ./history { Bookmark, Charges }
 import ./store { Store }
@@ -15,10 +14,10 @@ const usual_row_size = 128
 // Fewer rows than this are printed sooner than the other cores could be started.
 const parallel_rows = 30_000
 
-inline fn add_outcome(edit out: List<u8>, refusal: Refusal?, config: Config) {
+inline fn add_outcome(edit out: List<u8>, refusal: Refusal?) {
   match refusal {
     none => out.extend("ok")
-    some(:too_large) => out.extend("refused: over {config.max_write_size()} bytes")
+    some(:too_large(limit)) => out.extend("refused: over {limit} bytes")
     some(:full(level)) => out.extend("refused: level {level} is full")
   }
 }
@@ -31,8 +30,8 @@ pub inline fn Receipt.of(charge: Charge) -> Receipt {
 }
 
 // Adds the line that answers a write.
-pub fn add_answer(edit out: List<u8>, receipt: Receipt, config: Config) {
-  add_outcome(edit out, receipt.refusal, config)
+pub fn add_answer(edit out: List<u8>, receipt: Receipt) {
+  add_outcome(edit out, receipt.refusal)
   out.extend(" (quota ")
   digits.add(edit out, receipt.quota)
   out.extend(", work ")
@@ -64,7 +63,7 @@ pub fn print(take opened: Store, last: Size?) {
   print_bytes("\n  write    size   quota    work  outcome\n")
   var listing = Listing { bookmark: opened.bookmark(skipped), opened, skipped }
   if writes - skipped < parallel_rows {
-    while listing.next() is some(charges) { print_bytes(rows_for(charges, skipped, config)) }
+    while listing.next() is some(charges) { print_bytes(rows_for(charges, skipped)) }
     return
   }
 
@@ -73,7 +72,7 @@ pub fn print(take opened: Store, last: Size?) {
     Listing.next,
     :in_order,
     false,
-    charges => rows_for(charges, skipped, config),
+    charges => rows_for(charges, skipped),
     (edit _, take rows) => print_bytes(rows),
   )
 }
@@ -86,12 +85,10 @@ fn Listing.next(edit self) -> Charges? {
   none
 }
 
-fn rows_for(charges: Charges, skipped: Int, config: Config) -> List<u8> {
+fn rows_for(charges: Charges, skipped: Int) -> List<u8> {
   var rows = List<u8>()
   rows.reserve(usual_row_size * charges.count)
-  charges.each((number, charge) => if number > skipped {
-    add_row(edit rows, number, charge, config)
-  })
+  charges.each((number, charge) => if number > skipped { add_row(edit rows, number, charge) })
 
   rows
 }
@@ -140,13 +137,13 @@ fn summary(opened: Store) -> Text {
 }
 
 // The widths are fixed, since there may be too many writes to hold in memory and measure.
-fn add_row(edit out: List<u8>, number: Int, charge: Charge, config: Config) {
+fn add_row(edit out: List<u8>, number: Int, charge: Charge) {
   digits.add_cell(edit out, number)
   digits.add_cell(edit out, charge.size)
   digits.add_cell(edit out, charge.quota)
   digits.add_cell(edit out, charge.work())
   out.push(' ')
-  add_outcome(edit out, charge.refusal, config)
+  add_outcome(edit out, charge.refusal)
   for position, portion in charge.portions {
     if position == 0 { out.extend(" (merged ") } else { out.extend(", ") }
     digits.add(edit out, portion.work)

@@ -110,7 +110,7 @@ fn Store.new(take disk: Files, take state: State) -> Store {
 fn Store.recover(edit self) {
   journals = copy @state.journals
   folder = copy @disk.folder
-  journal.replay(folder, journals, @totals().writes, (record, charge) => {
+  journal.replay(folder, journals, @totals().writes, @first_limit(), (record, charge) => {
     if not @catch_up(record, charge) { fail journals[0].damaged() }
   })
 
@@ -142,7 +142,8 @@ fn Store.redo(edit self, record: Record) -> Bool {
   match record {
     :accepted(written) => return @redo_write(written) is none
     :refused(size) if size > @config().max_write_size() => {
-      @state.history.record(edit @disk, Charge { size, refusal: :too_large }, @config().history)
+      charge = Charge { size, refusal: :too_large(@config().max_write_size()) }
+      @state.history.record(edit @disk, charge, @config().history)
     }
     :refused(size) => {
       stand_in = List.filled(max(size - entry.header_size, 0), u8(0))
@@ -160,6 +161,10 @@ fn Store.redo_write(edit self, written: View) -> Refusal? {
 }
 
 pub fn Store.config(self) -> Config { @state.tree.config }
+
+// The limit on a write's size that the store was created with. It's the one that any earlier
+// release went by, though its charges don't say so.
+fn Store.first_limit(self) -> Size { @config().max_write_size() }
 
 pub fn Store.unsynced_bytes(self) -> Size { @draft.frame_size() }
 
@@ -193,7 +198,7 @@ pub fn Store.bookmark(self, skipped: Int) -> Bookmark { @state.history.bookmark(
 
 // Returns the charges that follow `bookmark`, a batch at a time, and then none.
 pub fn Store.next_charges(edit self, edit bookmark: Bookmark) -> Charges? {
-  @state.history.next_charges(edit @disk, edit bookmark)
+  @state.history.next_charges(edit @disk, edit bookmark, @first_limit())
 }
 
 pub fn Store.get(edit self, key: [u8]) -> List<u8>? {

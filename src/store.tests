@@ -424,6 +424,17 @@ test "a store whose batch was killed under an earlier build is read and recovere
   if access is not :looking_up { expect_matches(edit store, plain) }
 }
 
+// The last release whose cap was fixed left these, at a cap of 40, when its batch was killed. The
+// second write and the fourth were too large, and the fourth is only in a journal.
+const fixed_cap = embed "fixed_cap/"
+
+test "a write that was too large for an earlier release is given the store's first limit" {
+  for (name, saved) in fixed_cap { Fs.files["db/{name}"] = saved }
+  (_, charges) = contents()
+  expect charges.map(charge => charge.refusal)
+    == [none, some(:too_large(40)), none, some(:too_large(40))]
+}
+
 test "a store from an earlier build can be swept" {
   is_killed = each(false, true)
   for (name, saved) in if is_killed { killed_batch[..] } else { first_release[..] } {

@@ -170,8 +170,10 @@ pub fn Tree.write(edit self, edit disk: Files, written: View, edit charge: Charg
   }
 
   // A write within the size limit pays, and is then judged by the room that there is.
-  spec is_too_large = written.size() > min(old @config.cap, old @config.buffer / 4)
-  claim if succeeds { (charge.refusal is some(:too_large)) == is_too_large }
+  spec limit = min(old @config.cap, old @config.buffer / 4)
+  spec is_too_large = written.size() > limit
+  claim if succeeds { (charge.refusal is some(:too_large(_))) == is_too_large }
+  claim if succeeds and charge.refusal is some(:too_large(stated)) { stated == limit }
   claim if succeeds { (Tree.pay returned _) == not is_too_large }
   claim if succeeds {
     every Tree.pay(paid, _, _, _) returned _ {
@@ -205,7 +207,7 @@ pub fn Tree.write(edit self, edit disk: Files, written: View, edit charge: Charg
   (charge.size, charge.quota, charge.refusal) = (size, 0, none)
   charge.portions.clear()
   if size > @config.max_write_size() {
-    charge.refusal = :too_large
+    charge.refusal = :too_large(@config.max_write_size())
     return
   }
 

@@ -43,7 +43,7 @@ test "a write that's too large to merge is refused, and does no work" {
   var disk = files.create("db")
   var tree = Tree(edit disk, each(Config { cap: 20 }, Config { buffer: 80 }))
   expect tree.charge_for(edit disk, put("k", "12345678").view())
-    == Charge { size: 21, refusal: :too_large }
+    == Charge { size: 21, refusal: :too_large(20) }
   tree.flush(edit disk)
   expect disk.uncommitted_bytes == 0
   expect tree.charge_for(edit disk, put("k", "1234567").view()) == Charge { size: 20 }

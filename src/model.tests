@@ -2,10 +2,10 @@
 // for each write. The real one has to charge, refuse and answer exactly as this one does.
 
 import ./charge { Charge, Portion }
-import ./config { Config }
+import ./config { Cap, Config }
 import ./entry { Entry }
 import ./pacing { Gauge }
-import ./tree { Step }
+import ./tree { CapChange, Step }
 
 data Merge {
   source: List<Entry>,
@@ -18,7 +18,7 @@ data Merge {
 data Level { run: List<Entry> = [], merge: Merge? = none }
 
 pub type Model {
-  config: Config,
+  pub readonly config: Config,
   log: List<Entry> = [],
   levels: List<Level> = [],
   pub readonly values: Map<List<u8>, List<u8>?> = Map(),
@@ -125,6 +125,26 @@ pub fn Model.step(edit self, starts_sweep: Bool = false) -> Step {
   is_done = @debt() == 0 and @level_to_sweep() is none
   if is_done { @swept = none }
   Step { work, debt: @debt(), is_done }
+}
+
+// Every entry that a merge may have to take. The log's overwritten entries go as its merge begins.
+fn Model.entries(self) -> List<Entry> {
+  var entries = Map.of(@log, held => (copy held.key, copy held)).values()
+  for level in @levels {
+    entries.extend(level.run)
+    if level.merge is some(merge) { entries.extend(merge.source + merge.output) }
+  }
+
+  entries
+}
+
+pub fn Model.largest_entry(self) -> Int { @entries().map(held => held.size()).max() else 0 }
+
+pub fn Model.set_cap(edit self, cap: Cap) -> CapChange {
+  if @largest_entry() > cap { return :below_entry(@largest_entry()) }
+  was = @config.cap
+  @config.cap = cap
+  :set(was)
 }
 
 // After a crash, an answered write keeps its charge, but the merging that it did is gone.

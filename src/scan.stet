@@ -26,6 +26,17 @@ fn Input.refill(edit self, edit disk: Files, from: [u8]) {
   }
 }
 
+// Reads all that's left, and returns the size of the largest entry, or 0 if there's none.
+pub fn Input.largest_entry(edit self, edit disk: Files) -> Size {
+  var largest: Size = 0
+  loop {
+    @refill(edit disk, from: [])
+    if @front.is_empty() { return largest }
+    largest = max(largest, @front.size)
+    @front.advance()
+  }
+}
+
 pub type Scan {
   inputs: List<Input>,  // from newest to oldest
   order: List<Size>,    // the inputs by their next keys, no two of which are the same

@@ -7,7 +7,7 @@
 import bytes { Bytes }
 import io
 import ./charge { Charge, Refusal }
-import ./config { Config }
+import ./config { Cap, Config }
 import ./entry { View }
 import ./files { Access, FileId, Files, Progress }
 import ./history { Bookmark, Charges, History, Totals }
@@ -16,7 +16,7 @@ import ./lookup { Place }
 import ./pacing { Gauge }
 import ./saver { Job }
 import ./scan { Scan }
-import ./tree { Idle, Step, Tree }
+import ./tree { CapChange, Idle, Step, Tree }
 
 // A crash may lose this much of the steps' work, plus one step. A commit is due well before, so
 // that it can finish while the steps go on, and has little to sync.
@@ -32,8 +32,13 @@ fn Allowance.new(accepted_bytes: Int, room: Int) -> Allowance {
   Allowance { due: accepted_bytes + room / 2, limit: accepted_bytes + room - room / 4 }
 }
 
-// If there are journals, the first is being filled, and the second is ready to follow it.
-data State is Bytes { tree: Tree, history: History, journals: List<Journal> = [] }
+data State is Bytes {
+  tree: Tree,
+  history: History,
+  // If there are any, the first is being filled, and the second is ready to follow it.
+  journals: List<Journal> = [],
+  first_limit: Size? = none,  // saved once the cap has been set, since that no longer tells it
+}
 
 pub type Store {
   disk: Files,
@@ -41,7 +46,8 @@ pub type Store {
   draft: Draft,
   journaled_bytes: Size = 0,
   framed_writes: Int,
-  allowance: Allowance? = none,  // the latest commit's, if it keeps a journal
+  // The latest commit's, if it keeps a journal and the cap hasn't been set since.
+  allowance: Allowance? = none,
   // The one before, which holds too until the latest commit has finished. It's none if its journal
   // lacks some of the writes, since no frame can follow a gap.
   earlier_allowance: Allowance? = none,
@@ -164,7 +170,7 @@ pub fn Store.config(self) -> Config { @state.tree.config }
 
 // The limit on a write's size that the store was created with. It's the one that any earlier
 // release went by, though its charges don't say so.
-fn Store.first_limit(self) -> Size { @config().max_write_size() }
+fn Store.first_limit(self) -> Size { @state.first_limit else @config().max_write_size() }
 
 pub fn Store.unsynced_bytes(self) -> Size { @draft.frame_size() }
 
@@ -283,6 +289,27 @@ pub fn Store.step(edit self, starts_sweep: Bool = false) -> Step {
   done = @state.tree.step(edit @disk, starts_sweep)
   @is_interrupted = false
   done
+}
+
+// No frame has a change of cap, so only a commit makes it durable.
+pub fn Store.set_cap(edit self, cap: Cap) -> CapChange {
+  require @disk.access is :writing
+
+  // No frame can follow it until that commit has finished. Otherwise a crash could bring back the
+  // old cap, along with an entry that's above it.
+  claim if succeeds and result is :set(_) { @allowance is none }
+
+  // It isn't a write.
+  claim identical(@state.history, old @state.history)
+  claim if succeeds { @first_limit() == old @first_limit() }
+
+  if @is_interrupted { fail MustReopen {} }
+  @is_interrupted = true
+  first_limit = @first_limit()
+  change = @state.tree.set_cap(edit @disk, cap)
+  if change is :set(_) { (@state.first_limit, @allowance) = (first_limit, none) }
+  @is_interrupted = false
+  change
 }
 
 // What a crash now would leave of the steps.

@@ -316,6 +316,7 @@ test "whatever happens to a table, each get gives the right value or names it" (
 }
 
 fn expect_matches(edit store: Store, plain: Model) {
+  expect store.config() == plain.config
   expect store.gauges() == plain.gauges() and store.idle_work() == plain.idle_work
   for level in 0..plain.gauges().size { expect store.boundary(level) == plain.boundary(level) }
   for key, value in plain.values { expect store.get(key) == value }
@@ -383,6 +384,35 @@ test "among writes, every step is the plain model's" (seed: u16) {
   }
 }
 
+// Half of the caps are within a byte of the least that will do.
+fn expect_same_cap(edit store: Store, edit plain: Model, edit rng: random.Rng) {
+  near = max(plain.largest_entry() - 1 + rng.below(3), 16)
+  cap = if rng.below(2) == 0 { near } else { [16, 30, 64, 300, 1 << 30][rng.below(5)] }
+  expect store.set_cap(cap) == plain.set_cap(cap)
+}
+
+test "as the cap changes, every write and step is the plain model's" (seed: u16) {
+  var rng = random.new(seed)
+  config = Config { cap: 64, buffer: [256, 1200][rng.below(2)], growth: [2, 17][rng.below(2)] }
+  create("db", config)
+  var plain = Model(config)
+  for _ in 0..4 {
+    var store = open("db", :writing), threads = Threads {}
+    store.queue_jobs()
+    for _ in 0..60 {
+      written = varied_write(edit rng)
+      expect store.write(written.view()) == plain.write(written)
+      while rng.below(3) == 0 { expect_same_step(edit store, edit plain, edit rng) }
+      if rng.below(4) == 0 { expect_same_cap(edit store, edit plain, edit rng) }
+      _ = threads.run(edit store, edit rng, most_jobs: 1)
+    }
+
+    store.commit()
+    while not threads.run(edit store, edit rng, most_jobs: 20) {}
+    expect_matches(edit store, plain)
+  }
+}
+
 // The first release wrote these files, by `paced init` and then a batch of the same writes.
 const first_release = embed "first_release/"
 
@@ -430,6 +460,13 @@ const fixed_cap = embed "fixed_cap/"
 
 test "a write that was too large for an earlier release is given the store's first limit" {
   for (name, saved) in fixed_cap { Fs.files["db/{name}"] = saved }
+  caps: List<Cap> = [100, 33, 50]
+  for cap in caps[..each(0..=3)] {
+    var store = open("db", :writing)
+    expect store.set_cap(cap) is :set(_)
+    store.commit()
+  }
+
   (_, charges) = contents()
   expect charges.map(charge => charge.refusal)
     == [none, some(:too_large(40)), none, some(:too_large(40))]
@@ -448,6 +485,25 @@ test "a store from an earlier build can be swept" {
   while not step.is_done {
     step = store.step()
     expect step == plain.step()
+  }
+
+  store.commit()
+  _ = take store
+  expect_recovers_as(plain)
+}
+
+test "an earlier build's store takes any cap that's not below an entry" {
+  is_killed = each(false, true)
+  for (name, saved) in if is_killed { killed_batch[..] } else { first_release[..] } {
+    Fs.files["db/{name}"] = saved
+  }
+
+  var store = open("db", :writing), plain = Model(store.config())
+  for n in 0..store.totals().writes { _ = plain.write(early_write(n)) }
+  expect store.set_cap(23) == :below_entry(24)
+  expect store.set_cap(24) == plain.set_cap(24)
+  for n in 200..240 {
+    expect store.write(early_write(n).view()) == plain.write(early_write(n))
   }
 
   store.commit()
@@ -650,6 +706,22 @@ fn Threads.run(edit self, edit store: Store, edit rng: random.Rng, most_jobs: In
 
   store.note_progress(@progress)
   @progress.commits > commits
+}
+
+test "no write is journaled after a change of cap, until that has been committed" {
+  create("db", Config { cap: 16, buffer: 1600 })
+  var store = open("db", :writing), threads = Threads {}, rng = random.new(1)
+  store.commit(keeps_journal: true)
+  store.queue_jobs()
+  expect store.set_cap(20) == :set(16)
+  if each(false, true) { store.commit(keeps_journal: true) }
+  store.write_evenly(1)
+  expect not store.write_frame()
+
+  if not store.is_committing() { store.commit(keeps_journal: true) }
+  while not threads.run(edit store, edit rng, most_jobs: 20) {}
+  store.write_evenly(1)
+  expect store.write_frame()
 }
 
 test "reads are exact however far behind the disk's jobs are" (seed: u16) {

@@ -6,7 +6,7 @@ part tree_specs
 import bytes { Bytes }
 import ./buffer { Buffer }
 import ./charge { Charge, Portion }
-import ./config { Config, Layout }
+import ./config { Cap, Config, Layout }
 import ./entry { View }
 import ./files { FileId, Files }
 import ./level { Level }
@@ -23,6 +23,9 @@ pub data Idle {
 
 // The work of a step or of several, and what was then left.
 pub data Step { work: Int, debt: Int, is_done: Bool }
+
+// What came of asking for a new cap.
+pub type CapChange = set(was: Cap) | below_entry(largest: Size)
 
 // The buffer is level 0. So `levels[n]` is level n + 1, and has the merge that drains level n.
 pub type Tree {
@@ -276,6 +279,38 @@ fn Tree.level_to_sweep(self) -> Size? {
   }
 
   none
+}
+
+// Entries can't be split, so a merge would never get past one that's above the cap. Such a cap is
+// refused. If this fails, the tree mustn't be used again.
+pub fn Tree.set_cap(edit self, edit disk: Files, cap: Cap) -> CapChange {
+  proved require @is_sound()
+  claim if succeeds { @is_sound() } by { stays_sound(old self, self) }
+  claim if succeeds {
+    match result {
+      :set(was) => was == old @config.cap and @config == Config { ..old @config, cap }
+      :below_entry(largest) => largest > cap and @config == old @config
+    }
+  }
+
+  // It merges nothing, and leaves the sweep and every level's size, debt and credit as they were.
+  claim Level.merge_slice never called and Tree.begin_merge never called
+  claim if succeeds { @gauges == old @gauges and @idle == old @idle }
+
+  if cap < @config.max_write_size() {
+    largest = @largest_entry(edit disk)
+    if largest > cap { return :below_entry(largest) }
+  }
+
+  :set(replace(edit @config.cap, cap))
+}
+
+// Reads every entry that a merge may have to take, which includes deletions, and the overwritten
+// entries that have left the buffer.
+fn Tree.largest_entry(edit self, edit disk: Files) -> Size {
+  var inputs = @inputs_from(edit disk, []), largest: Size = 0
+  for edit input in inputs { largest = max(largest, input.largest_entry(edit disk)) }
+  largest
 }
 
 // Logs a write again after a crash. Whatever it had merged is owed again, by the writes to come.

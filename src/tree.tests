@@ -156,6 +156,29 @@ test "steps keep the cap, the room and every read, and a sweep leaves just the l
   }
 }
 
+test "at the lowest cap that's accepted, retried writes get in and steps reach done" (seed: u16) {
+  var rng = random.new(seed), disk = files.create("db"), values = Map<List<u8>, List<u8>?>()
+  var tree = Tree(edit disk, Config { buffer: 256, growth: 2 + rng.below(3) })
+  for _ in 0..4 {
+    expect tree.set_cap(edit disk, 64) is :set(_)
+    for _ in 0..rng.below(30) {
+      written = put(rng.below(8).zero_pad(3), "x".repeat(rng.below(50)))
+      while not checked_write(edit tree, edit disk, written) {}
+      values[written.key] = written.value
+    }
+
+    var cap = 16
+    while tree.set_cap(edit disk, cap) is :below_entry(_) { cap += 1 }
+    for _ in 0..rng.below(30) {
+      written = put(rng.below(8).zero_pad(3), "x")
+      while not checked_write(edit tree, edit disk, written) {}
+      values[written.key] = written.value
+    }
+
+    checked_steps(edit tree, edit disk, values, is_sweep: rng.below(2) == 0)
+  }
+}
+
 test "a step leaves the credit for work that a write did ahead" {
   var disk = files.create("db")
   var tree = Tree(edit disk, Config { cap: 500, buffer: 4000 })

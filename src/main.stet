@@ -5,7 +5,7 @@ import io
 import system
 import ./batch
 import ./charge { Refusal }
-import ./config { Config }
+import ./config { Cap, Config }
 import ./entry { View }
 import ./level
 import ./merging
@@ -33,6 +33,7 @@ type Command =
   | scan(dir: cli.File, Range)  // print keys and their values, in order
   | batch(dir: cli.File)  // serve lines of put, delete, get and merge from standard input
   | merge(dir: cli.File, merging.Options)  // pay off the merge debt, without writing
+  | cap(dir: cli.File, n: Cap)  // change the most merge work that one write may do, in bytes
   | report(dir: cli.File, Listing)  // show the merge debt, and what each write was charged
 
 data Listing {
@@ -118,6 +119,30 @@ fn merge(dir: Path, options: merging.Options) -> Exit {
   :done
 }
 
+fn set_cap(dir: Path, cap: Cap) -> Exit {
+  // It only answers once the new cap has been committed, and commits nothing if that's refused.
+  claim never uses Stdout except [io.write_stdout]
+  claim before io.write_stdout(_) {
+    store.Store.set_cap(_, cap) returned :set(_)
+      and after store.Store.set_cap(_, _) returned _ { store.Store.commit returned _ }
+  }
+
+  claim before store.Store.commit(_, _) { store.Store.set_cap(_, cap) returned :set(_) }
+
+  var opened = store.open(dir, :writing)
+  match opened.set_cap(cap) {
+    :set(was) => {
+      opened.commit()
+      io.write_stdout(report.cap_answer(cap, was))
+      :done
+    }
+    :below_entry(largest) => {
+      Log.line("paced: {report.cap_refusal(largest)}")
+      :bad_input
+    }
+  }
+}
+
 fn print_report(dir: Path, listing: Listing) -> Exit {
   report.print(store.open(dir, :reading), listing.last)
   :done
@@ -135,6 +160,7 @@ fn run(command: Command) -> Exit {
     :scan(dir, range) => scan(dir.path(), range)
     :batch(dir) => run_batch(dir.path())
     :merge(dir, options) => merge(dir.path(), options)
+    :cap(dir, cap) => set_cap(dir.path(), cap)
     :report(dir, listing) => print_report(dir.path(), listing)
   }
 }

@@ -276,6 +276,8 @@ table Concurrent | arguments: Str {
   delete         | "delete db 00"
   get            | "get db 00"
   merge          | "merge db --all"
+  cap            | "cap db 100"
+  other_cap      | "cap db 40"
 }
 
 const reads: List<Text> = ["scan db"]
@@ -921,5 +923,60 @@ test "whatever stops a command, the next merge gets to done, and leaves no needl
     expect result.exit_code == 0 and result.stderr == "" and result.stdout.contains("done")
     expect_put_kept_if(answers.starts_with("ok"), earlier)
     expect needless_files() == []
+  })
+}
+
+test "cap takes the range that init does, and any other changes nothing" with scenarios {
+  with_store(() => {
+    before = disk_changes()
+    for cap in ["15", "1073741825", "-1"] {
+      expect run_command("cap db {cap}") == failed(2, "N must be 16 to 1073741824 (see --help)")
+    }
+
+    for cap in ["1.5", "many"] {
+      expect run_command("cap db {cap}") == failed(2, "N has to be an integer (see --help)")
+    }
+
+    expect disk_changes() == before
+    expect run_command("cap db 32") == printed("cap 32 (was 32)\n")
+    expect run_command("cap db 16") == printed("cap 16 (was 32)\n")
+    expect run_command("cap db 1073741824") == printed("cap 1073741824 (was 16)\n")
+    expect run_command("cap elsewhere 32") == failed(4, "there's no store in that folder")
+  })
+}
+
+fn below_entry(largest: Int) -> Text {
+  "the cap can't be below {largest}, since the store holds an entry of that size to merge"
+}
+
+test "a cap below an entry is refused, until a merge has dropped that entry" with scenarios {
+  with_store(() => {
+    run_up_debt()
+    _ = run_command("batch db", input: "merge\nmerge\ndelete 00\nput 01 short\n")
+    before = disk_changes()
+    expect run_command("cap db 31") == failed(2, below_entry(32))
+    expect disk_changes() == before
+
+    _ = run_command("merge db --all")
+    expect run_command("cap db 18") == failed(2, below_entry(19))
+    expect run_command("cap db 19") == printed("cap 19 (was 32)\n")
+  })
+}
+
+test "setting the cap changes only the report's first line" with scenarios {
+  with_store(() => {
+    for n in 0..10 { _ = put_numbered(n) }
+    _ = run_command("put db k {"x".repeat(20)}")
+    _ = run_command("merge db --all --steps 1")
+    before = run_command("report db").stdout
+    expect run_command("cap db 100") == printed("cap 100 (was 32)\n")
+    power_loss()
+    expect run_command("report db") == printed(before.replace("cap 32,", "cap 100,"))
+  })
+}
+
+test "whatever fails, a change of cap is all or nothing" with scenarios {
+  with_deep_store(() => {
+    check_all_or_nothing("cap db 21", reads: ["scan db", "report db"])
   })
 }

@@ -44,6 +44,12 @@ pub fn step_answer(step: Step) -> Text {
   "{if step.is_done { "done" } else { "more" }} (work {step.work}, debt {step.debt})\n"
 }
 
+pub fn cap_answer(cap: Int, was: Int) -> Text { "cap {cap} (was {was})\n" }
+
+pub fn cap_refusal(largest: Size) -> LogLine {
+  "the cap can't be below {largest}, since the store holds an entry of that size to merge"
+}
+
 fn print_bytes(text: [u8]) { io.with_stdout(add => add(text)) }
 
 data Listing { opened: Store, bookmark: Bookmark, skipped: Int }

@@ -23,6 +23,7 @@ check 0 'greeting hello there' scan stores/db
 check 0 "$free" delete stores/db greeting
 check 1 '' get stores/db greeting
 check 0 'done (work 20, debt 0)' merge stores/db --all
+check 0 'cap 100 (was 262144)' cap stores/db 100
 check 4 "paced: there's no store in that folder" get missing greeting
 
 not_utf8=$(printf 'a\377')
@@ -30,7 +31,7 @@ check 0 "$free" put stores/db -- -k "$not_utf8"
 check 0 "$not_utf8" get stores/db -- -k
 
 for command in 'put stores/db k v' 'get stores/db k' 'scan stores/db' 'batch stores/db' \
-  'delete stores/db k' 'report stores/db' 'merge stores/db'; do
+  'delete stores/db k' 'report stores/db' 'merge stores/db' 'cap stores/db 200'; do
   code=0
   message=$(echo 'get k' | "$PROGRAM" $command 2>&1 >/dev/full) || code=$?
   if [ "$code" != 4 ] || [ "$message" != 'paced: "standard output": the disk is full' ]; then

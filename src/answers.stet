@@ -3,6 +3,7 @@
 
 import io
 import ./charge { Charge }
+import ./config { Cap }
 import ./lookup { Place }
 import ./report { Receipt }
 import ./store { Store }
@@ -14,14 +15,22 @@ const print_bytes = 1 << 16
 
 // Each get has the next so many of the `bytes` and the `places`: its key, and then any value that
 // it has if none of the places has the key.
-type Answer = write(Receipt) | step(Step) | get(key_size: Size, value_size: Size?, places: Size)
+type Answer =
+  | write(Receipt)
+  | step(Step)
+  | cap(Cap, was: Cap)
+  | get(key_size: Size, value_size: Size?, places: Size)
 
 pub type Answers {
   items: List<Answer> = [],
   bytes: List<u8> = [],
   places: List<Place> = [],
-  pub readonly needs_seal: Bool = false,  // whether one of them tells that the steps are sealed
+  pub readonly needs_seal: Bool = false,    // whether one of them tells that the steps are sealed
+  pub readonly needs_commit: Bool = false,  // whether one of them tells of a change of cap
 }
+  claim every method except [take] {
+    if old @needs_commit { @needs_commit }
+  }
 
 pub fn Answers.new() -> Answers { Answers {} }
 
@@ -49,6 +58,13 @@ pub fn Answers.add_step(edit self, step: Step, has_started_sweep: Bool) {
   if step.is_done or has_started_sweep { @needs_seal = true }
 }
 
+pub fn Answers.add_cap(edit self, cap: Cap, was: Cap) {
+  claim @needs_commit
+
+  @items.push(:cap(cap, was))
+  @needs_commit = true
+}
+
 pub fn Answers.add_get(edit self, edit opened: Store, key: [u8]) {
   earlier_places = @places.size
   otherwise = opened.search(key, edit @places)
@@ -69,6 +85,7 @@ pub fn Answers.print(self, folder: Path) {
     match item {
       :write(receipt) => report.add_answer(edit out, receipt)
       :step(step) => out.extend(report.step_answer(step))
+      :cap(cap, was) => out.extend(report.cap_answer(cap, was))
       :get(key_size, value_size, count) => {
         end = key_size + (value_size else 0)
         otherwise = if value_size is none { none } else { some(bytes[key_size..end]) }

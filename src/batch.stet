@@ -4,8 +4,8 @@
 // A group that the journal can't take has to wait for a commit. The batch goes on serving
 // meanwhile, so the faster that requests come, the more of them share each commit.
 //
-// A step isn't in the journal, so a group also waits for a commit if it starts a sweep, or says
-// that the steps are done.
+// Steps and changes of cap aren't in the journal, so a group also waits for a commit if it starts a
+// sweep, says that the steps are done, or sets the cap.
 
 import io
 import streams
@@ -14,8 +14,11 @@ import tasks
 import ./answers { Answers }
 import ./background { Group, Queues, Shared }
 import ./charge { Charge }
+import ./config { Cap }
+import ./entry
 import ./files
 import ./journal { Frame }
+import ./report
 import ./request { Request }
 import ./store { Store }
 
@@ -36,9 +39,15 @@ const max_stepping_age = 10ms
 // thread, since waking another would take about as long as the sync.
 const small_group_bytes = 4096
 
-pub table Flaw  | message: LogLine {
-  not_a_request | "expected put KEY VALUE, delete KEY, get KEY, merge or merge all"
-  no_newline    | "it has no newline, so it may have been cut off"
+pub type Flaw = not_a_request | no_newline | cap_out_of_range | cap_below_entry(largest: Size)
+
+pub fn Flaw.message(self) -> LogLine {
+  match self {
+    :not_a_request => "expected put KEY VALUE, delete KEY, get KEY, merge, merge all or cap N"
+    :no_newline => "it has no newline, so it may have been cut off"
+    :cap_out_of_range => "the cap has to be an integer from {config.min_cap} to {entry.max_size}"
+    :cap_below_entry(largest) => report.cap_refusal(largest)
+  }
 }
 
 pub data BadLine { number: Size, flaw: Flaw }
@@ -66,7 +75,8 @@ type Session {
   outcome: Outcome = Outcome {},
 }
 
-// Carries on after a refusal, and stops at a line that isn't a whole request.
+// Carries on after a refusal, and stops at a line that isn't a whole request, or whose cap isn't
+// accepted.
 pub fn run(folder: Path) -> Outcome {
   // An answer has no way out but through `Session.end_group` or `Session.finish_commit`.
   claim never uses Stdout except [background.answer]
@@ -75,6 +85,8 @@ pub fn run(folder: Path) -> Outcome {
   claim never uses Session.deliver except [Session.end_group, Session.finish_commit]
   claim never uses Answers.take except [Session.end_group, Session.begin_commit]
   claim never uses Store.step except [Session.serve]
+  claim never uses Store.set_cap except [Session.set_cap]
+  claim never uses Answers.add_cap except [Session.set_cap]
 
   // The lock has to outlast every thread that writes to the folder.
   _lock = files.lock(folder, :writing)
@@ -115,7 +127,10 @@ fn serve_all(folder: Path) -> Outcome {
 }
 
 fn Session.has_unsaved_changes(self) -> Bool {
-  @opened.unsynced_bytes() > 0 or @opened.unsealed_work() > 0 or @answers.needs_seal
+  @opened.unsynced_bytes() > 0
+    or @opened.unsealed_work() > 0
+    or @answers.needs_seal
+    or @answers.needs_commit
 }
 
 fn Session.serve_lines(edit self) {
@@ -132,7 +147,10 @@ fn Session.serve_lines(edit self) {
       break
     }
 
-    @serve(asked)
+    if @serve(asked) is some(flaw) {
+      @outcome.bad_line = BadLine { number: lines.number, flaw }
+      break
+    }
   }
 }
 
@@ -164,9 +182,11 @@ fn read_briefly(commits: Int?) -> List<u8>? {
   )
 }
 
-fn Session.serve(edit self, asked: Request) {
+// A request that turns out to have a flaw changes nothing, and gets no answer.
+fn Session.serve(edit self, asked: Request) -> Flaw? {
   claim Store.write_into.calls.size <= Int(asked is :write(_))
   claim Store.step.calls.size <= Int(asked is :merge(_))
+  claim Store.set_cap.calls.size <= Int(asked is :cap(some(_)))
 
   if @answers.size() == 0 { @group_began = Clock.monotonic() }
   match asked {
@@ -179,12 +199,28 @@ fn Session.serve(edit self, asked: Request) {
       if @opened.queued_jobs() >= max_group_jobs { @send_jobs() }
     }
     :merge(starts_sweep) => @step(starts_sweep)
+    :cap(none) => return :cap_out_of_range
+    :cap(some(cap)) => if @set_cap(cap) is some(flaw) { return flaw }
   }
 
   if @answers.size() >= max_group_bytes {
     @finish_commit()
     @move_on(is_urgent: true)
   }
+
+  none
+}
+
+fn Session.set_cap(edit self, cap: Cap) -> Flaw? {
+  claim before Answers.add_cap(_, answered, was) { Store.set_cap(_, answered) returned :set(was) }
+  claim if succeeds and Store.set_cap returned :set(_) { result is none and @answers.needs_commit }
+
+  match @opened.set_cap(cap) {
+    :set(was) => @answers.add_cap(cap, was)
+    :below_entry(largest) => return :cap_below_entry(largest)
+  }
+
+  none
 }
 
 fn Session.step(edit self, starts_sweep: Bool) {
@@ -236,7 +272,10 @@ fn Session.end_group(edit self) {
     not (old @answers).needs_seal or (old @opened).are_steps_sealed()
   }
 
-  if @answers.size() == 0 or @held is not none { return }
+  // If it tells of a change of cap, it has to wait for a new commit.
+  claim before Session.deliver(_, _) { not (old @answers).needs_commit }
+
+  if @answers.size() == 0 or @held is not none or @answers.needs_commit { return }
   if @answers.needs_seal and not @opened.are_steps_sealed() { return }
   frame = @opened.take_frame()
   if @opened.unsynced_bytes() == 0 { @deliver(@take_group(frame)) }

@@ -3,9 +3,11 @@
 import cli
 import ./entry
 
+pub const min_cap = 16
+
 // The lower limits leave room for an entry. The upper ones keep its sizes within 32 bits, and the
 // levels' capacities within an Int.
-pub type Cap = Int where 16 <= it <= entry.max_size
+pub type Cap = Int where min_cap <= it <= entry.max_size
 pub type BufferSize = Int where 64 <= it <= 1 << 40
 pub type Growth = Int where 2 <= it <= 1000
 pub type HistoryLength = Int where 0 <= it <= 1_000_000_000

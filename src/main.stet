@@ -24,6 +24,10 @@ claim never uses tree.Tree.write except [store.Store.write_into, store.open]
 claim never uses tree.Tree.step except [store.Store.step]
 claim never uses store.Store.step except [batch.run, merging.run]
 
+// Only `cap` sets the cap.
+claim never uses tree.Tree.set_cap except [store.Store.set_cap]
+claim never uses store.Store.set_cap except [batch.run, set_cap]
+
 // A key-value store that spreads its merge work over its writes.
 type Command =
   | init(dir: cli.File, Config)  // create a store in a new or empty folder
@@ -31,7 +35,7 @@ type Command =
   | delete(dir: cli.File, key: Key)  // remove a key
   | get(dir: cli.File, key: Key)  // print a key's value
   | scan(dir: cli.File, Range)  // print keys and their values, in order
-  | batch(dir: cli.File)  // serve lines of put, delete, get and merge from standard input
+  | batch(dir: cli.File)  // serve lines of put, delete, get, merge and cap from standard input
   | merge(dir: cli.File, merging.Options)  // pay off the merge debt, without writing
   | cap(dir: cli.File, n: Cap)  // change the most merge work that one write may do, in bytes
   | report(dir: cli.File, Listing)  // show the merge debt, and what each write was charged
@@ -107,7 +111,7 @@ fn scan(dir: Path, range: Range) -> Exit {
 fn run_batch(dir: Path) -> Exit {
   outcome = batch.run(dir)
   if outcome.bad_line is some(bad) {
-    Log.line("paced: line {bad.number}: {bad.flaw.message}")
+    Log.line("paced: line {bad.number}: {bad.flaw.message()}")
     return :bad_input
   }
 

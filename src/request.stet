@@ -2,9 +2,14 @@
 // keys and values that keep its input and output unambiguous.
 must not panic
 
+import ./config { Cap }
 import ./entry { View }
 
-pub type Request = write(View) | get(key: [u8]) | merge(starts_sweep: Bool)
+pub type Request =
+  | write(View)
+  | get(key: [u8])
+  | merge(starts_sweep: Bool)
+  | cap(Cap?)  // none if it isn't a number in the range
 
 const spaces = ascii_set_where(byte => byte.is_space())
 
@@ -30,6 +35,8 @@ pub fn parse(line: [u8]) -> Request? {
     return :merge(false)
   } else if line == "merge all" {
     return :merge(true)
+  } else if line.strip_prefix("cap ") is some(number) {
+    return :cap(if number.to_int() is some(cap) { Cap.of(cap) } else { none })
   }
 
   none

@@ -413,6 +413,24 @@ test "as the cap changes, every write and step is the plain model's" (seed: u16)
   }
 }
 
+test "the tables are only read for a cap below an entry that they may still hold" {
+  create("db", Config { buffer: 256 })
+  var store = open("db", :writing)
+  _ = store.write(put("big", "x".repeat(40)).view())
+  _ = store.write(put("big", "small").view())
+  store.write_evenly(40)
+  has_looked = each(false, true)
+  if has_looked { expect store.set_cap(30) is :set(_) }
+  store.commit()
+  _ = take store
+
+  for name in table_names() { io.save("db/{name}", "") }
+  var reopened = open("db", :writing)
+  bound = if has_looked { even_entry_size } else { 55 }
+  expect reopened.set_cap(bound) is :set(_)
+  expect reopened.set_cap(bound - 1) fails files.Problem.damaged(_)
+}
+
 // The first release wrote these files, by `paced init` and then a batch of the same writes.
 const first_release = embed "first_release/"
 
@@ -599,6 +617,17 @@ test "after a power loss, the tables gain no more than the work that writes show
     _ = take store
     Disk.restart(rng.below(10))
   }
+}
+
+test "an entry that was only in a journal holds the cap up" {
+  create("db", Config { buffer: 1600 })
+  var store = open("db", :writing)
+  store.commit(keeps_journal: true)
+  store.write_evenly(1)
+  expect store.write_frame()
+  _ = take store
+  var recovered = open("db", :writing)
+  expect recovered.set_cap(even_entry_size - 1) == :below_entry(even_entry_size)
 }
 
 test "a commit is due past half of the last one's room, and a journal takes three quarters" {

@@ -33,6 +33,8 @@ pub type Tree {
   buffer: Buffer,
   levels: List<Level> = [],
   pub readonly idle: Idle = Idle {},
+  // No entry that a merge may have to take is larger. An earlier release didn't keep track.
+  entry_bound: Size = entry.max_size,
   pub readonly gauges: List<Gauge> = [],  // one for each level, from level 0 down
   urgency: Urgency = Urgency(),
 }
@@ -45,7 +47,7 @@ pub Tree is Bytes {
 pub fn Tree.new(edit disk: Files, config: Config) -> Tree {
   claim result.is_sound()
 
-  var tree = Tree { config, buffer: Buffer(edit disk) }
+  var tree = Tree { config, buffer: Buffer(edit disk), entry_bound: 0 }
   tree.measure()
   tree
 }
@@ -55,6 +57,7 @@ pub fn Tree.new(edit disk: Files, config: Config) -> Tree {
 pub fn Tree.restore(edit self, edit disk: Files) {
   claim if succeeds { @is_sound() }
 
+  @entry_bound = min(@entry_bound, @config.max_write_size())
   @buffer.restore(edit disk)
   for number in 0..@levels.size { @levels[number].restore(edit disk, @layout(number + 1)) }
   @measure()
@@ -197,6 +200,15 @@ pub fn Tree.write(edit self, edit disk: Files, written: View, edit charge: Charg
     logged == written and last pacing.overfilled_by(write_size: logged.size()) returned none
   }
 
+  claim if succeeds {
+    @entry_bound
+      == if charge.refusal is none {
+        max(old @entry_bound, written.size())
+      } else {
+        old @entry_bound
+      }
+  }
+
   // It never moves a sweep on or sends it back.
   claim @idle == old @idle
   claim never uses Tree.begin_merge except [Tree.begin_merges]
@@ -293,13 +305,17 @@ pub fn Tree.set_cap(edit self, edit disk: Files, cap: Cap) -> CapChange {
     }
   }
 
+  claim if succeeds and result is :set(_) { @entry_bound <= cap }
+
   // It merges nothing, and leaves the sweep and every level's size, debt and credit as they were.
   claim Level.merge_slice never called and Tree.begin_merge never called
   claim if succeeds { @gauges == old @gauges and @idle == old @idle }
 
-  if cap < @config.max_write_size() {
+  // The entry that set the bound may have been merged away since.
+  if cap < @entry_bound {
     largest = @largest_entry(edit disk)
     if largest > cap { return :below_entry(largest) }
+    @entry_bound = largest
   }
 
   :set(replace(edit @config.cap, cap))
@@ -324,6 +340,7 @@ pub fn Tree.log_unpaid(edit self, edit disk: Files, written: View) -> Bool {
   }
 
   claim if succeeds { result == (Buffer.log(_, written, _) called) }
+  claim if succeeds and result { @entry_bound == max(old @entry_bound, written.size()) }
 
   if pacing.overfilled_by(@gauges, written.size()) is not none { return false }
   @log(written, disk.hash(written.key))
@@ -334,6 +351,7 @@ pub fn Tree.log_unpaid(edit self, edit disk: Files, written: View) -> Bool {
 inline fn Tree.log(edit self, written: View, hash: u32) {
   size = written.size()
   @buffer.log(written, hash)
+  @entry_bound = max(@entry_bound, size)
   @gauges[0].size += size
   for edit gauge in @gauges { gauge.load += size }
 }

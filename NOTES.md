@@ -48,6 +48,7 @@
   from 16 to 1,073,741,824. Either one commits before it answers, even if N is the present cap.
 - A cap that isn't accepted gets no answer, and exits with 2. In a batch it's a bad line. If it's
   below an entry, standard error gives the size of the largest, which is the least cap that will do.
+  After a crash, the store is still recovered first, as it is by any command that may write.
 - A deletion is an entry too, and an overwritten or deleted entry holds the cap up until a merge has
   dropped it, as a sweep does. One that was overwritten while still in the buffer never does.
 - Lowering the cap may read the whole store, and other requests wait for that. It only does so if

@@ -124,14 +124,14 @@ fn merge(dir: Path, options: merging.Options) -> Exit {
 }
 
 fn set_cap(dir: Path, cap: Cap) -> Exit {
-  // It only answers once the new cap has been committed, and commits nothing if that's refused.
+  // It only answers once the new cap has been committed, and commits nothing after a refusal.
   claim never uses Stdout except [io.write_stdout]
   claim before io.write_stdout(_) {
     store.Store.set_cap(_, cap) returned :set(_)
       and after store.Store.set_cap(_, _) returned _ { store.Store.commit returned _ }
   }
 
-  claim before store.Store.commit(_, _) { store.Store.set_cap(_, cap) returned :set(_) }
+  claim after store.Store.set_cap(_, _) returned :below_entry(_) { store.Store.commit never called }
 
   var opened = store.open(dir, :writing)
   match opened.set_cap(cap) {

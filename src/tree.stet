@@ -38,6 +38,7 @@ pub type Tree {
   pub readonly gauges: List<Gauge> = [],  // one for each level, from level 0 down
   urgency: Urgency = Urgency(),
 }
+  claim every method except [set_cap] { @config == old @config }
 
 pub Tree is Bytes {
   skip gauges

@@ -298,7 +298,7 @@ fn Tree.level_to_sweep(self) -> Size? {
 // refused. If this fails, the tree mustn't be used again.
 pub fn Tree.set_cap(edit self, edit disk: Files, cap: Cap) -> CapChange {
   proved require @is_sound()
-  claim if succeeds { @is_sound() } by { stays_sound(old self, self) }
+  claim if succeeds { @is_sound() }
   claim if succeeds {
     match result {
       :set(was) => was == old @config.cap and @config == Config { ..old @config, cap }

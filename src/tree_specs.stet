@@ -73,8 +73,7 @@ pub spec fn Tree.is_measured(self) -> Bool {
 pub spec fn Tree.is_sound(self) -> Bool { @has_room_for(0) and @is_measured() }
 
 spec fn Tree.measures_as(self, other: Tree) -> Bool {
-  @config.buffer == other.config.buffer
-    and @config.growth == other.config.growth
+  @config == other.config
     and @gauges == other.gauges
     and @buffer.logged_bytes == other.buffer.logged_bytes
     and @levels.size == other.levels.size

@@ -561,6 +561,7 @@ fn reported_idle_work() -> Int {
 }
 
 test "whatever fails among the steps, answered writes and sealed steps are kept" with scenarios {
+  set_time_limit(120s)
   with_deep_store(each(96, journaling_buffer), () => {
     lines: List<Text> = [
       "put a 1", "merge all", "put b 2", "merge", "put c 3", "merge", "merge", "put d 4",

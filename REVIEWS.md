@@ -77,3 +77,66 @@ These look deliberate, and NOTES.md names all but the first, but each could hurt
 - The largest settings, an entry of 1 GiB, and one that's a byte larger.
 - Three writers at once, beside changes of cap and sweeps. One store inside another.
 - Each file of a store cut in half, and a copy made of hard links. The damage was named when read.
+
+## 2027-01-08, at b56c7ee
+A second review of the same code, which looked where the first didn't. It found one more bug.
+
+### Bug 3. One entry that's nearly as large as the cap makes a steady load stall and be refused
+This needs no sweep and no crash. It uses `load` from above, and the least cap that `paced cap`
+itself offers:
+
+    paced init db; paced put db 0 $(printf %08000d 0)
+    paced cap db 4096       # the cap can't be below 8013, ...
+    paced cap db 8013
+    load 1 1000000 | paced batch db > answers
+
+**Right answer.** No refusals, and even charges, by rule 7 and SPEC.md's "so long stalls don't build
+up". Without the first put, this load has no refusals even at a cap of 4,096, and no write does more
+than 2,176 bytes of work. The large entry should only cost one heavy write for each merge that takes
+it. With the entry there and a cap of 9,013, none is refused and none has the whole cap as its quota.
+
+**What it did.** It exited with 3, and refused 5,282 writes, as many as 3,208 in a row. The first was
+line 295,671, with `refused: level 2 is full (quota 8013, work 7936)`. In all, 125,263 had the whole
+cap as their quota. A cap of 8,213 still had 4,539 refusals.
+
+It happens at the default settings too, with no change of cap, and the last release does the same:
+
+    paced init db; printf 'put 0 %0260000d\n' 0 | paced batch db
+    seq 60000 | awk '{ printf "put %016d %04000d\n", $1, 0 }' | paced batch db | grep -c refused
+
+That has 318 refusals, and 528 writes in a row that each do over 200 KB of work. With a first value
+of 250,000 bytes, none is refused, and no two writes in a row do that much.
+
+- Small puts meet it too at the default settings, once the store is large. After one entry of exactly
+  262,144 bytes, `load 1 6000000` had 568 refusals in a row.
+- With scattered keys nothing was refused, but the stalls remain. In the first example, 123,573
+  writes then had the whole cap as their quota.
+
+### For the owner to decide
+These look deliberate, but each could hurt a user.
+- Damage to a journal can silently lose more than the last frame that NOTES.md allows for. A batch
+  answered 150 lone puts and was killed. With the last 4 KB block that it wrote to its journal
+  zeroed, 67 of them were gone, and `scan` and `put` gave no warning.
+- While a scan's reader is slow, as in `paced scan db | less`, one waiting `put` holds up gets. One
+  took 9.7 s in place of 0.004 s, and the `put` failed anyway.
+- If `history` is deleted, writes fail with exit code 4, though gets work and no entry is lost. No
+  command mends that.
+- The last release says "the store is damaged" of a sound store that this one has written to.
+  Someone who goes back a release might throw the store away.
+
+### Tried, with nothing else found
+- Power losses: 9,866 states of the disk, rebuilt from the built program's system calls in 400
+  batches, with unsynced sectors and names kept or lost at random. Most batches began from an
+  earlier one's crash. Each state had every answered write, charge and cap, and could be swept.
+- 1,200 batches with signals, few file descriptors, or errors put into their opens, reads, writes,
+  syncs, renames and removals. None lost an answered write. At a limit of under 45 descriptors, one
+  exited with the runtime's 102 in place of 4.
+- 200 batches whose input came in ragged pieces, timed around the pause of a millisecond, through
+  pipes, sockets and terminals, half of them with a slow reader. Closed or full standard streams.
+- Up to 48 writers beside a reader, 16 readers beside two writers, and two merges at once. None was
+  kept out, and no get or put took more than about 2 s.
+- Descending keys, queues, hot keys, overwrites, mass deletions and steps among the writes, at
+  growths from 2 to 100. None was refused or stalled.
+- A store of 1 GB with 256 descriptors, keys of 30,000 bytes, every code point beyond ASCII as an
+  argument, and odd names for the folder.
+- Two million puts give the same answers as in the last release, and take no longer.

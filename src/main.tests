@@ -1142,3 +1142,26 @@ test "a change of cap gets its turn during a merge, which keeps it and carries o
     expect sweep.stdout() == run_command("merge unbroken --all").stdout
   })
 }
+
+// Moves the store in db to `moved`, and gives its name to the one in `other`.
+fn replace_folder() {
+  main_host().run_function(() => {
+    io.rename("db", "moved")
+    io.rename("other", "db")
+  })
+}
+
+test "a batch keeps to the store that it opened, when another takes its name" with scenarios {
+  with_store(() => {
+    _ = run_command("init other")
+    _ = run_command("put other theirs 1")
+    batch = start_command("batch db")
+    _ = tasks.sleep(500ms)
+    replace_folder()
+    batch.type_text("put k v\n")
+    batch.close_input()
+    expect batch.wait_for_exit(1s) == 0 and batch.stdout() == "ok (quota 0, work 0)\n"
+    expect run_command("scan db") == printed("theirs 1\n")
+    expect run_command("scan moved") == printed("k v\n")
+  })
+}

@@ -28,6 +28,15 @@ claim never uses store.Store.step except [batch.run, merging.run]
 claim never uses tree.Tree.set_cap except [store.Store.set_cap]
 claim never uses store.Store.set_cap except [batch.run, set_cap]
 
+// A path may come to lead to another store. So files are only reached through an open folder.
+claim never uses files except [
+  io.Folder.open_to_read, io.Folder.open_to_edit, io.Folder.open_or_create, io.Folder.lock,
+  io.Folder.list, io.Folder.list_names, io.Folder.read, io.Folder.save, io.Folder.remove,
+  io.Folder.sync, io.Folder.open, io.Folder.open_to_write, io.File.lock, io.File.size,
+  io.File.read_exact, io.File.write_at, io.File.resize, io.File.sync, system.OpenFile.read_exact,
+  system.OpenFile.sync,
+]
+
 // A key-value store that spreads its merge work over its writes.
 type Command =
   | init(dir: cli.File, Config)  // create a store in a new or empty folder

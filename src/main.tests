@@ -1,4 +1,5 @@
 // These tests run the real main on a simulated machine.
+import sim
 import server/scenarios {
   CommandResult, becomes_true, check_all_or_nothing, check_concurrent, main_host, power_loss,
   read_file, read_file_bytes, remove_file, run_command, start_command, write_file,
@@ -1163,5 +1164,66 @@ test "a batch keeps to the store that it opened, when another takes its name" wi
     expect batch.wait_for_exit(1s) == 0 and batch.stdout() == "ok (quota 0, work 0)\n"
     expect run_command("scan db") == printed("theirs 1\n")
     expect run_command("scan moved") == printed("k v\n")
+  })
+}
+
+fn files_in(folder: Str) -> Map<Text, List<u8>> {
+  paths = main_host().edit_disk(disk => disk.files.keys())
+  Map.of_pairs(paths.filter_map(path => {
+    ("{try path.strip_prefix("{folder}/")}", try read_file_bytes(path))
+  }))
+}
+
+const on_a_store: List<Text> = [
+  "put DIR k v", "delete DIR 05", "get DIR 05", "scan DIR", "batch DIR", "merge DIR --all",
+  "cap DIR 21", "report DIR",
+]
+
+// No command here takes this many.
+const max_file_operations = 150
+
+test "wherever another store takes its name, a command does just as it would have" with scenarios {
+  scenarios.run(main, autostart: false, () => {
+    for (dir, round) in [("db", 0), ("unbroken", 0), ("other", 1)] {
+      _ = run_command("init {dir} --cap 400 --buffer 96 --growth 2")
+      _ = run_command("batch {dir}", input: round_of_puts(round))
+    }
+
+    (command, input) = (each(on_a_store), "get 05\n{round_of_puts(2)}merge\n")
+    wanted = run_command(command.replace("DIR", "unbroken"), input: input)
+    theirs = files_in("other")
+
+    // The first operation opens the store.
+    operation = each(2..=max_file_operations)
+    (result, replaced) = sim.pause_at_file_operation(
+      operation,
+      1m,
+      () => run_command(command.replace("DIR", "db"), input: input),
+      _ => replace_folder(),
+    )
+
+    if replaced is none { return }
+    expect operation < max_file_operations and not theirs.is_empty()
+    expect files_in("db") == theirs and result == wanted
+    for read in ["scan", "report"] {
+      expect run_command("{read} moved") == run_command("{read} unbroken")
+    }
+  })
+}
+
+test "a merge that has let a command in comes back to the store that it opened" with scenarios {
+  with_long_sweep(sweep => {
+    _ = run_command("init other")
+    _ = run_command("put other theirs 1")
+    theirs = files_in("other")
+    batch = start_command("batch db")
+    batch.type_text("get 000\n")
+    expect becomes_true(1s, () => batch.stdout() == "found value\n")
+    expect sweep.exit_code() is none
+    replace_folder()
+    batch.close_input()
+    expect sweep.wait_for_exit(60s) == 0
+    expect sweep.stdout() == run_command("merge unbroken --all").stdout
+    expect files_in("db") == theirs
   })
 }

@@ -40,6 +40,8 @@
     A write that came after it never survives without it.
 19. Setting the cap merges nothing, and leaves the merges, the sweep, the writes' credit, and the
     report's totals and rows as they were.
+20. A command changes only the store that it opened, and every write that it answers is in that
+    store.
 
 ## Other rules
 - The settings are fixed when a store is created, apart from the cap. By default the cap is 256 KiB,
@@ -104,6 +106,10 @@
 - A writer that's waiting holds back the readers that come after it, by a lock on an empty file,
   .turnstile, which stays in the folder. A long `paced merge` makes that file too, to see who's
   waiting. Writers aren't served in any order among themselves.
+- If a store's folder is moved, or another takes its name, a command that has opened it carries on
+  there, even one that's waiting for its turn. It may exit with 4 if the folder is removed, or if
+  it's replaced in the instant that a batch is opening it.
+- The store's folder may be a link, but the files in it may not.
 - `init` needs a folder that's new, or empty but for hidden files.
 - A write or a change of cap that ends with exit code 4 may or may not have been saved, but never in
   part. A batch that ends so may have saved some of those after its last answer, in order and with

@@ -1,7 +1,7 @@
 // The answers to a group of requests. They're only put into words, and a get only reads the disk,
 // as they're printed, which another thread can do.
 
-import io
+import io { Folder }
 import ./charge { Charge }
 import ./config { Cap }
 import ./lookup { Place }
@@ -73,7 +73,7 @@ pub fn Answers.add_get(edit self, edit opened: Store, key: [u8]) {
   @items.push(:get(key.size, otherwise?.size, @places.size - earlier_places))
 }
 
-pub fn Answers.print(self, folder: Path) {
+pub fn Answers.print(self, folder: Folder) {
   var out = List<u8>(), bytes = @bytes[..], places = @places[..]
   out.reserve(min(@size(), print_bytes))
   for item in @items {

@@ -3,7 +3,7 @@
 // merges.
 
 import cores
-import io
+import io { Folder }
 import system
 import tasks
 import ./answers { Answers }
@@ -141,7 +141,7 @@ fn Queues.latest_progress(self) -> Progress { @progress }
 
 // Runs `body` beside the threads. It has to wait for its jobs and its groups before it returns. The
 // first failure stops them all, and they have all ended by the time that this does.
-pub inline fn run<E: Copy>(folder: Path, body: concurrent fn() fails E) {
+pub inline fn run<E: Copy>(folder: Folder, body: concurrent fn() fails E) {
   cores.each(4, role => match role {
     0 => {
       body()
@@ -150,14 +150,14 @@ pub inline fn run<E: Copy>(folder: Path, body: concurrent fn() fails E) {
     }
     1 => run_jobs(folder)
     2 => answer_groups(folder)
-    else => finish_commits()
+    else => finish_commits(folder)
   })
 }
 
-fn run_jobs(folder: Path) {
-  var saver = Saver(folder)
+fn run_jobs(folder: Folder) {
+  var saver = Saver()
   while has_jobs.wait_for_item(() => Shared.next_job()) is :ok(:ok(job)) {
-    sealing = saver.run(job)
+    sealing = saver.run(folder, job)
     is_commit = sealing is not none
     Shared.end_job(sealing)
     if is_commit { has_sealing.wake_all() }
@@ -165,7 +165,7 @@ fn run_jobs(folder: Path) {
   }
 }
 
-fn answer_groups(folder: Path) {
+fn answer_groups(folder: Folder) {
   claim before Shared.end_groups(count, _) {
     last answer(_, answered) returned _ and answered.size == count
   }
@@ -201,13 +201,13 @@ pub fn answer(edit writer: journal.Writer, groups: [Group]) {
   for group in groups { group.answers.print(writer.folder) }
 }
 
-fn finish_commits() {
+fn finish_commits(folder: Folder) {
   claim before Shared.end_sealing() {
     Sealing.finish never failed and Shared.end_sealing.calls.size < Sealing.finish.calls.size
   }
 
   while has_sealing.wait_for_item(() => Shared.next_sealing()) is :ok(:ok(sealing)) {
-    sealing.finish()
+    sealing.finish(folder)
     Shared.end_sealing()
     has_progressed.wake_all()
   }

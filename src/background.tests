@@ -1,11 +1,15 @@
+import system { FakeDisk }
+import ./helpers { db }
 import ./saver { Commit }
+
+with Fs, Disk, FileInfo, FileControl = FakeDisk.new()
 
 fn empty_group() -> Group { Group { frame: none, answers: Answers(), retired_files: [] } }
 
 fn empty_sealing() -> Sealing? {
-  var saver = Saver("db")
+  var saver = Saver()
   commit = Commit { manifest: [], dead: [], unindexed: [], seed: 0, is_beside_journal: true }
-  saver.run(:commit(commit))
+  saver.run(db(), :commit(commit))
 }
 
 // What the threads can do to the queues, in any order.

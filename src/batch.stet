@@ -7,7 +7,7 @@
 // Steps and changes of cap aren't in the journal, so a group also waits for a commit if it starts a
 // sweep, says that the steps are done, or sets the cap.
 
-import io
+import io { Folder }
 import streams
 import system
 import tasks
@@ -54,14 +54,16 @@ pub data BadLine { number: Size, flaw: Flaw }
 
 pub data Outcome { has_full: Bool = false, has_too_large: Bool = false, bad_line: BadLine? = none }
 
-// Carries the outcome out of the thread that serves the requests.
-type Ending { outcome: Outcome = Outcome {} }
+// Carries the store's folder into the thread that serves the requests, and the outcome out of it.
+type Handover { folder: Folder?, outcome: Outcome = Outcome {} }
 
-locked port Ended = Ending { set, get }
+locked port Handed = Handover { take_folder, set_outcome, get_outcome }
 
-fn Ending.set(edit self, outcome: Outcome) { @outcome = outcome }
+fn Handover.take_folder(edit self) -> Folder { @folder.take() else panic("it's only taken once") }
 
-fn Ending.get(self) -> Outcome { @outcome }
+fn Handover.set_outcome(edit self, outcome: Outcome) { @outcome = outcome }
+
+fn Handover.get_outcome(self) -> Outcome { @outcome }
 
 type Session {
   opened: Store,
@@ -77,7 +79,7 @@ type Session {
 
 // Carries on after a refusal, and stops at a line that isn't a whole request, or whose cap isn't
 // accepted.
-pub fn run(folder: Path) -> Outcome {
+pub fn run(path: Path) -> Outcome {
   // An answer has no way out but through `Session.end_group` or `Session.finish_commit`.
   claim never uses Stdout except [background.answer]
   claim never uses background.answer except [Session.deliver, background.answer_groups]
@@ -88,16 +90,20 @@ pub fn run(folder: Path) -> Outcome {
   claim never uses Store.set_cap except [Session.set_cap]
   claim never uses Answers.add_cap except [Session.set_cap]
 
+  // The threads share one handle, and the store has its own.
+  folder = files.open_folder(path, :writing)
+  for_store = files.open_folder_again(path, folder)
+
   // The lock has to outlast every thread that writes to the folder.
   _lock = files.lock(folder, :writing)
-  with Shared = Queues(), Ended = Ending {} {
-    background.run(folder, () => Ended.set(serve_all(folder)))
-    Ended.get()
+  with Shared = Queues(), Handed = Handover { folder: for_store } {
+    background.run(folder, () => Handed.set_outcome(serve_all(folder)))
+    Handed.get_outcome()
   }
 }
 
-fn serve_all(folder: Path) -> Outcome {
-  opened = store.open(folder, :writing, is_locked: true)
+fn serve_all(folder: Folder) -> Outcome {
+  opened = store.open(Handed.take_folder(), :writing, is_locked: true)
   began = Clock.monotonic()
   var session = Session {
     answers: Answers(),

@@ -1,7 +1,7 @@
 import random
 import system { FakeDisk }
 import ./entry { Entry }
-import ./helpers { deletion, put, take_all, varied_write }
+import ./helpers { db, deletion, put, take_all, varied_write }
 
 with Fs, Disk, FileInfo, FileControl = FakeDisk.new()
 
@@ -30,7 +30,7 @@ fn drain(take buffer: Buffer) -> List<Entry> {
 }
 
 test "the latest write of each key is kept, in order" {
-  var disk = files.create("db")
+  var disk = files.create(db())
   buffer = sample(edit disk)
   expect buffer.logged_bytes == 57 and buffer.size == 41
   expect buffer.get("c", disk.hash("c")) == put("c", "3").view()
@@ -39,7 +39,7 @@ test "the latest write of each key is kept, in order" {
 }
 
 test "a buffer is restored from its log, without the keys that were merged" {
-  var disk = files.create("db")
+  var disk = files.create(db())
   saved = bytes.encode(sample(edit disk))
   var whole = bytes.try_decode<Buffer>(saved) else panic("it was just encoded")
   var rest = copy whole
@@ -50,7 +50,7 @@ test "a buffer is restored from its log, without the keys that were merged" {
 }
 
 fn expect_sorts(writes: [Entry]) {
-  var disk = files.create("db")
+  var disk = files.create(db())
   var buffer = Buffer(edit disk)
   for written in writes { buffer.log(written.view(), disk.hash(written.key)) }
   latest = Map.of(writes, written => (copy written.key, copy written)).values()

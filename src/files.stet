@@ -6,7 +6,7 @@
 import bytes { Bytes }
 import crc
 import file_trees
-import io
+import io { Folder }
 import system
 import ./cursor { Chunk, Cursor }
 import ./index { Index, Sieve }
@@ -27,7 +27,7 @@ pub type FileId = log(Size) | table(Size) | journal(Size) | history(Size)
 // Only gets and scans are exact in a store that's opened for lookups, which never merges.
 pub type Access = looking_up | reading | writing
 
-pub type Problem = no_store | not_empty | in_use | damaged(file: Text)
+pub type Problem = no_store | not_empty | in_use | replaced | damaged(file: Text)
 
 pub Problem is Shown {
   fn text(self) -> LogLine {
@@ -35,6 +35,7 @@ pub Problem is Shown {
       :no_store => "there's no store in that folder"
       :not_empty => "the folder isn't empty"
       :in_use => "the store is in use by another command"
+      :replaced => "the folder was replaced as it was being opened"
       :damaged(file) => "the store is damaged: {file} isn't as it was saved"
     }
   }
@@ -49,8 +50,6 @@ pub fn FileId.file_name(self) -> Text {
     :history(number) => "{number}.history"
   }
 }
-
-pub fn FileId.path(self, folder: Path) -> Path { "{folder}/{@file_name()}" }
 
 fn files_numbered(number: Size) -> List<FileId> {
   [:log(number), :table(number), :journal(number), :history(number)]
@@ -88,7 +87,7 @@ data Written { at: Size, end: Size, checksum: u32 }
 pub data Progress { jobs: Int = 0, commits: Int = 0 }
 
 pub type Files {
-  pub readonly folder: Path,
+  pub readonly folder: Folder,
   _lock: io.Lock?,
   pub readonly access: Access,
   next_number: Size = 1,
@@ -113,16 +112,36 @@ pub type Files {
 
 fn new_seed() -> u64 { Random.bytes(8).load_le64(0) }
 
+// A command does this as it starts, and then reaches every file through the result. So it keeps to
+// the same store even if the folder is moved, or another takes its name.
+pub fn open_folder(path: Path, access: Access) -> Folder {
+  {
+    if access is :writing { Folder.open_to_edit(path) } else { Folder.open_to_read(path) }
+  } catch io.Error { reason: :missing, .. } {
+    fail Problem.no_store
+  }
+}
+
+// A folder's handle can't be copied, so the only way to a second one is by its name.
+pub fn open_folder_again(path: Path, first: Folder) -> Folder {
+  second = Folder.open_to_edit(path)
+  if first.stat() is some(was) and second.stat() is some(now) and now.is_same_file(was) {
+    return second
+  }
+
+  fail Problem.replaced
+}
+
 // Readers that keep overlapping would never leave the folder's lock free. So a writer that has to
 // wait locks a turnstile, which holds back the readers that come after it.
-pub fn lock(folder: Path, access: Access) -> io.Lock {
+pub fn lock(folder: Folder, access: Access) -> io.Lock {
   if access is :writing and lock_folder(folder, access, 0s) is some(held) { return held }
   queue(folder, access)
 }
 
 // Goes through the turnstile even if the folder is free, so as not to overtake a command that's
 // waiting. A reader that finds no turnstile keeps looking, so that `is_awaited` can see it.
-pub fn queue(folder: Path, access: Access) -> io.Lock {
+pub fn queue(folder: Folder, access: Access) -> io.Lock {
   deadline = Clock.monotonic() + lock_wait
   loop {
     turnstile = lock_turnstile(folder, access, time_until(deadline))
@@ -137,10 +156,10 @@ fn time_until(deadline: MonotonicTime) -> Duration { max(deadline - Clock.monoto
 
 // Tells a writer that has the folder whether another command is waiting for it. The first call may
 // have to make the turnstile, and then misses the readers.
-pub fn is_awaited(folder: Path) -> Bool { lock_turnstile(folder, :writing, 0s) is none }
+pub fn is_awaited(folder: Folder) -> Bool { lock_turnstile(folder, :writing, 0s) is none }
 
-fn lock_folder(folder: Path, access: Access, wait: Duration) -> io.Lock? {
-  io.lock("{folder}/", wait, shared: access is not :writing) catch e {
+fn lock_folder(folder: Folder, access: Access, wait: Duration) -> io.Lock? {
+  folder.lock(wait, shared: access is not :writing) catch e {
     if e.reason is :missing { fail Problem.no_store }
     if e.reason is :busy { return none }
     fail e
@@ -149,35 +168,38 @@ fn lock_folder(folder: Path, access: Access, wait: Duration) -> io.Lock? {
 
 // Returns none if no writer has made the turnstile yet, or if it stayed locked. The folder is
 // still worth a try then, since it's the folder's lock that keeps the store safe.
-fn lock_turnstile(folder: Path, access: Access, wait: Duration) -> io.File? {
-  path: Path = "{folder}/{turnstile_name}"
+fn lock_turnstile(folder: Folder, access: Access, wait: Duration) -> io.File? {
   {
-    file = if access is :writing { io.open_to_write(path, durable: false) } else { io.open(path) }
+    file = if access is :writing {
+      folder.open_to_write(turnstile_name, durable: false)
+    } else {
+      folder.open(turnstile_name)
+    }
+
     file.lock(wait, shared: access is not :writing)
     some(file)
-  } catch io.Error { reason: :missing | :not_folder | :busy, .. } {
+  } catch io.Error { reason: :missing | :busy, .. } {
     none
   }
 }
 
 // Starts a store, which exists from its first commit. The folder has to be empty, since a commit
 // removes files by their names. Hidden files are let off, as a crash can leave one.
-pub fn create(folder: Path) -> Files {
-  io.make_folders(folder)
+pub fn create(take folder: Folder) -> Files {
   held = lock(folder, :writing)
-  if io.list_names(folder).any(name => not name.starts_with(".")) { fail Problem.not_empty }
-  Files { folder, _lock: held, access: :writing, seed: new_seed(), saver: Saver(folder) }
+  if folder.list_names().any(name => not name.starts_with(".")) { fail Problem.not_empty }
+  Files { folder, _lock: held, access: :writing, seed: new_seed(), saver: Saver() }
 }
 
 // Also returns the state that was last committed. `is_locked` says that the caller holds the lock.
-pub fn open(folder: Path, access: Access, is_locked: Bool = false) -> (Files, List<u8>) {
+pub fn open(take folder: Folder, access: Access, is_locked: Bool = false) -> (Files, List<u8>) {
   held = if is_locked { none } else { some(lock(folder, access)) }
-  record = io.read("{folder}/{manifest_name}") catch io.Error { reason: :missing, .. } {
+  record = folder.read(manifest_name) catch io.Error { reason: :missing, .. } {
     fail Problem.no_store
   }
 
   Manifest { next_number, state, seed } = decode_manifest(record) else fail damaged_manifest()
-  names = io.list_names(folder)
+  names = folder.list_names()
   found = Set.of(names.filter_map(name => numbered_file(name)))
   disk = Files {
     folder,
@@ -189,11 +211,13 @@ pub fn open(folder: Path, access: Access, is_locked: Bool = false) -> (Files, Li
     found,
     found_half_saved_manifest: names.any(name => is_half_saved_manifest(name)),
     on_disk: found,
-    saver: Saver(folder),
+    saver: Saver(),
   }
 
   (disk, state)
 }
+
+pub fn Files.into_folder(take self) -> Folder { take @folder }
 
 fn Manifest.encode(self) -> List<u8> {
   body = bytes.encode(self)
@@ -252,7 +276,7 @@ fn Files.write_tail(edit self, id: FileId) {
 fn Files.order(edit self, take job: Job) {
   @unfinished.push_back(if job is :append(id, _, _) { id } else { none })
   edit saver = @saver else return @jobs.push(job)
-  if saver.run(job) is some(sealing) { sealing.finish() }
+  if saver.run(@folder, job) is some(sealing) { sealing.finish(@folder) }
   @note_progress(Progress { jobs: @done.jobs + 1, commits: @commits })
 }
 
@@ -361,7 +385,7 @@ pub fn Files.try_entry(
     return none
   }
 
-  record = reader.read_first(io.open(id.path(@folder)), id, at, saved_end, guess: 0)
+  record = reader.read_first(@folder.open(id.file_name()), id, at, saved_end, guess: 0)
   if lookup.is_for(key, record, id, sieve) { Found.of(stored.view_at(record, 0)) } else { none }
 }
 
@@ -401,7 +425,7 @@ fn Files.piece_at(self, id: FileId, at: Size) -> read Piece? {
 inline fn Files.kept_open(edit self, id: FileId) -> system.FileId? {
   if @open_files.get(id) is some(file) { return file.handle.id() }
   if @open_files.size + @retired_files.size >= max_open_files { return none }
-  @open_files[id] = io.open(id.path(@folder))
+  @open_files[id] = @folder.open(id.file_name())
   @open_files.get(id)?.handle.id()
 }
 
@@ -411,7 +435,7 @@ fn Files.with_file<R: Owned, E>(
   read: fn(io.File) -> R fails E | io.Error,
 ) -> R {
   _ = @kept_open(id)
-  if @open_files.get(id) is some(file) { read(file) } else { read(io.open(id.path(@folder))) }
+  if @open_files.get(id) is some(file) { read(file) } else { read(@folder.open(id.file_name())) }
 }
 
 // A caller that runs the jobs may also have places left to read, so it chooses when a file closes.

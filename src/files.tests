@@ -1,6 +1,6 @@
 import system { FakeDisk }
 import tasks
-import ./helpers { look_up, put }
+import ./helpers { db, look_up, put }
 
 with Fs, Disk, FileInfo, FileControl = FakeDisk.new()
 
@@ -8,7 +8,7 @@ const first: FileId = :table(1)
 const second: FileId = :log(2)
 
 fn commit_first(text: [u8]) {
-  var disk = create("db")
+  var disk = create(db())
   disk.append(first, 0, copy text)
   disk.commit(copy "state".bytes, Set.of([first]))
 }
@@ -16,7 +16,7 @@ fn commit_first(text: [u8]) {
 test "a read spans what's committed, what's written and what's held" {
   records = ["a", "b", "c", "d", "e"].map(key => put(key, "v").encode())
   commit_first(records[0])
-  var disk = open("db", :writing).0
+  var disk = open(db(), :writing).0
   disk.append(first, 14, records[1], is_held: false)
   disk.append(first, 28, records[2] + records[3])
   disk.append(first, 56, records[4])
@@ -36,7 +36,7 @@ test "a read spans what's committed, what's written and what's held" {
 }
 
 test "damage is noticed in a chunk that this run wrote" {
-  var disk = create("db"), record = put("k", "v").encode()
+  var disk = create(db()), record = put("k", "v").encode()
   disk.append(first, 0, record, is_held: false)
   expect disk.read_entries(first, 0, 14, Bounds {}).rest() == record
   record[13] ^= 1
@@ -46,7 +46,7 @@ test "damage is noticed in a chunk that this run wrote" {
 
 // One entry's key and the next one's checksum are changed in ways that cancel out in a CRC-32C.
 test "damage is noticed when part of a chunk is copied over a later part" {
-  var disk = create("db"), records = ["10", "11", "12", "13"].flat_map(k => put(k, "old").encode())
+  var disk = create(db()), records = ["10", "11", "12", "13"].flat_map(k => put(k, "old").encode())
   disk.append(first, 0, records, is_held: false)
   io.open_to_write("db/1.table").write_at(38, records[4..21])
   expect disk.read_entries(first, 0, 68, Bounds {}).rest() == records[..34]
@@ -54,7 +54,7 @@ test "damage is noticed when part of a chunk is copied over a later part" {
 }
 
 test "a table that's merged away is removed at once, unless the manifest names it" {
-  var disk = create("db")
+  var disk = create(db())
   (saved, unsaved) = (disk.new_number(), disk.new_number() + 1)
   disk.append(:table(saved), 0, [1], is_held: false)
   disk.commit([], Set.of([FileId.table(saved)]))
@@ -66,28 +66,28 @@ test "a table that's merged away is removed at once, unless the manifest names i
 
 test "a commit survives a power loss, and nothing after it does" {
   commit_first("abc")
-  var disk = open("db", :writing).0
+  var disk = open(db(), :writing).0
   disk.append(first, 3, copy "def".bytes)
   _ = take disk
   Disk.restart(each(0..10))
-  expect open("db", :reading).1 == "state".bytes
+  expect open(db(), :reading).1 == "state".bytes
   expect io.read("db/1.table") == "abc".bytes
 }
 
 test "a commit of more files than can be kept open survives a power loss" {
-  var disk = create("db")
+  var disk = create(db())
   ids = List.filled_by(150, n => FileId.table(n))
   for id in ids { disk.append(id, 0, [1, 2, 3]) }
   disk.commit([], Set.of(ids))
   _ = take disk
   Disk.restart(0)
-  for id in ids { expect io.read(id.path("db")) == [1, 2, 3] }
+  for id in ids { expect io.read("db/{id.file_name()}") == [1, 2, 3] }
 }
 
 test "an append replaces what a crash left at the end of the file" {
   commit_first("abc")
   io.save("db/1.table", "abc, and a torn end")
-  var disk = open("db", :writing).0
+  var disk = open(db(), :writing).0
   disk.append(first, 3, copy "d".bytes)
   disk.commit([], Set.of([first]))
   expect io.read("db/1.table") == "abcd".bytes
@@ -96,7 +96,7 @@ test "an append replaces what a crash left at the end of the file" {
 test "a commit removes the store's dead files, and nobody else's" {
   commit_first("abc")
   for name in ["7.table", "07.table", "notes.log"] { io.save("db/{name}", "") }
-  var disk = open("db", :writing).0
+  var disk = open(db(), :writing).0
   disk.append(second, 0, copy "kept".bytes)
   disk.append(:table(3), 0, copy "dead before it was saved".bytes)
   disk.commit([], Set.of([second]))
@@ -104,26 +104,27 @@ test "a commit removes the store's dead files, and nobody else's" {
 }
 
 test "a file's number isn't given out again after a restart" {
-  var disk = create("db")
+  var disk = create(db())
   number = disk.new_number()
   disk.commit([], Set())
   _ = take disk
-  var reopened = open("db", :writing).0
+  var reopened = open(db(), :writing).0
   expect reopened.new_number() > number
 }
 
 test "readers share the store, and a writer has it alone" {
   commit_first("abc")
-  _first = open("db", :reading)
-  _second = open("db", :reading)
-  expect open("db", :writing) fails Problem.in_use
+  _first = open(db(), :reading)
+  _second = open(db(), :reading)
+  expect open(db(), :writing) fails Problem.in_use
 }
 
 data Turn { asked: MonotonicTime, began: MonotonicTime, ended: MonotonicTime }
 
 fn hold(access: Access, time: Duration) -> Turn {
+  folder = open_folder("db", access)
   asked = Clock.monotonic()
-  _held = lock("db", access)
+  _held = lock(folder, access)
   began = Clock.monotonic()
   _ = tasks.sleep(time)
   Turn { asked, began, ended: Clock.monotonic() }
@@ -179,7 +180,7 @@ test "a writer only waits for the readers that came before it, and they only wai
 
 test "writers that are stuck behind a slow reader delay a read, but don't make it fail" {
   commit_first("abc")
-  _slow = lock("db", :reading)
+  _slow = lock(db(), :reading)
   _ = tasks.map_index(4, n => {
     _ = tasks.sleep(1s * n)
     if n == 3 {
@@ -202,16 +203,16 @@ test "a writer sees a command that's waiting, and doesn't overtake it when it qu
       return hold(access, 100ms)
     }
 
-    held = lock("db", :writing)
+    held = lock(db(), :writing)
     _ = tasks.sleep(20ms + patience)
-    _ = is_awaited("db")
+    _ = is_awaited(db())
     _ = tasks.sleep(60ms)
-    expect is_awaited("db")
+    expect is_awaited(db())
     _ = take held
 
     asked = Clock.monotonic()
-    _again = queue("db", :writing)
-    expect not is_awaited("db")
+    _again = queue(db(), :writing)
+    expect not is_awaited(db())
     Turn { asked, began: Clock.monotonic(), ended: Clock.monotonic() }
   })
 
@@ -219,9 +220,10 @@ test "a writer sees a command that's waiting, and doesn't overtake it when it qu
 }
 
 test "a missing store, a used folder and a damaged manifest are told apart" {
-  expect open("db", :reading) fails Problem.no_store
+  expect open_folder("db", :reading) fails Problem.no_store
+  expect open(db(), :reading) fails Problem.no_store
   commit_first("abc")
-  expect create("db") fails Problem.not_empty
+  expect create(db()) fails Problem.not_empty
   io.save("db/manifest", "something else altogether")
-  expect open("db", :reading) fails Problem.damaged("manifest")
+  expect open(db(), :reading) fails Problem.damaged("manifest")
 }

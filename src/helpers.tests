@@ -1,8 +1,13 @@
+import io { Folder }
 import random
 import ./cursor { Cursor }
 import ./entry { Entry }
 import ./lookup { Found, Place }
 import ./stored
+
+pub fn folder_at(path: Path) -> Folder { Folder.open_or_create(path) }
+
+pub fn db() -> Folder { folder_at("db") }
 
 pub fn put(key: Str, value: Str) -> Entry { Entry { key: copy key.bytes, value: copy value.bytes } }
 
@@ -13,7 +18,7 @@ pub fn look_up<E>(key: [u8], search: fn(edit List<Place>) -> Found? fails E) -> 
   var places = List<Place>()
   found = search(edit places)
   for place in places {
-    record = place.read("db")
+    record = place.read(db())
     if stored.key_at(record, 0) == key { return stored.view_at(record, 0).to_entry() }
   }
 

@@ -2,6 +2,7 @@ import codec
 import io
 import random
 import system { FakeDisk }
+import ./helpers { db }
 import ./charge { Portion }
 
 with Fs, Disk, FileInfo, FileControl = FakeDisk.new()
@@ -12,7 +13,7 @@ fn numbered(n: Size) -> Charge {
 }
 
 test "every charge is kept, across batches, and the totals add them up" {
-  var disk = files.create("db"), history = History()
+  var disk = files.create(db()), history = History()
   charges = List.filled_by(2100, n => numbered(n))
   for charged in charges { history.record(edit disk, charged, 2100) }
 
@@ -69,7 +70,7 @@ test "the latest charges are kept, in the space of twice as many and a megabyte"
   set_time_limit(120s)
   length = each(0, 1, 200, 900, 2500)
   commit_odds = each(40, 1_000_000)
-  var rng = random.new(1), disk = files.create("db"), history = History()
+  var rng = random.new(1), disk = files.create(db()), history = History()
   for n in 1..=2 * length + 2000 {
     history.record(edit disk, wide(n), length)
     if not history.needs_commit(length) and rng.below(commit_odds) > 0 and n < 2 * length + 2000 {
@@ -86,13 +87,13 @@ test "the latest charges are kept, in the space of twice as many and a megabyte"
   expect history.totals.writes == 2 * length + 2000 and not io.exists("db/history")
   _ = take disk
   Disk.restart(0)
-  var (reopened, saved) = files.open("db", :reading)
+  var (reopened, saved) = files.open(db(), :reading)
   restored = bytes.try_decode<History>(saved) else panic("it was just encoded")
   for count in [length, length / 3] { restored.expect_remembers(edit reopened, count) }
 }
 
 test "an earlier release's one file goes as soon as none of its writes is remembered" {
-  var disk = files.create("db"), history = History()
+  var disk = files.create(db()), history = History()
   for n in 1..=1200 { history.record(edit disk, wide(n), length: 1 << 40) }
   history.commit(edit disk, length: 1 << 40)
   for n in 1201..=2200 {
@@ -108,7 +109,7 @@ test "an earlier release's one file goes as soon as none of its writes is rememb
 }
 
 test "a file of charges that another has been copied over is named" {
-  var disk = files.create("db"), history = History()
+  var disk = files.create(db()), history = History()
   for n in 1..=700 { history.record(edit disk, wide(n), 700) }
   history.commit(edit disk, 700)
   io.copy_file("db/2.history", "db/1.history")

@@ -9,7 +9,7 @@
 // damage, and one without is a torn write, which was never acknowledged.
 
 import crc
-import io
+import io { Folder }
 import system
 import ./charge { Charge }
 import ./entry { View }
@@ -84,9 +84,9 @@ fn seal(at: Size) -> List<u8> { concat([seal_mark, u64(at).le_bytes()]) }
 // also asks for the file's times, and Linux then rewrites its inode in each one, a third more work.
 data Opened { id: FileId, file: io.File, to_sync: io.File, end: Size = 0, is_synced: Bool = true }
 
-pub type Writer { pub readonly folder: Path, opened: Opened? = none }
+pub type Writer { pub readonly folder: read Folder, opened: Opened? = none }
 
-pub fn Writer.new(folder: Path) -> Writer { Writer { folder } }
+pub fn Writer.new(folder: Folder) -> Writer { Writer { folder } }
 
 pub spec fn Writer.is_synced(self) -> Bool {
   not (@opened is some(opened) and not opened.is_synced)
@@ -101,12 +101,12 @@ pub fn Writer.write(edit self, frame: Frame) {
   claim if succeeds { io.File.write_at(_, frame.at, frame.bytes) returned _ }
 
   // One journal is synced before the next is begun.
-  claim before io.open_to_write(_) { (old self).is_synced() or system.OpenFile.sync returned _ }
+  claim before Folder.open_to_write(_) { (old self).is_synced() or system.OpenFile.sync returned _ }
 
   if not (@opened is some(current) and current.id == frame.file) {
     @sync()
-    file = io.open_to_write(frame.file.path(@folder), create: false, durable: false)
-    @opened = Opened { id: frame.file, file, to_sync: io.open(frame.file.path(@folder)) }
+    file = @folder.open_to_write(frame.file.file_name(), create: false, durable: false)
+    @opened = Opened { id: frame.file, file, to_sync: @folder.open(frame.file.file_name()) }
   }
 
   edit opened = @opened else panic("it was just opened")
@@ -127,18 +127,22 @@ pub fn Writer.sync(edit self) {
   opened.file.write_at(opened.end - seal_size, seal(opened.end - seal_size))
 }
 
+pub data OpenJournal { journal: Journal, file: io.File }
+
+pub fn Journal.open(self, folder: Folder) -> OpenJournal {
+  OpenJournal { journal: self, file: folder.open(@file().file_name()) }
+}
+
 // Calls `visit` with each record of the journals, and its charge if they have those. They follow
 // the store's first `writes` writes. `first_limit` is for `Charge.unpack`.
 pub fn replay<E>(
-  folder: Path,
-  journals: [Journal],
+  journals: [OpenJournal],
   writes: Int,
   first_limit: Size,
   visit: fn(Record, read Charge?) fails E,
 ) {
   var earlier_writes = writes, charge = Charge { size: 0 }
-  for journal in journals {
-    file = io.open(journal.file().path(folder))
+  for OpenJournal { journal, file } in journals {
     if file.size() != journal.size { fail journal.damaged() }
 
     var at: Size = 0

@@ -1,7 +1,7 @@
 import system { FakeDisk }
 import ./charge { Portion }
 import ./entry { Entry }
-import ./helpers { deletion, put }
+import ./helpers { db, folder_at, deletion, put }
 
 with Fs, Disk, FileInfo, FileControl = FakeDisk.new()
 
@@ -29,7 +29,8 @@ fn charge_for(seen: Seen) -> Charge {
 // Writes a frame for each group, and syncs the first so many. Returns where each frame ends.
 fn write_groups(synced: Int) -> List<Size> {
   io.save("db/1.journal", List.filled(sample.size, u8(0)))
-  var writer = Writer("db"), ends = List<Size>(), writes = 7
+  folder = db()
+  var writer = Writer(folder), ends = List<Size>(), writes = 7
   for position, group in groups {
     var draft = Draft(sample.size)
     for seen in group {
@@ -51,7 +52,7 @@ fn write_groups(synced: Int) -> List<Size> {
 
 fn replayed(writes: Int = 7) -> List<Seen> {
   var seen = List<Seen>()
-  replay("db", [sample], writes, 16, (record, charge) => {
+  replay([sample.open(db())], writes, 16, (record, charge) => {
     seen.push(match record {
       :accepted(written) => :accepted(written.to_entry())
       :refused(size) => :refused(size)
@@ -98,5 +99,7 @@ test "a bad frame's seal is found, even where it spans two of the search's reads
   file = io.open_to_write("1.journal")
   file.resize(large.size)
   file.write_at(at, seal(at))
-  expect replay(".", [large], 0, 16, (_, _) => {}) fails Problem.damaged("1.journal")
+  expect replay([large.open(folder_at("."))], 0, 16, (_, _) => {}) fails Problem.damaged(
+    "1.journal"
+  )
 }

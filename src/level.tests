@@ -1,7 +1,7 @@
 import system { FakeDisk }
 import ./buffer { Buffer }
 import ./entry { Entry }
-import ./helpers { deletion, put }
+import ./helpers { db, deletion, put }
 
 with Fs, Disk, FileInfo, FileControl = FakeDisk.new()
 
@@ -40,7 +40,7 @@ fn expect_exact_reads(edit level: Level, edit disk: Files) {
 }
 
 test "reads are exact after each step, and a saved merge resumes from there" {
-  var disk = files.create("db")
+  var disk = files.create(db())
   var level = about_to_merge(edit disk), boundaries = ""
   while level.merge is not none {
     boundaries.add(if level.boundary() is some(key) { key.utf8_lossy() } else { "-" })
@@ -58,7 +58,7 @@ test "reads are exact after each step, and a saved merge resumes from there" {
 }
 
 test "a slice passes its goal to finish an entry, but never its limit" {
-  var disk = files.create("db")
+  var disk = files.create(db())
   var level = about_to_merge(edit disk)
   expect level.debt() == 97
   expect level.merge_slice(edit disk, 0, 1000, keeping) == 0
@@ -69,14 +69,14 @@ test "a slice passes its goal to finish an entry, but never its limit" {
 }
 
 test "the last level drops a deletion along with what it hides" {
-  var disk = files.create("db")
+  var disk = files.create(db())
   var level = about_to_merge(edit disk)
   expect level.merge_slice(edit disk, 1000, 1000, keeps_deletions: false) == 97
   expect level.look_up(edit disk, "d") is none and level.size() == 56
 }
 
 test "a level can hand over its entries at any point of a merge into it" {
-  var disk = files.create("db")
+  var disk = files.create(db())
   var upper = about_to_merge(edit disk), lower = Level(layout)
   for _ in 0..each(0..=7) { _ = upper.merge_slice(edit disk, 1, 1000, keeping) }
   lower.begin_merge(:run(upper.hand_over(edit disk)), 0)

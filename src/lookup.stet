@@ -1,7 +1,7 @@
 // A get has two halves. The first only looks in memory, and lists the places on disk where the
 // key's entry may be. The second reads those, and can be left to another thread.
 
-import io
+import io { Folder }
 import system
 import ./entry { View }
 import ./files { FileId, Problem }
@@ -35,10 +35,10 @@ pub inline fn Found.if_match(viewed: View, key: [u8]) -> Found? {
 // has been merged away and removed.
 pub data Place { file: system.FileId, id: FileId, at: Size, end: Size, sieve: Sieve }
 
-pub inline fn Place.read(self, folder: Path) -> List<u8> {
+pub inline fn Place.read(self, folder: Folder) -> List<u8> {
   reader.read_first_by(@id, @at, @end, usual_entry_size, size => {
     system.OpenFile.read_exact(@file, @at, size) catch reason {
-      fail io.error(@id.path(folder), reason)
+      fail folder.error(@id.file_name(), reason)
     }
   })
 }
@@ -55,7 +55,7 @@ pub inline fn is_for(key: [u8], record: [u8], id: FileId, sieve: Sieve) -> Bool 
 // Calls `visit` with the key's value, which is `otherwise` unless one of the places has the key.
 // The places go from newest to oldest.
 pub inline fn finish<R: Owned>(
-  folder: Path,
+  folder: Folder,
   key: [u8],
   places: [Place],
   otherwise: [u8]?,

@@ -7,6 +7,7 @@ import ./batch
 import ./charge { Refusal }
 import ./config { Cap, Config }
 import ./entry { View }
+import ./files
 import ./level
 import ./merging
 import ./report
@@ -30,10 +31,26 @@ claim never uses store.Store.set_cap except [batch.run, set_cap]
 
 // A path may come to lead to another store. So files are only reached through an open folder.
 claim never uses files except [
-  io.Folder.open_to_read, io.Folder.open_to_edit, io.Folder.open_or_create, io.Folder.lock,
-  io.Folder.list, io.Folder.list_names, io.Folder.read, io.Folder.save, io.Folder.remove,
-  io.Folder.sync, io.Folder.open, io.Folder.open_to_write, io.File.lock, io.File.size,
-  io.File.read_exact, io.File.write_at, io.File.resize, io.File.sync, system.OpenFile.read_exact,
+  io.Folder.open_to_read,
+  io.Folder.open_to_edit,
+  io.Folder.open_or_create,
+  io.Folder.stat,
+  io.Folder.lock,
+  io.Folder.list,
+  io.Folder.list_names,
+  io.Folder.read,
+  io.Folder.save,
+  io.Folder.remove,
+  io.Folder.sync,
+  io.Folder.open,
+  io.Folder.open_to_write,
+  io.File.lock,
+  io.File.size,
+  io.File.read_exact,
+  io.File.write_at,
+  io.File.resize,
+  io.File.sync,
+  system.OpenFile.read_exact,
   system.OpenFile.sync,
 ]
 
@@ -92,7 +109,7 @@ fn write(dir: Path, written: View) -> Exit {
       and after store.Store.write(_, _) returned _ { store.Store.commit returned _ }
   }
 
-  var opened = store.open(dir, :writing)
+  var opened = store.open(files.open_folder(dir, :writing), :writing)
   charge = opened.write(written)
   opened.commit()
   var answer = List<u8>()
@@ -102,7 +119,7 @@ fn write(dir: Path, written: View) -> Exit {
 }
 
 fn get(dir: Path, key: [u8]) -> Exit {
-  var opened = store.open(dir, :looking_up)
+  var opened = store.open(files.open_folder(dir, :looking_up), :looking_up)
   value = opened.get(key) else return :no_such_key
   io.with_stdout(add => add(concat([value, "\n"])))
   :done
@@ -110,7 +127,7 @@ fn get(dir: Path, key: [u8]) -> Exit {
 
 fn scan(dir: Path, range: Range) -> Exit {
   report.print_pairs(
-    store.open(dir, :looking_up),
+    store.open(files.open_folder(dir, :looking_up), :looking_up),
     raw(range.from),
     range.before.map(key => raw(key)),
   )
@@ -128,7 +145,7 @@ fn run_batch(dir: Path) -> Exit {
 }
 
 fn merge(dir: Path, options: merging.Options) -> Exit {
-  io.write_stdout(report.step_answer(merging.run(dir, options)))
+  io.write_stdout(report.step_answer(merging.run(files.open_folder(dir, :writing), options)))
   :done
 }
 
@@ -142,7 +159,7 @@ fn set_cap(dir: Path, cap: Cap) -> Exit {
 
   claim after store.Store.set_cap(_, _) returned :below_entry(_) { store.Store.commit never called }
 
-  var opened = store.open(dir, :writing)
+  var opened = store.open(files.open_folder(dir, :writing), :writing)
   match opened.set_cap(cap) {
     :set(was) => {
       opened.commit()
@@ -157,14 +174,23 @@ fn set_cap(dir: Path, cap: Cap) -> Exit {
 }
 
 fn print_report(dir: Path, listing: Listing) -> Exit {
-  report.print(store.open(dir, :reading), listing.last)
+  report.print(store.open(files.open_folder(dir, :reading), :reading), listing.last)
   :done
 }
 
 fn run(command: Command) -> Exit {
+  // It only goes by the folder's name once, unless it then checks that it has found the same one.
+  claim files.open_folder.calls.size + io.Folder.open_or_create.calls.size <= 1
+  claim never uses io.Folder.open_to_read except [files.open_folder]
+  claim never uses io.Folder.open_to_edit except [
+    files.open_folder,
+    files.open_folder_again,
+    io.Folder.open_or_create,
+  ]
+
   match command {
     :init(dir, config) => {
-      store.create(dir.path(), config)
+      store.create(io.Folder.open_or_create(dir.path()), config)
       :done
     }
     :put(dir, key, value) => write(dir.path(), View { key: raw(key), value: raw(value) })

@@ -2,7 +2,7 @@
 import sim
 import server/scenarios {
   CommandResult, becomes_true, check_all_or_nothing, check_concurrent, main_host, power_loss,
-  read_file, read_file_bytes, remove_file, run_command, start_command, write_file,
+  read_file, read_file_bytes, remove_file, run_command, set_disk_fault, start_command, write_file,
 }
 import tasks
 
@@ -784,10 +784,9 @@ test "a merge removes the needless files that a crash has left" with scenarios {
   })
 }
 
-// Simulated time only passes in a sync. This sweep writes enough tables to need some on its way,
-// and so looks once for commands that are waiting. files.tests has the look that makes the
-// turnstile.
-fn with_long_sweep(scene: fn(scenarios.HostProcess)) {
+// Steps take no simulated time. So the disk holds this sweep up at the oldest table, and it then
+// looks once for commands that are waiting. files.tests has the look that makes the turnstile.
+fn with_long_sweep(scene: concurrent fn(scenarios.HostProcess)) {
   scenarios.run(main, autostart: false, () => {
     input = List.filled_by(400, n => "put {(n * 37 % 401).zero_pad(3)} value\n").join("")
     for dir in ["db", "unbroken"] {
@@ -796,9 +795,17 @@ fn with_long_sweep(scene: fn(scenarios.HostProcess)) {
     }
 
     write_file("db/.turnstile", "")
+    tables = names_in_store().filter_map(name => (try name.strip_suffix(".table")).to_int())
+    set_disk_fault(:stalled("db/{tables.min() else never}.table"))
     sweep = start_command("merge db --all")
     _ = tasks.sleep(10ms)
-    scene(sweep)
+    _ = tasks.all(
+      () => scene(sweep),
+      () => {
+        _ = tasks.sleep(60ms)
+        set_disk_fault(:ok)
+      },
+    )
   })
 }
 
@@ -1135,12 +1142,21 @@ test "whatever fails, a write that's sent with its cap isn't kept without it" wi
   })
 }
 
+fn report_without_idle_work(dir: Str) -> Text {
+  run_command("report {dir}").stdout.lines().filter(line => not line.starts_with("idle")).join("\n")
+}
+
 test "a change of cap gets its turn during a merge, which keeps it and carries on" with scenarios {
   with_long_sweep(sweep => {
     expect run_command("cap db 20") == printed("cap 20 (was 400)\n")
     expect sweep.exit_code() is none and sweep.wait_for_exit(60s) == 0
     expect reported_cap() == 20
-    expect sweep.stdout() == run_command("merge unbroken --all").stdout
+    expect sweep.stdout() == "done (work {reported_idle_work()}, debt 0)\n"
+
+    // The cap affects when each merge begins, and so the total work, but not where it all ends up.
+    _ = run_command("merge unbroken --all")
+    _ = run_command("cap unbroken 20")
+    expect report_without_idle_work("db") == report_without_idle_work("unbroken")
   })
 }
 
@@ -1191,7 +1207,7 @@ test "wherever another store takes its name, a command does just as it would hav
 
     (command, input) = (each(on_a_store), "get 05\n{round_of_puts(2)}merge\n")
     wanted = run_command(command.replace("DIR", "unbroken"), input: input)
-    theirs = files_in("other")
+    (ours, theirs) = (files_in("db"), files_in("other"))
 
     // The first operation opens the store.
     operation = each(2..=max_file_operations)
@@ -1204,7 +1220,16 @@ test "wherever another store takes its name, a command does just as it would hav
 
     if replaced is none { return }
     expect operation < max_file_operations and not theirs.is_empty()
-    expect files_in("db") == theirs and result == wanted
+    expect files_in("db") == theirs
+
+    // A batch opens the folder again in its third, and gives up if it has been replaced by then.
+    if command == "batch DIR" and operation <= 3 {
+      expect result == failed(4, "the folder was replaced as it was being opened")
+      expect files_in("moved") == ours
+      return
+    }
+
+    expect result == wanted
     for read in ["scan", "report"] {
       expect run_command("{read} moved") == run_command("{read} unbroken")
     }

@@ -2,6 +2,7 @@
 // that's waiting, and then queues for it again.
 
 import cli
+import io { Folder }
 import tasks
 import ./files
 import ./store { Store }
@@ -27,7 +28,7 @@ pub Options is cli.Cli
 type Tally { options: Options, steps: Int = 0, work: Int = 0 }
 
 // Returns the work of all the steps, and what the last one left. They're sealed by then.
-pub fn run(folder: Path, options: Options) -> Step {
+pub fn run(take folder: Folder, options: Options) -> Step {
   claim never uses Store.step except [Tally.take_turn]
 
   var tally = Tally { options }
@@ -38,28 +39,29 @@ pub fn run(folder: Path, options: Options) -> Step {
       files.queue(folder, :writing)
     }
 
-    if tally.take_turn(folder) is some(last) { return Step { ..last, work: tally.work } }
+    var opened = store.open(folder, :writing, is_locked: true)
+    if tally.take_turn(edit opened) is some(last) { return Step { ..last, work: tally.work } }
+    folder = opened.into_folder()
     _ = take held
     _ = tasks.sleep(pause_between_turns)
   }
 }
 
 // Returns the last step, or none if it has only stopped for another command.
-fn Tally.take_turn(edit self, folder: Path) -> Step? {
+fn Tally.take_turn(edit self, edit opened: Store) -> Step? {
   // It only gives the store up, or has an answer, once its steps are sealed.
   claim if succeeds {
-    after Tally.take_steps(_, _, _) returned _ {
+    after Tally.take_steps(_, _) returned _ {
       Store.are_steps_sealed returned true or Store.commit returned _
     }
   }
 
-  var opened = store.open(folder, :writing, is_locked: true)
-  last = @take_steps(edit opened, folder)
+  last = @take_steps(edit opened)
   if not opened.are_steps_sealed() { opened.commit() }
   last
 }
 
-fn Tally.take_steps(edit self, edit opened: Store, folder: Path) -> Step? {
+fn Tally.take_steps(edit self, edit opened: Store) -> Step? {
   var looked = Clock.monotonic()
   loop {
     step = opened.step(starts_sweep: @options.all and @steps == 0)
@@ -68,7 +70,7 @@ fn Tally.take_steps(edit self, edit opened: Store, folder: Path) -> Step? {
     if step.is_done or @options.steps == @steps { return step }
     if opened.is_commit_due() { opened.commit() }
     if Clock.monotonic() - looked >= turn_length {
-      if files.is_awaited(folder) { return none }
+      if files.is_awaited(opened.folder()) { return none }
       looked = Clock.monotonic()
     }
   }

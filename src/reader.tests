@@ -10,10 +10,11 @@ fn read_all(
   bounds: Bounds = Bounds {},
   read_ahead: Size = read_ahead_bytes,
 ) -> List<Entry> {
-  io.save(id.path("."), contents)
+  io.save("./{id.file_name()}", contents)
   var entries = List<Entry>(), at: Size = 0
   while at < contents.size {
-    var found = read_entries(io.open(id.path(".")), id, at, contents.size, bounds, read_ahead)
+    var found =
+      read_entries(io.open("./{id.file_name()}"), id, at, contents.size, bounds, read_ahead)
     entries.append(take_all(edit found))
     at += found.take_passed()
   }

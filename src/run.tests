@@ -1,6 +1,6 @@
 import system { FakeDisk }
 import ./entry { Entry }
-import ./helpers { look_up, put }
+import ./helpers { db, look_up, put }
 
 with Fs, Disk, FileInfo, FileControl = FakeDisk.new()
 
@@ -39,7 +39,7 @@ fn expect_holds(edit run: Run, edit disk: Files, numbers: [Int], may_grow: Bool 
 fn evens(count: Size) -> List<Int> { List.filled_by(count, i => 2 * i) }
 
 test "every key is found while a run grows" {
-  var disk = files.create("db"), run = Run()
+  var disk = files.create(db()), run = Run()
   is_indexed = each(false, true)
   for i, n in evens(30) {
     run.add(edit disk, numbered(n), is_indexed)
@@ -50,7 +50,7 @@ test "every key is found while a run grows" {
 }
 
 test "entries leave from the front, and their tables go with them" {
-  var disk = files.create("db")
+  var disk = files.create(db())
   numbers = evens(30)
   var run = run_of(edit disk, numbers)
   for i, n in numbers {
@@ -62,7 +62,7 @@ test "entries leave from the front, and their tables go with them" {
 }
 
 test "an entry that has left stays hidden when its run is appended to another and saved" {
-  var disk = files.create("db")
+  var disk = files.create(db())
   var early = run_of(edit disk, [1, 3]), late = run_of(edit disk, [2, 4, 6, 8])
   _ = late.pop(edit disk)
   _ = late.pop(edit disk)
@@ -73,7 +73,7 @@ test "an entry that has left stays hidden when its run is appended to another an
 }
 
 test "long keys don't swell what a commit has to save" {
-  var disk = files.create("db"), run = Run()
+  var disk = files.create(db()), run = Run()
   for n in 0..600 { run.add(edit disk, put(n.zero_pad(3000), "")) }
   expect bytes.encode(run).size < run.size / 100
 }

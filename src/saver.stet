@@ -1,6 +1,6 @@
 // Makes the changes to the store's folder that `Files` has decided on.
 
-import io
+import io { Folder }
 import tasks
 import ./cursor { Chunk }
 import ./files { FileId, Span }
@@ -29,72 +29,67 @@ pub data Commit {
   syncs_removals: Bool = false,
 }
 
-pub type Saver { folder: Path, unsynced: Map<FileId, io.File> = Map(), has_new_files: Bool = false }
+pub type Saver { unsynced: Map<FileId, io.File> = Map(), has_new_files: Bool = false }
 
 // The slow part of a commit. Later jobs needn't wait for it, unless they're commits.
-pub type Sealing {
-  folder: Path,
-  unsynced: Map<FileId, io.File>,
-  has_new_files: Bool,
-  commit: Commit,
-}
+pub type Sealing { unsynced: Map<FileId, io.File>, has_new_files: Bool, commit: Commit }
 
-pub fn Saver.new(folder: Path) -> Saver { Saver { folder } }
+pub fn Saver.new() -> Saver { Saver {} }
 
-pub fn Saver.run(edit self, take job: Job) -> Sealing? {
+pub fn Saver.run(edit self, folder: Folder, take job: Job) -> Sealing? {
   match take job {
-    :append(id, at, records) => @opened(id, at).write_at(at, records.value)
-    :create_blank(id, size) => @opened(id, 0).resize(size)
+    :append(id, at, records) => @opened(folder, id, at).write_at(at, records.value)
+    :create_blank(id, size) => @opened(folder, id, 0).resize(size)
     :discard(id) => {
       _ = @unsynced.swap_remove(id)
-      io.remove(id.path(@folder), durable: false)
+      folder.remove(id.file_name(), durable: false)
     }
     :commit(commit) => {
       for id in commit.dead { _ = @unsynced.swap_remove(id) }
-      Saver { folder, unsynced, has_new_files } = replace(edit self, Saver(@folder))
-      return Sealing { folder, unsynced, has_new_files, commit }
+      Saver { unsynced, has_new_files } = replace(edit self, Saver())
+      return Sealing { unsynced, has_new_files, commit }
     }
   }
 
   none
 }
 
-fn Saver.opened(edit self, id: FileId, size: Size) -> edit io.File fails io.Error {
+fn Saver.opened(edit self, folder: Folder, id: FileId, size: Size) -> edit io.File fails io.Error {
   if not @unsynced.has(id) {
     if @unsynced.size >= max_open_files {
       for _, file in @unsynced { file.sync() }
       @unsynced.clear()
     }
 
-    @unsynced[id] = open_at(id.path(@folder), size)
+    @unsynced[id] = open_at(folder, id, size)
     if size == 0 { @has_new_files = true }
   }
 
   @unsynced.get(id) else panic("it was just opened")
 }
 
-fn open_at(path: Path, size: Size) -> io.File {
-  file = io.open_to_write(path, create: size == 0, durable: false)
+fn open_at(folder: Folder, id: FileId, size: Size) -> io.File {
+  file = folder.open_to_write(id.file_name(), create: size == 0, durable: false)
   if file.size() != size { file.resize(size) }
   file
 }
 
 // Makes the appends and the new indexes durable, saves the manifest, and removes the dead files.
-pub fn Sealing.finish(self) {
+pub fn Sealing.finish(self, folder: Folder) {
   // The manifest is saved durably, and only once the files that it names have been synced.
-  claim if succeeds { io.save returned _ }
-  claim before io.save(_, saved, is_durable) { saved == @commit.manifest and is_durable }
-  claim before io.save(_, _, _) { not @has_new_files or io.sync returned _ }
-  claim before io.save(_, _, _) {
-    every id in @unsynced.keys() { Sealing.seal(_, id) returned _ }
+  claim if succeeds { Folder.save returned _ }
+  claim before Folder.save(_, _, saved, _, is_durable) { saved == @commit.manifest and is_durable }
+  claim before Folder.save(_, _, _) { not @has_new_files or Folder.sync returned _ }
+  claim before Folder.save(_, _, _) {
+    every id in @unsynced.keys() { Sealing.seal(_, _, id) returned _ }
   }
 
-  claim before io.save(_, _, _) {
-    every table in @commit.unindexed { Sealing.seal(_, table.file) returned _ }
+  claim before Folder.save(_, _, _) {
+    every table in @commit.unindexed { Sealing.seal(_, _, table.file) returned _ }
   }
 
   // No file is removed while the manifest on disk may still name it.
-  claim before io.remove(_, _) { io.save returned _ }
+  claim before Folder.remove(_, _) { Folder.save returned _ }
 
   var ids = @unsynced.keys()
   for position, table in @commit.unindexed {
@@ -103,22 +98,22 @@ pub fn Sealing.finish(self) {
     ids.push_unique(table.file)
   }
 
-  _ = tasks.map(ids, max_tasks: @commit.files_at_once(), id => @seal(id))
-  if @has_new_files { io.sync(@folder) }
+  _ = tasks.map(ids, max_tasks: @commit.files_at_once(), id => @seal(folder, id))
+  if @has_new_files { folder.sync() }
 
-  io.save("{@folder}/{files.manifest_name}", @commit.manifest)
+  folder.save(files.manifest_name, @commit.manifest)
 
   // If a crash brings one of these back, a later commit removes it again.
   _ = tasks.map(
     @commit.dead,
     max_tasks: @commit.files_at_once(),
-    id => io.remove(id.path(@folder), durable: false),
+    id => folder.remove(id.file_name(), durable: false),
   )
 
-  if @commit.syncs_removals and not @commit.dead.is_empty() { io.sync(@folder) }
+  if @commit.syncs_removals and not @commit.dead.is_empty() { folder.sync() }
 }
 
-fn Sealing.seal(self, id: FileId) {
+fn Sealing.seal(self, folder: Folder, id: FileId) {
   claim if succeeds and @unsynced.has(id) { io.File.sync returned _ }
   claim if succeeds {
     after index.save(_, _, _) returned _ { io.File.sync returned _ }
@@ -129,7 +124,7 @@ fn Sealing.seal(self, id: FileId) {
     if unindexed is some(table) { index.save(file, table, @commit.seed) }
     file.sync()
   } else if unindexed is some(table) {
-    file = open_at(id.path(@folder), table.to)
+    file = open_at(folder, id, table.to)
     index.save(file, table, @commit.seed)
     file.sync()
   }

@@ -5,7 +5,7 @@
 // their charges. After a crash, `open` adds those to the last commit, and merges nothing.
 
 import bytes { Bytes }
-import io
+import io { Folder }
 import ./charge { Charge, Refusal }
 import ./config { Cap, Config }
 import ./entry { View }
@@ -70,14 +70,14 @@ pub MustReopen is Shown {
   }
 }
 
-pub fn create(folder: Path, config: Config) {
+pub fn create(take folder: Folder, config: Config) {
   var disk = files.create(folder)
   state = State { tree: Tree(edit disk, config), history: History() }
   var store = Store(disk, state)
   store.commit()
 }
 
-pub fn open(folder: Path, access: Access, is_locked: Bool = false) -> Store {
+pub fn open(take folder: Folder, access: Access, is_locked: Bool = false) -> Store {
   // It only merges if an earlier build has left its journals behind, and never for a get or a scan.
   claim before Tree.write(_, _, _, _) {
     access is not :looking_up and any bytes.try_decode<State>(_) returned some(saved) {
@@ -114,10 +114,9 @@ fn Store.new(take disk: Files, take state: State) -> Store {
 // Catches up with the journals. Only a writer changes the files. It never adds to an old journal,
 // whose end may be torn.
 fn Store.recover(edit self) {
-  journals = copy @state.journals
-  folder = copy @disk.folder
-  journal.replay(folder, journals, @totals().writes, @first_limit(), (record, charge) => {
-    if not @catch_up(record, charge) { fail journals[0].damaged() }
+  journals = @state.journals.map(left => left.open(@disk.folder))
+  journal.replay(journals, @totals().writes, @first_limit(), (record, charge) => {
+    if not @catch_up(record, charge) { fail journals[0].journal.damaged() }
   })
 
   if @disk.access is :writing { @commit() }
@@ -165,6 +164,11 @@ fn Store.redo_write(edit self, written: View) -> Refusal? {
   @apply(written, edit charge)
   charge.refusal
 }
+
+pub fn Store.folder(self) -> read Folder { @disk.folder }
+
+// Drops whatever hasn't been committed.
+pub fn Store.into_folder(take self) -> Folder { (take @disk).into_folder() }
 
 pub fn Store.config(self) -> Config { @state.tree.config }
 

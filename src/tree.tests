@@ -1,7 +1,7 @@
 import random
 import system { FakeDisk }
 import ./entry { Entry }
-import ./helpers { put, random_write }
+import ./helpers { db, put, random_write }
 
 with Fs, Disk, FileInfo, FileControl = FakeDisk.new()
 
@@ -20,11 +20,11 @@ fn Tree.charge_for(edit self, edit disk: Files, written: View) -> Charge {
 fn Tree.get(edit self, edit disk: Files, key: [u8]) -> List<u8>? {
   var places = List<Place>()
   otherwise = @search(edit disk, key, edit places)
-  lookup.finish("db", key, places, otherwise, value => value?.list())
+  lookup.finish(db(), key, places, otherwise, value => value?.list())
 }
 
 test "reads match a plain map after every write" (seed: u16) {
-  var rng = random.new(seed), disk = files.create("db"), model = Map<List<u8>, List<u8>?>()
+  var rng = random.new(seed), disk = files.create(db()), model = Map<List<u8>, List<u8>?>()
   config = Config { cap: [32, 64, 4096][rng.below(3)], buffer: 128, growth: 2 + rng.below(3) }
   var tree = Tree(edit disk, config)
   for _ in 0..150 {
@@ -40,7 +40,7 @@ test "reads match a plain map after every write" (seed: u16) {
 }
 
 test "a write that's too large to merge is refused, and does no work" {
-  var disk = files.create("db")
+  var disk = files.create(db())
   var tree = Tree(edit disk, each(Config { cap: 20 }, Config { buffer: 80 }))
   expect tree.charge_for(edit disk, put("k", "12345678").view())
     == Charge { size: 21, refusal: :too_large(20) }
@@ -91,7 +91,7 @@ fn checked_write(edit tree: Tree, edit disk: Files, written: Entry) -> Bool {
 }
 
 test "under overload the rules hold, and a refused write gets in when it's retried" (seed: u16) {
-  var rng = random.new(seed), disk = files.create("db"), refusals = 0
+  var rng = random.new(seed), disk = files.create(db()), refusals = 0
   config = Config { cap: 32 + rng.below(32), buffer: 128, growth: 2 + rng.below(3) }
   var tree = Tree(edit disk, config)
   for _ in 0..200 {
@@ -103,7 +103,7 @@ test "under overload the rules hold, and a refused write gets in when it's retri
 }
 
 test "if the cap never holds a merge back, no write is refused" (seed: u16) {
-  var rng = random.new(seed), disk = files.create("db")
+  var rng = random.new(seed), disk = files.create(db())
   var tree = Tree(edit disk, Config { cap: 1 << 20, buffer: 128, growth: 2 + rng.below(7) })
   for _ in 0..6 {
     key_count = [1, 5, 1000][rng.below(3)]
@@ -136,7 +136,7 @@ fn checked_steps(
 test "steps keep the cap, the room and every read, and a sweep leaves just the live entries" (
   seed: u16,
 ) {
-  var rng = random.new(seed), disk = files.create("db"), values = Map<List<u8>, List<u8>?>()
+  var rng = random.new(seed), disk = files.create(db()), values = Map<List<u8>, List<u8>?>()
   config = Config { cap: [32, 50, 4096][rng.below(3)], buffer: 128, growth: 2 + rng.below(3) }
   var tree = Tree(edit disk, config)
   for _ in 0..4 {
@@ -157,7 +157,7 @@ test "steps keep the cap, the room and every read, and a sweep leaves just the l
 }
 
 test "at the lowest cap that's accepted, retried writes get in and steps reach done" (seed: u16) {
-  var rng = random.new(seed), disk = files.create("db"), values = Map<List<u8>, List<u8>?>()
+  var rng = random.new(seed), disk = files.create(db()), values = Map<List<u8>, List<u8>?>()
   var tree = Tree(edit disk, Config { buffer: 256, growth: 2 + rng.below(3) })
   for _ in 0..4 {
     expect tree.set_cap(edit disk, 64) is :set(_)
@@ -180,7 +180,7 @@ test "at the lowest cap that's accepted, retried writes get in and steps reach d
 }
 
 test "a step leaves the credit for work that a write did ahead" {
-  var disk = files.create("db")
+  var disk = files.create(db())
   var tree = Tree(edit disk, Config { cap: 500, buffer: 4000 })
   for key in ["a", "b", "c", "d"] {
     _ = tree.charge_for(edit disk, put(key, "x".repeat(487)).view())
@@ -196,7 +196,7 @@ type KeyOrder = ascending | descending | scattered
 
 test "a steady load is charged evenly, far below the cap" {
   order = each(KeyOrder.all)
-  var disk = files.create("db"), works = List<Int>()
+  var disk = files.create(db()), works = List<Int>()
   var tree = Tree(edit disk, Config { buffer: 2048 })
   for i in 0..3000 {
     key = match order {
@@ -216,7 +216,7 @@ test "a steady load is charged evenly, far below the cap" {
 }
 
 test "a small write that has to merge a large entry spares the writes after it" {
-  var disk = files.create("db")
+  var disk = files.create(db())
   var tree = Tree(edit disk, Config { buffer: 4000 })
   for key in ["a", "b"] {
     _ = tree.charge_for(edit disk, put(key, "x".repeat(987)).view())
@@ -230,7 +230,7 @@ test "a small write that has to merge a large entry spares the writes after it" 
 }
 
 test "a saved tree is only restored if no level is overfilled" {
-  var disk = files.create("db")
+  var disk = files.create(db())
   var tree = Tree(edit disk, Config { buffer: 64 })
   size = each(64, 65)
   tree.overlay(disk, put("k", "v".repeat(size - 13)).view())

@@ -1,7 +1,7 @@
 import random
 import system { FakeDisk }
 import ./entry { Entry }
-import ./helpers { db, put, random_write }
+import ./helpers { db, folder_at, put, random_write }
 
 with Fs, Disk, FileInfo, FileControl = FakeDisk.new()
 
@@ -194,21 +194,36 @@ test "a step leaves the credit for work that a write did ahead" {
 
 type KeyOrder = ascending | descending | scattered
 
+fn KeyOrder.key(self, n: Int) -> Text {
+  number = match self {
+    :ascending => n
+    :descending => 9999 - n
+    :scattered => n * 7919 % 10_000
+  }
+
+  number.zero_pad(4)
+}
+
+// Makes the writes with these numbers, of 32 bytes each, and returns the work of each one.
+fn Tree.load_steadily(
+  edit self,
+  edit disk: Files,
+  order: KeyOrder,
+  from: Int,
+  count: Size,
+) -> List<Int> {
+  List.filled_by(count, n => {
+    charge = @charge_for(edit disk, put(order.key(from + n), "0123456789abcdef").view())
+    expect charge.refusal is none
+    charge.work()
+  })
+}
+
 test "a steady load is charged evenly, far below the cap" {
   order = each(KeyOrder.all)
-  var disk = files.create(db()), works = List<Int>()
+  var disk = files.create(db())
   var tree = Tree(edit disk, Config { buffer: 2048 })
-  for i in 0..3000 {
-    key = match order {
-      :ascending => i
-      :descending => 9999 - i
-      :scattered => i * 7919 % 10_000
-    }
-
-    charge = tree.charge_for(edit disk, put(key.zero_pad(4), "0123456789abcdef").view())
-    expect charge.refusal is none
-    works.push(charge.work())
-  }
+  works = tree.load_steadily(edit disk, order, 0, 3000)
 
   // The largest merges rewrite over 60,000 bytes, and a write is 32.
   expect tree.levels.size == 4
@@ -241,4 +256,26 @@ test "a saved tree is only restored if no level is overfilled" {
   } else {
     expect saved.restore(edit disk) fails files.Problem.damaged("manifest")
   }
+}
+
+type StoredCount = Int where 0 <= it <= 400
+
+test "wherever a sweep is left, a steady load does at most twice the work that it would have" (
+  order: KeyOrder,
+  stored: StoredCount,
+) {
+  set_time_limit(120s)
+  config = Config { cap: 1500, buffer: 512, growth: each(2, 4) }
+  added = each(1, 40)
+  most = List.filled_by(8, steps => {
+    var disk = files.create(folder_at("./{steps}"))
+    var tree = Tree(edit disk, config)
+    _ = tree.load_steadily(edit disk, order, 0, 100 + stored)
+    checked_steps(edit tree, edit disk, Map(), is_sweep: true)
+    _ = tree.load_steadily(edit disk, order, 500, added)
+    for n in 0..steps { _ = tree.step(edit disk, starts_sweep: n == 0) }
+    tree.load_steadily(edit disk, order, 600, 600).max() else never
+  })
+
+  expect most.all(work => work <= 2 * most[0])
 }

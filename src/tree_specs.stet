@@ -95,6 +95,24 @@ spec fn Tree.is_due_to_merge(self, number: Int) -> Bool {
     and @size_of(number) >= max(capacity(@config, number) - @load(number), 1)
 }
 
+// The least that a level can hold when it's due to merge.
+spec fn least_due_size(config: Config, number: Int) -> Int {
+  above = if number == 0 { 0 } else { capacity(config, number - 1) }
+  (capacity(config, number) - above) / 2
+}
+
+// However a merge began, if it ends when it's due, the next one has a usual amount of headroom to
+// spread its debt over.
+pub proof fn a_merge_leaves_room_for_the_next(tree: Tree, number: Size) {
+  require tree.is_measured(), number < tree.levels.size
+
+  spec gauge = tree.gauges[number]
+  spec headroom_when_due = gauge.headroom() - gauge.runway() + tree.levels[number].awaited()
+  claim if gauge.debt > 0 and gauge.runway() > 0 {
+    headroom_when_due >= least_due_size(tree.config, number)
+  }
+}
+
 spec fn Tree.is_no_fuller_than(self, before: Tree) -> Bool {
   @config == before.config
     and @levels.size == before.levels.size

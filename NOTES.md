@@ -17,7 +17,7 @@
 6. An acknowledged write survives a crash, with the charge that its answer gave, wherever among the
    steps it falls. A half-finished merge or sweep resumes from what was last sealed.
 7. Each write pays its fair share, so a steady load never builds up a stall, and a refused write
-   gets in if it's tried again often enough.
+   gets in if it's tried again often enough. That holds wherever a sweep has been left.
 8. A recovery merges nothing, so a command merges only what its writes and steps show as `work`. The
    one exception is a store that an earlier build left killed, until its first write, `merge` or
    `cap`.

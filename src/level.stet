@@ -70,6 +70,11 @@ pub spec fn Level.prepaid(self) -> Int {
   if @merge is some(merge) { merge.prepaid } else { 0 }
 }
 
+// How much less than `size` the merge began with.
+pub spec fn Level.short_of(self, size: Int) -> Int {
+  if @merge is some(merge) { max(size - merge.starting_size, 0) } else { 0 }
+}
+
 // The size of the entry that the merge has to take next.
 pub spec fn Level.next_size(self) -> Int {
   opaque
@@ -83,6 +88,7 @@ pub spec fn Level.measures_as(self, other: Level) -> Bool {
     and @debt() == other.debt()
     and @drained() == other.drained()
     and @prepaid() == other.prepaid()
+    and @merge?.starting_size == other.merge?.starting_size
 }
 
 // The last key that has been merged.

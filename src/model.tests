@@ -43,6 +43,8 @@ pub fn Model.gauges(self) -> List<Gauge> {
         gauge.debt = size_of(merge.source) + size_of(below.run)
         gauge.drained = merge.starting_size - size_of(merge.source)
         gauge.prepaid = merge.prepaid
+        upper_capacity = gauges.last()?.capacity else 0
+        gauge.margin = max((capacity - upper_capacity) / 2 - merge.starting_size, 0)
         arrived += size_of(merge.output)
       }
     }
@@ -62,7 +64,7 @@ pub fn Model.boundary(self, number: Int) -> List<u8>? {
 }
 
 fn share(gauge: Gauge, size: Int) -> Int {
-  runway = gauge.capacity - gauge.load - gauge.drained
+  runway = gauge.capacity - gauge.load - gauge.drained - gauge.margin
   uncharged = gauge.debt + gauge.prepaid
   if size >= runway { uncharged } else { (uncharged * size).ceil_div(runway) }
 }

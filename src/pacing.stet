@@ -17,6 +17,7 @@ pub data Gauge {
   debt: Amount = 0,     // what it has yet to rewrite
   drained: Amount = 0,  // what it has taken out of the level so far
   prepaid: Amount = 0,  // what it did beyond earlier writes' shares, to finish an entry
+  margin: Amount = 0,   // the headroom that it has to spare, if a sweep began it early
 }
 
 pub fn Gauge.headroom(self) -> Int { @capacity - @load }
@@ -24,9 +25,16 @@ pub fn Gauge.headroom(self) -> Int { @capacity - @load }
 // How much can be written before the merge is due. The room that the merge frees isn't counted, or
 // its deadline would recede as it worked. That room is the reserve for when the cap holds it back.
 pub fn Gauge.runway(self) -> Amount {
-  claim result == max(@capacity - @load - @drained, 0)
+  claim result == max(@capacity - @load - @drained - @margin, 0)
 
-  max(@headroom() - @drained, 0)
+  max(@headroom() - @drained - @margin, 0)
+}
+
+// The next merge has only the room that this one frees, and any that it has spared. A level that's
+// due to merge frees at least half of its capacity beyond that of the level above. A sweep may
+// begin with far less, and then has to make up the difference by finishing sooner.
+pub inline fn margin(capacity: Amount, capacity_above: Amount, starting_size: Amount) -> Amount {
+  max((capacity - capacity_above) / 2 - starting_size, 0)
 }
 
 // A level is drained once it holds as much as it has room for. It then takes in about as much

@@ -28,6 +28,12 @@ test "the quota adds up the levels' shares, as far as the cap" {
   expect quota([], 10, 40) == 0
 }
 
+test "a merge that began early is due sooner, by what its level lacked" {
+  expect margin(2000, 500, 10) == 740 and margin(2000, 0, 10) == 990
+  expect margin(2000, 500, each(750, 2000)) == 0
+  expect Gauge { ..half_full, margin: 500 }.share(10) == 60
+}
+
 type WriteSize = Int where 1 <= it <= 100
 
 test "writes that meet their goals clear the debt by the end of the runway" (

@@ -126,9 +126,11 @@ fn Tree.measure(edit self) {
     @gauges = List.filled(@levels.size + 1, Gauge { capacity: 0, size: 0, load: 0 })
   }
 
-  var limit: Amount = @config.buffer, above = 0, arrived: Int = @buffer.logged_bytes
+  var limit: Amount = @config.buffer, limit_above: Amount = 0
+  var above = 0, arrived: Int = @buffer.logged_bytes
   for number, below in @levels {
     invariant @gauges.size == @levels.size + 1 and limit == capacity(@config, number)
+    invariant limit_above == capacity_above(@config, number)
     invariant above + arrived == @buffer.logged_bytes + held_by_first(@levels, number)
     invariant arrived + awaited_by(@levels, number) == @size_of(number)
     invariant every n in 0..number { @is_gauged_by(n, @gauges[n]) }
@@ -138,9 +140,11 @@ fn Tree.measure(edit self) {
     if below.merge is some(merge) {
       gauge.drained = merge.starting_size - below.awaited()
       gauge.prepaid = merge.prepaid
+      gauge.margin = pacing.margin(limit, limit_above, merge.starting_size)
     }
 
     @gauges[number] = gauge
+    limit_above = limit
     limit *= @config.growth
     above += size
     arrived = below.size()

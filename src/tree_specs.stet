@@ -7,6 +7,10 @@ pub spec fn capacity(config: Config, number: Int) -> Int {
   if number <= 0 { config.buffer } else { capacity(config, number - 1) * config.growth }
 }
 
+spec fn capacity_above(config: Config, number: Int) -> Int {
+  if number <= 0 { 0 } else { capacity(config, number - 1) }
+}
+
 spec fn awaited_by(levels: [Level], at: Int) -> Int {
   if 0 <= at < levels.size { levels[at].awaited() } else { 0 }
 }
@@ -59,8 +63,9 @@ spec fn Tree.is_gauged_by(self, number: Int, gauge: Gauge) -> Bool {
       gauge.debt == below.debt()
         and gauge.drained == below.drained()
         and gauge.prepaid == below.prepaid()
+        and gauge.margin == below.short_of(least_due_size(@config, number))
     } else {
-      gauge.debt == 0 and gauge.drained == 0 and gauge.prepaid == 0
+      gauge.debt == 0 and gauge.drained == 0 and gauge.prepaid == 0 and gauge.margin == 0
     }
 }
 
@@ -97,8 +102,13 @@ spec fn Tree.is_due_to_merge(self, number: Int) -> Bool {
 
 // The least that a level can hold when it's due to merge.
 spec fn least_due_size(config: Config, number: Int) -> Int {
-  above = if number == 0 { 0 } else { capacity(config, number - 1) }
-  (capacity(config, number) - above) / 2
+  (capacity(config, number) - capacity_above(config, number)) / 2
+}
+
+// So only a sweep's merge has a margin.
+pub proof fn a_due_level_needs_no_margin(tree: Tree, number: Size) {
+  require tree.is_sound(), number <= tree.levels.size, tree.is_due_to_merge(number)
+  claim tree.size_of(number) >= least_due_size(tree.config, number)
 }
 
 // However a merge began, if it ends when it's due, the next one has a usual amount of headroom to

@@ -14,8 +14,8 @@ def paced(*arguments, lines=()):
     return result.stdout
 
 
-def load(first, last):
-    return (f"put {n:016} {0:0100}\n" for n in range(first, last + 1))
+def load(first, last, value_size=100):
+    return (f"put {n:016} {'0' * value_size}\n" for n in range(first, last + 1))
 
 
 def works(answers):
@@ -31,4 +31,17 @@ def after_an_unfinished_sweep():
     assert max(works(paced("batch", "swept", lines=load(500_011, 1_500_000)))) <= 2 * 2_560
 
 
+def after_a_large_entry(size, cap, puts):
+    store = f"large-{size}"
+    paced("init", store)
+    paced("batch", store, lines=[f"put 0 {'0' * size}\n", f"cap {cap}\n"])
+    answers = paced("batch", store, lines=puts)
+
+    # It's taken by about five merges at each of four levels.
+    assert f"quota {cap}," not in answers
+    assert sum(work > cap / 2 for work in works(answers)) <= 20
+
+
 after_an_unfinished_sweep()
+after_a_large_entry(8_000, 8_013, load(1, 1_000_000))
+after_a_large_entry(260_000, 262_144, load(1, 60_000, value_size=4_000))

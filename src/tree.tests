@@ -279,3 +279,35 @@ test "wherever a sweep is left, a steady load does at most twice the work that i
 
   expect most.all(work => work <= 2 * most[0])
 }
+
+type Shortfall = Int where 0 <= it <= 100
+
+test "one large entry costs a load just the heavy writes that take it" (
+  order: KeyOrder,
+  short_of_cap: Shortfall,
+  seed: u16,
+) {
+  set_time_limit(120s)
+  config = Config { cap: 1000, buffer: 4000, growth: each(2, 4) }
+  key = each("0", "5000+", "z")
+  large = put(key, "x".repeat(config.cap - short_of_cap - 12 - key.size))
+  heaviest = [false, true].map(has_large => {
+    var rng = random.new(seed), disk = files.create(folder_at("./{has_large}"))
+    var tree = Tree(edit disk, config), most = 0
+    if has_large {
+      expect tree.charge_for(edit disk, large.view()).refusal is none
+    }
+
+    for n in 0..2000 {
+      charge = tree.charge_for(edit disk, put(order.key(n), "x".repeat(rng.below(16))).view())
+      expect charge.refusal is none and charge.quota < config.cap
+      if charge.portions.all(portion => portion.work < large.size()) {
+        most = max(most, charge.work())
+      }
+    }
+
+    most
+  })
+
+  expect heaviest[1] <= heaviest[0] * 3 / 2
+}

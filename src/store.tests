@@ -472,6 +472,21 @@ test "a store whose batch was killed under an earlier build is read and recovere
   if access is not :looking_up { expect_matches(edit store, plain) }
 }
 
+// A build of that time left these, with most writes in a journal. The first was as large as the cap,
+// and held the merges up until six of the others were refused.
+const killed_behind = embed "killed_behind/"
+
+test "an earlier build's journal is recovered as it was answered, though its merges were held up" {
+  for (name, saved) in killed_behind { Fs.files["db/{name}"] = saved }
+  var plain = Model(Config { cap: 100, buffer: 400, growth: 2 })
+  _ = plain.write(put("0", "x".repeat(87)))
+  for n in 0..170 { _ = plain.write(early_write(n)) }
+  expect plain.charges.count(charge => charge.refusal is not none) == 6
+
+  var store = open(db(), each(Access.reading, Access.writing))
+  expect_matches(edit store, plain)
+}
+
 // The last release whose cap was fixed left these, at a cap of 40, when its batch was killed. The
 // second write and the fourth were too large, and the fourth is only in a journal.
 const fixed_cap = embed "fixed_cap/"

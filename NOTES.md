@@ -17,12 +17,13 @@
 6. An acknowledged write survives a crash, with the charge that its answer gave, wherever among the
    steps it falls. A half-finished merge or sweep resumes from what was last sealed.
 7. Each write pays its fair share, so a steady load never builds up a stall, and a refused write
-   gets in if it's tried again often enough. That holds wherever a sweep has been left.
+   gets in if it's tried again often enough. That holds wherever a sweep has been left, and with an
+   entry as large as the cap in the store.
 8. A recovery merges nothing, so a command merges only what its writes and steps show as `work`. The
    one exception is a store that an earlier build left killed, until its first write, `merge` or
    `cap`.
-9. Every build hashes keys alike, and accepts and refuses the same writes, since saved indexes and
-   an earlier build's journals depend on that.
+9. Every build hashes keys alike, since saved indexes depend on that. A write that's made again from
+   an earlier build's journal is charged, and accepted or refused, just as that build did it.
 10. The report's totals count every write, however few it lists.
 11. A line that was cut off never changes the store.
 12. No step takes headroom from a level, or changes what any read gives.
@@ -70,6 +71,9 @@
 - A write that's refused for lack of room still pays, or a full store would refuse writes forever.
 - A write pays only for the merges that had begun when it came, even if it's then refused with some
   of its cap unspent.
+- A write whose shares come to more than the cap, as a very large one's do, leaves the rest to the
+  writes after it. If it came just as a merge was due, a few of those may be charged the cap, or even
+  be refused.
 - Only writes and steps do merge work. Reads don't, and a store keeps its debt until it's asked.
 - A step isn't a write. It has no number or row in the report, doesn't affect a batch's exit code,
   and leaves the writes' credit for work done ahead as it was.

@@ -8,7 +8,7 @@ pub type Refusal = too_large(limit: Size) | full(level: Size)
 pub data Charge {
   size: Size,
   quota: Size = 0,
-  portions: List<Portion> = [],  // in the order that they were done
+  portions: List<Portion> = [],  // one at most for each level, from the most urgent on
   refusal: Refusal? = none,
 }
 

@@ -69,13 +69,14 @@ fn share(gauge: Gauge, size: Int) -> Int {
   if size >= runway { uncharged } else { (uncharged * size).ceil_div(runway) }
 }
 
-pub fn Model.write(edit self, written: Entry) -> Charge {
+// Earlier releases never worked ahead.
+pub fn Model.write(edit self, written: Entry, works_ahead: Bool = true) -> Charge {
   var charge = Charge { size: written.size() }
   limit = min(@config.cap, @config.buffer / 4)
   if charge.size > limit {
     charge.refusal = :too_large(limit)
   } else {
-    @pay(edit charge)
+    @pay(edit charge, works_ahead)
     if @gauges().find_where(gauge => gauge.load + charge.size > gauge.capacity) is some(level) {
       charge.refusal = :full(level)
     } else {
@@ -169,19 +170,34 @@ fn is_due(gauge: Gauge) -> Bool {
   gauge.debt == 0 and gauge.size > 0 and gauge.size >= gauge.capacity - gauge.load
 }
 
-fn Model.pay(edit self, edit charge: Charge) {
+fn Model.pay(edit self, edit charge: Charge, works_ahead: Bool) {
   gauges = @gauges()
   charge.quota = min(gauges.sum(gauge => share(gauge, charge.size)), @config.cap)
   order =
     List.filled_by(gauges.size, n => Int(n)).sorted_by(n => gauges[n].capacity - gauges[n].load)
-  for number in order {
+  var works = List.filled(gauges.size, 0), ahead_of_stop = List<Int>()
+  for position, number in order {
     if gauges[number].debt == 0 { continue }
     goal = share(gauges[number], charge.size) - gauges[number].prepaid
     is_last = number + 1 == @levels.size
-    work = @levels[number].merge_slice(goal, @config.cap - charge.work(), is_last)
-    if work > 0 { charge.portions.push(Portion { level: number, work }) }
-    if work < goal { break }
+    works[number] = @levels[number].merge_slice(goal, @config.cap - works.sum(), is_last)
+    if works[number] < goal {
+      if works_ahead { ahead_of_stop = copy order[..position] }
+      break
+    }
   }
+
+  for number in ahead_of_stop {
+    credit = @levels.get(number)?.merge?.prepaid else continue
+    wanted = min(share(gauges[number], charge.size) - credit, gauges[number].debt - works[number])
+    goal = min(wanted, charge.quota - works.sum())
+    is_last = number + 1 == @levels.size
+    work = @levels[number].merge_slice(goal, @config.cap - works.sum(), is_last)
+    works[number] += work
+    if edit @levels[number].merge is some(merge) { merge.prepaid = credit + work }
+  }
+
+  charge.portions = order.filter(n => works[n] > 0).map(n => Portion { level: n, work: works[n] })
 }
 
 fn Level.merge_slice(edit self, goal: Int, limit: Int, is_last: Bool) -> Int {

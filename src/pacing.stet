@@ -16,7 +16,7 @@ pub data Gauge {
   // These are about the merge that's draining the level, and are 0 if there's none.
   debt: Amount = 0,     // what it has yet to rewrite
   drained: Amount = 0,  // what it has taken out of the level so far
-  prepaid: Amount = 0,  // what it did beyond earlier writes' shares, to finish an entry
+  prepaid: Amount = 0,  // what it did beyond earlier writes' shares
   margin: Amount = 0,   // the headroom that it has to spare, if a sweep began it early
 }
 

@@ -141,8 +141,9 @@ fn Store.catch_up(edit self, record: Record, charge: read Charge?) -> Bool {
   true
 }
 
-// An earlier build counted on its writes being made again, with their merging. Returns whether this
-// one ended as it did the first time.
+// An earlier build counted on its writes being made again, with their merging. That has to go by
+// its rules, under which no write worked ahead. Returns whether this one ended as it did the first
+// time.
 fn Store.redo(edit self, record: Record) -> Bool {
   match record {
     :accepted(written) => return @redo_write(written) is none
@@ -161,7 +162,7 @@ fn Store.redo(edit self, record: Record) -> Bool {
 
 fn Store.redo_write(edit self, written: View) -> Refusal? {
   var charge = Charge { size: 0 }
-  @apply(written, edit charge)
+  @apply(written, edit charge, may_work_ahead: false)
   charge.refusal
 }
 
@@ -274,12 +275,12 @@ pub fn Store.write_into(edit self, written: View, edit charge: Charge) {
   )
 }
 
-inline fn Store.apply(edit self, written: View, edit charge: Charge) {
+inline fn Store.apply(edit self, written: View, edit charge: Charge, may_work_ahead: Bool = true) {
   require @disk.access is not :looking_up
 
   if @is_interrupted { fail MustReopen {} }
   @is_interrupted = true
-  @state.tree.write(edit @disk, written, edit charge)
+  @state.tree.write(edit @disk, written, edit charge, may_work_ahead)
   @state.history.record(edit @disk, charge, @config().history)
   @is_interrupted = false
 }

@@ -442,7 +442,7 @@ fn early_write(n: Int) -> Entry {
 test "a store that the first release wrote carries on from where it was" {
   for (name, saved) in first_release { Fs.files["db/{name}"] = saved }
   var plain = Model(Config { cap: 80, buffer: 512, growth: 2 })
-  for n in 0..150 { _ = plain.write(early_write(n)) }
+  for n in 0..150 { _ = plain.write(early_write(n), works_ahead: false) }
 
   var store = open(db(), :writing)
   expect store.config().history == 1_000_000
@@ -464,7 +464,7 @@ const killed_batch = embed "killed_batch/"
 test "a store whose batch was killed under an earlier build is read and recovered" {
   for (name, saved) in killed_batch { Fs.files["db/{name}"] = saved }
   var plain = Model(Config { cap: 150, buffer: 256, growth: 70 })
-  for n in 0..180 { _ = plain.write(early_write(n)) }
+  for n in 0..180 { _ = plain.write(early_write(n), works_ahead: false) }
 
   access = each(Access.all)
   var store = open(db(), access)
@@ -472,15 +472,15 @@ test "a store whose batch was killed under an earlier build is read and recovere
   if access is not :looking_up { expect_matches(edit store, plain) }
 }
 
-// A build of that time left these, with most writes in a journal. The first was as large as the cap,
-// and held the merges up until six of the others were refused.
+// A build of that time left these, with most writes in a journal. The first was as large as the
+// cap, and held the merges up until six of the others were refused.
 const killed_behind = embed "killed_behind/"
 
 test "an earlier build's journal is recovered as it was answered, though its merges were held up" {
   for (name, saved) in killed_behind { Fs.files["db/{name}"] = saved }
   var plain = Model(Config { cap: 100, buffer: 400, growth: 2 })
-  _ = plain.write(put("0", "x".repeat(87)))
-  for n in 0..170 { _ = plain.write(early_write(n)) }
+  _ = plain.write(put("0", "x".repeat(87)), works_ahead: false)
+  for n in 0..170 { _ = plain.write(early_write(n), works_ahead: false) }
   expect plain.charges.count(charge => charge.refusal is not none) == 6
 
   var store = open(db(), each(Access.reading, Access.writing))
@@ -512,7 +512,7 @@ test "a store from an earlier build can be swept" {
   }
 
   var store = open(db(), :writing), plain = Model(store.config())
-  for n in 0..store.totals().writes { _ = plain.write(early_write(n)) }
+  for n in 0..store.totals().writes { _ = plain.write(early_write(n), works_ahead: false) }
   var step = store.step(starts_sweep: true)
   expect step == plain.step(starts_sweep: true)
   while not step.is_done {
@@ -532,7 +532,7 @@ test "an earlier build's store takes any cap that's not below an entry" {
   }
 
   var store = open(db(), :writing), plain = Model(store.config())
-  for n in 0..store.totals().writes { _ = plain.write(early_write(n)) }
+  for n in 0..store.totals().writes { _ = plain.write(early_write(n), works_ahead: false) }
   expect store.set_cap(23) == :below_entry(24)
   expect store.set_cap(24) == plain.set_cap(24)
   for n in 200..240 {

@@ -161,7 +161,13 @@ pub fn Tree.boundary(self, number: Int) -> List<u8>? {
 
 // A write that's refused for lack of room has still done its work, so trying it again will get it
 // in. If this fails, the tree is left partway through a slice, and mustn't be used again.
-pub fn Tree.write(edit self, edit disk: Files, written: View, edit charge: Charge) {
+pub fn Tree.write(
+  edit self,
+  edit disk: Files,
+  written: View,
+  edit charge: Charge,
+  may_work_ahead: Bool = true,
+) {
   proved require @is_sound()
   claim if succeeds { @is_sound() and charge.size == written.size() }
 
@@ -234,7 +240,7 @@ pub fn Tree.write(edit self, edit disk: Files, written: View, edit charge: Charg
   hash = disk.hash(written.key)
   @buffer.prefetch(hash)
   charge.quota = pacing.quota(@gauges, size, @config.cap)
-  charge.portions = @pay(edit disk, :write(size), charge.portions.take())
+  charge.portions = @pay(edit disk, :write(size), charge.portions.take(), may_work_ahead)
   @measure()
   if pacing.overfilled_by(@gauges, size) is some(level) {
     charge.refusal = :full(level)
@@ -383,6 +389,7 @@ fn Tree.pay(
   edit disk: Files,
   payer: Payer,
   take portions: List<Portion>,
+  may_work_ahead: Bool = false,
 ) -> List<Portion> {
   require portions.is_empty()
   proved require @is_measured()
@@ -396,10 +403,12 @@ fn Tree.pay(
   claim if succeeds { @has_paid_all_it_can(result, old @gauges, payer) }
   claim if payer is :step { Level.set_prepaid never called }
 
-  // Only the last level drops deletions, since nothing below it can come back.
-  claim before Level.merge_slice(merged, _, _, _, is_keeping) {
-    is_keeping or ((old @levels).last() is some(last) and identical(merged, last))
+  // Nothing is done ahead unless the cap has held a write back.
+  claim before Tree.work_ahead(_, _, _, stopped, paid) {
+    may_work_ahead and not meets_goal(paid, old @gauges, payer, stopped)
   }
+
+  claim never uses Level.merge_slice except [Tree.drain]
 
   @urgency.update(@gauges)
   var left: Size = @config.cap
@@ -423,10 +432,10 @@ fn Tree.pay(
     if gauge.debt == 0 { continue }
 
     owed = gauge.owed_by(payer)
-    keeps_deletions = number + 1 < @levels.size
-    edit below = @levels[number]
-    work = below.merge_slice(edit disk, owed, left, keeps_deletions)
-    if payer is :write(_) { below.set_prepaid(pacing.prepaid_after(owed, work)) }
+    work = @drain(edit disk, number, owed, left)
+    if payer is :write(_) {
+      @levels[number].set_prepaid(pacing.prepaid_after(owed, work))
+    }
 
     left -= work
     if work > 0 { portions.push(Portion { level: number, work }) }
@@ -434,11 +443,55 @@ fn Tree.pay(
       prove @levels[number].next_size() > left
       prove not meets_goal(portions, @gauges, payer, number)
       prove has_its_turn(portions, @gauges, payer, number)
+      if may_work_ahead and payer is :write(size) {
+        @work_ahead(edit disk, size, number, edit portions)
+      }
+
       break
     }
   }
 
   portions
+}
+
+// An entry that's nearly as large as the cap only fits in a write that owes nothing before it. So a
+// write that the cap has stopped spends the rest of its quota on the more urgent levels, until each
+// has credit for another write like it.
+fn Tree.work_ahead(
+  edit self,
+  edit disk: Files,
+  write_size: Size,
+  stopped: Int,
+  edit portions: List<Portion>,
+) {
+  quota = pacing.quota(@gauges, write_size, @config.cap)
+  for position in 0..@urgency.levels.size {
+    number = @urgency.levels[position]
+    if number == stopped { break }
+    credit = @levels.get(number)?.merge?.prepaid else continue
+    spent = portions.sum(portion => portion.work)
+    goal = min(@gauges[number].share(write_size) - credit, quota - spent)
+    work = @drain(edit disk, number, goal, @config.cap - spent)
+    @levels[number].set_prepaid(credit + work)
+    if edit portions.first_where(portion => portion.level == number) is some(paid) {
+      paid.work += work
+    } else if work > 0 {
+      portions.push(Portion { level: number, work })
+    }
+  }
+
+  portions.sort_by(portion => (@gauges[portion.level].headroom(), portion.level))
+}
+
+// Does a slice of the merge that's draining a level.
+inline fn Tree.drain(edit self, edit disk: Files, number: Size, goal: Int, limit: Size) -> Size {
+  // Only the last level drops deletions, since nothing below it can come back.
+  claim before Level.merge_slice(merged, _, _, _, is_keeping) {
+    is_keeping or ((old @levels).last() is some(last) and identical(merged, last))
+  }
+
+  keeps_deletions = number + 1 < @levels.size
+  @levels[number].merge_slice(edit disk, goal, limit, keeps_deletions)
 }
 
 // Beginning a merge rewrites nothing. The deepest goes first, so that the one above it finds an

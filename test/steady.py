@@ -1,5 +1,6 @@
 #!/usr/bin/env python3
 """Gives the built program steady loads, which nothing that came before them may stall."""
+import hashlib
 import os
 import re
 import subprocess
@@ -42,6 +43,15 @@ def after_a_large_entry(size, cap, puts):
     assert sum(work > cap / 2 for work in works(answers)) <= 20
 
 
+def with_neither():
+    """The digest is of the answers of the release before margins and working ahead."""
+    paced("init", "plain")
+    puts = (f"put {n * 7919 % 200_003:06} {'0' * (n % 200)}\n" for n in range(400_000))
+    answers = paced("batch", "plain", lines=puts)
+    assert hashlib.md5(answers.encode()).hexdigest() == "f508160626573abe0dafb98ce823cf0e"
+
+
+with_neither()
 after_an_unfinished_sweep()
 after_a_large_entry(8_000, 8_013, load(1, 1_000_000))
 after_a_large_entry(260_000, 262_144, load(1, 60_000, value_size=4_000))

@@ -1252,3 +1252,13 @@ test "a merge that has let a command in comes back to the store that it opened" 
     expect files_in("db") == theirs
   })
 }
+
+test "a put whose value is -h fails, and says to put -- first" with scenarios {
+  with_store(() => {
+    expect run_command("put db k old") == printed("ok (quota 0, work 0)\n")
+    result = run_command(each("put db k -h", "get db --help"))
+    expect result.exit_code == 2 and result.stdout == "" and result.stderr.contains("put -- first")
+    expect run_command("put db -- -h --help") == printed("ok (quota 0, work 0)\n")
+    expect run_command("scan db") == printed("-h --help\nk old\n")
+  })
+}

@@ -1262,3 +1262,40 @@ test "a put whose value is -h fails, and says to put -- first" with scenarios {
     expect run_command("scan db") == printed("-h --help\nk old\n")
   })
 }
+
+const odd_words: List<Text> = ["db", "k", "-h", "--help", "--", "-x", "-hh", "help"]
+
+// Every list of up to three of those.
+fn each_argument_list() -> List<Text> { List.filled_by(each(0..=3), _ => copy each(odd_words)) }
+
+test "whatever its arguments, a write or a get only exits with 0 if it's done, or for lone help"
+    with scenarios {
+  with_store(() => {
+    (command, arguments) = (each("put", "delete", "get"), each_argument_list())
+    before = disk_changes()
+    result = run_command("{command} {arguments.join(" ")}")
+    options = arguments.first_items(arguments.find("--") else arguments.size)
+    if not options.any(word => word is "-h" | "--help") {
+      is_written = disk_changes() > before
+      expect (result.exit_code == 0) == is_written and result.stdout.starts_with("ok") == is_written
+      return
+    }
+
+    expect disk_changes() == before
+    if arguments.size == 1 {
+      expect result.exit_code == 0 and result.stdout.starts_with("usage: paced {command} DIR")
+    } else {
+      expect result.exit_code == 2
+        and result.stdout == ""
+        and result.stderr.contains("put -- first")
+    }
+  })
+}
+
+test "the other commands give help among any arguments" with scenarios {
+  with_store(() => {
+    command = each("init", "scan", "batch", "merge", "cap", "report")
+    result = run_command("{command} db {each("-h", "--help")}")
+    expect result.exit_code == 0 and result.stdout.starts_with("usage: paced {command} ")
+  })
+}

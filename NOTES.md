@@ -98,6 +98,8 @@
 - A deletion is a write, whether or not the key exists. Its space comes back as merges pass over it.
 - In the command, a key is one word and a value is one line, which may be empty. Keys sort by bytes.
   Put `--` before a key or a value that may begin with `-`, or it can be taken for an option.
+- `put`, `delete` and `get` give help only if `-h` or `--help` is their sole argument. Among others,
+  and before any `--`, it's a bad argument, and standard error says to put `--` first.
 - In a batch, `get` answers `found VALUE` or `missing`. A batch skips empty lines, carries on after
   a refusal, and stops at a line that isn't a request, keeping what came before it. Its exit code
   is 2 if any line or write was bad, and otherwise 3 if any write was refused.

@@ -204,8 +204,28 @@ fn run(command: Command) -> Exit {
   }
 }
 
+fn is_help(argument: Str) -> Bool { argument is "-h" | "--help" }
+
+// Help exits with 0, which a script would take for a saved write or a value. So a command that
+// takes a key only gives it when that's all that it's asked.
+fn has_stray_help(arguments: [Text], stop: cli.StopReason) -> Bool {
+  ["put" | "delete" | "get", ..] = arguments else return false
+  if arguments.size == 2 and is_help(arguments[1]) { return false }
+  stop is :help or arguments[..arguments.find("--") else arguments.size].any(word => is_help(word))
+}
+
 fn main() -> u8 {
-  command = cli.read<Command>("paced") catch e { return cli.report(e) }
+  command = cli.read<Command>("paced", prints_help: false) catch e {
+    if not has_stray_help(Env.args().map(argument => "{argument}"), e.reason) {
+      return cli.report(e)
+    }
+
+    return io.report(
+      Exit.bad_input.code,
+      "paced: to use -h or --help as a key or a value, put -- first",
+    )
+  }
+
   exit = run(command) catch e { return io.report(Exit.store_failed.code, "paced: {e}") }
   exit.code
 }

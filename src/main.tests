@@ -1299,3 +1299,14 @@ test "the other commands give help among any arguments" with scenarios {
     expect result.exit_code == 0 and result.stdout.starts_with("usage: paced {command} ")
   })
 }
+
+const lost_manifest = "the store is damaged: its manifest is missing"
+
+test "a store that has lost its manifest is called damaged" with scenarios {
+  scenarios.run(main, autostart: false, () => {
+    for name in ["1.log", "2.table", "history"] { write_file("db/{name}", "x") }
+    expect run_command("put db k v") == failed(4, lost_manifest)
+    for name in ["notes.txt", "old.log"] { write_file("mine/{name}", "mine\n") }
+    expect run_command("get mine k") == failed(4, "there's no store in that folder")
+  })
+}

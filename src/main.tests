@@ -1310,3 +1310,35 @@ test "a store that has lost its manifest is called damaged" with scenarios {
     expect run_command("get mine k") == failed(4, "there's no store in that folder")
   })
 }
+
+test "whichever of its files a store has lost, no command says that there's none" with scenarios {
+  with_deep_store(() => {
+    // A killed batch leaves journals too.
+    expect answered_rounds(1, gets: 1) == 1
+    power_loss()
+    names = names_in_store()
+    name = each(names)
+    lost = if each(false, true) { names.filter(other => other != name) } else { [name] }
+    for gone in lost { remove_file("db/{gone}") }
+
+    before = files_in("db")
+    result = run_command(each(on_a_store).replace("DIR", "db"), input: "put k v\n")
+    expect not result.stderr.contains("no store")
+    if lost.has("manifest") {
+      expect result == failed(4, lost_manifest) and files_in("db") == before
+    }
+  })
+}
+
+test "a folder with no manifest is a damaged store just if a file has one of a store's names"
+    with scenarios {
+  scenarios.run(main, autostart: false, () => {
+    ours: List<Text> = ["7.table", "7.log", "7.journal", "7.history", "history"]
+    others: List<Text> = ["07.table", "7.log.bak", "old.history", ".turnstile", "history/notes"]
+    name = each(ours + others)
+    write_file("db/{name}", "x")
+    expect run_command(each(on_a_store).replace("DIR", "db"))
+      == failed(4, if ours.has(name) { lost_manifest } else { "there's no store in that folder" })
+    expect names_in_store() == [name]
+  })
+}

@@ -116,6 +116,9 @@
   there, even one that's waiting for its turn. It may exit with 4 if the folder is removed, or if
   it's replaced in the instant that a batch is opening it.
 - The store's folder may be a link, but the files in it may not.
+- A folder with no manifest is a damaged store if it has a file, not a folder, that's named as a
+  store's tables, logs, journals or history are. Every command but `init` then exits with 4, names
+  `manifest` and removes nothing. Any other folder without one is "no store".
 - `init` needs a folder that's new, or empty but for hidden files.
 - A write or a change of cap that ends with exit code 4 may or may not have been saved, but never in
   part. A batch that ends so may have saved some of those after its last answer, in order and with

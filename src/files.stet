@@ -27,12 +27,13 @@ pub type FileId = log(Size) | table(Size) | journal(Size) | history(Size)
 // Only gets and scans are exact in a store that's opened for lookups, which never merges.
 pub type Access = looking_up | reading | writing
 
-pub type Problem = no_store | not_empty | in_use | replaced | damaged(file: Text)
+pub type Problem = no_store | no_manifest | not_empty | in_use | replaced | damaged(file: Text)
 
 pub Problem is Shown {
   fn text(self) -> LogLine {
     match self {
       :no_store => "there's no store in that folder"
+      :no_manifest => "the store is damaged: its manifest is missing"
       :not_empty => "the folder isn't empty"
       :in_use => "the store is in use by another command"
       :replaced => "the folder was replaced as it was being opened"
@@ -61,6 +62,12 @@ fn numbered_file(name: Str) -> FileId? {
   number = try Size.of(try digits.parse_digits(10))
   candidates = files_numbered(number)
   copy try candidates.first_where(id => id.file_name() == name)
+}
+
+// `create` saves its manifest before there are any of these.
+fn has_store_files(folder: Folder) -> Bool {
+  folder.list()
+    .any(listed => listed.stat.kind is not :folder and numbered_file(listed.name) is not none)
 }
 
 // A crash can leave one of these, which the next save of the manifest removes.
@@ -195,7 +202,7 @@ pub fn create(take folder: Folder) -> Files {
 pub fn open(take folder: Folder, access: Access, is_locked: Bool = false) -> (Files, List<u8>) {
   held = if is_locked { none } else { some(lock(folder, access)) }
   record = folder.read(manifest_name) catch io.Error { reason: :missing, .. } {
-    fail Problem.no_store
+    fail if has_store_files(folder) { Problem.no_manifest } else { Problem.no_store }
   }
 
   Manifest { next_number, state, seed } = decode_manifest(record) else fail damaged_manifest()

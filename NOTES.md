@@ -1,9 +1,7 @@
 # Notes
 
 ## Open questions
-- Is it right to refuse a cap that's below an entry that the store holds? The ticket gives N the
-  range of `init`. But entries can't be split, so under such a cap a merge would stop at that entry
-  for good, against rules 7 and 13, or go over the cap, against rule 1. So it's refused (rule 17).
+None.
 
 ## Rules that must always hold
 1. No write or step does more merge work than the cap that's in force when it comes, even the first

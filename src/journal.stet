@@ -130,6 +130,8 @@ pub fn Writer.sync(edit self) {
 pub data OpenJournal { journal: Journal, file: io.File }
 
 pub fn Journal.open(self, folder: Folder) -> OpenJournal {
+  claim if succeeds { result.journal == self }
+
   OpenJournal { journal: self, file: folder.open(@file().file_name()) }
 }
 

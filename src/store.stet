@@ -115,6 +115,7 @@ fn Store.new(take disk: Files, take state: State) -> Store {
 // whose end may be torn.
 fn Store.recover(edit self) {
   journals = @state.journals.map(left => left.open(@disk.folder))
+  prove every opened in journals { @state.journals.has(opened.journal) }
   journal.replay(journals, @totals().writes, @first_limit(), (record, charge) => {
     if not @catch_up(record, charge) { fail journals[0].journal.damaged() }
   })

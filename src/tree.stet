@@ -243,6 +243,7 @@ pub fn Tree.write(
   charge.portions = @pay(edit disk, :write(size), charge.portions.take(), may_work_ahead)
   @measure()
   if pacing.overfilled_by(@gauges, size) is some(level) {
+    prove @is_uppermost_full(level, size)
     charge.refusal = :full(level)
   } else {
     @log(written, hash)
@@ -404,8 +405,9 @@ fn Tree.pay(
   claim if payer is :step { Level.set_prepaid never called }
 
   // Nothing is done ahead unless the cap has held a write back.
-  claim before Tree.work_ahead(_, _, _, stopped, paid) {
-    may_work_ahead and not meets_goal(paid, old @gauges, payer, stopped)
+  claim before Tree.work_ahead(_, _, _, _, paid) {
+    may_work_ahead
+      and any number in 0..(old @gauges).size { not meets_goal(paid, old @gauges, payer, number) }
   }
 
   claim never uses Level.merge_slice except [Tree.drain]
@@ -444,9 +446,14 @@ fn Tree.pay(
       prove not meets_goal(portions, @gauges, payer, number)
       prove has_its_turn(portions, @gauges, payer, number)
       if may_work_ahead and payer is :write(size) {
-        @work_ahead(edit disk, size, number, edit portions)
+        more_urgent = copy @urgency.levels[..position]
+        spec paid = portions
+        @work_ahead(edit disk, size, more_urgent, edit portions)
+        proof stays_in_turn(portions, paid, more_urgent, @gauges, payer, number)
+        prove @levels[number].next_size() > @config.cap - portions.sum(portion => portion.work)
       }
 
+      prove @has_paid_all_it_can(portions, @gauges, payer)
       break
     }
   }
@@ -461,26 +468,52 @@ fn Tree.work_ahead(
   edit self,
   edit disk: Files,
   write_size: Size,
-  stopped: Int,
+  more_urgent: [Int],
   edit portions: List<Portion>,
 ) {
+  proved require portions.sum(portion => portion.work) <= @config.cap
+  spec paid = (old portions).sum(portion => portion.work)
+  claim if succeeds { paid <= portions.sum(portion => portion.work) <= @config.cap }
+  claim if succeeds {
+    portions.sum(portion => portion.work) - paid == (old self).debt() - @debt()
+  }
+
+  claim if succeeds { @has_only_merged(more_urgent, old self) }
+  claim if succeeds { adds_to(portions, old portions, more_urgent) }
+  claim if succeeds { is_by_headroom(portions, @gauges) }
+
   quota = pacing.quota(@gauges, write_size, @config.cap)
-  for position in 0..@urgency.levels.size {
-    number = @urgency.levels[position]
-    if number == stopped { break }
+  for number in more_urgent {
+    invariant paid <= portions.sum(portion => portion.work) <= @config.cap
+    invariant portions.sum(portion => portion.work) - paid == (old self).debt() - @debt()
+    invariant @has_only_merged(more_urgent, old self)
+    invariant adds_to(portions, old portions, more_urgent)
+
     credit = @levels.get(number)?.merge?.prepaid else continue
     spent = portions.sum(portion => portion.work)
     goal = min(@gauges[number].share(write_size) - credit, quota - spent)
     work = @drain(edit disk, number, goal, @config.cap - spent)
     @levels[number].set_prepaid(credit + work)
-    if edit portions.first_where(portion => portion.level == number) is some(paid) {
-      paid.work += work
-    } else if work > 0 {
-      portions.push(Portion { level: number, work })
-    }
+    if work > 0 { add_work(edit portions, number, work) }
   }
 
-  portions.sort_by(portion => (@gauges[portion.level].headroom(), portion.level))
+  sort_by_urgency(edit portions, @gauges)
+}
+
+fn add_work(edit portions: List<Portion>, level: Size, work: Size) {
+  claim portions.sum(portion => portion.work) == (old portions).sum(portion => portion.work) + work
+  claim adds_to(portions, old portions, [level])
+
+  at = portions.find_where(portion => portion.level == level)
+    else return portions.push(Portion { level, work })
+
+  portions[at].work += work
+}
+
+fn sort_by_urgency(edit portions: List<Portion>, gauges: [Gauge]) {
+  claim is_permutation(portions, old portions) and is_by_headroom(portions, gauges)
+
+  portions.sort_by(portion => (gauges[portion.level].headroom(), portion.level))
 }
 
 // Does a slice of the merge that's draining a level.

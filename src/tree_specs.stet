@@ -178,3 +178,49 @@ spec fn is_most_urgent_first(portions: [Portion], gauges: [Gauge], payer: Payer)
     has_its_turn(portions[..position], gauges, payer, portion.level)
   }
 }
+
+// The other levels are as they were, and none holds more.
+spec fn Tree.has_only_merged(self, numbers: [Int], before: Tree) -> Bool {
+  @levels.size == before.levels.size and every n in 0..@levels.size {
+    holds_no_more(@levels[n], before.levels[n])
+      and (numbers.has(n) or identical(@levels[n], before.levels[n]))
+  }
+}
+
+// No work has been taken away, and it has only been added for those levels.
+spec fn adds_to(now: [Portion], before: [Portion], numbers: [Int]) -> Bool {
+  (every was in before {
+    any portion in now { portion.level == was.level and portion.work >= was.work }
+  }) and every portion in now { numbers.has(portion.level) or before.has(portion) }
+}
+
+spec fn is_by_headroom(portions: [Portion], gauges: [Gauge]) -> Bool {
+  every i in 0..portions.size {
+    every j in i..portions.size {
+      (first, second) = (portions[i].level, portions[j].level)
+      if first < gauges.size and second < gauges.size {
+        gauges[first].headroom() <= gauges[second].headroom()
+      }
+    }
+  }
+}
+
+// Working ahead on the levels before the one that was stopped serves none out of turn.
+proof fn stays_in_turn(
+  now: [Portion],
+  paid: [Portion],
+  ahead: [Int],
+  gauges: [Gauge],
+  payer: Payer,
+  stopped: Int,
+) {
+  require adds_to(now, paid, ahead), is_by_headroom(now, gauges), not ahead.has(stopped)
+  require has_its_turn(paid, gauges, payer, stopped), not meets_goal(paid, gauges, payer, stopped)
+  require every number in ahead {
+    0 <= number < gauges.size and gauges[number].headroom() <= gauges[stopped].headroom()
+  }
+
+  require every portion in paid { portion.level == stopped or ahead.has(portion.level) }
+  claim has_its_turn(now, gauges, payer, stopped) and not meets_goal(now, gauges, payer, stopped)
+  claim is_most_urgent_first(now, gauges, payer)
+}

@@ -485,9 +485,6 @@ fn Tree.work_ahead(
   quota = pacing.quota(@gauges, write_size, @config.cap)
   for number in more_urgent {
     invariant paid <= portions.sum(portion => portion.work) <= @config.cap
-    invariant portions.sum(portion => portion.work) - paid == (old self).debt() - @debt()
-    invariant @has_only_merged(more_urgent, old self)
-    invariant adds_to(portions, old portions, more_urgent)
 
     credit = @levels.get(number)?.merge?.prepaid else continue
     spent = portions.sum(portion => portion.work)

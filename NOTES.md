@@ -70,8 +70,8 @@ None.
 - A write pays only for the merges that had begun when it came, even if it's then refused with some
   of its cap unspent.
 - A write whose shares come to more than the cap, as a very large one's do, leaves the rest to the
-  writes after it. If it came just as a merge was due, a few of those may be charged the cap, or even
-  be refused.
+  writes after it. If it came just as a merge was due, a few of those may be charged the cap, or
+  even be refused.
 - Only writes and steps do merge work. Reads don't, and a store keeps its debt until it's asked.
 - A step isn't a write. It has no number or row in the report, doesn't affect a batch's exit code,
   and leaves the writes' credit for work done ahead as it was.

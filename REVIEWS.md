@@ -1,4 +1,5 @@
 # Reviews
+Bugs 1 to 3 below have since been fixed, and so has `paced put db k -h`.
 
 ## 2027-01-08, at 5e4aadd
 Two bugs, neither of them in changing the cap. Their examples use the default settings, and this:

@@ -124,10 +124,10 @@ None.
 - Output that can't be written gives exit code 4. But `get`, `scan` and `report` end quietly with
   141 if their reader has gone, as after `| head`.
 - Damage is reported with the file's name when it's read, and is never skipped or repaired. Two
-  kinds can go unnoticed. In a journal's last frame after a power loss, damage can look like a torn
-  write. And an entry's checksum doesn't cover its place, so an older copy of a table with the same
-  size and last key gives old values, and a scan or a merge may use the start of a wrong table
-  before its end shows it up.
+  kinds can go unnoticed. After a crash, damage that wipes out a journal's end looks like a torn
+  write, and loses every write in that part. And an entry's checksum doesn't cover its place, so an
+  older copy of a table with the same size and last key gives old values, and a scan or a merge may
+  use the start of a wrong table before its end shows it up.
 - A batch that has changed the store keeps two journals in the folder until it ends. Each is a
   sparse file of half the buffer, from 2 KiB to 32 MiB. They have copies of the latest charges,
   which don't count toward the record's space.

@@ -1342,3 +1342,60 @@ test "a folder with no manifest is a damaged store just if a file has one of a s
     expect names_in_store() == [name]
   })
 }
+
+test "after a sweep's early merge, each answer, the scan and the report are exact" with scenarios {
+  scenarios.run(main, autostart: false, () => {
+    expect run_command("init db --cap 48 --buffer 256 --growth 2") == CommandResult {}
+    expect_batch([
+      ("put a10 ", "ok (quota 0, work 0)"),
+      ("put a9 two  words", "ok (quota 0, work 0)"),
+      ("put Z upper", "ok (quota 0, work 0)"),
+      ("put l {"x".repeat(35)}", "ok (quota 0, work 0)"),
+      ("put t ttt", "ok (quota 0, work 0)"),
+      ("merge all", "more (work 33, debt 88)"),
+      ("put b bbb", "ok (quota 11, work 24)"),
+      ("put s sss", "ok (quota 11, work 0)"),
+      ("put f fff", "ok (quota 11, work 48)"),
+      ("put d ddd", "ok (quota 11, work 0)"),
+      ("put j jjj", "ok (quota 11, work 0)"),
+      ("put k kkk", "ok (quota 11, work 0)"),
+      ("put e eee", "ok (quota 11, work 16)"),
+      ("put g ggg", "ok (quota 0, work 0)"),
+      ("put v vvv", "ok (quota 32, work 33)"),
+      ("put c ccc", "ok (quota 31, work 40)"),
+      ("put w www", "ok (quota 31, work 32)"),
+      ("put p ppp", "ok (quota 31, work 32)"),
+      ("put r rrr", "ok (quota 32, work 34)"),
+      ("put u uuu", "ok (quota 32, work 47)"),
+      ("get a10", "found "),
+      ("get a9", "found two  words"),
+    ])
+    expect run_command("delete db b") == printed("ok (quota 14, work 24)\n")
+    expect run_command("get db b") == CommandResult { exit_code: 1 }
+    expect run_command("scan db --from Z --before e")
+      == printed("Z upper\na10 \na9 two  words\nc ccc\nd ddd\n")
+    expect run_command("cap db 47") == failed(2, below_entry(48))
+    expect run_command("init db") == failed(4, "the folder isn't empty")
+    report = """
+      cap 48, buffer 256, growth 2
+
+      level  capacity  size  headroom  debt  boundary
+          0       256   109       147     0  -
+          1       512   192       211   144  a9
+          2      1024    57       666     0  -
+
+      debt: 144 bytes
+      accepted: 20 writes, 358 bytes
+      refused: 0 writes
+      merge work: 330 bytes, at most 48 in one write
+      idle work: 33 bytes
+
+        write    size   quota    work  outcome
+           18      16      32      34  ok (merged 16 for level 0, 18 for level 1)
+           19      16      32      47  ok (merged 32 for level 0, 15 for level 1)
+           20      13      14      24  ok (merged 24 for level 1)
+
+      """
+    expect run_command("report db --last 3") == printed(report)
+  })
+}

@@ -9,7 +9,8 @@ import sorted/numbers
 import ./chains { Chains }
 import ./cursor { Cursor }
 import ./entry { View }
-import ./files { FileId, Files, Problem }
+import ./file_id { FileId }
+import ./files { Files }
 import ./keys
 import ./reader { unbounded }
 import ./scan { Input }
@@ -102,7 +103,7 @@ pub fn Buffer.restore(edit self, edit disk: Files, boundary: List<u8>? = none) {
   @records.reserve_exact(with_margin(@logged_bytes))
   disk.each_chunk(@file(), 0, @logged_bytes, unbounded, (records, _) => @records.extend(records))
   checksum = crc.crc32(0, @records)
-  if @checksum is some(saved) and saved != checksum { fail Problem.damaged(@file().file_name()) }
+  if @checksum is some(saved) and saved != checksum { fail @file().damaged() }
   @checksum = checksum
 
   var at: Size = 0

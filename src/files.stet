@@ -9,70 +9,32 @@ import file_trees
 import io { Folder }
 import system
 import ./cursor { Chunk, Cursor }
+import ./file_id { FileId }
 import ./index { Index, Sieve }
 import ./keys
 import ./lookup { Found, Place }
+import ./problem { Problem }
 import ./reader { Bounds }
 import ./saver { Commit, Job, Saver }
 import ./stored
 
-pub const manifest_name = "manifest"
 const turnstile_name = ".turnstile"
 const lock_wait = 10s
 const turnstile_recheck = 50ms
 const max_open_files = 128
 
-pub type FileId = log(Size) | table(Size) | journal(Size) | history(Size)
-
 // Only gets and scans are exact in a store that's opened for lookups, which never merges.
 pub type Access = looking_up | reading | writing
-
-pub type Problem = no_store | no_manifest | not_empty | in_use | replaced | damaged(file: Text)
-
-pub Problem is Shown {
-  fn text(self) -> LogLine {
-    match self {
-      :no_store => "there's no store in that folder"
-      :no_manifest => "the store is damaged: its manifest is missing"
-      :not_empty => "the folder isn't empty"
-      :in_use => "the store is in use by another command"
-      :replaced => "the folder was replaced as it was being opened"
-      :damaged(file) => "the store is damaged: {file} isn't as it was saved"
-    }
-  }
-}
-
-pub fn FileId.file_name(self) -> Text {
-  match self {
-    :log(number) => "{number}.log"
-    :table(number) => "{number}.table"
-    :journal(number) => "{number}.journal"
-    :history(0) => "history"  // the first, which was all that earlier releases had
-    :history(number) => "{number}.history"
-  }
-}
-
-fn files_numbered(number: Size) -> List<FileId> {
-  [:log(number), :table(number), :journal(number), :history(number)]
-}
-
-fn numbered_file(name: Str) -> FileId? {
-  if name == FileId.history(0).file_name() { return :history(0) }
-  (digits, _) = name.cut('.')
-  number = try Size.of(try digits.parse_digits(10))
-  candidates = files_numbered(number)
-  copy try candidates.first_where(id => id.file_name() == name)
-}
 
 // `create` saves its manifest before there are any of these.
 fn has_store_files(folder: Folder) -> Bool {
   folder.list()
-    .any(listed => listed.stat.kind is not :folder and numbered_file(listed.name) is not none)
+    .any(listed => listed.stat.kind is not :folder and FileId.of_name(listed.name) is not none)
 }
 
 // A crash can leave one of these, which the next save of the manifest removes.
 fn is_half_saved_manifest(name: Str) -> Bool {
-  file_trees.is_unfinished(name) and name.contains(manifest_name)
+  file_trees.is_unfinished(name) and name.contains(file_id.manifest_name)
 }
 
 data Manifest is Bytes { next_number: Size, state: List<u8>, seed: u64? = none }
@@ -201,13 +163,14 @@ pub fn create(take folder: Folder) -> Files {
 // Also returns the state that was last committed. `is_locked` says that the caller holds the lock.
 pub fn open(take folder: Folder, access: Access, is_locked: Bool = false) -> (Files, List<u8>) {
   held = if is_locked { none } else { some(lock(folder, access)) }
-  record = folder.read(manifest_name) catch io.Error { reason: :missing, .. } {
+  record = folder.read(file_id.manifest_name) catch io.Error { reason: :missing, .. } {
     fail if has_store_files(folder) { Problem.no_manifest } else { Problem.no_store }
   }
 
-  Manifest { next_number, state, seed } = decode_manifest(record) else fail damaged_manifest()
+  Manifest { next_number, state, seed } =
+    decode_manifest(record) else fail file_id.damaged_manifest()
   names = folder.list_names()
-  found = Set.of(names.filter_map(name => numbered_file(name)))
+  found = Set.of(names.filter_map(name => FileId.of_name(name)))
   disk = Files {
     folder,
     _lock: held,
@@ -238,14 +201,12 @@ fn decode_manifest(record: [u8]) -> Manifest? {
   bytes.try_decode<Manifest>(body)
 }
 
-pub fn damaged_manifest() -> Problem { :damaged(manifest_name) }
-
 pub inline fn Files.hash(self, key: [u8]) -> u32 { keys.hash(@seed, key) }
 
 // Returns a number that no manifest has named, and that no file in the folder has. A crash leaves
 // files with numbers past the manifest's, and a commit may be removing those while this goes on.
 pub fn Files.new_number(edit self) -> Size {
-  while files_numbered(@next_number).any(id => @found.has(id)) { @next_number += 1 }
+  while file_id.all_numbered(@next_number).any(id => @found.has(id)) { @next_number += 1 }
   @next_number += 1
   @next_number - 1
 }

@@ -8,7 +8,8 @@ import bytes { Bytes }
 import ./charge { Charge, Portion }
 import ./cursor { Cursor }
 import ./entry { View }
-import ./files { FileId, Files, Problem }
+import ./file_id { FileId }
+import ./files { Files }
 import ./reader { unbounded }
 
 const batch_bytes = 16_000
@@ -194,7 +195,7 @@ pub fn History.next_charges(
     (charges.count, charges.packed) = (@totals.writes - bookmark.writes, @batch)
   } else {
     (charges.count, charges.packed) =
-      read_batch(bookmark.loaded.view(), bookmark.writes, first_limit) else fail damaged(file)
+      read_batch(bookmark.loaded.view(), bookmark.writes, first_limit) else fail file.damaged()
     bookmark.loaded.advance()
   }
 
@@ -220,9 +221,7 @@ fn read_batch(stored: View, earlier: Int, first_limit: Size) -> (Int, List<u8>)?
 pub inline fn Charges.each(self, visit: fn(Int, Charge)) {
   var charged = Charge { size: 0 }, at: Size = 0
   for number in @earlier + 1..=@earlier + @count {
-    at = charged.unpack(@packed, at, @first_limit) else fail damaged(@file)
+    at = charged.unpack(@packed, at, @first_limit) else fail @file.damaged()
     visit(number, charged)
   }
 }
-
-fn damaged(file: FileId) -> Problem { :damaged(file.file_name()) }

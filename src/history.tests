@@ -2,8 +2,9 @@ import codec
 import io
 import random
 import system { FakeDisk }
-import ./helpers { db }
 import ./charge { Portion }
+import ./helpers { db }
+import ./problem { Problem }
 
 with Fs, Disk, FileInfo, FileControl = FakeDisk.new()
 

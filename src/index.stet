@@ -8,7 +8,8 @@
 import io
 import ./chains { Link }
 import ./entry { View }
-import ./files { FileId, Problem, Span }
+import ./file_id { FileId }
+import ./files { Span }
 import ./keys
 import ./reader
 import ./stored
@@ -97,7 +98,7 @@ pub fn save(file: io.File, table: Span, seed: u64) {
 pub fn read(file: io.File, id: FileId, at: Size, last_key: [u8], seed: u64) -> Index {
   end = max(file.size(), at)
   var packed = reader.read_first(file, id, at, end, guess: end - at)
-  if not stored.key_at(packed, 0).is_empty() { fail Problem.damaged(id.file_name()) }
+  if not stored.key_at(packed, 0).is_empty() { fail id.damaged() }
   packed.truncate(stored.size_at(packed, 0))
   packed.remove_range(0, entry.header_size)
   saved = Index(packed)
@@ -107,7 +108,7 @@ pub fn read(file: io.File, id: FileId, at: Size, last_key: [u8], seed: u64) -> I
     stored.key_at(record, 0) == last_key and from + stored.size_at(record, 0) == at
   })
 
-  if not is_its_own { fail Problem.damaged(id.file_name()) }
+  if not is_its_own { fail id.damaged() }
   saved
 }
 

@@ -13,7 +13,7 @@ import io { Folder }
 import system
 import ./charge { Charge }
 import ./entry { View }
-import ./files { FileId, Problem }
+import ./file_id { FileId }
 
 const header_size = 16
 const seal_size = 16
@@ -145,17 +145,18 @@ pub fn replay<E>(
 ) {
   var earlier_writes = writes, charge = Charge { size: 0 }
   for OpenJournal { journal, file } in journals {
-    if file.size() != journal.size { fail journal.damaged() }
+    id = journal.file()
+    if file.size() != journal.size { fail id.damaged() }
 
     var at: Size = 0
     while journal.read_frame(file, at) is some(frame) {
-      if frame.load_le64(8) != u64(earlier_writes) { fail journal.damaged() }
+      if frame.load_le64(8) != u64(earlier_writes) { fail id.damaged() }
       var offset: Size = header_size
       while offset < frame.size {
-        (record, next) = record_at(frame, offset) else fail journal.damaged()
+        (record, next) = record_at(frame, offset) else fail id.damaged()
         (offset, earlier_writes) = (next, earlier_writes + 1)
         if journal.has_charges {
-          offset = charge.unpack(frame, offset, first_limit) else fail journal.damaged()
+          offset = charge.unpack(frame, offset, first_limit) else fail id.damaged()
           visit(record, charge)
         } else {
           visit(record, none)
@@ -165,11 +166,9 @@ pub fn replay<E>(
       at += frame.size + seal_size
     }
 
-    if journal.has_seal_after(file, at) { fail journal.damaged() }
+    if journal.has_seal_after(file, at) { fail id.damaged() }
   }
 }
-
-pub fn Journal.damaged(self) -> Problem { :damaged(@file().file_name()) }
 
 // Returns the frame without its seal, or none if there isn't a whole one here.
 fn Journal.read_frame(self, file: io.File, at: Size) -> List<u8>? {
@@ -195,7 +194,8 @@ fn record_at(frame: [u8], at: Size) -> (Record, Size)? {
 
 fn Journal.has_seal_after(self, file: io.File, from: Size) -> Bool {
   for at in from..@size by search_bytes {
-    part = file.read_exact(at, min(search_bytes + seal_size, @size - at)) else fail @damaged()
+    part =
+      file.read_exact(at, min(search_bytes + seal_size, @size - at)) else fail @file().damaged()
     var searched: Size = 0
     while part[searched..].find_bytes(seal_mark) is some(offset) {
       searched += offset

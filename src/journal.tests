@@ -1,7 +1,8 @@
 import system { FakeDisk }
 import ./charge { Portion }
 import ./entry { Entry }
-import ./helpers { db, folder_at, deletion, put }
+import ./helpers { db, deletion, folder_at, put }
+import ./problem { Problem }
 
 with Fs, Disk, FileInfo, FileControl = FakeDisk.new()
 

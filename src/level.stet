@@ -6,7 +6,8 @@
 import bytes { Bytes }
 import ./config { Layout }
 import ./cursor { Cursor }
-import ./files { FileId, Files }
+import ./file_id { FileId }
+import ./files { Files }
 import ./lookup { Found, Place, Probe }
 import ./merge_specs { is_up_to }
 import ./pacing { Amount }

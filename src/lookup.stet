@@ -4,7 +4,7 @@
 import io { Folder }
 import system
 import ./entry { View }
-import ./files { FileId, Problem }
+import ./file_id { FileId }
 import ./index { Sieve }
 import ./keys { Prefix }
 import ./reader
@@ -48,7 +48,7 @@ pub inline fn Place.read(self, folder: Folder) -> List<u8> {
 pub inline fn is_for(key: [u8], record: [u8], id: FileId, sieve: Sieve) -> Bool {
   held = stored.key_at(record, 0)
   if held == key { return true }
-  if not sieve.confuses(key, held) { fail Problem.damaged(id.file_name()) }
+  if not sieve.confuses(key, held) { fail id.damaged() }
   false
 }
 

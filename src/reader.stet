@@ -3,7 +3,8 @@
 import io
 import ./cursor { Cursor }
 import ./entry
-import ./files { FileId, Problem }
+import ./file_id { FileId }
+import ./problem { Problem }
 import ./stored
 
 pub const read_ahead_bytes = 1 << 16
@@ -31,7 +32,7 @@ pub fn read_entries(
     next_at = last_at + last.size
     next = stored.head_at(records, next_at)
     if id is :table(_) and not last.prefix.is_before(next.prefix) {
-      if stored.key_at(records, last_at) >= stored.key_at(records, next_at) { fail damaged(id) }
+      if stored.key_at(records, last_at) >= stored.key_at(records, next_at) { fail id.damaged() }
     }
 
     (last_at, last) = (next_at, next)
@@ -40,10 +41,10 @@ pub fn read_entries(
   checked = last_at + last.size
   last_key = stored.key_at(records, last_at)
   if not bounds.allow(stored.key_at(records, 0), last_key, is_at_end: from + checked == end) {
-    fail damaged(id)
+    fail id.damaged()
   }
 
-  if id is :table(_) and is_misplaced(file, id, from + checked, end, last_key) { fail damaged(id) }
+  if id is :table(_) and is_misplaced(file, id, from + checked, end, last_key) { fail id.damaged() }
   Cursor(Frozen.of(records), 0, checked)
 }
 
@@ -77,14 +78,12 @@ pub inline fn read_first_by(
   guess: Size,
   read: fn(Size) -> List<u8>? fails io.Error,
 ) -> List<u8> {
-  if end - from < entry.header_size { fail damaged(id) }
-  var records = read(min(max(guess, entry.header_size), end - from)) else fail damaged(id)
+  if end - from < entry.header_size { fail id.damaged() }
+  var records = read(min(max(guess, entry.header_size), end - from)) else fail id.damaged()
 
   size = stored.size_at(records, 0)
-  if size > end - from { fail damaged(id) }
-  if size > records.size { records = read(size) else fail damaged(id) }
-  if not stored.is_intact_at(records, 0) { fail damaged(id) }
+  if size > end - from { fail id.damaged() }
+  if size > records.size { records = read(size) else fail id.damaged() }
+  if not stored.is_intact_at(records, 0) { fail id.damaged() }
   records
 }
-
-fn damaged(id: FileId) -> Problem { :damaged(id.file_name()) }

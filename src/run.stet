@@ -5,7 +5,8 @@ import bytes { Bytes }
 import ./chains { Chains }
 import ./config { Layout }
 import ./cursor { Cursor }
-import ./files { FileId, Files, Span }
+import ./file_id { FileId }
+import ./files { Files, Span }
 import ./index { Index, Sieve }
 import ./keys { Prefix }
 import ./lookup { Found, Place, Probe }

@@ -3,7 +3,8 @@
 import io { Folder }
 import tasks
 import ./cursor { Chunk }
-import ./files { FileId, Span }
+import ./file_id { FileId }
+import ./files { Span }
 import ./index
 
 // A file is kept open from its first write until it's synced, so that no failure is missed.
@@ -101,7 +102,7 @@ pub fn Sealing.finish(self, folder: Folder) {
   _ = tasks.map(ids, max_tasks: @commit.files_at_once(), id => @seal(folder, id))
   if @has_new_files { folder.sync() }
 
-  folder.save(files.manifest_name, @commit.manifest)
+  folder.save(file_id.manifest_name, @commit.manifest)
 
   // If a crash brings one of these back, a later commit removes it again.
   _ = tasks.map(

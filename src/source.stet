@@ -2,7 +2,8 @@
 
 import ./buffer { Buffer }
 import ./cursor { Cursor }
-import ./files { FileId, Files }
+import ./file_id { FileId }
+import ./files { Files }
 import ./lookup { Found, Place, Probe }
 import ./run { Run }
 

@@ -9,7 +9,8 @@ import io { Folder }
 import ./charge { Charge, Refusal }
 import ./config { Cap, Config }
 import ./entry { View }
-import ./files { Access, FileId, Files, Progress }
+import ./file_id { FileId }
+import ./files { Access, Files, Progress }
 import ./history { Bookmark, Charges, History, Totals }
 import ./journal { Draft, Frame, Journal, Record }
 import ./lookup { Place }
@@ -86,7 +87,7 @@ pub fn open(take folder: Folder, access: Access, is_locked: Bool = false) -> Sto
   }
 
   var (disk, saved) = files.open(folder, access, is_locked)
-  var state = bytes.try_decode<State>(saved) else fail files.damaged_manifest()
+  var state = bytes.try_decode<State>(saved) else fail file_id.damaged_manifest()
   state.tree.restore(edit disk)
   var store = Store(disk, state)
   if not store.state.journals.is_empty() {
@@ -117,7 +118,7 @@ fn Store.recover(edit self) {
   journals = @state.journals.map(left => left.open(@disk.folder))
   prove every opened in journals { @state.journals.has(opened.journal) }
   journal.replay(journals, @totals().writes, @first_limit(), (record, charge) => {
-    if not @catch_up(record, charge) { fail journals[0].journal.damaged() }
+    if not @catch_up(record, charge) { fail journals[0].journal.file().damaged() }
   })
 
   if @disk.access is :writing { @commit() }

@@ -5,6 +5,7 @@ import ./entry { Entry }
 import ./helpers { db, folder_at, put, random_write, varied_write }
 import ./index { Sieve }
 import ./model { Model }
+import ./problem { Problem }
 import ./saver { Saver, Sealing }
 
 with Fs, Disk, FileInfo, FileControl = FakeDisk.new()
@@ -126,7 +127,7 @@ test "a damaged file is named, unless the damage is to bytes that were merged aw
   if is_cut { damaged.truncate(at) } else { damaged[at] ^= 0x10 }
   io.save("db/{name}", damaged)
 
-  after = contents() catch files.Problem(problem) {
+  after = contents() catch Problem(problem) {
     expect problem == :damaged(name)
     return
   }
@@ -174,13 +175,11 @@ test "a scan and a merge each name a table that has two entries swapped" (seed: 
   swap_entries(name, rng.below(last), last)
 
   var reopened = open(db(), :writing), scanned = List<(List<u8>, List<u8>)>()
-  expect reopened.scan(
-    [],
-    none,
-    (key, value) => scanned.push((key, value)),
-  ) fails files.Problem.damaged(name)
+  expect reopened.scan([], none, (key, value) => scanned.push((key, value))) fails Problem.damaged(
+    name
+  )
   expect scanned == pairs[..scanned.size]
-  expect reopened.write_evenly(2000) fails files.Problem.damaged(name)
+  expect reopened.write_evenly(2000) fails Problem.damaged(name)
 }
 
 test "a get names a table whose index leads to an entry that has been swapped" {
@@ -195,7 +194,7 @@ test "a get names a table whose index leads to an entry that has been swapped" {
   key = List.filled_by(205, n => even_write(n).key).sorted()[100]
   swap_entries(name, 100, each(0, 99, 101, 200))
   var reopened = open(db(), :looking_up)
-  expect reopened.get(key) fails files.Problem.damaged(name)
+  expect reopened.get(key) fails Problem.damaged(name)
 }
 
 test "a log that has two writes of one key swapped is named" {
@@ -207,7 +206,7 @@ test "a log that has two writes of one key swapped is named" {
   }
 
   swap_entries("1.log", 0, 1)
-  expect open(db(), :looking_up) fails files.Problem.damaged("1.log")
+  expect open(db(), :looking_up) fails Problem.damaged("1.log")
 }
 
 test "a history that has two batches swapped is named" {
@@ -220,7 +219,7 @@ test "a history that has two batches swapped is named" {
 
   saved = io.read("db/history")
   io.save("db/history", concat([saved[saved.size / 2..], saved[..saved.size / 2]]))
-  expect contents() fails files.Problem.damaged("history")
+  expect contents() fails Problem.damaged("history")
 }
 
 type Damage = to_another_entry | to_the_index | cut
@@ -245,9 +244,9 @@ test "a get reads a table's saved index, and names the file if that's damaged" {
   var reopened = open(db(), :looking_up)
   if damage is :to_another_entry {
     expect reopened.get("100") == "x".repeat(20).into_bytes()
-    expect reopened.get("000") fails files.Problem.damaged(name)
+    expect reopened.get("000") fails Problem.damaged(name)
   } else {
-    expect reopened.get("100") fails files.Problem.damaged(name)
+    expect reopened.get("100") fails Problem.damaged(name)
   }
 }
 
@@ -268,7 +267,7 @@ test "a get names a table that another has been copied over" {
   key = held.map(written => written.key).sorted()[held.size - 1]
   io.copy_file("db/{other}", "db/{name}")
   var reopened = open(db(), :looking_up)
-  expect reopened.get(key) fails files.Problem.damaged(name)
+  expect reopened.get(key) fails Problem.damaged(name)
 }
 
 type Mishap = replaced | shifted | flipped | zeroed | cut
@@ -306,7 +305,7 @@ test "whatever happens to a table, each get gives the right value or names it" (
   io.save("db/{name}", table)
   var reopened = open(db(), :looking_up)
   for n in 0..count {
-    found = reopened.get(even_write(n).key) catch files.Problem(problem) {
+    found = reopened.get(even_write(n).key) catch Problem(problem) {
       expect problem == :damaged(name)
       continue
     }
@@ -428,7 +427,7 @@ test "the tables are only read for a cap below an entry that they may still hold
   var reopened = open(db(), :writing)
   bound = if has_looked { even_entry_size } else { 55 }
   expect reopened.set_cap(bound) is :set(_)
-  expect reopened.set_cap(bound - 1) fails files.Problem.damaged(_)
+  expect reopened.set_cap(bound - 1) fails Problem.damaged(_)
 }
 
 // The first release wrote these files, by `paced init` and then a batch of the same writes.
@@ -684,7 +683,7 @@ test "a journal that would overfill a level is named as damaged" {
   store.allowance = Allowance { due: 1000, limit: 1000 }
   store.write_evenly(13)
   expect store.write_frame()
-  expect open(db(), :reading, is_locked: true) fails files.Problem.damaged("2.journal")
+  expect open(db(), :reading, is_locked: true) fails Problem.damaged("2.journal")
 }
 
 test "however late a commit finishes, a recovery has room for every frame" (seed: u16) {

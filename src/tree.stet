@@ -8,7 +8,8 @@ import ./buffer { Buffer }
 import ./charge { Charge, Portion }
 import ./config { Cap, Config, Layout }
 import ./entry { View }
-import ./files { FileId, Files }
+import ./file_id { FileId }
+import ./files { Files }
 import ./level { Level }
 import ./lookup { Found, Place, Probe }
 import ./pacing { Amount, Gauge, Payer, Urgency }
@@ -62,7 +63,7 @@ pub fn Tree.restore(edit self, edit disk: Files) {
   @buffer.restore(edit disk)
   for number in 0..@levels.size { @levels[number].restore(edit disk, @layout(number + 1)) }
   @measure()
-  if pacing.overfilled_by(@gauges, 0) is not none { fail files.damaged_manifest() }
+  if pacing.overfilled_by(@gauges, 0) is not none { fail file_id.damaged_manifest() }
 }
 
 // Hands the disk what's only in memory. This has to come before the tree is saved.

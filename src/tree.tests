@@ -2,6 +2,7 @@ import random
 import system { FakeDisk }
 import ./entry { Entry }
 import ./helpers { db, folder_at, put, random_write }
+import ./problem { Problem }
 
 with Fs, Disk, FileInfo, FileControl = FakeDisk.new()
 
@@ -254,7 +255,7 @@ test "a saved tree is only restored if no level is overfilled" {
   if size == 64 {
     expect saved.restore(edit disk) succeeds
   } else {
-    expect saved.restore(edit disk) fails files.Problem.damaged("manifest")
+    expect saved.restore(edit disk) fails Problem.damaged("manifest")
   }
 }
 

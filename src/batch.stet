@@ -16,11 +16,12 @@ import ./background { Group, Queues, Shared }
 import ./charge { Charge }
 import ./config { Cap }
 import ./entry
-import ./files
+import ./folders
 import ./journal { Frame }
 import ./report
 import ./request { Request }
 import ./store { Store }
+import ./turns { Turn }
 
 // A group is ended early at these, which bounds its memory.
 const max_group_bytes = 1 << 23
@@ -54,12 +55,12 @@ pub data BadLine { number: Size, flaw: Flaw }
 
 pub data Outcome { has_full: Bool = false, has_too_large: Bool = false, bad_line: BadLine? = none }
 
-// Carries the store's folder into the thread that serves the requests, and the outcome out of it.
-type Handover { folder: Folder?, outcome: Outcome = Outcome {} }
+// Carries the store's turn into the thread that serves the requests, and the outcome out of it.
+type Handover { turn: Turn?, outcome: Outcome = Outcome {} }
 
-locked port Handed = Handover { take_folder, set_outcome, get_outcome }
+locked port Handed = Handover { take_turn, set_outcome, get_outcome }
 
-fn Handover.take_folder(edit self) -> Folder { @folder.take() else panic("it's only taken once") }
+fn Handover.take_turn(edit self) -> Turn { @turn.take() else panic("it's only taken once") }
 
 fn Handover.set_outcome(edit self, outcome: Outcome) { @outcome = outcome }
 
@@ -91,19 +92,19 @@ pub fn run(path: Path) -> Outcome {
   claim never uses Answers.add_cap except [Session.set_cap]
 
   // The threads share one handle, and the store has its own.
-  folder = files.open_folder(path, :writing)
-  for_store = files.open_folder_again(path, folder)
+  folder = folders.open(path, :writing)
+  for_store = folders.open_again(path, folder)
 
   // The lock has to outlast every thread that writes to the folder.
-  _lock = files.lock(folder, :writing)
-  with Shared = Queues(), Handed = Handover { folder: for_store } {
-    background.run(folder, () => Handed.set_outcome(serve_all(folder)))
+  turn = Turn(folder, :writing)
+  with Shared = Queues(), Handed = Handover { turn: Turn.nested(for_store, :writing) } {
+    background.run(turn.folder, () => Handed.set_outcome(serve_all(turn.folder)))
     Handed.get_outcome()
   }
 }
 
 fn serve_all(folder: Folder) -> Outcome {
-  opened = store.open(Handed.take_folder(), :writing, is_locked: true)
+  opened = store.open(Handed.take_turn())
   began = Clock.monotonic()
   var session = Session {
     answers: Answers(),

@@ -17,14 +17,9 @@ import ./problem { Problem }
 import ./reader { Bounds }
 import ./saver { Commit, Job, Saver }
 import ./stored
+import ./turns { Turn }
 
-const turnstile_name = ".turnstile"
-const lock_wait = 10s
-const turnstile_recheck = 50ms
 const max_open_files = 128
-
-// Only gets and scans are exact in a store that's opened for lookups, which never merges.
-pub type Access = looking_up | reading | writing
 
 // `create` saves its manifest before there are any of these.
 fn has_store_files(folder: Folder) -> Bool {
@@ -56,9 +51,7 @@ data Written { at: Size, end: Size, checksum: u32 }
 pub data Progress { jobs: Int = 0, commits: Int = 0 }
 
 pub type Files {
-  pub readonly folder: Folder,
-  _lock: io.Lock?,
-  pub readonly access: Access,
+  pub readonly turn: Turn,
   next_number: Size = 1,
   first_uncommitted: Size = 1,  // no manifest has named a file with this number or a later one
   pub readonly seed: u64,
@@ -81,100 +74,26 @@ pub type Files {
 
 fn new_seed() -> u64 { Random.bytes(8).load_le64(0) }
 
-// A command does this as it starts, and then reaches every file through the result. So it keeps to
-// the same store even if the folder is moved, or another takes its name.
-pub fn open_folder(path: Path, access: Access) -> Folder {
-  {
-    if access is :writing { Folder.open_to_edit(path) } else { Folder.open_to_read(path) }
-  } catch io.Error { reason: :missing, .. } {
-    fail Problem.no_store
-  }
-}
-
-// A folder's handle can't be copied, so the only way to a second one is by its name.
-pub fn open_folder_again(path: Path, first: Folder) -> Folder {
-  second = Folder.open_to_edit(path)
-  if first.stat() is some(was) and second.stat() is some(now) and now.is_same_file(was) {
-    return second
-  }
-
-  fail Problem.replaced
-}
-
-// Readers that keep overlapping would never leave the folder's lock free. So a writer that has to
-// wait locks a turnstile, which holds back the readers that come after it.
-pub fn lock(folder: Folder, access: Access) -> io.Lock {
-  if access is :writing and lock_folder(folder, access, 0s) is some(held) { return held }
-  queue(folder, access)
-}
-
-// Goes through the turnstile even if the folder is free, so as not to overtake a command that's
-// waiting. A reader that finds no turnstile keeps looking, so that `is_awaited` can see it.
-pub fn queue(folder: Folder, access: Access) -> io.Lock {
-  deadline = Clock.monotonic() + lock_wait
-  loop {
-    turnstile = lock_turnstile(folder, access, time_until(deadline))
-    left = time_until(deadline)
-    wait = if turnstile is none { min(left, turnstile_recheck) } else { left }
-    if lock_folder(folder, access, wait) is some(held) { return held }
-    if wait == left { fail Problem.in_use }
-  }
-}
-
-fn time_until(deadline: MonotonicTime) -> Duration { max(deadline - Clock.monotonic(), 0s) }
-
-// Tells a writer that has the folder whether another command is waiting for it. The first call may
-// have to make the turnstile, and then misses the readers.
-pub fn is_awaited(folder: Folder) -> Bool { lock_turnstile(folder, :writing, 0s) is none }
-
-fn lock_folder(folder: Folder, access: Access, wait: Duration) -> io.Lock? {
-  folder.lock(wait, shared: access is not :writing) catch e {
-    if e.reason is :missing { fail Problem.no_store }
-    if e.reason is :busy { return none }
-    fail e
-  }
-}
-
-// Returns none if no writer has made the turnstile yet, or if it stayed locked. The folder is
-// still worth a try then, since it's the folder's lock that keeps the store safe.
-fn lock_turnstile(folder: Folder, access: Access, wait: Duration) -> io.File? {
-  {
-    file = if access is :writing {
-      folder.open_to_write(turnstile_name, durable: false)
-    } else {
-      folder.open(turnstile_name)
-    }
-
-    file.lock(wait, shared: access is not :writing)
-    some(file)
-  } catch io.Error { reason: :missing | :busy, .. } {
-    none
-  }
-}
-
 // Starts a store, which exists from its first commit. The folder has to be empty, since a commit
 // removes files by their names. Hidden files are let off, as a crash can leave one.
 pub fn create(take folder: Folder) -> Files {
-  held = lock(folder, :writing)
-  if folder.list_names().any(name => not name.starts_with(".")) { fail Problem.not_empty }
-  Files { folder, _lock: held, access: :writing, seed: new_seed(), saver: Saver() }
+  turn = Turn(folder, :writing)
+  if turn.folder.list_names().any(name => not name.starts_with(".")) { fail Problem.not_empty }
+  Files { turn, seed: new_seed(), saver: Saver() }
 }
 
-// Also returns the state that was last committed. `is_locked` says that the caller holds the lock.
-pub fn open(take folder: Folder, access: Access, is_locked: Bool = false) -> (Files, List<u8>) {
-  held = if is_locked { none } else { some(lock(folder, access)) }
-  record = folder.read(file_id.manifest_name) catch io.Error { reason: :missing, .. } {
-    fail if has_store_files(folder) { Problem.no_manifest } else { Problem.no_store }
+// Also returns the state that was last committed.
+pub fn open(take turn: Turn) -> (Files, List<u8>) {
+  record = turn.folder.read(file_id.manifest_name) catch io.Error { reason: :missing, .. } {
+    fail if has_store_files(turn.folder) { Problem.no_manifest } else { Problem.no_store }
   }
 
   Manifest { next_number, state, seed } =
     decode_manifest(record) else fail file_id.damaged_manifest()
-  names = folder.list_names()
+  names = turn.folder.list_names()
   found = Set.of(names.filter_map(name => FileId.of_name(name)))
   disk = Files {
-    folder,
-    _lock: held,
-    access,
+    turn,
     next_number,
     first_uncommitted: next_number,
     seed: seed else new_seed(),
@@ -187,7 +106,7 @@ pub fn open(take folder: Folder, access: Access, is_locked: Bool = false) -> (Fi
   (disk, state)
 }
 
-pub fn Files.into_folder(take self) -> Folder { take @folder }
+pub fn Files.into_turn(take self) -> Turn { take @turn }
 
 fn Manifest.encode(self) -> List<u8> {
   body = bytes.encode(self)
@@ -222,7 +141,7 @@ pub fn Files.append(edit self, id: FileId, at: Size, take records: List<u8>, is_
   @uncommitted_bytes += records.size
   chunk = Frozen.of(records)
   tail.pieces.push_back(Piece { at, records: chunk })
-  if is_held or @access is not :writing { return }
+  if is_held or @turn.access is not :writing { return }
 
   if id is :table(_) {
     checksum = chunk_checksum(chunk.value)
@@ -244,7 +163,7 @@ fn Files.write_tail(edit self, id: FileId) {
 fn Files.order(edit self, take job: Job) {
   @unfinished.push_back(if job is :append(id, _, _) { id } else { none })
   edit saver = @saver else return @jobs.push(job)
-  if saver.run(@folder, job) is some(sealing) { sealing.finish(@folder) }
+  if saver.run(@turn.folder, job) is some(sealing) { sealing.finish(@turn.folder) }
   @note_progress(Progress { jobs: @done.jobs + 1, commits: @commits })
 }
 
@@ -297,7 +216,7 @@ pub fn Files.discard_table(edit self, number: Size) {
   _ = @tails.swap_remove(id)
   _ = @written.swap_remove(id)
   @retire(id)
-  if number >= @first_uncommitted and @access is :writing and @on_disk.swap_remove(id) {
+  if number >= @first_uncommitted and @turn.access is :writing and @on_disk.swap_remove(id) {
     @order(:discard(id))
   }
 }
@@ -353,7 +272,7 @@ pub fn Files.try_entry(
     return none
   }
 
-  record = reader.read_first(@folder.open(id.file_name()), id, at, saved_end, guess: 0)
+  record = reader.read_first(@turn.folder.open(id.file_name()), id, at, saved_end, guess: 0)
   if lookup.is_for(key, record, id, sieve) { Found.of(stored.view_at(record, 0)) } else { none }
 }
 
@@ -393,7 +312,7 @@ fn Files.piece_at(self, id: FileId, at: Size) -> read Piece? {
 inline fn Files.kept_open(edit self, id: FileId) -> system.FileId? {
   if @open_files.get(id) is some(file) { return file.handle.id() }
   if @open_files.size + @retired_files.size >= max_open_files { return none }
-  @open_files[id] = @folder.open(id.file_name())
+  @open_files[id] = @turn.folder.open(id.file_name())
   @open_files.get(id)?.handle.id()
 }
 
@@ -403,7 +322,11 @@ fn Files.with_file<R: Owned, E>(
   read: fn(io.File) -> R fails E | io.Error,
 ) -> R {
   _ = @kept_open(id)
-  if @open_files.get(id) is some(file) { read(file) } else { read(@folder.open(id.file_name())) }
+  if @open_files.get(id) is some(file) {
+    read(file)
+  } else {
+    read(@turn.folder.open(id.file_name()))
+  }
 }
 
 // A caller that runs the jobs may also have places left to read, so it chooses when a file closes.
@@ -427,7 +350,7 @@ pub fn Files.commit(
   is_beside_journal: Bool = false,
   syncs_removals: Bool = false,
 ) {
-  if @access is not :writing { panic("a store that's open for reading can't be changed") }
+  if @turn.access is not :writing { panic("a store that's open for reading can't be changed") }
   if @is_committing() { panic("a commit can only begin once the last has finished") }
 
   @tails.retain((id, _) => live.has(id))

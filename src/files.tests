@@ -1,6 +1,6 @@
 import system { FakeDisk }
-import tasks
-import ./helpers { db, look_up, put }
+import ./folders
+import ./helpers { db, db_turn, look_up, put }
 
 with Fs, Disk, FileInfo, FileControl = FakeDisk.new()
 
@@ -16,7 +16,7 @@ fn commit_first(text: [u8]) {
 test "a read spans what's committed, what's written and what's held" {
   records = ["a", "b", "c", "d", "e"].map(key => put(key, "v").encode())
   commit_first(records[0])
-  var disk = open(db(), :writing).0
+  var disk = open(db_turn(:writing)).0
   disk.append(first, 14, records[1], is_held: false)
   disk.append(first, 28, records[2] + records[3])
   disk.append(first, 56, records[4])
@@ -66,11 +66,11 @@ test "a table that's merged away is removed at once, unless the manifest names i
 
 test "a commit survives a power loss, and nothing after it does" {
   commit_first("abc")
-  var disk = open(db(), :writing).0
+  var disk = open(db_turn(:writing)).0
   disk.append(first, 3, copy "def".bytes)
   _ = take disk
   Disk.restart(each(0..10))
-  expect open(db(), :reading).1 == "state".bytes
+  expect open(db_turn(:reading)).1 == "state".bytes
   expect io.read("db/1.table") == "abc".bytes
 }
 
@@ -87,7 +87,7 @@ test "a commit of more files than can be kept open survives a power loss" {
 test "an append replaces what a crash left at the end of the file" {
   commit_first("abc")
   io.save("db/1.table", "abc, and a torn end")
-  var disk = open(db(), :writing).0
+  var disk = open(db_turn(:writing)).0
   disk.append(first, 3, copy "d".bytes)
   disk.commit([], Set.of([first]))
   expect io.read("db/1.table") == "abcd".bytes
@@ -96,7 +96,7 @@ test "an append replaces what a crash left at the end of the file" {
 test "a commit removes the store's dead files, and nobody else's" {
   commit_first("abc")
   for name in ["7.table", "07.table", "notes.log"] { io.save("db/{name}", "") }
-  var disk = open(db(), :writing).0
+  var disk = open(db_turn(:writing)).0
   disk.append(second, 0, copy "kept".bytes)
   disk.append(:table(3), 0, copy "dead before it was saved".bytes)
   disk.commit([], Set.of([second]))
@@ -108,122 +108,15 @@ test "a file's number isn't given out again after a restart" {
   number = disk.new_number()
   disk.commit([], Set())
   _ = take disk
-  var reopened = open(db(), :writing).0
+  var reopened = open(db_turn(:writing)).0
   expect reopened.new_number() > number
 }
 
-test "readers share the store, and a writer has it alone" {
-  commit_first("abc")
-  _first = open(db(), :reading)
-  _second = open(db(), :reading)
-  expect open(db(), :writing) fails Problem.in_use
-}
-
-data Turn { asked: MonotonicTime, began: MonotonicTime, ended: MonotonicTime }
-
-fn hold(access: Access, time: Duration) -> Turn {
-  folder = open_folder("db", access)
-  asked = Clock.monotonic()
-  _held = lock(folder, access)
-  began = Clock.monotonic()
-  _ = tasks.sleep(time)
-  Turn { asked, began, ended: Clock.monotonic() }
-}
-
-test "a writer gets its turn between readers that keep overlapping" {
-  commit_first("abc")
-  _ = tasks.map_index(3, n => {
-    _ = tasks.sleep(150ms * n)
-    if n == 2 {
-      expect hold(:writing, 1ms) succeeds
-    } else {
-      for _ in 0..40 { _ = hold(:reading, 300ms) }
-    }
-  })
-}
-
-data Visit { arrival: u8, length: u8 }
-type Crowd = List<Visit> where it.size <= 12
-
-// Each try at a lock draws its own delay, and a crowd makes too many tries for a test to generate.
-shared type NoJitter {}
-
-NoJitter is Random {
-  fn below(self, _n: Int) -> Int { 0 }
-
-  fn bytes(self, n: Int) -> List<u8> { List.filled(n, u8(0)) }
-}
-
-test "a writer only waits for the readers that came before it, and they only wait for it" (
-  writing: Visit,
-  reading: Crowd,
-) with Random = NoJitter {} {
-  commit_first("abc")
-  visits = [writing] + reading
-  turns = tasks.map_index(visits.size, n => {
-    _ = tasks.sleep(10ms * Int(visits[n].arrival))
-    hold(if n == 0 { :writing } else { :reading }, 10ms * Int(visits[n].length))
-  })
-
-  // A command that's waiting tries the lock again at least this often.
-  retry = 150ms
-  writer = turns[0]
-  var free = writer.asked
-  for turn in turns[1..] {
-    expect turn.ended <= writer.began or writer.ended <= turn.began
-    expect turn.began == turn.asked or writer.ended <= turn.began <= writer.ended + retry
-    if turn.asked <= writer.asked { free = max(free, turn.ended) }
-  }
-
-  expect writer.began <= free + retry
-}
-
-test "writers that are stuck behind a slow reader delay a read, but don't make it fail" {
-  commit_first("abc")
-  _slow = lock(db(), :reading)
-  _ = tasks.map_index(4, n => {
-    _ = tasks.sleep(1s * n)
-    if n == 3 {
-      turn = hold(:reading, 0s)
-      expect turn.began - turn.asked <= 10.1s
-    } else {
-      for _ in 0..3 { expect hold(:writing, 0s) fails Problem.in_use }
-    }
-  })
-}
-
-test "a writer sees a command that's waiting, and doesn't overtake it when it queues again"
-    with Random = NoJitter {} {
-  commit_first("abc")
-  access = each(Access.all)
-  patience = each(0s, 3s)
-  turns = tasks.map_index(2, n => {
-    if n == 1 {
-      _ = tasks.sleep(10ms)
-      return hold(access, 100ms)
-    }
-
-    held = lock(db(), :writing)
-    _ = tasks.sleep(20ms + patience)
-    _ = is_awaited(db())
-    _ = tasks.sleep(60ms)
-    expect is_awaited(db())
-    _ = take held
-
-    asked = Clock.monotonic()
-    _again = queue(db(), :writing)
-    expect not is_awaited(db())
-    Turn { asked, began: Clock.monotonic(), ended: Clock.monotonic() }
-  })
-
-  expect turns[1].began <= turns[0].asked + 150ms and turns[1].ended <= turns[0].began
-}
-
 test "a missing store, a used folder and a damaged manifest are told apart" {
-  expect open_folder("db", :reading) fails Problem.no_store
-  expect open(db(), :reading) fails Problem.no_store
+  expect folders.open("db", :reading) fails Problem.no_store
+  expect open(db_turn(:reading)) fails Problem.no_store
   commit_first("abc")
   expect create(db()) fails Problem.not_empty
   io.save("db/manifest", "something else altogether")
-  expect open(db(), :reading) fails Problem.damaged("manifest")
+  expect open(db_turn(:reading)) fails Problem.damaged("manifest")
 }

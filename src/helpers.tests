@@ -4,10 +4,13 @@ import ./cursor { Cursor }
 import ./entry { Entry }
 import ./lookup { Found, Place }
 import ./stored
+import ./turns { Access, Turn }
 
 pub fn folder_at(path: Path) -> Folder { Folder.open_or_create(path) }
 
 pub fn db() -> Folder { folder_at("db") }
+
+pub fn db_turn(access: Access) -> Turn { Turn(db(), access) }
 
 pub fn put(key: Str, value: Str) -> Entry { Entry { key: copy key.bytes, value: copy value.bytes } }
 

@@ -3,7 +3,7 @@ import io
 import random
 import system { FakeDisk }
 import ./charge { Portion }
-import ./helpers { db }
+import ./helpers { db, db_turn }
 import ./problem { Problem }
 
 with Fs, Disk, FileInfo, FileControl = FakeDisk.new()
@@ -88,7 +88,7 @@ test "the latest charges are kept, in the space of twice as many and a megabyte"
   expect history.totals.writes == 2 * length + 2000 and not io.exists("db/history")
   _ = take disk
   Disk.restart(0)
-  var (reopened, saved) = files.open(db(), :reading)
+  var (reopened, saved) = files.open(db_turn(:reading))
   restored = bytes.try_decode<History>(saved) else panic("it was just encoded")
   for count in [length, length / 3] { restored.expect_remembers(edit reopened, count) }
 }

@@ -7,13 +7,14 @@ import ./batch
 import ./charge { Refusal }
 import ./config { Cap, Config }
 import ./entry { View }
-import ./files
+import ./folders
 import ./level
 import ./merging
 import ./report
 import ./request
 import ./store
 import ./tree
+import ./turns { Turn }
 
 // All merging is a write's payment or a step. A write is only made again for a journal that an
 // earlier build left.
@@ -109,7 +110,7 @@ fn write(dir: Path, written: View) -> Exit {
       and after store.Store.write(_, _) returned _ { store.Store.commit returned _ }
   }
 
-  var opened = store.open(files.open_folder(dir, :writing), :writing)
+  var opened = store.open(Turn.at(dir, :writing))
   charge = opened.write(written)
   opened.commit()
   var answer = List<u8>()
@@ -119,7 +120,7 @@ fn write(dir: Path, written: View) -> Exit {
 }
 
 fn get(dir: Path, key: [u8]) -> Exit {
-  var opened = store.open(files.open_folder(dir, :looking_up), :looking_up)
+  var opened = store.open(Turn.at(dir, :looking_up))
   value = opened.get(key) else return :no_such_key
   io.with_stdout(add => add(concat([value, "\n"])))
   :done
@@ -127,7 +128,7 @@ fn get(dir: Path, key: [u8]) -> Exit {
 
 fn scan(dir: Path, range: Range) -> Exit {
   report.print_pairs(
-    store.open(files.open_folder(dir, :looking_up), :looking_up),
+    store.open(Turn.at(dir, :looking_up)),
     raw(range.from),
     range.before.map(key => raw(key)),
   )
@@ -145,7 +146,7 @@ fn run_batch(dir: Path) -> Exit {
 }
 
 fn merge(dir: Path, options: merging.Options) -> Exit {
-  io.write_stdout(report.step_answer(merging.run(files.open_folder(dir, :writing), options)))
+  io.write_stdout(report.step_answer(merging.run(Turn.at(dir, :writing), options)))
   :done
 }
 
@@ -159,7 +160,7 @@ fn set_cap(dir: Path, cap: Cap) -> Exit {
 
   claim after store.Store.set_cap(_, _) returned :below_entry(_) { store.Store.commit never called }
 
-  var opened = store.open(files.open_folder(dir, :writing), :writing)
+  var opened = store.open(Turn.at(dir, :writing))
   match opened.set_cap(cap) {
     :set(was) => {
       opened.commit()
@@ -174,17 +175,17 @@ fn set_cap(dir: Path, cap: Cap) -> Exit {
 }
 
 fn print_report(dir: Path, listing: Listing) -> Exit {
-  report.print(store.open(files.open_folder(dir, :reading), :reading), listing.last)
+  report.print(store.open(Turn.at(dir, :reading)), listing.last)
   :done
 }
 
 fn run(command: Command) -> Exit {
   // It only goes by the folder's name once, unless it then checks that it has found the same one.
-  claim files.open_folder.calls.size + io.Folder.open_or_create.calls.size <= 1
-  claim never uses io.Folder.open_to_read except [files.open_folder]
+  claim folders.open.calls.size + io.Folder.open_or_create.calls.size <= 1
+  claim never uses io.Folder.open_to_read except [folders.open]
   claim never uses io.Folder.open_to_edit except [
-    files.open_folder,
-    files.open_folder_again,
+    folders.open,
+    folders.open_again,
     io.Folder.open_or_create,
   ]
 

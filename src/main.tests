@@ -785,7 +785,7 @@ test "a merge removes the needless files that a crash has left" with scenarios {
 }
 
 // Steps take no simulated time. So the disk holds this sweep up at the oldest table, and it then
-// looks once for commands that are waiting. files.tests has the look that makes the turnstile.
+// looks once for commands that are waiting. turns.tests has the look that makes the turnstile.
 fn with_long_sweep(scene: concurrent fn(scenarios.HostProcess)) {
   scenarios.run(main, autostart: false, () => {
     input = List.filled_by(400, n => "put {(n * 37 % 401).zero_pad(3)} value\n").join("")

@@ -2,18 +2,12 @@
 // that's waiting, and then queues for it again.
 
 import cli
-import io { Folder }
-import tasks
-import ./files
 import ./store { Store }
 import ./tree { Step }
+import ./turns { Turn }
 
 // It looks this often for a command that's waiting.
 const turn_length = 50ms
-
-// Only the first of the commands that are waiting holds the turnstile. This lets the rest go ahead
-// of the merge too.
-const pause_between_turns = 20ms
 
 pub type StepCount = Int where 1 <= it <= 1_000_000_000
 
@@ -28,22 +22,14 @@ pub Options is cli.Cli
 type Tally { options: Options, steps: Int = 0, work: Int = 0 }
 
 // Returns the work of all the steps, and what the last one left. They're sealed by then.
-pub fn run(take folder: Folder, options: Options) -> Step {
+pub fn run(take turn: Turn, options: Options) -> Step {
   claim never uses Store.step except [Tally.take_turn]
 
   var tally = Tally { options }
   loop {
-    held = if tally.steps == 0 {
-      files.lock(folder, :writing)
-    } else {
-      files.queue(folder, :writing)
-    }
-
-    var opened = store.open(folder, :writing, is_locked: true)
+    var opened = store.open(turn)
     if tally.take_turn(edit opened) is some(last) { return Step { ..last, work: tally.work } }
-    folder = opened.into_folder()
-    _ = take held
-    _ = tasks.sleep(pause_between_turns)
+    turn = opened.into_turn().give_way()
   }
 }
 
@@ -70,7 +56,7 @@ fn Tally.take_steps(edit self, edit opened: Store) -> Step? {
     if step.is_done or @options.steps == @steps { return step }
     if opened.is_commit_due() { opened.commit() }
     if Clock.monotonic() - looked >= turn_length {
-      if files.is_awaited(opened.folder()) { return none }
+      if opened.turn().is_awaited() { return none }
       looked = Clock.monotonic()
     }
   }

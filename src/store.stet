@@ -10,7 +10,7 @@ import ./charge { Charge, Refusal }
 import ./config { Cap, Config }
 import ./entry { View }
 import ./file_id { FileId }
-import ./files { Access, Files, Progress }
+import ./files { Files, Progress }
 import ./history { Bookmark, Charges, History, Totals }
 import ./journal { Draft, Frame, Journal, Record }
 import ./lookup { Place }
@@ -18,6 +18,7 @@ import ./pacing { Gauge }
 import ./saver { Job }
 import ./scan { Scan }
 import ./tree { CapChange, Idle, Step, Tree }
+import ./turns { Turn }
 
 // A crash may lose this much of the steps' work, plus one step. A commit is due well before, so
 // that it can finish while the steps go on, and has little to sync.
@@ -60,7 +61,7 @@ pub type Store {
   is_interrupted: Bool = false,
 }
   // A store that's only for lookups holds all of the journals' writes in its buffer.
-  claim @is_interrupted or @disk.access is :looking_up or @state.tree.is_sound()
+  claim @is_interrupted or @disk.turn.access is :looking_up or @state.tree.is_sound()
 
 // Opening the store again goes back to its last commit.
 pub type MustReopen {}
@@ -78,21 +79,21 @@ pub fn create(take folder: Folder, config: Config) {
   store.commit()
 }
 
-pub fn open(take folder: Folder, access: Access, is_locked: Bool = false) -> Store {
+pub fn open(take turn: Turn) -> Store {
   // It only merges if an earlier build has left its journals behind, and never for a get or a scan.
   claim before Tree.write(_, _, _, _) {
-    access is not :looking_up and any bytes.try_decode<State>(_) returned some(saved) {
+    turn.access is not :looking_up and any bytes.try_decode<State>(_) returned some(saved) {
       saved.journals.any(left => not left.has_charges)
     }
   }
 
-  var (disk, saved) = files.open(folder, access, is_locked)
+  var (disk, saved) = files.open(turn)
   var state = bytes.try_decode<State>(saved) else fail file_id.damaged_manifest()
   state.tree.restore(edit disk)
   var store = Store(disk, state)
   if not store.state.journals.is_empty() {
     store.recover()
-  } else if access is :writing {
+  } else if store.disk.turn.access is :writing {
     store.has_leftovers = store.disk.found_files_besides(store.live_files())
   }
 
@@ -115,18 +116,18 @@ fn Store.new(take disk: Files, take state: State) -> Store {
 // Catches up with the journals. Only a writer changes the files. It never adds to an old journal,
 // whose end may be torn.
 fn Store.recover(edit self) {
-  journals = @state.journals.map(left => left.open(@disk.folder))
+  journals = @state.journals.map(left => left.open(@disk.turn.folder))
   prove every opened in journals { @state.journals.has(opened.journal) }
   journal.replay(journals, @totals().writes, @first_limit(), (record, charge) => {
     if not @catch_up(record, charge) { fail journals[0].journal.file().damaged() }
   })
 
-  if @disk.access is :writing { @commit() }
+  if @disk.turn.access is :writing { @commit() }
 }
 
 // Returns false if the write can't have followed the ones before it.
 fn Store.catch_up(edit self, record: Record, charge: read Charge?) -> Bool {
-  if @disk.access is :looking_up {
+  if @disk.turn.access is :looking_up {
     if record is :accepted(written) { @state.tree.overlay(@disk, written) }
     return true
   }
@@ -168,10 +169,10 @@ fn Store.redo_write(edit self, written: View) -> Refusal? {
   charge.refusal
 }
 
-pub fn Store.folder(self) -> read Folder { @disk.folder }
+pub fn Store.turn(self) -> read Turn { @disk.turn }
 
 // Drops whatever hasn't been committed.
-pub fn Store.into_folder(take self) -> Folder { (take @disk).into_folder() }
+pub fn Store.into_turn(take self) -> Turn { (take @disk).into_turn() }
 
 pub fn Store.config(self) -> Config { @state.tree.config }
 
@@ -217,7 +218,7 @@ pub fn Store.next_charges(edit self, edit bookmark: Bookmark) -> Charges? {
 pub fn Store.get(edit self, key: [u8]) -> List<u8>? {
   var places = List<Place>()
   otherwise = @search(key, edit places)
-  lookup.finish(@disk.folder, key, places, otherwise, value => value?.list())
+  lookup.finish(@disk.turn.folder, key, places, otherwise, value => value?.list())
 }
 
 // The first half of a get, whose result and new `places` are for `lookup.finish`.
@@ -278,7 +279,7 @@ pub fn Store.write_into(edit self, written: View, edit charge: Charge) {
 }
 
 inline fn Store.apply(edit self, written: View, edit charge: Charge, may_work_ahead: Bool = true) {
-  require @disk.access is not :looking_up
+  require @disk.turn.access is not :looking_up
 
   if @is_interrupted { fail MustReopen {} }
   @is_interrupted = true
@@ -289,7 +290,7 @@ inline fn Store.apply(edit self, written: View, edit charge: Charge, may_work_ah
 
 // Merges without writing. No frame has a step, so only a commit makes it durable.
 pub fn Store.step(edit self, starts_sweep: Bool = false) -> Step {
-  require @disk.access is :writing and @may_step()
+  require @disk.turn.access is :writing and @may_step()
 
   if @is_interrupted { fail MustReopen {} }
   @is_interrupted = true
@@ -300,7 +301,7 @@ pub fn Store.step(edit self, starts_sweep: Bool = false) -> Step {
 
 // No frame has a change of cap, so only a commit makes it durable.
 pub fn Store.set_cap(edit self, cap: Cap) -> CapChange {
-  require @disk.access is :writing
+  require @disk.turn.access is :writing
 
   // No frame can follow it until that commit has finished. Otherwise a crash could bring back the
   // old cap, along with an entry that's above it.
@@ -376,7 +377,7 @@ pub fn Store.is_commit_overdue(self) -> Bool { @state.history.needs_commit(@conf
 
 // Keeping a journal lets `take_frame` work. End without one, or the next `open` has to search it.
 pub fn Store.commit(edit self, keeps_journal: Bool = false) {
-  require @disk.access is :writing
+  require @disk.turn.access is :writing
   claim before bytes.encode<State>(saved) { saved.tree.is_sound() }
   claim if succeeds { Files.commit returned _ }
 

@@ -2,11 +2,12 @@ import io
 import random
 import system { FakeDisk }
 import ./entry { Entry }
-import ./helpers { db, folder_at, put, random_write, varied_write }
+import ./helpers { db, db_turn, folder_at, put, random_write, varied_write }
 import ./index { Sieve }
 import ./model { Model }
 import ./problem { Problem }
 import ./saver { Saver, Sealing }
+import ./turns { Access }
 
 with Fs, Disk, FileInfo, FileControl = FakeDisk.new()
 
@@ -46,7 +47,7 @@ test "gets and scans match a plain map, and a power loss goes back to the last c
   var rng = random.new(seed), committed = Map<List<u8>, List<u8>?>()
   create(db(), small)
   for _ in 0..8 {
-    var store = open(db(), :writing), model = copy committed
+    var store = open(db_turn(:writing)), model = copy committed
     expect_holds(edit store, model)
     for _ in 0..20 {
       written = random_write(edit rng, 30)
@@ -66,10 +67,10 @@ test "gets and scans match a plain map, and a power loss goes back to the last c
 test "a store that's reopened for each write charges just as one that stays open" {
   create(folder_at("steady"), small)
   create(folder_at("reopened"), small)
-  var rng = random.new(1), steady = open(folder_at("steady"), :writing)
+  var rng = random.new(1), steady = open(Turn(folder_at("steady"), :writing))
   for _ in 0..120 {
     written = random_write(edit rng, 30)
-    var reopened = open(folder_at("reopened"), :writing)
+    var reopened = open(Turn(folder_at("reopened"), :writing))
     expect reopened.write(written.view()) == steady.write(written.view())
     reopened.commit()
   }
@@ -77,7 +78,7 @@ test "a store that's reopened for each write charges just as one that stays open
 
 test "overwritten data doesn't pile up in the folder" {
   create(db(), small)
-  var store = open(db(), :writing)
+  var store = open(db_turn(:writing))
   for i in 0..200 {
     _ = store.write(put("{i % 3}", "value").view())
     store.commit()
@@ -88,7 +89,7 @@ test "overwritten data doesn't pile up in the folder" {
 
 test "after a failed commit, the store has to be reopened" {
   create(db(), small)
-  var store = open(db(), :writing)
+  var store = open(db_turn(:writing))
   _ = store.write(put("k", "v").view())
   Fs.failing_syncs = 1
   expect store.commit() fails io.Error { .. }
@@ -96,12 +97,12 @@ test "after a failed commit, the store has to be reopened" {
   expect store.get("k") fails MustReopen {}
   expect store.write(put("k", "v").view()) fails MustReopen {}
   _ = take store
-  var reopened = open(db(), :reading)
+  var reopened = open(db_turn(:reading))
   expect reopened.get("k") is none
 }
 
 fn contents() -> (List<(List<u8>, List<u8>)>, List<Charge>) {
-  var store = open(db(), :reading)
+  var store = open(db_turn(:reading))
   var pairs = List<(List<u8>, List<u8>)>(), charges = List<Charge>()
   store.scan([], none, (key, value) => pairs.push((key, value)))
   store.each_charge(charge => charges.push(charge))
@@ -114,7 +115,7 @@ test "a damaged file is named, unless the damage is to bytes that were merged aw
   is_cut: Bool,
 ) {
   create(db(), small)
-  var rng = random.new(7), store = open(db(), :writing)
+  var rng = random.new(7), store = open(db_turn(:writing))
   for _ in 0..60 { _ = store.write(random_write(edit rng, 30).view()) }
   store.commit()
   _ = take store
@@ -159,7 +160,7 @@ fn Store.write_evenly(edit self, count: Int) {
 
 test "a scan and a merge each name a table that has two entries swapped" (seed: u16) {
   create(db(), Config { buffer: 256, growth: 2 })
-  var rng = random.new(seed), store = open(db(), :writing)
+  var rng = random.new(seed), store = open(db_turn(:writing))
   store.write_evenly(40 + rng.below(100))
   store.commit()
   _ = take store
@@ -174,7 +175,7 @@ test "a scan and a merge each name a table that has two entries swapped" (seed: 
   last = io.read("db/{name}").size / even_entry_size - 1
   swap_entries(name, rng.below(last), last)
 
-  var reopened = open(db(), :writing), scanned = List<(List<u8>, List<u8>)>()
+  var reopened = open(db_turn(:writing)), scanned = List<(List<u8>, List<u8>)>()
   expect reopened.scan([], none, (key, value) => scanned.push((key, value))) fails Problem.damaged(
     name
   )
@@ -184,7 +185,7 @@ test "a scan and a merge each name a table that has two entries swapped" (seed: 
 
 test "a get names a table whose index leads to an entry that has been swapped" {
   create(db(), Config { buffer: 8192 })
-  var store = open(db(), :writing)
+  var store = open(db_turn(:writing))
   store.write_evenly(420)
   store.commit()
   _ = take store
@@ -193,26 +194,26 @@ test "a get names a table whose index leads to an entry that has been swapped" {
   name = table_names()[0]
   key = List.filled_by(205, n => even_write(n).key).sorted()[100]
   swap_entries(name, 100, each(0, 99, 101, 200))
-  var reopened = open(db(), :looking_up)
+  var reopened = open(db_turn(:looking_up))
   expect reopened.get(key) fails Problem.damaged(name)
 }
 
 test "a log that has two writes of one key swapped is named" {
   create(db(), Config {})
   for value in ["older", "newer"] {
-    var store = open(db(), :writing)
+    var store = open(db_turn(:writing))
     _ = store.write(put("key", value).view())
     store.commit()
   }
 
   swap_entries("1.log", 0, 1)
-  expect open(db(), :looking_up) fails Problem.damaged("1.log")
+  expect open(db_turn(:looking_up)) fails Problem.damaged("1.log")
 }
 
 test "a history that has two batches swapped is named" {
   create(db(), Config {})
   for value in ["a", "bb"] {
-    var store = open(db(), :writing)
+    var store = open(db_turn(:writing))
     _ = store.write(put("key", value).view())
     store.commit()
   }
@@ -226,7 +227,7 @@ type Damage = to_another_entry | to_the_index | cut
 
 test "a get reads a table's saved index, and names the file if that's damaged" {
   create(db(), Config { buffer: 8192 })
-  var store = open(db(), :writing)
+  var store = open(db_turn(:writing))
   for n in 0..234 { _ = store.write(put(n.zero_pad(3), "x".repeat(20)).view()) }
   store.commit()
   _ = take store
@@ -241,7 +242,7 @@ test "a get reads a table's saved index, and names the file if that's damaged" {
   }
 
   io.save("db/{name}", table)
-  var reopened = open(db(), :looking_up)
+  var reopened = open(db_turn(:looking_up))
   if damage is :to_another_entry {
     expect reopened.get("100") == "x".repeat(20).into_bytes()
     expect reopened.get("000") fails Problem.damaged(name)
@@ -254,7 +255,7 @@ test "a get names a table that another has been copied over" {
   // Only the larger buffer's tables have saved indexes.
   (buffer, count) = each((256, 60), (2048, 480))
   create(db(), Config { buffer })
-  var store = open(db(), :writing)
+  var store = open(db_turn(:writing))
   store.write_evenly(count)
   store.commit()
   _ = take store
@@ -266,7 +267,7 @@ test "a get names a table that another has been copied over" {
     .filter(written => Fs.files["db/{name}"].contains(written.encode()))
   key = held.map(written => written.key).sorted()[held.size - 1]
   io.copy_file("db/{other}", "db/{name}")
-  var reopened = open(db(), :looking_up)
+  var reopened = open(db_turn(:looking_up))
   expect reopened.get(key) fails Problem.damaged(name)
 }
 
@@ -285,7 +286,7 @@ test "whatever happens to a table, each get gives the right value or names it" (
   }
 
   create(db(), Config { buffer })
-  var store = open(db(), :writing)
+  var store = open(db_turn(:writing))
   store.write_evenly(count)
   store.commit()
   _ = take store
@@ -303,7 +304,7 @@ test "whatever happens to a table, each get gives the right value or names it" (
   }
 
   io.save("db/{name}", table)
-  var reopened = open(db(), :looking_up)
+  var reopened = open(db_turn(:looking_up))
   for n in 0..count {
     found = reopened.get(even_write(n).key) catch Problem(problem) {
       expect problem == :damaged(name)
@@ -338,7 +339,7 @@ test "every charge, gauge and boundary is the plain model's" (seed: u16) {
   create(db(), config)
   var plain = Model(config)
   for _ in 0..3 {
-    var store = open(db(), :writing)
+    var store = open(db_turn(:writing))
     for _ in 0..100 {
       written = varied_write(edit rng)
       expect store.write(written.view()) == plain.write(written)
@@ -366,7 +367,7 @@ test "among writes, every step is the plain model's" (seed: u16) {
   create(db(), config)
   var plain = Model(config)
   for _ in 0..4 {
-    var store = open(db(), :writing)
+    var store = open(db_turn(:writing))
     writes_per_step = [1, 4, 30][rng.below(3)]
     for _ in 0..70 {
       written = varied_write(edit rng)
@@ -396,7 +397,7 @@ test "as the cap changes, every write and step is the plain model's" (seed: u16)
   create(db(), config)
   var plain = Model(config)
   for _ in 0..4 {
-    var store = open(db(), :writing), threads = Threads {}
+    var store = open(db_turn(:writing)), threads = Threads {}
     store.queue_jobs()
     for _ in 0..60 {
       written = varied_write(edit rng)
@@ -414,7 +415,7 @@ test "as the cap changes, every write and step is the plain model's" (seed: u16)
 
 test "the tables are only read for a cap below an entry that they may still hold" {
   create(db(), Config { buffer: 256 })
-  var store = open(db(), :writing)
+  var store = open(db_turn(:writing))
   _ = store.write(put("big", "x".repeat(40)).view())
   _ = store.write(put("big", "small").view())
   store.write_evenly(40)
@@ -424,7 +425,7 @@ test "the tables are only read for a cap below an entry that they may still hold
   _ = take store
 
   for name in table_names() { io.save("db/{name}", "") }
-  var reopened = open(db(), :writing)
+  var reopened = open(db_turn(:writing))
   bound = if has_looked { even_entry_size } else { 55 }
   expect reopened.set_cap(bound) is :set(_)
   expect reopened.set_cap(bound - 1) fails Problem.damaged(_)
@@ -443,7 +444,7 @@ test "a store that the first release wrote carries on from where it was" {
   var plain = Model(Config { cap: 80, buffer: 512, growth: 2 })
   for n in 0..150 { _ = plain.write(early_write(n), works_ahead: false) }
 
-  var store = open(db(), :writing)
+  var store = open(db_turn(:writing))
   expect store.config().history == 1_000_000
   expect_matches(edit store, plain)
   for n in 150..each(151, 300) {
@@ -452,7 +453,7 @@ test "a store that the first release wrote carries on from where it was" {
 
   store.commit()
   _ = take store
-  var reopened = open(db(), :reading)
+  var reopened = open(db_turn(:reading))
   expect_matches(edit reopened, plain)
 }
 
@@ -466,7 +467,7 @@ test "a store whose batch was killed under an earlier build is read and recovere
   for n in 0..180 { _ = plain.write(early_write(n), works_ahead: false) }
 
   access = each(Access.all)
-  var store = open(db(), access)
+  var store = open(db_turn(access))
   for key, value in plain.values { expect store.get(key) == value }
   if access is not :looking_up { expect_matches(edit store, plain) }
 }
@@ -482,7 +483,7 @@ test "an earlier build's journal is recovered as it was answered, though its mer
   for n in 0..170 { _ = plain.write(early_write(n), works_ahead: false) }
   expect plain.charges.count(charge => charge.refusal is not none) == 6
 
-  var store = open(db(), each(Access.reading, Access.writing))
+  var store = open(db_turn(each(Access.reading, Access.writing)))
   expect_matches(edit store, plain)
 }
 
@@ -494,7 +495,7 @@ test "a write that was too large for an earlier release is given the store's fir
   for (name, saved) in fixed_cap { Fs.files["db/{name}"] = saved }
   caps: List<Cap> = [100, 33, 50]
   for cap in caps[..each(0..=3)] {
-    var store = open(db(), :writing)
+    var store = open(db_turn(:writing))
     expect store.set_cap(cap) is :set(_)
     store.commit()
   }
@@ -510,7 +511,7 @@ test "a store from an earlier build can be swept" {
     Fs.files["db/{name}"] = saved
   }
 
-  var store = open(db(), :writing), plain = Model(store.config())
+  var store = open(db_turn(:writing)), plain = Model(store.config())
   for n in 0..store.totals().writes { _ = plain.write(early_write(n), works_ahead: false) }
   var step = store.step(starts_sweep: true)
   expect step == plain.step(starts_sweep: true)
@@ -530,7 +531,7 @@ test "an earlier build's store takes any cap that's not below an entry" {
     Fs.files["db/{name}"] = saved
   }
 
-  var store = open(db(), :writing), plain = Model(store.config())
+  var store = open(db_turn(:writing)), plain = Model(store.config())
   for n in 0..store.totals().writes { _ = plain.write(early_write(n), works_ahead: false) }
   expect store.set_cap(23) == :below_entry(24)
   expect store.set_cap(24) == plain.set_cap(24)
@@ -546,7 +547,7 @@ test "an earlier build's store takes any cap that's not below an entry" {
 // Returns whether the writes went in a frame.
 fn Store.write_frame(edit self) -> Bool {
   frame = @take_frame() else return false
-  var writer = journal.Writer(@folder())
+  var writer = journal.Writer(@turn().folder)
   writer.write(frame)
   writer.sync()
   true
@@ -561,8 +562,8 @@ fn Store.sync(edit self) -> Bool {
 }
 
 fn expect_recovers_as(plain: Model) {
-  var looking_up = open(db(), :looking_up, is_locked: true)
-  var reading = open(db(), :reading, is_locked: true)
+  var looking_up = open(Turn.nested(db(), :looking_up))
+  var reading = open(Turn.nested(db(), :reading))
   for key, value in plain.values { expect looking_up.get(key) == value }
   expect looking_up.totals().writes <= plain.charges.size
   expect_matches(edit reading, plain)
@@ -584,7 +585,7 @@ test "after a power loss, every synced write and its charge are there, with the 
   create(db(), config)
   var synced = Model(config)
   for _ in 0..3 {
-    var store = open(db(), :writing), plain = copy synced, unpaid = copy synced
+    var store = open(db_turn(:writing)), plain = copy synced, unpaid = copy synced
     for _ in 0..rng.below(200) {
       written = varied_write(edit rng)
       charge = store.write(written.view())
@@ -614,7 +615,7 @@ test "after a power loss, the tables gain no more than the work that writes show
   create(db(), Config { cap: [64, 300][rng.below(2)], buffer: 1024, growth: 2 })
   for _ in 0..6 {
     before = table_sizes()
-    var store = open(db(), :writing), shown = 0
+    var store = open(db_turn(:writing)), shown = 0
     for _ in 0..rng.below(3) {
       shown += store.write(random_write(edit rng, 30).view()).work()
     }
@@ -635,18 +636,18 @@ test "after a power loss, the tables gain no more than the work that writes show
 
 test "an entry that was only in a journal holds the cap up" {
   create(db(), Config { buffer: 1600 })
-  var store = open(db(), :writing)
+  var store = open(db_turn(:writing))
   store.commit(keeps_journal: true)
   store.write_evenly(1)
   expect store.write_frame()
   _ = take store
-  var recovered = open(db(), :writing)
+  var recovered = open(db_turn(:writing))
   expect recovered.set_cap(even_entry_size - 1) == :below_entry(even_entry_size)
 }
 
 test "a commit is due past half of the last one's room, and a journal takes three quarters" {
   create(db(), Config { buffer: 1600 })
-  var store = open(db(), :writing)
+  var store = open(db_turn(:writing))
   store.commit(keeps_journal: true)
   for n in 1..=20 {
     _ = store.write(put(n.zero_pad(3), "x".repeat(65)).view())
@@ -657,7 +658,7 @@ test "a commit is due past half of the last one's room, and a journal takes thre
 
 test "the steps' work only counts as sealed once its commit has finished" {
   create(db(), Config { cap: 20, buffer: 160 })
-  var store = open(db(), :writing), saver = Saver(), jobs = 0
+  var store = open(db_turn(:writing)), saver = Saver(), jobs = 0
   store.queue_jobs()
   store.write_evenly(4)
   expect store.are_steps_sealed()
@@ -678,19 +679,19 @@ test "the steps' work only counts as sealed once its commit has finished" {
 
 test "a journal that would overfill a level is named as damaged" {
   create(db(), Config { buffer: 256 })
-  var store = open(db(), :writing)
+  var store = open(db_turn(:writing))
   store.commit(keeps_journal: true)
   store.allowance = Allowance { due: 1000, limit: 1000 }
   store.write_evenly(13)
   expect store.write_frame()
-  expect open(db(), :reading, is_locked: true) fails Problem.damaged("2.journal")
+  expect open(Turn.nested(db(), :reading)) fails Problem.damaged("2.journal")
 }
 
 test "however late a commit finishes, a recovery has room for every frame" (seed: u16) {
   var rng = random.new(seed)
   config = Config { cap: [64, 300][rng.below(2)], buffer: 1200, growth: 2 }
   create(db(), config)
-  var store = open(db(), :writing), saver = Saver(), progress = Progress {}
+  var store = open(db_turn(:writing)), saver = Saver(), progress = Progress {}
   var plain = Model(config), unpaid = Model(config), synced = Model(config)
 
   // A commit that has begun, and what `unpaid` and `synced` will be once it has finished.
@@ -753,7 +754,7 @@ fn Threads.run(edit self, edit store: Store, edit rng: random.Rng, most_jobs: In
 
 test "no write is journaled after a change of cap, until that has been committed" {
   create(db(), Config { cap: 16, buffer: 1600 })
-  var store = open(db(), :writing), threads = Threads {}, rng = random.new(1)
+  var store = open(db_turn(:writing)), threads = Threads {}, rng = random.new(1)
   store.commit(keeps_journal: true)
   store.queue_jobs()
   expect store.set_cap(20) == :set(16)
@@ -771,7 +772,7 @@ test "reads are exact however far behind the disk's jobs are" (seed: u16) {
   var rng = random.new(seed)
   config = Config { cap: 5000, buffer: 1200, growth: [2, 17][rng.below(2)] }
   create(db(), config)
-  var store = open(db(), :writing), plain = Model(config), threads = Threads {}
+  var store = open(db_turn(:writing)), plain = Model(config), threads = Threads {}
   store.queue_jobs()
   for _ in 0..400 {
     written = varied_write(edit rng)
@@ -792,7 +793,10 @@ test "through one crash after another, however late the jobs are, each commit ke
   create(db(), config)
   var sealed = Model(config)
   for _ in 0..8 {
-    var store = open(db(), :writing), threads = Threads {}, plain = copy sealed, begun = copy sealed
+    var store = open(db_turn(:writing))
+    var threads = Threads {}
+    var plain = copy sealed
+    var begun = copy sealed
     store.queue_jobs()
     (most_jobs, keeps_journal) = ([2, 20][rng.below(2)], rng.below(4) == 0)
 
@@ -827,7 +831,7 @@ test "through one crash after another, however late the jobs are, each commit ke
 
 test "a get that's finished late has the value from when it was asked, though its table is gone" {
   create(db(), Config { buffer: 128, growth: 17 })
-  var store = open(db(), :writing), places = List<Place>(), saver = Saver()
+  var store = open(db_turn(:writing)), places = List<Place>(), saver = Saver()
   for n in 0..30 { _ = store.write(put("{n}", "old").view()) }
   store.commit()
   store.queue_jobs()

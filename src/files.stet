@@ -3,16 +3,16 @@
 // replaces the manifest. So a crash leaves the store at a commit, and a bad checksum is always
 // damage, never a torn write.
 
-import bytes { Bytes }
 import crc
-import file_trees
 import io { Folder }
 import system
 import ./cursor { Chunk, Cursor }
 import ./file_id { FileId }
 import ./index { Index, Sieve }
+import ./inventory { Inventory }
 import ./keys
 import ./lookup { Found, Place }
+import ./manifest { Manifest }
 import ./problem { Problem }
 import ./reader { Bounds }
 import ./saver { Commit, Job, Saver }
@@ -20,19 +20,6 @@ import ./stored
 import ./turns { Turn }
 
 const max_open_files = 128
-
-// `create` saves its manifest before there are any of these.
-fn has_store_files(folder: Folder) -> Bool {
-  folder.list()
-    .any(listed => listed.stat.kind is not :folder and FileId.of_name(listed.name) is not none)
-}
-
-// A crash can leave one of these, which the next save of the manifest removes.
-fn is_half_saved_manifest(name: Str) -> Bool {
-  file_trees.is_unfinished(name) and name.contains(file_id.manifest_name)
-}
-
-data Manifest is Bytes { next_number: Size, state: List<u8>, seed: u64? = none }
 
 // A part of a file that holds whole entries.
 pub data Span { file: FileId, from: Size, to: Size, bounds: Bounds }
@@ -52,12 +39,8 @@ pub data Progress { jobs: Int = 0, commits: Int = 0 }
 
 pub type Files {
   pub readonly turn: Turn,
-  next_number: Size = 1,
-  first_uncommitted: Size = 1,  // no manifest has named a file with this number or a later one
   pub readonly seed: u64,
-  found: Set<FileId> = Set(),  // what was in the folder when it was opened
-  found_half_saved_manifest: Bool = false,
-  on_disk: Set<FileId> = Set(),
+  pub readonly inventory: Inventory,
   tails: Map<FileId, Tail> = Map(),
   written: Map<FileId, List<Written>> = Map(),
   open_files: Map<FileId, io.File> = Map(),
@@ -79,56 +62,21 @@ fn new_seed() -> u64 { Random.bytes(8).load_le64(0) }
 pub fn create(take folder: Folder) -> Files {
   turn = Turn(folder, :writing)
   if turn.folder.list_names().any(name => not name.starts_with(".")) { fail Problem.not_empty }
-  Files { turn, seed: new_seed(), saver: Saver() }
+  Files { turn, seed: new_seed(), inventory: Inventory.empty(), saver: Saver() }
 }
 
 // Also returns the state that was last committed.
 pub fn open(take turn: Turn) -> (Files, List<u8>) {
-  record = turn.folder.read(file_id.manifest_name) catch io.Error { reason: :missing, .. } {
-    fail if has_store_files(turn.folder) { Problem.no_manifest } else { Problem.no_store }
-  }
-
-  Manifest { next_number, state, seed } =
-    decode_manifest(record) else fail file_id.damaged_manifest()
-  names = turn.folder.list_names()
-  found = Set.of(names.filter_map(name => FileId.of_name(name)))
-  disk = Files {
-    turn,
-    next_number,
-    first_uncommitted: next_number,
-    seed: seed else new_seed(),
-    found,
-    found_half_saved_manifest: names.any(name => is_half_saved_manifest(name)),
-    on_disk: found,
-    saver: Saver(),
-  }
-
-  (disk, state)
+  Manifest { next_number, state, seed } = manifest.read(turn.folder)
+  inventory = Inventory.read(turn.folder, next_number)
+  (Files { turn, seed: seed else new_seed(), inventory, saver: Saver() }, state)
 }
 
 pub fn Files.into_turn(take self) -> Turn { take @turn }
 
-fn Manifest.encode(self) -> List<u8> {
-  body = bytes.encode(self)
-  concat([crc.crc32c(0, body).le_bytes(), body])
-}
-
-fn decode_manifest(record: [u8]) -> Manifest? {
-  checksum = try record.le32(0)
-  body = try record.slice(4, record.size)
-  if checksum != crc.crc32c(0, body) { return none }
-  bytes.try_decode<Manifest>(body)
-}
-
 pub inline fn Files.hash(self, key: [u8]) -> u32 { keys.hash(@seed, key) }
 
-// Returns a number that no manifest has named, and that no file in the folder has. A crash leaves
-// files with numbers past the manifest's, and a commit may be removing those while this goes on.
-pub fn Files.new_number(edit self) -> Size {
-  while file_id.all_numbered(@next_number).any(id => @found.has(id)) { @next_number += 1 }
-  @next_number += 1
-  @next_number - 1
-}
+pub fn Files.new_number(edit self) -> Size { @inventory.new_number() }
 
 // Adds whole entries to a file whose size is `at`. If they're held, they wait in memory for a
 // commit.
@@ -152,7 +100,7 @@ pub fn Files.append(edit self, id: FileId, at: Size, take records: List<u8>, is_
 }
 
 fn Files.write_tail(edit self, id: FileId) {
-  @on_disk.add(id)
+  @inventory.add(id)
   while edit @tails.get(id) is some(tail) and tail.pieces.get(tail.ordered) is some(piece) {
     job: Job = :append(id, piece.at, piece.records)
     tail.ordered += 1
@@ -195,7 +143,7 @@ pub fn Files.note_progress(edit self, progress: Progress) {
 
 // Starts a file of zeros, which can be written to once a commit has named it.
 pub fn Files.create_blank(edit self, id: FileId, size: Size) {
-  @on_disk.add(id)
+  @inventory.add(id)
   @order(:create_blank(id, size))
 }
 
@@ -216,9 +164,7 @@ pub fn Files.discard_table(edit self, number: Size) {
   _ = @tails.swap_remove(id)
   _ = @written.swap_remove(id)
   @retire(id)
-  if number >= @first_uncommitted and @turn.access is :writing and @on_disk.swap_remove(id) {
-    @order(:discard(id))
-  }
+  if @turn.access is :writing and @inventory.drop_if_uncommitted(number) { @order(:discard(id)) }
 }
 
 // Returns the first entries of `from..end`, whether or not they've been committed.
@@ -337,11 +283,6 @@ fn Files.retire(edit self, id: FileId) {
 // These have to stay open until every place that has been listed so far has been read.
 pub fn Files.take_retired_files(edit self) -> List<io.File> { @retired_files.take() }
 
-// Whether the folder had any file for a commit to remove, when it was opened.
-pub fn Files.found_files_besides(self, live: Set<FileId>) -> Bool {
-  @found_half_saved_manifest or not live.has_all(@found)
-}
-
 // Saves `state` along with the appends to the `live` files, and removes all the other files.
 pub fn Files.commit(
   edit self,
@@ -360,14 +301,12 @@ pub fn Files.commit(
 
   for id in @tails.keys() { @write_tail(id) }
 
-  dead = @on_disk.difference(live).keys()
-  @on_disk.retain(id => live.has(id))
-  (@first_uncommitted, @uncommitted_bytes) = (@next_number, 0)
-  manifest = Manifest { next_number: @next_number, state, seed: @seed }.encode()
+  dead = @inventory.commit(live)
+  @uncommitted_bytes = 0
   unindexed = @unindexed.filter(table => live.has(table.file))
   @commits += 1
   @order(:commit(Commit {
-    manifest,
+    manifest: Manifest { next_number: @inventory.next_number, state, seed: @seed }.encode(),
     dead,
     unindexed,
     seed: @seed,

@@ -94,7 +94,7 @@ pub fn open(take turn: Turn) -> Store {
   if not store.state.journals.is_empty() {
     store.recover()
   } else if store.disk.turn.access is :writing {
-    store.has_leftovers = store.disk.found_files_besides(store.live_files())
+    store.has_leftovers = store.disk.inventory.found_files_besides(store.live_files())
   }
 
   store

@@ -7,8 +7,8 @@ import io { Folder }
 import system
 import tasks
 import ./answers { Answers }
-import ./files { Progress }
 import ./journal { Frame }
+import ./outbox { Progress }
 import ./saver { Job, Saver, Sealing }
 
 // The batch waits if more than this is queued, which bounds its memory.

@@ -9,9 +9,8 @@ import io
 import ./chains { Link }
 import ./entry { View }
 import ./file_id { FileId }
-import ./files { Span }
 import ./keys
-import ./reader
+import ./reader { Span }
 import ./stored
 
 const items_per_bucket = 8

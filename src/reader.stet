@@ -12,6 +12,9 @@ pub const read_ahead_bytes = 1 << 16
 // What the manifest says of a part of a table: a key that comes before it, and its own last key.
 pub data Bounds { after: List<u8>? = none, last: List<u8>? = none }
 
+// A part of a file that holds whole entries.
+pub data Span { file: FileId, from: Size, to: Size, bounds: Bounds }
+
 // For a log or the history, whose keys are in no order.
 pub const unbounded = Bounds {}
 

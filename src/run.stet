@@ -6,11 +6,11 @@ import ./chains { Chains }
 import ./config { Layout }
 import ./cursor { Cursor }
 import ./file_id { FileId }
-import ./files { Files, Span }
+import ./files { Files }
 import ./index { Index, Sieve }
 import ./keys { Prefix }
 import ./lookup { Found, Place, Probe }
-import ./reader { Bounds }
+import ./reader { Bounds, Span }
 import ./scan { Input }
 import ./stored
 

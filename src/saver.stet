@@ -4,8 +4,8 @@ import io { Folder }
 import tasks
 import ./cursor { Chunk }
 import ./file_id { FileId }
-import ./files { Span }
 import ./index
+import ./reader { Span }
 
 // A file is kept open from its first write until it's synced, so that no failure is missed.
 const max_open_files = 64

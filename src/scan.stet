@@ -1,7 +1,8 @@
 // Reads several sorted inputs as one, giving the newest entry of each key, in order.
 
 import ./cursor { Cursor }
-import ./files { Files, Span }
+import ./files { Files }
+import ./reader { Span }
 
 // Some entries in memory, and then those of the spans.
 pub data Input { front: Cursor, spans: Deque<Span> = Deque() }

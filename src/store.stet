@@ -10,10 +10,11 @@ import ./charge { Charge, Refusal }
 import ./config { Cap, Config }
 import ./entry { View }
 import ./file_id { FileId }
-import ./files { Files, Progress }
+import ./files { Files }
 import ./history { Bookmark, Charges, History, Totals }
 import ./journal { Draft, Frame, Journal, Record }
 import ./lookup { Place }
+import ./outbox { Progress }
 import ./pacing { Gauge }
 import ./saver { Job }
 import ./scan { Scan }
@@ -182,19 +183,19 @@ fn Store.first_limit(self) -> Size { @state.first_limit else @config().max_write
 
 pub fn Store.unsynced_bytes(self) -> Size { @draft.frame_size() }
 
-// These let the caller do the disk's work on other threads, as `Files` explains.
+// These let the caller do the disk's work on other threads, as `Outbox` explains.
 
-pub fn Store.queue_jobs(edit self) { @disk.queue_jobs() }
+pub fn Store.queue_jobs(edit self) { @disk.outbox.queue_jobs() }
 
-pub fn Store.queued_jobs(self) -> Size { @disk.jobs.size }
+pub fn Store.queued_jobs(self) -> Size { @disk.outbox.jobs.size }
 
-pub fn Store.take_jobs(edit self) -> List<Job> { @disk.take_jobs() }
+pub fn Store.take_jobs(edit self) -> List<Job> { @disk.outbox.take_jobs() }
 
 pub fn Store.take_retired_files(edit self) -> List<io.File> { @disk.take_retired_files() }
 
-pub fn Store.note_progress(edit self, progress: Progress) { @disk.note_progress(progress) }
+pub fn Store.note_progress(edit self, progress: Progress) { @disk.outbox.note_progress(progress) }
 
-pub fn Store.is_committing(self) -> Bool { @disk.is_committing() }
+pub fn Store.is_committing(self) -> Bool { @disk.outbox.is_committing() }
 
 pub fn Store.gauges(self) -> List<Gauge> { @state.tree.gauges }
 
@@ -322,7 +323,7 @@ pub fn Store.set_cap(edit self, cap: Cap) -> CapChange {
 
 // What a crash now would leave of the steps.
 fn Store.sealed_idle(self) -> Idle {
-  if @disk.is_committing() { @earlier_idle } else { @committed_idle }
+  if @disk.outbox.is_committing() { @earlier_idle } else { @committed_idle }
 }
 
 pub fn Store.unsealed_work(self) -> Int { @idle_work() - @sealed_idle().work }
@@ -344,7 +345,7 @@ pub fn Store.take_frame(edit self) -> Frame? {
     @allowance is some(latest) and @totals().accepted_bytes <= latest.limit
   }
 
-  claim if succeeds and result is not none and @disk.is_committing() {
+  claim if succeeds and result is not none and @disk.outbox.is_committing() {
     @earlier_allowance is some(earlier) and @totals().accepted_bytes <= earlier.limit
   }
 
@@ -352,7 +353,7 @@ pub fn Store.take_frame(edit self) -> Frame? {
   current = try @state.journals.first()
   if @draft.is_empty() or @draft.frame_size() > current.size - @journaled_bytes { return none }
   if not @is_within(@allowance) { return none }
-  if @disk.is_committing() and not @is_within(@earlier_allowance) { return none }
+  if @disk.outbox.is_committing() and not @is_within(@earlier_allowance) { return none }
 
   frame = @draft.take_frame(current.file(), @journaled_bytes, @framed_writes)
   @journaled_bytes += frame.bytes.size

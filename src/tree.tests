@@ -46,7 +46,7 @@ test "a write that's too large to merge is refused, and does no work" {
   expect tree.charge_for(edit disk, put("k", "12345678").view())
     == Charge { size: 21, refusal: :too_large(20) }
   tree.flush(edit disk)
-  expect disk.uncommitted_bytes == 0
+  expect disk.outbox.uncommitted_bytes == 0
   expect tree.charge_for(edit disk, put("k", "1234567").view()) == Charge { size: 20 }
 }
 
@@ -63,14 +63,14 @@ fn room(tree: Tree) -> List<Int> {
 fn checked_write(edit tree: Tree, edit disk: Files, written: Entry) -> Bool {
   room_before = room(tree)
   gauges = copy tree.gauges
-  bytes_before = disk.uncommitted_bytes
+  bytes_before = disk.outbox.uncommitted_bytes
   value_before = tree.get(edit disk, written.key)
 
   charge = tree.charge_for(edit disk, written.view())
   tree.flush(edit disk)
   logged = if charge.refusal is none { written.size() } else { 0 }
   expect charge.work() <= tree.config.cap and charge.quota <= tree.config.cap
-  expect disk.uncommitted_bytes - bytes_before - logged <= charge.work()
+  expect disk.outbox.uncommitted_bytes - bytes_before - logged <= charge.work()
   expect room(tree).all(left => left >= 0)
 
   // No level is served while one with less room is still owed work by this write.

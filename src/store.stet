@@ -12,6 +12,7 @@ import ./entry { View }
 import ./file_id { FileId }
 import ./files { Files }
 import ./history { Bookmark, Charges, History, Totals }
+import ./interruptible { Interruptible }
 import ./journal { Draft, Frame, Journal, Record }
 import ./lookup { Place }
 import ./outbox { Progress }
@@ -43,9 +44,46 @@ data State is Bytes {
   first_limit: Size? = none,  // saved once the cap has been set, since that no longer tells it
 }
 
+// The limit on a write's size that the store was created with. It's the one that any earlier
+// release went by, though its charges don't say so.
+fn State.limit_at_creation(self) -> Size { @first_limit else @tree.config.max_write_size() }
+
+// A log or a history with nothing in it isn't live, though its name will be used. That's safe
+// because only a commit writes those, and it begins once the last has finished its removals.
+fn State.files(self) -> Set<FileId> {
+  Set.of(@tree.files() + @history.files() + @journals.map(kept => kept.file()))
+}
+
+inline fn State.record(edit self, edit disk: Files, charge: Charge) {
+  @history.record(edit disk, charge, @tree.config.history)
+}
+
+inline fn State.set_cap(edit self, edit disk: Files, cap: Cap) -> CapChange {
+  first_limit = @limit_at_creation()
+  change = @tree.set_cap(edit disk, cap)
+  if change is :set(_) { @first_limit = first_limit }
+  change
+}
+
+fn State.turn_to_next_journal(edit self, edit disk: Files) {
+  if not @journals.is_empty() { @journals.remove(0) }
+  while @journals.size < 2 {
+    size = @tree.config.journal_size()
+    added = Journal { number: disk.new_number(), size, has_charges: true }
+    disk.create_blank(added.file(), size)
+    @journals.push(added)
+  }
+}
+
+// Hands the disk what's only in memory. This has to come before the state is saved.
+inline fn State.flush(edit self, edit disk: Files) {
+  @tree.flush(edit disk)
+  @history.flush(edit disk, @tree.config.history)
+}
+
 pub type Store {
   disk: Files,
-  state: State,
+  state: Interruptible<State>,
   draft: Draft,
   journaled_bytes: Size = 0,
   framed_writes: Int,
@@ -58,20 +96,9 @@ pub type Store {
   committed_idle: Idle,
   earlier_idle: Idle,
   has_leftovers: Bool = false,  // files that a crash left, which the next commit will remove
-  // A change or a commit that fails stops partway, and what it leaves must never be saved or read.
-  is_interrupted: Bool = false,
 }
   // A store that's only for lookups holds all of the journals' writes in its buffer.
-  claim @is_interrupted or @disk.turn.access is :looking_up or @state.tree.is_sound()
-
-// Opening the store again goes back to its last commit.
-pub type MustReopen {}
-
-pub MustReopen is Shown {
-  fn text(self) -> LogLine {
-    "a write or a commit has failed, so the store has to be reopened"
-  }
-}
+  claim @state.is_interrupted or @disk.turn.access is :looking_up or @state.value.tree.is_sound()
 
 pub fn create(take folder: Folder, config: Config) {
   var disk = files.create(folder)
@@ -92,10 +119,10 @@ pub fn open(take turn: Turn) -> Store {
   var state = bytes.try_decode<State>(saved) else fail file_id.damaged_manifest()
   state.tree.restore(edit disk)
   var store = Store(disk, state)
-  if not store.state.journals.is_empty() {
+  if not store.state.value.journals.is_empty() {
     store.recover()
   } else if store.disk.turn.access is :writing {
-    store.has_leftovers = store.disk.inventory.found_files_besides(store.live_files())
+    store.has_leftovers = store.disk.inventory.found_files_besides(store.state.value.files())
   }
 
   store
@@ -110,15 +137,15 @@ fn Store.new(take disk: Files, take state: State) -> Store {
     framed_writes: state.history.totals.writes,
     committed_idle: state.tree.idle,
     earlier_idle: state.tree.idle,
-    state,
+    state: Interruptible(state),
   }
 }
 
 // Catches up with the journals. Only a writer changes the files. It never adds to an old journal,
 // whose end may be torn.
 fn Store.recover(edit self) {
-  journals = @state.journals.map(left => left.open(@disk.turn.folder))
-  prove every opened in journals { @state.journals.has(opened.journal) }
+  journals = @state.value.journals.map(left => left.open(@disk.turn.folder))
+  prove every opened in journals { @state.value.journals.has(opened.journal) }
   journal.replay(journals, @totals().writes, @first_limit(), (record, charge) => {
     if not @catch_up(record, charge) { fail journals[0].journal.file().damaged() }
   })
@@ -129,20 +156,22 @@ fn Store.recover(edit self) {
 // Returns false if the write can't have followed the ones before it.
 fn Store.catch_up(edit self, record: Record, charge: read Charge?) -> Bool {
   if @disk.turn.access is :looking_up {
-    if record is :accepted(written) { @state.tree.overlay(@disk, written) }
+    if record is :accepted(written) {
+      @state.change((edit state) => state.tree.overlay(@disk, written))
+    }
+
     return true
   }
 
   charged = charge else return @redo(record)
-  if @is_interrupted { fail MustReopen {} }
-  @is_interrupted = true
-  if record is :accepted(written) and not @state.tree.log_unpaid(edit @disk, written) {
-    return false
-  }
+  @state.change((edit state) => {
+    if record is :accepted(written) and not state.tree.log_unpaid(edit @disk, written) {
+      return false
+    }
 
-  @state.history.record(edit @disk, charged, @config().history)
-  @is_interrupted = false
-  true
+    state.record(edit @disk, charged)
+    true
+  })
 }
 
 // An earlier build counted on its writes being made again, with their merging. That has to go by
@@ -153,7 +182,7 @@ fn Store.redo(edit self, record: Record) -> Bool {
     :accepted(written) => return @redo_write(written) is none
     :refused(size) if size > @config().max_write_size() => {
       charge = Charge { size, refusal: :too_large(@config().max_write_size()) }
-      @state.history.record(edit @disk, charge, @config().history)
+      @state.change((edit state) => state.record(edit @disk, charge))
     }
     :refused(size) => {
       stand_in = List.filled(max(size - entry.header_size, 0), u8(0))
@@ -175,11 +204,9 @@ pub fn Store.turn(self) -> read Turn { @disk.turn }
 // Drops whatever hasn't been committed.
 pub fn Store.into_turn(take self) -> Turn { (take @disk).into_turn() }
 
-pub fn Store.config(self) -> Config { @state.tree.config }
+pub fn Store.config(self) -> Config { @state.value.tree.config }
 
-// The limit on a write's size that the store was created with. It's the one that any earlier
-// release went by, though its charges don't say so.
-fn Store.first_limit(self) -> Size { @state.first_limit else @config().max_write_size() }
+fn Store.first_limit(self) -> Size { @state.value.limit_at_creation() }
 
 pub fn Store.unsynced_bytes(self) -> Size { @draft.frame_size() }
 
@@ -197,23 +224,23 @@ pub fn Store.note_progress(edit self, progress: Progress) { @disk.outbox.note_pr
 
 pub fn Store.is_committing(self) -> Bool { @disk.outbox.is_committing() }
 
-pub fn Store.gauges(self) -> List<Gauge> { @state.tree.gauges }
+pub fn Store.gauges(self) -> List<Gauge> { @state.value.tree.gauges }
 
-pub fn Store.debt(self) -> Int { @state.tree.total_debt() }
+pub fn Store.debt(self) -> Int { @state.value.tree.total_debt() }
 
-pub fn Store.idle_work(self) -> Int { @state.tree.idle.work }
+pub fn Store.idle_work(self) -> Int { @state.value.tree.idle.work }
 
-pub fn Store.boundary(self, level: Int) -> List<u8>? { @state.tree.boundary(level) }
+pub fn Store.boundary(self, level: Int) -> List<u8>? { @state.value.tree.boundary(level) }
 
-pub fn Store.totals(self) -> Totals { @state.history.totals }
+pub fn Store.totals(self) -> Totals { @state.value.history.totals }
 
 // A place in the charges, from which those of the writes after the first `skipped` can be read, if
 // the store remembers them.
-pub fn Store.bookmark(self, skipped: Int) -> Bookmark { @state.history.bookmark(skipped) }
+pub fn Store.bookmark(self, skipped: Int) -> Bookmark { @state.value.history.bookmark(skipped) }
 
 // Returns the charges that follow `bookmark`, a batch at a time, and then none.
 pub fn Store.next_charges(edit self, edit bookmark: Bookmark) -> Charges? {
-  @state.history.next_charges(edit @disk, edit bookmark, @first_limit())
+  @state.value.history.next_charges(edit @disk, edit bookmark, @first_limit())
 }
 
 pub fn Store.get(edit self, key: [u8]) -> List<u8>? {
@@ -224,16 +251,12 @@ pub fn Store.get(edit self, key: [u8]) -> List<u8>? {
 
 // The first half of a get, whose result and new `places` are for `lookup.finish`.
 pub fn Store.search(edit self, key: [u8], edit places: List<Place>) -> List<u8>? {
-  if @is_interrupted { fail MustReopen {} }
-  @state.tree.search(edit @disk, key, edit places)
+  @state.consult((edit state) => state.tree.search(edit @disk, key, edit places))
 }
 
 // A scan from `from` until just before `before`. It has to end before the next write.
 pub fn Store.begin_scan(edit self, from: [u8], take before: List<u8>?) -> Scan {
-  if @is_interrupted { fail MustReopen {} }
-  @is_interrupted = true
-  inputs = @state.tree.inputs_from(edit @disk, from)
-  @is_interrupted = false
+  inputs = @state.change((edit state) => state.tree.inputs_from(edit @disk, from))
   Scan(inputs, copy from, before)
 }
 
@@ -282,22 +305,17 @@ pub fn Store.write_into(edit self, written: View, edit charge: Charge) {
 inline fn Store.apply(edit self, written: View, edit charge: Charge, may_work_ahead: Bool = true) {
   require @disk.turn.access is not :looking_up
 
-  if @is_interrupted { fail MustReopen {} }
-  @is_interrupted = true
-  @state.tree.write(edit @disk, written, edit charge, may_work_ahead)
-  @state.history.record(edit @disk, charge, @config().history)
-  @is_interrupted = false
+  @state.change((edit state) => {
+    state.tree.write(edit @disk, written, edit charge, may_work_ahead)
+    state.record(edit @disk, charge)
+  })
 }
 
 // Merges without writing. No frame has a step, so only a commit makes it durable.
 pub fn Store.step(edit self, starts_sweep: Bool = false) -> Step {
   require @disk.turn.access is :writing and @may_step()
 
-  if @is_interrupted { fail MustReopen {} }
-  @is_interrupted = true
-  done = @state.tree.step(edit @disk, starts_sweep)
-  @is_interrupted = false
-  done
+  @state.change((edit state) => state.tree.step(edit @disk, starts_sweep))
 }
 
 // No frame has a change of cap, so only a commit makes it durable.
@@ -309,15 +327,11 @@ pub fn Store.set_cap(edit self, cap: Cap) -> CapChange {
   claim if succeeds and result is :set(_) { @allowance is none }
 
   // It isn't a write.
-  claim identical(@state.history, old @state.history)
+  claim identical(@state.value.history, old @state.value.history)
   claim if succeeds { @first_limit() == old @first_limit() }
 
-  if @is_interrupted { fail MustReopen {} }
-  @is_interrupted = true
-  first_limit = @first_limit()
-  change = @state.tree.set_cap(edit @disk, cap)
-  if change is :set(_) { (@state.first_limit, @allowance) = (first_limit, none) }
-  @is_interrupted = false
+  change = @state.change((edit state) => state.set_cap(edit @disk, cap))
+  if change is :set(_) { @allowance = none }
   change
 }
 
@@ -334,7 +348,7 @@ pub fn Store.may_step(self) -> Bool { @unsealed_work() <= max_unsealed_work }
 // Whether a crash would keep all that the steps have done, and the files that they made needless
 // are gone. A crash may have come between the two.
 pub fn Store.are_steps_sealed(self) -> Bool {
-  @sealed_idle() == @state.tree.idle and not @has_leftovers
+  @sealed_idle() == @state.value.tree.idle and not @has_leftovers
 }
 
 // Returns the latest writes, for a `journal.Writer` to make durable. If the journal has no room for
@@ -349,8 +363,8 @@ pub fn Store.take_frame(edit self) -> Frame? {
     @earlier_allowance is some(earlier) and @totals().accepted_bytes <= earlier.limit
   }
 
-  if @is_interrupted { fail MustReopen {} }
-  current = try @state.journals.first()
+  @state.check()
+  current = try @state.value.journals.first()
   if @draft.is_empty() or @draft.frame_size() > current.size - @journaled_bytes { return none }
   if not @is_within(@allowance) { return none }
   if @disk.outbox.is_committing() and not @is_within(@earlier_allowance) { return none }
@@ -368,13 +382,15 @@ fn Store.is_within(self, allowance: Allowance?) -> Bool {
 // Whether the journal or its allowance will soon be used up, or the steps have done enough to seal.
 pub fn Store.is_commit_due(self) -> Bool {
   if @idle_work() - @committed_idle.work >= usual_unsealed_work { return true }
-  current = @state.journals.first() else return false
+  current = @state.value.journals.first() else return false
   @journaled_bytes > current.size - current.size / 16
     or (@allowance is some(latest) and @totals().accepted_bytes > latest.due)
 }
 
 // Whether the record of charges could outgrow its space, if more writes came before a commit.
-pub fn Store.is_commit_overdue(self) -> Bool { @state.history.needs_commit(@config().history) }
+pub fn Store.is_commit_overdue(self) -> Bool {
+  @state.value.history.needs_commit(@config().history)
+}
 
 // Keeping a journal lets `take_frame` work. End without one, or the next `open` has to search it.
 pub fn Store.commit(edit self, keeps_journal: Bool = false) {
@@ -384,7 +400,7 @@ pub fn Store.commit(edit self, keeps_journal: Bool = false) {
 
   // What's saved has room for all that its journal will be allowed.
   claim if succeeds and @allowance is some(given) {
-    @state.tree.has_room_for(given.limit - @totals().accepted_bytes)
+    @state.value.tree.has_room_for(given.limit - @totals().accepted_bytes)
   }
 
   claim if succeeds {
@@ -392,45 +408,23 @@ pub fn Store.commit(edit self, keeps_journal: Bool = false) {
       == if keeps_journal and (old @draft).is_empty() { old @allowance } else { none }
   }
 
-  if @is_interrupted { fail MustReopen {} }
-  @is_interrupted = true
-  is_beside_journal = keeps_journal and @draft.is_empty()
-  if keeps_journal { @turn_to_next_journal() } else { @state.journals.clear() }
-  (@draft, @journaled_bytes) = (Draft(@config().journal_size()), 0)
-  @framed_writes = @totals().writes
-  @earlier_idle = replace(edit @committed_idle, @state.tree.idle)
+  @state.change((edit state) => {
+    is_beside_journal = keeps_journal and @draft.is_empty()
+    if keeps_journal { state.turn_to_next_journal(edit @disk) } else { state.journals.clear() }
+    (@draft, @journaled_bytes) = (Draft(state.tree.config.journal_size()), 0)
+    @framed_writes = state.history.totals.writes
+    @earlier_idle = replace(edit @committed_idle, state.tree.idle)
 
-  @state.tree.flush(edit @disk)
-  @state.history.flush(edit @disk, @config().history)
-  @earlier_allowance = if is_beside_journal { @allowance } else { none }
-  @allowance = if keeps_journal {
-    Allowance(@totals().accepted_bytes, @state.tree.room())
-  } else {
-    none
-  }
-
-  // The space that steps have given back has to stay free, since no write may ever come to do it.
-  syncs_removals = replace(edit @has_leftovers, false) or @earlier_idle != @committed_idle
-  @disk.commit(bytes.encode(@state), @live_files(), is_beside_journal, syncs_removals)
-  @is_interrupted = false
-}
-
-// A log or a history with nothing in it isn't live, though its name will be used. That's safe
-// because only a commit writes those, and it begins once the last has finished its removals.
-fn Store.live_files(self) -> Set<FileId> {
-  Set.of(@state.tree.files() + @state.history.files() + @state.journals.map(kept => kept.file()))
-}
-
-fn Store.turn_to_next_journal(edit self) {
-  if not @state.journals.is_empty() { @state.journals.remove(0) }
-  while @state.journals.size < 2 {
-    added = Journal {
-      number: @disk.new_number(),
-      size: @config().journal_size(),
-      has_charges: true,
+    state.flush(edit @disk)
+    @earlier_allowance = if is_beside_journal { @allowance } else { none }
+    @allowance = if keeps_journal {
+      Allowance(state.history.totals.accepted_bytes, state.tree.room())
+    } else {
+      none
     }
 
-    @disk.create_blank(added.file(), added.size)
-    @state.journals.push(added)
-  }
+    // The space that steps have given back has to stay free, since no write may ever come to do it.
+    syncs_removals = replace(edit @has_leftovers, false) or @earlier_idle != @committed_idle
+    @disk.commit(bytes.encode(state), state.files(), is_beside_journal, syncs_removals)
+  })
 }

@@ -4,6 +4,7 @@ import system { FakeDisk }
 import ./entry { Entry }
 import ./helpers { db, db_turn, folder_at, put, random_write, varied_write }
 import ./index { Sieve }
+import ./interruptible { MustReopen }
 import ./model { Model }
 import ./problem { Problem }
 import ./saver { Saver, Sealing }
@@ -96,6 +97,10 @@ test "after a failed commit, the store has to be reopened" {
   expect store.commit() fails MustReopen {}
   expect store.get("k") fails MustReopen {}
   expect store.write(put("k", "v").view()) fails MustReopen {}
+  expect store.step() fails MustReopen {}
+  expect store.set_cap(100) fails MustReopen {}
+  expect store.begin_scan([], none) fails MustReopen {}
+  expect store.take_frame() fails MustReopen {}
   _ = take store
   var reopened = open(db_turn(:reading))
   expect reopened.get("k") is none

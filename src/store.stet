@@ -4,21 +4,23 @@
 // A commit seals the merges' outputs and saves their boundaries. A frame only has the writes and
 // their charges. After a crash, `open` adds those to the last commit, and merges nothing.
 
-import bytes { Bytes }
+import bytes
 import io { Folder }
 import ./charge { Charge, Refusal }
+import ./checkpoints { Checkpoints }
 import ./config { Cap, Config }
 import ./entry { View }
-import ./file_id { FileId }
+import ./file_id
 import ./files { Files }
 import ./history { Bookmark, Charges, History, Totals }
 import ./interruptible { Interruptible }
-import ./journal { Draft, Frame, Journal, Record }
+import ./journal { Draft, Frame, Record }
 import ./lookup { Place }
 import ./outbox { Progress }
 import ./pacing { Gauge }
 import ./saver { Job }
 import ./scan { Scan }
+import ./state { State }
 import ./tree { CapChange, Idle, Step, Tree }
 import ./turns { Turn }
 
@@ -27,74 +29,13 @@ import ./turns { Turn }
 const max_unsealed_work = 64_000_000
 const usual_unsealed_work = 16_000_000
 
-// How far the total of accepted bytes can go on a commit, with the later writes only in a journal.
-data Allowance { due: Int, limit: Int }
-
-// A recovery has to fit the journal's writes into the room that the commit had. They may take three
-// quarters of it, which leaves the writes after a crash some time to pay the debt that comes back.
-fn Allowance.new(accepted_bytes: Int, room: Int) -> Allowance {
-  Allowance { due: accepted_bytes + room / 2, limit: accepted_bytes + room - room / 4 }
-}
-
-data State is Bytes {
-  tree: Tree,
-  history: History,
-  // If there are any, the first is being filled, and the second is ready to follow it.
-  journals: List<Journal> = [],
-  first_limit: Size? = none,  // saved once the cap has been set, since that no longer tells it
-}
-
-// The limit on a write's size that the store was created with. It's the one that any earlier
-// release went by, though its charges don't say so.
-fn State.limit_at_creation(self) -> Size { @first_limit else @tree.config.max_write_size() }
-
-// A log or a history with nothing in it isn't live, though its name will be used. That's safe
-// because only a commit writes those, and it begins once the last has finished its removals.
-fn State.files(self) -> Set<FileId> {
-  Set.of(@tree.files() + @history.files() + @journals.map(kept => kept.file()))
-}
-
-inline fn State.record(edit self, edit disk: Files, charge: Charge) {
-  @history.record(edit disk, charge, @tree.config.history)
-}
-
-inline fn State.set_cap(edit self, edit disk: Files, cap: Cap) -> CapChange {
-  first_limit = @limit_at_creation()
-  change = @tree.set_cap(edit disk, cap)
-  if change is :set(_) { @first_limit = first_limit }
-  change
-}
-
-fn State.turn_to_next_journal(edit self, edit disk: Files) {
-  if not @journals.is_empty() { @journals.remove(0) }
-  while @journals.size < 2 {
-    size = @tree.config.journal_size()
-    added = Journal { number: disk.new_number(), size, has_charges: true }
-    disk.create_blank(added.file(), size)
-    @journals.push(added)
-  }
-}
-
-// Hands the disk what's only in memory. This has to come before the state is saved.
-inline fn State.flush(edit self, edit disk: Files) {
-  @tree.flush(edit disk)
-  @history.flush(edit disk, @tree.config.history)
-}
-
 pub type Store {
   disk: Files,
   state: Interruptible<State>,
-  draft: Draft,
-  journaled_bytes: Size = 0,
-  framed_writes: Int,
-  // The latest commit's, if it keeps a journal and the cap hasn't been set since.
-  allowance: Allowance? = none,
-  // The one before, which holds too until the latest commit has finished. It's none if its journal
-  // lacks some of the writes, since no frame can follow a gap.
-  earlier_allowance: Allowance? = none,
-  // How far the steps had got at the latest commit, and at the one before.
-  committed_idle: Idle,
-  earlier_idle: Idle,
+  checkpoints: Checkpoints,
+  draft: Draft,                 // the writes that no frame or commit has yet
+  journaled_bytes: Size = 0,    // where their frame goes in the journal
+  framed_writes: Int,           // how many writes came before them
   has_leftovers: Bool = false,  // files that a crash left, which the next commit will remove
 }
   // A store that's only for lookups holds all of the journals' writes in its buffer.
@@ -135,8 +76,7 @@ fn Store.new(take disk: Files, take state: State) -> Store {
     disk,
     draft: Draft(state.tree.config.journal_size()),
     framed_writes: state.history.totals.writes,
-    committed_idle: state.tree.idle,
-    earlier_idle: state.tree.idle,
+    checkpoints: Checkpoints(state.tree.idle),
     state: Interruptible(state),
   }
 }
@@ -204,7 +144,11 @@ pub fn Store.turn(self) -> read Turn { @disk.turn }
 // Drops whatever hasn't been committed.
 pub fn Store.into_turn(take self) -> Turn { (take @disk).into_turn() }
 
-pub fn Store.config(self) -> Config { @state.value.tree.config }
+inline fn Store.tree(self) -> read Tree { @state.value.tree }
+
+inline fn Store.history(self) -> read History { @state.value.history }
+
+pub fn Store.config(self) -> Config { @tree().config }
 
 fn Store.first_limit(self) -> Size { @state.value.limit_at_creation() }
 
@@ -224,19 +168,19 @@ pub fn Store.note_progress(edit self, progress: Progress) { @disk.outbox.note_pr
 
 pub fn Store.is_committing(self) -> Bool { @disk.outbox.is_committing() }
 
-pub fn Store.gauges(self) -> List<Gauge> { @state.value.tree.gauges }
+pub fn Store.gauges(self) -> List<Gauge> { @tree().gauges }
 
-pub fn Store.debt(self) -> Int { @state.value.tree.total_debt() }
+pub fn Store.debt(self) -> Int { @tree().total_debt() }
 
-pub fn Store.idle_work(self) -> Int { @state.value.tree.idle.work }
+pub fn Store.idle_work(self) -> Int { @tree().idle.work }
 
-pub fn Store.boundary(self, level: Int) -> List<u8>? { @state.value.tree.boundary(level) }
+pub fn Store.boundary(self, level: Int) -> List<u8>? { @tree().boundary(level) }
 
-pub fn Store.totals(self) -> Totals { @state.value.history.totals }
+pub fn Store.totals(self) -> Totals { @history().totals }
 
 // A place in the charges, from which those of the writes after the first `skipped` can be read, if
 // the store remembers them.
-pub fn Store.bookmark(self, skipped: Int) -> Bookmark { @state.value.history.bookmark(skipped) }
+pub fn Store.bookmark(self, skipped: Int) -> Bookmark { @history().bookmark(skipped) }
 
 // Returns the charges that follow `bookmark`, a batch at a time, and then none.
 pub fn Store.next_charges(edit self, edit bookmark: Bookmark) -> Charges? {
@@ -324,21 +268,18 @@ pub fn Store.set_cap(edit self, cap: Cap) -> CapChange {
 
   // No frame can follow it until that commit has finished. Otherwise a crash could bring back the
   // old cap, along with an entry that's above it.
-  claim if succeeds and result is :set(_) { @allowance is none }
+  claim if succeeds and result is :set(_) { @checkpoints.latest.allowance is none }
 
   // It isn't a write.
-  claim identical(@state.value.history, old @state.value.history)
+  claim identical(@history(), (old self).history())
   claim if succeeds { @first_limit() == old @first_limit() }
 
   change = @state.change((edit state) => state.set_cap(edit @disk, cap))
-  if change is :set(_) { @allowance = none }
+  if change is :set(_) { @checkpoints.forbid_frames() }
   change
 }
 
-// What a crash now would leave of the steps.
-fn Store.sealed_idle(self) -> Idle {
-  if @disk.outbox.is_committing() { @earlier_idle } else { @committed_idle }
-}
+fn Store.sealed_idle(self) -> Idle { @checkpoints.sealed_idle(@is_committing()) }
 
 pub fn Store.unsealed_work(self) -> Int { @idle_work() - @sealed_idle().work }
 
@@ -348,7 +289,7 @@ pub fn Store.may_step(self) -> Bool { @unsealed_work() <= max_unsealed_work }
 // Whether a crash would keep all that the steps have done, and the files that they made needless
 // are gone. A crash may have come between the two.
 pub fn Store.are_steps_sealed(self) -> Bool {
-  @sealed_idle() == @state.value.tree.idle and not @has_leftovers
+  @sealed_idle() == @tree().idle and not @has_leftovers
 }
 
 // Returns the latest writes, for a `journal.Writer` to make durable. If the journal has no room for
@@ -356,18 +297,17 @@ pub fn Store.are_steps_sealed(self) -> Bool {
 pub fn Store.take_frame(edit self) -> Frame? {
   // The writes are within the allowance of each commit that a crash could go back to.
   claim if succeeds and result is not none {
-    @allowance is some(latest) and @totals().accepted_bytes <= latest.limit
+    @checkpoints.latest.allowance is some(latest) and @totals().accepted_bytes <= latest.limit
   }
 
   claim if succeeds and result is not none and @disk.outbox.is_committing() {
-    @earlier_allowance is some(earlier) and @totals().accepted_bytes <= earlier.limit
+    @checkpoints.earlier.allowance is some(earlier) and @totals().accepted_bytes <= earlier.limit
   }
 
   @state.check()
   current = try @state.value.journals.first()
   if @draft.is_empty() or @draft.frame_size() > current.size - @journaled_bytes { return none }
-  if not @is_within(@allowance) { return none }
-  if @disk.outbox.is_committing() and not @is_within(@earlier_allowance) { return none }
+  if not @checkpoints.allow_frame(@totals().accepted_bytes, @is_committing()) { return none }
 
   frame = @draft.take_frame(current.file(), @journaled_bytes, @framed_writes)
   @journaled_bytes += frame.bytes.size
@@ -375,22 +315,16 @@ pub fn Store.take_frame(edit self) -> Frame? {
   frame
 }
 
-fn Store.is_within(self, allowance: Allowance?) -> Bool {
-  allowance is some(given) and @totals().accepted_bytes <= given.limit
-}
-
 // Whether the journal or its allowance will soon be used up, or the steps have done enough to seal.
 pub fn Store.is_commit_due(self) -> Bool {
-  if @idle_work() - @committed_idle.work >= usual_unsealed_work { return true }
+  if @idle_work() - @checkpoints.latest.idle.work >= usual_unsealed_work { return true }
   current = @state.value.journals.first() else return false
   @journaled_bytes > current.size - current.size / 16
-    or (@allowance is some(latest) and @totals().accepted_bytes > latest.due)
+    or (@checkpoints.latest.allowance is some(latest) and @totals().accepted_bytes > latest.due)
 }
 
 // Whether the record of charges could outgrow its space, if more writes came before a commit.
-pub fn Store.is_commit_overdue(self) -> Bool {
-  @state.value.history.needs_commit(@config().history)
-}
+pub fn Store.is_commit_overdue(self) -> Bool { @history().needs_commit(@config().history) }
 
 // Keeping a journal lets `take_frame` work. End without one, or the next `open` has to search it.
 pub fn Store.commit(edit self, keeps_journal: Bool = false) {
@@ -399,32 +333,29 @@ pub fn Store.commit(edit self, keeps_journal: Bool = false) {
   claim if succeeds { Files.commit returned _ }
 
   // What's saved has room for all that its journal will be allowed.
-  claim if succeeds and @allowance is some(given) {
-    @state.value.tree.has_room_for(given.limit - @totals().accepted_bytes)
+  claim if succeeds and @checkpoints.latest.allowance is some(given) {
+    @tree().has_room_for(given.limit - @totals().accepted_bytes)
   }
 
   claim if succeeds {
-    @earlier_allowance
-      == if keeps_journal and (old @draft).is_empty() { old @allowance } else { none }
+    @checkpoints.earlier.allowance
+      == if keeps_journal and (old @draft).is_empty() {
+        old @checkpoints.latest.allowance
+      } else {
+        none
+      }
   }
 
+  is_beside_journal = keeps_journal and @draft.is_empty()
   @state.change((edit state) => {
-    is_beside_journal = keeps_journal and @draft.is_empty()
-    if keeps_journal { state.turn_to_next_journal(edit @disk) } else { state.journals.clear() }
-    (@draft, @journaled_bytes) = (Draft(state.tree.config.journal_size()), 0)
-    @framed_writes = state.history.totals.writes
-    @earlier_idle = replace(edit @committed_idle, state.tree.idle)
-
-    state.flush(edit @disk)
-    @earlier_allowance = if is_beside_journal { @allowance } else { none }
-    @allowance = if keeps_journal {
-      Allowance(state.history.totals.accepted_bytes, state.tree.room())
-    } else {
-      none
-    }
+    @checkpoints.add(state.prepare_commit(edit @disk, keeps_journal), is_beside_journal)
 
     // The space that steps have given back has to stay free, since no write may ever come to do it.
-    syncs_removals = replace(edit @has_leftovers, false) or @earlier_idle != @committed_idle
+    syncs_removals = replace(edit @has_leftovers, false) or @checkpoints.latest_has_steps()
     @disk.commit(bytes.encode(state), state.files(), is_beside_journal, syncs_removals)
   })
+
+  // The commit has every write so far, so the next frame starts its journal.
+  @draft = Draft(@config().journal_size())
+  (@journaled_bytes, @framed_writes) = (0, @totals().writes)
 }

@@ -1,6 +1,7 @@
 import io
 import random
 import system { FakeDisk }
+import ./checkpoints { Allowance }
 import ./entry { Entry }
 import ./helpers { db, db_turn, folder_at, put, random_write, varied_write }
 import ./index { Sieve }
@@ -686,7 +687,7 @@ test "a journal that would overfill a level is named as damaged" {
   create(db(), Config { buffer: 256 })
   var store = open(db_turn(:writing))
   store.commit(keeps_journal: true)
-  store.allowance = Allowance { due: 1000, limit: 1000 }
+  store.checkpoints.latest.allowance = Allowance { due: 1000, limit: 1000 }
   store.write_evenly(13)
   expect store.write_frame()
   expect open(Turn.nested(db(), :reading)) fails Problem.damaged("2.journal")

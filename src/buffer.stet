@@ -24,7 +24,7 @@ pub type Buffer {
   log_number: Size,
   pub readonly logged_bytes: Size = 0,
   // Of the flushed records, since their own checksums don't cover their order. It's a different CRC
-  // from theirs, as a chunk's is in `files`. Earlier releases saved none.
+  // from theirs, as a chunk's is in `files`. An unchecked log (legacy.stet) has none.
   checksum: u32? = none,
   pub readonly size: Size = 0,  // leaves out entries that were overwritten or merged away
   records: List<u8> = [],

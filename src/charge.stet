@@ -18,7 +18,7 @@ pub fn Charge.work(self) -> Int { @portions.sum(portion => portion.work) }
 // its quota, and then a level's byte and the work for each portion. Capacities at least double, so
 // there are never more than 60 levels. A write that was too large ends with the limit on its size.
 const accepted_code = 0
-const over_first_limit_code = 1  // from earlier releases, which didn't state the limit
+const over_first_limit_code = 1  // an unstated limit (legacy.stet), which is no longer written
 const first_full_code = 2
 const too_large_code = 0xff
 

@@ -12,7 +12,7 @@ pub fn FileId.file_name(self) -> Text {
     :log(number) => "{number}.log"
     :table(number) => "{number}.table"
     :journal(number) => "{number}.journal"
-    :history(0) => "history"  // the first, which was all that earlier releases had
+    :history(0) => "history"  // the first has no number, like a single history (legacy.stet)
     :history(number) => "{number}.history"
   }
 }

@@ -5,11 +5,12 @@
 // The `length` that these functions take is how many of the latest writes have to be remembered.
 
 import bytes { Bytes }
-import ./charge { Charge, Portion }
+import ./charge { Charge }
 import ./cursor { Cursor }
 import ./entry { View }
 import ./file_id { FileId }
 import ./files { Files }
+import ./legacy
 import ./reader { unbounded }
 
 const batch_bytes = 16_000
@@ -27,31 +28,6 @@ pub data Totals {
   accepted_bytes: Int = 0,
   work: Int = 0,
   most_work: Int = 0,
-}
-
-// The first release saved these, under an empty key.
-data Batch is Bytes { charges: List<FirstCharge> = [] }
-
-data FirstCharge {
-  size: Size,
-  quota: Size = 0,
-  portions: List<Portion> = [],
-  refusal: FirstRefusal? = none,
-}
-
-type FirstRefusal = too_large | full(level: Size)
-
-fn FirstCharge.to_charge(self, first_limit: Size) -> Charge {
-  Charge {
-    size: @size,
-    quota: @quota,
-    portions: @portions,
-    refusal: match @refusal {
-      none => none
-      some(:too_large) => some(:too_large(first_limit))
-      some(:full(level)) => some(:full(level))
-    },
-  }
 }
 
 // A file of charges, of which the last is for write number `end`.
@@ -206,15 +182,11 @@ pub fn History.next_charges(
 // Returns the number of charges, and the charges packed.
 fn read_batch(stored: View, earlier: Int, first_limit: Size) -> (Int, List<u8>)? {
   value = try stored.value
+  count = stored.key.le32(0) else return legacy.read_unpacked_charges(value, first_limit)
 
-  // Earlier releases didn't say how many came before.
+  // An unnumbered batch (legacy.stet) doesn't say how many came before.
   if stored.key.le64(4) is some(stated) and stated != u64(earlier) { return none }
-  if stored.key.le32(0) is some(count) { return (Int(count), copy value) }
-
-  batch = try bytes.try_decode<Batch>(value)
-  var packed = List<u8>()
-  for charged in batch.charges { charged.to_charge(first_limit).pack(edit packed) }
-  (batch.charges.size, packed)
+  (Int(count), copy value)
 }
 
 // Calls `visit` with each write's number, counting from 1, and its charge.

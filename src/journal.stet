@@ -25,12 +25,19 @@ const seal_mark = [u8('\n'); 8]
 // In place of a key's size. A refused write has only its size recorded, and none of its data.
 const refusal_mark: u32 = 0xffff_ffff
 
-// An earlier build's journals have no charges.
+// Only a chargeless journal (legacy.stet) has no charges.
 pub data Journal { number: Size, size: Size, has_charges: Bool = false }
 
 pub fn Journal.file(self) -> FileId { :journal(@number) }
 
 pub type Record = accepted(View) | refused(size: Size)
+
+pub fn Record.size(self) -> Int {
+  match self {
+    :accepted(written) => written.size()
+    :refused(size) => size
+  }
+}
 
 // The writes that are to go in the next frame. It stops growing once no journal could take it.
 pub type Draft { journal_size: Size, bytes: List<u8> = [] }
@@ -133,6 +140,14 @@ pub fn Journal.open(self, folder: Folder) -> OpenJournal {
   claim if succeeds { result.journal == self }
 
   OpenJournal { journal: self, file: folder.open(@file().file_name()) }
+}
+
+pub fn open_all(journals: [Journal], folder: Folder) -> List<OpenJournal> {
+  claim if succeeds {
+    every opened in result { journals.has(opened.journal) }
+  }
+
+  journals.map(left => left.open(folder))
 }
 
 // Calls `visit` with each record of the journals, and its charge if they have those. They follow

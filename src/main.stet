@@ -16,11 +16,12 @@ import ./store
 import ./tree
 import ./turns { Turn }
 
-// All merging is a write's payment or a step. A write is only made again for a journal that an
-// earlier build left.
+// All merging is a write's payment or a step. A write is only made again as a store is opened, for
+// a chargeless journal (legacy.stet).
 claim never uses level.Level.merge_slice except [tree.Tree.pay]
-claim never uses tree.Tree.pay except [tree.Tree.write, tree.Tree.step]
-claim never uses tree.Tree.write except [store.Store.write_into, store.open]
+claim never uses tree.Tree.pay except [tree.Tree.write, tree.Tree.step, tree.Tree.redo]
+claim never uses tree.Tree.write except [store.Store.write_into]
+claim never uses tree.Tree.redo except [store.open]
 
 // Only `merge` takes steps.
 claim never uses tree.Tree.step except [store.Store.step]

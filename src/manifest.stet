@@ -7,7 +7,8 @@ import io { Folder }
 import ./file_id { FileId, manifest_name }
 import ./problem { Problem }
 
-// `state` is the engine's, `next_number` is the next file's, and `seed` is for hashing keys.
+// `state` is the engine's, `next_number` is the next file's, and `seed` is for hashing keys. Only
+// a store of unindexed tables (legacy.stet) has no seed.
 pub data Manifest is Bytes { next_number: Size, state: List<u8>, seed: u64? = none }
 
 pub fn read(folder: Folder) -> Manifest {

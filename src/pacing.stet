@@ -72,15 +72,21 @@ pub inline fn Gauge.owed(self, write_size: Size) -> Int {
   @share(write_size) - @prepaid
 }
 
-// Who's doing some merging: a write of some size, or a step, which merges without writing.
-pub type Payer = write(size: Size) | step
+// Who's doing some merging.
+pub type Payer =
+  | write(size: Size)
+  | step                      // merges without writing
+  | redone_write(size: Size)  // from a chargeless journal (legacy.stet), and never works ahead
 
 // The work that the payer does for this level, if the cap allows.
 pub inline fn Gauge.owed_by(self, payer: Payer) -> Int {
-  claim if payer is :write(size) { result + @prepaid == @share(size) } else { result == @debt }
+  claim match payer {
+    :write(size) | :redone_write(size) => result + @prepaid == @share(size)
+    :step => result == @debt
+  }
 
   match payer {
-    :write(size) => @owed(size)
+    :write(size) | :redone_write(size) => @owed(size)
     :step => @debt
   }
 }

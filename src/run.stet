@@ -17,8 +17,8 @@ import ./stored
 const long_key_size = 256
 const min_indexed_size = 1024
 
-// A table's index is saved after its entries, by the first commit that finds it finished. The first
-// release's tables have none, and nor do small ones, so a get has to read those through.
+// A table's index is saved after its entries, by the first commit that finds it finished. A small
+// table has none, and nor does an unindexed one (legacy.stet), so a get has to read those through.
 type SavedIndex = never_saved | wanted | saved
 
 // The entries before `start` have been merged away, though they're still in the file.

@@ -18,8 +18,8 @@ pub data State is Bytes {
   first_limit: Size? = none,  // saved once the cap has been set, since that no longer tells it
 }
 
-// The limit on a write's size that the store was created with. It's the one that any earlier
-// release went by, though its charges don't say so.
+// The limit on a write's size that the store was created with. A charge with an unstated limit
+// (legacy.stet) went by this one.
 pub fn State.limit_at_creation(self) -> Size { @first_limit else @tree.config.max_write_size() }
 
 // A log or a history with nothing in it isn't live, though its name will be used. That's safe

@@ -6,7 +6,7 @@
 
 import bytes
 import io { Folder }
-import ./charge { Charge, Refusal }
+import ./charge { Charge }
 import ./checkpoints { Checkpoints }
 import ./config { Cap, Config }
 import ./entry { View }
@@ -15,6 +15,7 @@ import ./files { Files }
 import ./history { Bookmark, Charges, History, Totals }
 import ./interruptible { Interruptible }
 import ./journal { Draft, Frame, Record }
+import ./legacy
 import ./lookup { Place }
 import ./outbox { Progress }
 import ./pacing { Gauge }
@@ -49,9 +50,10 @@ pub fn create(take folder: Folder, config: Config) {
 }
 
 pub fn open(take turn: Turn) -> Store {
-  // It only merges if an earlier build has left its journals behind, and never for a get or a scan.
-  claim before Tree.write(_, _, _, _) {
-    turn.access is not :looking_up and any bytes.try_decode<State>(_) returned some(saved) {
+  // It only merges for a chargeless journal (legacy.stet), and never for a get or a scan.
+  claim before Tree.redo(_, _, _) { turn.access is not :looking_up }
+  claim before Tree.redo(_, _, _) {
+    any bytes.try_decode<State>(_) returned some(saved) {
       saved.journals.any(left => not left.has_charges)
     }
   }
@@ -84,8 +86,7 @@ fn Store.new(take disk: Files, take state: State) -> Store {
 // Catches up with the journals. Only a writer changes the files. It never adds to an old journal,
 // whose end may be torn.
 fn Store.recover(edit self) {
-  journals = @state.value.journals.map(left => left.open(@disk.turn.folder))
-  prove every opened in journals { @state.value.journals.has(opened.journal) }
+  journals = journal.open_all(@state.value.journals, @disk.turn.folder)
   journal.replay(journals, @totals().writes, @first_limit(), (record, charge) => {
     if not @catch_up(record, charge) { fail journals[0].journal.file().damaged() }
   })
@@ -103,8 +104,8 @@ fn Store.catch_up(edit self, record: Record, charge: read Charge?) -> Bool {
     return true
   }
 
-  charged = charge else return @redo(record)
   @state.change((edit state) => {
+    charged = charge else return legacy.redo(edit state, edit @disk, record)
     if record is :accepted(written) and not state.tree.log_unpaid(edit @disk, written) {
       return false
     }
@@ -112,31 +113,6 @@ fn Store.catch_up(edit self, record: Record, charge: read Charge?) -> Bool {
     state.record(edit @disk, charged)
     true
   })
-}
-
-// An earlier build counted on its writes being made again, with their merging. That has to go by
-// its rules, under which no write worked ahead. Returns whether this one ended as it did the first
-// time.
-fn Store.redo(edit self, record: Record) -> Bool {
-  match record {
-    :accepted(written) => return @redo_write(written) is none
-    :refused(size) if size > @config().max_write_size() => {
-      charge = Charge { size, refusal: :too_large(@config().max_write_size()) }
-      @state.change((edit state) => state.record(edit @disk, charge))
-    }
-    :refused(size) => {
-      stand_in = List.filled(max(size - entry.header_size, 0), u8(0))
-      return @redo_write(View { key: stand_in, value: none }) is not none
-    }
-  }
-
-  true
-}
-
-fn Store.redo_write(edit self, written: View) -> Refusal? {
-  var charge = Charge { size: 0 }
-  @apply(written, edit charge, may_work_ahead: false)
-  charge.refusal
 }
 
 pub fn Store.turn(self) -> read Turn { @disk.turn }
@@ -217,6 +193,7 @@ pub fn Store.write(edit self, written: View) -> Charge {
 
 // Like `write`, but it reuses the memory of an earlier charge.
 pub fn Store.write_into(edit self, written: View, edit charge: Charge) {
+  require @disk.turn.access is not :looking_up
   claim Tree.write.calls.size <= 1
   claim if succeeds {
     any Tree.write(_, _, _, charged) returned _ { charged == charge }
@@ -239,20 +216,15 @@ pub fn Store.write_into(edit self, written: View, edit charge: Charge) {
     }
   }
 
-  @apply(written, edit charge)
+  @state.change((edit state) => {
+    state.tree.write(edit @disk, written, edit charge)
+    state.record(edit @disk, charge)
+  })
+
   @draft.add(
     if charge.refusal is none { :accepted(written) } else { :refused(charge.size) },
     charge,
   )
-}
-
-inline fn Store.apply(edit self, written: View, edit charge: Charge, may_work_ahead: Bool = true) {
-  require @disk.turn.access is not :looking_up
-
-  @state.change((edit state) => {
-    state.tree.write(edit @disk, written, edit charge, may_work_ahead)
-    state.record(edit @disk, charge)
-  })
 }
 
 // Merges without writing. No frame has a step, so only a commit makes it durable.

@@ -1,7 +1,7 @@
 // The write buffer and the levels below it. Each write pays for some merging, and is then logged if
 // there's room for it. A step only pays.
 
-part tree_specs
+part tree_legacy, tree_specs
 
 import bytes { Bytes }
 import ./buffer { Buffer }
@@ -10,6 +10,7 @@ import ./config { Cap, Config, Layout }
 import ./entry { View }
 import ./file_id { FileId }
 import ./files { Files }
+import ./journal { Record }
 import ./level { Level }
 import ./lookup { Found, Place, Probe }
 import ./pacing { Amount, Gauge, Payer, Urgency }
@@ -34,7 +35,8 @@ pub type Tree {
   buffer: Buffer,
   levels: List<Level> = [],
   pub readonly idle: Idle = Idle {},
-  // No entry that a merge may have to take is larger. An earlier release didn't keep track.
+  // No entry that a merge may have to take is larger. The default is for unbounded entries
+  // (legacy.stet).
   entry_bound: Size = entry.max_size,
   pub readonly gauges: List<Gauge> = [],  // one for each level, from level 0 down
   urgency: Urgency = Urgency(),
@@ -162,13 +164,7 @@ pub fn Tree.boundary(self, number: Int) -> List<u8>? {
 
 // A write that's refused for lack of room has still done its work, so trying it again will get it
 // in. If this fails, the tree is left partway through a slice, and mustn't be used again.
-pub fn Tree.write(
-  edit self,
-  edit disk: Files,
-  written: View,
-  edit charge: Charge,
-  may_work_ahead: Bool = true,
-) {
+pub fn Tree.write(edit self, edit disk: Files, written: View, edit charge: Charge) {
   proved require @is_sound()
   claim if succeeds { @is_sound() and charge.size == written.size() }
 
@@ -241,7 +237,7 @@ pub fn Tree.write(
   hash = disk.hash(written.key)
   @buffer.prefetch(hash)
   charge.quota = pacing.quota(@gauges, size, @config.cap)
-  charge.portions = @pay(edit disk, :write(size), charge.portions.take(), may_work_ahead)
+  charge.portions = @pay(edit disk, :write(size), charge.portions.take())
   @measure()
   if pacing.overfilled_by(@gauges, size) is some(level) {
     prove @is_uppermost_full(level, size)
@@ -391,7 +387,6 @@ fn Tree.pay(
   edit disk: Files,
   payer: Payer,
   take portions: List<Portion>,
-  may_work_ahead: Bool = false,
 ) -> List<Portion> {
   require portions.is_empty()
   proved require @is_measured()
@@ -407,7 +402,7 @@ fn Tree.pay(
 
   // Nothing is done ahead unless the cap has held a write back.
   claim before Tree.work_ahead(_, _, _, _, paid) {
-    may_work_ahead
+    payer is :write(_)
       and any number in 0..(old @gauges).size { not meets_goal(paid, old @gauges, payer, number) }
   }
 
@@ -436,7 +431,7 @@ fn Tree.pay(
 
     owed = gauge.owed_by(payer)
     work = @drain(edit disk, number, owed, left)
-    if payer is :write(_) {
+    if payer is not :step {
       @levels[number].set_prepaid(pacing.prepaid_after(owed, work))
     }
 
@@ -446,7 +441,7 @@ fn Tree.pay(
       prove @levels[number].next_size() > left
       prove not meets_goal(portions, @gauges, payer, number)
       prove has_its_turn(portions, @gauges, payer, number)
-      if may_work_ahead and payer is :write(size) {
+      if payer is :write(size) {
         more_urgent = copy @urgency.levels[..position]
         spec paid = portions
         @work_ahead(edit disk, size, more_urgent, edit portions)

@@ -1,7 +1,6 @@
 import random
 import system { FakeDisk }
-import ./entry { Entry }
-import ./helpers { db, deletion, put, take_all, varied_write }
+import ./helpers { Entry, db, deletion, put, take_all, varied_write }
 
 with Fs, Disk, FileInfo, FileControl = FakeDisk.new()
 

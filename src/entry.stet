@@ -12,27 +12,11 @@ pub const max_size = 1 << 30
 
 const prefetch_distance = 384
 
-// An entry with no value is a deletion, which hides the key's older entries.
-pub data Entry { key: List<u8>, value: List<u8>? }
-
-// The bytes that the entry takes in a file. Capacity, debt and work are all counted in these.
-pub fn Entry.size(self) -> Int {
-  claim result >= header_size
-
-  header_size + @key.size + if @value is some(value) { value.size } else { 0 }
-}
-
-// An entry that borrows its bytes, from a request or from a stored record.
+// An entry, which borrows its bytes from a request or from a stored record. One with no value is a
+// deletion, which hides the key's older entries.
 pub data View { key: [u8], value: [u8]? }
 
-pub fn Entry.view(self) -> View {
-  View { key: @key, value: if @value is some(value) { value[..] } else { none } }
-}
-
-pub fn View.to_entry(self) -> Entry {
-  Entry { key: copy @key, value: if @value is some(value) { copy value } else { none } }
-}
-
+// The bytes that the entry takes in a file. Capacity, debt and work are all counted in these.
 pub inline fn View.size(self) -> Int {
   claim result >= header_size
 
@@ -53,15 +37,6 @@ pub fn View.encode_to(self, edit out: List<u8>) {
   out.extend(@key)
   if @value is some(value) { out.extend(value) }
   out.store_le32(at, crc.crc32c(0, out[at + 4..]))
-}
-
-pub fn Entry.encode(self) -> List<u8> {
-  require @size() <= max_size
-
-  var record = List<u8>()
-  record.reserve(@size())
-  @view().encode_to(edit record)
-  record
 }
 
 // A write comes back to each stream of entries too seldom for the processor to see the pattern.

@@ -1,8 +1,9 @@
+import ./helpers { Entry }
 import ./stored { is_intact_at, size_at, view_at }
 
 fn decode(record: [u8]) -> Entry? {
   if not is_intact_at(record, 0) or size_at(record, 0) != record.size { return none }
-  view_at(record, 0).to_entry()
+  Entry.of(view_at(record, 0))
 }
 
 test "an entry reads back as it was written" (entry: Entry) {

@@ -1,10 +1,30 @@
 import io { Folder }
 import random
 import ./cursor { Cursor }
-import ./entry { Entry }
+import ./entry { View }
 import ./lookup { Found, Place }
 import ./stored
 import ./turns { Access, Turn }
+
+// An entry that owns its bytes, so that a test can keep it.
+pub data Entry { key: List<u8>, value: List<u8>? }
+
+pub fn Entry.of(viewed: View) -> Entry {
+  Entry { key: copy viewed.key, value: viewed.value?.list() }
+}
+
+pub fn Entry.view(self) -> View {
+  View { key: @key, value: if @value is some(value) { value[..] } else { none } }
+}
+
+// The model goes by this, so it has to stay apart from `View.size`.
+pub fn Entry.size(self) -> Int { entry.header_size + @key.size + (@value?.size else 0) }
+
+pub fn Entry.encode(self) -> List<u8> {
+  var record = List<u8>()
+  @view().encode_to(edit record)
+  record
+}
 
 pub fn folder_at(path: Path) -> Folder { Folder.open_or_create(path) }
 
@@ -22,7 +42,7 @@ pub fn look_up<E>(key: [u8], search: fn(edit List<Place>) -> Found? fails E) -> 
   found = search(edit places)
   for place in places {
     record = place.read(db())
-    if stored.key_at(record, 0) == key { return stored.view_at(record, 0).to_entry() }
+    if stored.key_at(record, 0) == key { return Entry.of(stored.view_at(record, 0)) }
   }
 
   Entry { key, value: (try found).value }
@@ -31,7 +51,7 @@ pub fn look_up<E>(key: [u8], search: fn(edit List<Place>) -> Found? fails E) -> 
 pub fn take_all(edit cursor: Cursor) -> List<Entry> {
   var entries = List<Entry>()
   while not cursor.is_empty() {
-    entries.push(cursor.view().to_entry())
+    entries.push(Entry.of(cursor.view()))
     cursor.advance()
   }
 

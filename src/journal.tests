@@ -1,7 +1,6 @@
 import system { FakeDisk }
 import ./charge { Portion }
-import ./entry { Entry }
-import ./helpers { db, deletion, folder_at, put }
+import ./helpers { Entry, db, deletion, folder_at, put }
 import ./problem { Problem }
 
 with Fs, Disk, FileInfo, FileControl = FakeDisk.new()
@@ -55,7 +54,7 @@ fn replayed(writes: Int = 7) -> List<Seen> {
   var seen = List<Seen>()
   replay([sample.open(db())], writes, 16, (record, charge) => {
     seen.push(match record {
-      :accepted(written) => :accepted(written.to_entry())
+      :accepted(written) => :accepted(Entry.of(written))
       :refused(size) => :refused(size)
     })
 

@@ -1,7 +1,6 @@
 import system { FakeDisk }
 import ./buffer { Buffer }
-import ./entry { Entry }
-import ./helpers { db, deletion, put }
+import ./helpers { Entry, db, deletion, put }
 
 with Fs, Disk, FileInfo, FileControl = FakeDisk.new()
 

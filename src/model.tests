@@ -3,7 +3,7 @@
 
 import ./charge { Charge, Portion }
 import ./config { Cap, Config }
-import ./entry { Entry }
+import ./helpers { Entry }
 import ./pacing { Gauge }
 import ./tree { CapChange, Step }
 

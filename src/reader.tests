@@ -1,6 +1,5 @@
 import system { FakeDisk }
-import ./entry { Entry }
-import ./helpers { put, take_all }
+import ./helpers { Entry, put, take_all }
 
 with Fs, Disk, FileInfo, FileControl = FakeDisk.new()
 

@@ -1,6 +1,5 @@
 import system { FakeDisk }
-import ./entry { Entry }
-import ./helpers { db, look_up, put }
+import ./helpers { Entry, db, look_up, put }
 
 with Fs, Disk, FileInfo, FileControl = FakeDisk.new()
 
@@ -11,7 +10,7 @@ fn Run.add(edit self, edit disk: Files, added: Entry, is_indexed: Bool = false) 
 }
 
 fn Run.pop(edit self, edit disk: Files) -> Entry {
-  first = @first_entries(edit disk).view().to_entry()
+  first = Entry.of(@first_entries(edit disk).view())
   @drop_first(edit disk, first.size())
   first
 }

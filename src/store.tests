@@ -2,8 +2,7 @@ import io
 import random
 import system { FakeDisk }
 import ./checkpoints { Allowance }
-import ./entry { Entry }
-import ./helpers { db, db_turn, folder_at, put, random_write, varied_write }
+import ./helpers { Entry, db, db_turn, folder_at, put, random_write, varied_write }
 import ./index { Sieve }
 import ./interruptible { MustReopen }
 import ./model { Model }

@@ -1,7 +1,6 @@
 import random
 import system { FakeDisk }
-import ./entry { Entry }
-import ./helpers { db, folder_at, put, random_write }
+import ./helpers { Entry, db, folder_at, put, random_write }
 import ./problem { Problem }
 
 with Fs, Disk, FileInfo, FileControl = FakeDisk.new()

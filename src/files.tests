@@ -35,6 +35,18 @@ test "a read spans what's committed, what's written and what's held" {
   }
 }
 
+test "gets are exact when there are more tables than can be kept open" {
+  var disk = create(db()), places = List<Place>()
+  for n in 0..140 {
+    record = put("{n}", "v").encode()
+    disk.append(:table(n), 0, record, is_held: false)
+    found = disk.try_entry(:table(n), 0, record.size, "{n}", Sieve { seed: 0 }, edit places)
+    expect (found?.value == "v".bytes.list()) == (n >= 128)
+  }
+
+  expect places.size == 128
+}
+
 test "damage is noticed in a chunk that this run wrote" {
   var disk = create(db()), record = put("k", "v").encode()
   disk.append(first, 0, record, is_held: false)

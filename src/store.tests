@@ -2,8 +2,8 @@ import io
 import random
 import system { FakeDisk }
 import ./checkpoints { Allowance }
+import ./config { Growth }
 import ./helpers { Entry, db, db_turn, folder_at, put, random_write, varied_write }
-import ./index { Sieve }
 import ./interruptible { MustReopen }
 import ./model { Model }
 import ./problem { Problem }
@@ -25,6 +25,46 @@ fn Store.scan(edit self, from: [u8], before: List<u8>?, visit: fn([u8], [u8])) {
 fn Store.each_charge(edit self, visit: fn(Charge)) {
   var bookmark = @bookmark(0)
   while @next_charges(edit bookmark) is some(charges) { charges.each((_, charge) => visit(charge)) }
+}
+
+// Stands in for a batch's threads, which may be any way behind.
+type Threads {
+  saver: Saver = Saver(),
+  jobs: Deque<Job> = Deque(),
+  sealing: Sealing? = none,
+  progress: Progress = Progress {},
+}
+
+// Runs the store's jobs, or the first `most` of them. A commit among them is only begun.
+fn Threads.run_jobs(edit self, edit store: Store, most: Int? = none) {
+  for job in take store.take_jobs() { @jobs.push_back(job) }
+  for _ in 0..(most else @jobs.size) {
+    job = @jobs.pop_front() else break
+    if @saver.run(db(), job) is some(begun) { @sealing = begun }
+    @progress.jobs += 1
+  }
+
+  store.note_progress(@progress)
+}
+
+// Returns whether one had begun.
+fn Threads.finish_commit(edit self, edit store: Store) -> Bool {
+  begun = @sealing.take() else return false
+  begun.finish(db())
+  @progress.commits += 1
+  store.note_progress(@progress)
+  true
+}
+
+fn Threads.catch_up(edit self, edit store: Store) {
+  @run_jobs(edit store)
+  _ = @finish_commit(edit store)
+}
+
+// Runs up to `most_jobs` of the store's jobs. Returns whether it also finished a commit.
+fn Threads.run(edit self, edit store: Store, edit rng: random.Rng, most_jobs: Int) -> Bool {
+  @run_jobs(edit store, rng.below(most_jobs + 1))
+  rng.below(10) == 0 and @finish_commit(edit store)
 }
 
 fn expect_holds(edit store: Store, model: Map<List<u8>, List<u8>?>) {
@@ -333,60 +373,26 @@ fn expect_matches(edit store: Store, plain: Model) {
   expect charges == plain.charges
 }
 
-test "every charge, gauge and boundary is the plain model's" (seed: u16) {
-  var rng = random.new(seed)
+// Creates a store with settings that are drawn from these, and returns its model.
+fn create_with_model(edit rng: random.Rng, caps: [Cap], growths: [Growth]) -> Model {
   config = Config {
-    cap: [64, 300, 5000][rng.below(3)],
+    cap: caps[rng.below(caps.size)],
     buffer: [256, 1200][rng.below(2)],
-    growth: [2, 3, 4, 17][rng.below(4)],
+    growth: growths[rng.below(growths.size)],
   }
 
   create(db(), config)
-  var plain = Model(config)
-  for _ in 0..3 {
-    var store = open(db_turn(:writing))
-    for _ in 0..100 {
-      written = varied_write(edit rng)
-      expect store.write(written.view()) == plain.write(written)
-      if rng.below(40) == 0 { expect_matches(edit store, plain) }
-    }
+  Model(config)
+}
 
-    store.commit()
-    expect_matches(edit store, plain)
-  }
+fn expect_same_write(edit store: Store, edit plain: Model, edit rng: random.Rng) {
+  written = varied_write(edit rng)
+  expect store.write(written.view()) == plain.write(written)
 }
 
 fn expect_same_step(edit store: Store, edit plain: Model, edit rng: random.Rng) {
   starts_sweep = rng.below(12) == 0
   expect store.step(starts_sweep) == plain.step(starts_sweep)
-}
-
-test "among writes, every step is the plain model's" (seed: u16) {
-  var rng = random.new(seed)
-  config = Config {
-    cap: [64, 300, 5000][rng.below(3)],
-    buffer: [256, 1200][rng.below(2)],
-    growth: [2, 3, 17][rng.below(3)],
-  }
-
-  create(db(), config)
-  var plain = Model(config)
-  for _ in 0..4 {
-    var store = open(db_turn(:writing))
-    writes_per_step = [1, 4, 30][rng.below(3)]
-    for _ in 0..70 {
-      written = varied_write(edit rng)
-      expect store.write(written.view()) == plain.write(written)
-      while rng.below(writes_per_step + 1) == 0 {
-        expect_same_step(edit store, edit plain, edit rng)
-      }
-
-      if rng.below(40) == 0 { expect_matches(edit store, plain) }
-    }
-
-    store.commit()
-    expect_matches(edit store, plain)
-  }
 }
 
 // Half of the caps are within a byte of the least that will do.
@@ -396,17 +402,58 @@ fn expect_same_cap(edit store: Store, edit plain: Model, edit rng: random.Rng) {
   expect store.set_cap(cap) == plain.set_cap(cap)
 }
 
+// Opens the store so many times, and compares it with the model after each session.
+fn expect_sessions_match<E>(
+  count: Int,
+  edit plain: Model,
+  session: fn(edit Store, edit Model) fails E,
+) {
+  for _ in 0..count {
+    var store = open(db_turn(:writing))
+    session(edit store, edit plain)
+    expect_matches(edit store, plain)
+  }
+}
+
+test "every charge, gauge and boundary is the plain model's" (seed: u16) {
+  var rng = random.new(seed)
+  var model = create_with_model(edit rng, caps: [64, 300, 5000], growths: [2, 3, 4, 17])
+  expect_sessions_match(3, edit model, (edit store, edit plain) => {
+    for _ in 0..100 {
+      expect_same_write(edit store, edit plain, edit rng)
+      if rng.below(40) == 0 { expect_matches(edit store, plain) }
+    }
+
+    store.commit()
+  })
+}
+
+test "among writes, every step is the plain model's" (seed: u16) {
+  var rng = random.new(seed)
+  var model = create_with_model(edit rng, caps: [64, 300, 5000], growths: [2, 3, 17])
+  expect_sessions_match(4, edit model, (edit store, edit plain) => {
+    writes_per_step = [1, 4, 30][rng.below(3)]
+    for _ in 0..70 {
+      expect_same_write(edit store, edit plain, edit rng)
+      while rng.below(writes_per_step + 1) == 0 {
+        expect_same_step(edit store, edit plain, edit rng)
+      }
+
+      if rng.below(40) == 0 { expect_matches(edit store, plain) }
+    }
+
+    store.commit()
+  })
+}
+
 test "as the cap changes, every write and step is the plain model's" (seed: u16) {
   var rng = random.new(seed)
-  config = Config { cap: 64, buffer: [256, 1200][rng.below(2)], growth: [2, 17][rng.below(2)] }
-  create(db(), config)
-  var plain = Model(config)
-  for _ in 0..4 {
-    var store = open(db_turn(:writing)), threads = Threads {}
+  var model = create_with_model(edit rng, caps: [64], growths: [2, 17])
+  expect_sessions_match(4, edit model, (edit store, edit plain) => {
+    var threads = Threads {}
     store.queue_jobs()
     for _ in 0..60 {
-      written = varied_write(edit rng)
-      expect store.write(written.view()) == plain.write(written)
+      expect_same_write(edit store, edit plain, edit rng)
       while rng.below(3) == 0 { expect_same_step(edit store, edit plain, edit rng) }
       if rng.below(4) == 0 { expect_same_cap(edit store, edit plain, edit rng) }
       _ = threads.run(edit store, edit rng, most_jobs: 1)
@@ -414,8 +461,7 @@ test "as the cap changes, every write and step is the plain model's" (seed: u16)
 
     store.commit()
     while not threads.run(edit store, edit rng, most_jobs: 20) {}
-    expect_matches(edit store, plain)
-  }
+  })
 }
 
 test "the tables are only read for a cap below an entry that they may still hold" {
@@ -581,14 +627,7 @@ test "after a power loss, every synced write and its charge are there, with the 
   takes_steps: Bool,
 ) {
   var rng = random.new(seed)
-  config = Config {
-    cap: [64, 300][rng.below(2)],
-    buffer: [256, 1200][rng.below(2)],
-    growth: [2, 17][rng.below(2)],
-  }
-
-  create(db(), config)
-  var synced = Model(config)
+  var synced = create_with_model(edit rng, caps: [64, 300], growths: [2, 17])
   for _ in 0..3 {
     var store = open(db_turn(:writing)), plain = copy synced, unpaid = copy synced
     for _ in 0..rng.below(200) {
@@ -663,7 +702,7 @@ test "a commit is due past half of the last one's room, and a journal takes thre
 
 test "the steps' work only counts as sealed once its commit has finished" {
   create(db(), Config { cap: 20, buffer: 160 })
-  var store = open(db_turn(:writing)), saver = Saver(), jobs = 0
+  var store = open(db_turn(:writing)), threads = Threads {}
   store.queue_jobs()
   store.write_evenly(4)
   expect store.are_steps_sealed()
@@ -673,12 +712,7 @@ test "the steps' work only counts as sealed once its commit has finished" {
   _ = store.step()
   expect store.unsealed_work() == 40
 
-  for job in take store.take_jobs() {
-    if saver.run(db(), job) is some(sealing) { sealing.finish(db()) }
-    jobs += 1
-  }
-
-  store.note_progress(Progress { jobs, commits: 1 })
+  threads.catch_up(edit store)
   expect store.unsealed_work() == 20 and not store.are_steps_sealed()
 }
 
@@ -696,65 +730,35 @@ test "however late a commit finishes, a recovery has room for every frame" (seed
   var rng = random.new(seed)
   config = Config { cap: [64, 300][rng.below(2)], buffer: 1200, growth: 2 }
   create(db(), config)
-  var store = open(db_turn(:writing)), saver = Saver(), progress = Progress {}
+  var store = open(db_turn(:writing)), threads = Threads {}
   var plain = Model(config), unpaid = Model(config), synced = Model(config)
 
-  // A commit that has begun, and what `unpaid` and `synced` will be once it has finished.
-  var begun: (Sealing, Model, Model)? = none
+  // If a commit has begun, what `unpaid` and `synced` will be once it has finished.
+  var begun: (Model, Model)? = none
   store.queue_jobs()
   for _ in 0..100 {
     written = random_write(edit rng, 99)
     charge = store.write(written.view())
     unpaid.recover(written, plain.write(written))
-    if edit begun is some((_, next, _)) { next.recover(written, charge) }
+    if edit begun is some((next, _)) { next.recover(written, charge) }
     if rng.below(2) == 0 and store.write_frame() {
       synced = unpaid
-      if edit begun is some((_, next, next_synced)) { next_synced = copy next }
+      if edit begun is some((next, next_synced)) { next_synced = copy next }
     }
 
-    if begun is none and rng.below(10) == 0 { store.commit(keeps_journal: true) }
-    for job in take store.take_jobs() {
-      if saver.run(db(), job) is some(sealing) { begun = (sealing, copy plain, copy plain) }
-      progress.jobs += 1
+    if begun is none and rng.below(10) == 0 {
+      store.commit(keeps_journal: true)
+      begun = (copy plain, copy plain)
     }
 
-    if rng.below(15) == 0 and begun.take() is some((sealing, next, next_synced)) {
+    threads.run_jobs(edit store)
+    if rng.below(15) == 0 and begun.take() is some((next, next_synced)) {
       expect_recovers_as(synced)
-      sealing.finish(db())
+      expect threads.finish_commit(edit store)
       (unpaid, synced) = (next, next_synced)
-      progress.commits += 1
       expect_recovers_as(synced)
     }
-
-    store.note_progress(progress)
   }
-}
-
-// Stands in for a batch's threads, which may be any way behind.
-type Threads {
-  saver: Saver = Saver(),
-  jobs: Deque<Job> = Deque(),
-  sealing: Sealing? = none,
-  progress: Progress = Progress {},
-}
-
-// Runs up to `most_jobs` of the store's jobs. Returns whether it also finished a commit.
-fn Threads.run(edit self, edit store: Store, edit rng: random.Rng, most_jobs: Int) -> Bool {
-  for job in take store.take_jobs() { @jobs.push_back(job) }
-  for _ in 0..rng.below(most_jobs + 1) {
-    job = @jobs.pop_front() else break
-    if @saver.run(db(), job) is some(begun) { @sealing = begun }
-    @progress.jobs += 1
-  }
-
-  commits = @progress.commits
-  if rng.below(10) == 0 and @sealing.take() is some(begun) {
-    begun.finish(db())
-    @progress.commits += 1
-  }
-
-  store.note_progress(@progress)
-  @progress.commits > commits
 }
 
 test "no write is journaled after a change of cap, until that has been committed" {
@@ -780,8 +784,7 @@ test "reads are exact however far behind the disk's jobs are" (seed: u16) {
   var store = open(db_turn(:writing)), plain = Model(config), threads = Threads {}
   store.queue_jobs()
   for _ in 0..400 {
-    written = varied_write(edit rng)
-    expect store.write(written.view()) == plain.write(written)
+    expect_same_write(edit store, edit plain, edit rng)
     if not store.is_committing() and rng.below(30) == 0 { store.commit() }
     _ = threads.run(edit store, edit rng, most_jobs: 1)
     if rng.below(40) == 0 { expect_matches(edit store, plain) }
@@ -836,7 +839,7 @@ test "through one crash after another, however late the jobs are, each commit ke
 
 test "a get that's finished late has the value from when it was asked, though its table is gone" {
   create(db(), Config { buffer: 128, growth: 17 })
-  var store = open(db_turn(:writing)), places = List<Place>(), saver = Saver()
+  var store = open(db_turn(:writing)), places = List<Place>(), threads = Threads {}
   for n in 0..30 { _ = store.write(put("{n}", "old").view()) }
   store.commit()
   store.queue_jobs()
@@ -844,22 +847,7 @@ test "a get that's finished late has the value from when it was asked, though it
 
   for n in 0..60 { _ = store.write(put("{n % 30}", "new").view()) }
   store.commit()
-  for job in take store.take_jobs() {
-    if saver.run(db(), job) is some(sealing) { sealing.finish(db()) }
-  }
-
+  threads.catch_up(edit store)
   expect places.size > 0 and not io.exists("db/{places[0].id.file_name()}")
   expect lookup.finish(db(), "0", places, otherwise, value => value?.list()) == "old".bytes.list()
-}
-
-test "gets are exact when there are more tables than can be kept open" {
-  var disk = files.create(db()), places = List<Place>()
-  for n in 0..140 {
-    record = put("{n}", "v").encode()
-    disk.append(:table(n), 0, record, is_held: false)
-    found = disk.try_entry(:table(n), 0, record.size, "{n}", Sieve { seed: 0 }, edit places)
-    expect (found?.value == "v".bytes.list()) == (n >= 128)
-  }
-
-  expect places.size == 128
 }

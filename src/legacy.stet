@@ -1,6 +1,6 @@
 // A store that any earlier build wrote, or left killed, still opens and gives the same answers.
 // These are the old formats, each with the code that's there for it and the fixtures that have it.
-// A fixture is a real store, in a folder of src/, and store.tests opens each of them. Never change
+// A fixture is a real store, in a folder of src/, and legacy.tests opens each of them. Never change
 // one. saved/ records the saved types, so `stet check` notices a change that couldn't read them.
 //
 // Chargeless journal. It has the writes alone, so a recovery makes them again, with their merging.
@@ -20,15 +20,15 @@
 // Unnumbered batch. A batch of charges doesn't say how many came before, so their order isn't
 // checked.
 //   Code: `history.read_batch`.
-//   Fixture: none.
+//   Fixture: second_release.
 //
 // Single history. Every charge is in the file `history`, however large, and no length was chosen.
 //   Code: the defaults of `History`'s fields and of `Config.history`, and `FileId.file_name`.
-//   Fixtures: first_release and killed_batch. history.tests has the file's removal.
+//   Fixtures: first_release, second_release and killed_batch. history.tests tests its removal.
 //
 // Unchecked log. The manifest has no checksum for a log, so the order of its writes isn't checked.
 //   Code: `Buffer.checksum`, which is none.
-//   Fixture: first_release.
+//   Fixtures: first_release and second_release.
 //
 // Unbounded entries. The manifest has no bound on their sizes, so a lower cap has to read them.
 //   Code: the default of `Tree.entry_bound`, which `Tree.restore` lowers to the size limit.

@@ -1,3 +1,5 @@
+// Tests of the engine, and the helpers that they share with damage.tests and legacy.tests.
+
 import io
 import random
 import system { FakeDisk }
@@ -8,16 +10,23 @@ import ./interruptible { MustReopen }
 import ./model { Model }
 import ./problem { Problem }
 import ./saver { Saver, Sealing }
-import ./turns { Access }
 
 with Fs, Disk, FileInfo, FileControl = FakeDisk.new()
 
-const small = Config { cap: 64, buffer: 128, growth: 2 }
+pub const small = Config { cap: 64, buffer: 128, growth: 2 }
 
-fn Store.scan(edit self, from: [u8], before: List<u8>?, visit: fn([u8], [u8])) {
-  var scan = @begin_scan(from, before)
+pub const even_entry_size = 20
+
+pub fn even_write(n: Int) -> Entry { put((n * 37 % 997).zero_pad(3), n.zero_pad(5)) }
+
+pub fn write_evenly(edit store: Store, count: Int) {
+  for n in 0..count { _ = store.write(even_write(n).view()) }
+}
+
+pub fn each_pair(edit store: Store, from: [u8], before: List<u8>?, visit: fn([u8], [u8])) {
+  var scan = store.begin_scan(from, before)
   while not scan.has_ended {
-    @load_scan(edit scan)
+    store.load_scan(edit scan)
     scan.step(visit)
   }
 }
@@ -25,6 +34,128 @@ fn Store.scan(edit self, from: [u8], before: List<u8>?, visit: fn([u8], [u8])) {
 fn Store.each_charge(edit self, visit: fn(Charge)) {
   var bookmark = @bookmark(0)
   while @next_charges(edit bookmark) is some(charges) { charges.each((_, charge) => visit(charge)) }
+}
+
+// Returns whether the writes went in a frame.
+fn Store.write_frame(edit self) -> Bool {
+  frame = @take_frame() else return false
+  var writer = journal.Writer(@turn().folder)
+  writer.write(frame)
+  writer.sync()
+  true
+}
+
+// Returns whether it took a commit.
+fn Store.sync(edit self) -> Bool {
+  _ = @write_frame()
+  if @unsynced_bytes() == 0 and not @is_commit_due() { return false }
+  @commit(keeps_journal: true)
+  true
+}
+
+pub fn contents() -> (List<(List<u8>, List<u8>)>, List<Charge>) {
+  var store = open(db_turn(:reading))
+  var pairs = List<(List<u8>, List<u8>)>(), charges = List<Charge>()
+  each_pair(edit store, [], none, (key, value) => pairs.push((key, value)))
+  store.each_charge(charge => charges.push(charge))
+  (pairs, charges)
+}
+
+pub fn table_names() -> List<Text> {
+  io.list_names("db").filter(listed => listed.ends_with(".table"))
+}
+
+fn table_sizes() -> Map<Text, Int> {
+  Map.of(table_names(), name => (copy name, Int(Fs.files["db/{name}"].size)))
+}
+
+fn expect_holds(edit store: Store, model: Map<List<u8>, List<u8>?>) {
+  for n in 0..30 {
+    key = n.zero_pad(3).into_bytes()
+    expect store.get(key) == (model.get(key) else none)
+  }
+
+  for (from, before) in [("", "999"), ("007", "021"), ("0205", "030"), ("020", "010")] {
+    wanted = model
+      .filter_map((key, value) => (copy key, copy try value))
+      .filter(((key, _)) => from.bytes <= key[..] < before.bytes)
+      .sorted()
+    var scanned = List<(List<u8>, List<u8>)>()
+    each_pair(
+      edit store,
+      copy from.bytes,
+      copy before.bytes,
+      (key, value) => scanned.push((key, value)),
+    )
+    expect scanned == wanted
+  }
+}
+
+// Comparing a store with the plain model.
+
+pub fn expect_matches(edit store: Store, plain: Model) {
+  expect store.config() == plain.config
+  expect store.gauges() == plain.gauges() and store.idle_work() == plain.idle_work
+  for level in 0..plain.gauges().size { expect store.boundary(level) == plain.boundary(level) }
+  for key, value in plain.values { expect store.get(key) == value }
+
+  var pairs = List<(List<u8>, List<u8>)>(), charges = List<Charge>()
+  each_pair(edit store, [], none, (key, value) => pairs.push((key, value)))
+  store.each_charge(charge => charges.push(charge))
+  expect pairs == plain.values.filter_map((key, value) => (copy key, copy try value)).sorted()
+  expect charges == plain.charges
+}
+
+pub fn expect_recovers_as(plain: Model) {
+  var looking_up = open(Turn.nested(db(), :looking_up))
+  var reading = open(Turn.nested(db(), :reading))
+  for key, value in plain.values { expect looking_up.get(key) == value }
+  expect looking_up.totals().writes <= plain.charges.size
+  expect_matches(edit reading, plain)
+  expect reading.gauges().all(gauge => gauge.load <= gauge.capacity)
+  expect reading.totals().work == plain.charges.sum(charge => charge.work())
+}
+
+// Creates a store with settings that are drawn from these, and returns its model.
+fn create_with_model(edit rng: random.Rng, caps: [Cap], growths: [Growth]) -> Model {
+  config = Config {
+    cap: caps[rng.below(caps.size)],
+    buffer: [256, 1200][rng.below(2)],
+    growth: growths[rng.below(growths.size)],
+  }
+
+  create(db(), config)
+  Model(config)
+}
+
+fn expect_same_write(edit store: Store, edit plain: Model, edit rng: random.Rng) {
+  written = varied_write(edit rng)
+  expect store.write(written.view()) == plain.write(written)
+}
+
+fn expect_same_step(edit store: Store, edit plain: Model, edit rng: random.Rng) {
+  starts_sweep = rng.below(12) == 0
+  expect store.step(starts_sweep) == plain.step(starts_sweep)
+}
+
+// Half of the caps are within a byte of the least that will do.
+fn expect_same_cap(edit store: Store, edit plain: Model, edit rng: random.Rng) {
+  near = max(plain.largest_entry() - 1 + rng.below(3), 16)
+  cap = if rng.below(2) == 0 { near } else { [16, 30, 64, 300, 1 << 30][rng.below(5)] }
+  expect store.set_cap(cap) == plain.set_cap(cap)
+}
+
+// Opens the store so many times, and compares it with the model after each session.
+fn expect_sessions_match<E>(
+  count: Int,
+  edit plain: Model,
+  session: fn(edit Store, edit Model) fails E,
+) {
+  for _ in 0..count {
+    var store = open(db_turn(:writing))
+    session(edit store, edit plain)
+    expect_matches(edit store, plain)
+  }
 }
 
 // Stands in for a batch's threads, which may be any way behind.
@@ -67,22 +198,7 @@ fn Threads.run(edit self, edit store: Store, edit rng: random.Rng, most_jobs: In
   rng.below(10) == 0 and @finish_commit(edit store)
 }
 
-fn expect_holds(edit store: Store, model: Map<List<u8>, List<u8>?>) {
-  for n in 0..30 {
-    key = n.zero_pad(3).into_bytes()
-    expect store.get(key) == (model.get(key) else none)
-  }
-
-  for (from, before) in [("", "999"), ("007", "021"), ("0205", "030"), ("020", "010")] {
-    wanted = model
-      .filter_map((key, value) => (copy key, copy try value))
-      .filter(((key, _)) => from.bytes <= key[..] < before.bytes)
-      .sorted()
-    var scanned = List<(List<u8>, List<u8>)>()
-    store.scan(copy from.bytes, copy before.bytes, (key, value) => scanned.push((key, value)))
-    expect scanned == wanted
-  }
-}
+// Writes, steps and caps.
 
 test "gets and scans match a plain map, and a power loss goes back to the last commit" (seed: u16) {
   var rng = random.new(seed), committed = Map<List<u8>, List<u8>?>()
@@ -146,275 +262,6 @@ test "after a failed commit, the store has to be reopened" {
   expect reopened.get("k") is none
 }
 
-fn contents() -> (List<(List<u8>, List<u8>)>, List<Charge>) {
-  var store = open(db_turn(:reading))
-  var pairs = List<(List<u8>, List<u8>)>(), charges = List<Charge>()
-  store.scan([], none, (key, value) => pairs.push((key, value)))
-  store.each_charge(charge => charges.push(charge))
-  (pairs, charges)
-}
-
-test "a damaged file is named, unless the damage is to bytes that were merged away" (
-  file_choice: u8,
-  position: u16,
-  is_cut: Bool,
-) {
-  create(db(), small)
-  var rng = random.new(7), store = open(db_turn(:writing))
-  for _ in 0..60 { _ = store.write(random_write(edit rng, 30).view()) }
-  store.commit()
-  _ = take store
-  before = contents()
-
-  names = io.list_names("db")
-  name = names[Int(file_choice) % names.size]
-  var damaged = io.read("db/{name}")
-  at = Int(position) % damaged.size
-  if is_cut { damaged.truncate(at) } else { damaged[at] ^= 0x10 }
-  io.save("db/{name}", damaged)
-
-  after = contents() catch Problem(problem) {
-    expect problem == :damaged(name)
-    return
-  }
-
-  expect after == before and name.ends_with(".table") and not is_cut
-}
-
-fn table_names() -> List<Text> {
-  io.list_names("db").filter(listed => listed.ends_with(".table"))
-}
-
-const even_entry_size = 20
-
-fn even_write(n: Int) -> Entry { put((n * 37 % 997).zero_pad(3), n.zero_pad(5)) }
-
-// Swaps two of a file's entries from `even_write`.
-fn swap_entries(name: Str, first: Size, second: Size) {
-  var records = io.read("db/{name}")
-  for offset in 0..even_entry_size {
-    records.swap(first * even_entry_size + offset, second * even_entry_size + offset)
-  }
-
-  io.save("db/{name}", records)
-}
-
-fn Store.write_evenly(edit self, count: Int) {
-  for n in 0..count { _ = @write(even_write(n).view()) }
-}
-
-test "a scan and a merge each name a table that has two entries swapped" (seed: u16) {
-  create(db(), Config { buffer: 256, growth: 2 })
-  var rng = random.new(seed), store = open(db_turn(:writing))
-  store.write_evenly(40 + rng.below(100))
-  store.commit()
-  _ = take store
-  (pairs, _) = contents()
-
-  // A table's last entry is never one that has been merged away.
-  tables = io.list_names("db").filter(listed => {
-    listed.ends_with(".table") and Fs.files["db/{listed}"].size > even_entry_size
-  })
-
-  name = tables[rng.below(tables.size)]
-  last = io.read("db/{name}").size / even_entry_size - 1
-  swap_entries(name, rng.below(last), last)
-
-  var reopened = open(db_turn(:writing)), scanned = List<(List<u8>, List<u8>)>()
-  expect reopened.scan([], none, (key, value) => scanned.push((key, value))) fails Problem.damaged(
-    name
-  )
-  expect scanned == pairs[..scanned.size]
-  expect reopened.write_evenly(2000) fails Problem.damaged(name)
-}
-
-test "a get names a table whose index leads to an entry that has been swapped" {
-  create(db(), Config { buffer: 8192 })
-  var store = open(db_turn(:writing))
-  store.write_evenly(420)
-  store.commit()
-  _ = take store
-
-  // The first table has the first 205 writes, which half filled the buffer.
-  name = table_names()[0]
-  key = List.filled_by(205, n => even_write(n).key).sorted()[100]
-  swap_entries(name, 100, each(0, 99, 101, 200))
-  var reopened = open(db_turn(:looking_up))
-  expect reopened.get(key) fails Problem.damaged(name)
-}
-
-test "a log that has two writes of one key swapped is named" {
-  create(db(), Config {})
-  for value in ["older", "newer"] {
-    var store = open(db_turn(:writing))
-    _ = store.write(put("key", value).view())
-    store.commit()
-  }
-
-  swap_entries("1.log", 0, 1)
-  expect open(db_turn(:looking_up)) fails Problem.damaged("1.log")
-}
-
-test "a history that has two batches swapped is named" {
-  create(db(), Config {})
-  for value in ["a", "bb"] {
-    var store = open(db_turn(:writing))
-    _ = store.write(put("key", value).view())
-    store.commit()
-  }
-
-  saved = io.read("db/history")
-  io.save("db/history", concat([saved[saved.size / 2..], saved[..saved.size / 2]]))
-  expect contents() fails Problem.damaged("history")
-}
-
-type Damage = to_another_entry | to_the_index | cut
-
-test "a get reads a table's saved index, and names the file if that's damaged" {
-  create(db(), Config { buffer: 8192 })
-  var store = open(db_turn(:writing))
-  for n in 0..234 { _ = store.write(put(n.zero_pad(3), "x".repeat(20)).view()) }
-  store.commit()
-  _ = take store
-
-  [name] = table_names().first_items(1) else panic("the first buffer has been merged")
-  var table = io.read("db/{name}")
-  damage = each(Damage.all)
-  match damage {
-    :to_another_entry => table[20] ^= 1
-    :to_the_index => table[table.size - 1] ^= 1
-    :cut => table.truncate(table.size - 1)
-  }
-
-  io.save("db/{name}", table)
-  var reopened = open(db_turn(:looking_up))
-  if damage is :to_another_entry {
-    expect reopened.get("100") == "x".repeat(20).into_bytes()
-    expect reopened.get("000") fails Problem.damaged(name)
-  } else {
-    expect reopened.get("100") fails Problem.damaged(name)
-  }
-}
-
-test "a get names a table that another has been copied over" {
-  // Only the larger buffer's tables have saved indexes.
-  (buffer, count) = each((256, 60), (2048, 480))
-  create(db(), Config { buffer })
-  var store = open(db_turn(:writing))
-  store.write_evenly(count)
-  store.commit()
-  _ = take store
-
-  // A table's last key is never one that has been merged away.
-  (name, other) = (table_names()[0], each(table_names()[1..]))
-  held = List
-    .filled_by(count, n => even_write(n))
-    .filter(written => Fs.files["db/{name}"].contains(written.encode()))
-  key = held.map(written => written.key).sorted()[held.size - 1]
-  io.copy_file("db/{other}", "db/{name}")
-  var reopened = open(db_turn(:looking_up))
-  expect reopened.get(key) fails Problem.damaged(name)
-}
-
-type Mishap = replaced | shifted | flipped | zeroed | cut
-
-test "whatever happens to a table, each get gives the right value or names it" (
-  mishap: Mishap,
-  is_indexed: Bool,
-  seed: u16,
-) {
-  var rng = random.new(seed)
-  (buffer, count) = if is_indexed {
-    (2048, 300 + rng.below(300))
-  } else {
-    (256, 40 + rng.below(99))
-  }
-
-  create(db(), Config { buffer })
-  var store = open(db_turn(:writing))
-  store.write_evenly(count)
-  store.commit()
-  _ = take store
-
-  tables = table_names()
-  (name, other) = (tables[rng.below(tables.size)], tables[rng.below(tables.size)])
-  var table = io.read("db/{name}")
-  at = rng.below(table.size)
-  match mishap {
-    :replaced => table = io.read("db/{other}")
-    :shifted => table = concat([table[..at - at % even_entry_size], table])
-    :flipped => table[at] ^= 0x10
-    :zeroed => table[at..].fill(0)
-    :cut => table.truncate(at)
-  }
-
-  io.save("db/{name}", table)
-  var reopened = open(db_turn(:looking_up))
-  for n in 0..count {
-    found = reopened.get(even_write(n).key) catch Problem(problem) {
-      expect problem == :damaged(name)
-      continue
-    }
-
-    expect found == even_write(n).value
-  }
-}
-
-fn expect_matches(edit store: Store, plain: Model) {
-  expect store.config() == plain.config
-  expect store.gauges() == plain.gauges() and store.idle_work() == plain.idle_work
-  for level in 0..plain.gauges().size { expect store.boundary(level) == plain.boundary(level) }
-  for key, value in plain.values { expect store.get(key) == value }
-
-  var pairs = List<(List<u8>, List<u8>)>(), charges = List<Charge>()
-  store.scan([], none, (key, value) => pairs.push((key, value)))
-  store.each_charge(charge => charges.push(charge))
-  expect pairs == plain.values.filter_map((key, value) => (copy key, copy try value)).sorted()
-  expect charges == plain.charges
-}
-
-// Creates a store with settings that are drawn from these, and returns its model.
-fn create_with_model(edit rng: random.Rng, caps: [Cap], growths: [Growth]) -> Model {
-  config = Config {
-    cap: caps[rng.below(caps.size)],
-    buffer: [256, 1200][rng.below(2)],
-    growth: growths[rng.below(growths.size)],
-  }
-
-  create(db(), config)
-  Model(config)
-}
-
-fn expect_same_write(edit store: Store, edit plain: Model, edit rng: random.Rng) {
-  written = varied_write(edit rng)
-  expect store.write(written.view()) == plain.write(written)
-}
-
-fn expect_same_step(edit store: Store, edit plain: Model, edit rng: random.Rng) {
-  starts_sweep = rng.below(12) == 0
-  expect store.step(starts_sweep) == plain.step(starts_sweep)
-}
-
-// Half of the caps are within a byte of the least that will do.
-fn expect_same_cap(edit store: Store, edit plain: Model, edit rng: random.Rng) {
-  near = max(plain.largest_entry() - 1 + rng.below(3), 16)
-  cap = if rng.below(2) == 0 { near } else { [16, 30, 64, 300, 1 << 30][rng.below(5)] }
-  expect store.set_cap(cap) == plain.set_cap(cap)
-}
-
-// Opens the store so many times, and compares it with the model after each session.
-fn expect_sessions_match<E>(
-  count: Int,
-  edit plain: Model,
-  session: fn(edit Store, edit Model) fails E,
-) {
-  for _ in 0..count {
-    var store = open(db_turn(:writing))
-    session(edit store, edit plain)
-    expect_matches(edit store, plain)
-  }
-}
-
 test "every charge, gauge and boundary is the plain model's" (seed: u16) {
   var rng = random.new(seed)
   var model = create_with_model(edit rng, caps: [64, 300, 5000], growths: [2, 3, 4, 17])
@@ -469,7 +316,7 @@ test "the tables are only read for a cap below an entry that they may still hold
   var store = open(db_turn(:writing))
   _ = store.write(put("big", "x".repeat(40)).view())
   _ = store.write(put("big", "small").view())
-  store.write_evenly(40)
+  write_evenly(edit store, 40)
   has_looked = each(false, true)
   if has_looked { expect store.set_cap(30) is :set(_) }
   store.commit()
@@ -482,145 +329,7 @@ test "the tables are only read for a cap below an entry that they may still hold
   expect reopened.set_cap(bound - 1) fails Problem.damaged(_)
 }
 
-// The first release wrote these files, by `paced init` and then a batch of the same writes.
-const first_release = embed "first_release/"
-
-fn early_write(n: Int) -> Entry {
-  key = (n * 37 % 101).zero_pad(3)
-  if n % 7 == 0 { helpers.deletion(key) } else { put(key, "value-{n}") }
-}
-
-test "a store that the first release wrote carries on from where it was" {
-  for (name, saved) in first_release { Fs.files["db/{name}"] = saved }
-  var plain = Model(Config { cap: 80, buffer: 512, growth: 2 })
-  for n in 0..150 { _ = plain.write(early_write(n), works_ahead: false) }
-
-  var store = open(db_turn(:writing))
-  expect store.config().history == 1_000_000
-  expect_matches(edit store, plain)
-  for n in 150..each(151, 300) {
-    expect store.write(early_write(n).view()) == plain.write(early_write(n))
-  }
-
-  store.commit()
-  _ = take store
-  var reopened = open(db_turn(:reading))
-  expect_matches(edit reopened, plain)
-}
-
-// An earlier build left these, when its batch was killed after answering 180 writes. The last 50,
-// some of which were refused, are only in a journal, and one table has a saved index.
-const killed_batch = embed "killed_batch/"
-
-test "a store whose batch was killed under an earlier build is read and recovered" {
-  for (name, saved) in killed_batch { Fs.files["db/{name}"] = saved }
-  var plain = Model(Config { cap: 150, buffer: 256, growth: 70 })
-  for n in 0..180 { _ = plain.write(early_write(n), works_ahead: false) }
-
-  access = each(Access.all)
-  var store = open(db_turn(access))
-  for key, value in plain.values { expect store.get(key) == value }
-  if access is not :looking_up { expect_matches(edit store, plain) }
-}
-
-// A build of that time left these, with most writes in a journal. The first was as large as the
-// cap, and held the merges up until six of the others were refused.
-const killed_behind = embed "killed_behind/"
-
-test "an earlier build's journal is recovered as it was answered, though its merges were held up" {
-  for (name, saved) in killed_behind { Fs.files["db/{name}"] = saved }
-  var plain = Model(Config { cap: 100, buffer: 400, growth: 2 })
-  _ = plain.write(put("0", "x".repeat(87)), works_ahead: false)
-  for n in 0..170 { _ = plain.write(early_write(n), works_ahead: false) }
-  expect plain.charges.count(charge => charge.refusal is not none) == 6
-
-  var store = open(db_turn(each(Access.reading, Access.writing)))
-  expect_matches(edit store, plain)
-}
-
-// The last release whose cap was fixed left these, at a cap of 40, when its batch was killed. The
-// second write and the fourth were too large, and the fourth is only in a journal.
-const fixed_cap = embed "fixed_cap/"
-
-test "a write that was too large for an earlier release is given the store's first limit" {
-  for (name, saved) in fixed_cap { Fs.files["db/{name}"] = saved }
-  caps: List<Cap> = [100, 33, 50]
-  for cap in caps[..each(0..=3)] {
-    var store = open(db_turn(:writing))
-    expect store.set_cap(cap) is :set(_)
-    store.commit()
-  }
-
-  (_, charges) = contents()
-  expect charges.map(charge => charge.refusal)
-    == [none, some(:too_large(40)), none, some(:too_large(40))]
-}
-
-test "a store from an earlier build can be swept" {
-  is_killed = each(false, true)
-  for (name, saved) in if is_killed { killed_batch[..] } else { first_release[..] } {
-    Fs.files["db/{name}"] = saved
-  }
-
-  var store = open(db_turn(:writing)), plain = Model(store.config())
-  for n in 0..store.totals().writes { _ = plain.write(early_write(n), works_ahead: false) }
-  var step = store.step(starts_sweep: true)
-  expect step == plain.step(starts_sweep: true)
-  while not step.is_done {
-    step = store.step()
-    expect step == plain.step()
-  }
-
-  store.commit()
-  _ = take store
-  expect_recovers_as(plain)
-}
-
-test "an earlier build's store takes any cap that's not below an entry" {
-  is_killed = each(false, true)
-  for (name, saved) in if is_killed { killed_batch[..] } else { first_release[..] } {
-    Fs.files["db/{name}"] = saved
-  }
-
-  var store = open(db_turn(:writing)), plain = Model(store.config())
-  for n in 0..store.totals().writes { _ = plain.write(early_write(n), works_ahead: false) }
-  expect store.set_cap(23) == :below_entry(24)
-  expect store.set_cap(24) == plain.set_cap(24)
-  for n in 200..240 {
-    expect store.write(early_write(n).view()) == plain.write(early_write(n))
-  }
-
-  store.commit()
-  _ = take store
-  expect_recovers_as(plain)
-}
-
-// Returns whether the writes went in a frame.
-fn Store.write_frame(edit self) -> Bool {
-  frame = @take_frame() else return false
-  var writer = journal.Writer(@turn().folder)
-  writer.write(frame)
-  writer.sync()
-  true
-}
-
-// Returns whether it took a commit.
-fn Store.sync(edit self) -> Bool {
-  _ = @write_frame()
-  if @unsynced_bytes() == 0 and not @is_commit_due() { return false }
-  @commit(keeps_journal: true)
-  true
-}
-
-fn expect_recovers_as(plain: Model) {
-  var looking_up = open(Turn.nested(db(), :looking_up))
-  var reading = open(Turn.nested(db(), :reading))
-  for key, value in plain.values { expect looking_up.get(key) == value }
-  expect looking_up.totals().writes <= plain.charges.size
-  expect_matches(edit reading, plain)
-  expect reading.gauges().all(gauge => gauge.load <= gauge.capacity)
-  expect reading.totals().work == plain.charges.sum(charge => charge.work())
-}
+// Journals and recovery.
 
 test "after a power loss, every synced write and its charge are there, with the committed slices" (
   seed: u16,
@@ -646,10 +355,6 @@ test "after a power loss, every synced write and its charge are there, with the 
     Disk.restart(rng.below(10))
     expect_recovers_as(synced)
   }
-}
-
-fn table_sizes() -> Map<Text, Int> {
-  Map.of(table_names(), name => (copy name, Int(Fs.files["db/{name}"].size)))
 }
 
 test "after a power loss, the tables gain no more than the work that writes show" (seed: u16) {
@@ -682,7 +387,7 @@ test "an entry that was only in a journal holds the cap up" {
   create(db(), Config { buffer: 1600 })
   var store = open(db_turn(:writing))
   store.commit(keeps_journal: true)
-  store.write_evenly(1)
+  write_evenly(edit store, 1)
   expect store.write_frame()
   _ = take store
   var recovered = open(db_turn(:writing))
@@ -700,11 +405,23 @@ test "a commit is due past half of the last one's room, and a journal takes thre
   }
 }
 
+test "a journal that would overfill a level is named as damaged" {
+  create(db(), Config { buffer: 256 })
+  var store = open(db_turn(:writing))
+  store.commit(keeps_journal: true)
+  store.checkpoints.latest.allowance = Allowance { due: 1000, limit: 1000 }
+  write_evenly(edit store, 13)
+  expect store.write_frame()
+  expect open(Turn.nested(db(), :reading)) fails Problem.damaged("2.journal")
+}
+
+// Jobs and commits that finish late, as they do in a batch.
+
 test "the steps' work only counts as sealed once its commit has finished" {
   create(db(), Config { cap: 20, buffer: 160 })
   var store = open(db_turn(:writing)), threads = Threads {}
   store.queue_jobs()
-  store.write_evenly(4)
+  write_evenly(edit store, 4)
   expect store.are_steps_sealed()
   _ = store.step()
   store.commit()
@@ -714,16 +431,6 @@ test "the steps' work only counts as sealed once its commit has finished" {
 
   threads.catch_up(edit store)
   expect store.unsealed_work() == 20 and not store.are_steps_sealed()
-}
-
-test "a journal that would overfill a level is named as damaged" {
-  create(db(), Config { buffer: 256 })
-  var store = open(db_turn(:writing))
-  store.commit(keeps_journal: true)
-  store.checkpoints.latest.allowance = Allowance { due: 1000, limit: 1000 }
-  store.write_evenly(13)
-  expect store.write_frame()
-  expect open(Turn.nested(db(), :reading)) fails Problem.damaged("2.journal")
 }
 
 test "however late a commit finishes, a recovery has room for every frame" (seed: u16) {
@@ -768,12 +475,12 @@ test "no write is journaled after a change of cap, until that has been committed
   store.queue_jobs()
   expect store.set_cap(20) == :set(16)
   if each(false, true) { store.commit(keeps_journal: true) }
-  store.write_evenly(1)
+  write_evenly(edit store, 1)
   expect not store.write_frame()
 
   if not store.is_committing() { store.commit(keeps_journal: true) }
   while not threads.run(edit store, edit rng, most_jobs: 20) {}
-  store.write_evenly(1)
+  write_evenly(edit store, 1)
   expect store.write_frame()
 }
 

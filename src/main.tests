@@ -6,9 +6,12 @@ import server/scenarios {
 }
 import tasks
 
+// Runs a scene on a machine whose disk is empty.
+fn with_machine(scene: fn()) { scenarios.run(main, autostart: false, () => scene()) }
+
 // Runs a scene that starts with a tiny store in db, whose merges begin after a few writes.
 fn with_store(scene: fn()) {
-  scenarios.run(main, autostart: false, () => {
+  with_machine(() => {
     expect run_command("init db --cap 32 --buffer 128 --growth 2") == CommandResult {}
     scene()
   })
@@ -189,7 +192,7 @@ test "the report shows the debt, each write's work and the refusals" with scenar
 
 test "the report lists the latest writes that the store remembers, and totals them all"
     with scenarios {
-  scenarios.run(main, autostart: false, () => {
+  with_machine(() => {
     expect run_command("init db --cap 48 --buffer 128 --history 3") == CommandResult {}
     _ = run_command("batch db", input: "put user:1 ann\nput balance 1000\nput balance 10")
     input = """
@@ -246,7 +249,7 @@ test "the report lists the latest writes that the store remembers, and totals th
 }
 
 test "a store may remember from no writes to a billion" with scenarios {
-  scenarios.run(main, autostart: false, () => {
+  with_machine(() => {
     for length in ["1000000001", "-1", "1.5", "many"] {
       result = run_command("init db --history {length}")
       expect result.exit_code == 2 and result.stderr.contains("--history")
@@ -302,7 +305,7 @@ test "whatever fails, a write that ends a merge is all or nothing" with scenario
 }
 
 test "whatever fails, a store is created whole or not at all" with scenarios {
-  scenarios.run(main, autostart: false, () => check_all_or_nothing("init db", reads: ["scan db"]))
+  with_machine(() => check_all_or_nothing("init db", reads: ["scan db"]))
 }
 
 // Twelve keys are each overwritten, so that merges are under way at two levels.
@@ -315,7 +318,7 @@ fn round_of_puts(round: Int) -> Text {
 const journaling_buffer = 1536
 
 fn with_deep_store(buffer: Int = 96, scene: fn()) {
-  scenarios.run(main, autostart: false, () => {
+  with_machine(() => {
     expect run_command("init db --cap 400 --buffer {buffer} --growth 2").exit_code == 0
     expect run_command("batch db", input: round_of_puts(0) + round_of_puts(1)).exit_code == 0
     scene()
@@ -365,21 +368,25 @@ fn answered_rounds(rounds: Int, gets: Int, preamble: Str = "") -> Int {
   rounds
 }
 
+// A report and a writer each recover the journal's writes, and have to agree with the scan.
+fn expect_recovery_agrees(scanned: Str, writes: Int) {
+  expect run_command("report db --last 0").stdout.contains("accepted: {writes} writes")
+  expect run_command("put db zz after").exit_code == 0
+  expect run_command("scan db").stdout == "{scanned}zz after\n"
+}
+
 fn expect_rounds_kept(answered: Int) {
   power_loss()
   kept = run_command("scan db").stdout
   expect kept.count("round-{1 + answered}") == 12 or kept.count("round-{2 + answered}") == 12
 
-  // A report and a writer each recover the journal's writes, and have to agree with the scan.
   writes = if kept.contains("round-{1 + answered}") {
     24 + 12 * answered
   } else {
     36 + 12 * answered
   }
 
-  expect run_command("report db --last 0").stdout.contains("accepted: {writes} writes")
-  expect run_command("put db zz after").exit_code == 0
-  expect run_command("scan db").stdout == "{kept}zz after\n"
+  expect_recovery_agrees(kept, writes)
 }
 
 test "answered groups survive a power loss, as one journal follows another" with scenarios {
@@ -412,10 +419,7 @@ fn expect_no_gaps(answered: Int) {
   puts = round_of_puts(2 + answered).lines()[..count] + round_of_puts(1 + answered).lines()[count..]
   expect kept.lines().map(pair => "put {pair}") == puts.map(line => "{line}").sorted()
 
-  writes = 24 + 12 * answered + count
-  expect run_command("report db --last 0").stdout.contains("accepted: {writes} writes")
-  expect run_command("put db zz after").exit_code == 0
-  expect run_command("scan db").stdout == "{kept}zz after\n"
+  expect_recovery_agrees(kept, writes: 24 + 12 * answered + count)
 }
 
 test "however a batch's input is split, a failure keeps its writes in order, with no gaps"
@@ -644,7 +648,7 @@ fn answers_of(exchanges: [(Text, Text)]) -> Text {
 }
 
 test "steps and sweeps carry on from one command to the next" with scenarios {
-  scenarios.run(main, autostart: false, () => {
+  with_machine(() => {
     expect run_command("init db --cap 48 --buffer 128") == CommandResult {}
     expect run_command("batch db", input: requests_of(quiet_moments))
       == printed(answers_of(quiet_moments))
@@ -684,7 +688,7 @@ fn expect_batch(exchanges: [(Text, Text)]) {
 }
 
 test "a sweep carries on through batches that read and write" with scenarios {
-  scenarios.run(main, autostart: false, () => {
+  with_machine(() => {
     expect run_command("init db --cap 40 --buffer 128 --growth 2") == CommandResult {}
     expect_batch([
       ("put m mmm", "ok (quota 0, work 0)"),
@@ -787,7 +791,7 @@ test "a merge removes the needless files that a crash has left" with scenarios {
 // Steps take no simulated time. So the disk holds this sweep up at the oldest table, and it then
 // looks once for commands that are waiting. turns.tests has the look that makes the turnstile.
 fn with_long_sweep(scene: concurrent fn(scenarios.HostProcess)) {
-  scenarios.run(main, autostart: false, () => {
+  with_machine(() => {
     input = List.filled_by(400, n => "put {(n * 37 % 401).zero_pad(3)} value\n").join("")
     for dir in ["db", "unbroken"] {
       _ = run_command("init {dir} --cap 400 --buffer 80 --growth 2")
@@ -795,7 +799,7 @@ fn with_long_sweep(scene: concurrent fn(scenarios.HostProcess)) {
     }
 
     write_file("db/.turnstile", "")
-    tables = names_in_store().filter_map(name => (try name.strip_suffix(".table")).to_int())
+    tables = names_in("db").filter_map(name => (try name.strip_suffix(".table")).to_int())
     set_disk_fault(:stalled("db/{tables.min() else never}.table"))
     sweep = start_command("merge db --all")
     _ = tasks.sleep(10ms)
@@ -851,9 +855,9 @@ test "two merges at once share the work" with scenarios {
   })
 }
 
-fn names_in_store() -> List<Text> {
+fn names_in(folder: Str) -> List<Text> {
   paths = main_host().edit_disk(disk => disk.files.keys())
-  paths.filter_map(path => "{try path.cut_text("db/").1}")
+  paths.filter_map(path => "{try path.strip_prefix("{folder}/")}")
 }
 
 test "after a sweep is killed, a batch carries on merging while it commits" with scenarios {
@@ -863,7 +867,7 @@ test "after a sweep is killed, a batch carries on merging while it commits" with
     batch.type_text("merge all\n")
 
     // Its first commit begins by making the journals.
-    while not names_in_store().any(name => name.ends_with(".journal")) { _ = tasks.sleep(1ms) }
+    while not names_in("db").any(name => name.ends_with(".journal")) { _ = tasks.sleep(1ms) }
     batch.type_text("merge\n".repeat(30))
     batch.close_input()
     expect batch.wait_for_exit(60s) == 0 and batch.stderr() == ""
@@ -874,12 +878,12 @@ test "after a sweep is killed, a batch carries on merging while it commits" with
 
 // Kills a put just before its manifest replaces the last, and then merges.
 fn expect_merge_clears_up_after_a_put() {
-  before = names_in_store().sorted()
+  before = names_in("db").sorted()
   expect simulate(replay: "crash(Disk.publish, 1)", () => run_command("put db k v")).stdout == ""
-  expect names_in_store().size > before.size
+  expect names_in("db").size > before.size
   expect run_command(each("merge db", "batch db"), input: "merge\n")
     == printed("done (work 0, debt 0)\n")
-  expect names_in_store().sorted() == before
+  expect names_in("db").sorted() == before
 }
 
 test "a merge removes a manifest that a crash left half saved" with scenarios {
@@ -895,7 +899,7 @@ test "a merge removes a log and a history that hold only a killed write" with sc
 
 // A file is needed if a scan or a report can't do without it, or if it's the turnstile.
 fn needless_files() -> List<Text> {
-  names_in_store().filter(name => {
+  names_in("db").filter(name => {
     if name == ".turnstile" { return false }
     contents = read_file_bytes("db/{name}") else panic("it was just listed")
     remove_file("db/{name}")
@@ -1029,7 +1033,7 @@ const under_changing_caps: List<(Text, Text)> = [
 ]
 
 test "later writes and steps go by the new cap, and earlier rows stay as they were" with scenarios {
-  scenarios.run(main, autostart: false, () => {
+  with_machine(() => {
     expect run_command("init db --cap 24 --buffer 128 --growth 2") == CommandResult {}
     expect run_command("batch db", input: requests_of(under_a_low_cap))
       == CommandResult { exit_code: 2, stdout: answers_of(under_a_low_cap) }
@@ -1184,10 +1188,9 @@ test "a batch keeps to the store that it opened, when another takes its name" wi
 }
 
 fn files_in(folder: Str) -> Map<Text, List<u8>> {
-  paths = main_host().edit_disk(disk => disk.files.keys())
-  Map.of_pairs(paths.filter_map(path => {
-    ("{try path.strip_prefix("{folder}/")}", try read_file_bytes(path))
-  }))
+  Map.of(names_in(folder), name => {
+    (copy name, read_file_bytes("{folder}/{name}") else panic("it was just listed"))
+  })
 }
 
 const on_a_store: List<Text> = [
@@ -1199,7 +1202,7 @@ const on_a_store: List<Text> = [
 const max_file_operations = 150
 
 test "wherever another store takes its name, a command does just as it would have" with scenarios {
-  scenarios.run(main, autostart: false, () => {
+  with_machine(() => {
     for (dir, round) in [("db", 0), ("unbroken", 0), ("other", 1)] {
       _ = run_command("init {dir} --cap 400 --buffer 96 --growth 2")
       _ = run_command("batch {dir}", input: round_of_puts(round))
@@ -1303,7 +1306,7 @@ test "the other commands give help among any arguments" with scenarios {
 const lost_manifest = "the store is damaged: its manifest is missing"
 
 test "a store that has lost its manifest is called damaged" with scenarios {
-  scenarios.run(main, autostart: false, () => {
+  with_machine(() => {
     for name in ["1.log", "2.table", "history"] { write_file("db/{name}", "x") }
     expect run_command("put db k v") == failed(4, lost_manifest)
     for name in ["notes.txt", "old.log"] { write_file("mine/{name}", "mine\n") }
@@ -1316,7 +1319,7 @@ test "whichever of its files a store has lost, no command says that there's none
     // A killed batch leaves journals too.
     expect answered_rounds(1, gets: 1) == 1
     power_loss()
-    names = names_in_store()
+    names = names_in("db")
     name = each(names)
     lost = if each(false, true) { names.filter(other => other != name) } else { [name] }
     for gone in lost { remove_file("db/{gone}") }
@@ -1332,19 +1335,19 @@ test "whichever of its files a store has lost, no command says that there's none
 
 test "a folder with no manifest is a damaged store just if a file has one of a store's names"
     with scenarios {
-  scenarios.run(main, autostart: false, () => {
+  with_machine(() => {
     ours: List<Text> = ["7.table", "7.log", "7.journal", "7.history", "history"]
     others: List<Text> = ["07.table", "7.log.bak", "old.history", ".turnstile", "history/notes"]
     name = each(ours + others)
     write_file("db/{name}", "x")
     expect run_command(each(on_a_store).replace("DIR", "db"))
       == failed(4, if ours.has(name) { lost_manifest } else { "there's no store in that folder" })
-    expect names_in_store() == [name]
+    expect names_in("db") == [name]
   })
 }
 
 test "after a sweep's early merge, each answer, the scan and the report are exact" with scenarios {
-  scenarios.run(main, autostart: false, () => {
+  with_machine(() => {
     expect run_command("init db --cap 48 --buffer 256 --growth 2") == CommandResult {}
     expect_batch([
       ("put a10 ", "ok (quota 0, work 0)"),

@@ -1,30 +1,32 @@
-// These tests run the real main on a simulated machine.
+// These tests run the real main on a simulated machine. So do those in scenes/, which share the
+// helpers here.
+
 import sim
 import server/scenarios {
   CommandResult, becomes_true, check_all_or_nothing, check_concurrent, main_host, power_loss,
-  read_file, read_file_bytes, remove_file, run_command, set_disk_fault, start_command, write_file,
+  read_file_bytes, remove_file, run_command, set_disk_fault, start_command, write_file,
 }
 import tasks
 
 // Runs a scene on a machine whose disk is empty.
-fn with_machine(scene: fn()) { scenarios.run(main, autostart: false, () => scene()) }
+pub fn with_machine(scene: fn()) { scenarios.run(main, autostart: false, () => scene()) }
 
 // Runs a scene that starts with a tiny store in db, whose merges begin after a few writes.
-fn with_store(scene: fn()) {
+pub fn with_store(scene: fn()) {
   with_machine(() => {
     expect run_command("init db --cap 32 --buffer 128 --growth 2") == CommandResult {}
     scene()
   })
 }
 
-fn printed(text: Str) -> CommandResult { CommandResult { stdout: text } }
+pub fn printed(text: Str) -> CommandResult { CommandResult { stdout: text } }
 
-fn failed(exit_code: Int, message: Str) -> CommandResult {
+pub fn failed(exit_code: Int, message: Str) -> CommandResult {
   CommandResult { exit_code, stderr: "paced: {message}\n" }
 }
 
 // Each of these writes is 32 bytes.
-fn put_numbered(n: Int) -> CommandResult {
+pub fn put_numbered(n: Int) -> CommandResult {
   run_command("put db {n.zero_pad(2)} value-of-number-{n.zero_pad(2)}")
 }
 
@@ -63,7 +65,7 @@ test "a refused write isn't stored, and gets in when it's retried" with scenario
   })
 }
 
-const not_a_request = "expected put KEY VALUE, delete KEY, get KEY, merge, merge all or cap N"
+pub const not_a_request = "expected put KEY VALUE, delete KEY, get KEY, merge, merge all or cap N"
 
 test "a batch answers each line, and stops at one that isn't a request" with scenarios {
   with_store(() => {
@@ -315,9 +317,9 @@ fn round_of_puts(round: Int) -> Text {
 
 // The usual buffer is too small for a round to go in a journal. With this one, a batch's second and
 // third rounds do, and then a commit is due.
-const journaling_buffer = 1536
+pub const journaling_buffer = 1536
 
-fn with_deep_store(buffer: Int = 96, scene: fn()) {
+pub fn with_deep_store(buffer: Int = 96, scene: fn()) {
   with_machine(() => {
     expect run_command("init db --cap 400 --buffer {buffer} --growth 2").exit_code == 0
     expect run_command("batch db", input: round_of_puts(0) + round_of_puts(1)).exit_code == 0
@@ -490,63 +492,12 @@ test "whatever fails, writes that are sent without waiting keep their answers" w
 }
 
 // Leaves level 0 with a debt of 64 bytes, which is two steps.
-fn run_up_debt() {
+pub fn run_up_debt() {
   for n in 0..2 { _ = put_numbered(n) }
 }
 
-test "a batch's steps are answered in turn, and the report totals them apart from the writes"
-    with scenarios {
-  with_store(() => {
-    run_up_debt()
-    expect run_command("batch db", input: "get 01\nmerge\nget 00\n")
-      == printed("found value-of-number-01\nmore (work 32, debt 32)\nfound value-of-number-00\n")
-    expect run_command("batch db", input: "merge\r\nmerge\n")
-      == printed("done (work 32, debt 0)\ndone (work 0, debt 0)\n")
-    totals = """
-      accepted: 2 writes, 64 bytes
-      refused: 0 writes
-      merge work: 0 bytes, at most 0 in one write
-      idle work: 64 bytes
-
-        write    size   quota    work  outcome
-            1      32       0       0  ok
-            2      32       0       0  ok
-
-      """
-    expect run_command("report db").stdout.ends_with(totals)
-  })
-}
-
-test "once a batch has said done, a power loss keeps the steps' work" with scenarios {
-  with_store(() => {
-    run_up_debt()
-    process = start_command("batch db")
-    for count, line in ["merge", each("get 00", "delete 00"), "merge"] {
-      process.type_text("{line}\n")
-      expect becomes_true(1s, () => process.stdout().count("\n") == count + 1)
-    }
-
-    expect process.stdout().contains("done")
-    power_loss()
-    idle_work = if process.stdout().contains("done (work 0,") { 32 } else { 64 }
-    report = run_command("report db").stdout
-    expect report.contains("debt: 0 bytes") and report.contains("idle work: {idle_work} bytes")
-  })
-}
-
-test "once a batch has answered merge all, the sweep carries on after a power loss" with scenarios {
-  with_store(() => {
-    _ = run_command("batch db", input: "put a 1\nput b 2\nput c 3\ndelete b\n")
-    process = start_command("batch db")
-    process.type_text("merge all\n")
-    expect becomes_true(1s, () => process.stdout() == "more (work 27, debt 14)\n")
-    power_loss()
-    expect run_command("batch db", input: "merge\n") == printed("done (work 14, debt 0)\n")
-  })
-}
-
 // Sends each line once the last has been answered, and returns the answers up to any failure.
-fn answers_one_by_one(lines: [Text]) -> List<Text> {
+pub fn answers_one_by_one(lines: [Text]) -> List<Text> {
   process = start_command("batch db")
   for count, line in lines {
     process.type_text("{line}\n")
@@ -556,241 +507,32 @@ fn answers_one_by_one(lines: [Text]) -> List<Text> {
   process.stdout().lines().first_items(process.stdout().count("\n")).map(line => "{line}")
 }
 
-fn work_in(answer: Str) -> Int {
+pub fn work_in(answer: Str) -> Int {
   answer.words().list()[2].trim_suffix(",").to_int() else never
 }
 
-fn reported_idle_work() -> Int {
+pub fn reported_idle_work() -> Int {
   (_, rest) = run_command("report db --last 0").stdout.cut_text("idle work: ")
   (rest?.cut(' ').0 else "0").to_int() else panic("it's a number")
 }
 
-test "whatever fails among the steps, answered writes and sealed steps are kept" with scenarios {
-  set_time_limit(120s)
-  with_deep_store(each(96, journaling_buffer), () => {
-    lines: List<Text> = [
-      "put a 1", "merge all", "put b 2", "merge", "put c 3", "merge", "merge", "put d 4",
-    ]
-    earlier = run_command("scan db").stdout
-    answers = simulate(() => answers_one_by_one(lines))
-    power_loss()
-
-    var kept = copy earlier, work = 0, sealed_work = 0
-    for position, answer in answers {
-      if lines[position].strip_prefix("put ") is some(pair) {
-        expect answer.starts_with("ok")
-        kept.add("{pair}\n")
-      } else {
-        work += work_in(answer)
-        if answer.starts_with("done") or lines[position] == "merge all" { sealed_work = work }
-      }
-    }
-
-    found = run_command("scan db").stdout
-    unanswered = lines.get(answers.size)?.strip_prefix("put ") else ""
-    expect found == kept or found == "{kept}{unanswered}\n"
-    expect sealed_work <= reported_idle_work() <= work + 400
-    expect run_command("batch db", input: "merge\n".repeat(20)).stdout
-      .ends_with("done (work 0, debt 0)\n")
-    expect run_command("scan db").stdout == found
-  })
-}
-
-// Requests, each with its answer.
-const quiet_moments: List<(Text, Text)> = [
-  ("merge", "done (work 0, debt 0)"),
-  ("merge all", "done (work 0, debt 0)"),
-  ("put a 111", "ok (quota 0, work 0)"),
-  ("put b 222", "ok (quota 0, work 0)"),
-  ("put c 333", "ok (quota 0, work 0)"),
-  ("put d 444", "ok (quota 0, work 0)"),
-  ("merge", "more (work 48, debt 16)"),
-  ("get a", "found 111"),
-  ("get d", "found 444"),
-  ("put e 555", "ok (quota 4, work 16)"),
-  ("merge", "done (work 0, debt 0)"),
-  ("put f 666", "ok (quota 0, work 0)"),
-  ("put g 777", "ok (quota 0, work 0)"),
-  ("put h 888", "ok (quota 0, work 0)"),
-  ("merge", "more (work 48, debt 80)"),
-  ("merge", "more (work 48, debt 32)"),
-  ("merge", "done (work 32, debt 0)"),
-  ("merge", "done (work 0, debt 0)"),
-  ("delete b", "ok (quota 0, work 0)"),
-  ("put a 1", "ok (quota 0, work 0)"),
-]
-
-const overload_and_sweep: List<(Text, Text)> = [
-  ("put i iiiiiiiiiiii", "ok (quota 0, work 0)"),
-  ("put j jjjjjjjjjjjj", "ok (quota 0, work 0)"),
-  ("put k kkkkkkkkkkkk", "ok (quota 0, work 0)"),
-  ("put l llllllllllll", "ok (quota 48, work 46)"),
-  ("put m mmmmmmmmmmmm", "ok (quota 48, work 48)"),
-  ("put n nnnnnnnnnnnn", "ok (quota 48, work 41)"),
-  ("put o oooooooooooo", "ok (quota 48, work 25)"),
-  ("put p pppppppppppp", "ok (quota 25, work 25)"),
-  ("delete c", "refused: level 0 is full (quota 48, work 46)"),
-  ("merge all", "more (work 48, debt 216)"),
-  ("merge", "more (work 41, debt 175)"),
-  ("merge", "more (work 25, debt 150)"),
-  ("merge", "more (work 25, debt 125)"),
-  ("merge", "more (work 25, debt 310)"),
-  ("delete c", "ok (quota 48, work 25)"),
-  ("get c", "missing"),
-]
-
-fn requests_of(exchanges: [(Text, Text)]) -> Text {
+pub fn requests_of(exchanges: [(Text, Text)]) -> Text {
   exchanges.map(((request, _)) => "{request}\n").join("")
 }
 
-fn answers_of(exchanges: [(Text, Text)]) -> Text {
+pub fn answers_of(exchanges: [(Text, Text)]) -> Text {
   exchanges.map(((_, answer)) => "{answer}\n").join("")
 }
 
-test "steps and sweeps carry on from one command to the next" with scenarios {
-  with_machine(() => {
-    expect run_command("init db --cap 48 --buffer 128") == CommandResult {}
-    expect run_command("batch db", input: requests_of(quiet_moments))
-      == printed(answers_of(quiet_moments))
-    expect run_command("merge db --all --steps 2") == printed("more (work 91, debt 64)\n")
-    expect run_command("merge db") == printed("done (work 64, debt 0)\n")
-    expect run_command("batch db", input: "{requests_of(overload_and_sweep)}merge now\nmerge\n")
-      == CommandResult {
-        ..failed(2, "line 17: {not_a_request}"),
-        stdout: answers_of(overload_and_sweep),
-      }
-
-    expect run_command("merge db --steps 1000") == printed("done (work 721, debt 0)\n")
-    report = """
-      cap 48, buffer 128, growth 4
-
-      level  capacity  size  headroom  debt  boundary
-          0       128     0       128     0  -
-          1       512     0       512     0  -
-          2      2048   294      1754     0  -
-
-      debt: 0 bytes
-      accepted: 19 writes, 368 bytes
-      refused: 1 write
-      merge work: 272 bytes, at most 48 in one write
-      idle work: 1216 bytes
-
-        write    size   quota    work  outcome
-           20      13      48      25  ok (merged 25 for level 0)
-
-      """
-    expect run_command("report db --last 1") == printed(report)
-  })
-}
-
-fn expect_batch(exchanges: [(Text, Text)]) {
+pub fn expect_batch(exchanges: [(Text, Text)]) {
   expect run_command("batch db", input: requests_of(exchanges)) == printed(answers_of(exchanges))
 }
 
-test "a sweep carries on through batches that read and write" with scenarios {
-  with_machine(() => {
-    expect run_command("init db --cap 40 --buffer 128 --growth 2") == CommandResult {}
-    expect_batch([
-      ("put m mmm", "ok (quota 0, work 0)"),
-      ("put c ccc", "ok (quota 0, work 0)"),
-      ("put x xxx", "ok (quota 0, work 0)"),
-      ("put a aaa", "ok (quota 0, work 0)"),
-      ("put q qqq", "ok (quota 16, work 16)"),
-      ("put h hhh", "ok (quota 16, work 16)"),
-      ("put t ttt", "ok (quota 16, work 16)"),
-      ("put f fff", "ok (quota 16, work 16)"),
-      ("put k kkk", "ok (quota 32, work 32)"),
-      ("put b bbb", "ok (quota 32, work 32)"),
-      ("delete c", "ok (quota 26, work 32)"),
-      ("put q new", "ok (quota 32, work 32)"),
-      ("delete x", "ok (quota 13, work 16)"),
-    ])
-    expect run_command("merge db --all --steps 1") == printed("more (work 29, debt 125)\n")
-    expect_batch([
-      ("merge", "more (work 32, debt 93)"),
-      ("merge", "more (work 32, debt 61)"),
-      ("get c", "missing"),
-      ("get q", "found new"),
-      ("merge", "more (work 29, debt 32)"),
-    ])
-    expect_batch([
-      ("put c back", "ok (quota 10, work 16)"),
-      ("merge", "more (work 16, debt 0)"),
-      ("delete a", "ok (quota 0, work 0)"),
-      ("merge", "more (work 29, debt 91)"),
-      ("get a", "missing"),
-      ("get c", "found back"),
-    ])
-    expect run_command("merge db") == printed("done (work 294, debt 0)\n")
-    expect run_command("batch db", input: "merge all\nmerge\nmerge\n")
-      == printed("done (work 0, debt 0)\n".repeat(3))
-    expect run_command("scan db")
-      == printed("b bbb\nc back\nf fff\nh hhh\nk kkk\nm mmm\nq new\nt ttt\n")
-  })
-}
-
-test "merge takes from one step to a billion" with scenarios {
-  with_store(() => {
-    run_up_debt()
-    for count in ["0", "1000000001", "-1", "1.5", "many"] {
-      result = run_command("merge db --steps {count}")
-      expect result.exit_code == 2 and result.stdout == "" and result.stderr.contains("--steps")
-    }
-
-    expect run_command("merge db --steps 1") == printed("more (work 32, debt 32)\n")
-    expect run_command("merge db --steps 1000000000") == printed("done (work 32, debt 0)\n")
-    expect run_command("merge elsewhere") == failed(4, "there's no store in that folder")
-  })
-}
-
-test "a sweep stays ended, though it was writes that finished its last merge" with scenarios {
-  with_store(() => {
-    _ = run_command("batch db", input: "put a 1\nput b 2\nput c 3\n")
-    expect run_command("merge db --all --steps 1") == printed("more (work 28, debt 14)\n")
-    _ = run_command("put db a 4")
-    expect run_command(each("merge db", "batch db"), input: "merge\n")
-      == printed("done (work 0, debt 0)\n")
-
-    // These make a level 2, so a sweep that was still on would take level 1 down to it.
-    for n in 0..6 { _ = put_numbered(n) }
-    expect run_command("merge db").stdout.starts_with("done")
-    expect run_command("merge db --all").stdout != "done (work 0, debt 0)\n"
-  })
-}
-
-test "whatever fails, merge's steps are all or nothing" with scenarios {
-  with_deep_store(() => {
-    check_all_or_nothing("merge db --all", reads: ["scan db", "report db"])
-  })
-}
-
-fn disk_changes() -> Int { main_host().edit_disk(disk => disk.changes_tried) }
-
-test "a merge with nothing to do writes nothing" with scenarios {
-  with_deep_store(() => {
-    expect run_command("merge db --all").stdout.starts_with("done")
-    before = disk_changes()
-    nothing = "done (work 0, debt 0)\n"
-    expect run_command(each("merge db", "merge db --all")) == printed(nothing)
-    expect run_command("batch db", input: "merge\nmerge all\n") == printed(nothing.repeat(2))
-    expect disk_changes() == before
-  })
-}
-
-test "a merge removes the needless files that a crash has left" with scenarios {
-  with_deep_store(() => {
-    _ = run_command("merge db --all")
-    write_file("db/2.table", "merged away")
-    expect run_command(each("merge db", "batch db"), input: "merge\n")
-      == printed("done (work 0, debt 0)\n")
-    power_loss()
-    expect read_file("db/2.table") is none
-  })
-}
+pub fn disk_changes() -> Int { main_host().edit_disk(disk => disk.changes_tried) }
 
 // Steps take no simulated time. So the disk holds this sweep up at the oldest table, and it then
 // looks once for commands that are waiting. turns.tests has the look that makes the turnstile.
-fn with_long_sweep(scene: concurrent fn(scenarios.HostProcess)) {
+pub fn with_long_sweep(scene: concurrent fn(scenarios.HostProcess)) {
   with_machine(() => {
     input = List.filled_by(400, n => "put {(n * 37 % 401).zero_pad(3)} value\n").join("")
     for dir in ["db", "unbroken"] {
@@ -855,295 +597,17 @@ test "two merges at once share the work" with scenarios {
   })
 }
 
-fn names_in(folder: Str) -> List<Text> {
+pub fn names_in(folder: Str) -> List<Text> {
   paths = main_host().edit_disk(disk => disk.files.keys())
   paths.filter_map(path => "{try path.strip_prefix("{folder}/")}")
 }
 
-test "after a sweep is killed, a batch carries on merging while it commits" with scenarios {
-  with_long_sweep(sweep => {
-    sweep.signal(:kill)
-    batch = start_command("batch db")
-    batch.type_text("merge all\n")
-
-    // Its first commit begins by making the journals.
-    while not names_in("db").any(name => name.ends_with(".journal")) { _ = tasks.sleep(1ms) }
-    batch.type_text("merge\n".repeat(30))
-    batch.close_input()
-    expect batch.wait_for_exit(60s) == 0 and batch.stderr() == ""
-    expect batch.stdout().count("more") == 31
-    expect run_command("scan db") == run_command("scan unbroken")
-  })
-}
-
-// Kills a put just before its manifest replaces the last, and then merges.
-fn expect_merge_clears_up_after_a_put() {
-  before = names_in("db").sorted()
-  expect simulate(replay: "crash(Disk.publish, 1)", () => run_command("put db k v")).stdout == ""
-  expect names_in("db").size > before.size
-  expect run_command(each("merge db", "batch db"), input: "merge\n")
-    == printed("done (work 0, debt 0)\n")
-  expect names_in("db").sorted() == before
-}
-
-test "a merge removes a manifest that a crash left half saved" with scenarios {
-  with_store(() => {
-    _ = run_command("put db a 1")
-    expect_merge_clears_up_after_a_put()
-  })
-}
-
-test "a merge removes a log and a history that hold only a killed write" with scenarios {
-  with_store(() => expect_merge_clears_up_after_a_put())
-}
-
-// A file is needed if a scan or a report can't do without it, or if it's the turnstile.
-fn needless_files() -> List<Text> {
-  names_in("db").filter(name => {
-    if name == ".turnstile" { return false }
-    contents = read_file_bytes("db/{name}") else panic("it was just listed")
-    remove_file("db/{name}")
-    is_needless = ["scan db", "report db"].all(command => run_command(command).exit_code == 0)
-    write_file("db/{name}", contents)
-    is_needless
-  })
-}
-
-table Past | input: Str {
-  unused   | ""
-  swept    | "put a 1\nput b 2\nput c 3\nmerge all\nmerge\n"
-  merging  | "put a 1\nput b 2\nput c 3\nput d 4\nput e 5\nput f 6\n"
-}
-
-fn expect_put_kept_if(is_answered: Bool, earlier: Str) {
-  found = run_command("scan db")
-  expect found == printed("{earlier}k v\n") or (found == printed(earlier) and not is_answered)
-}
-
-test "whatever stops a command, the next merge gets to done, and leaves no needless file"
-    with scenarios {
-  with_store(() => {
-    _ = run_command("batch db", input: each(Past.all).input)
-    earlier = run_command("scan db").stdout
-    stopped = each("put db k v", "merge db --all", "batch db")
-    input = "put k v\nmerge all\n"
-
-    // The simulation's own power losses may come after `done`, and leave files for the next merge.
-    answers = simulate(except: [:power_loss], () => run_command(stopped, input: input)).stdout
-    if each(false, true) { power_loss() }
-    expect_put_kept_if(answers.starts_with("ok"), earlier)
-
-    result = run_command(each("merge db", "batch db"), input: "merge\n".repeat(12))
-    expect result.exit_code == 0 and result.stderr == "" and result.stdout.contains("done")
-    expect_put_kept_if(answers.starts_with("ok"), earlier)
-    expect needless_files() == []
-  })
-}
-
-test "cap takes the range that init does, and any other changes nothing" with scenarios {
-  with_store(() => {
-    before = disk_changes()
-    for cap in ["15", "1073741825", "-1"] {
-      expect run_command("cap db {cap}") == failed(2, "N must be 16 to 1073741824 (see --help)")
-    }
-
-    for cap in ["1.5", "many"] {
-      expect run_command("cap db {cap}") == failed(2, "N has to be an integer (see --help)")
-    }
-
-    expect disk_changes() == before
-    expect run_command("cap db 32") == printed("cap 32 (was 32)\n")
-    expect run_command("cap db 16") == printed("cap 16 (was 32)\n")
-    expect run_command("cap db 1073741824") == printed("cap 1073741824 (was 16)\n")
-    expect run_command("cap elsewhere 32") == failed(4, "there's no store in that folder")
-  })
-}
-
-fn below_entry(largest: Int) -> Text {
+pub fn below_entry(largest: Int) -> Text {
   "the cap can't be below {largest}, since the store holds an entry of that size to merge"
 }
 
-test "a cap below an entry is refused, until a merge has dropped that entry" with scenarios {
-  with_store(() => {
-    run_up_debt()
-    _ = run_command("batch db", input: "merge\nmerge\ndelete 00\nput 01 short\n")
-    before = disk_changes()
-    expect run_command("cap db 31") == failed(2, below_entry(32))
-    expect disk_changes() == before
-
-    _ = run_command("merge db --all")
-    expect run_command("cap db 18") == failed(2, below_entry(19))
-    expect run_command("cap db 19") == printed("cap 19 (was 32)\n")
-  })
-}
-
-test "setting the cap changes only the report's first line" with scenarios {
-  with_store(() => {
-    for n in 0..10 { _ = put_numbered(n) }
-    _ = run_command("put db k {"x".repeat(20)}")
-    _ = run_command("merge db --all --steps 1")
-    before = run_command("report db").stdout
-    expect run_command("cap db 100") == printed("cap 100 (was 32)\n")
-    power_loss()
-    expect run_command("report db") == printed(before.replace("cap 32,", "cap 100,"))
-  })
-}
-
-test "whatever fails, a change of cap is all or nothing" with scenarios {
-  with_deep_store(() => {
-    check_all_or_nothing("cap db 21", reads: ["scan db", "report db"])
-  })
-}
-
-const under_a_low_cap: List<(Text, Text)> = [
-  ("put m mmm", "ok (quota 0, work 0)"),
-  ("put c ccc", "ok (quota 0, work 0)"),
-  ("put x xxx", "ok (quota 0, work 0)"),
-  ("put a aaa", "ok (quota 0, work 0)"),
-  ("put q qqq", "ok (quota 16, work 16)"),
-  ("put h hhh", "ok (quota 16, work 16)"),
-  ("put t ttt", "ok (quota 16, work 16)"),
-  ("put f fff", "ok (quota 16, work 16)"),
-  ("put k kkk", "ok (quota 24, work 16)"),
-  ("put b bbb", "ok (quota 24, work 16)"),
-  ("put r rrr", "ok (quota 24, work 16)"),
-  ("put d ddd", "ok (quota 24, work 16)"),
-  ("put w www", "ok (quota 24, work 16)"),
-  ("put e eee", "ok (quota 24, work 16)"),
-  ("put n nnn", "ok (quota 24, work 16)"),
-  ("put j jjj", "ok (quota 24, work 16)"),
-  ("put s sss", "ok (quota 24, work 16)"),
-  ("put g ggg", "ok (quota 24, work 16)"),
-  ("put p ppp", "refused: level 1 is full (quota 24, work 16)"),
-  ("put long 0123456789", "refused: over 24 bytes (quota 0, work 0)"),
-]
-
-const under_changing_caps: List<(Text, Text)> = [
-  ("put p ppp", "ok (quota 100, work 96)"),
-  ("put long 0123456789", "ok (quota 100, work 96)"),
-  ("merge all", "more (work 90, debt 176)"),
-  ("cap 30", "cap 30 (was 100)"),
-  ("merge", "more (work 16, debt 160)"),
-  ("put wide 0123456789abcde", "refused: over 30 bytes (quota 0, work 0)"),
-  ("get long", "found 0123456789"),
-  ("cap 30", "cap 30 (was 30)"),
-  ("delete a", "ok (quota 30, work 16)"),
-  ("cap 64", "cap 64 (was 30)"),
-  ("merge", "more (work 64, debt 240)"),
-]
-
-test "later writes and steps go by the new cap, and earlier rows stay as they were" with scenarios {
-  with_machine(() => {
-    expect run_command("init db --cap 24 --buffer 128 --growth 2") == CommandResult {}
-    expect run_command("batch db", input: requests_of(under_a_low_cap))
-      == CommandResult { exit_code: 2, stdout: answers_of(under_a_low_cap) }
-    expect run_command("cap db 100") == printed("cap 100 (was 24)\n")
-    expect run_command("batch db", input: requests_of(under_changing_caps))
-      == CommandResult { exit_code: 2, stdout: answers_of(under_changing_caps) }
-    expect run_command("cap db 15") == failed(2, "N must be 16 to 1073741824 (see --help)")
-    expect run_command("batch db", input: "cap 40\ncap 1073741825\ncap 50\n") == CommandResult {
-      ..failed(2, "line 2: the cap has to be an integer from 16 to 1073741824"),
-      stdout: "cap 40 (was 64)\n",
-    }
-
-    report = """
-      cap 40, buffer 128, growth 2
-
-      level  capacity  size  headroom  debt  boundary
-          0       128    29        99    48  p
-          1       256   138        89    16  q
-          2       512   176       169   176  -
-          3      1024     0       681     0  -
-
-      debt: 240 bytes
-      accepted: 21 writes, 343 bytes
-      refused: 3 writes
-      merge work: 448 bytes, at most 96 in one write
-      idle work: 170 bytes
-
-        write    size   quota    work  outcome
-           19      16      24      16  refused: level 1 is full (merged 16 for level 0)
-           20      26       0       0  refused: over 24 bytes
-           21      16     100      96  ok (merged 48 for level 1, 48 for level 0)
-           22      26     100      96  ok (merged 32 for level 0, 64 for level 1)
-           23      31       0       0  refused: over 30 bytes
-           24      13      30      16  ok (merged 16 for level 1)
-
-      """
-    expect run_command("report db --last 6") == printed(report)
-    expect run_command("merge db") == printed("done (work 901, debt 0)\n")
-  })
-}
-
-test "in a batch, a cap below an entry is a bad line, and what came before it is kept"
-    with scenarios {
-  with_store(() => {
-    expect run_command("batch db", input: "cap 20\nput a 1234567\ncap 19\nput b 2\n")
-      == CommandResult {
-        ..failed(2, "line 3: {below_entry(20)}"),
-        stdout: "cap 20 (was 32)\nok (quota 0, work 0)\n",
-      }
-
-    power_loss()
-    expect run_command("batch db", input: "get b\nput a 1\ncap 16\n")
-      == printed("missing\nok (quota 0, work 0)\ncap 16 (was 20)\n")
-  })
-}
-
-fn reported_cap() -> Int {
+pub fn reported_cap() -> Int {
   run_command("report db --last 0").stdout.cut(',').0.trim_prefix("cap ").to_int() else never
-}
-
-test "whatever fails, an answered cap is kept, and no later write is kept without it"
-    with scenarios {
-  with_deep_store(journaling_buffer, () => {
-    lines: List<Text> = [
-      "put a 1",
-      "cap 30",
-      "put b 2",
-      "cap 50",
-      "put c {"x".repeat(37)}",
-      "put d 4",
-    ]
-    earlier = run_command("scan db").stdout
-    answers = simulate(() => answers_one_by_one(lines))
-    power_loss()
-
-    // The store as it is after each line.
-    var states: List<(Int, Text)> = [(400, copy earlier)]
-    for line in lines {
-      var (cap, pairs) = copy states[states.size - 1]
-      if line.strip_prefix("put ") is some(pair) { pairs.add("{pair}\n") }
-      if line.strip_prefix("cap ")?.to_int() is some(number) { cap = number }
-      states.push((cap, pairs))
-    }
-
-    expect states[answers.size..].first_items(2)
-      .has((reported_cap(), run_command("scan db").stdout))
-    expect run_command("merge db --all").stdout.starts_with("done")
-  })
-}
-
-test "whatever fails, a write that's sent with its cap isn't kept without it" with scenarios {
-  with_deep_store(journaling_buffer, () => {
-    _ = run_command("cap db 30")
-    pause = each(2ms, 25ms)
-    answers = simulate(() => {
-      process = start_command("batch db")
-      for group in ["put a 1\n", "cap 50\n", "put b {"x".repeat(37)}\n", "put c 3\n"] {
-        process.type_text(group)
-        _ = tasks.sleep(pause)
-      }
-
-      _ = becomes_true(60s, () => process.stdout().count("\n") == 4)
-      process.stdout()
-    })
-
-    power_loss()
-    (cap, has_large) = (reported_cap(), run_command("get db b").exit_code == 0)
-    expect cap == 50 or (cap == 30 and not has_large and not answers.contains("cap"))
-    expect has_large or answers.count("\n") < 3
-  })
 }
 
 fn report_without_idle_work(dir: Str) -> Text {

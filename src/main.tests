@@ -3,8 +3,8 @@
 
 import sim
 import server/scenarios {
-  CommandResult, becomes_true, check_all_or_nothing, check_concurrent, main_host, power_loss,
-  read_file_bytes, remove_file, run_command, set_disk_fault, start_command, write_file,
+  CommandResult, becomes_true, check_concurrent, main_host, power_loss, read_file_bytes,
+  remove_file, run_command, set_disk_fault, start_command, write_file,
 }
 import tasks
 
@@ -67,202 +67,9 @@ test "a refused write isn't stored, and gets in when it's retried" with scenario
 
 pub const not_a_request = "expected put KEY VALUE, delete KEY, get KEY, merge, merge all or cap N"
 
-test "a batch answers each line, and stops at one that isn't a request" with scenarios {
-  with_store(() => {
-    ok = "ok (quota 0, work 0)\n"
-    expect run_command("batch db", input: "put a 1 2\r\nget a\n\ndelete a\nget a\nput b 3\n")
-      == printed("{ok}found 1 2\n{ok}missing\n{ok}")
-    expect run_command("batch db", input: "put c 4\nput d\nput e 5\n")
-      == CommandResult { ..failed(2, "line 2: {not_a_request}"), stdout: ok }
-
-    expect run_command("scan db") == printed("b 3\nc 4\n")
-  })
-}
-
-fn cut_off(line: Int, answers: Str) -> CommandResult {
+pub fn cut_off(line: Int, answers: Str) -> CommandResult {
   message = "line {line}: it has no newline, so it may have been cut off"
   CommandResult { ..failed(2, message), stdout: answers }
-}
-
-test "a last line with no newline isn't carried out" with scenarios {
-  with_store(() => {
-    expect run_command("batch db", input: "put user:1 ann\nput balance 1000\nput balance 10")
-      == cut_off(3, "ok (quota 0, work 0)\n".repeat(2))
-    expect run_command("batch db", input: "\ndelete user:1") == cut_off(2, "")
-    expect run_command("batch db", input: "") == CommandResult {}
-    expect run_command("scan db") == printed("balance 1000\nuser:1 ann\n")
-  })
-}
-
-table Line  | text: Str {
-  put       | "put user:1 ann\n"
-  other_put | "put user:12 1000\r\n"
-  delete    | "delete user:12\n"
-  get       | "get user:12\n"
-  cap       | "cap 160\n"
-  empty     | "\r\n"
-}
-
-type Lines = List<Line> where it.size <= 6
-
-test "wherever its input is cut, a batch does just what its whole lines ask" (
-  lines: Lines,
-  position: u8,
-) with scenarios {
-  input = lines.map(line => "{line.text}").join("")
-  sent = input.first_bytes(Int(position) % (input.size + 1))
-  whole = sent.first_bytes((sent.find_last('\n') else -1) + 1)
-  with_store(() => {
-    _ = run_command("init whole --cap 32 --buffer 128 --growth 2")
-    wanted = run_command("batch whole", input: whole)
-    result = run_command("batch db", input: sent)
-    expect result
-      == if sent == whole { wanted } else { cut_off(whole.count("\n") + 1, wanted.stdout) }
-    for command in ["scan", "report"] {
-      expect run_command("{command} db") == run_command("{command} whole")
-    }
-  })
-}
-
-test "a batch carries on after a refusal, and its exit code tells of it" with scenarios {
-  with_store(() => {
-    input =
-      List.filled_by(12, n => "put {n.zero_pad(2)} value-of-number-{n.zero_pad(2)}\n").join("")
-    expect run_command("batch db", input: input).exit_code == 3
-    expect run_command("scan db").stdout.lines().map(line => line.first_bytes(2)).join(" ")
-      == "00 01 02 03 04 05 06 07 11"
-    expect run_command("batch db", input: "put k {"x".repeat(20)}\nget k\n") == CommandResult {
-      exit_code: 2,
-      stdout: "refused: over 32 bytes (quota 0, work 0)\nmissing\n",
-    }
-  })
-}
-
-test "a batch answers without waiting for more input, and its answer means saved" with scenarios {
-  with_store(() => {
-    process = start_command("batch db")
-    process.type_text("put k v\n")
-    expect becomes_true(1s, () => process.stdout() == "ok (quota 0, work 0)\n")
-    expect run_command("get db k") == failed(4, "the store is in use by another command")
-    power_loss()
-    expect run_command("get db k") == printed("v\n")
-  })
-}
-
-test "the report shows the debt, each write's work and the refusals" with scenarios {
-  with_store(() => {
-    for n in 0..14 { _ = put_numbered(n) }
-    _ = run_command("put db k {"x".repeat(20)}")
-    report = """
-      cap 32, buffer 128, growth 2
-
-      level  capacity  size  headroom  debt  boundary
-          0       128   128         0    64  05
-          1       256   128         0   192  -
-          2       512    64       192     0  -
-
-      debt: 256 bytes
-      accepted: 10 writes, 320 bytes
-      refused: 5 writes
-      merge work: 384 bytes, at most 32 in one write
-
-        write    size   quota    work  outcome
-            1      32       0       0  ok
-            2      32       0       0  ok
-            3      32      32      32  ok (merged 32 for level 0)
-            4      32      32      32  ok (merged 32 for level 0)
-            5      32      32      32  ok (merged 32 for level 0)
-            6      32      32      32  ok (merged 32 for level 0)
-            7      32      32      32  ok (merged 32 for level 0)
-            8      32      32      32  ok (merged 32 for level 0)
-            9      32      32      32  refused: level 0 is full (merged 32 for level 0)
-           10      32      32      32  refused: level 0 is full (merged 32 for level 0)
-           11      32      32      32  refused: level 1 is full (merged 32 for level 0)
-           12      32      32      32  ok (merged 32 for level 1)
-           13      32      32      32  refused: level 1 is full (merged 32 for level 0)
-           14      32      32      32  ok (merged 32 for level 1)
-           15      33       0       0  refused: over 32 bytes
-
-      """
-    expect run_command("report db") == printed(report)
-    lines = report.lines()
-    expect run_command("report db --last 2").stdout.lines()
-      == lines[..lines.size - 15] + lines.last_items(2)
-    expect run_command("report db --last 0").stdout.lines() == lines[..lines.size - 17]
-  })
-}
-
-test "the report lists the latest writes that the store remembers, and totals them all"
-    with scenarios {
-  with_machine(() => {
-    expect run_command("init db --cap 48 --buffer 128 --history 3") == CommandResult {}
-    _ = run_command("batch db", input: "put user:1 ann\nput balance 1000\nput balance 10")
-    input = """
-      get balance
-      get user:1
-      put note far too long for this store
-      put user:2 bob
-      put user:3 cy
-      put user:4 dee
-      put a 1
-      delete user:2
-      put memo also too long for this store
-      put b 2
-      get balance
-      """
-    answers = """
-      found 1000
-      found ann
-      refused: over 32 bytes (quota 0, work 0)
-      ok (quota 0, work 0)
-      ok (quota 21, work 23)
-      ok (quota 22, work 21)
-      ok (quota 14, work 21)
-      ok (quota 0, work 0)
-      refused: over 32 bytes (quota 0, work 0)
-      ok (quota 36, work 37)
-
-      """
-    expect run_command("batch db", input: input) == cut_off(11, answers)
-
-    report = """
-      cap 48, buffer 128, growth 4
-
-      level  capacity  size  headroom  debt  boundary
-          0       128    73        55   101  balance
-          1       512    79       360     0  -
-
-      debt: 101 bytes
-      accepted: 8 writes, 152 bytes
-      refused: 2 writes
-      merge work: 102 bytes, at most 37 in one write
-
-        write    size   quota    work  outcome
-            8      18       0       0  ok
-            9      44       0       0  refused: over 32 bytes
-           10      14      36      37  ok (merged 37 for level 0)
-
-      """
-    expect run_command("report db") == printed(report)
-    expect run_command("report db --last 5") == printed(report)
-    lines = report.lines()
-    expect run_command("report db --last 1").stdout.lines() == lines[..12] + lines[14..]
-  })
-}
-
-test "a store may remember from no writes to a billion" with scenarios {
-  with_machine(() => {
-    for length in ["1000000001", "-1", "1.5", "many"] {
-      result = run_command("init db --history {length}")
-      expect result.exit_code == 2 and result.stderr.contains("--history")
-    }
-
-    length = each(0, 1_000_000_000)
-    expect run_command("init db --history {length}") == CommandResult {}
-    _ = run_command("put db k v")
-    report = run_command("report db --last 1").stdout
-    expect report.contains("accepted: 1 write,") and report.contains("outcome") == (length > 0)
-  })
 }
 
 test "mistakes have their own messages and exit codes" with scenarios {
@@ -287,7 +94,7 @@ table Concurrent | arguments: Str {
   other_cap      | "cap db 40"
 }
 
-const reads: List<Text> = ["scan db"]
+pub const reads: List<Text> = ["scan db"]
 
 test "two commands at once act as if one ran after the other" (
   first: Concurrent,
@@ -299,19 +106,8 @@ test "two commands at once act as if one ran after the other" (
   })
 }
 
-test "whatever fails, a write that ends a merge is all or nothing" with scenarios {
-  with_store(() => {
-    for n in 0..3 { _ = put_numbered(n) }
-    check_all_or_nothing("put db 00 a-different-value!", reads: reads)
-  })
-}
-
-test "whatever fails, a store is created whole or not at all" with scenarios {
-  with_machine(() => check_all_or_nothing("init db", reads: ["scan db"]))
-}
-
 // Twelve keys are each overwritten, so that merges are under way at two levels.
-fn round_of_puts(round: Int) -> Text {
+pub fn round_of_puts(round: Int) -> Text {
   List.filled_by(12, n => "put {(n * 5 % 12).zero_pad(2)} round-{round}\n").join("")
 }
 
@@ -327,35 +123,11 @@ pub fn with_deep_store(buffer: Int = 96, scene: fn()) {
   })
 }
 
-test "whatever fails, a group of writes and its merges are all or nothing" with scenarios {
-  with_deep_store(() => {
-    check_all_or_nothing(
-      "batch db",
-      input: "delete 05\n{round_of_puts(2)}delete 07\n",
-      reads: reads,
-    )
-  })
-}
-
-test "whatever fails, an answered write is kept, and the merges go on afterwards" with scenarios {
-  with_deep_store(() => {
-    answer = simulate(() => run_command("put db 03 during")).stdout
-    expect run_command("put db 04 after").exit_code == 0
-    power_loss()
-    expect run_command("get db 04") == printed("after\n")
-    survivor = run_command("get db 03").stdout
-    expect survivor == "during\n" or (survivor == "round-1\n" and answer.is_empty())
-
-    expect run_command("batch db", input: round_of_puts(2)).exit_code == 0
-    expect run_command("scan db").stdout.count("round-2") == 12
-  })
-}
-
 // A round's gets make it too large to be answered by the thread that serves it.
 fn round_with_gets(round: Int, gets: Int) -> Text { round_of_puts(round) + "get 05\n".repeat(gets) }
 
 // Sends each round once the last has been answered. Returns how many were, before any failure.
-fn answered_rounds(rounds: Int, gets: Int, preamble: Str = "") -> Int {
+pub fn answered_rounds(rounds: Int, gets: Int, preamble: Str = "") -> Int {
   process = start_command("batch db")
   process.type_text(preamble)
   for round in 0..rounds {
@@ -370,125 +142,9 @@ fn answered_rounds(rounds: Int, gets: Int, preamble: Str = "") -> Int {
   rounds
 }
 
-// A report and a writer each recover the journal's writes, and have to agree with the scan.
-fn expect_recovery_agrees(scanned: Str, writes: Int) {
-  expect run_command("report db --last 0").stdout.contains("accepted: {writes} writes")
-  expect run_command("put db zz after").exit_code == 0
-  expect run_command("scan db").stdout == "{scanned}zz after\n"
-}
-
-fn expect_rounds_kept(answered: Int) {
-  power_loss()
-  kept = run_command("scan db").stdout
-  expect kept.count("round-{1 + answered}") == 12 or kept.count("round-{2 + answered}") == 12
-
-  writes = if kept.contains("round-{1 + answered}") {
-    24 + 12 * answered
-  } else {
-    36 + 12 * answered
-  }
-
-  expect_recovery_agrees(kept, writes)
-}
-
-test "answered groups survive a power loss, as one journal follows another" with scenarios {
-  rounds = each(2, 11, 12, 25)
-  gets = each(1, 100)
-  with_deep_store(each(96, journaling_buffer), () => {
-    expect answered_rounds(rounds, gets) == rounds
-    expect_rounds_kept(rounds)
-  })
-}
-
-// A simulation may hand over the first 200 bytes one at a time. If those are empty lines, each
-// round is still one group.
-const empty_lines = "\n".repeat(200)
-
-test "whatever fails, a batch's answered groups are kept, and the rest are all or nothing"
-    with scenarios {
-  gets = each(1, 100)
-  with_deep_store(
-    each(96, journaling_buffer),
-    () => expect_rounds_kept(simulate(() => answered_rounds(3, gets, empty_lines))),
-  )
-}
-
-// The store has the answered rounds, and then just the first so many writes of the next.
-fn expect_no_gaps(answered: Int) {
-  power_loss()
-  kept = run_command("scan db").stdout
-  count = kept.count("round-{2 + answered}")
-  puts = round_of_puts(2 + answered).lines()[..count] + round_of_puts(1 + answered).lines()[count..]
-  expect kept.lines().map(pair => "put {pair}") == puts.map(line => "{line}").sorted()
-
-  expect_recovery_agrees(kept, writes: 24 + 12 * answered + count)
-}
-
-test "however a batch's input is split, a failure keeps its writes in order, with no gaps"
-    with scenarios {
-  gets = each(1, 100)
-  with_deep_store(
-    each(96, journaling_buffer),
-    () => expect_no_gaps(simulate(() => answered_rounds(3, gets))),
-  )
-}
-
-test "a round that arrives in pieces may be kept in part" with scenarios {
-  faults = "short_reads(stdin, 1), error(Stdout.write_unbuffered, 1, failed(other))"
-  with_deep_store(() => {
-    expect_no_gaps(simulate(replay: faults, () => answered_rounds(3, 100)))
-    expect run_command("scan db").stdout.count("round-2") == 1
-  })
-}
-
 // Each burst is too large for a journal, and for the batch to take it as all that there is to come.
-fn burst(round: Int) -> Text {
+pub fn burst(round: Int) -> Text {
   List.filled_by(90, n => "put {n % 30} {round}-{n}\n").join("")
-}
-
-// The quota and the work of each write, as its answer would give them.
-fn reported_answers() -> List<Text> {
-  rows = run_command("report db").stdout.lines().filter(line => line.contains("  ok"))
-  rows.map(row => "ok (quota {row.words().list()[2]}, work {row.words().list()[3]})")
-}
-
-test "a burst that needs a commit is answered without waiting for more input" with scenarios {
-  with_deep_store(journaling_buffer, () => {
-    process = start_command("batch db")
-    for round in 1..=3 {
-      process.type_text("{burst(round)}get 29\n")
-      expect becomes_true(1s, () => process.stdout().ends_with("found {round}-89\n"))
-    }
-  })
-}
-
-test "whatever fails, writes that are sent without waiting keep their answers" with scenarios {
-  with_deep_store(journaling_buffer, () => {
-    earlier = reported_answers()
-    groups = [round_of_puts(2), burst(3), round_of_puts(4), burst(5), round_of_puts(6)]
-    pause = each(2ms, 25ms)
-    printed = simulate(() => {
-      process = start_command("batch db")
-      for group in groups {
-        process.type_text(group)
-        _ = tasks.sleep(pause)
-      }
-
-      _ = becomes_true(60s, () => process.stdout().count("\n") == 216)
-      process.stdout()
-    })
-
-    power_loss()
-    answers = printed.lines().first_items(printed.count("\n")).map(line => "{line}")
-    reported = reported_answers()
-    expect reported.first_items(earlier.size + answers.size) == earlier + answers
-
-    // The store has just the writes that the report lists.
-    sent = round_of_puts(0) + round_of_puts(1) + groups.join("")
-    _ = run_command("init unbroken")
-    _ = run_command("batch unbroken", input: sent.lines()[..reported.size].join("\n") + "\n")
-    expect run_command("scan db") == run_command("scan unbroken")
-  })
 }
 
 // Leaves level 0 with a debt of 64 bytes, which is two steps.
@@ -807,62 +463,5 @@ test "a folder with no manifest is a damaged store just if a file has one of a s
     expect run_command(each(on_a_store).replace("DIR", "db"))
       == failed(4, if ours.has(name) { lost_manifest } else { "there's no store in that folder" })
     expect names_in("db") == [name]
-  })
-}
-
-test "after a sweep's early merge, each answer, the scan and the report are exact" with scenarios {
-  with_machine(() => {
-    expect run_command("init db --cap 48 --buffer 256 --growth 2") == CommandResult {}
-    expect_batch([
-      ("put a10 ", "ok (quota 0, work 0)"),
-      ("put a9 two  words", "ok (quota 0, work 0)"),
-      ("put Z upper", "ok (quota 0, work 0)"),
-      ("put l {"x".repeat(35)}", "ok (quota 0, work 0)"),
-      ("put t ttt", "ok (quota 0, work 0)"),
-      ("merge all", "more (work 33, debt 88)"),
-      ("put b bbb", "ok (quota 11, work 24)"),
-      ("put s sss", "ok (quota 11, work 0)"),
-      ("put f fff", "ok (quota 11, work 48)"),
-      ("put d ddd", "ok (quota 11, work 0)"),
-      ("put j jjj", "ok (quota 11, work 0)"),
-      ("put k kkk", "ok (quota 11, work 0)"),
-      ("put e eee", "ok (quota 11, work 16)"),
-      ("put g ggg", "ok (quota 0, work 0)"),
-      ("put v vvv", "ok (quota 32, work 33)"),
-      ("put c ccc", "ok (quota 31, work 40)"),
-      ("put w www", "ok (quota 31, work 32)"),
-      ("put p ppp", "ok (quota 31, work 32)"),
-      ("put r rrr", "ok (quota 32, work 34)"),
-      ("put u uuu", "ok (quota 32, work 47)"),
-      ("get a10", "found "),
-      ("get a9", "found two  words"),
-    ])
-    expect run_command("delete db b") == printed("ok (quota 14, work 24)\n")
-    expect run_command("get db b") == CommandResult { exit_code: 1 }
-    expect run_command("scan db --from Z --before e")
-      == printed("Z upper\na10 \na9 two  words\nc ccc\nd ddd\n")
-    expect run_command("cap db 47") == failed(2, below_entry(48))
-    expect run_command("init db") == failed(4, "the folder isn't empty")
-    report = """
-      cap 48, buffer 256, growth 2
-
-      level  capacity  size  headroom  debt  boundary
-          0       256   109       147     0  -
-          1       512   192       211   144  a9
-          2      1024    57       666     0  -
-
-      debt: 144 bytes
-      accepted: 20 writes, 358 bytes
-      refused: 0 writes
-      merge work: 330 bytes, at most 48 in one write
-      idle work: 33 bytes
-
-        write    size   quota    work  outcome
-           18      16      32      34  ok (merged 16 for level 0, 18 for level 1)
-           19      16      32      47  ok (merged 32 for level 0, 15 for level 1)
-           20      13      14      24  ok (merged 24 for level 1)
-
-      """
-    expect run_command("report db --last 3") == printed(report)
   })
 }

@@ -1,12 +1,12 @@
 // These tests run the real main on a simulated machine. So do those in scenes/, which share the
 // helpers here.
 
-import sim
 import server/scenarios {
-  CommandResult, becomes_true, check_concurrent, main_host, power_loss, read_file_bytes,
-  remove_file, run_command, set_disk_fault, start_command, write_file,
+  CommandResult, becomes_true, main_host, run_command, set_disk_fault, start_command, write_file,
 }
 import tasks
+
+// Starting a scene.
 
 // Runs a scene on a machine whose disk is empty.
 pub fn with_machine(scene: fn()) { scenarios.run(main, autostart: false, () => scene()) }
@@ -19,16 +19,151 @@ pub fn with_store(scene: fn()) {
   })
 }
 
+// The usual buffer is too small for a round to go in a journal. With this one, a batch's second and
+// third rounds do, and then a commit is due.
+pub const journaling_buffer = 1536
+
+pub fn with_deep_store(buffer: Int = 96, scene: fn()) {
+  with_machine(() => {
+    expect run_command("init db --cap 400 --buffer {buffer} --growth 2").exit_code == 0
+    expect run_command("batch db", input: round_of_puts(0) + round_of_puts(1)).exit_code == 0
+    scene()
+  })
+}
+
+// Steps take no simulated time. So the disk holds this sweep up at the oldest table, and it then
+// looks once for commands that are waiting. turns.tests has the look that makes the turnstile.
+pub fn with_long_sweep(scene: concurrent fn(scenarios.HostProcess)) {
+  with_machine(() => {
+    input = List.filled_by(400, n => "put {(n * 37 % 401).zero_pad(3)} value\n").join("")
+    for dir in ["db", "unbroken"] {
+      _ = run_command("init {dir} --cap 400 --buffer 80 --growth 2")
+      _ = run_command("batch {dir}", input: input)
+    }
+
+    write_file("db/.turnstile", "")
+    tables = names_in("db").filter_map(name => (try name.strip_suffix(".table")).to_int())
+    set_disk_fault(:stalled("db/{tables.min() else never}.table"))
+    sweep = start_command("merge db --all")
+    _ = tasks.sleep(10ms)
+    _ = tasks.all(
+      () => scene(sweep),
+      () => {
+        _ = tasks.sleep(60ms)
+        set_disk_fault(:ok)
+      },
+    )
+  })
+}
+
+// What commands print.
+
 pub fn printed(text: Str) -> CommandResult { CommandResult { stdout: text } }
 
 pub fn failed(exit_code: Int, message: Str) -> CommandResult {
   CommandResult { exit_code, stderr: "paced: {message}\n" }
 }
 
+pub const not_a_request = "expected put KEY VALUE, delete KEY, get KEY, merge, merge all or cap N"
+
+pub fn cut_off(line: Int, answers: Str) -> CommandResult {
+  message = "line {line}: it has no newline, so it may have been cut off"
+  CommandResult { ..failed(2, message), stdout: answers }
+}
+
+pub fn below_entry(largest: Int) -> Text {
+  "the cap can't be below {largest}, since the store holds an entry of that size to merge"
+}
+
+pub fn work_in(answer: Str) -> Int {
+  answer.words().list()[2].trim_suffix(",").to_int() else never
+}
+
+// Making writes, and driving a batch.
+
 // Each of these writes is 32 bytes.
 pub fn put_numbered(n: Int) -> CommandResult {
   run_command("put db {n.zero_pad(2)} value-of-number-{n.zero_pad(2)}")
 }
+
+// Leaves level 0 with a debt of 64 bytes, which is two steps.
+pub fn run_up_debt() {
+  for n in 0..2 { _ = put_numbered(n) }
+}
+
+// Twelve keys are each overwritten, so that merges are under way at two levels.
+pub fn round_of_puts(round: Int) -> Text {
+  List.filled_by(12, n => "put {(n * 5 % 12).zero_pad(2)} round-{round}\n").join("")
+}
+
+// Each burst is too large for a journal, and for the batch to take it as all that there is to come.
+pub fn burst(round: Int) -> Text {
+  List.filled_by(90, n => "put {n % 30} {round}-{n}\n").join("")
+}
+
+// A round's gets make it too large to be answered by the thread that serves it.
+fn round_with_gets(round: Int, gets: Int) -> Text { round_of_puts(round) + "get 05\n".repeat(gets) }
+
+// Sends each round once the last has been answered. Returns how many were, before any failure.
+pub fn answered_rounds(rounds: Int, gets: Int, preamble: Str = "") -> Int {
+  process = start_command("batch db")
+  process.type_text(preamble)
+  for round in 0..rounds {
+    process.type_text(round_with_gets(2 + round, gets))
+    if not becomes_true(60s, () => process.stdout().count("\n") == (12 + gets) * (round + 1)) {
+      return round
+    }
+
+    expect process.stdout().count("found round-{2 + round}\n") == gets
+  }
+
+  rounds
+}
+
+// Sends each line once the last has been answered, and returns the answers up to any failure.
+pub fn answers_one_by_one(lines: [Text]) -> List<Text> {
+  process = start_command("batch db")
+  for count, line in lines {
+    process.type_text("{line}\n")
+    if not becomes_true(60s, () => process.stdout().count("\n") > count) { break }
+  }
+
+  process.stdout().lines().first_items(process.stdout().count("\n")).map(line => "{line}")
+}
+
+pub fn requests_of(exchanges: [(Text, Text)]) -> Text {
+  exchanges.map(((request, _)) => "{request}\n").join("")
+}
+
+pub fn answers_of(exchanges: [(Text, Text)]) -> Text {
+  exchanges.map(((_, answer)) => "{answer}\n").join("")
+}
+
+pub fn expect_batch(exchanges: [(Text, Text)]) {
+  expect run_command("batch db", input: requests_of(exchanges)) == printed(answers_of(exchanges))
+}
+
+// Looking at a store.
+
+pub const reads: List<Text> = ["scan db"]
+
+pub fn reported_cap() -> Int {
+  run_command("report db --last 0").stdout.cut(',').0.trim_prefix("cap ").to_int() else never
+}
+
+pub fn reported_idle_work() -> Int {
+  (_, rest) = run_command("report db --last 0").stdout.cut_text("idle work: ")
+  (rest?.cut(' ').0 else "0").to_int() else panic("it's a number")
+}
+
+pub fn disk_changes() -> Int { main_host().edit_disk(disk => disk.changes_tried) }
+
+pub fn names_in(folder: Str) -> List<Text> {
+  paths = main_host().edit_disk(disk => disk.files.keys())
+  paths.filter_map(path => "{try path.strip_prefix("{folder}/")}")
+}
+
+// The plain commands, and their arguments.
 
 test "a key can be set, read and removed" with scenarios {
   with_store(() => {
@@ -65,13 +200,6 @@ test "a refused write isn't stored, and gets in when it's retried" with scenario
   })
 }
 
-pub const not_a_request = "expected put KEY VALUE, delete KEY, get KEY, merge, merge all or cap N"
-
-pub fn cut_off(line: Int, answers: Str) -> CommandResult {
-  message = "line {line}: it has no newline, so it may have been cut off"
-  CommandResult { ..failed(2, message), stdout: answers }
-}
-
 test "mistakes have their own messages and exit codes" with scenarios {
   with_store(() => {
     expect run_command("get elsewhere k") == failed(4, "there's no store in that folder")
@@ -81,298 +209,6 @@ test "mistakes have their own messages and exit codes" with scenarios {
     expect run_command("put db 'two words' v").stderr.contains("has to be one word")
     expect run_command("put db k 'two\nlines'").stderr.contains("has to be one line")
     expect run_command("init other --growth 1").exit_code == 2
-  })
-}
-
-table Concurrent | arguments: Str {
-  put            | "put db 00 changed"
-  other_put      | "put db 09 added"
-  delete         | "delete db 00"
-  get            | "get db 00"
-  merge          | "merge db --all"
-  cap            | "cap db 100"
-  other_cap      | "cap db 40"
-}
-
-pub const reads: List<Text> = ["scan db"]
-
-test "two commands at once act as if one ran after the other" (
-  first: Concurrent,
-  second: Concurrent,
-) with scenarios {
-  with_store(() => {
-    for n in 0..3 { _ = put_numbered(n) }
-    check_concurrent(first.arguments, second.arguments, reads, busy: ["in use"])
-  })
-}
-
-// Twelve keys are each overwritten, so that merges are under way at two levels.
-pub fn round_of_puts(round: Int) -> Text {
-  List.filled_by(12, n => "put {(n * 5 % 12).zero_pad(2)} round-{round}\n").join("")
-}
-
-// The usual buffer is too small for a round to go in a journal. With this one, a batch's second and
-// third rounds do, and then a commit is due.
-pub const journaling_buffer = 1536
-
-pub fn with_deep_store(buffer: Int = 96, scene: fn()) {
-  with_machine(() => {
-    expect run_command("init db --cap 400 --buffer {buffer} --growth 2").exit_code == 0
-    expect run_command("batch db", input: round_of_puts(0) + round_of_puts(1)).exit_code == 0
-    scene()
-  })
-}
-
-// A round's gets make it too large to be answered by the thread that serves it.
-fn round_with_gets(round: Int, gets: Int) -> Text { round_of_puts(round) + "get 05\n".repeat(gets) }
-
-// Sends each round once the last has been answered. Returns how many were, before any failure.
-pub fn answered_rounds(rounds: Int, gets: Int, preamble: Str = "") -> Int {
-  process = start_command("batch db")
-  process.type_text(preamble)
-  for round in 0..rounds {
-    process.type_text(round_with_gets(2 + round, gets))
-    if not becomes_true(60s, () => process.stdout().count("\n") == (12 + gets) * (round + 1)) {
-      return round
-    }
-
-    expect process.stdout().count("found round-{2 + round}\n") == gets
-  }
-
-  rounds
-}
-
-// Each burst is too large for a journal, and for the batch to take it as all that there is to come.
-pub fn burst(round: Int) -> Text {
-  List.filled_by(90, n => "put {n % 30} {round}-{n}\n").join("")
-}
-
-// Leaves level 0 with a debt of 64 bytes, which is two steps.
-pub fn run_up_debt() {
-  for n in 0..2 { _ = put_numbered(n) }
-}
-
-// Sends each line once the last has been answered, and returns the answers up to any failure.
-pub fn answers_one_by_one(lines: [Text]) -> List<Text> {
-  process = start_command("batch db")
-  for count, line in lines {
-    process.type_text("{line}\n")
-    if not becomes_true(60s, () => process.stdout().count("\n") > count) { break }
-  }
-
-  process.stdout().lines().first_items(process.stdout().count("\n")).map(line => "{line}")
-}
-
-pub fn work_in(answer: Str) -> Int {
-  answer.words().list()[2].trim_suffix(",").to_int() else never
-}
-
-pub fn reported_idle_work() -> Int {
-  (_, rest) = run_command("report db --last 0").stdout.cut_text("idle work: ")
-  (rest?.cut(' ').0 else "0").to_int() else panic("it's a number")
-}
-
-pub fn requests_of(exchanges: [(Text, Text)]) -> Text {
-  exchanges.map(((request, _)) => "{request}\n").join("")
-}
-
-pub fn answers_of(exchanges: [(Text, Text)]) -> Text {
-  exchanges.map(((_, answer)) => "{answer}\n").join("")
-}
-
-pub fn expect_batch(exchanges: [(Text, Text)]) {
-  expect run_command("batch db", input: requests_of(exchanges)) == printed(answers_of(exchanges))
-}
-
-pub fn disk_changes() -> Int { main_host().edit_disk(disk => disk.changes_tried) }
-
-// Steps take no simulated time. So the disk holds this sweep up at the oldest table, and it then
-// looks once for commands that are waiting. turns.tests has the look that makes the turnstile.
-pub fn with_long_sweep(scene: concurrent fn(scenarios.HostProcess)) {
-  with_machine(() => {
-    input = List.filled_by(400, n => "put {(n * 37 % 401).zero_pad(3)} value\n").join("")
-    for dir in ["db", "unbroken"] {
-      _ = run_command("init {dir} --cap 400 --buffer 80 --growth 2")
-      _ = run_command("batch {dir}", input: input)
-    }
-
-    write_file("db/.turnstile", "")
-    tables = names_in("db").filter_map(name => (try name.strip_suffix(".table")).to_int())
-    set_disk_fault(:stalled("db/{tables.min() else never}.table"))
-    sweep = start_command("merge db --all")
-    _ = tasks.sleep(10ms)
-    _ = tasks.all(
-      () => scene(sweep),
-      () => {
-        _ = tasks.sleep(60ms)
-        set_disk_fault(:ok)
-      },
-    )
-  })
-}
-
-test "a merge lets waiting commands in within a second, and carries on" with scenarios {
-  with_long_sweep(sweep => {
-    commands = each(["get db 000"], ["put db a 1"], ["put db a 1", "get db 000", "put db b 2"])
-    waiting = commands.map(command => start_command(command))
-    for _ in 0..200 {
-      if waiting.any(process => process.exit_code() is none) { _ = tasks.sleep(5ms) }
-    }
-
-    expect waiting.all(process => process.exit_code() == 0)
-    expect sweep.exit_code() is none
-    expect sweep.wait_for_exit(60s) == 0
-    expect sweep.stdout() == "done (work {reported_idle_work()}, debt 0)\n"
-    expect run_command("scan db").stdout.count("\n")
-      == 400 + commands.count(command => command.starts_with("put"))
-  })
-}
-
-test "a merge that's kept out for 10 seconds gives up, and keeps its work" with scenarios {
-  with_long_sweep(sweep => {
-    batch = start_command("batch db")
-    expect sweep.wait_for_exit(10s) is none and sweep.wait_for_exit(1s) == 4
-    expect sweep.stdout() == "" and sweep.stderr().contains("in use")
-    batch.close_input()
-    expect batch.wait_for_exit(1s) == 0
-    power_loss()
-    kept = reported_idle_work()
-    rest = work_in(run_command("merge db").stdout)
-    expect kept > 0 and rest > 0
-    expect kept + rest == work_in(run_command("merge unbroken --all").stdout)
-  })
-}
-
-test "two merges at once share the work" with scenarios {
-  with_long_sweep(sweep => {
-    other = run_command("merge db")
-    expect other.exit_code == 0 and sweep.wait_for_exit(60s) == 0
-    expect work_in(other.stdout) > 0
-    expect work_in(other.stdout) + work_in(sweep.stdout())
-      == work_in(run_command("merge unbroken --all").stdout)
-  })
-}
-
-pub fn names_in(folder: Str) -> List<Text> {
-  paths = main_host().edit_disk(disk => disk.files.keys())
-  paths.filter_map(path => "{try path.strip_prefix("{folder}/")}")
-}
-
-pub fn below_entry(largest: Int) -> Text {
-  "the cap can't be below {largest}, since the store holds an entry of that size to merge"
-}
-
-pub fn reported_cap() -> Int {
-  run_command("report db --last 0").stdout.cut(',').0.trim_prefix("cap ").to_int() else never
-}
-
-fn report_without_idle_work(dir: Str) -> Text {
-  run_command("report {dir}").stdout.lines().filter(line => not line.starts_with("idle")).join("\n")
-}
-
-test "a change of cap gets its turn during a merge, which keeps it and carries on" with scenarios {
-  with_long_sweep(sweep => {
-    expect run_command("cap db 20") == printed("cap 20 (was 400)\n")
-    expect sweep.exit_code() is none and sweep.wait_for_exit(60s) == 0
-    expect reported_cap() == 20
-    expect sweep.stdout() == "done (work {reported_idle_work()}, debt 0)\n"
-
-    // The cap affects when each merge begins, and so the total work, but not where it all ends up.
-    _ = run_command("merge unbroken --all")
-    _ = run_command("cap unbroken 20")
-    expect report_without_idle_work("db") == report_without_idle_work("unbroken")
-  })
-}
-
-// Moves the store in db to `moved`, and gives its name to the one in `other`.
-fn replace_folder() {
-  main_host().run_function(() => {
-    io.rename("db", "moved")
-    io.rename("other", "db")
-  })
-}
-
-test "a batch keeps to the store that it opened, when another takes its name" with scenarios {
-  with_store(() => {
-    _ = run_command("init other")
-    _ = run_command("put other theirs 1")
-    batch = start_command("batch db")
-    _ = tasks.sleep(500ms)
-    replace_folder()
-    batch.type_text("put k v\n")
-    batch.close_input()
-    expect batch.wait_for_exit(1s) == 0 and batch.stdout() == "ok (quota 0, work 0)\n"
-    expect run_command("scan db") == printed("theirs 1\n")
-    expect run_command("scan moved") == printed("k v\n")
-  })
-}
-
-fn files_in(folder: Str) -> Map<Text, List<u8>> {
-  Map.of(names_in(folder), name => {
-    (copy name, read_file_bytes("{folder}/{name}") else panic("it was just listed"))
-  })
-}
-
-const on_a_store: List<Text> = [
-  "put DIR k v", "delete DIR 05", "get DIR 05", "scan DIR", "batch DIR", "merge DIR --all",
-  "cap DIR 21", "report DIR",
-]
-
-// No command here takes this many.
-const max_file_operations = 150
-
-test "wherever another store takes its name, a command does just as it would have" with scenarios {
-  with_machine(() => {
-    for (dir, round) in [("db", 0), ("unbroken", 0), ("other", 1)] {
-      _ = run_command("init {dir} --cap 400 --buffer 96 --growth 2")
-      _ = run_command("batch {dir}", input: round_of_puts(round))
-    }
-
-    (command, input) = (each(on_a_store), "get 05\n{round_of_puts(2)}merge\n")
-    wanted = run_command(command.replace("DIR", "unbroken"), input: input)
-    (ours, theirs) = (files_in("db"), files_in("other"))
-
-    // The first operation opens the store.
-    operation = each(2..=max_file_operations)
-    (result, replaced) = sim.pause_at_file_operation(
-      operation,
-      1m,
-      () => run_command(command.replace("DIR", "db"), input: input),
-      _ => replace_folder(),
-    )
-
-    if replaced is none { return }
-    expect operation < max_file_operations and not theirs.is_empty()
-    expect files_in("db") == theirs
-
-    // A batch opens the folder again in its third, and gives up if it has been replaced by then.
-    if command == "batch DIR" and operation <= 3 {
-      expect result == failed(4, "the folder was replaced as it was being opened")
-      expect files_in("moved") == ours
-      return
-    }
-
-    expect result == wanted
-    for read in ["scan", "report"] {
-      expect run_command("{read} moved") == run_command("{read} unbroken")
-    }
-  })
-}
-
-test "a merge that has let a command in comes back to the store that it opened" with scenarios {
-  with_long_sweep(sweep => {
-    _ = run_command("init other")
-    _ = run_command("put other theirs 1")
-    theirs = files_in("other")
-    batch = start_command("batch db")
-    batch.type_text("get 000\n")
-    expect becomes_true(1s, () => batch.stdout() == "found value\n")
-    expect sweep.exit_code() is none
-    replace_folder()
-    batch.close_input()
-    expect sweep.wait_for_exit(60s) == 0
-    expect sweep.stdout() == run_command("merge unbroken --all").stdout
-    expect files_in("db") == theirs
   })
 }
 
@@ -420,48 +256,5 @@ test "the other commands give help among any arguments" with scenarios {
     command = each("init", "scan", "batch", "merge", "cap", "report")
     result = run_command("{command} db {each("-h", "--help")}")
     expect result.exit_code == 0 and result.stdout.starts_with("usage: paced {command} ")
-  })
-}
-
-const lost_manifest = "the store is damaged: its manifest is missing"
-
-test "a store that has lost its manifest is called damaged" with scenarios {
-  with_machine(() => {
-    for name in ["1.log", "2.table", "history"] { write_file("db/{name}", "x") }
-    expect run_command("put db k v") == failed(4, lost_manifest)
-    for name in ["notes.txt", "old.log"] { write_file("mine/{name}", "mine\n") }
-    expect run_command("get mine k") == failed(4, "there's no store in that folder")
-  })
-}
-
-test "whichever of its files a store has lost, no command says that there's none" with scenarios {
-  with_deep_store(() => {
-    // A killed batch leaves journals too.
-    expect answered_rounds(1, gets: 1) == 1
-    power_loss()
-    names = names_in("db")
-    name = each(names)
-    lost = if each(false, true) { names.filter(other => other != name) } else { [name] }
-    for gone in lost { remove_file("db/{gone}") }
-
-    before = files_in("db")
-    result = run_command(each(on_a_store).replace("DIR", "db"), input: "put k v\n")
-    expect not result.stderr.contains("no store")
-    if lost.has("manifest") {
-      expect result == failed(4, lost_manifest) and files_in("db") == before
-    }
-  })
-}
-
-test "a folder with no manifest is a damaged store just if a file has one of a store's names"
-    with scenarios {
-  with_machine(() => {
-    ours: List<Text> = ["7.table", "7.log", "7.journal", "7.history", "history"]
-    others: List<Text> = ["07.table", "7.log.bak", "old.history", ".turnstile", "history/notes"]
-    name = each(ours + others)
-    write_file("db/{name}", "x")
-    expect run_command(each(on_a_store).replace("DIR", "db"))
-      == failed(4, if ours.has(name) { lost_manifest } else { "there's no store in that folder" })
-    expect names_in("db") == [name]
   })
 }

@@ -4,36 +4,20 @@
 Run it in an empty folder.
 """
 import os
-import re
 import shutil
 import subprocess
+import sys
 import time
 from concurrent.futures import ThreadPoolExecutor
+from pathlib import Path
 
-PROGRAM = os.environ["PROGRAM"]
-
-
-def paced(*arguments):
-    return subprocess.run([PROGRAM, *arguments], capture_output=True, text=True, check=True).stdout
-
-
-def start(*arguments):
-    pipes = {"stdin": subprocess.PIPE, "stdout": subprocess.PIPE, "stderr": subprocess.PIPE}
-    return subprocess.Popen([PROGRAM, *arguments], text=True, **pipes)
-
-
-def work_of(answer):
-    return int(re.fullmatch(r"done \(work (\d+), debt 0\)\n", answer)[1])
-
-
-def idle_work():
-    return int(re.search(r"idle work: (\d+)", paced("report", "db", "--last", "0"))[1])
+sys.path.insert(0, str(Path(__file__).resolve().parents[1] / "test"))
+from helpers import DONE, idle_work, paced, start, work_of
 
 
 def fill():
     paced("init", "full")
-    command = [PROGRAM, "batch", "full"]
-    with subprocess.Popen(command, stdin=subprocess.PIPE, stdout=subprocess.DEVNULL) as batch:
+    with start("batch", "full", stdout=subprocess.DEVNULL, text=False) as batch:
         batch.stdin.writelines(b"put %08d %091d\n" % (n * 7919 % 10_000_019, n) for n in range(10_000_000))
     assert batch.returncode == 0
 
@@ -42,12 +26,12 @@ def start_sweep():
     shutil.rmtree("db", ignore_errors=True)
     shutil.copytree("full", "db")
     os.sync()
-    return start("merge", "db", "--all")
+    return start("merge", "db", "--all", stderr=subprocess.PIPE)
 
 
 def alone():
     sweep, began = start_sweep(), time.perf_counter()
-    work = work_of(sweep.communicate()[0])
+    work = work_of(*sweep.communicate()[0].splitlines(), DONE)
     print(f"alone: {work:,} bytes of work in {time.perf_counter() - began:.2f} s")
     return work
 
@@ -64,7 +48,7 @@ def among(commands):
 
     with ThreadPoolExecutor(len(commands)) as pool:
         list(pool.map(repeat, commands))
-    assert work_of(sweep.stdout.read()) == idle_work()
+    assert work_of(*sweep.stdout.read().splitlines(), DONE) == idle_work("db") > 0
     print(f"among {len(commands)}: {len(waits)} commands, and the longest took {max(waits):.2f} s")
     assert max(waits) < 1
 
@@ -75,7 +59,8 @@ def kept_out(whole_work):
     batch = start("batch", "db")
     assert sweep.wait() == 4 and sweep.stdout.read() == "" and "in use" in sweep.stderr.read()
     batch.communicate()
-    assert idle_work() + work_of(paced("merge", "db")) == whole_work
+    kept = idle_work("db")
+    assert kept > 0 and kept + work_of(*paced("merge", "db"), DONE) == whole_work
 
 
 fill()

@@ -1,26 +1,8 @@
 #!/usr/bin/env python3
 """Changes the built program's cap, at the default settings and a realistic size."""
-import os
 import re
-import subprocess
 
-PROGRAM = os.environ["PROGRAM"]
-DEFAULT_CAP = 262_144
-
-
-def run(*arguments, lines=()):
-    text = "".join(line + "\n" for line in lines)
-    return subprocess.run([PROGRAM, *arguments], input=text, capture_output=True, text=True)
-
-
-def paced(*arguments, lines=(), exit_code=0):
-    result = run(*arguments, lines=lines)
-    assert result.returncode == exit_code, (arguments, result.returncode, result.stderr)
-    return result.stdout.splitlines()
-
-
-def work_of(answer):
-    return int(re.search(r"work (\d+)", answer)[1])
+from helpers import DEFAULT_CAP, kill, paced, receive, run, send, start, work_of
 
 
 def a_higher_cap_takes_a_bulk_load():
@@ -33,8 +15,8 @@ def a_higher_cap_takes_a_bulk_load():
     assert DEFAULT_CAP < max(map(work_of, paced("batch", "bulk", lines=puts))) <= 1_048_576
 
     # It can come down as far as the entries' size, and the merges still get through them.
-    refused = run("cap", "bulk", "64015")
-    assert (refused.returncode, refused.stdout) == (2, "") and "64016" in refused.stderr
+    refused = run("cap", "bulk", "64015", exit_code=2)
+    assert refused.stdout == "" and "64016" in refused.stderr
     deletes = [f"delete {key}" for key in keys]
     first, *answers = paced("batch", "bulk", lines=["cap 64016", "merge all"] + ["merge"] * 20_000 + deletes)
     assert first == "cap 64016 (was 1048576)" and answers[20_000].startswith("done")
@@ -46,16 +28,13 @@ def a_higher_cap_takes_a_bulk_load():
 
 def a_kill_keeps_the_last_cap_and_every_row():
     paced("init", "killed")
-    pipes = {"stdin": subprocess.PIPE, "stdout": subprocess.PIPE}
-    batch = subprocess.Popen([PROGRAM, "batch", "killed"], text=True, **pipes)
+    batch = start("batch", "killed")
     caps = [20 + n * 37 % 101 for n in range(300)]
     for n, (was, cap) in enumerate(zip([DEFAULT_CAP] + caps, caps)):
-        batch.stdin.write(f"put {n} v\ncap {cap}\nput k {'v' * 200}\n")
-        batch.stdin.flush()
-        answers = [batch.stdout.readline().split(" (quota")[0].rstrip() for _ in range(3)]
+        send(batch, [f"put {n} v", f"cap {cap}", f"put k {'v' * 200}"])
+        answers = [answer.split(" (quota")[0] for answer in receive(batch, 3)]
         assert answers == ["ok", f"cap {cap} (was {was})", f"refused: over {cap} bytes"]
-    batch.kill()
-    batch.wait()
+    kill(batch)
 
     report = "\n".join(paced("report", "killed"))
     assert report.startswith(f"cap {caps[-1]},") and len(paced("scan", "killed")) == len(caps)

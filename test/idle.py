@@ -3,41 +3,12 @@
 import contextlib
 import os
 import random
-import re
 import shutil
-import subprocess
 
-PROGRAM = os.environ["PROGRAM"]
-DEFAULT_CAP = 262_144
+from helpers import DEFAULT_CAP, STEP, ask, idle_work, kill, paced, receive, send, start, work_of
+
 MAX_UNSEALED_WORK = 64_000_000
 KEYS = [f"{n * 7919 % 1_000_003:07}" for n in range(1_000_000)]
-
-
-def paced(*arguments, lines=(), exit_code=0):
-    text = "".join(line + "\n" for line in lines)
-    result = subprocess.run([PROGRAM, *arguments], input=text, capture_output=True, text=True)
-    assert result.returncode == exit_code, (arguments, result.returncode, result.stderr)
-    return result.stdout.splitlines()
-
-
-def start(*arguments):
-    pipes = {"stdin": subprocess.PIPE, "stdout": subprocess.PIPE}
-    return subprocess.Popen([PROGRAM, *arguments], text=True, **pipes)
-
-
-def ask(batch, request):
-    batch.stdin.write(request + "\n")
-    batch.stdin.flush()
-    return batch.stdout.readline().rstrip("\n")
-
-
-def work_of(answer):
-    return int(re.fullmatch(r"(more|done) \(work (\d+), debt \d+\)", answer)[2])
-
-
-def idle_work(store):
-    found = re.search(r"idle work: (\d+)", "\n".join(paced("report", store, "--last", "0")))
-    return int(found[1]) if found else 0
 
 
 def fill(store):
@@ -53,7 +24,7 @@ def pauses_make_room_for_the_next_burst():
         for n in range(7 * burst, 7 * burst + 7):
             assert ask(batch, f"put {n * 7919 % 10_000:04} {n:.<65536}").startswith("ok")
         while (answer := ask(batch, "merge")).startswith("more"):
-            assert 0 < work_of(answer) <= DEFAULT_CAP
+            assert 0 < work_of(answer, STEP) <= DEFAULT_CAP
     batch.stdin.close()
     assert batch.wait() == 0
 
@@ -90,15 +61,13 @@ def a_kill_loses_little_of_a_sweep(steps):
     """The steps are sent all at once, so that the commits have trouble keeping up."""
     shutil.copytree("full", "killed")
     batch = start("batch", "killed")
-    batch.stdin.write("merge all\n" + "merge\n" * (steps - 1))
-    batch.stdin.flush()
-    works = [work_of(batch.stdout.readline().rstrip()) for _ in range(steps)]
-    batch.kill()
-    batch.wait()
+    send(batch, ["merge all"] + ["merge"] * (steps - 1))
+    works = [work_of(answer, STEP) for answer in receive(batch, steps)]
+    kill(batch)
 
     kept = idle_work("killed")
     assert max(works) <= DEFAULT_CAP and sum(works) - kept <= MAX_UNSEALED_WORK + DEFAULT_CAP
-    assert kept + work_of(*paced("merge", "killed")) == whole_sweep
+    assert kept + work_of(*paced("merge", "killed"), STEP) == whole_sweep
     assert paced("scan", "killed") == paced("scan", "full")
     shutil.rmtree("killed")
 
@@ -114,8 +83,7 @@ def a_batch_carries_on_a_sweep_that_was_killed():
     batch = start("batch", "resumed")
     for _ in range(100):
         ask(batch, "merge")
-    batch.kill()
-    batch.wait()
+    kill(batch)
 
     batch = start("batch", "resumed")
     for count in range(400):
@@ -128,7 +96,7 @@ pauses_make_room_for_the_next_burst()
 a_batch_carries_on_a_sweep_that_was_killed()
 fill("full")
 shutil.copytree("full", "unbroken")
-whole_sweep = work_of(*paced("merge", "unbroken", "--all"))
+whole_sweep = work_of(*paced("merge", "unbroken", "--all"), STEP)
 shutil.rmtree("unbroken")
 a_sweep_gives_an_emptied_store_back()
 for steps in [1, 600]:

@@ -5,20 +5,10 @@ import itertools
 import os
 import random
 import re
-import subprocess
 import threading
 import time
 
-PROGRAM = os.environ["PROGRAM"]
-DEFAULT_CAP = 262_144
-DEFAULT_BUFFER = 1_048_576
-
-
-def paced(*arguments, lines=(), exit_code=0):
-    text = "".join(line + "\n" for line in lines)
-    result = subprocess.run([PROGRAM, *arguments], input=text, capture_output=True, text=True)
-    assert result.returncode == exit_code, (arguments, result.returncode, result.stderr)
-    return result.stdout.splitlines()
+from helpers import DEFAULT_BUFFER, DEFAULT_CAP, WRITE, ask, ask_all, kill, paced, start, work_of
 
 
 def random_requests(count, key_count):
@@ -40,7 +30,7 @@ def check_batch(store, requests, exit_code=0):
             assert answer == (f"found {model[key]}" if key in model else "missing"), request
             continue
 
-        works.append(int(re.search(r"work (\d+)", answer)[1]))
+        works.append(work_of(answer, WRITE))
         if answer.startswith("ok") and verb == "put":
             model[key] = value[0]
         elif answer.startswith("ok"):
@@ -84,8 +74,7 @@ def a_kill_loses_no_answered_write():
         with open("input", "w") as file:
             file.writelines(f"put {pair}\n" for pair in pairs[saved : saved + 100_000])
         with open("input") as file:
-            command = [PROGRAM, "batch", "killed"]
-            process = subprocess.Popen(command, stdin=file, stdout=subprocess.PIPE)
+            process = start("batch", "killed", stdin=file)
         answers = [process.stdout.readline() for _ in range(answers_wanted)]
         process.kill()
         answers += process.communicate()[0].splitlines()
@@ -103,14 +92,10 @@ def charges(store):
 
 def a_kill_between_lone_requests_loses_none():
     paced("init", "lone", "--buffer", "2048")
-    pipes = {"stdin": subprocess.PIPE, "stdout": subprocess.PIPE, "text": True, "bufsize": 1}
-    process = subprocess.Popen([PROGRAM, "batch", "lone"], **pipes)
-    requests, answers = list(random_requests(1_500, 300)), []
-    for request in requests:
-        process.stdin.write(request + "\n")
-        answers.append(process.stdout.readline().rstrip("\n"))
-    process.kill()
-    process.wait()
+    process = start("batch", "lone")
+    requests = list(random_requests(1_500, 300))
+    answers = [ask(process, request) for request in requests]
+    kill(process)
 
     paced("init", "unbroken", "--buffer", "2048")
     assert paced("batch", "unbroken", lines=requests) == answers
@@ -129,35 +114,15 @@ def bytes_written():
         return int(re.search(r"wchar: (\d+)", counts.read())[1])
 
 
-def start_batch(store):
-    pipes = {"stdin": subprocess.PIPE, "stdout": subprocess.PIPE, "text": True}
-    return subprocess.Popen([PROGRAM, "batch", store], **pipes)
-
-
-def ask(process, requests):
-    """Returns the answers of a batch, and leaves its input open."""
-
-    def send():
-        process.stdin.writelines(request + "\n" for request in requests)
-        process.stdin.flush()
-
-    sender = threading.Thread(target=send)
-    sender.start()
-    answers = [process.stdout.readline().rstrip("\n") for _ in requests]
-    sender.join()
-    return answers
-
-
 def the_first_put_after_a_kill_keeps_the_cap():
     rng = random.Random(1)
     puts = [f"put {rng.getrandbits(64):016x} {n:.<100}" for n in range(400_000)]
     paced("init", "restarted")
-    process = start_batch("restarted")
+    process = start("batch", "restarted")
 
     # The last few are sent apart, so that they're only in a journal.
-    answers = ask(process, puts[:199_200]) + ask(process, puts[199_200:200_000])
-    process.kill()
-    process.wait()
+    answers = ask_all(process, puts[:199_200]) + ask_all(process, puts[199_200:200_000])
+    kill(process)
 
     before = bytes_written()
     answers += paced("put", "restarted", "a", "1")
@@ -182,13 +147,12 @@ def the_record_of_charges_stays_small(length):
     """Each of these charges takes 9 bytes at the most."""
     store = f"remembers-{length}"
     paced("init", store, "--history", str(length))
-    process = start_batch(store)
+    process = start("batch", store)
     answers = []
     for _ in range(12):
-        answers += ask(process, [f"put {n % 100} v" for n in range(50_000)])
+        answers += ask_all(process, [f"put {n % 100} v" for n in range(50_000)])
         assert history_bytes(store) <= 2 * length * 9 + 1_000_000
-    process.kill()
-    process.wait()
+    kill(process)
 
     report = charges(store)
     assert report[0].startswith("accepted: 600,000 writes")
@@ -209,8 +173,7 @@ def groups_of_large_answers_keep_their_order():
 def answers_that_are_read_late_keep_their_journal():
     """The groups queue up behind a full pipe, while commits that would remove a journal come due."""
     paced("init", "late", "--buffer", "2048")
-    pipes = {"stdin": subprocess.PIPE, "stdout": subprocess.PIPE, "bufsize": 0}
-    process = subprocess.Popen([PROGRAM, "batch", "late"], **pipes)
+    process = start("batch", "late", text=False, bufsize=0)
     values = [f"{n:.<400}" for n in range(100)]
 
     def send():

@@ -2,20 +2,11 @@
 """Gives a store's name to another, while the built program has it open or is waiting for it."""
 import os
 import shutil
-import subprocess
 import tempfile
 import time
 from pathlib import Path
 
-PROGRAM = os.environ["PROGRAM"]
-
-
-def paced(*arguments, text=""):
-    return subprocess.run([PROGRAM, *arguments], input=text, capture_output=True, text=True, check=True).stdout
-
-
-def start(*arguments):
-    return subprocess.Popen([PROGRAM, *arguments], stdin=subprocess.PIPE, stdout=subprocess.PIPE, text=True)
+from helpers import ask, paced, run, start
 
 
 def contents(folder):
@@ -44,14 +35,12 @@ def the_other_store_is_untouched(name, replace):
     os.chdir(tempfile.mkdtemp(dir=top))
     paced("init", "a")
     paced("init", "b")
-    paced("batch", "b", text="".join(f"put {n:016} {0:0100}\n" for n in range(1, 30_001)))
+    paced("batch", "b", lines=[f"put {n:016} {0:0100}" for n in range(1, 30_001)])
     os.symlink("a", "current")
     before = contents("b")
 
     batch = start("batch", name)
-    batch.stdin.write("get k\n")
-    batch.stdin.flush()
-    assert batch.stdout.readline() == "missing\n"
+    assert ask(batch, "get k") == "missing"
 
     # A writer makes the turnstile once it has found the store in use.
     waiting = start("put", name, "w", "1")
@@ -65,7 +54,7 @@ def the_other_store_is_untouched(name, replace):
     assert contents(other) == before
     if opened:
         assert (batch.returncode, waiting.returncode, answers) == (0, 0, "ok (quota 0, work 0)\n" * 2)
-        assert paced("scan", opened) == "k v\nw 1\n"
+        assert run("scan", opened).stdout == "k v\nw 1\n"
     else:
         assert (batch.returncode, waiting.returncode, answers) == (4, 4, "")
 

@@ -1,26 +1,15 @@
 #!/usr/bin/env python3
-"""Gives the built program steady loads, which nothing that came before them may stall."""
+"""Gives the built program steady loads, which nothing that came before them may stall.
+
+A batch that refuses a write exits with 3, which fails the test.
+"""
 import hashlib
-import os
-import re
-import subprocess
 
-PROGRAM = os.environ["PROGRAM"]
-
-
-def paced(*arguments, lines=()):
-    """Fails if a write is refused."""
-    result = subprocess.run([PROGRAM, *arguments], input="".join(lines), capture_output=True, text=True)
-    assert result.returncode == 0, (arguments, result.stdout.count("refused"), result.stderr)
-    return result.stdout
+from helpers import paced, run, work_of
 
 
 def load(first, last, value_size=100):
-    return (f"put {n:016} {'0' * value_size}\n" for n in range(first, last + 1))
-
-
-def works(answers):
-    return [int(work) for work in re.findall(r"work (\d+)", answers)]
+    return (f"put {n:016} {'0' * value_size}" for n in range(first, last + 1))
 
 
 def after_an_unfinished_sweep():
@@ -28,26 +17,26 @@ def after_an_unfinished_sweep():
     paced("batch", "swept", lines=load(1, 500_000))
     paced("merge", "swept", "--all")
     paced("batch", "swept", lines=load(500_001, 500_010))
-    assert paced("merge", "swept", "--all", "--steps", "4").startswith("more")
-    assert max(works(paced("batch", "swept", lines=load(500_011, 1_500_000)))) <= 2 * 2_560
+    assert paced("merge", "swept", "--all", "--steps", "4")[0].startswith("more")
+    assert max(map(work_of, paced("batch", "swept", lines=load(500_011, 1_500_000)))) <= 2 * 2_560
 
 
 def after_a_large_entry(size, cap, puts):
     store = f"large-{size}"
     paced("init", store)
-    paced("batch", store, lines=[f"put 0 {'0' * size}\n", f"cap {cap}\n"])
+    paced("batch", store, lines=[f"put 0 {'0' * size}", f"cap {cap}"])
     answers = paced("batch", store, lines=puts)
 
     # It's taken by about five merges at each of four levels.
-    assert f"quota {cap}," not in answers
-    assert sum(work > cap / 2 for work in works(answers)) <= 20
+    assert not any(f"quota {cap}," in answer for answer in answers)
+    assert sum(work_of(answer) > cap / 2 for answer in answers) <= 20
 
 
 def with_neither():
     """The digest is of the answers of the release before margins and working ahead."""
     paced("init", "plain")
-    puts = (f"put {n * 7919 % 200_003:06} {'0' * (n % 200)}\n" for n in range(400_000))
-    answers = paced("batch", "plain", lines=puts)
+    puts = (f"put {n * 7919 % 200_003:06} {'0' * (n % 200)}" for n in range(400_000))
+    answers = run("batch", "plain", lines=puts).stdout
     assert hashlib.md5(answers.encode()).hexdigest() == "f508160626573abe0dafb98ce823cf0e"
 
 

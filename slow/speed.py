@@ -1,5 +1,7 @@
 #!/usr/bin/env python3
-"""Times $PROGRAM on the load in README.md. Run it in an empty folder.
+"""Times $PROGRAM on puts, gets, a scan and a report, for README.md's table of speeds.
+
+Run it in an empty folder.
 
 Each line ends with a digest of what was printed, so two builds can be compared. The inputs are kept
 for the next run.
@@ -9,9 +11,12 @@ import os
 import random
 import shutil
 import subprocess
+import sys
 import time
+from pathlib import Path
 
-PROGRAM = os.environ["PROGRAM"]
+sys.path.insert(0, str(Path(__file__).resolve().parents[1] / "test"))
+from helpers import PROGRAM, paced, start
 
 
 def make_inputs():
@@ -36,9 +41,9 @@ def make_inputs():
 
 def timed(name, command, source=os.devnull):
     with open(source) as requests, open("out", "w+b") as out:
-        start = time.perf_counter()
+        began = time.perf_counter()
         subprocess.run([PROGRAM, command, "db"], stdin=requests, stdout=out, check=True)
-        seconds = time.perf_counter() - start
+        seconds = time.perf_counter() - began
         out.seek(0)
         print(f"{name:7}{seconds:7.2f} s  {hashlib.md5(out.read()).hexdigest()[:8]}")
     os.remove("out")
@@ -47,9 +52,8 @@ def timed(name, command, source=os.devnull):
 def one_at_a_time():
     with open("one", "rb") as file:
         requests = file.readlines()
-    waits, answers, start = [], [], time.perf_counter()
-    pipes = {"stdin": subprocess.PIPE, "stdout": subprocess.PIPE, "bufsize": 0}
-    with subprocess.Popen([PROGRAM, "batch", "db"], **pipes) as batch:
+    waits, answers, began = [], [], time.perf_counter()
+    with start("batch", "db", text=False, bufsize=0) as batch:
         for request in requests:
             sent = time.perf_counter()
             batch.stdin.write(request)
@@ -58,7 +62,7 @@ def one_at_a_time():
     assert batch.returncode == 0
     waits.sort()
     print(
-        f"one    {time.perf_counter() - start:7.2f} s  {hashlib.md5(b''.join(answers)).hexdigest()[:8]}"
+        f"one    {time.perf_counter() - began:7.2f} s  {hashlib.md5(b''.join(answers)).hexdigest()[:8]}"
         f"  99%: {waits[-200]:.2f} ms, longest: {waits[-1]:.2f} ms"
     )
 
@@ -66,20 +70,20 @@ def one_at_a_time():
 def in_rounds(count=300, size=1000):
     with open("load", "rb") as file:
         rounds = [b"".join(file.readline() for _ in range(size)) for _ in range(count)]
-    answers, start = [], time.perf_counter()
-    with subprocess.Popen([PROGRAM, "batch", "db"], stdin=subprocess.PIPE, stdout=subprocess.PIPE) as batch:
+    answers, began = [], time.perf_counter()
+    with start("batch", "db", text=False) as batch:
         for requests in rounds:
             batch.stdin.write(requests)
             batch.stdin.flush()
             answers += [batch.stdout.readline() for _ in range(size)]
     assert batch.returncode == 0
-    print(f"rounds {time.perf_counter() - start:7.2f} s  {hashlib.md5(b''.join(answers)).hexdigest()[:8]}")
+    print(f"rounds {time.perf_counter() - began:7.2f} s  {hashlib.md5(b''.join(answers)).hexdigest()[:8]}")
 
 
 if not os.path.exists("one"):
     make_inputs()
 shutil.rmtree("db", ignore_errors=True)
-subprocess.run([PROGRAM, "init", "db"], check=True)
+paced("init", "db")
 os.sync()
 timed("load", "batch", "load")
 timed("mix", "batch", "mix")

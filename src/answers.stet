@@ -25,11 +25,13 @@ pub type Answers {
   items: List<Answer> = [],
   bytes: List<u8> = [],
   places: List<Place> = [],
-  pub readonly needs_seal: Bool = false,    // whether one of them tells that the steps are sealed
-  pub readonly needs_commit: Bool = false,  // whether one of them tells of a change of cap
+  // If so, they can't be printed until the steps are sealed, which an earlier commit may have done.
+  pub readonly tells_of_sealed_steps: Bool = false,
+  // If so, they can't be printed until a new commit has finished.
+  pub readonly tells_of_new_cap: Bool = false,
 }
   claim every method except [take] {
-    if old @needs_commit { @needs_commit }
+    if old @tells_of_new_cap { @tells_of_new_cap }
   }
 
 pub fn Answers.new() -> Answers { Answers {} }
@@ -52,17 +54,17 @@ pub inline fn Answers.add_write(edit self, charge: Charge) {
 }
 
 pub fn Answers.add_step(edit self, step: Step, has_started_sweep: Bool) {
-  claim @needs_seal == (old @needs_seal or step.is_done or has_started_sweep)
+  claim @tells_of_sealed_steps == (old @tells_of_sealed_steps or step.is_done or has_started_sweep)
 
   @items.push(:step(step))
-  if step.is_done or has_started_sweep { @needs_seal = true }
+  if step.is_done or has_started_sweep { @tells_of_sealed_steps = true }
 }
 
 pub fn Answers.add_cap(edit self, cap: Cap, was: Cap) {
-  claim @needs_commit
+  claim @tells_of_new_cap
 
   @items.push(:cap(cap, was))
-  @needs_commit = true
+  @tells_of_new_cap = true
 }
 
 pub fn Answers.add_get(edit self, edit opened: Store, key: [u8]) {

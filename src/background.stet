@@ -9,7 +9,7 @@ import tasks
 import ./answers { Answers }
 import ./journal { Frame }
 import ./outbox { Progress }
-import ./saver { Job, Saver, Sealing }
+import ./saver { Job, PendingCommit, Saver }
 
 // The batch waits if more than this is queued, which bounds its memory.
 const max_queued_jobs = 128
@@ -20,7 +20,7 @@ const retired_file_bytes = 1 << 15
 
 const has_jobs = tasks.Notify.new()
 const has_groups = tasks.Notify.new()
-const has_sealing = tasks.Notify.new()
+const has_commit = tasks.Notify.new()
 const has_progressed = tasks.Notify.new()
 
 // Answers, which can't be printed until the frame, and every one before it, is durable. These or
@@ -40,16 +40,16 @@ pub type Queues {
   queued_bytes: Int = 0,
   groups_added: Int = 0,
   groups_answered: Int = 0,
-  sealing: Sealing? = none,
+  pending: PendingCommit? = none,
   // A commit removes a journal, so it has to wait for the groups that may be going into that.
-  groups_before_sealing: Int = 0,
+  groups_before_commit: Int = 0,
   progress: Progress = Progress {},
   is_closed: Bool = false,
 }
-  claim every method except [end_job] { @groups_before_sealing == old @groups_before_sealing }
+  claim every method except [end_job] { @groups_before_commit == old @groups_before_commit }
   claim every method except [add_group] { @groups_added == old @groups_added }
   claim every method except [end_groups] { @groups_answered == old @groups_answered }
-  claim every method except [end_sealing] { @progress.commits == old @progress.commits }
+  claim every method except [end_commit] { @progress.commits == old @progress.commits }
 
 pub locked port Shared = Queues {
   add_jobs,
@@ -58,8 +58,8 @@ pub locked port Shared = Queues {
   add_group,
   next_groups,
   end_groups,
-  next_sealing,
-  end_sealing,
+  next_commit,
+  end_commit,
   close,
   has_room_for_jobs,
   has_room_for_group,
@@ -79,15 +79,15 @@ fn Queues.next_job(edit self) -> tasks.Next<Job>? {
   if @jobs.pop_front() is some(job) { :ok(job) } else if @is_closed { :done } else { none }
 }
 
-fn Queues.end_job(edit self, take sealing: Sealing?) {
-  claim if sealing is not none {
-    @sealing is not none and @groups_before_sealing == @groups_added
+fn Queues.end_job(edit self, take pending: PendingCommit?) {
+  claim if pending is not none {
+    @pending is not none and @groups_before_commit == @groups_added
   }
 
   @progress.jobs += 1
-  if sealing is none { return }
-  if @sealing is not none { panic("a commit only begins once the last has finished") }
-  (@sealing, @groups_before_sealing) = (sealing, @groups_added)
+  if pending is none { return }
+  if @pending is not none { panic("a commit only begins once the last has finished") }
+  (@pending, @groups_before_commit) = (pending, @groups_added)
 }
 
 fn Queues.add_group(edit self, take group: Group) {
@@ -108,22 +108,22 @@ fn Queues.end_groups(edit self, count: Int, bytes: Int) -> Bool {
 
   @groups_answered += count
   @queued_bytes -= bytes
-  @sealing is not none
+  @pending is not none
 }
 
-fn Queues.next_sealing(edit self) -> tasks.Next<Sealing>? {
+fn Queues.next_commit(edit self) -> tasks.Next<PendingCommit>? {
   // A commit goes ahead just when all the groups that were sent before it have been answered.
   claim (result is some(:ok(_)))
-    == ((old @sealing) is not none and @groups_answered >= @groups_before_sealing)
+    == ((old @pending) is not none and @groups_answered >= @groups_before_commit)
 
-  if @groups_answered >= @groups_before_sealing and @sealing.take() is some(sealing) {
-    return :ok(sealing)
+  if @groups_answered >= @groups_before_commit and @pending.take() is some(pending) {
+    return :ok(pending)
   }
 
   if @is_closed { :done } else { none }
 }
 
-fn Queues.end_sealing(edit self) {
+fn Queues.end_commit(edit self) {
   claim @progress.commits == old @progress.commits + 1
 
   @progress.commits += 1
@@ -146,7 +146,7 @@ pub inline fn run<E: Copy>(folder: Folder, body: concurrent fn() fails E) {
     0 => {
       body()
       Shared.close()
-      for waiting in [has_jobs, has_groups, has_sealing] { waiting.wake_all() }
+      for waiting in [has_jobs, has_groups, has_commit] { waiting.wake_all() }
     }
     1 => run_jobs(folder)
     2 => answer_groups(folder)
@@ -157,10 +157,10 @@ pub inline fn run<E: Copy>(folder: Folder, body: concurrent fn() fails E) {
 fn run_jobs(folder: Folder) {
   var saver = Saver()
   while has_jobs.wait_for_item(() => Shared.next_job()) is :ok(:ok(job)) {
-    sealing = saver.run(folder, job)
-    is_commit = sealing is not none
-    Shared.end_job(sealing)
-    if is_commit { has_sealing.wake_all() }
+    pending = saver.run(folder, job)
+    is_commit = pending is not none
+    Shared.end_job(pending)
+    if is_commit { has_commit.wake_all() }
     has_progressed.wake_all()
   }
 }
@@ -173,7 +173,7 @@ fn answer_groups(folder: Folder) {
   var writer = journal.Writer(folder)
   while has_groups.wait_for_item(() => Shared.next_groups()) is :ok(:ok(groups)) {
     answer(edit writer, groups)
-    if Shared.end_groups(groups.size, groups.sum(group => group.size())) { has_sealing.wake_all() }
+    if Shared.end_groups(groups.size, groups.sum(group => group.size())) { has_commit.wake_all() }
     has_progressed.wake_all()
   }
 }
@@ -202,13 +202,14 @@ pub fn answer(edit writer: journal.Writer, groups: [Group]) {
 }
 
 fn finish_commits(folder: Folder) {
-  claim before Shared.end_sealing() {
-    Sealing.finish never failed and Shared.end_sealing.calls.size < Sealing.finish.calls.size
+  claim before Shared.end_commit() {
+    PendingCommit.finish never failed
+      and Shared.end_commit.calls.size < PendingCommit.finish.calls.size
   }
 
-  while has_sealing.wait_for_item(() => Shared.next_sealing()) is :ok(:ok(sealing)) {
-    sealing.finish(folder)
-    Shared.end_sealing()
+  while has_commit.wait_for_item(() => Shared.next_commit()) is :ok(:ok(pending)) {
+    pending.finish(folder)
+    Shared.end_commit()
     has_progressed.wake_all()
   }
 }

@@ -6,7 +6,7 @@ with Fs, Disk, FileInfo, FileControl = FakeDisk.new()
 
 fn empty_group() -> Group { Group { frame: none, answers: Answers(), retired_files: [] } }
 
-fn empty_sealing() -> Sealing? {
+fn empty_commit() -> PendingCommit? {
   var saver = Saver()
   commit = Commit { manifest: [], dead: [], unindexed: [], seed: 0, is_beside_journal: true }
   saver.run(db(), :commit(commit))
@@ -31,12 +31,12 @@ test "a commit waits for the groups that were sent before it, and for no others"
       }
       :answer_groups => expect queues.end_groups(taken.take().size, 0) == (awaited is not none)
       :begin_commit => if awaited is none {
-        queues.end_job(empty_sealing())
+        queues.end_job(empty_commit())
         awaited = taken + queued
       }
       :finish_commit => {
         is_free = awaited is some(groups) and not groups.any(group => (taken + queued).has(group))
-        expect (queues.next_sealing() is not none) == is_free
+        expect (queues.next_commit() is not none) == is_free
         if is_free { awaited = none }
       }
     }

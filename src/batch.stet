@@ -136,8 +136,8 @@ fn serve_all(folder: Folder) -> Outcome {
 fn Session.has_unsaved_changes(self) -> Bool {
   @opened.unsynced_bytes() > 0
     or @opened.unsealed_work() > 0
-    or @answers.needs_seal
-    or @answers.needs_commit
+    or @answers.tells_of_sealed_steps
+    or @answers.tells_of_new_cap
 }
 
 fn Session.serve_lines(edit self) {
@@ -220,7 +220,9 @@ fn Session.serve(edit self, asked: Request) -> Flaw? {
 
 fn Session.set_cap(edit self, cap: Cap) -> Flaw? {
   claim before Answers.add_cap(_, answered, was) { Store.set_cap(_, answered) returned :set(was) }
-  claim if succeeds and Store.set_cap returned :set(_) { result is none and @answers.needs_commit }
+  claim if succeeds and Store.set_cap returned :set(_) {
+    result is none and @answers.tells_of_new_cap
+  }
 
   match @opened.set_cap(cap) {
     :set(was) => @answers.add_cap(cap, was)
@@ -276,14 +278,14 @@ fn Session.end_group(edit self) {
 
   // If it tells that the steps are sealed, they are.
   claim before Session.deliver(_, _) {
-    not (old @answers).needs_seal or (old @opened).are_steps_sealed()
+    not (old @answers).tells_of_sealed_steps or (old @opened).are_steps_sealed()
   }
 
   // If it tells of a change of cap, it has to wait for a new commit.
-  claim before Session.deliver(_, _) { not (old @answers).needs_commit }
+  claim before Session.deliver(_, _) { not (old @answers).tells_of_new_cap }
 
-  if @answers.size() == 0 or @held is not none or @answers.needs_commit { return }
-  if @answers.needs_seal and not @opened.are_steps_sealed() { return }
+  if @answers.size() == 0 or @held is not none or @answers.tells_of_new_cap { return }
+  if @answers.tells_of_sealed_steps and not @opened.are_steps_sealed() { return }
   frame = @opened.take_frame()
   if @opened.unsynced_bytes() == 0 { @deliver(@take_group(frame)) }
 }
@@ -313,7 +315,7 @@ fn Session.begin_commit(edit self, keeps_journal: Bool) {
   @finish_commit()
   @opened.commit(keeps_journal)
   @commits += 1
-  if @answers.needs_seal { @close_retired_files() }
+  if @answers.tells_of_sealed_steps { @close_retired_files() }
   if @answers.size() > 0 { @held = @take_group(none) }
   @send_jobs()
 }

@@ -54,13 +54,13 @@ pub fn Buffer.successor(self, edit disk: Files) -> Buffer {
   claim result.logged_bytes == 0
 
   var next = Buffer(edit disk)
-  next.records.reserve_exact(with_margin(@records.size))
-  next.latest.reserve(with_margin(@latest.links.size))
+  next.records.reserve_exact(with_room_to_grow(@records.size))
+  next.latest.reserve(with_room_to_grow(@latest.links.size))
   next
 }
 
 // It's rounded so that one buffer after another asks for the same block.
-fn with_margin(size: Size) -> Size {
+fn with_room_to_grow(size: Size) -> Size {
   (size + size / 16).round_up(1 << max(u64(size).bit_width() - 3, 0))
 }
 
@@ -100,7 +100,7 @@ inline fn Buffer.remember(edit self, at: Size, hash: u32) {
 
 // Reads the log back, leaving out the keys that have been merged, up to and including `boundary`.
 pub fn Buffer.restore(edit self, edit disk: Files, boundary: List<u8>? = none) {
-  @records.reserve_exact(with_margin(@logged_bytes))
+  @records.reserve_exact(with_room_to_grow(@logged_bytes))
   disk.each_chunk(@file(), 0, @logged_bytes, unbounded, (records, _) => @records.extend(records))
   checksum = crc.crc32(0, @records)
   if @checksum is some(saved) and saved != checksum { fail @file().damaged() }
@@ -162,7 +162,7 @@ fn Buffer.sort_block(edit self) {
 }
 
 // Ends the buffer's writes, and gets it ready to be drained.
-pub fn Buffer.seal(edit self) {
+pub fn Buffer.finish_sorting(edit self) {
   if @order.size < @latest.links.size { @sort_block() }
   blocks = copy @blocks.unordered()
   @blocks = Heap.of(blocks, (a, b) => comes_first(@records, @latest, @order, a, b))
@@ -172,7 +172,7 @@ inline fn comes_first(records: [u8], latest: Chains, order: [u32], a: Block, b: 
   key_of(records, latest, order[a.next]) < key_of(records, latest, order[b.next])
 }
 
-// Gathers the next few entries of a sealed buffer, in order.
+// Gathers the next few entries in order, once `finish_sorting` has been called.
 pub simd fn Buffer.next_entries(edit self) -> Cursor {
   var gathered = List<u8>()
   gathered.reserve(2 * gathered_bytes)

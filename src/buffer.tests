@@ -16,7 +16,7 @@ fn sample(edit disk: Files) -> Buffer {
 
 fn drain(take buffer: Buffer) -> List<Entry> {
   var entries = List<Entry>()
-  buffer.seal()
+  buffer.finish_sorting()
   loop {
     var gathered = buffer.next_entries()
     if gathered.is_empty() { break }

@@ -106,7 +106,7 @@ pub fn History.flush(edit self, edit disk: Files, length: Size) {
 
 // A commit saves the new charges before it removes the old, so the folder has both for a moment.
 // This says when one has to begin, for that to stay within twice `length` charges and a megabyte.
-pub fn History.needs_commit(self, length: Size) -> Bool {
+pub fn History.is_removal_overdue(self, length: Size) -> Bool {
   expired = @files_up_to(@totals.writes - length)
   @writes_before(expired) - @forgotten > length / 2
     and @full[expired..].sum(segment => Int(segment.size)) + @file_size > small_record_bytes

@@ -74,7 +74,9 @@ test "the latest charges are kept, in the space of twice as many and a megabyte"
   var rng = random.new(1), disk = files.create(db()), history = History()
   for n in 1..=2 * length + 2000 {
     history.record(edit disk, wide(n), length)
-    if not history.needs_commit(length) and rng.below(commit_odds) > 0 and n < 2 * length + 2000 {
+    if not history.is_removal_overdue(length)
+        and rng.below(commit_odds) > 0
+        and n < 2 * length + 2000 {
       continue
     }
 
@@ -98,12 +100,12 @@ test "an earlier release's one file goes as soon as none of its writes is rememb
   for n in 1..=1200 { history.record(edit disk, wide(n), length: 1 << 40) }
   history.commit(edit disk, length: 1 << 40)
   for n in 1201..=2200 {
-    expect not history.needs_commit(1000)
+    expect not history.is_removal_overdue(1000)
     history.record(edit disk, wide(n), 1000)
     if n == 2199 { history.commit(edit disk, 1000) }
   }
 
-  expect io.exists("db/history") and history.needs_commit(1000)
+  expect io.exists("db/history") and history.is_removal_overdue(1000)
   history.commit(edit disk, 1000)
   expect not io.exists("db/history")
   history.expect_remembers(edit disk, 1000)

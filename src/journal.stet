@@ -3,10 +3,10 @@
 //
 // A journal is a file of a fixed size, which the manifest names. It's filled with frames:
 //
-//     checksum | size of the records | number of earlier writes | records | room for a seal
+//     checksum | size of the records | number of earlier writes | records | room for a stamp
 //
-// A seal is written once its frame has been synced. So a bad frame with a seal anywhere after it is
-// damage, and one without is a torn write, which was never acknowledged.
+// A stamp is written once its frame has been synced. So a bad frame with a stamp anywhere after it
+// is damage, and one without is a torn write, which was never acknowledged.
 
 import crc
 import io { Folder }
@@ -16,11 +16,11 @@ import ./entry { View }
 import ./file_id { FileId }
 
 const header_size = 16
-const seal_size = 16
+const stamp_size = 16
 const search_bytes = 1 << 20
 
-// A seal is this and then its own offset. No key or value of the command can hold it.
-const seal_mark = [u8('\n'); 8]
+// A stamp is this and then its own offset. No key or value of the command can hold it.
+const stamp_mark = [u8('\n'); 8]
 
 // In place of a key's size. A refused write has only its size recorded, and none of its data.
 const refusal_mark: u32 = 0xffff_ffff
@@ -49,7 +49,7 @@ pub fn Draft.new(journal_size: Size) -> Draft { Draft { journal_size } }
 pub fn Draft.is_empty(self) -> Bool { @bytes.is_empty() }
 
 pub fn Draft.frame_size(self) -> Size {
-  if @is_empty() { 0 } else { @bytes.size + seal_size }
+  if @is_empty() { 0 } else { @bytes.size + stamp_size }
 }
 
 pub inline fn Draft.add(edit self, record: Record, charge: Charge) {
@@ -81,11 +81,11 @@ pub fn Draft.take_frame(edit self, file: FileId, at: Size, earlier_writes: Int) 
   bytes.store_le32(4, u32(bytes.size - header_size))
   bytes.store_le64(8, u64(earlier_writes))
   bytes.store_le32(0, crc.crc32c(0, bytes[4..]))
-  bytes.grow_by(seal_size, 0)
+  bytes.grow_by(stamp_size, 0)
   Frame { file, at, bytes }
 }
 
-fn seal(at: Size) -> List<u8> { concat([seal_mark, u64(at).le_bytes()]) }
+fn stamp(at: Size) -> List<u8> { concat([stamp_mark, u64(at).le_bytes()]) }
 
 // The file is synced through a second handle, which is only for reading. A sync through the first
 // also asks for the file's times, and Linux then rewrites its inode in each one, a third more work.
@@ -131,7 +131,7 @@ pub fn Writer.sync(edit self) {
   // This one blocks, where the file's own `sync` would wake another thread to make the call.
   opened.to_sync.handle.sync() catch reason { fail opened.file.error(reason) }
   opened.is_synced = true
-  opened.file.write_at(opened.end - seal_size, seal(opened.end - seal_size))
+  opened.file.write_at(opened.end - stamp_size, stamp(opened.end - stamp_size))
 }
 
 pub data OpenJournal { journal: Journal, file: io.File }
@@ -178,14 +178,14 @@ pub fn replay<E>(
         }
       }
 
-      at += frame.size + seal_size
+      at += frame.size + stamp_size
     }
 
-    if journal.has_seal_after(file, at) { fail id.damaged() }
+    if journal.has_stamp_after(file, at) { fail id.damaged() }
   }
 }
 
-// Returns the frame without its seal, or none if there isn't a whole one here.
+// Returns the frame without its stamp, or none if there isn't a whole one here.
 fn Journal.read_frame(self, file: io.File, at: Size) -> List<u8>? {
   header = try file.read_exact(at, header_size)
   size = header_size + Int(header.load_le32(4))
@@ -207,14 +207,14 @@ fn record_at(frame: [u8], at: Size) -> (Record, Size)? {
   (Record.accepted(View { key: try frame.slice(at + 8, key_end), value }), Size(end))
 }
 
-fn Journal.has_seal_after(self, file: io.File, from: Size) -> Bool {
+fn Journal.has_stamp_after(self, file: io.File, from: Size) -> Bool {
   for at in from..@size by search_bytes {
     part =
-      file.read_exact(at, min(search_bytes + seal_size, @size - at)) else fail @file().damaged()
+      file.read_exact(at, min(search_bytes + stamp_size, @size - at)) else fail @file().damaged()
     var searched: Size = 0
-    while part[searched..].find_bytes(seal_mark) is some(offset) {
+    while part[searched..].find_bytes(stamp_mark) is some(offset) {
       searched += offset
-      if part[searched..].starts_with(seal(at + searched)) { return true }
+      if part[searched..].starts_with(stamp(at + searched)) { return true }
       searched += 1
     }
   }

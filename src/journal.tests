@@ -75,8 +75,8 @@ test "a changed byte is damage in a synced frame, and a torn write in any other"
   changed[at] ^= 0x10
   io.save("db/1.journal", changed)
 
-  whole = ends.count(end => end - seal_size <= at)
-  if whole == groups.size or ends.any(end => end - seal_size <= at < end) {
+  whole = ends.count(end => end - stamp_size <= at)
+  if whole == groups.size or ends.any(end => end - stamp_size <= at < end) {
     expect replayed() == groups.flatten()
   } else if whole < synced {
     expect replayed() fails Problem.damaged("1.journal")
@@ -93,12 +93,12 @@ test "a journal that's cut short, or that doesn't follow on from the manifest, i
   expect replayed() fails Problem.damaged("1.journal")
 }
 
-test "a bad frame's seal is found, even where it spans two of the search's reads" {
+test "a bad frame's stamp is found, even where it spans two of the search's reads" {
   large = Journal { number: 1, size: search_bytes + 100 }
-  at = search_bytes - each(0..=seal_size)
+  at = search_bytes - each(0..=stamp_size)
   file = io.open_to_write("1.journal")
   file.resize(large.size)
-  file.write_at(at, seal(at))
+  file.write_at(at, stamp(at))
   expect replay([large.open(folder_at("."))], 0, 16, (_, _) => {}) fails Problem.damaged(
     "1.journal"
   )

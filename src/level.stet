@@ -113,7 +113,7 @@ pub fn Level.restore(edit self, edit disk: Files, layout: Layout) {
   match edit merge.source {
     :buffer(buffer) => {
       buffer.restore(edit disk, merge.boundary)
-      buffer.seal()
+      buffer.finish_sorting()
     }
     :run(run) => run.restore()
   }
@@ -153,7 +153,7 @@ pub fn Level.begin_merge(edit self, take source: Source, starting_size: Amount) 
   require @merge is none
   claim @awaited() == (old source).size() and @size() == old @size()
 
-  if edit source is :buffer(buffer) { buffer.seal() }
+  if edit source is :buffer(buffer) { buffer.finish_sorting() }
   @merge = Merge { source, output: Run(), starting_size }
 }
 

@@ -83,7 +83,7 @@ pub fn Outbox.order(edit self, folder: Folder, take job: Job) {
   if job is :commit(_) { (@commits, @uncommitted_bytes) = (@commits + 1, 0) }
   @unfinished.push_back(if job is :append(id, _, _) { id } else { none })
   edit saver = @saver else return @jobs.push(job)
-  if saver.run(folder, job) is some(sealing) { sealing.finish(folder) }
+  if saver.run(folder, job) is some(pending) { pending.finish(folder) }
   @note_progress(Progress { jobs: @done.jobs + 1, commits: @commits })
 }
 

@@ -33,11 +33,11 @@ pub data Commit {
 pub type Saver { unsynced: Map<FileId, io.File> = Map(), has_new_files: Bool = false }
 
 // The slow part of a commit. Later jobs needn't wait for it, unless they're commits.
-pub type Sealing { unsynced: Map<FileId, io.File>, has_new_files: Bool, commit: Commit }
+pub type PendingCommit { unsynced: Map<FileId, io.File>, has_new_files: Bool, commit: Commit }
 
 pub fn Saver.new() -> Saver { Saver {} }
 
-pub fn Saver.run(edit self, folder: Folder, take job: Job) -> Sealing? {
+pub fn Saver.run(edit self, folder: Folder, take job: Job) -> PendingCommit? {
   match take job {
     :append(id, at, records) => @opened(folder, id, at).write_at(at, records.value)
     :create_blank(id, size) => @opened(folder, id, 0).resize(size)
@@ -48,7 +48,7 @@ pub fn Saver.run(edit self, folder: Folder, take job: Job) -> Sealing? {
     :commit(commit) => {
       for id in commit.dead { _ = @unsynced.swap_remove(id) }
       Saver { unsynced, has_new_files } = replace(edit self, Saver())
-      return Sealing { unsynced, has_new_files, commit }
+      return PendingCommit { unsynced, has_new_files, commit }
     }
   }
 
@@ -76,17 +76,17 @@ fn open_at(folder: Folder, id: FileId, size: Size) -> io.File {
 }
 
 // Makes the appends and the new indexes durable, saves the manifest, and removes the dead files.
-pub fn Sealing.finish(self, folder: Folder) {
+pub fn PendingCommit.finish(self, folder: Folder) {
   // The manifest is saved durably, and only once the files that it names have been synced.
   claim if succeeds { Folder.save returned _ }
   claim before Folder.save(_, _, saved, _, is_durable) { saved == @commit.manifest and is_durable }
   claim before Folder.save(_, _, _) { not @has_new_files or Folder.sync returned _ }
   claim before Folder.save(_, _, _) {
-    every id in @unsynced.keys() { Sealing.seal(_, _, id) returned _ }
+    every id in @unsynced.keys() { PendingCommit.sync_file(_, _, id) returned _ }
   }
 
   claim before Folder.save(_, _, _) {
-    every table in @commit.unindexed { Sealing.seal(_, _, table.file) returned _ }
+    every table in @commit.unindexed { PendingCommit.sync_file(_, _, table.file) returned _ }
   }
 
   // No file is removed while the manifest on disk may still name it.
@@ -99,7 +99,7 @@ pub fn Sealing.finish(self, folder: Folder) {
     ids.push_unique(table.file)
   }
 
-  _ = tasks.map(ids, max_tasks: @commit.files_at_once(), id => @seal(folder, id))
+  _ = tasks.map(ids, max_tasks: @commit.files_at_once(), id => @sync_file(folder, id))
   if @has_new_files { folder.sync() }
 
   folder.save(file_id.manifest_name, @commit.manifest)
@@ -114,7 +114,7 @@ pub fn Sealing.finish(self, folder: Folder) {
   if @commit.syncs_removals and not @commit.dead.is_empty() { folder.sync() }
 }
 
-fn Sealing.seal(self, folder: Folder, id: FileId) {
+fn PendingCommit.sync_file(self, folder: Folder, id: FileId) {
   claim if succeeds and @unsynced.has(id) { io.File.sync returned _ }
   claim if succeeds {
     after index.save(_, _, _) returned _ { io.File.sync returned _ }

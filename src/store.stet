@@ -296,7 +296,7 @@ pub fn Store.is_commit_due(self) -> Bool {
 }
 
 // Whether the record of charges could outgrow its space, if more writes came before a commit.
-pub fn Store.is_commit_overdue(self) -> Bool { @history().needs_commit(@config().history) }
+pub fn Store.is_commit_overdue(self) -> Bool { @history().is_removal_overdue(@config().history) }
 
 // Keeping a journal lets `take_frame` work. End without one, or the next `open` has to search it.
 pub fn Store.commit(edit self, keeps_journal: Bool = false) {

@@ -9,7 +9,7 @@ import ./helpers { Entry, db, db_turn, folder_at, put, random_write, varied_writ
 import ./interruptible { MustReopen }
 import ./model { Model }
 import ./problem { Problem }
-import ./saver { Saver, Sealing }
+import ./saver { PendingCommit, Saver }
 
 with Fs, Disk, FileInfo, FileControl = FakeDisk.new()
 
@@ -162,7 +162,7 @@ fn expect_sessions_match<E>(
 type Threads {
   saver: Saver = Saver(),
   jobs: Deque<Job> = Deque(),
-  sealing: Sealing? = none,
+  pending: PendingCommit? = none,
   progress: Progress = Progress {},
 }
 
@@ -171,7 +171,7 @@ fn Threads.run_jobs(edit self, edit store: Store, most: Int? = none) {
   for job in take store.take_jobs() { @jobs.push_back(job) }
   for _ in 0..(most else @jobs.size) {
     job = @jobs.pop_front() else break
-    if @saver.run(db(), job) is some(begun) { @sealing = begun }
+    if @saver.run(db(), job) is some(begun) { @pending = begun }
     @progress.jobs += 1
   }
 
@@ -180,7 +180,7 @@ fn Threads.run_jobs(edit self, edit store: Store, most: Int? = none) {
 
 // Returns whether one had begun.
 fn Threads.finish_commit(edit self, edit store: Store) -> Bool {
-  begun = @sealing.take() else return false
+  begun = @pending.take() else return false
   begun.finish(db())
   @progress.commits += 1
   store.note_progress(@progress)

@@ -21,7 +21,7 @@ pub type Merge {
   output: Run,
   boundary: List<u8>? = none,          // the window's, as of the last flush
   pub readonly starting_size: Amount,  // the size of the level above when the merge began
-  pub readonly prepaid: Amount = 0,    // see `pacing.Gauge`
+  pub readonly credit: Amount = 0,     // see `pacing.Gauge`
   window: Window = Window(),
 }
 
@@ -33,7 +33,10 @@ pub type Level {
 }
 
 // `flush` has to come before they're saved.
-pub Merge is Bytes { skip window }
+pub Merge is Bytes {
+  credit as "prepaid"  // the name that it has always been saved under
+  skip window
+}
 
 pub Level is Bytes {
   skip layout
@@ -67,8 +70,8 @@ pub spec fn Level.drained(self) -> Int {
   if @merge is some(merge) { merge.starting_size - @awaited() } else { 0 }
 }
 
-pub spec fn Level.prepaid(self) -> Int {
-  if @merge is some(merge) { merge.prepaid } else { 0 }
+pub spec fn Level.credit(self) -> Int {
+  if @merge is some(merge) { merge.credit } else { 0 }
 }
 
 // How much less than `size` the merge began with.
@@ -88,7 +91,7 @@ pub spec fn Level.measures_as(self, other: Level) -> Bool {
     and @awaited() == other.awaited()
     and @debt() == other.debt()
     and @drained() == other.drained()
-    and @prepaid() == other.prepaid()
+    and @credit() == other.credit()
     and @merge?.starting_size == other.merge?.starting_size
 }
 
@@ -157,11 +160,11 @@ pub fn Level.begin_merge(edit self, take source: Source, starting_size: Amount) 
   @merge = Merge { source, output: Run(), starting_size }
 }
 
-pub inline fn Level.set_prepaid(edit self, prepaid: Amount) {
+pub inline fn Level.set_credit(edit self, credit: Amount) {
   claim @awaited() == old @awaited() and @size() == old @size() and @debt() == old @debt()
   claim @next_size() == (old self).next_size()
 
-  if edit @merge is some(merge) { merge.prepaid = prepaid }
+  if edit @merge is some(merge) { merge.credit = credit }
 }
 
 // Gives up all that has arrived, as the source of a merge into the next level. A merge into this

@@ -12,7 +12,7 @@ data Merge {
   output: List<Entry> = [],
   boundary: List<u8>? = none,
   starting_size: Int,
-  prepaid: Int = 0,
+  credit: Int = 0,
 }
 
 data Level { run: List<Entry> = [], merge: Merge? = none }
@@ -42,7 +42,7 @@ pub fn Model.gauges(self) -> List<Gauge> {
         gauge.size += size_of(merge.source)
         gauge.debt = size_of(merge.source) + size_of(below.run)
         gauge.drained = merge.starting_size - size_of(merge.source)
-        gauge.prepaid = merge.prepaid
+        gauge.credit = merge.credit
         upper_capacity = gauges.last()?.capacity else 0
         gauge.margin = max((capacity - upper_capacity) / 2 - merge.starting_size, 0)
         arrived += size_of(merge.output)
@@ -65,7 +65,7 @@ pub fn Model.boundary(self, number: Int) -> List<u8>? {
 
 fn share(gauge: Gauge, size: Int) -> Int {
   runway = gauge.capacity - gauge.load - gauge.drained - gauge.margin
-  uncharged = gauge.debt + gauge.prepaid
+  uncharged = gauge.debt + gauge.credit
   if size >= runway { uncharged } else { (uncharged * size).ceil_div(runway) }
 }
 
@@ -115,11 +115,11 @@ pub fn Model.step(edit self, starts_sweep: Bool = false) -> Step {
     .sorted_by(n => (gauges[n].capacity - gauges[n].load, n))
   var work = 0
   for number in order {
-    credit = @levels.get(number)?.merge?.prepaid else continue
+    credit = @levels.get(number)?.merge?.credit else continue
     is_last = number + 1 == @levels.size
     work += @levels[number].merge_slice(gauges[number].debt, @config.cap - work, is_last)
     edit unfinished = @levels[number].merge else continue
-    unfinished.prepaid = credit
+    unfinished.credit = credit
     break
   }
 
@@ -178,7 +178,7 @@ fn Model.pay(edit self, edit charge: Charge, works_ahead: Bool) {
   var works = List.filled(gauges.size, 0), ahead_of_stop = List<Int>()
   for position, number in order {
     if gauges[number].debt == 0 { continue }
-    goal = share(gauges[number], charge.size) - gauges[number].prepaid
+    goal = share(gauges[number], charge.size) - gauges[number].credit
     is_last = number + 1 == @levels.size
     works[number] = @levels[number].merge_slice(goal, @config.cap - works.sum(), is_last)
     if works[number] < goal {
@@ -188,13 +188,13 @@ fn Model.pay(edit self, edit charge: Charge, works_ahead: Bool) {
   }
 
   for number in ahead_of_stop {
-    credit = @levels.get(number)?.merge?.prepaid else continue
+    credit = @levels.get(number)?.merge?.credit else continue
     wanted = min(share(gauges[number], charge.size) - credit, gauges[number].debt - works[number])
     goal = min(wanted, charge.quota - works.sum())
     is_last = number + 1 == @levels.size
     work = @levels[number].merge_slice(goal, @config.cap - works.sum(), is_last)
     works[number] += work
-    if edit @levels[number].merge is some(merge) { merge.prepaid = credit + work }
+    if edit @levels[number].merge is some(merge) { merge.credit = credit + work }
   }
 
   charge.portions = order.filter(n => works[n] > 0).map(n => Portion { level: n, work: works[n] })
@@ -214,7 +214,7 @@ fn Level.merge_slice(edit self, goal: Int, limit: Int, is_last: Bool) -> Int {
     if taken.value is not none or not is_last { merge.output.push(taken) }
   }
 
-  merge.prepaid = max(work - goal, 0)
+  merge.credit = max(work - goal, 0)
   @end_merge_if_done()
   work
 }

@@ -16,7 +16,7 @@ pub data Gauge {
   // These are about the merge that's draining the level, and are 0 if there's none.
   debt: Amount = 0,     // what it has yet to rewrite
   drained: Amount = 0,  // what it has taken out of the level so far
-  prepaid: Amount = 0,  // what it did beyond earlier writes' shares
+  credit: Amount = 0,   // what it did beyond earlier writes' shares
   margin: Amount = 0,   // the headroom that it has to spare, if a sweep began it early
 }
 
@@ -41,16 +41,16 @@ pub inline fn margin(capacity: Amount, capacity_above: Amount, starting_size: Am
 // again during the merge, so in a steady state one merge follows another at an even pace.
 pub fn Gauge.needs_merge(self) -> Bool { @debt == 0 and @size > 0 and @size >= @headroom() }
 
-// A write that uses a tenth of the runway is charged a tenth of the debt. What was prepaid counts
-// as debt here, since no write has been charged for it yet.
+// A write that uses a tenth of the runway is charged a tenth of the debt. The credit counts as
+// debt here, since no write has been charged for it yet.
 pub inline fn Gauge.share(self, write_size: Size) -> Int {
-  claim 0 <= result <= @debt + @prepaid
-  claim if write_size >= @runway() { result == @debt + @prepaid }
+  claim 0 <= result <= @debt + @credit
+  claim if write_size >= @runway() { result == @debt + @credit }
   claim if write_size < @runway() {
-    (result - 1) * @runway() < (@debt + @prepaid) * write_size <= result * @runway()
+    (result - 1) * @runway() < (@debt + @credit) * write_size <= result * @runway()
   }
 
-  uncharged = @debt + @prepaid
+  uncharged = @debt + @credit
   if write_size >= @runway() { return uncharged }
 
   // The exact product seldom needs the much slower wide division.
@@ -61,15 +61,15 @@ pub inline fn Gauge.share(self, write_size: Size) -> Int {
   uncharged.mul_div(write_size, @runway(), :ceiling) else never
 }
 
-// The work that a write has to do for this level. It's negative if more than that was prepaid.
+// The work that a write has to do for this level. It's negative if the level has more credit.
 pub inline fn Gauge.owed(self, write_size: Size) -> Int {
   claim result <= @debt
-  claim result + @prepaid == @share(write_size)
+  claim result + @credit == @share(write_size)
 
   // A write that the level would refuse is asked for all of the debt, so retries make progress.
   claim if @load + write_size > @capacity { result == @debt }
 
-  @share(write_size) - @prepaid
+  @share(write_size) - @credit
 }
 
 // Who's doing some merging.
@@ -81,7 +81,7 @@ pub type Payer =
 // The work that the payer does for this level, if the cap allows.
 pub inline fn Gauge.owed_by(self, payer: Payer) -> Int {
   claim match payer {
-    :write(size) | :redone_write(size) => result + @prepaid == @share(size)
+    :write(size) | :redone_write(size) => result + @credit == @share(size)
     :step => result == @debt
   }
 
@@ -91,7 +91,7 @@ pub inline fn Gauge.owed_by(self, payer: Payer) -> Int {
   }
 }
 
-pub inline fn prepaid_after(owed: Int, work: Size) -> Int {
+pub inline fn credit_after(owed: Int, work: Size) -> Int {
   require owed >= -(1 << 60)
 
   max(work - owed, 0)

@@ -2,8 +2,8 @@ const half_full = Gauge { capacity: 2000, size: 1000, load: 1000, debt: 3000 }
 
 fn Gauge.goal(self, write_size: Size) -> Int { max(@owed(write_size), 0) }
 
-fn Gauge.prepaid_after(self, write_size: Size, work: Size) -> Int {
-  prepaid_after(@owed(write_size), work)
+fn Gauge.credit_after(self, write_size: Size, work: Size) -> Int {
+  credit_after(@owed(write_size), work)
 }
 
 test "a write is charged in proportion to its size, rounded up" {
@@ -15,9 +15,9 @@ test "a write is charged in proportion to its size, rounded up" {
 }
 
 test "work that was done ahead is taken off later writes" {
-  expect half_full.prepaid_after(10, 100) == 70
-  ahead = Gauge { ..half_full, load: 1010, debt: 2900, prepaid: 70 }
-  expect ahead.share(10) == 30 and ahead.goal(10) == 0 and ahead.prepaid_after(10, 0) == 40
+  expect half_full.credit_after(10, 100) == 70
+  ahead = Gauge { ..half_full, load: 1010, debt: 2900, credit: 70 }
+  expect ahead.share(10) == 30 and ahead.goal(10) == 0 and ahead.credit_after(10, 0) == 40
   expect ahead.goal(30) == 20
 }
 
@@ -44,7 +44,7 @@ test "writes that meet their goals clear the debt by the end of the runway" (
   for size in sizes + List.filled(10, WriteSize(100)) {
     work = min(gauge.goal(size).round_up(entry_size), gauge.debt)
     expect work <= 3 * size + entry_size
-    gauge.prepaid = gauge.prepaid_after(size, work)
+    gauge.credit = gauge.credit_after(size, work)
     gauge.debt -= work
     gauge.load += size
     if gauge.runway() == 0 { expect gauge.debt == 0 }

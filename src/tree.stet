@@ -142,7 +142,7 @@ fn Tree.measure(edit self) {
     var gauge = Gauge { capacity: limit, size, load: above + size, debt: below.debt() }
     if below.merge is some(merge) {
       gauge.drained = merge.starting_size - below.awaited()
-      gauge.prepaid = merge.prepaid
+      gauge.credit = merge.credit
       gauge.margin = pacing.margin(limit, limit_above, merge.starting_size)
     }
 
@@ -257,7 +257,7 @@ pub fn Tree.step(edit self, edit disk: Files, starts_sweep: Bool) -> Step {
   claim if succeeds { @config == old @config and @has_headroom_of(old self) }
 
   // It pays once, for all of the debt that the cap allows, and the writes get no credit for that.
-  claim Tree.pay.calls.size <= 1 and Level.set_prepaid never called
+  claim Tree.pay.calls.size <= 1 and Level.set_credit never called
   claim if succeeds {
     any Tree.pay(_, _, payer, _) returned portions {
       payer is :step and result.work == portions.sum(portion => portion.work)
@@ -398,7 +398,7 @@ fn Tree.pay(
   claim if succeeds { @is_no_fuller_than(old self) } by { loads_follow_levels(old self, self) }
   claim if succeeds { is_most_urgent_first(result, old @gauges, payer) }
   claim if succeeds { @has_paid_all_it_can(result, old @gauges, payer) }
-  claim if payer is :step { Level.set_prepaid never called }
+  claim if payer is :step { Level.set_credit never called }
 
   // Nothing is done ahead unless the cap has held a write back.
   claim before Tree.work_ahead(_, _, _, _, paid) {
@@ -431,9 +431,7 @@ fn Tree.pay(
 
     owed = gauge.owed_by(payer)
     work = @drain(edit disk, number, owed, left)
-    if payer is not :step {
-      @levels[number].set_prepaid(pacing.prepaid_after(owed, work))
-    }
+    if payer is not :step { @levels[number].set_credit(pacing.credit_after(owed, work)) }
 
     left -= work
     if work > 0 { portions.push(Portion { level: number, work }) }
@@ -482,11 +480,11 @@ fn Tree.work_ahead(
   for number in more_urgent {
     invariant paid <= portions.sum(portion => portion.work) <= @config.cap
 
-    credit = @levels.get(number)?.merge?.prepaid else continue
+    credit = @levels.get(number)?.merge?.credit else continue
     spent = portions.sum(portion => portion.work)
     goal = min(@gauges[number].share(write_size) - credit, quota - spent)
     work = @drain(edit disk, number, goal, @config.cap - spent)
-    @levels[number].set_prepaid(credit + work)
+    @levels[number].set_credit(credit + work)
     if work > 0 { add_work(edit portions, number, work) }
   }
 

@@ -187,9 +187,9 @@ test "a step leaves the credit for work that a write did ahead" {
   }
 
   expect tree.charge_for(edit disk, put("e", "x".repeat(87)).view()).work() == 500
-  expect tree.gauges[0].prepaid == 400
+  expect tree.gauges[0].credit == 400
   expect tree.step(edit disk, starts_sweep: false) == Step { work: 500, debt: 1000, is_done: false }
-  expect tree.gauges[0].prepaid == 400
+  expect tree.gauges[0].credit == 400
 }
 
 type KeyOrder = ascending | descending | scattered

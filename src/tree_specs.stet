@@ -62,10 +62,10 @@ spec fn Tree.is_gauged_by(self, number: Int, gauge: Gauge) -> Bool {
       below = @levels[number]
       gauge.debt == below.debt()
         and gauge.drained == below.drained()
-        and gauge.prepaid == below.prepaid()
+        and gauge.credit == below.credit()
         and gauge.margin == below.short_of(least_due_size(@config, number))
     } else {
-      gauge.debt == 0 and gauge.drained == 0 and gauge.prepaid == 0 and gauge.margin == 0
+      gauge.debt == 0 and gauge.drained == 0 and gauge.credit == 0 and gauge.margin == 0
     }
 }
 

@@ -40,7 +40,13 @@ pub inline fn State.set_cap(edit self, edit disk: Files, cap: Cap) -> CapChange 
 }
 
 // Hands the disk what's only in memory, and names the journals that are to follow the commit.
-pub inline fn State.prepare_commit(edit self, edit disk: Files, keeps_journal: Bool) -> Checkpoint {
+pub fn State.prepare_commit(edit self, edit disk: Files, keeps_journal: Bool) -> Checkpoint {
+  proved require @tree.is_sound()
+  claim if succeeds { @tree.is_sound() }
+  claim if succeeds and result.allowance is some(given) {
+    @tree.has_room_for(given.limit - @history.totals.accepted_bytes)
+  }
+
   if keeps_journal { @turn_to_next_journal(edit disk) } else { @journals.clear() }
   @tree.flush(edit disk)
   @history.flush(edit disk, @tree.config.history)

@@ -140,7 +140,9 @@ fn Session.has_unsaved_changes(self) -> Bool {
     or @answers.tells_of_new_cap
 }
 
-fn Session.serve_lines(edit self) {
+// Without `inline`, a write's calls go just deep enough that the runtime has to grow the task's
+// frames for every slice, which costs a load about 3% more instructions.
+inline fn Session.serve_lines(edit self) {
   var lines = streams.LineReader.new(system.no_limit)
   while lines.next(() => @next_input()) {
     if not lines.line_with_ending().ends_with("\n") {

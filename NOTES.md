@@ -25,8 +25,8 @@ README.md explains the terms. Merge work is **sealed** once a commit has saved i
    those that a crash left. After a sweep with no writes during it, the levels hold just the live
    entries.
 10. The cap is never below an entry that a merge may have to take, and no other cap in the range is
-    refused. Setting it merges nothing and changes nothing else, and one that's refused changes
-    nothing at all.
+    refused. One that's refused changes nothing. Setting it merges nothing, and leaves the merges,
+    the sweep, the credit, and the report's totals and rows as they were.
 11. The report's totals count every write, however few it lists.
 12. A command changes only the store that it opened, and every write that it answers is in that
     store.
